@@ -1,0 +1,38 @@
+// Delivers a folder tree to devices with stricter limits on names and sizes. README.md describes
+// the protocol.
+import cli
+import net
+import system
+import tasks
+import server/listener
+import server/saved_state
+import server/saved_state_disk
+import ./readers { database }
+import ./talk
+
+data Options is cli.Cli {
+  listen: net.Address,  // where readers connect
+  data: cli.File,       // the folder that keeps each reader's names
+}
+
+fn run_listener(address: net.Address) {
+  has_listened = listener.serve(
+    address.host,
+    address.port,
+    talk.options,
+    port => Console.line("listening on {address.line_with_port(port)}"),
+    connection => talk.handle_connection(edit connection),
+    talk.send_goodbye,
+  )
+  if not has_listened { tasks.quit(1) }
+}
+
+// The exit code is 2 for a bad option, 3 if the data is in use, 4 if it's damaged, and 1 for any
+// other failure.
+fn main() {
+  system.private_file_modes()  // so that this machine's other users can't read what it saves
+  options = cli.read<Options>("names-that-fit")
+  with saved_state.Store = saved_state_disk.open_in(database, options.data.path()) {
+    database.upkeep().run(() => run_listener(options.listen))
+  }
+}

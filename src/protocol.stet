@@ -1,0 +1,43 @@
+// Parses a line into a request. README.md describes the protocol.
+import ./device { Device, FileLimit, Forbidden, NameLimit, PathLimit }
+import ./refusal { Refusal }
+
+pub type Request = new(Device)
+
+pub fn parse(line: [u8]) -> Request fails Refusal {
+  text = line.utf8() else fail Refusal.unknown
+  (command, rest) = text.cut(' ')
+  arguments = rest else ""
+  request: Request? = match command {
+    "NEW" => parse_new(arguments)
+    else => fail Refusal.unknown
+  }
+
+  request else fail Refusal.bad
+}
+
+// A limit that's misspelled or repeated is refused, since the names that come of ignoring it would
+// be permanent.
+fn parse_new(arguments: Str) -> Request? {
+  var limits = Device {}, seen = Set<Text>()
+  for word in arguments.words() {
+    (name, value) = word.cut('=')
+    if not seen.add(name) { return none }
+    match (name, value) {
+      ("ignore-case", none) => limits.ignores_case = true
+      ("ascii", none) => limits.is_ascii_only = true
+      ("forbid", some(characters)) =>
+        limits.forbidden = try Forbidden.of(try characters.percent_decode())
+      ("max-name", some(size)) =>
+        limits.max_name = try NameLimit.of(min(try parse_size(size), device.max_name_size))
+      ("max-path", some(size)) =>
+        limits.max_path = try PathLimit.of(min(try parse_size(size), device.max_path_size))
+      ("max-file", some(size)) => limits.max_file = try FileLimit.of(try parse_size(size))
+      else => return none
+    }
+  }
+
+  :new(limits)
+}
+
+fn parse_size(digits: Str) -> Int? { Int.of(try digits.to_u64()) }

@@ -1,0 +1,38 @@
+expect parse("NEW") == :new(Device {})
+
+expect parse("NEW ignore-case ascii forbid=:?%20%25 max-name=12 max-path=64 max-file=4096")
+  == :new(Device {
+    ignores_case: true,
+    is_ascii_only: true,
+    forbidden: ":? %",
+    max_name: 12,
+    max_path: 64,
+    max_file: 4096,
+  })
+
+test "a device may allow longer names than the server ever uses" {
+  expect parse("NEW max-name=1000 max-path=32767") == :new(Device {})
+}
+
+test "limits that are misspelled, repeated or too tight are refused" {
+  limits = each(
+    "ignorecase",
+    "ascii=no",
+    "max-name",
+    "max-name=20 max-name=30",
+    "max-name=11",
+    "max-path=11",
+    "max-file=4095",
+    "max-file=-5000",
+    "max-file=18446744073709551615",
+    "forbid=a",
+    "forbid=7",
+    "forbid=.",
+    "forbid=%zz",
+    "forbid=%ff",
+  )
+  expect parse("NEW {limits}") fails :bad
+}
+
+expect parse("") fails :unknown
+expect parse([0xff]) fails :unknown
