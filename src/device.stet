@@ -1,4 +1,5 @@
-// What a reader's device can store.
+// What a reader's device can store, and which names it treats as equal.
+import unicode
 
 // Names need room for a number and an extension, and files for a page with a few links.
 pub const min_name_size = 12
@@ -23,4 +24,29 @@ pub data Device {
   max_name: NameLimit = max_name_size,
   max_path: PathLimit = max_path_size,
   max_file: FileLimit = Int.max_value(),
+}
+
+// Returns the same text for any two paths that the device may take for one file.
+pub fn Device.key(self, path: Str) -> Text {
+  if path.is_ascii() {
+    return if @ignores_case { path.lower_ascii() } else { path }
+  }
+
+  // Many disks don't care how an accent is encoded, even if they mind case.
+  decomposed = unicode.nfd(path)
+  if not @ignores_case { return decomposed }
+
+  // Some disks compare in upper case and some fold, and those disagree on letters such as ı and ẞ.
+  unicode.nfd(unicode.fold_full(unicode.upper(unicode.fold_full(decomposed))))
+}
+
+pub fn Device.forbids(self, c: Char) -> Bool {
+  (@is_ascii_only and Int(c) > 127) or @forbidden.chars.any(forbidden => forbidden == c)
+}
+
+// Whether a path is within the limits that the reader gave.
+pub fn Device.allows(self, path: Str) -> Bool {
+  path.size <= @max_path
+    and path.split('/')
+      .all(name => 1 <= name.size <= @max_name and not name.chars.any(c => @forbids(c)))
 }

@@ -1,0 +1,27 @@
+const any_case = Device { ignores_case: true }
+
+test "a device that ignores case does so in every alphabet" {
+  (a, b) = each(
+    ("Strip.PNG", "strip.png"),
+    ("ÉTÉ", "été"),
+    ("straße", "STRASSE"),
+    ("ẞ", "ß"),
+    ("ΟΔΟΣ", "οδο\u{3c3}"),
+    ("\u{212a}", "k"),
+    ("ı", "I"),
+  )
+  expect any_case.key(a) == any_case.key(b)
+  expect Device {}.key(a) != Device {}.key(b)
+}
+
+test "an accent counts, but the way that it's encoded doesn't" {
+  device = each(Device {}, any_case)
+  expect device.key("caf\u{e9}") == device.key("cafe\u{301}")
+  expect device.key("caf\u{e9}") != device.key("cafe")
+}
+
+test "a path may reach each limit, but not pass it" {
+  device = Device { is_ascii_only: true, forbidden: ":/", max_name: 12, max_path: 20 }
+  expect device.allows("twelve_bytes/seven_b")
+  expect not device.allows(each("thirteen_byte", "twelve_bytes/eight_by", "a:b", "é", "a//b", ""))
+}
