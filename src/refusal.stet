@@ -1,5 +1,6 @@
 // Why a request was refused. The client gets "ERR" and the case's name.
 pub type Refusal =
-  | unknown  // There's no such command.
-  | bad      // An argument is missing, malformed or out of range.
-  | busy     // The server has no room for the request now, or the caller has asked too often.
+  | unknown   // There's no such command.
+  | bad       // An argument is missing, malformed or out of range.
+  | busy      // The server has no room for the request now, or the caller has asked too often.
+  | too_many  // The collection would need too many names on this device.

@@ -1,0 +1,46 @@
+// One reader's mapping from the collection to the paths on their device. Other modules can only add
+// to it.
+import ./device { Device }
+
+// Something that needs a path on the device. `source` is its path in the collection.
+pub data Item { source: Text, role: Role }
+
+pub type Role = folder | file
+
+pub type Names {
+  pub readonly device: Device,
+  pub readonly paths: Map<Item, Text> = Map(),  // in the order that they were given
+  taken: Set<Text> = Set(),                     // the device's key for each path
+}
+  // **No clashes.** Two different items never have paths that the device treats as equal.
+  claim every a, a_path in @paths {
+    every b, b_path in @paths { a == b or @device.key(a_path) != @device.key(b_path) }
+  }
+  // **No changes.** An item keeps its path for good.
+  claim every method { @keeps(old self) }
+  // **A good fit.** Every path is within the device's limits.
+  claim every _, path in @paths { @device.allows(path) }
+  claim every _, path in @paths { @taken.has(@device.key(path)) }
+
+pub spec fn Names.keeps(self, earlier: Names) -> Bool {
+  @device == earlier.device and every item, path in earlier.paths { @paths.get(item) == path }
+}
+
+pub fn Names.new(device: Device) -> Names { Names { device } }
+
+pub fn Names.is_free(self, path: Str) -> Bool { not @taken.has(@device.key(path)) }
+
+// Gives a path to an item that has none. Returns false if the path is taken or doesn't fit.
+pub fn Names.add(edit self, take item: Item, take path: Text) -> Bool {
+  claim result == (not (old @paths).has(item) and (old self).is_free(path) and @device.allows(path))
+  claim if result { @paths.get(item) == path } else { identical(@paths, old @paths) }
+
+  if @paths.has(item) or not @device.allows(path) { return false }
+  if not @taken.add(@device.key(path)) { return false }
+  @paths[item] = path
+  true
+}
+
+pub fn Names.path_of(self, item: Item) -> Str {
+  @paths.get(item) else panic("an item is named before it's used")
+}

@@ -1,0 +1,86 @@
+// Chooses a path for each item that has none yet. Nothing here is trusted, since `Names.add`
+// refuses a path that clashes or doesn't fit.
+import ./device { Device, NameLimit, min_name_size }
+import ./names { Item, Names }
+import ./refusal { Refusal }
+import ./spelling
+import ./tree
+
+pub const max_names = 500_000  // for one reader
+
+// Names the items that are new. A folder has to be among them, or already named, for the items in
+// it to go there.
+pub fn name_all(edit names: Names, items: [Item]) fails Refusal {
+  claim names.keeps(old names)
+
+  // Folders come before what's in them, and a name that fits before a substitute that could take
+  // it.
+  var new = items.filter_map(item => if names.paths.has(item) {
+    none
+  } else {
+    (turn(names.device, item), item)
+  })
+
+  new.sort_by(((order, _)) => order)
+  for (_, item) in new { name_one(edit names, item) }
+}
+
+fn turn(device: Device, item: Item) -> (Int, Bool) {
+  wanted = wanted_name(item)
+  (item.source.count("/"), spelling.respell(device, wanted, device.max_name) != wanted)
+}
+
+fn wanted_name(item: Item) -> Text { tree.name(item.source) }
+
+fn name_one(edit names: Names, item: Item) fails Refusal {
+  claim names.keeps(old names)
+
+  folder = copy folder_for(names, tree.parent(item.source))
+  room = room_for(names.device, folder, item) else return
+  if names.paths.size >= max_names { fail Refusal.too_many }
+
+  wanted = wanted_name(item)
+  number = first_free_number(
+    names.paths.size,
+    n => names.is_free(tree.join(folder, spelling.respell(names.device, wanted, room, n))),
+  )
+  path = tree.join(folder, spelling.respell(names.device, wanted, room, number))
+  if not names.add(item, path) { panic("a chosen path is free, and fits the device") }
+}
+
+// Returns the folder on the device that holds what's in this folder of the collection.
+pub fn folder_for(names: Names, source: Str) -> Str {
+  var folder = source
+  while not folder.is_empty() {
+    if names.paths.get(Item { source: folder, role: :folder }) is some(path) { return path }
+    folder = tree.parent(folder)
+  }
+
+  ""
+}
+
+// Returns how long the item's name may be. A folder can never be renamed, so it has to leave room
+// for whatever is put in it later. If it can't, it gets none, and is merged into the one above.
+fn room_for(device: Device, folder: Str, item: Item) -> NameLimit? {
+  left = device.max_path - (if folder.is_empty() { 0 } else { folder.size + 1 })
+  if item.role is not :folder { return NameLimit(min(left, device.max_name)) }
+  if left < 2 * min_name_size + 1 { return none }
+  NameLimit(min(left / 2, device.max_name))
+}
+
+// Returns 1 if that's free, and otherwise a free number just after one that's taken. It takes a few
+// tries, even when thousands of names have been shortened to the same text.
+fn first_free_number(name_count: Size, is_free: fn(Int) -> Bool) -> Int {
+  var taken = 0, free = 1
+  while not is_free(free) {
+    taken = free
+    free = if free <= name_count { 2 * free } else { free + 1 }
+  }
+
+  while free - taken > 1 {
+    middle = (taken + free) / 2
+    if is_free(middle) { free = middle } else { taken = middle }
+  }
+
+  free
+}
