@@ -1,0 +1,98 @@
+// Reads the collection from the disk. Nothing else in the program does.
+import io
+import sha256 { Sha256 }
+import tasks
+import ./tree
+
+// A file that's changed within one tick of the disk's clock keeps its time, and FAT's tick is 2 s.
+const settling_time = 3s
+
+pub type Hash = [u8; 32]
+
+// One version of a file. If it wasn't settled when it was hashed, `stat` may hide a later change.
+pub data File { stat: io.Stat, hash: Hash, is_settled: Bool }
+
+// What was in the collection at one scan, by path.
+pub data Catalog {
+  folders: Set<Text> = Set(),
+  files: Map<Text, File> = Map(),
+  left_out: Set<Text> = Set(),  // so that each is logged only once
+}
+
+// Lists the collection, and reads just the files that have changed since `previous`.
+pub fn scan(root: Path, previous: Catalog) -> Catalog fails io.Error {
+  top = io.stat(root) else fail io.error(root, :missing)
+  var catalog = Catalog {}
+  scan_folder(edit catalog, root, previous, "", io.list(root), [top])
+  catalog
+}
+
+// `above` has this folder and those that hold it.
+fn scan_folder(
+  edit catalog: Catalog,
+  root: Path,
+  previous: Catalog,
+  folder: Str,
+  entries: [io.Entry],
+  above: [io.Stat],
+) fails io.Error {
+  for entry in entries {
+    source = tree.join(folder, entry.name)
+    scan_entry(edit catalog, root, previous, source, entry.stat, above) catch e {
+      // It has just been removed, it's private, or it's a symbolic link that leads out or loops.
+      if e.reason is not (:missing | :denied | :invalid) { fail e }
+      if not previous.left_out.has(source) { Log.line("left out of the collection: {e}") }
+      catalog.left_out.add(source)
+    }
+  }
+}
+
+fn scan_entry(
+  edit catalog: Catalog,
+  root: Path,
+  previous: Catalog,
+  source: Str,
+  listed: io.Stat,
+  above: [io.Stat],
+) fails io.Error {
+  path = path_of(root, source)
+
+  // A device may have no symbolic links, so it gets a copy of what each one leads to.
+  stat = if listed.kind is :link {
+    io.stat(path) else fail io.error(path, :missing)
+  } else {
+    listed
+  }
+
+  if stat.kind is :folder {
+    if above.any(folder => folder.is_same_file(stat)) { fail io.error(path, :invalid) }
+    entries = io.list(path)
+    catalog.folders.add(source)
+    scan_folder(edit catalog, root, previous, source, entries, above + [stat])
+  } else if stat.kind is :file {
+    if previous.files.get(source) is some(file) and file.stat == stat and file.is_settled {
+      catalog.files[source] = file
+    } else {
+      add_file(edit catalog, source, io.open(path))
+    }
+  }
+}
+
+// The time is taken first, so a change during the read shows up as a newer version.
+fn add_file(edit catalog: Catalog, source: Str, opened: io.File) fails io.Error {
+  stat = opened.stat()
+  now = Clock.now()
+  is_settled = not (now - settling_time < stat.modified.moment() < now + settling_time)
+  var hash = Sha256.new()
+  opened.read_with(chunk => {
+    hash.add(chunk)
+    if not tasks.yield_now() { fail opened.error(:canceled) }
+  })
+
+  catalog.files[source] = File { stat, hash: hash.digest(), is_settled }
+}
+
+// No symbolic link can lead out of the collection from this path.
+fn path_of(root: Path, source: Str) -> Path {
+  root.inside(source) else panic("a source is made of names from listings")
+}

@@ -1,0 +1,43 @@
+import file_details
+import system { FakeDisk }
+
+with Fs, Disk, FileInfo, FileControl = FakeDisk.new()
+
+fn scan_comic(previous: Catalog = Catalog {}) -> Catalog { scan("comic", previous) }
+
+test "a scan finds each file and folder" {
+  Fs.write_file("comic/2004/01/a.png", "strip")
+  Fs.write_file("comic/readme", "")
+  io.make_folders("comic/empty")
+  catalog = scan_comic()
+  expect catalog.folders.keys() == ["2004", "2004/01", "empty"]
+  expect catalog.files.keys() == ["2004/01/a.png", "readme"]
+  expect catalog.files["2004/01/a.png"].hash == sha256.sha256("strip")
+}
+
+test "a later scan sees what was added, changed and removed" {
+  for name in ["changed", "removed"] { Fs.write_file("comic/{name}", "old") }
+  first = scan_comic()
+  for name in ["added", "changed"] { io.save("comic/{name}", "new") }
+  io.remove("comic/removed")
+  second = scan_comic(first)
+  expect second.files.keys() == ["added", "changed"]
+  expect second.files["changed"].hash == sha256.sha256("new")
+}
+
+test "a symbolic link is followed, unless it leads out, nowhere or in a circle" {
+  Fs.write_file("comic/2024/a.png", "strip")
+  Fs.write_file("secret", "private")
+  file_details.make_symlink("2024/a.png", "comic/latest.png")
+  file_details.make_symlink("2024", "comic/now")
+  file_details.make_symlink("../secret", "comic/out")
+  file_details.make_symlink("..", "comic/up")
+  file_details.make_symlink("nothing", "comic/gone")
+  file_details.make_symlink("loop", "comic/loop")
+  file_details.make_symlink(".", "comic/top")
+  expect scan_comic().files.keys() == ["2024/a.png", "latest.png", "now/a.png"]
+}
+
+test "a missing collection is a failure, and not an empty one" {
+  expect scan_comic() fails io.Error { reason: :missing, .. }
+}
