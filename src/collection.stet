@@ -19,6 +19,10 @@ pub data Catalog {
   left_out: Set<Text> = Set(),  // so that each is logged only once
 }
 
+pub fn Catalog.is_same_as(self, other: Catalog) -> Bool {
+  @folders == other.folders and @files == other.files and @left_out == other.left_out
+}
+
 // Lists the collection, and reads just the files that have changed since `previous`.
 pub fn scan(root: Path, previous: Catalog) -> Catalog fails io.Error {
   top = io.stat(root) else fail io.error(root, :missing)

@@ -1,27 +1,31 @@
 // Delivers a folder tree to devices with stricter limits on names and sizes. README.md describes
 // the protocol.
 import cli
+import io
 import net
 import system
 import tasks
+import server/config
 import server/listener
 import server/saved_state
 import server/saved_state_disk
 import ./readers { database }
 import ./talk
+import ./visit { LatestScan, Scans }
 
 data Options is cli.Cli {
-  listen: net.Address,  // where readers connect
-  data: cli.File,       // the folder that keeps each reader's names
+  listen: net.Address,   // where readers connect
+  collection: cli.File,  // the folder to deliver
+  data: cli.File,        // the folder that keeps each reader's names
 }
 
-fn run_listener(address: net.Address) {
+fn run_listener(address: net.Address, root: Path) {
   has_listened = listener.serve(
     address.host,
     address.port,
     talk.options,
     port => Console.line("listening on {address.line_with_port(port)}"),
-    connection => talk.handle_connection(edit connection),
+    connection => talk.handle_connection(edit connection, root),
     talk.send_goodbye,
   )
   if not has_listened { tasks.quit(1) }
@@ -32,7 +36,14 @@ fn run_listener(address: net.Address) {
 fn main() {
   system.private_file_modes()  // so that this machine's other users can't read what it saves
   options = cli.read<Options>("names-that-fit")
+  root = options.collection.path()
+  if io.is_within(options.data.path(), root) {
+    fail config.exit_error(2, "--data is inside --collection, where readers could download it")
+  }
+
   with saved_state.Store = saved_state_disk.open_in(database, options.data.path()) {
-    database.upkeep().run(() => run_listener(options.listen))
+    with Scans = LatestScan(root) {
+      database.upkeep().run(() => run_listener(options.listen, root))
+    }
   }
 }

@@ -1,10 +1,21 @@
 // These tests run the real main on a simulated network, disk and clock.
-import server/scenarios { set_disk_fault, wait, write_bytes }
+import codec
+import sha256
+import tasks
+import server/scenarios {
+  power_loss, remove_file, run_command, set_disk_fault, start, wait, write_bytes, write_file,
+}
 
 with scenarios
 
+// The collection is the folder `comic`.
 fn with_server(scenario: fn()) {
-  scenarios.run(main, settings: ["--listen", "127.0.0.1:8090", "--data", "data"], scenario)
+  scenarios.run(
+    main,
+    settings: ["--listen", "127.0.0.1:8090", "--collection", "comic", "--data", "data"],
+    files: [("comic/2004/Who?.png", "first"), ("comic/2004/who?.png", "second")],
+    scenario,
+  )
 }
 
 // Sends a request on the named connection, which stays open. Returns the reply, which is empty if
@@ -16,6 +27,33 @@ fn send(connection: Str, request: Str) -> Text {
 fn register(limits: Str) -> Text {
   send("signup", "NEW {limits}").strip_prefix("OK ") else panic("the reader was refused")
 }
+
+// Returns the bytes of the piece that a request gets, or none if it gets no piece.
+fn fetch(connection: Str, request: Str) -> List<u8>? {
+  reply = write_bytes(connection, "{request}\n", 10s).bytes()
+  (header, body) = reply.cut('\n')
+  if not header.starts_with("PIECE ") { return none }
+  bytes = try body
+  expect header == "PIECE {bytes.size} {hash_of(bytes)}".bytes
+  copy bytes
+}
+
+fn hash_of(bytes: [u8]) -> Text { codec.hex(sha256.sha256(bytes)) }
+
+// Opens a reader's download, and returns its listing, or none if the server refused or stopped.
+fn listing_for(connection: Str, token: Str) -> Text? {
+  summary = send(connection, "OPEN {token}")
+  ["OK", size, hash] = summary.words().list() else return none
+  var listing = List<u8>()
+  while "{listing.size}" != size { listing.append(try fetch(connection, "LIST {listing.size}")) }
+
+  expect hash_of(listing) == hash
+  listing.into_text()
+}
+
+fn line_for(path: Str, contents: [u8]) -> Text { "file {contents.size} {hash_of(contents)} {path}" }
+
+const windows = "ignore-case forbid=<>:|?*"
 
 test "each reader gets a token of its own" {
   with_server(() => {
@@ -47,5 +85,96 @@ test "a line that isn't a command closes the connection, and the lines after it 
     reply = write_bytes("stranger", "{each("HELLO", "NEW ".repeat(3000))}\nNEW\n", 1s)
     expect reply.bytes() == "ERR unknown\n"
     expect reply.is_closed()
+  })
+}
+
+// ## Names
+
+test "each reader's listing suits their own device" {
+  with_server(() => {
+    expect listing_for("a", register(windows))
+      == "folder 2004\n{line_for("2004/Who_.png", "first")}\n{line_for("2004/who__2.png", "second")}\n"
+    expect listing_for("b", register(""))
+      == "folder 2004\n{line_for("2004/Who?.png", "first")}\n{line_for("2004/who?.png", "second")}\n"
+  })
+}
+
+test "a listing takes a token that the server gave" {
+  with_server(() => {
+    expect send("a", "LIST 0") == "ERR not_open"
+    expect listing_for("a", register("")) is not none
+    expect send("a", "LIST 9999") == "ERR bad"
+    expect send("a", "OPEN {"0".repeat(32)}") == "ERR missing"
+    expect send("a", "LIST 0") == "ERR not_open"
+  })
+}
+
+test "new files and a power failure don't disturb the names that a reader has" {
+  with_server(() => {
+    token = register(windows)
+    before = listing_for("before", token) else panic("no listing")
+    power_loss()
+    write_file("comic/2004/WHO_.png", "third")
+    start([])
+    after = listing_for("after", token) else panic("no listing")
+    expect Set.of(after.lines())
+      == Set.of(before.lines() + [line_for("2004/WHO__3.png", "third")[..]])
+  })
+}
+
+test "a removed file's name isn't given to another, and is its own again if it returns" {
+  with_server(() => {
+    token = register(windows)
+    _ = listing_for("a", token)
+    remove_file("comic/2004/Who?.png")
+    write_file("comic/2004/Who_.png", "third")
+    without = listing_for("a", token) else panic("no listing")
+    expect without.contains(line_for("2004/Who__3.png", "third"))
+      and not without.contains("Who_.png")
+
+    write_file("comic/2004/Who?.png", "back")
+    expect listing_for("a", token)?.contains(line_for("2004/Who_.png", "back")) == true
+  })
+}
+
+test "names that can't be saved aren't sent" {
+  with_server(() => {
+    token = register(windows)
+    set_disk_fault(:full)
+    expect send("a", "OPEN {token}") == "ERR down"
+    expect send("a", "LIST 0") == "ERR not_open"
+  })
+}
+
+// This runs many times, with a crash, a power loss or a disk fault at each step in turn.
+test "whatever fails, a name that was sent is kept" {
+  with_server(() => {
+    token = register(windows)
+    sent = simulate(() => listing_for("before", token)) else ""
+    write_file("comic/2004/WHO_.png", "third")
+    later = listing_for("after", token) else panic("no listing")
+    for line in sent.lines() { expect later.lines().has(line) }
+  })
+}
+
+test "connections that open one reader's download while a file arrives agree on its names" {
+  with_server(() => {
+    token = register(windows)
+    listings = simulate(only: [], () => tasks.map_index(3, i => {
+      write_file("comic/2004/WHO{"*<>"[i..i + 1]}.png", "new {i}")
+      listing_for("client-{i}", token) else panic("no listing")
+    }))
+
+    later = listing_for("later", token) else panic("no listing")
+    for listing in listings {
+      for line in listing.lines() { expect later.lines().has(line) }
+    }
+  })
+}
+
+test "the server won't deliver its own data" {
+  scenarios.run(main, autostart: false, files: [("comic/a.png", "strip")], () => {
+    expect run_command("--listen 127.0.0.1:8090 --collection comic --data comic/data").exit_code
+      == 2
   })
 }

@@ -2,7 +2,9 @@
 import ./device { Device, FileLimit, Forbidden, NameLimit, PathLimit }
 import ./refusal { Refusal }
 
-pub type Request = new(Device)
+pub type Offset = Int where it >= 0
+
+pub type Request = new(Device) | open(token: Text) | list(offset: Offset)
 
 pub fn parse(line: [u8]) -> Request fails Refusal {
   text = line.utf8() else fail Refusal.unknown
@@ -10,6 +12,8 @@ pub fn parse(line: [u8]) -> Request fails Refusal {
   arguments = rest else ""
   request: Request? = match command {
     "NEW" => parse_new(arguments)
+    "OPEN" => :open(arguments)
+    "LIST" => parse_size(arguments).map(offset => Request.list(offset))
     else => fail Refusal.unknown
   }
 
@@ -40,4 +44,4 @@ fn parse_new(arguments: Str) -> Request? {
   :new(limits)
 }
 
-fn parse_size(digits: Str) -> Int? { Int.of(try digits.to_u64()) }
+fn parse_size(digits: Str) -> Offset? { Offset.of(try digits.to_u64()) }

@@ -36,3 +36,5 @@ test "limits that are misspelled, repeated or too tight are refused" {
 
 expect parse("") fails :unknown
 expect parse([0xff]) fails :unknown
+expect parse("LIST 5") == :list(5)
+expect parse("LIST -1") fails :bad

@@ -5,11 +5,26 @@ import server/rules
 import server/saved_state
 import server/store
 import ./device { Device }
+import ./names { Item, Names }
+import ./refusal { Refusal }
+
+const batch_size = 2_000  // names in one change, so that other writers don't wait long
 
 // The hash of a reader's token, so that the saved data holds no tokens.
 pub type ReaderId = [u8; 32]
 
-pub type State { devices: store.Table<ReaderId, Device, store.OnDisk> = store.Table() }
+pub data Reader { id: ReaderId, device: Device }
+
+pub data SavedName { item: Item, path: Text }
+
+data Batch { names: List<SavedName> }
+
+pub type State {
+  devices: store.Table<ReaderId, Device, store.OnDisk> = store.Table(),
+
+  // A reader's names, in the order that they were given. A key has the position of its first name.
+  batches: store.Table<(ReaderId, Int), Batch, store.OnDisk> = store.Table(),
+}
 
 pub State is store.Tables
 
@@ -19,6 +34,9 @@ pub State is saved_state.Stored {
   fn rules(before: State, after: State, edit tx: saved_state.Tx) {
     devices_are_fixed = after.devices.all_old_rows(before.devices, _ => false)
     tx.guard_rule("a reader's limits never change", devices_are_fixed)
+
+    names_are_fixed = after.batches.all_old_rows(before.batches, _ => false)
+    tx.guard_rule("a saved name is never changed or removed", names_are_fixed)
   }
 }
 
@@ -29,4 +47,51 @@ pub fn register(device: Device) -> Text {
   token = codec.hex(Random.bytes(16))
   database.change(rules.no_caller(), (state, _) => state.devices.insert(id_of(token), device))
   token
+}
+
+pub fn find(token: Str) -> Reader? {
+  id = id_of(token)
+  device = try store.read_state(database.state(), state => state.devices.get(id))
+  Reader { id, device }
+}
+
+pub fn saved_names(id: ReaderId) -> List<SavedName> {
+  store.read_state(database.state(), state => {
+    var names = List<SavedName>()
+    for row in state.batches.all().under(id) { names.append(row.value().names) }
+
+    names
+  })
+}
+
+pub fn restore(device: Device, saved: [SavedName]) -> Names {
+  var names = Names(device)
+  for name in saved {
+    if not names.add(name.item, name.path) { panic("each saved name was accepted once before") }
+  }
+
+  names
+}
+
+// Saves the names after the first `saved_count`. If this stops partway, what's saved is a mapping
+// that the next visit carries on from.
+pub fn save_names(id: ReaderId, names: Names, saved_count: Size) {
+  for start in saved_count..names.paths.size by batch_size {
+    batch = Batch {
+      names: List.filled_by(min(batch_size, names.paths.size - start), i => SavedName {
+        item: names.paths.key_at(start + i),
+        path: names.paths.value_at(start + i),
+      }),
+    }
+
+    was_next = database.change(rules.no_caller(), (state, _) => state.append(id, start, batch))
+    if not was_next { fail Refusal.busy }
+  }
+}
+
+// Returns false if another visit has saved names since these were chosen, since they might clash.
+fn State.append(edit self, id: ReaderId, start: Int, take batch: Batch) -> Bool {
+  if @batches.has((id, start)) { return false }
+  @batches.insert((id, start), batch)
+  true
 }

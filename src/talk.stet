@@ -1,13 +1,19 @@
 // Handles one connection: it reads each request, and sends the reply.
+import codec
 import error
+import io
 import net
+import sha256
 import server/listener
 import server/rate
-import ./protocol { Request }
+import ./download { Download }
+import ./protocol { Offset, Request }
 import ./readers
 import ./refusal { Refusal }
+import ./visit
 
 const max_line_size = 8_192  // enough for the longest path, and the rest of its request
+const max_piece_size = 65_536
 
 // A reader is kept for good, so one address may only add so many.
 const new_readers = rate.Rate { name: "new readers", n: 100, per: 1h }
@@ -17,15 +23,22 @@ pub const options: listener.Options = listener.Options {
   shutdown_timeout: 4s,
 }
 
-pub fn handle_connection(edit connection: listener.Connection) {
+type Session { caller: u64, download: Frozen<Download>? = none }
+
+pub fn handle_connection(edit connection: listener.Connection, root: Path) {
+  var session = Session { caller: connection.source() }
   loop {
     connection.mark_idle()  // A shutdown doesn't wait for a connection that is between requests.
     line = connection.read_line(max_line_size)
-    reply = respond(protocol.parse(line), connection.source()) catch e {
+    reply = session.respond(root, protocol.parse(line)) catch e {
       match e {
         // The client may be speaking another protocol, so its later lines mustn't run as commands.
         Refusal(:unknown) => return connection.send("ERR unknown\n")
         Refusal(reason) => concat(["ERR {reason.name}\n"])
+        io.Error(failure) => {
+          Log.line("can't read the collection: {failure}")
+          concat(["ERR down\n"])
+        }
         error.Error(failure) => {
           Log.line("can't use the saved data: {failure}")
           concat(["ERR down\n"])
@@ -37,14 +50,34 @@ pub fn handle_connection(edit connection: listener.Connection) {
   }
 }
 
-fn respond(request: Request, caller: u64) -> List<u8> {
+fn Session.respond(edit self, root: Path, request: Request) -> List<u8> {
   match request {
     :new(device) => {
-      if not rate.spend(new_readers, "{caller}", 1) { fail Refusal.busy }
+      if not rate.spend(new_readers, "{@caller}", 1) { fail Refusal.busy }
       concat(["OK {readers.register(device)}\n"])
+    }
+    :open(token) => {
+      @download = none
+      opened = visit.open(root, token)
+      reply = concat(["OK {opened.listing.size} {checksum(opened.listing)}\n"])
+      @download = opened
+      reply
+    }
+    :list(offset) => {
+      listing = (@download else fail Refusal.not_open).listing.bytes
+      piece(listing[offset..offset + piece_size(listing.size, offset)])
     }
   }
 }
+
+fn piece_size(total: Int, offset: Offset) -> Int fails Refusal {
+  if offset > total { fail Refusal.bad }
+  min(total - offset, max_piece_size)
+}
+
+fn piece(bytes: [u8]) -> List<u8> { concat(["PIECE {bytes.size} {checksum(bytes)}\n", bytes]) }
+
+fn checksum(bytes: [u8]) -> Text { codec.hex(sha256.sha256(bytes)) }
 
 pub fn send_goodbye(socket: net.Conn, reason: listener.EndReason) {
   match reason {
