@@ -2,6 +2,7 @@
 import io
 import sha256 { Sha256 }
 import tasks
+import ./refusal { Refusal }
 import ./tree
 
 // A file that's changed within one tick of the disk's clock keeps its time, and FAT's tick is 2 s.
@@ -94,6 +95,19 @@ fn add_file(edit catalog: Catalog, source: Str, opened: io.File) fails io.Error 
   })
 
   catalog.files[source] = File { stat, hash: hash.digest(), is_settled }
+}
+
+// Reads some of a file, as long as it's still the version that was scanned.
+pub fn read(root: Path, source: Str, file: File, offset: Int, size: Int) -> List<u8>
+    fails Refusal | io.Error {
+  opened = io.open(path_of(root, source)) catch io.Error { reason: :missing | :not_folder, .. } {
+    fail Refusal.changed
+  }
+
+  if opened.stat() != file.stat { fail Refusal.changed }
+  bytes = opened.read_exact(offset, size) else fail Refusal.changed
+  if opened.stat() != file.stat { fail Refusal.changed }
+  bytes
 }
 
 // No symbolic link can lead out of the collection from this path.

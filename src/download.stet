@@ -1,5 +1,6 @@
 // The collection as one reader gets it: each file's path, size and contents on their device.
 import codec
+import io
 import ./collection { Catalog, Hash }
 import ./names { Item, Names }
 import ./naming
@@ -53,4 +54,14 @@ fn listing_of(catalog: Catalog, names: Names, entries: Map<Text, Entry>) -> Text
   }
 
   listing
+}
+
+pub fn Download.entry(self, path: Str) -> Entry? { @entries.get(path) }
+
+pub fn Download.contents(self, root: Path, entry: Entry, offset: Int, size: Int) -> List<u8>
+    fails Refusal | io.Error {
+  require 0 <= offset and 0 <= size <= entry.size - offset
+
+  source = entry.item.source
+  collection.read(root, source, @catalog.files[source], offset, size)
 }

@@ -178,3 +178,55 @@ test "the server won't deliver its own data" {
       == 2
   })
 }
+
+// ## Pieces
+
+fn read_request(contents: [u8], offset: Int, path: Str) -> Text {
+  "READ {hash_of(contents)} {offset} {path}"
+}
+
+test "an interrupted file is resumed after a restart, without another listing" {
+  with_server(() => {
+    poster = List.filled_by(100_000, i => u8(i % 251))
+    write_file("comic/poster: 1.png", poster)
+    token = register(windows)
+    _ = listing_for("before", token)
+    first = fetch("before", read_request(poster, 0, "poster_ 1.png")) else panic("no piece")
+    expect first.size == 65_536
+
+    power_loss()
+    start([])
+    expect send("after", "OPEN {token}").starts_with("OK ")
+    rest = fetch("after", read_request(poster, first.size, "poster_ 1.png")) else panic("no piece")
+    expect first + rest == poster
+    expect fetch("after", read_request(poster, 100_000, "poster_ 1.png"))?.size == 0
+    expect send("after", read_request(poster, 100_001, "poster_ 1.png")) == "ERR bad"
+  })
+}
+
+test "a file that changes during a download isn't mixed with its new version" {
+  with_server(() => {
+    token = register(windows)
+    _ = listing_for("a", token)
+    wait(10s)
+    write_file("comic/2004/Who?.png", "FIRST")
+    remove_file("comic/2004/who?.png")
+    expect send("a", read_request("first", 2, "2004/Who_.png")) == "ERR changed"
+    expect send("a", read_request("second", 2, "2004/who__2.png")) == "ERR changed"
+
+    _ = listing_for("a", token)
+    expect send("a", read_request("first", 2, "2004/Who_.png")) == "ERR changed"
+    expect fetch("a", read_request("FIRST", 2, "2004/Who_.png"))?.utf8_lossy() == "RST"
+  })
+}
+
+test "only a path in the reader's own listing can be read" {
+  with_server(() => {
+    write_file("secret", "first")
+    expect send("a", read_request("first", 0, "2004/Who_.png")) == "ERR not_open"
+    _ = listing_for("a", register(windows))
+    for path in ["../secret", "/here/secret", "2004/Who?.png", "2004", ""] {
+      expect send("a", read_request("first", 0, path)) == "ERR missing"
+    }
+  })
+}

@@ -4,7 +4,11 @@ import ./refusal { Refusal }
 
 pub type Offset = Int where it >= 0
 
-pub type Request = new(Device) | open(token: Text) | list(offset: Offset)
+pub type Request =
+  | new(Device)
+  | open(token: Text)
+  | list(offset: Offset)
+  | read(hash: Text, offset: Offset, path: Text)
 
 pub fn parse(line: [u8]) -> Request fails Refusal {
   text = line.utf8() else fail Refusal.unknown
@@ -14,6 +18,7 @@ pub fn parse(line: [u8]) -> Request fails Refusal {
     "NEW" => parse_new(arguments)
     "OPEN" => :open(arguments)
     "LIST" => parse_size(arguments).map(offset => Request.list(offset))
+    "READ" => parse_read(arguments)
     else => fail Refusal.unknown
   }
 
@@ -42,6 +47,13 @@ fn parse_new(arguments: Str) -> Request? {
   }
 
   :new(limits)
+}
+
+// The path comes last, since it may have spaces.
+fn parse_read(arguments: Str) -> Request? {
+  (hash, rest) = arguments.cut(' ')
+  (offset, path) = (try rest).cut(' ')
+  :read(hash, try parse_size(offset), try path)
 }
 
 fn parse_size(digits: Str) -> Offset? { Offset.of(try digits.to_u64()) }

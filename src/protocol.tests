@@ -38,3 +38,5 @@ expect parse("") fails :unknown
 expect parse([0xff]) fails :unknown
 expect parse("LIST 5") == :list(5)
 expect parse("LIST -1") fails :bad
+expect parse("READ ab12 7 a b/c  d.png") == :read("ab12", 7, "a b/c  d.png")
+expect parse("READ ab12 7") fails :bad

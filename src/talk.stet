@@ -67,6 +67,14 @@ fn Session.respond(edit self, root: Path, request: Request) -> List<u8> {
       listing = (@download else fail Refusal.not_open).listing.bytes
       piece(listing[offset..offset + piece_size(listing.size, offset)])
     }
+    :read(hash, offset, path) => {
+      opened = @download else fail Refusal.not_open
+      entry = opened.entry(path) else fail Refusal.missing
+
+      // A reader that resumes a file mustn't get the rest of a newer version.
+      if hash != codec.hex(entry.hash) { fail Refusal.changed }
+      piece(opened.contents(root, entry, offset, piece_size(entry.size, offset)))
+    }
   }
 }
 
