@@ -1,0 +1,157 @@
+// Finds the links in an index page. It works on the page's bytes, so that everything else can be
+// delivered just as it is, in whatever encoding it has.
+import html
+import html/scan
+import ./spelling
+import ./tree
+import ./urls { Address }
+
+const spaces = ascii_set(" \t\n\r\u{c}")
+const srcset_separators = ascii_set(", \t\n\r\u{c}")
+
+// The bytes of a page from `start` up to `end`.
+pub data Span { start: Size, end: Size }
+
+pub data Link { span: Span, address: Address }
+
+// Only links into the collection are listed, in the order that they appear.
+pub data Page { bytes: List<u8>, links: List<Link> }
+
+pub fn is_page(path: Str) -> Bool {
+  spelling.split_extension(tree.name(path)).1.lower_ascii() is ".html" | ".htm"
+}
+
+// What has been found in a page so far.
+type Findings { urls: List<Span> = [], base: Span? = none }
+
+pub fn parse(path: Str, take file: List<u8>) -> Page {
+  bytes = from_utf16(file) else file
+  var found = Findings {}, at = 0
+  while at < bytes.size {
+    at = match scan.markup_at(bytes, at) {
+      :start_tag => found.read_element(bytes, at)
+      :end_tag => end_of_end_tag(bytes, at)
+      :empty_end_tag => at + "</>".size
+      :comment => scan.comment(bytes, at).end
+      :text => scan.text_end(bytes, at)
+    }
+  }
+
+  links = found.links(path, bytes)
+  Page { bytes, links }
+}
+
+// UTF-16 is the one encoding that doesn't write tags in ASCII. The byte order mark is converted
+// too, so a browser will take the result for UTF-8, whatever the page says.
+fn from_utf16(file: [u8]) -> List<u8>? {
+  is_big_endian = file.be16(0) == 0xfeff
+  if not is_big_endian and file.le16(0) != 0xfeff { return none }
+  units = file.chunks(2).filter_map(pair => if is_big_endian { pair.be16(0) } else { pair.le16(0) })
+  Text.from_utf16(units).into_bytes()
+}
+
+fn end_of_end_tag(bytes: [u8], start: Size) -> Size {
+  var attributes = List<scan.Attribute>()
+  scan.tag(bytes, start + "</".size, edit attributes)?.end else bytes.size
+}
+
+// Reads a start tag, and any text after it that can't hold tags. Returns where that ends.
+fn Findings.read_element(edit self, bytes: [u8], start: Size) -> Size {
+  var attributes = List<scan.Attribute>()
+  tag = scan.tag(bytes, start + 1, edit attributes) else return bytes.size
+  element = bytes[start + 1..tag.name_end].utf8_lossy().lower_ascii()
+  is_refresh = element == "meta"
+    and attributes.any(it => bytes[it.value_start..it.value_end].equals_no_case_ascii("refresh"))
+
+  for attribute in attributes {
+    value = Span { start: attribute.value_start, end: attribute.value_end }
+    match bytes[attribute.name_start..attribute.name_end].utf8_lossy().lower_ascii() {
+      "href" if element == "base" => @base = @base else value
+      "href" | "src" | "poster" | "background" => @urls.push(value)
+      "data" if element == "object" => @urls.push(value)
+      "content" if is_refresh => @read_refresh(bytes, value)
+      "srcset" => @read_srcset(bytes, value)
+      "style" => @read_css(bytes, value)
+      else => {}
+    }
+  }
+
+  if element is not ("script" | "style" | "title" | "textarea" | "xmp") { return tag.end }
+  end = scan.raw_text_end(bytes, tag.end, element)
+  if element == "style" { @read_css(bytes, Span { start: tag.end, end }) }
+  end
+}
+
+// Reads a value such as `5; url=next.html`.
+fn Findings.read_refresh(edit self, bytes: [u8], value: Span) {
+  label = bytes[value.start..value.end].lower_ascii().find_bytes("url=") else return
+  @urls.push(unquoted(bytes[..value.end], value.start + label + "url=".size, none))
+}
+
+// Reads a value such as `a.png 1x, b.png 2x`.
+fn Findings.read_srcset(edit self, bytes: [u8], value: Span) {
+  text = bytes[..value.end]
+  var at = text.skip(value.start, srcset_separators)
+  while at < text.size {
+    var end = at + (text[at..].find_in(spaces) else text.size - at)
+    while text[end - 1] == ',' { end -= 1 }
+
+    @urls.push(Span { start: at, end })
+    at = text.skip(end + text[end..].find_or_end(','), srcset_separators)
+  }
+}
+
+// Finds each `url(…)`.
+fn Findings.read_css(edit self, bytes: [u8], css: Span) {
+  lowered = bytes[css.start..css.end].lower_ascii()
+  var at = css.start
+  while lowered[at - css.start..].find_bytes("url(") is some(distance) {
+    url = unquoted(bytes[..css.end], at + distance + "url(".size, ')')
+    @urls.push(url)
+    at = url.end
+  }
+}
+
+// Returns the URL that begins at `from`. If it has no quotes, it runs up to `closer`.
+fn unquoted(text: [u8], from: Size, closer: u8?) -> Span {
+  at = text.skip(from, spaces)
+  for quote in ["\"", "'", "&quot;"] {
+    if text[at..].strip_prefix(quote) is some(rest) {
+      start = at + quote.size
+      return Span { start, end: start + (rest.find_bytes(quote) else rest.size) }
+    }
+  }
+
+  Span {
+    start: at,
+    end: if closer is some(c) { at + text[at..].find_or_end(c) } else { text.size },
+  }
+}
+
+fn Findings.links(self, path: Str, bytes: [u8]) -> List<Link> {
+  var links = List<Link>(), base = copy path
+  if @base is some(span) and span.start < span.end {
+    // If the base is on another site, so is every link.
+    base = urls.resolve(path, value_of(bytes, span))?.path else return []
+
+    // The adjusted links are written from the page itself, so that becomes the base.
+    links.push(Link { span, address: Address { path } })
+  }
+
+  for span in @urls {
+    if span.start == span.end { continue }
+    address = urls.resolve(base, value_of(bytes, span)) else continue
+    links.push(Link { span, address })
+  }
+
+  links.sort_by(link => link.span.start)
+  links
+}
+
+// Decodes an attribute's value. One that isn't UTF-8 is read as Windows-1252, which is also how
+// HTML reads the references from `&#128;` to `&#255;`.
+fn value_of(bytes: [u8], span: Span) -> Text {
+  written = bytes[span.start..span.end]
+  if written.utf8() is some(text) { return html.unescape_attribute(text) }
+  html.unescape_attribute(written.map(c => if c < 128 { "{Char(c)}" } else { "&#{c};" }).join(""))
+}

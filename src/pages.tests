@@ -1,0 +1,89 @@
+// Returns each link as it's written, and the path that it leads to.
+fn links_in(source: [u8]) -> List<Text> {
+  page = parse("2004/index.html", copy source)
+  page.links.map(
+    link => "{page.bytes[link.span.start..link.span.end].utf8_lossy()} -> {link.address.path}"
+  )
+}
+
+expect is_page("a/Index.HTM") and is_page("a.html") and not is_page("a.html/b.png")
+
+expect links_in(`<A HREF=a.html title="b.html"><img alt='>' src='../R&amp;D.png'></a>`)
+  == ["a.html -> 2004/a.html", "../R&amp;D.png -> R&D.png"]
+
+expect links_in(`<body background=a><video poster=b src=c><object data=d><p data=e>`)
+  == ["a -> 2004/a", "b -> 2004/b", "c -> 2004/c", "d -> 2004/d"]
+
+expect links_in(`<img srcset="a,1.png 1x,b.png, c.png 2x">`)
+  == ["a,1.png -> 2004/a,1.png", "b.png -> 2004/b.png", "c.png -> 2004/c.png"]
+
+expect links_in(`<meta http-equiv=Refresh content="0; URL=a.html"><meta content="url=b">`)
+  == ["a.html -> 2004/a.html"]
+
+expect links_in(
+  `<style>p { a: URL( "a).png" ); b: url(b) }</style><p style="a: url(&quot;c&quot;)">`
+) == ["a).png -> 2004/a).png", "b -> 2004/b", "c -> 2004/c"]
+
+test "what only looks like a link isn't one" {
+  source = each(
+    `<!-- <a href=a> -->`,
+    `<script>write("<a href=a>")</script>`,
+    `<textarea><a href=a></textarea>`,
+    `href="a" < a href=a>`,
+    `<a href="">`,
+    `<a href>`,
+    `<a href="a`,
+    `<a href="https://a.example/">`,
+    `<base href="https://a.example/"><a href=a>`,
+  )
+  expect links_in(source).is_empty()
+}
+
+test "a base applies to every link, and is itself a link to the page" {
+  expect links_in(`<a href=a><base href="/art/"><base href="/b/">`)
+    == ["a -> art/a", "/art/ -> 2004/index.html"]
+}
+
+test "a page may be in Windows-1252 or UTF-16" {
+  expect links_in(concat(["<a href=", [0xe9, 0x92], ">"])) == ["\u{fffd} -> 2004/é’"]
+
+  is_big_endian = each(true, false)
+  utf16 = "\u{feff}<a href=é>".to_utf16()
+    .flat_map(unit => copy (if is_big_endian { unit.be_bytes() } else { unit.le_bytes() })[..])
+  expect links_in(utf16) == ["é -> 2004/é"]
+}
+
+const scraps: List<Text> = [
+  "<a ",
+  "<img ",
+  "<base ",
+  "<style>",
+  "</style>",
+  "</",
+  "<!--",
+  ">",
+  " href=",
+  " srcset=",
+  " style=",
+  "<meta a=refresh content=",
+  "url(",
+  "url=",
+  ")",
+  "\"",
+  "'",
+  "&quot;",
+  ",",
+  " ",
+  "é",
+  "#",
+  "%",
+]
+
+test "however broken a page is, its links are in order and don't overlap" (picks: List<u8>) {
+  page = parse("a.html", picks.map(n => scraps[Int(n) % scraps.size]).join("").into_bytes())
+  var at = 0
+  for link in page.links {
+    expect at <= link.span.start <= link.span.end <= page.bytes.size
+    at = link.span.end
+  }
+}
