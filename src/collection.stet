@@ -2,6 +2,7 @@
 import io
 import sha256 { Sha256 }
 import tasks
+import ./pages { Page }
 import ./refusal { Refusal }
 import ./tree
 
@@ -17,7 +18,22 @@ pub data File { stat: io.Stat, hash: Hash, is_settled: Bool }
 pub data Catalog {
   folders: Set<Text> = Set(),
   files: Map<Text, File> = Map(),
-  left_out: Set<Text> = Set(),  // so that each is logged only once
+  pages: Map<Text, Frozen<Page>> = Map(),  // the files that are index pages
+  left_out: Set<Text> = Set(),             // so that each is logged only once
+}
+
+pub type Target = folder(Str) | file(Str)
+
+// Returns what a link to this path opens. As on a web site, a folder's index page stands for it.
+pub fn Catalog.target_of(self, path: Str) -> Target? {
+  if @files.has(path) { return :file(path) }
+  folder = path.trim_suffix("/")
+  if not folder.is_empty() and not @folders.has(folder) { return none }
+  for name in ["index.html", "index.htm"] {
+    if @files.position(tree.join(folder, name)) is some(at) { return :file(@files.key_at(at)) }
+  }
+
+  :folder(folder)
 }
 
 pub fn Catalog.is_same_as(self, other: Catalog) -> Bool {
@@ -77,6 +93,7 @@ fn scan_entry(
   } else if stat.kind is :file {
     if previous.files.get(source) is some(file) and file.stat == stat and file.is_settled {
       catalog.files[source] = file
+      if previous.pages.get(source) is some(page) { catalog.pages[source] = page }
     } else {
       add_file(edit catalog, source, io.open(path))
     }
@@ -88,13 +105,18 @@ fn add_file(edit catalog: Catalog, source: Str, opened: io.File) fails io.Error 
   stat = opened.stat()
   now = Clock.now()
   is_settled = not (now - settling_time < stat.modified.moment() < now + settling_time)
-  var hash = Sha256.new()
+  is_page = pages.is_page(source)
+  var hash = Sha256.new(), bytes = List<u8>()
   opened.read_with(chunk => {
     hash.add(chunk)
+    if is_page { bytes.extend(chunk) }
     if not tasks.yield_now() { fail opened.error(:canceled) }
   })
 
   catalog.files[source] = File { stat, hash: hash.digest(), is_settled }
+  if is_page {
+    catalog.pages[source] = Frozen.of(pages.parse(source, bytes))
+  }
 }
 
 // Reads some of a file, as long as it's still the version that was scanned.

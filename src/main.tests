@@ -230,3 +230,18 @@ test "only a path in the reader's own listing can be read" {
     }
   })
 }
+
+test "a page's links are adjusted, and a new strip changes the page but not its name" {
+  with_server(() => {
+    write_file("comic/all?.html", `<img src="2004/Who%3F.png"><img src="2004/WHO%3F.png">`)
+    token = register(windows)
+    _ = listing_for("a", token)
+    before = `<img src="2004/Who_.png"><img src="2004/WHO%3F.png">`
+    expect fetch("a", read_request(before, 0, "all_.html"))?.utf8_lossy() == before
+
+    write_file("comic/2004/WHO?.png", "third")
+    _ = listing_for("a", token)
+    after = `<img src="2004/Who_.png"><img src="2004/WHO__3.png">`
+    expect fetch("a", read_request(after, 0, "all_.html"))?.utf8_lossy() == after
+  })
+}

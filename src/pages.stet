@@ -21,6 +21,24 @@ pub fn is_page(path: Str) -> Bool {
   spelling.split_extension(tree.name(path)).1.lower_ascii() is ".html" | ".htm"
 }
 
+// Appends some of the page to `out`. Each link is replaced by what `adjust` returns, if anything.
+pub fn Page.write(self, edit out: List<u8>, span: Span, adjust: fn(Link) -> Text?) {
+  var at = span.start
+  for link in @links_in(span) {
+    url = adjust(link) else continue
+    out.extend(@bytes[at..link.span.start])
+    out.extend(url)
+    at = link.span.end
+  }
+
+  out.extend(@bytes[at..span.end])
+}
+
+fn Page.links_in(self, span: Span) -> [Link] {
+  first = @links.partition_point(link => link.span.end <= span.start)
+  @links[first..@links.partition_point(link => link.span.end <= span.end)]
+}
+
 // What has been found in a page so far.
 type Findings { urls: List<Span> = [], base: Span? = none }
 
@@ -135,7 +153,7 @@ fn Findings.links(self, path: Str, bytes: [u8]) -> List<Link> {
     base = urls.resolve(path, value_of(bytes, span))?.path else return []
 
     // The adjusted links are written from the page itself, so that becomes the base.
-    links.push(Link { span, address: Address { path } })
+    links.push(Link { span, address: Address { path, suffix: "#", fragment: "" } })
   }
 
   for span in @urls {

@@ -23,7 +23,7 @@ pub const options: listener.Options = listener.Options {
   shutdown_timeout: 4s,
 }
 
-type Session { caller: u64, download: Frozen<Download>? = none }
+type Session { caller: u64, download: Download? = none }
 
 pub fn handle_connection(edit connection: listener.Connection, root: Path) {
   var session = Session { caller: connection.source() }
@@ -68,7 +68,7 @@ fn Session.respond(edit self, root: Path, request: Request) -> List<u8> {
       piece(listing[offset..offset + piece_size(listing.size, offset)])
     }
     :read(hash, offset, path) => {
-      opened = @download else fail Refusal.not_open
+      edit opened = @download else fail Refusal.not_open
       entry = opened.entry(path) else fail Refusal.missing
 
       // A reader that resumes a file mustn't get the rest of a newer version.

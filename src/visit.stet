@@ -23,7 +23,7 @@ fn LatestScan.catalog(self) -> Frozen<Catalog> { @latest }
 
 fn LatestScan.replace(edit self, take catalog: Frozen<Catalog>) { @latest = catalog }
 
-pub fn open(root: Path, token: Str) -> Frozen<Download> {
+pub fn open(root: Path, token: Str) -> Download {
   reader = readers.find(token) else fail Refusal.missing
   in_slot("reader {token}", 1, () => {
     catalog = in_slot("scan", 1, () => rescan(root))
@@ -42,7 +42,7 @@ fn rescan(root: Path) -> Frozen<Catalog> {
   Scans.catalog()
 }
 
-fn plan_and_save(reader: readers.Reader, catalog: Frozen<Catalog>) -> Frozen<Download> {
+fn plan_and_save(reader: readers.Reader, catalog: Frozen<Catalog>) -> Download {
   // Nothing is returned until its names are on the disk.
   claim if succeeds { readers.save_names returned _ }
 
@@ -51,6 +51,6 @@ fn plan_and_save(reader: readers.Reader, catalog: Frozen<Catalog>) -> Frozen<Dow
   planned = cores.compute(
     () => Frozen.of(download.plan(catalog, readers.restore(reader.device, saved)))
   ) else fail Refusal.busy
-  readers.save_names(reader.id, planned.names, saved.size)
-  planned
+  readers.save_names(reader.id, planned.layout.names, saved.size)
+  planned.into_owned()
 }
