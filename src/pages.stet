@@ -1,5 +1,5 @@
-// Finds the links in an index page. It works on the page's bytes, so that everything else can be
-// delivered just as it is, in whatever encoding it has.
+// Finds the links in an index page, and the places where it could be cut. It works on the page's
+// bytes, so that everything else can be delivered just as it is, in whatever encoding it has.
 import html
 import html/scan
 import ./spelling
@@ -8,14 +8,21 @@ import ./urls { Address }
 
 const spaces = ascii_set(" \t\n\r\u{c}")
 const srcset_separators = ascii_set(", \t\n\r\u{c}")
+const text_break_spacing = 256  // Long text may be cut at a space after about this many bytes.
 
 // The bytes of a page from `start` up to `end`.
 pub data Span { start: Size, end: Size }
 
 pub data Link { span: Span, address: Address }
 
-// Only links into the collection are listed, in the order that they appear.
-pub data Page { bytes: List<u8>, links: List<Link> }
+pub data Page {
+  bytes: List<u8>,
+  links: List<Link>,         // those into the collection, in order
+  anchors: Map<Text, Size>,  // where each fragment leads
+  breaks: List<Size>,        // where the page may be cut, in order
+  body_start: Size,          // 0 if the page doesn't mark it
+  is_utf8: Bool,
+}
 
 pub fn is_page(path: Str) -> Bool {
   spelling.split_extension(tree.name(path)).1.lower_ascii() is ".html" | ".htm"
@@ -34,13 +41,33 @@ pub fn Page.write(self, edit out: List<u8>, span: Span, adjust: fn(Link) -> Text
   out.extend(@bytes[at..span.end])
 }
 
+// Returns how many bytes `write` would append.
+pub fn Page.size_of(self, span: Span, adjust: fn(Link) -> Text?) -> Int {
+  var size = span.end - span.start
+  for link in @links_in(span) {
+    if adjust(link) is some(url) { size += url.size - (link.span.end - link.span.start) }
+  }
+
+  size
+}
+
+pub fn Page.head(self) -> Span { Span { start: 0, end: @body_start } }
+
 fn Page.links_in(self, span: Span) -> [Link] {
   first = @links.partition_point(link => link.span.end <= span.start)
   @links[first..@links.partition_point(link => link.span.end <= span.end)]
 }
 
 // What has been found in a page so far.
-type Findings { urls: List<Span> = [], base: Span? = none }
+type Findings {
+  urls: List<Span> = [],
+  base: Span? = none,
+  anchors: Map<Text, Size> = Map(),
+  breaks: List<Size> = [],
+  body_start: Size = 0,
+  kept_whole: Text? = none,  // the name of an open element that mustn't be cut
+  contents_start: Size = 0,  // where the contents of the latest element begin
+}
 
 pub fn parse(path: Str, take file: List<u8>) -> Page {
   bytes = from_utf16(file) else file
@@ -48,15 +75,23 @@ pub fn parse(path: Str, take file: List<u8>) -> Page {
   while at < bytes.size {
     at = match scan.markup_at(bytes, at) {
       :start_tag => found.read_element(bytes, at)
-      :end_tag => end_of_end_tag(bytes, at)
+      :end_tag => found.read_end_tag(bytes, at)
       :empty_end_tag => at + "</>".size
       :comment => scan.comment(bytes, at).end
-      :text => scan.text_end(bytes, at)
+      :text => found.read_text(bytes, at)
     }
   }
 
   links = found.links(path, bytes)
-  Page { bytes, links }
+  is_utf8 = bytes.utf8() is not none
+  Page {
+    bytes,
+    links,
+    anchors: take found.anchors,
+    breaks: take found.breaks,
+    body_start: found.body_start,
+    is_utf8,
+  }
 }
 
 // UTF-16 is the one encoding that doesn't write tags in ASCII. The byte order mark is converted
@@ -68,9 +103,25 @@ fn from_utf16(file: [u8]) -> List<u8>? {
   Text.from_utf16(units).into_bytes()
 }
 
-fn end_of_end_tag(bytes: [u8], start: Size) -> Size {
+fn Findings.read_text(edit self, bytes: [u8], start: Size) -> Size {
+  end = scan.text_end(bytes, start)
+  var at = start + text_break_spacing
+  while at < end and bytes[at..end].find_in(spaces) is some(distance) {
+    @add_break(at + distance)
+    at += distance + text_break_spacing
+  }
+
+  end
+}
+
+fn Findings.read_end_tag(edit self, bytes: [u8], start: Size) -> Size {
   var attributes = List<scan.Attribute>()
-  scan.tag(bytes, start + "</".size, edit attributes)?.end else bytes.size
+  name_start = start + "</".size
+  tag = scan.tag(bytes, name_start, edit attributes) else return bytes.size
+  element = bytes[name_start..tag.name_end].utf8_lossy().lower_ascii()
+  if @kept_whole == element { @kept_whole = none }
+  if element == "head" { @body_start = tag.end }
+  tag.end
 }
 
 // Reads a start tag, and any text after it that can't hold tags. Returns where that ends.
@@ -81,10 +132,23 @@ fn Findings.read_element(edit self, bytes: [u8], start: Size) -> Size {
   is_refresh = element == "meta"
     and attributes.any(it => bytes[it.value_start..it.value_end].equals_no_case_ascii("refresh"))
 
+  // A link ends the one before it, even if that was never closed.
+  if element == "a" and @kept_whole == "a" { @kept_whole = none }
+  @add_break(start)
+  if not html.is_void(element) { @contents_start = tag.end }
+  if element == "body" { @body_start = tag.end }
+  if is_kept_whole(element) and not tag.is_self_closing { @keep_whole(element) }
+
   for attribute in attributes {
     value = Span { start: attribute.value_start, end: attribute.value_end }
     match bytes[attribute.name_start..attribute.name_end].utf8_lossy().lower_ascii() {
       "href" if element == "base" => @base = @base else value
+      "href" if element == "a" => {
+        @urls.push(value)
+        @keep_whole(element)
+      }
+      "id" => @add_anchor(value_of(bytes, value), start)
+      "name" if element == "a" => @add_anchor(value_of(bytes, value), start)
       "href" | "src" | "poster" | "background" => @urls.push(value)
       "data" if element == "object" => @urls.push(value)
       "content" if is_refresh => @read_refresh(bytes, value)
@@ -98,6 +162,25 @@ fn Findings.read_element(edit self, bytes: [u8], start: Size) -> Size {
   end = scan.raw_text_end(bytes, tag.end, element)
   if element == "style" { @read_css(bytes, Span { start: tag.end, end }) }
   end
+}
+
+// If a sheet ended inside one of these, its link to the next sheet wouldn't be shown.
+fn is_kept_whole(element: Str) -> Bool {
+  element is "select" | "template" | "noscript" | "noframes" | "iframe" | "object" | "video"
+    | "audio" | "svg"
+}
+
+fn Findings.keep_whole(edit self, element: Str) {
+  if @kept_whole is none { @kept_whole = element }
+}
+
+// A start tag stays with whatever follows it, so that a sheet doesn't end in an empty heading.
+fn Findings.add_break(edit self, at: Size) {
+  if @kept_whole is none and at != @contents_start { @breaks.push(at) }
+}
+
+fn Findings.add_anchor(edit self, name: Str, at: Size) {
+  _ = @anchors.get_or_insert(urls.decode(name), at)
 }
 
 // Reads a value such as `5; url=next.html`.

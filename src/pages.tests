@@ -79,11 +79,14 @@ const scraps: List<Text> = [
   "%",
 ]
 
-test "however broken a page is, its links are in order and don't overlap" (picks: List<u8>) {
+test "however broken a page is, its links are in order, and overlap no link or break" (
+  picks: List<u8>,
+) {
   page = parse("a.html", picks.map(n => scraps[Int(n) % scraps.size]).join("").into_bytes())
   var at = 0
   for link in page.links {
     expect at <= link.span.start <= link.span.end <= page.bytes.size
+    expect not page.breaks.any(cut => link.span.start < cut < link.span.end)
     at = link.span.end
   }
 }

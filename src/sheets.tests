@@ -1,0 +1,66 @@
+fn long_url(link: Link) -> Text? { "renamed/{link.address.path}" }
+
+fn sheets_of(source: Str) -> Sheets? {
+  cut(Frozen.of(pages.parse("a.html", copy source.bytes)), 4_096, long_url)
+}
+
+fn texts_of(source: Str) -> List<Text> {
+  sheets = sheets_of(source) else panic("the page wasn't cut")
+  List.filled_by(sheets.count(), i => {
+    bytes = sheets.render(i + 1, long_url, _ => "%20".repeat(device.max_name_size))
+    expect bytes.size <= 4_096
+    bytes.into_text() else panic("a character was cut in two")
+  })
+}
+
+// Joins the sheets again, without what was added to them.
+fn joined(texts: [Text], opening: Str) -> Text {
+  texts.join("").replace(onward_link("%20".repeat(device.max_name_size)) + opening, "")
+}
+
+test "a page is cut only if it's too large once its links are adjusted" {
+  filler = "a ".repeat(2_039)
+  expect texts_of("{filler}<a href=b>").map(text => text.size) == [4_096]
+  expect texts_of("{filler}<a href=bc>").size == 2
+}
+
+test "each sheet has the page's head and whole links, and nothing is lost" {
+  head = "<html><head><link href=a.css></head><body>"
+  source = head
+    + List.filled_by(300, day => "<li id=d{day}><a href={day}.png><b>Day</b> {day}</a>\n").join("")
+  texts = texts_of(source)
+  new_head = head.replace("href=", "href=renamed/")
+  expect joined(texts, new_head) == source.replace("href=", "href=renamed/")
+  for text in texts {
+    expect text.starts_with("{new_head}<li ") and text.count("<a ") == text.count("</a>")
+  }
+
+  sheets = sheets_of(source) else panic("the page wasn't cut")
+  for day in 0..300 {
+    number = sheets.number_with("d{day}") else panic("an anchor is missing")
+    expect texts[number - 1].contains("<li id=d{day}>")
+  }
+}
+
+test "long text is cut between words, and keeps its encoding without a head" {
+  source = "<p>" + "café ".repeat(3_000)
+  texts = texts_of(source)
+  expect texts[1].starts_with("\u{feff} café")
+  expect joined(texts, byte_order_mark) == source
+}
+
+test "a page can't be cut inside a script, a tag, a link or a menu" {
+  long = "<b>a b</b>".repeat(500)
+  source = each(
+    "<script>{long}</script>",
+    "<img alt='{long}'>",
+    "<a href=a>{long}</a>",
+    "<select>{long}</select>",
+  )
+  expect sheets_of(source) is none
+}
+
+test "an anchor or a link that's never closed doesn't stop a page from being cut" {
+  expect texts_of("<a name=top>" + "<p>word".repeat(1_000)).size == 3
+  expect texts_of("<a href=a>word".repeat(300)).size == 3
+}
