@@ -8,7 +8,10 @@ import ./names { Item, Names }
 import ./refusal { Refusal }
 
 // One file on the device.
-pub data Entry { item: Item, size: Int, hash: Hash }
+pub data Entry { source: Text, origin: Origin, size: Int, hash: Hash }
+
+// Where an entry's bytes come from.
+pub type Origin = disk | sheet(number: Int)
 
 pub type Download {
   pub readonly layout: Layout,
@@ -16,7 +19,7 @@ pub type Download {
   pub readonly listing: Text,
 
   // Pages are adjusted again when they're read, and the latest is kept for its other pieces.
-  latest_page: (Item, List<u8>)? = none,
+  latest_sheet: (Entry, List<u8>)? = none,
 }
 
 // Fits the collection to a reader's device, adding to the names that they already have.
@@ -32,21 +35,33 @@ pub fn plan(take catalog: Frozen<Catalog>, take names: Names) -> Download fails 
 fn entries_of(fitted: Layout) -> Map<Text, Entry> {
   var entries = Map<Text, Entry>()
   for source, _ in fitted.catalog.files {
-    item = Item { source, role: :file }
-    entries[fitted.names.path_of(item)] = entry_for(fitted, item)
+    for item in fitted.items_for(source) {
+      entry = entry_for(fitted, item)
+      if entry.origin is not :disk and entry.size > fitted.names.device.max_file {
+        panic("each file was cut to fit")
+      }
+
+      entries[fitted.names.path_of(item)] = entry
+    }
   }
 
   entries
 }
 
 fn entry_for(fitted: Layout, item: Item) -> Entry {
-  if fitted.catalog.pages.has(item.source) {
-    bytes = fitted.render(item.source)
-    return Entry { item, size: bytes.size, hash: sha256.sha256(bytes) }
+  source = item.source
+  file = fitted.catalog.files[source]
+  match item.role {
+    :file if fitted.catalog.pages.has(source) => sheet_entry(fitted, source, 1)
+    :file => Entry { source, origin: :disk, size: file.stat.size, hash: file.hash }
+    :sheet(number) => sheet_entry(fitted, source, number)
+    :folder => panic("a file never becomes a folder")
   }
+}
 
-  file = fitted.catalog.files[item.source]
-  Entry { item, size: file.stat.size, hash: file.hash }
+fn sheet_entry(fitted: Layout, source: Str, number: Int) -> Entry {
+  bytes = fitted.render(source, number)
+  Entry { source, origin: :sheet(number), size: bytes.size, hash: sha256.sha256(bytes) }
 }
 
 // A folder comes before everything that's in it.
@@ -71,17 +86,17 @@ pub fn Download.contents(edit self, root: Path, entry: Entry, offset: Int, size:
     fails Refusal | io.Error {
   require 0 <= offset and 0 <= size <= entry.size - offset
 
-  source = entry.item.source
-  if not @layout.catalog.pages.has(source) {
-    return collection.read(root, source, @layout.catalog.files[source], offset, size)
-  }
+  match entry.origin {
+    :disk => collection.read(root, entry.source, @layout.catalog.files[entry.source], offset, size)
+    :sheet(number) => {
+      bytes = match take @latest_sheet.take() {
+        some((latest, kept)) if latest == entry => kept
+        else => @layout.render(entry.source, number)
+      }
 
-  bytes = match @latest_page.take() {
-    some((item, kept)) if item == entry.item => kept
-    else => @layout.render(source)
+      piece = copy bytes[offset..offset + size]
+      @latest_sheet = (entry, bytes)
+      piece
+    }
   }
-
-  piece = copy bytes[offset..offset + size]
-  @latest_page = (entry.item, bytes)
-  piece
 }

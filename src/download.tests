@@ -23,7 +23,7 @@ fn download_with(edit names: Names, files: [(Str, Str)]) -> Saved {
       bytes.append(planned.contents("comic", entry, offset, min(3_000, entry.size - offset)))
     }
 
-    expect size == "{bytes.size}"
+    expect size == "{bytes.size}" and bytes.size <= names.device.max_file
     saved[path] = bytes.utf8_lossy()
   }
 
@@ -81,4 +81,54 @@ test "a page's base is replaced by the page itself" {
 test "broken links and links to other sites are left as they were" {
   page = `<a href="gone?.png"><a href="https://a.example/a b"><a href=a.html/>`
   expect download_to(windows, [("a.html", page)])["a.html"] == page
+}
+
+// ## Large pages
+
+const small_files = Device { ..windows, max_file: 4_096 }
+
+fn archive_of(days: Int) -> Text {
+  List
+    .filled_by(days, day => "<p id=d{day}><a href=\"#d{(day + 1) % days}\">Day {day}</a>\n")
+    .join("")
+}
+
+test "a page that outgrows the device keeps its name, and goes on in more sheets" {
+  var names = Names(small_files)
+  expect download_with(edit names, [("all?.html", archive_of(10))])
+    == Map.of_pairs([("all_.html", archive_of(10))])
+
+  saved =
+    download_with(edit names, [("all?.html", archive_of(150)), ("all_.2.html", "another page")])
+  expect saved.keys() == ["all_.html", "all_.2_2.html", "all_.3.html", "all_.2.html"]
+  expect saved["all_.html"].ends_with("<a rel=\"next\" href=\"all_.2_2.html\">Continued</a></p>\n")
+  expect saved["all_.3.html"].ends_with("<a href=\"all_.html#d0\">Day 149</a>\n")
+}
+
+test "a link to an anchor leads to the sheet that has it, however long that sheet's name is" {
+  name = "{"é".repeat(40)}.html"
+  index = List.filled_by(200, day => "<a href=\"{name}#d{day}\">{day}</a>").join("")
+  saved = download_to(small_files, [(name, archive_of(200)), ("index.html", index)])
+  var link_count = 0
+  for path, text in saved {
+    for rest in text.split_text("<a href=\"").list()[1..] {
+      (file, anchor) = rest.cut('"').0.cut('#')
+      target: Text = if file.is_empty() {
+        path
+      } else {
+        file.percent_decode() else panic("a bad URL")
+      }
+
+      expect saved[target].contains("<p id={anchor else "none"}>")
+      link_count += 1
+    }
+  }
+
+  expect link_count == 400
+}
+
+test "a second download of the same collection is the same" {
+  var names = Names(small_files)
+  first = download_with(edit names, [("a.html", archive_of(1_000))])
+  expect download_with(edit names, []) == first
 }

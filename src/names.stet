@@ -5,7 +5,10 @@ import ./device { Device }
 // Something that needs a path on the device. `source` is its path in the collection.
 pub data Item { source: Text, role: Role }
 
-pub type Role = folder | file
+pub type Role =
+  | folder
+  | file        // a whole file, or a page's first sheet
+  | sheet(Int)  // a later sheet, numbered from 2
 
 pub type Names {
   pub readonly device: Device,
@@ -42,5 +45,7 @@ pub fn Names.add(edit self, take item: Item, take path: Text) -> Bool {
 }
 
 pub fn Names.path_of(self, item: Item) -> Str {
+  from self
+
   @paths.get(item) else panic("an item is named before it's used")
 }

@@ -15,22 +15,29 @@ pub fn name_all(edit names: Names, items: [Item]) fails Refusal {
 
   // Folders come before what's in them, and a name that fits before a substitute that could take
   // it.
-  var new = items.filter_map(item => if names.paths.has(item) {
-    none
-  } else {
-    (turn(names.device, item), item)
-  })
+  var new =
+    items.filter_map(item => if names.paths.has(item) { none } else { (turn(names, item), item) })
 
   new.sort_by(((order, _)) => order)
   for (_, item) in new { name_one(edit names, item) }
 }
 
-fn turn(device: Device, item: Item) -> (Int, Bool) {
-  wanted = wanted_name(item)
-  (item.source.count("/"), spelling.respell(device, wanted, device.max_name) != wanted)
+fn turn(names: Names, item: Item) -> (Int, Bool) {
+  wanted = wanted_name(names, item)
+  (item.source.count("/"), spelling.respell(names.device, wanted, names.device.max_name) != wanted)
 }
 
-fn wanted_name(item: Item) -> Text { tree.name(item.source) }
+fn wanted_name(names: Names, item: Item) -> Text {
+  match item.role {
+    :folder | :file => tree.name(item.source)
+    :sheet(number) => "{front_stem(names, item.source)}.{number}.html"
+  }
+}
+
+// A file's pieces are named after the page that leads to them, so that they sort together.
+fn front_stem(names: Names, source: Str) -> Str {
+  spelling.split_extension(tree.name(names.path_of(Item { source, role: :file }))).0
+}
 
 fn name_one(edit names: Names, item: Item) fails Refusal {
   claim names.keeps(old names)
@@ -39,7 +46,7 @@ fn name_one(edit names: Names, item: Item) fails Refusal {
   room = room_for(names.device, folder, item) else return
   if names.paths.size >= max_names { fail Refusal.too_many }
 
-  wanted = wanted_name(item)
+  wanted = wanted_name(names, item)
   number = first_free_number(
     names.paths.size,
     n => names.is_free(tree.join(folder, spelling.respell(names.device, wanted, room, n))),
