@@ -5,13 +5,14 @@ import sha256
 import ./collection { Catalog, Hash }
 import ./layout { Layout }
 import ./names { Item, Names }
+import ./parts
 import ./refusal { Refusal }
 
-// One file on the device.
+// One file on the device. A part has the hash of the whole file that it belongs to.
 pub data Entry { source: Text, origin: Origin, size: Int, hash: Hash }
 
 // Where an entry's bytes come from.
-pub type Origin = disk | sheet(number: Int)
+pub type Origin = disk(start: Int) | sheet(number: Int)
 
 pub type Download {
   pub readonly layout: Layout,
@@ -37,10 +38,7 @@ fn entries_of(fitted: Layout) -> Map<Text, Entry> {
   for source, _ in fitted.catalog.files {
     for item in fitted.items_for(source) {
       entry = entry_for(fitted, item)
-      if entry.origin is not :disk and entry.size > fitted.names.device.max_file {
-        panic("each file was cut to fit")
-      }
-
+      if entry.size > fitted.names.device.max_file { panic("each file was cut to fit") }
       entries[fitted.names.path_of(item)] = entry
     }
   }
@@ -53,7 +51,12 @@ fn entry_for(fitted: Layout, item: Item) -> Entry {
   file = fitted.catalog.files[source]
   match item.role {
     :file if fitted.catalog.pages.has(source) => sheet_entry(fitted, source, 1)
-    :file => Entry { source, origin: :disk, size: file.stat.size, hash: file.hash }
+    :file => Entry { source, origin: :disk(0), size: file.stat.size, hash: file.hash }
+    :part(number) => {
+      range = parts.range(file.stat.size, fitted.names.device.max_file, number)
+      Entry { source, origin: :disk(range.start), size: range.size, hash: file.hash }
+    }
+    :contents => sheet_entry(fitted, source, 1)
     :sheet(number) => sheet_entry(fitted, source, number)
     :folder => panic("a file never becomes a folder")
   }
@@ -87,7 +90,8 @@ pub fn Download.contents(edit self, root: Path, entry: Entry, offset: Int, size:
   require 0 <= offset and 0 <= size <= entry.size - offset
 
   match entry.origin {
-    :disk => collection.read(root, entry.source, @layout.catalog.files[entry.source], offset, size)
+    :disk(start) =>
+      collection.read(root, entry.source, @layout.catalog.files[entry.source], start + offset, size)
     :sheet(number) => {
       bytes = match take @latest_sheet.take() {
         some((latest, kept)) if latest == entry => kept

@@ -1,5 +1,6 @@
 import system { FakeDisk }
 import ./device { Device }
+import ./tree
 
 with Fs, Disk, FileInfo, FileControl = FakeDisk.new()
 
@@ -131,4 +132,68 @@ test "a second download of the same collection is the same" {
   var names = Names(small_files)
   first = download_with(edit names, [("a.html", archive_of(1_000))])
   expect download_with(edit names, []) == first
+}
+
+// ## Large files
+
+fn poster_of(size: Int) -> Text { List.filled_by(size, i => "{i} ").join("")[..size] }
+
+// Joins the parts that a contents page lists, following it through its sheets.
+fn joined(saved: Saved, contents_path: Str) -> Text {
+  var whole = ""
+  for rest in saved[contents_path].split_text("<a ") {
+    (kind, url) = rest.cut_text(" href=\"")
+    name = (url else continue).cut('"').0.percent_decode() else panic("a bad URL")
+    path = tree.join(tree.parent(contents_path), name)
+    if kind == "download" { whole.add(saved[path]) }
+    if kind == "rel=\"next\"" { whole.add(joined(saved, path)) }
+  }
+
+  whole
+}
+
+test "a file is split only if it's over the limit" {
+  expect download_to(small_files, [
+    ("a.png", poster_of(4_096)),
+    ("b.png", poster_of(4_097)),
+    ("c", ""),
+  ]).keys() == ["a.png", "b.png.html", "b.png.001", "b.png.002", "c"]
+}
+
+test "a link to a split file leads to a page of its parts, and a picture gets such a link" {
+  poster = poster_of(each(8_192, 500_000))
+  saved = download_to(small_files, [
+    ("art/a:.png", poster),
+    ("art/a_.png.001", "another file"),
+    ("index.html", `<a href=art/a:.png>a</a><img src=art/a:.png>`),
+  ])
+  expect saved["index.html"]
+    == `<a href=art/a_.png.html>a</a><img src=art/a_.png.html><a href="art/a_.png.html">[This picture is in parts]</a>`
+  expect joined(saved, "art/a_.png.html") == poster
+  expect saved["art/a_.png.001"] == "another file"
+}
+
+test "a file that grows past the limit and shrinks again gets its first name back" {
+  var names = Names(small_files)
+  expect download_with(edit names, [("a?", "small")]).keys() == ["a_"]
+  expect download_with(edit names, [("a?", poster_of(5_000))]).keys()
+    == ["a_.html", "a_.001", "a_.002"]
+  expect download_with(edit names, [("a?", "small")]).keys() == ["a_"]
+}
+
+test "a page that can't be cut is split, and its links are on its contents page" {
+  page =
+    "<script>{poster_of(5_000)}</script><a href=b%3F.png?{"x".repeat(5_000)}>b</a><a href=gone>"
+  saved = download_to(small_files, [("a.html", page), ("b?.png", "strip")])
+  expect joined(saved, "a.html") == page
+  expect saved["a.html"].ends_with(
+    "<p>It has these links.</p>\n<p><a href=\"b_.png\">b?.png</a></p>\n"
+  )
+}
+
+test "the longest possible link fits on a contents page" {
+  far = "{"é".repeat(100)}/{"é".repeat(100)}/{"é".repeat(100)}/{"&".repeat(255)}"
+  page = "<script>{poster_of(5_000)}</script><a href='/{far}#{"x".repeat(255)}'>"
+  saved = download_to(small_files, [("{"a/".repeat(250)}a.html", page), (far, "strip")])
+  expect saved.any((_, text) => text.contains("../".repeat(240)))
 }

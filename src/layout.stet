@@ -1,18 +1,23 @@
 // Decides where each file goes on a reader's device, and adjusts the pages' links to match.
 import ./collection { Catalog, Target }
+import ./contents
 import ./names { Item, Names }
 import ./naming
 import ./pages { Link, Page }
+import ./parts
 import ./refusal { Refusal }
 import ./sheets { Sheets }
 import ./tree
-import ./urls
+import ./urls { Address }
 
 pub type Layout {
   pub readonly catalog: Frozen<Catalog>,
   pub readonly names: Names,
-  sheets: Map<Text, Sheets> = Map(),  // for each page
+  paged: Map<Text, Paged> = Map(),  // each file that isn't delivered just as it is
 }
+
+// The sheets are the file's own, or if it has parts, those of its contents page.
+data Paged { sheets: Sheets, part_count: Int = 0 }
 
 // For each page that has been cut, the path of the sheet that takes the most bytes to link to.
 type WidestSheets = Map<Text, Text>
@@ -23,10 +28,39 @@ pub fn Layout.new(take catalog: Frozen<Catalog>, take names: Names) -> Layout fa
 
   var layout = Layout { catalog, names }, items = List<Item>()
   for source in layout.catalog.folders { items.push(Item { source, role: :folder }) }
-  for source, _ in layout.catalog.files { items.push(Item { source, role: :file }) }
+  for source, _ in layout.catalog.files { items.push(layout.sheet_item(source, 1)) }
   naming.name_all(edit layout.names, items)
+  layout.split_files()
   layout.fit_pages()
   layout
+}
+
+// Whether a file that isn't a page is too large for the device.
+fn Layout.is_oversized(self, source: Str) -> Bool {
+  @catalog.files[source].stat.size > @names.device.max_file and not @catalog.pages.has(source)
+}
+
+fn Layout.split_files(edit self) fails Refusal {
+  claim @names.keeps(old @names)
+
+  catalog = copy @catalog
+  for source, _ in catalog.files {
+    if @is_oversized(source) { @split(source, [], WidestSheets()) }
+  }
+}
+
+fn Layout.split(edit self, source: Str, links: [Address], widest: WidestSheets) fails Refusal {
+  claim @names.keeps(old @names)
+
+  part_count = parts.count(@catalog.files[source].stat.size, @names.device.max_file)
+  if part_count > naming.max_names { fail Refusal.too_many }
+  items = part_items(source, part_count)
+  naming.name_all(edit @names, items)
+
+  page = contents.page(source, items.map(item => copy tree.name(@names.path_of(item))), links)
+  cut = @cut(source, Frozen.of(page), widest)
+    else panic("each line of a contents page fits a sheet")
+  @add(source, Paged { sheets: cut, part_count })
 }
 
 // A link to an anchor goes to the sheet that has it. So where one page is cut depends on the names
@@ -47,7 +81,7 @@ fn Layout.fit_pages(edit self) fails Refusal {
 fn widest_sheets(names: Names) -> WidestSheets {
   var widest = WidestSheets()
   for item, path in names.paths {
-    if item.role is not :sheet(_) { continue }
+    if item.role is not :sheet(_) or not pages.is_page(item.source) { continue }
     edit so_far =
       widest.get_or_insert(item.source, names.path_of(Item { source: item.source, role: :file }))
     if path.percent_encode().size > so_far.percent_encode().size { so_far = path }
@@ -59,24 +93,49 @@ fn widest_sheets(names: Names) -> WidestSheets {
 fn Layout.fit_page(edit self, source: Str, page: Frozen<Page>, widest: WidestSheets) fails Refusal {
   claim @names.keeps(old @names)
 
-  here = @sheet_path(source, 1)
-  cut = sheets.cut(page, @names.device.max_file, link => @widest_url(link, here, widest))
-    else fail Refusal.too_large
-  naming.name_all(edit @names, List.filled_by(cut.count(), i => sheet_item(source, i + 1)))
-  @sheets[source] = cut
+  if @cut(source, page, widest) is some(cut) { return @add(source, Paged { sheets: cut }) }
+
+  // It can't be cut between its tags, so it's split like any other file.
+  working = page.links.filter(
+    link => not link.is_notice and @catalog.target_of(link.address.path) is not none
+  )
+  @split(source, working.map(link => link.address), widest)
 }
 
-fn sheet_item(source: Str, number: Int) -> Item {
-  Item { source, role: if number == 1 { :file } else { :sheet(number) } }
+fn Layout.cut(self, source: Str, take page: Frozen<Page>, widest: WidestSheets) -> Sheets? {
+  here = @sheet_path(source, 1)
+  sheets.cut(page, @names.device.max_file, link => @widest_url(link, here, widest))
+}
+
+fn Layout.add(edit self, source: Str, take paged: Paged) fails Refusal {
+  claim @names.keeps(old @names)
+
+  @paged[source] = paged
+  items = @items_for(source)
+  naming.name_all(edit @names, items)
+}
+
+// ## Items
+
+// For a file that's delivered just as it is, sheet 1 is the file itself.
+fn Layout.sheet_item(self, source: Str, number: Int) -> Item {
+  if number > 1 { return Item { source, role: :sheet(number) } }
+  Item { source, role: if @is_oversized(source) { :contents } else { :file } }
+}
+
+fn part_items(source: Str, count: Int) -> List<Item> {
+  List.filled_by(count, i => Item { source, role: :part(i + 1) })
 }
 
 fn Layout.sheet_path(self, source: Str, number: Int) -> Str {
-  @names.path_of(sheet_item(source, number))
+  @names.path_of(@sheet_item(source, number))
 }
 
 // Returns the files on the device that one file of the collection becomes.
 pub fn Layout.items_for(self, source: Str) -> List<Item> {
-  List.filled_by(@sheets.get(source)?.count() else 1, i => sheet_item(source, i + 1))
+  paged = @paged.get(source) else return [Item { source, role: :file }]
+  List.filled_by(paged.sheets.count(), i => @sheet_item(source, i + 1))
+    + part_items(source, paged.part_count)
 }
 
 // ## Links
@@ -84,7 +143,7 @@ pub fn Layout.items_for(self, source: Str) -> List<Item> {
 // Returns one sheet of a page, as it's delivered.
 pub fn Layout.render(self, source: Str, number: Int) -> List<u8> {
   here = @sheet_path(source, number)
-  @sheets[source].render(
+  @paged[source].sheets.render(
     number,
     link => @url_for(link, source, here),
     other => url_from(here, @sheet_path(source, other), ""),
@@ -93,9 +152,10 @@ pub fn Layout.render(self, source: Str, number: Int) -> List<u8> {
 
 // Returns what to write for a link on the sheet at `here`, or none if it was broken to begin with.
 fn Layout.url_for(self, link: Link, page: Str, here: Str) -> Text? {
+  if link.is_notice { return @notice_for(link, here) }
   target = try @catalog.target_of(link.address.path)
   if target is :file(source) and link.address.fragment is some(anchor) {
-    if @sheets.get(source)?.number_with(anchor) is some(number) {
+    if @paged.get(source)?.sheets.number_with(anchor) is some(number) {
       return url_from(here, @sheet_path(source, number), link.address.suffix)
     }
 
@@ -108,6 +168,7 @@ fn Layout.url_for(self, link: Link, page: Str, here: Str) -> Text? {
 
 // Returns a URL that's as long as any that `url_for` may give, whichever sheets the link joins.
 fn Layout.widest_url(self, link: Link, here: Str, widest: WidestSheets) -> Text? {
+  if link.is_notice { return @notice_for(link, here) }
   target = try @catalog.target_of(link.address.path)
   if target is :file(source)
       and link.address.fragment is not none
@@ -116,6 +177,12 @@ fn Layout.widest_url(self, link: Link, here: Str, widest: WidestSheets) -> Text?
   }
 
   url_from(here, @front_of(target), link.address.suffix)
+}
+
+fn Layout.notice_for(self, link: Link, here: Str) -> Text? {
+  source = link.address.path
+  if not @catalog.files.has(source) or not @is_oversized(source) { return none }
+  contents.notice(url_from(here, @sheet_path(source, 1), ""))
 }
 
 // Returns the path on the device that a link with no fragment opens.

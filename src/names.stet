@@ -9,6 +9,8 @@ pub type Role =
   | folder
   | file        // a whole file, or a page's first sheet
   | sheet(Int)  // a later sheet, numbered from 2
+  | contents    // the first sheet of the page that lists a split file's parts
+  | part(Int)   // numbered from 1
 
 pub type Names {
   pub readonly device: Device,

@@ -30,13 +30,17 @@ fn turn(names: Names, item: Item) -> (Int, Bool) {
 fn wanted_name(names: Names, item: Item) -> Text {
   match item.role {
     :folder | :file => tree.name(item.source)
+    :contents => "{tree.name(item.source)}.html"
+    :part(number) => "{front_stem(names, item.source)}.{number.zero_pad(3)}"
     :sheet(number) => "{front_stem(names, item.source)}.{number}.html"
   }
 }
 
 // A file's pieces are named after the page that leads to them, so that they sort together.
-fn front_stem(names: Names, source: Str) -> Str {
-  spelling.split_extension(tree.name(names.path_of(Item { source, role: :file }))).0
+fn front_stem(names: Names, source: Str) -> Text {
+  front = names.paths.get(Item { source, role: :contents })
+    else names.path_of(Item { source, role: :file })
+  spelling.split_extension(tree.name(front)).0
 }
 
 fn name_one(edit names: Names, item: Item) fails Refusal {
@@ -69,7 +73,10 @@ pub fn folder_for(names: Names, source: Str) -> Str {
 // Returns how long the item's name may be. A folder can never be renamed, so it has to leave room
 // for whatever is put in it later. If it can't, it gets none, and is merged into the one above.
 fn room_for(device: Device, folder: Str, item: Item) -> NameLimit? {
-  left = device.max_path - (if folder.is_empty() { 0 } else { folder.size + 1 })
+  // A link to any path has to fit in a sheet, with three bytes for each of the path's and its
+  // `../`s.
+  max_path = min(device.max_path, device.max_file / 8)
+  left = max_path - (if folder.is_empty() { 0 } else { folder.size + 1 })
   if item.role is not :folder { return NameLimit(min(left, device.max_name)) }
   if left < 2 * min_name_size + 1 { return none }
   NameLimit(min(left / 2, device.max_name))

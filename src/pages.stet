@@ -13,7 +13,8 @@ const text_break_spacing = 256  // Long text may be cut at a space after about t
 // The bytes of a page from `start` up to `end`.
 pub data Span { start: Size, end: Size }
 
-pub data Link { span: Span, address: Address }
+// A notice has an empty span just after a picture's tag, for use if the picture can't be shown.
+pub data Link { span: Span, address: Address, is_notice: Bool = false }
 
 pub data Page {
   bytes: List<u8>,
@@ -61,6 +62,7 @@ fn Page.links_in(self, span: Span) -> [Link] {
 // What has been found in a page so far.
 type Findings {
   urls: List<Span> = [],
+  pictures: List<(Span, Size)> = [],  // each one's URL, and the end of its tag
   base: Span? = none,
   anchors: Map<Text, Size> = Map(),
   breaks: List<Size> = [],
@@ -146,6 +148,10 @@ fn Findings.read_element(edit self, bytes: [u8], start: Size) -> Size {
       "href" if element == "a" => {
         @urls.push(value)
         @keep_whole(element)
+      }
+      "src" if element == "img" => {
+        @urls.push(value)
+        @pictures.push((value, tag.end))
       }
       "id" => @add_anchor(value_of(bytes, value), start)
       "name" if element == "a" => @add_anchor(value_of(bytes, value), start)
@@ -243,6 +249,11 @@ fn Findings.links(self, path: Str, bytes: [u8]) -> List<Link> {
     if span.start == span.end { continue }
     address = urls.resolve(base, value_of(bytes, span)) else continue
     links.push(Link { span, address })
+  }
+
+  for (url, tag_end) in @pictures {
+    address = urls.resolve(base, value_of(bytes, url)) else continue
+    links.push(Link { span: Span { start: tag_end, end: tag_end }, address, is_notice: true })
   }
 
   links.sort_by(link => link.span.start)

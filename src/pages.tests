@@ -1,9 +1,9 @@
 // Returns each link as it's written, and the path that it leads to.
 fn links_in(source: [u8]) -> List<Text> {
   page = parse("2004/index.html", copy source)
-  page.links.map(
-    link => "{page.bytes[link.span.start..link.span.end].utf8_lossy()} -> {link.address.path}"
-  )
+  page.links
+    .filter(link => not link.is_notice)
+    .map(link => "{page.bytes[link.span.start..link.span.end].utf8_lossy()} -> {link.address.path}")
 }
 
 expect is_page("a/Index.HTM") and is_page("a.html") and not is_page("a.html/b.png")
