@@ -1,3 +1,4 @@
+import html
 import system { FakeDisk }
 import ./device { Device }
 import ./tree
@@ -196,4 +197,83 @@ test "the longest possible link fits on a contents page" {
   page = "<script>{poster_of(5_000)}</script><a href='/{far}#{"x".repeat(255)}'>"
   saved = download_to(small_files, [("{"a/".repeat(250)}a.html", page), (far, "strip")])
   expect saved.any((_, text) => text.contains("../".repeat(240)))
+}
+
+// ## Any collection
+
+// A few names, so that they often clash on a device.
+const awkward: List<Text> = [
+  "a",
+  "A",
+  "a?",
+  "a_",
+  "a_2",
+  "\u{e9}",
+  "e\u{301}",
+  "aux",
+  "a.",
+  "50% #1 & a long title",
+]
+
+data Arrival { folders: [u8?; 3], name: u8, is_large: Bool, ends_visit: Bool }
+
+fn Arrival.source(self) -> Text {
+  folder = @folders.filter_map(n => n.map(it => "{awkward[Int(it) % awkward.size]}/")).join("")
+  "{folder}{awkward[Int(@name) % awkward.size]}.png"
+}
+
+// Returns what each link in a page opens, reading on through the page's sheets.
+fn contents_linked_from(saved: Saved, path: Str) -> List<Text> {
+  var found = List<Text>()
+  for token in html.tokens(saved[path]) {
+    :start(tag) = token else continue
+    var names = path.split('/').map(name => copy name)
+    _ = names.pop()
+    for name in (tag.get("href") else continue).split('/') {
+      if name == ".." {
+        expect names.pop() is not none
+      } else {
+        names.push(name.percent_decode() else panic("a bad URL"))
+      }
+    }
+
+    target = names.join("/")
+    if tag.get("rel") == "next" {
+      found.append(contents_linked_from(saved, target))
+    } else {
+      found.push(if target.ends_with(".html") { joined(saved, target) } else { saved[target] })
+    }
+  }
+
+  found
+}
+
+type ShortLimit = Int where 12 <= it <= 60
+
+test "as any files arrive, links lead to the same content and saved files stay put" (
+  limits: Device,
+  max_name: ShortLimit,
+  max_path: ShortLimit,
+  arrivals: [Arrival; 8],
+) {
+  var names = Names(Device { ..limits, max_name, max_path, max_file: 4_096 })
+  var files = Map<Text, Text>(), earlier = Saved()
+  for i, arrival in arrivals {
+    source = arrival.source()
+    _ = files.get_or_insert(source, source + poster_of(if arrival.is_large { 5_000 } else { 0 }))
+    Fs.write_file("comic/{source}", files[source])
+    if not arrival.ends_visit and i + 1 < arrivals.size { continue }
+
+    padding = poster_of(900)
+    index = files.keys().map(path => "<a href='../{path.percent_encode()}'>{padding}</a>").join("")
+    saved = download_with(edit names, [("A/index.html", index)])
+    front = names.path_of(Item { source: "A/index.html", role: :file })
+    expect contents_linked_from(saved, front) == files.values()
+    for path, contents in earlier {
+      is_index = contents.contains(padding) and path.ends_with(".html")
+      expect saved.has(path) and (is_index or saved[path] == contents)
+    }
+
+    earlier = saved
+  }
 }
