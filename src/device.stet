@@ -37,7 +37,10 @@ pub fn Device.key(self, path: Str) -> Text {
   if not @ignores_case { return decomposed }
 
   // Some disks compare in upper case and some fold, and those disagree on letters such as ı and ẞ.
-  unicode.nfd(unicode.fold_full(unicode.upper(unicode.fold_full(decomposed))))
+  folded = unicode.nfd(unicode.fold_full(unicode.upper(unicode.fold_full(decomposed))))
+
+  // Folding keeps the dot of İ, but a disk that lowers each letter makes it a plain i.
+  folded.replace("i\u{307}", "i")
 }
 
 pub fn Device.forbids(self, c: Char) -> Bool {

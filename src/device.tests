@@ -9,6 +9,7 @@ test "a device that ignores case does so in every alphabet" {
     ("ΟΔΟΣ", "οδο\u{3c3}"),
     ("\u{212a}", "k"),
     ("ı", "I"),
+    ("İ", "i"),
   )
   expect any_case.key(a) == any_case.key(b)
   expect Device {}.key(a) != Device {}.key(b)
@@ -24,4 +25,13 @@ test "a path may reach each limit, but not pass it" {
   device = Device { is_ascii_only: true, forbidden: ":/", max_name: 12, max_path: 20 }
   expect device.allows("twelve_bytes/seven_b")
   expect not device.allows(each("thirteen_byte", "twelve_bytes/eight_by", "a:b", "é", "a//b", ""))
+}
+
+test "every letter equals its other cases, however a disk maps them" {
+  for code in 0..0x20000 {
+    c = Char.of(u32(code)) else continue
+    for other in [unicode.upper_char(c), unicode.lower_char(c), unicode.fold_char(c)] {
+      if other != c { expect any_case.key("{other}") == any_case.key("{c}") }
+    }
+  }
 }
