@@ -89,6 +89,8 @@ fn scan_entry(
     if above.any(folder => folder.is_same_file(stat)) { fail io.error(path, :invalid) }
     entries = io.list(path)
     catalog.folders.add(source)
+
+    // allow(may-not-terminate): a folder is never entered inside itself, and paths have a limit.
     scan_folder(edit catalog, root, previous, source, entries, above + [stat])
   } else if stat.kind is :file {
     if previous.files.get(source) is some(file) and file.stat == stat and file.is_settled {

@@ -9,6 +9,7 @@ import server/config
 import server/listener
 import server/saved_state
 import server/saved_state_disk
+import ./quota { OpenNames, Quotas }
 import ./readers { database }
 import ./talk
 import ./visit { LatestScan, Scans }
@@ -42,7 +43,7 @@ fn main() {
   }
 
   with saved_state.Store = saved_state_disk.open_in(database, options.data.path()) {
-    with Scans = LatestScan(root) {
+    with Scans = LatestScan(root), Quotas = OpenNames() {
       database.upkeep().run(() => run_listener(options.listen, root))
     }
   }

@@ -8,6 +8,7 @@ import server/listener
 import server/rate
 import ./download { Download }
 import ./protocol { Offset, Request }
+import ./quota { Quotas }
 import ./readers
 import ./refusal { Refusal }
 import ./visit
@@ -19,11 +20,12 @@ const max_piece_size = 65_536
 const new_readers = rate.Rate { name: "new readers", n: 100, per: 1h }
 
 pub const options: listener.Options = listener.Options {
+  memory_per_connection: 16 << 20,  // enough for the download of twenty years of daily strips
   request_read_timeout: 30s,
   shutdown_timeout: 4s,
 }
 
-type Session { caller: u64, download: Download? = none }
+type Session { caller: u64, download: Download? = none, share: quota.Share? = none }
 
 pub fn handle_connection(edit connection: listener.Connection, root: Path) {
   var session = Session { caller: connection.source() }
@@ -58,7 +60,9 @@ fn Session.respond(edit self, root: Path, request: Request) -> List<u8> {
     }
     :open(token) => {
       @download = none
+      @share = none
       opened = visit.open(root, token)
+      @share = Quotas.reserve(@caller, opened.layout.names.paths.size) else fail Refusal.busy
       reply = concat(["OK {opened.listing.size} {checksum(opened.listing)}\n"])
       @download = opened
       reply
