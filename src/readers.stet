@@ -65,6 +65,10 @@ pub fn saved_names(id: ReaderId) -> List<SavedName> {
 }
 
 pub fn restore(device: Device, saved: [SavedName]) -> Names {
+  // A returning reader starts with every name that was saved for them.
+  claim result.device == device
+  claim every name in saved { result.paths.get(name.item) == name.path }
+
   var names = Names(device)
   for name in saved {
     if not names.add(name.item, name.path) { panic("each saved name was accepted once before") }

@@ -43,7 +43,7 @@ fn rescan(root: Path) -> Frozen<Catalog> {
 }
 
 fn plan_and_save(reader: readers.Reader, catalog: Frozen<Catalog>) -> Download {
-  // Nothing is returned until its names are on the disk.
+  // No download is returned unless the save has succeeded.
   claim if succeeds { readers.save_names returned _ }
 
   if not config.has_memory_for_growth() { fail Refusal.busy }
