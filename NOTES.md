@@ -5,9 +5,11 @@
   link opens a generated contents page that lists the parts in order, and the parts join into the
   exact original.
 - **Who may download?** The spec has no accounts, so anyone who can connect may become a reader. A
-  reader's mapping is reached only by its token, and is kept for good.
+  reader's mapping is reached only by its token, and is kept for good. Nothing is encrypted.
 - **Which links "worked in the original"?** Those that would work if the collection were the root of
   a web site on a host that minds letter case. Every other link is left as it was written.
+- **What's a "simple index page"?** A file that ends in `.html` or `.htm`. URLs in scripts and in
+  separate style sheets aren't adjusted.
 
 ## Rules that always hold
 1. Two different files never get names that my device treats as equal.
@@ -19,3 +21,38 @@
 5. I get the whole collection. The parts of a split file join into the original, and a download that
    I resume never mixes two versions of a file.
 6. Nobody can read anything outside the collection, or use my mapping without my token.
+
+## Names
+- A reader's limits never change. A different device is a new reader.
+- A character that can't be used loses its accent if that's enough, and otherwise becomes `_`, or `-`
+  if that's forbidden, or else `x`. A name that's taken gets a number, as in `a_2.png`. A long name
+  is cut short, and keeps its extension.
+- Among files that arrive together, one whose name already fits keeps it ahead of a substitute.
+- On every device, names avoid control and invisible characters, `\`, a leading space, a trailing dot
+  or space, and Windows's reserved names. Two encodings of one accent count as equal. With
+  `ignore-case`, names also avoid `~`, which could equal another file's short DOS name.
+- A name has at most 255 bytes. A path has at most 4,095, and at most an eighth of `max-file`, so
+  that a link to it fits in a page.
+- A folder's name takes at most half of the path that's left, to leave room for later files. If
+  fewer than 25 bytes are left, its files go in the folder above.
+- A removed file leaves the listing, and its name is kept for its return.
+
+## Links
+- Links are found in `href`, `src`, `srcset`, `poster`, `background`, an object's `data`, a refresh,
+  and `url()` in a page's own styles. They're rewritten as relative URLs, and `<base>` is cleared.
+- A link to a folder leads to its `index.html` or `index.htm`, or else to the folder on the device.
+- A URL that isn't UTF-8 is read as Windows-1252. A page in UTF-16 is delivered in UTF-8.
+- A split picture can't be shown, so a link to its parts is added after it.
+- Each sheet repeats its page's head, if that takes at most a quarter of `max-file`.
+- A page isn't cut inside a tag, a link, a script, a menu or the like. If one of those is too large
+  for a sheet, the original page is split into parts, and its contents page has its links too.
+
+## The collection
+- Hidden files and empty folders are delivered. A symbolic link is delivered as a copy of its target.
+- What the server may not read is left out and logged, and so is a symbolic link that leads out of
+  the collection, nowhere or in a circle.
+- The server won't start if its data folder is inside the collection.
+
+## Quotas
+- One address may add 100 readers an hour, and have a million names in its open downloads.
+- A connection is closed after a minute of silence.
