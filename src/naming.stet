@@ -19,7 +19,17 @@ pub fn name_all(edit names: Names, items: [Item]) fails Refusal {
     items.filter_map(item => if names.paths.has(item) { none } else { (turn(names, item), item) })
 
   new.sort_by(((order, _)) => order)
-  for (_, item) in new { name_one(edit names, item) }
+
+  // Where each merged folder went, so that a deep tree isn't climbed again for every item.
+  var merged = Map<Text, Text>()
+  for (_, item) in new {
+    parent = tree.parent(item.source)
+    folder: Text = if merged.get(parent) is some(path) { path } else { folder_for(names, parent) }
+    match room_for(names.device, folder, item) {
+      some(room) => name_one(edit names, item, folder, room)
+      none => merged[item.source] = folder
+    }
+  }
 }
 
 fn turn(names: Names, item: Item) -> (Int, Bool) {
@@ -43,11 +53,9 @@ fn front_stem(names: Names, source: Str) -> Text {
   spelling.split_extension(tree.name(front)).0
 }
 
-fn name_one(edit names: Names, item: Item) fails Refusal {
+fn name_one(edit names: Names, item: Item, folder: Str, room: NameLimit) fails Refusal {
   claim names.keeps(old names)
 
-  folder = copy folder_for(names, tree.parent(item.source))
-  room = room_for(names.device, folder, item) else return
   if names.paths.size >= max_names { fail Refusal.too_many }
 
   wanted = wanted_name(names, item)

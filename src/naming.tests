@@ -44,6 +44,10 @@ test "a folder leaves room for later files, or is merged into the one above" {
   ]) == ["the complete co/a_2.png", "the complete co/a long new.png"]
 }
 
+test "a tree thousands of folders deep is named quickly" {
+  expect paths_on(Device { max_path: 26 }, ["{"a/".repeat(3_000)}b.png"]) == ["a/b.png"]
+}
+
 test "twenty years of names that shorten alike stay distinct and in order" {
   sources = List.filled_by(7_305, day => "daily strip {day.zero_pad(4)}.png")
   paths = paths_on(Device { max_name: 12 }, sources.map(source => source[..]))
