@@ -28,6 +28,11 @@ pub data Device {
 
 // Returns the same text for any two paths that the device may take for one file.
 pub fn Device.key(self, path: Str) -> Text {
+  // Beyond ASCII, it's only tested.
+  claim if path.is_ascii() {
+    result == if @ignores_case { path.lower_ascii() } else { path }
+  }
+
   if path.is_ascii() {
     return if @ignores_case { path.lower_ascii() } else { path }
   }
@@ -47,9 +52,95 @@ pub fn Device.forbids(self, c: Char) -> Bool {
   (@is_ascii_only and Int(c) > 127) or @forbidden.chars.any(forbidden => forbidden == c)
 }
 
-// Whether a path is within the limits that the reader gave.
+// Whether the device would store this path just as it's written.
 pub fn Device.allows(self, path: Str) -> Bool {
-  path.size <= @max_path
-    and path.split('/')
-      .all(name => 1 <= name.size <= @max_name and not name.chars.any(c => @forbids(c)))
+  claim if result { @stores(path) }
+
+  path.size <= @max_path and path.split('/').all(name => @allows_name(name))
+}
+
+fn Device.allows_name(self, name: Str) -> Bool {
+  claim if result { @stores_name(name) }
+
+  1 <= name.size <= @max_name
+    and name.chars.all(c => @allows_character(c))
+    and not (name.starts_with(" ") or name.ends_with(" ") or name.ends_with("."))
+    and not is_reserved(name)
+}
+
+pub fn Device.allows_character(self, c: Char) -> Bool {
+  claim if result { @stores_character(c) }
+
+  // FAT and NTFS give long names a second one, such as STRIP0~1.PNG, which another file could
+  // equal.
+  if c == '~' and @ignores_case { return false }
+  is_visible(c) and c != '/' and c != '\\' and not @forbids(c)
+}
+
+// Some disks skip invisible characters when they compare names.
+fn is_visible(c: Char) -> Bool {
+  if Int(c) < 128 { return c is ' '..='~' }
+  unicode.is_printable(c) and not unicode.is_default_ignorable(c)
+}
+
+// Windows takes these names for devices, whatever extension follows.
+pub fn is_reserved(name: Str) -> Bool {
+  claim if names_a_device(name) { result }
+
+  base = name.cut('.').0.trim_end().lower_ascii()
+  if (base.strip_prefix("com") else base.strip_prefix("lpt")) is some(unit) {
+    return unit is "0" | "1" | "2" | "3" | "4" | "5" | "6" | "7" | "8" | "9" | "¹" | "²" | "³"
+  }
+
+  base is "con" | "prn" | "aux" | "nul" | "conin$" | "conout$"
+}
+
+// ## What the claims mean by a path that fits
+
+pub spec fn Device.stores(self, path: Str) -> Bool {
+  path.size <= @max_path and every name in path.split('/') { @stores_name(name) }
+}
+
+pub spec fn Device.stores_name(self, name: Str) -> Bool {
+  1 <= name.size <= @max_name
+    and name[0] != ' '
+    and name[name.size - 1] is not (' ' | '.')
+    and not names_a_device(name)
+    and every c in name.chars { @stores_character(c) }
+}
+
+pub spec fn Device.stores_character(self, c: Char) -> Bool {
+  Int(c) >= 32
+    and Int(c) != 127
+    and c != '\\'
+    and not (@ignores_case and c == '~')
+    and not (@is_ascii_only and Int(c) > 127)
+    and every forbidden in @forbidden.chars { c != forbidden }
+}
+
+pub spec fn names_a_device(name: Str) -> Bool {
+  base = name.bytes.cut('.').0.trim_end().lower_ascii()
+  base == "con"
+    or base == "prn"
+    or base == "aux"
+    or base == "nul"
+    or (base.size == 4 and (base[..3] == "com" or base[..3] == "lpt") and base[3] is '0'..='9')
+}
+
+// The path that Windows would really use, since it drops the dots and spaces that end each name.
+pub spec fn without_dropped_ends(path: [u8]) -> [u8] {
+  path.parts('/').map(name => name.trim_end_chars(dropped_at_the_end)).join("/")
+}
+
+const dropped_at_the_end = ascii_set(". ")
+
+// So `key` needn't take `a.` for `a`.
+pub proof fn nothing_is_dropped(device: Device, path: Str) {
+  require device.stores(path)
+  claim without_dropped_ends(path) == path
+
+  prove path.bytes.parts('/').map(name => name.trim_end_chars(dropped_at_the_end))
+    == path.bytes.parts('/')
+
+  parts_rejoin(path, path.bytes.parts('/'), "/")
 }

@@ -27,6 +27,35 @@ test "a path may reach each limit, but not pass it" {
   expect not device.allows(each("thirteen_byte", "twelve_bytes/eight_by", "a:b", "é", "a//b", ""))
 }
 
+test "no device is given a name that some disk would alter, or take for another file" {
+  name = each(
+    "a.",
+    "a ",
+    " a",
+    ".",
+    "..",
+    "con",
+    "NUL.png",
+    "Com1 .a.b",
+    "lpt²",
+    "conin$",
+    "a\\b",
+    "a\nb",
+    "a\u{7f}",
+    "a\u{200d}",
+    "a\u{10fee9}",
+  )
+  for path in [copy name, "{name}/a", "a/{name}"] { expect not Device {}.allows(path) }
+}
+
+test "a name that only resembles one of those is allowed" {
+  expect any_case.allows(each(".a", "a b", "a..b", "cone", "a.con", "com", "com10", "猫/é"))
+}
+
+test "a short DOS name is refused on a device that ignores case" {
+  expect Device {}.allows("STRIP0~1.PNG") and not any_case.allows("STRIP0~1.PNG")
+}
+
 test "every letter equals its other cases, however a disk maps them" {
   for code in 0..0x20000 {
     c = Char.of(u32(code)) else continue

@@ -23,12 +23,25 @@ pub type Names {
   }
   // **No changes.** An item keeps its path for good.
   claim every method { @keeps(old self) }
-  // **A good fit.** Every path is within the device's limits.
+  // **A good fit.** Every path is within the device's limits, and has nothing that a disk would
+  // drop or take for another file, as in `a.`, `con` or `STRIP0~1.PNG`.
+  claim every _, path in @paths { @device.stores(path) }
   claim every _, path in @paths { @device.allows(path) }
   claim every _, path in @paths { @taken.has(@device.key(path)) }
 
 pub spec fn Names.keeps(self, earlier: Names) -> Bool {
   @device == earlier.device and every item, path in earlier.paths { @paths.get(item) == path }
+}
+
+// **No clashes on Windows,** which drops the dots and spaces that end a name before it compares.
+pub proof fn none_clash_once_trimmed(names: Names, a: Item, b: Item, a_used: Str, b_used: Str) {
+  require a != b
+  require names.paths.get(a) is some(path) and a_used == device.without_dropped_ends(path)
+  require names.paths.get(b) is some(path) and b_used == device.without_dropped_ends(path)
+  claim names.device.key(a_used) != names.device.key(b_used)
+
+  device.nothing_is_dropped(names.device, names.paths[a])
+  device.nothing_is_dropped(names.device, names.paths[b])
 }
 
 pub fn Names.new(device: Device) -> Names { Names { device } }

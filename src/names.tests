@@ -5,7 +5,7 @@ test "a path is refused if it clashes or doesn't fit, or if its item has one" {
   expect names.add(first, "a")
   expect not names.add(first, "b")
   expect not names.add(second, "A")
-  expect not names.add(second, "a:")
+  for path in ["a:", "a.", "con", "STRIP0~1.PNG"] { expect not names.add(second, path) }
   expect names.add(second, "b")
   expect (names.path_of(first), names.path_of(second)) == ("a", "b")
 }

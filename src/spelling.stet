@@ -1,6 +1,6 @@
 // Turns a name into one that a device can store.
 import unicode
-import ./device { Device, NameLimit }
+import ./device { Device, NameLimit, is_reserved }
 
 const max_extension_size = 8  // Anything longer after a dot is taken to be part of a title.
 
@@ -23,7 +23,7 @@ fn filler_for(device: Device) -> Char {
 fn safe_characters(device: Device, name: Str, filler: Char) -> Text {
   var safe = ""
   for c in name.chars {
-    if is_safe(device, c) {
+    if device.allows_character(c) {
       safe.push_char(c)
     } else if unicode.category(c) is not :nonspacing_mark {
       safe.push_char(without_accent(c) else filler)
@@ -31,16 +31,6 @@ fn safe_characters(device: Device, name: Str, filler: Char) -> Text {
   }
 
   safe
-}
-
-fn is_safe(device: Device, c: Char) -> Bool {
-  // FAT and NTFS give long names a second one, such as STRIP0~1.PNG, which another file could
-  // equal.
-  if c == '~' and device.ignores_case { return false }
-
-  // Some disks skip invisible characters when they compare names.
-  is_visible = unicode.is_printable(c) and not unicode.is_default_ignorable(c)
-  is_visible and c != '/' and c != '\\' and not device.forbids(c)
 }
 
 fn without_accent(c: Char) -> Char? {
@@ -72,14 +62,4 @@ fn with_safe_ends(take name: Text, filler: Char) -> Text {
   if safe.starts_with(" ") { safe = "{filler}{safe[1..]}" }
   if safe.ends_with(" ") or safe.ends_with(".") { safe = "{safe[..safe.size - 1]}{filler}" }
   safe
-}
-
-// Windows takes these names for devices, whatever extension follows.
-fn is_reserved(name: Str) -> Bool {
-  base = name.cut('.').0.trim_end().lower_ascii()
-  if (base.strip_prefix("com") else base.strip_prefix("lpt")) is some(unit) {
-    return unit.char_count() == 1 and "0123456789¹²³".contains(unit)
-  }
-
-  base is "con" | "prn" | "aux" | "nul" | "conin$" | "conout$"
 }

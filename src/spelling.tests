@@ -38,3 +38,38 @@ test "any name can be made to fit any device" (device: Device, wanted: Text, num
   expect device.allows(name) and not name.has('/')
   expect not name.ends_with(".") and not name.ends_with(" ") and not is_reserved(name)
 }
+
+// Random text seldom spells a reserved name, or puts a dot just where a name is cut.
+const scraps: List<Text> = [
+  "con",
+  "AUX",
+  "com",
+  "lpt",
+  "1",
+  "²",
+  ".",
+  " ",
+  "~",
+  "_",
+  "x",
+  ".html",
+  "é",
+  "\u{301}",
+  "\u{200d}",
+  "a title",
+]
+
+test "a name that's made of awkward scraps is allowed once it's respelled" (
+  device: Device,
+  picks: List<u8>,
+) {
+  wanted = picks.first_items(6).map(n => scraps[Int(n) % scraps.size]).join("")
+  for room in [12, 13, 15] {
+    roomy = Device { ..device, max_name: NameLimit(room), max_path: 4_095 }
+    for number in [1, 2, 999_999] {
+      expect roomy.allows(respell(roomy, wanted, roomy.max_name, number))
+    }
+  }
+}
+
+expect respell(windows, "strip.torrent", 12, 12_345) == "strip_12345"
