@@ -1,6 +1,7 @@
 // One reader's mapping from the collection to the paths on their device. Other modules can only add
 // to it.
 import ./device { Device }
+import ./tree
 
 // Something that needs a path on the device. `source` is its path in the collection.
 pub data Item { source: Text, role: Role }
@@ -16,6 +17,7 @@ pub type Names {
   pub readonly device: Device,
   pub readonly paths: Map<Item, Text> = Map(),  // in the order that they were given
   taken: Set<Text> = Set(),                     // the device's key for each path
+  folders: Set<Text> = Set(),                   // the paths that are folders'
 }
   // **No clashes.** Two different items never have paths that the device treats as equal.
   claim every a, a_path in @paths {
@@ -26,8 +28,26 @@ pub type Names {
   // **A good fit.** Every path is within the device's limits, and has nothing that a disk would
   // drop or take for another file, as in `a.`, `con` or `STRIP0~1.PNG`.
   claim every _, path in @paths { @device.stores(path) }
-  claim every _, path in @paths { @device.allows(path) }
+  // **No stray folders.** A path's folder has a name of its own, so a file can't clash with it.
+  claim every _, path in @paths {
+    tree.parent(path).is_empty() or @has_folder(tree.parent(path))
+  }
+  // **Pieces stay together.** A file's sheets and parts are in one folder, so that they can link to
+  // each other by name.
+  claim every a, a_path in @paths {
+    every b, b_path in @paths {
+      if a.source == b.source and a.role is not :folder and b.role is not :folder {
+        tree.parent(a_path) == tree.parent(b_path)
+      }
+    }
+  }
+  claim every item, _ in @paths { item.role is :folder or @front_of(item.source) is not none }
+  claim every folder in @folders { @has_folder(folder) }
   claim every _, path in @paths { @taken.has(@device.key(path)) }
+
+pub spec fn Names.has_folder(self, path: Str) -> Bool {
+  any item, given in @paths { item.role is :folder and given == path }
+}
 
 pub spec fn Names.keeps(self, earlier: Names) -> Bool {
   @device == earlier.device and every item, path in earlier.paths { @paths.get(item) == path }
@@ -48,15 +68,36 @@ pub fn Names.new(device: Device) -> Names { Names { device } }
 
 pub fn Names.is_free(self, path: Str) -> Bool { not @taken.has(@device.key(path)) }
 
-// Gives a path to an item that has none. Returns false if the path is taken or doesn't fit.
+// Gives a path to an item that has none. Returns false if the path is taken, doesn't fit, or is in
+// the wrong folder.
 pub fn Names.add(edit self, take item: Item, take path: Text) -> Bool {
-  claim result == (not (old @paths).has(item) and (old self).is_free(path) and @device.allows(path))
+  claim result
+    == (not (old @paths).has(item)
+      and (old self).is_free(path)
+      and @device.allows(path)
+      and (old self).may_go_in(item, tree.parent(path)))
   claim if result { @paths.get(item) == path } else { identical(@paths, old @paths) }
 
   if @paths.has(item) or not @device.allows(path) { return false }
+  if not @may_go_in(item, tree.parent(path)) { return false }
   if not @taken.add(@device.key(path)) { return false }
+  if item.role is :folder { @folders.add(path) }
   @paths[item] = path
   true
+}
+
+fn Names.may_go_in(self, item: Item, folder: Str) -> Bool {
+  if not folder.is_empty() and not @folders.has(folder) { return false }
+  if item.role is :folder { return true }
+  front = @front_of(item.source) else return item.role is :file | :contents
+  tree.parent(front) == folder
+}
+
+// Returns the path that a file's other pieces are named after.
+pub fn Names.front_of(self, source: Str) -> Str? {
+  from self
+
+  @paths.get(Item { source, role: :contents }) else @paths.get(Item { source, role: :file })
 }
 
 pub fn Names.path_of(self, item: Item) -> Str {

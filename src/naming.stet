@@ -1,5 +1,5 @@
 // Chooses a path for each item that has none yet. Nothing here is trusted, since `Names.add`
-// refuses a path that clashes or doesn't fit.
+// refuses a path that clashes, doesn't fit or is in the wrong folder.
 import ./device { Device, NameLimit, min_name_size }
 import ./names { Item, Names }
 import ./refusal { Refusal }
@@ -48,8 +48,7 @@ fn wanted_name(names: Names, item: Item) -> Text {
 
 // A file's pieces are named after the page that leads to them, so that they sort together.
 fn front_stem(names: Names, source: Str) -> Text {
-  front = names.paths.get(Item { source, role: :contents })
-    else names.path_of(Item { source, role: :file })
+  front = names.front_of(source) else panic("a file is named before its pieces")
   spelling.split_extension(tree.name(front)).0
 }
 
