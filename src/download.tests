@@ -199,6 +199,20 @@ test "the longest possible link fits on a contents page" {
   expect saved.any((_, text) => text.contains("../".repeat(240)))
 }
 
+test "if only some of the names were saved, the next visit carries on from them" {
+  files = [("a/b?/c.png", poster_of(9_000)), ("A/all.html", archive_of(150)), ("a/d", "strip")]
+  var names = Names(small_files)
+  whole = download_with(edit names, files.map(((source, text)) => (source, text[..])))
+  for count in 0..names.paths.size {
+    var some_names = Names(small_files)
+    for i in 0..count {
+      expect some_names.add(names.paths.key_at(i), names.paths.value_at(i))
+    }
+
+    expect download_with(edit some_names, []) == whole
+  }
+}
+
 // ## Any collection
 
 // A few names, so that they often clash on a device.

@@ -9,10 +9,17 @@ import server/config
 import server/listener
 import server/saved_state
 import server/saved_state_disk
+import ./download
 import ./quota { OpenNames, Quotas }
 import ./readers { database }
 import ./talk
 import ./visit { LatestScan, Scans }
+
+// **There's no other way to a download,** or to a reader's names, than by the visit that checks
+// their token and saves their new names.
+claim never uses download.plan except [visit.plan_and_save]
+claim never uses readers.saved_names except [visit.plan_and_save]
+claim never uses visit.plan_and_save except [visit.open]
 
 data Options is cli.Cli {
   listen: net.Address,   // where readers connect

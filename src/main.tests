@@ -122,6 +122,24 @@ test "new files and a power failure don't disturb the names that a reader has" {
   })
 }
 
+test "names that take several changes to save are all read back" {
+  with_server(() => {
+    for n in 0..2_100 { write_file("comic/strips/{n}?.png", "") }
+    token = register(windows)
+    before = listing_for("before", token) else panic("no listing")
+    power_loss()
+
+    // These would keep their own names, if the substitutes had been forgotten.
+    for n in [0, 999] { write_file("comic/strips/{n}_.png", "new") }
+    start([])
+    after = listing_for("after", token) else panic("no listing")
+    expect Set.of(after.lines().map(line => copy line)) == Set.of(
+      before.lines().map(line => copy line)
+        + [line_for("strips/0__2.png", "new"), line_for("strips/999__2.png", "new")]
+    )
+  })
+}
+
 test "a removed file's name isn't given to another, and is its own again if it returns" {
   with_server(() => {
     token = register(windows)

@@ -49,8 +49,12 @@ pub spec fn Names.has_folder(self, path: Str) -> Bool {
   any item, given in @paths { item.role is :folder and given == path }
 }
 
+// The order matters too, since the names that have to be saved are found by their positions.
 pub spec fn Names.keeps(self, earlier: Names) -> Bool {
-  @device == earlier.device and every item, path in earlier.paths { @paths.get(item) == path }
+  @device == earlier.device
+    and earlier.paths.size <= @paths.size
+    and every item, path in earlier.paths { @paths.get(item) == path }
+    and every i in 0..earlier.paths.size { @paths.key_at(i) == earlier.paths.key_at(i) }
 }
 
 // **No clashes on Windows,** which drops the dots and spaces that end a name before it compares.
@@ -77,6 +81,9 @@ pub fn Names.add(edit self, take item: Item, take path: Text) -> Bool {
       and @device.allows(path)
       and (old self).may_go_in(item, tree.parent(path)))
   claim if result { @paths.get(item) == path } else { identical(@paths, old @paths) }
+  claim if result {
+    @paths.size == old @paths.size + 1 and @paths.key_at(old @paths.size) == item
+  }
 
   if @paths.has(item) or not @device.allows(path) { return false }
   if not @may_go_in(item, tree.parent(path)) { return false }

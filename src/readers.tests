@@ -28,3 +28,15 @@ test "names that were chosen before another visit saved its own are refused" {
   expect state.append(id, 0, batch_of("a"))
   expect not state.append(id, 0, batch_of("b"))
 }
+
+test "a reader's names are read back in the order that they were given, without anyone else's" {
+  var state = State {}
+  for start in [0, 1, 256, 2_000, 70_000] {
+    expect state.append(id, start, batch_of("{start}"))
+    for other in [6, 8] {
+      expect state.append([u8(other); 32], start, batch_of("other"))
+    }
+  }
+
+  expect state.names_of(id).map(name => name.path) == ["0", "1", "256", "2000", "70000"]
+}
