@@ -9,7 +9,7 @@ import ./parts
 import ./refusal { Refusal }
 
 // One file on the device. A part has the hash of the whole file that it belongs to.
-pub data Entry { source: Text, origin: Origin, size: Int, hash: Hash }
+pub data Entry { item: Item, origin: Origin, size: Int, hash: Hash }
 
 // Where an entry's bytes come from.
 pub type Origin = disk(start: Int) | sheet(number: Int)
@@ -22,10 +22,111 @@ pub type Download {
   // Pages are adjusted again when they're read, and the latest is kept for its other pieces.
   latest_sheet: (Entry, List<u8>)? = none,
 }
+  claim @layout.is_complete()
+  claim are_listed_rightly(@layout, @entries)
+  // **Nothing is left out.**
+  claim every item: Item {
+    if @layout.delivers(item) { is_listed(@layout, @entries, item) }
+  }
+  // **The listing** has a line for each of those files, after one for each folder that has a name.
+  claim @listing
+    == @layout.catalog.folders.keys().flat_map(source => folder_line(@layout.names, source))
+      + @entries.entry_list().flat_map(it => file_line(it.key, it.value))
+
+// Each entry is at the path that the reader's mapping has for it, and has the right bytes.
+spec fn are_listed_rightly(fitted: Layout, entries: Map<Text, Entry>) -> Bool {
+  every path, entry in entries {
+    fitted.delivers(entry.item)
+      and fitted.names.paths.get(entry.item) == path
+      and is_right(fitted, entry)
+  }
+}
+
+spec fn is_listed(fitted: Layout, entries: Map<Text, Entry>, item: Item) -> Bool {
+  fitted.names.paths.get(item) is some(path) and entries.get(path)?.item == item
+}
+
+spec fn is_right(fitted: Layout, entry: Entry) -> Bool {
+  file = fitted.catalog.files.get(entry.item.source) else return false
+  max_file = fitted.names.device.max_file
+  match (entry.item.role, entry.origin) {
+    (:file, :disk(start)) => not fitted.catalog.pages.has(entry.item.source)
+      and start == 0
+      and entry.size == file.stat.size
+      and entry.hash == file.hash
+    (:part(number), :disk(start)) => start == (number - 1) * max_file
+      and entry.size == min(file.stat.size - start, max_file)
+      and entry.hash == file.hash
+    (:file, :sheet(number)) => fitted.catalog.pages.has(entry.item.source) and number == 1
+    (:contents, :sheet(number)) => number == 1
+    (:sheet(listed), :sheet(number)) => number == listed
+    else => false
+  }
+}
+
+spec fn folder_line(names: Names, source: Text) -> [u8] {
+  path = names.paths.get(Item { source, role: :folder }) else return []
+  "folder {path}\n"
+}
+
+spec fn file_line(path: Text, entry: Entry) -> [u8] {
+  "file {entry.size} {codec.hex(entry.hash)} {path}\n"
+}
+
+// **Every file is listed,** whole or as the first of its sheets.
+pub proof fn no_file_is_missing(download: Download, source: Text) {
+  require download.layout.catalog.files.has(source)
+  claim any _, entry in download.entries {
+    entry.item.source == source and entry.item.role is :file | :contents
+  }
+
+  prove download.layout.delivers(Item { source, role: :file })
+    or download.layout.delivers(Item { source, role: :contents })
+}
+
+spec fn Entry.has_byte(self, source: Text, offset: Int) -> Bool {
+  @item.source == source and @origin is :disk(start) and start <= offset < start + @size
+}
+
+// **No byte is lost.** Each byte of a file that isn't a page is in one of the listed files.
+pub proof fn no_byte_is_missing(download: Download, source: Text, offset: Int) {
+  require download.layout.catalog.files.get(source) is some(file) and 0 <= offset < file.stat.size
+  require not download.layout.catalog.pages.has(source)
+  claim any _, entry in download.entries { entry.has_byte(source, offset) }
+
+  fitted = download.layout
+  number = offset / fitted.names.device.max_file + 1
+  item = if fitted.delivers(Item { source, role: :file }) {
+    Item { source, role: :file }
+  } else {
+    Item { source, role: :part(number) }
+  }
+
+  prove fitted.delivers(item)
+  prove is_listed(fitted, download.entries, item)
+  prove download.entries[fitted.names.paths[item]].has_byte(source, offset)
+}
+
+// **No byte is listed twice.**
+pub proof fn no_byte_is_repeated(download: Download, source: Text, offset: Int, a: Text, b: Text) {
+  require download.entries.get(a) is some(entry) and entry.has_byte(source, offset)
+  require download.entries.get(b) is some(entry) and entry.has_byte(source, offset)
+  claim a == b
+
+  prove download.entries[a].item == download.entries[b].item
+}
+
+// **No two listed files clash.**
+pub proof fn no_listed_files_clash(download: Download, a: Text, b: Text) {
+  require download.entries.has(a), download.entries.has(b), a != b
+  claim download.layout.names.device.key(a) != download.layout.names.device.key(b)
+  claim download.layout.names.device.stores(a)
+}
 
 // Fits the collection to a reader's device, adding to the names that they already have.
 pub fn plan(take catalog: Frozen<Catalog>, take names: Names) -> Download fails Refusal {
   claim if succeeds { result.layout.names.keeps(names) }
+  claim if succeeds { identical(result.layout.catalog, catalog) }
 
   fitted = Layout(catalog, names)
   entries = entries_of(fitted)
@@ -34,9 +135,33 @@ pub fn plan(take catalog: Frozen<Catalog>, take names: Names) -> Download fails 
 }
 
 fn entries_of(fitted: Layout) -> Map<Text, Entry> {
+  proved require fitted.is_complete()
+  claim are_listed_rightly(fitted, result)
+  claim every item: Item {
+    if fitted.delivers(item) { is_listed(fitted, result, item) }
+  }
+
   var entries = Map<Text, Entry>()
   for source, _ in fitted.catalog.files {
-    for item in fitted.items_for(source) {
+    invariant are_listed_rightly(fitted, entries)
+    invariant every item: Item {
+      if fitted.delivers(item) and not _rest.has(item.source) { is_listed(fitted, entries, item) }
+    }
+
+    items = fitted.items_for(source)
+    spec before = entries
+    prove every item: Item {
+      if item.source == source { items.has(item) == fitted.delivers(item) }
+    }
+
+    for done, item in items {
+      invariant are_listed_rightly(fitted, entries)
+      invariant every other: Item {
+        if is_listed(fitted, before, other) { is_listed(fitted, entries, other) }
+      }
+
+      invariant every i in 0..done { is_listed(fitted, entries, items[i]) }
+
       entry = entry_for(fitted, item)
       if entry.size > fitted.names.device.max_file { panic("each file was cut to fit") }
       entries[fitted.names.path_of(item)] = entry
@@ -47,28 +172,34 @@ fn entries_of(fitted: Layout) -> Map<Text, Entry> {
 }
 
 fn entry_for(fitted: Layout, item: Item) -> Entry {
+  claim result.item == item and is_right(fitted, result)
+
   source = item.source
   file = fitted.catalog.files[source]
   match item.role {
-    :file if fitted.catalog.pages.has(source) => sheet_entry(fitted, source, 1)
-    :file => Entry { source, origin: :disk(0), size: file.stat.size, hash: file.hash }
+    :file if fitted.catalog.pages.has(source) => sheet_entry(fitted, item, 1)
+    :file => Entry { item, origin: :disk(0), size: file.stat.size, hash: file.hash }
     :part(number) => {
       range = parts.range(file.stat.size, fitted.names.device.max_file, number)
-      Entry { source, origin: :disk(range.start), size: range.size, hash: file.hash }
+      Entry { item, origin: :disk(range.start), size: range.size, hash: file.hash }
     }
-    :contents => sheet_entry(fitted, source, 1)
-    :sheet(number) => sheet_entry(fitted, source, number)
+    :contents => sheet_entry(fitted, item, 1)
+    :sheet(number) => sheet_entry(fitted, item, number)
     :folder => panic("a file never becomes a folder")
   }
 }
 
-fn sheet_entry(fitted: Layout, source: Str, number: Int) -> Entry {
-  bytes = fitted.render(source, number)
-  Entry { source, origin: :sheet(number), size: bytes.size, hash: sha256.sha256(bytes) }
+fn sheet_entry(fitted: Layout, item: Item, number: Int) -> Entry {
+  bytes = fitted.render(item.source, number)
+  Entry { item, origin: :sheet(number), size: bytes.size, hash: sha256.sha256(bytes) }
 }
 
 // A folder comes before everything that's in it.
 fn listing_of(catalog: Catalog, names: Names, entries: Map<Text, Entry>) -> Text {
+  claim result
+    == catalog.folders.keys().flat_map(source => folder_line(names, source))
+      + entries.entry_list().flat_map(it => file_line(it.key, it.value))
+
   var listing = ""
   for source in catalog.folders {
     if names.paths.get(Item { source, role: :folder }) is some(path) {
@@ -90,12 +221,17 @@ pub fn Download.contents(edit self, root: Path, entry: Entry, offset: Int, size:
   require 0 <= offset and 0 <= size <= entry.size - offset
 
   match entry.origin {
-    :disk(start) =>
-      collection.read(root, entry.source, @layout.catalog.files[entry.source], start + offset, size)
+    :disk(start) => collection.read(
+      root,
+      entry.item.source,
+      @layout.catalog.files[entry.item.source],
+      start + offset,
+      size,
+    )
     :sheet(number) => {
       bytes = match take @latest_sheet.take() {
         some((latest, kept)) if latest == entry => kept
-        else => @layout.render(entry.source, number)
+        else => @layout.render(entry.item.source, number)
       }
 
       piece = copy bytes[offset..offset + size]

@@ -1,7 +1,8 @@
 // Decides where each file goes on a reader's device, and adjusts the pages' links to match.
 import ./collection { Catalog, Target }
 import ./contents
-import ./names { Item, Names }
+import ./device { Device }
+import ./names { Item, Names, Role }
 import ./naming
 import ./pages { Link, Page }
 import ./parts
@@ -15,9 +16,22 @@ pub type Layout {
   pub readonly names: Names,
   paged: Map<Text, Paged> = Map(),  // each file that isn't delivered just as it is
 }
+  claim every source, paged in @paged { paged.suits(@catalog.value, @names.device, source) }
 
 // The sheets are the file's own, or if it has parts, those of its contents page.
-data Paged { sheets: Sheets, part_count: Int = 0 }
+data Paged { sheets: Sheets, part_count: Size = 0 }
+
+// A file that has sheets is either split into all of its parts, or is a page that has its own.
+spec fn Paged.suits(self, catalog: Catalog, device: Device, source: Str) -> Bool {
+  file = catalog.files.get(source) else return false
+  if @part_count == 0
+      and catalog.pages.get(source) is some(page)
+      and identical(@sheets.page, page) {
+    return true
+  }
+
+  file.stat.size >= 0 and @part_count == parts.count(file.stat.size, device.max_file)
+}
 
 // For each page that has been cut, the path of the sheet that takes the most bytes to link to.
 type WidestSheets = Map<Text, Text>
@@ -25,6 +39,7 @@ type WidestSheets = Map<Text, Text>
 // Fits the collection to a reader's device, adding to the names that they already have.
 pub fn Layout.new(take catalog: Frozen<Catalog>, take names: Names) -> Layout fails Refusal {
   claim if succeeds { result.names.keeps(names) }
+  claim if succeeds { identical(result.catalog, catalog) and result.is_complete() }
 
   var layout = Layout { catalog, names }, items = List<Item>()
   for source in layout.catalog.folders { items.push(Item { source, role: :folder }) }
@@ -35,6 +50,13 @@ pub fn Layout.new(take catalog: Frozen<Catalog>, take names: Names) -> Layout fa
   layout
 }
 
+// Whether each file that can't be delivered just as it is has been given sheets.
+pub spec fn Layout.is_complete(self) -> Bool {
+  every source, _ in @catalog.files {
+    @paged.has(source) == (@is_oversized(source) or @catalog.pages.has(source))
+  }
+}
+
 // Whether a file that isn't a page is too large for the device.
 fn Layout.is_oversized(self, source: Str) -> Bool {
   @catalog.files[source].stat.size > @names.device.max_file and not @catalog.pages.has(source)
@@ -42,6 +64,12 @@ fn Layout.is_oversized(self, source: Str) -> Bool {
 
 fn Layout.split_files(edit self) fails Refusal {
   claim @names.keeps(old @names)
+  claim if succeeds {
+    every source: Text {
+      @paged.has(source)
+        == ((old @paged).has(source) or (@catalog.files.has(source) and @is_oversized(source)))
+    }
+  }
 
   catalog = copy @catalog
   for source, _ in catalog.files {
@@ -51,6 +79,11 @@ fn Layout.split_files(edit self) fails Refusal {
 
 fn Layout.split(edit self, source: Str, links: [Address], widest: WidestSheets) fails Refusal {
   claim @names.keeps(old @names)
+  claim if succeeds {
+    every other: Text {
+      @paged.has(other) == (other == source or (old @paged).has(other))
+    }
+  }
 
   part_count = parts.count(@catalog.files[source].stat.size, @names.device.max_file)
   if part_count > naming.max_names { fail Refusal.too_many }
@@ -68,6 +101,11 @@ fn Layout.split(edit self, source: Str, links: [Address], widest: WidestSheets) 
 // widest names so far, and the last is the one that chose none wider.
 fn Layout.fit_pages(edit self) fails Refusal {
   claim @names.keeps(old @names)
+  claim if succeeds {
+    every source: Text {
+      @paged.has(source) == ((old @paged).has(source) or @catalog.pages.has(source))
+    }
+  }
 
   catalog = copy @catalog
   loop {
@@ -91,7 +129,14 @@ fn widest_sheets(names: Names) -> WidestSheets {
 }
 
 fn Layout.fit_page(edit self, source: Str, page: Frozen<Page>, widest: WidestSheets) fails Refusal {
+  require @catalog.files.has(source)
+  proved require identical(@catalog.pages.get(source), some(page))
   claim @names.keeps(old @names)
+  claim if succeeds {
+    every other: Text {
+      @paged.has(other) == (other == source or (old @paged).has(other))
+    }
+  }
 
   if @cut(source, page, widest) is some(cut) { return @add(source, Paged { sheets: cut }) }
 
@@ -108,7 +153,13 @@ fn Layout.cut(self, source: Str, take page: Frozen<Page>, widest: WidestSheets) 
 }
 
 fn Layout.add(edit self, source: Str, take paged: Paged) fails Refusal {
+  proved require paged.suits(@catalog.value, @names.device, source)
   claim @names.keeps(old @names)
+  claim if succeeds {
+    every other: Text {
+      @paged.has(other) == (other == source or (old @paged).has(other))
+    }
+  }
 
   @paged[source] = paged
   items = @items_for(source)
@@ -131,11 +182,45 @@ fn Layout.sheet_path(self, source: Str, number: Int) -> Str {
   @names.path_of(@sheet_item(source, number))
 }
 
+pub spec fn Layout.sheet_count(self, source: Str) -> Int {
+  @paged.get(source)?.sheets.count() else 0
+}
+
+pub spec fn Layout.part_count(self, source: Str) -> Int { @paged.get(source)?.part_count else 0 }
+
+// Whether this item is a file of the download. A name may also be left from an earlier one.
+pub spec fn Layout.delivers(self, item: Item) -> Bool {
+  @catalog.files.has(item.source) and match item.role {
+    :folder => false
+    :file => not @is_oversized(item.source)
+    :contents => @is_oversized(item.source)
+    :sheet(number) => 2 <= number <= @sheet_count(item.source)
+    :part(number) => 1 <= number <= @part_count(item.source)
+  }
+}
+
 // Returns the files on the device that one file of the collection becomes.
 pub fn Layout.items_for(self, source: Str) -> List<Item> {
+  claim every item in result { item.source == source }
+  claim if @is_complete() and @catalog.files.has(source) {
+    every role: Role {
+      result.has(Item { source, role }) == @delivers(Item { source, role })
+    }
+  }
+
   paged = @paged.get(source) else return [Item { source, role: :file }]
-  List.filled_by(paged.sheets.count(), i => @sheet_item(source, i + 1))
+  items = List.filled_by(paged.sheets.count(), i => @sheet_item(source, i + 1))
     + part_items(source, paged.part_count)
+  prove items.has(@sheet_item(source, 1)) by { prove items[0] == @sheet_item(source, 1) }
+  prove every n in 2..=paged.sheets.count() { items.has(Item { source, role: :sheet(n) }) } by {
+    prove items[n - 1] == Item { source, role: :sheet(n) }
+  }
+
+  prove every n in 1..=paged.part_count { items.has(Item { source, role: :part(n) }) } by {
+    prove items[paged.sheets.count() + n - 1] == Item { source, role: :part(n) }
+  }
+
+  items
 }
 
 // ## Links

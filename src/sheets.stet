@@ -9,14 +9,17 @@ const max_onward_size = onward_link("").size + 3 * device.max_name_size
 
 // Sheets are numbered from 1.
 pub type Sheets {
-  page: Frozen<Page>,
+  pub readonly page: Frozen<Page>,
   starts: List<Size> = [0],  // where each sheet begins in the page
   repeats_head: Bool = false,
 }
+  claim @starts.first() == 0
 
 // Cuts the page only if it's too large. `widest` gives the longest text that a link may turn out to
 // need. Returns none if some stretch with no break in it, such as a script, wouldn't fit a sheet.
 pub fn cut(take page: Frozen<Page>, max_size: FileLimit, widest: fn(Link) -> Text?) -> Sheets? {
+  claim if result is some(sheets) { identical(sheets.page, page) }
+
   if page.size_of(Span { start: 0, end: page.bytes.size }, widest) <= max_size {
     return Sheets { page }
   }
