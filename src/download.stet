@@ -32,6 +32,17 @@ pub type Download {
   claim @listing
     == @layout.catalog.folders.keys().flat_map(source => folder_line(@layout.names, source))
       + @entries.entry_list().flat_map(it => file_line(it.key, it.value))
+  // **A sheet is listed with its own size and hash.**
+  claim every _, entry in @entries {
+    if entry.origin is :sheet(number) { entry.describes(@layout.render(entry.item.source, number)) }
+  }
+  claim if @latest_sheet is some((entry, bytes)) {
+    entry.origin is :sheet(number) and bytes == @layout.render(entry.item.source, number)
+  }
+
+fn Entry.describes(self, bytes: [u8]) -> Bool {
+  @size == bytes.size and @hash == sha256.sha256(bytes)
+}
 
 // Each entry is at the path that the reader's mapping has for it, and has the right bytes.
 spec fn are_listed_rightly(fitted: Layout, entries: Map<Text, Entry>) -> Bool {
@@ -137,6 +148,10 @@ pub fn plan(take catalog: Frozen<Catalog>, take names: Names) -> Download fails 
 fn entries_of(fitted: Layout) -> Map<Text, Entry> {
   proved require fitted.is_complete()
   claim are_listed_rightly(fitted, result)
+  claim every _, entry in result {
+    if entry.origin is :sheet(number) { entry.describes(fitted.render(entry.item.source, number)) }
+  }
+
   claim every item: Item {
     if fitted.delivers(item) { is_listed(fitted, result, item) }
   }
@@ -173,6 +188,7 @@ fn entries_of(fitted: Layout) -> Map<Text, Entry> {
 
 fn entry_for(fitted: Layout, item: Item) -> Entry {
   claim result.item == item and is_right(fitted, result)
+  claim if result.origin is :sheet(number) { result.describes(fitted.render(item.source, number)) }
 
   source = item.source
   file = fitted.catalog.files[source]
@@ -219,6 +235,22 @@ pub fn Download.entry(self, path: Str) -> Entry? { @entries.get(path) }
 pub fn Download.contents(edit self, root: Path, entry: Entry, offset: Int, size: Int) -> List<u8>
     fails Refusal | io.Error {
   require 0 <= offset and 0 <= size <= entry.size - offset
+
+  // **A piece has the bytes that were asked for,** from the version of the file that was listed.
+  claim if succeeds and entry.origin is :disk(start) {
+    any collection.read(folder, source, file, at, count) returned bytes {
+      folder == root
+        and source == entry.item.source
+        and @layout.catalog.files.get(source) == file
+        and at == start + offset
+        and count == size
+        and bytes == result
+    }
+  }
+
+  claim if succeeds and entry.origin is :sheet(number) {
+    result == @layout.render(entry.item.source, number)[offset..offset + size]
+  }
 
   match entry.origin {
     :disk(start) => collection.read(

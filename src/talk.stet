@@ -53,6 +53,31 @@ pub fn handle_connection(edit connection: listener.Connection, root: Path) {
 }
 
 fn Session.respond(edit self, root: Path, request: Request) -> List<u8> {
+  // **OPEN** leaves the connection with that token's download, or with none.
+  claim if request is :open(token) and @download is some(opened) {
+    any visit.open(_, given) returned planned { given == token and identical(planned, opened) }
+  }
+
+  // **LIST** sends the download's listing, from that offset.
+  claim if succeeds and request is :list(offset) {
+    @download is some(opened)
+      and result
+        == piece(opened.listing.bytes[offset..min(offset + max_piece_size, opened.listing.size)])
+  }
+
+  // **READ** sends the file that's listed at that path, and only if it has that hash.
+  claim if succeeds and request is :read(hash, offset, path) {
+    old @download is some(opened)
+      and opened.entry(path) is some(listed)
+      and hash == codec.hex(listed.hash)
+      and any Download.contents(_, _, entry, at, size) returned bytes {
+        entry == listed
+          and at == offset
+          and size == min(listed.size - offset, max_piece_size)
+          and result == piece(bytes)
+      }
+  }
+
   match request {
     :new(device) => {
       if not rate.spend(new_readers, "{@caller}", 1) { fail Refusal.busy }
