@@ -231,7 +231,7 @@ pub fn Layout.render(self, source: Str, number: Int) -> List<u8> {
   @paged[source].sheets.render(
     number,
     link => @url_for(link, source, here),
-    other => url_from(here, @sheet_path(source, other), ""),
+    other => urls.link(here, @sheet_path(source, other), ""),
   )
 }
 
@@ -241,14 +241,14 @@ fn Layout.url_for(self, link: Link, page: Str, here: Str) -> Text? {
   target = try @catalog.target_of(link.address.path)
   if target is :file(source) and link.address.fragment is some(anchor) {
     if @paged.get(source)?.sheets.number_with(anchor) is some(number) {
-      return url_from(here, @sheet_path(source, number), link.address.suffix)
+      return urls.link(here, @sheet_path(source, number), link.address.suffix)
     }
 
     // A fragment such as `#top` stays on its own sheet.
-    if source == page { return url_from(here, here, link.address.suffix) }
+    if source == page { return urls.link(here, here, link.address.suffix) }
   }
 
-  url_from(here, @front_of(target), link.address.suffix)
+  urls.link(here, @front_of(target), link.address.suffix)
 }
 
 // Returns a URL that's as long as any that `url_for` may give, whichever sheets the link joins.
@@ -261,13 +261,13 @@ fn Layout.widest_url(self, link: Link, here: Str, widest: WidestSheets) -> Text?
     return urls.relative(tree.parent(here), path) + link.address.suffix
   }
 
-  url_from(here, @front_of(target), link.address.suffix)
+  urls.link(here, @front_of(target), link.address.suffix)
 }
 
 fn Layout.notice_for(self, link: Link, here: Str) -> Text? {
   source = link.address.path
   if not @catalog.files.has(source) or not @is_oversized(source) { return none }
-  contents.notice(url_from(here, @sheet_path(source, 1), ""))
+  contents.notice(urls.link(here, @sheet_path(source, 1), ""))
 }
 
 // Returns the path on the device that a link with no fragment opens.
@@ -276,9 +276,4 @@ fn Layout.front_of(self, target: Target) -> Text {
     :folder(source) => tree.join(naming.folder_for(@names, source), "")
     :file(source) => @sheet_path(source, 1)
   }
-}
-
-fn url_from(here: Str, path: Str, suffix: Str) -> Text {
-  if path == here and suffix.starts_with("#") { return suffix }
-  urls.relative(tree.parent(here), path) + suffix
 }

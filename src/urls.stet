@@ -1,5 +1,8 @@
 // Reads a link's URL as a browser and a web server would, and writes one that works on a device.
+part proofs/urls
+
 import system
+import url as url_standard
 import ./tree
 
 const scheme_characters =
@@ -14,7 +17,7 @@ pub data Address {
   path: Text,              // It ends in a slash if it was written as a folder's.
   suffix: Text = "",       // the query and the fragment, ready to be written in a page
   fragment: Text? = none,  // with its escapes decoded
-}
+} where suffix.is_empty() or suffix[0] == '?' or (suffix[0] == '#' and fragment is not none)
 
 // Resolves a URL from the page at `base`. Returns none if it leads to another site.
 pub fn resolve(base: Str, url: Str) -> Address? {
@@ -66,8 +69,25 @@ pub fn decode(text: Str) -> Text {
   system.decode_file_name(bytes)
 }
 
+// Returns what to write on the page at `here`, for a link to `path`.
+pub fn link(here: Str, path: Str, suffix: Str) -> Text {
+  // **A written link opens its path,** and has the same query and fragment.
+  claim if is_plain(here) and is_plain(path) and is_suffix(suffix) {
+    opens(here, result) == path.bytes
+  }
+
+  claim result == link_of(here, path, suffix)
+  claim result.ends_with(suffix)
+
+  proof link_opens(here, path, suffix)
+  if path == here and suffix.starts_with("#") { return suffix }
+  relative(tree.parent(here), path) + suffix
+}
+
 // Returns the URL of `path` for a page in `folder`. A folder's path has to end in a slash.
 pub fn relative(folder: Str, path: Str) -> Text {
+  claim result == url_of(names_in(folder), path.bytes.parts('/'))
+
   from: List<Str> = if folder.is_empty() { [] } else { folder.split('/').list() }
   to = path.split('/').list()
   shared = shared_folders(from, to)
@@ -76,10 +96,55 @@ pub fn relative(folder: Str, path: Str) -> Text {
 }
 
 fn shared_folders(folder: [Str], path: [Str]) -> Size {
+  claim result == shared_count(folder.map(name => name.bytes), path.map(name => name.bytes), 0)
+
   var count = 0
   while count < folder.size and count + 1 < path.size and folder[count] == path[count] {
+    invariant shared_count(folder.map(name => name.bytes), path.map(name => name.bytes), count)
+      == shared_count(folder.map(name => name.bytes), path.map(name => name.bytes), 0)
+
     count += 1
   }
 
   count
+}
+
+// ## What a browser does with a URL
+
+// Returns the path that a relative URL opens from the page at `here`. It's none if the URL is
+// malformed, isn't relative, or climbs out of the download.
+pub spec fn opens(here: [u8], url: [u8]) -> [u8]? {
+  written = url[..url.find_where(c => c == '?' or c == '#') else url.size]
+  if written.is_empty() { return here }
+  if written[0] == '/' or written.has(':') or written.has('\\') { return none }
+  start = here.parts('/')
+  names = walk(start[..start.size - 1], written.parts('/')) else return none
+  names.join("/")
+}
+
+spec fn walk(start: [[u8]], steps: [[u8]]) -> [[u8]]? {
+  step = steps.last() else return start
+  reached = walk(start, steps[..steps.size - 1]) else return none
+  name = step.percent_decoded(false) else return none
+  if name == "." { return reached }
+  if name != ".." { return reached + [name] }
+  if reached.is_empty() { none } else { reached[..reached.size - 1] }
+}
+
+pub spec fn is_suffix(suffix: [u8]) -> Bool { suffix.is_empty() or suffix[0] is '?' | '#' }
+
+// Whether these are the names in a file's path, or in a folder's if the last is empty.
+spec fn are_plain(names: [[u8]]) -> Bool {
+  every i, name in names {
+    name != "." and name != ".." and (name.size > 0 or i == names.size - 1)
+  }
+}
+
+pub spec fn is_plain(path: [u8]) -> Bool { are_plain(path.parts('/')) }
+
+// These need no escape in any attribute, quoted or not, or in CSS.
+spec fn is_url_safe(url: [u8]) -> Bool {
+  every c in url {
+    c is 'a'..='z' | 'A'..='Z' | '0'..='9' | '-' | '.' | '_' | '~' | '%' | '/'
+  }
 }

@@ -34,6 +34,16 @@ expect relative("a", "a/") == "./"
 expect relative("a", "") == "../"
 expect relative("a/b", "a/b") == "../b"
 
+expect link("a/b.html", "a/b.html", "#top") == "#top"
+expect link("a/b.html", "a/b.html", "?v=1#top") == "b.html?v=1#top"
+expect link("a/b.html", "c.html", "#top") == "../c.html#top"
+
+test "any URL can be resolved" (base: Text, url: Text) {
+  if resolve(base, url) is some(address) {
+    expect address.suffix.has('#') == (address.fragment is not none)
+  }
+}
+
 test "a URL that's written leads to its path" (
   shared: List<u8>,
   from: List<u8>,

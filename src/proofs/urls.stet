@@ -1,0 +1,155 @@
+// Why a URL that's written opens its path.
+part of urls
+
+pub spec fn names_in(folder: [u8]) -> [[u8]] {
+  if folder.is_empty() { [] } else { folder.parts('/') }
+}
+
+spec fn shared_count(from: [[u8]], to: [[u8]], at: Int) -> Int {
+  decreases from.size - at
+  claim if 0 <= at <= from.size and at < to.size {
+    at <= result <= from.size and result < to.size and from[at..result] == to[at..result]
+  }
+
+  if 0 <= at < from.size and at + 1 < to.size and from[at] == to[at] {
+    shared_count(from, to, at + 1)
+  } else {
+    at
+  }
+}
+
+pub spec fn url_of(from: [[u8]], to: [[u8]]) -> [u8] {
+  if to.is_empty() { return [] }
+  shared = shared_count(from, to, 0)
+  url = "../".repeat(from.size - shared).bytes
+    + to[shared..].map(name => name.url_coded()).join("/")
+  if url.is_empty() { "./" } else { url }
+}
+
+pub spec fn link_of(here: Str, path: Str, suffix: [u8]) -> [u8] {
+  if path == here and suffix.starts_with("#") { return suffix }
+  url_of(names_in(tree.parent(here)), path.bytes.parts('/')) + suffix
+}
+
+proof fn climbs(start: [[u8]], count: Int) {
+  require 0 <= count <= start.size
+  claim walk(start, ups(count)) == start[..start.size - count]
+
+  if count > 0 { climbs(start, count - 1) }
+}
+
+spec fn ups(count: Int) -> [[u8]] {
+  claim result.size == max(count, 0)
+
+  if count <= 0 { [] } else { ups(count - 1) + ["..".bytes] }
+}
+
+proof fn descends(start: [[u8]], steps: [[u8]], reached: [[u8]], names: [[u8]]) {
+  require walk(start, steps) == reached, every name in names { name != "." and name != ".." }
+  claim walk(start, steps + names.map(name => name.url_coded())) == reached + names
+  decreases names.size
+
+  if names.last() is some(last) {
+    descends(start, steps, reached, names[..names.size - 1])
+    url_standard.decode_inverts_encode(last, false)
+    all = steps + names.map(name => name.url_coded())
+    prove all[..all.size - 1] == steps + names[..names.size - 1].map(name => name.url_coded())
+  }
+}
+
+proof fn splits_again(names: [[u8]]) {
+  require names.size > 0, every name in names { not name.has('/') }
+  claim names.join("/").parts('/') == names
+
+  if names.size > 1 {
+    splits_again(names[..names.size - 1])
+    parts_join(names[..names.size - 1].join("/"), '/', names[names.size - 1])
+  } else {
+    parts_one(names[0], '/')
+  }
+}
+
+proof fn splits_ups(count: Int, rest: [u8]) {
+  require count >= 0
+  claim ("../".repeat(count).bytes + rest).parts('/') == ups(count) + rest.parts('/')
+  claim every c in "../".repeat(count).bytes { c == '.' or c == '/' }
+  claim if count > 0 { "../".repeat(count).bytes[0] == '.' }
+
+  if count > 0 {
+    splits_ups(count - 1, "../".bytes + rest)
+    parts_join("..", '/', rest)
+    prove "../".repeat(count).bytes == "../".repeat(count - 1).bytes + "../"
+  }
+}
+
+proof fn joins_safely(names: [[u8]]) {
+  require every name in names { is_url_safe(name) }
+  claim is_url_safe(names.join("/"))
+  claim if names.size > 0 { names[0].is_prefix_of(names.join("/")) }
+
+  if names.size > 1 { joins_safely(names[..names.size - 1]) }
+}
+
+proof fn url_walks(from: [[u8]], to: [[u8]]) {
+  require to.size > 0, are_plain(to)
+  claim walk(from, url_of(from, to).parts('/')) == to
+  claim is_url_safe(url_of(from, to)) and url_of(from, to).size > 0 and url_of(from, to)[0] != '/'
+
+  shared = shared_count(from, to, 0)
+  coded = to[shared..].map(name => name.url_coded())
+  prove every name in to[shared..] {
+    is_url_safe(name.url_coded()) and not name.url_coded().has('/')
+  } by {
+    url_coded_plain(name)
+  }
+
+  prove every name in coded { is_url_safe(name) and not name.has('/') }
+  joins_safely(coded)
+  splits_again(coded)
+  splits_ups(from.size - shared, coded.join("/"))
+  climbs(from, from.size - shared)
+  descends(from, ups(from.size - shared), from[..shared], to[shared..])
+  prove from[..shared] + to[shared..] == to
+  url = "../".repeat(from.size - shared).bytes + coded.join("/")
+  prove walk(from, url.parts('/')) == to
+  prove coded[0] == to[shared].url_coded()
+  url_standard.decode_inverts_encode(to[shared], false)
+  prove coded[0].size > 0 or coded.size == 1
+  prove coded.join("/").is_empty() or coded.join("/")[0] == coded[0][0]
+  if url.is_empty() {
+    prove url.parts('/') == ["".bytes]
+    prove "./".bytes.parts('/') == [".".bytes, "".bytes] by { parts_join(".", '/', "") }
+    prove walk(from, [".".bytes]) == from
+    prove walk(from, [".".bytes, "".bytes]) == walk(from, ["".bytes])
+  }
+}
+
+proof fn splits_at_last_slash(path: Str) {
+  require is_plain(path)
+  claim path.bytes.parts('/') == names_in(tree.parent(path)) + [tree.name(path).bytes]
+
+  parts_one(tree.name(path), '/')
+  if path.bytes.find_last('/') is some(slash) {
+    parts_join(path.bytes[..slash], '/', path.bytes[slash + 1..])
+    prove path.bytes == path.bytes[..slash] + ['/'] + path.bytes[slash + 1..]
+    prove slash > 0
+  }
+}
+
+proof fn link_opens(here: Str, path: Str, suffix: [u8]) {
+  claim if is_plain(here) and is_plain(path) and is_suffix(suffix) {
+    opens(here, link_of(here, path, suffix)) == path.bytes
+  }
+
+  if is_plain(here) and is_plain(path) and is_suffix(suffix) {
+    from = names_in(tree.parent(here))
+    to = path.bytes.parts('/')
+    splits_at_last_slash(here)
+    url_walks(from, to)
+    parts_rejoin(path, to, "/")
+    whole = url_of(from, to) + suffix
+    prove (whole.find_where(c => c == '?' or c == '#') else whole.size) == url_of(from, to).size
+    prove whole[..url_of(from, to).size] == url_of(from, to)
+    prove here.bytes.parts('/')[..here.bytes.parts('/').size - 1] == from
+  }
+}
