@@ -9,18 +9,14 @@ const max_suffix_size = 256
 
 const head = "<!doctype html>\n<meta charset=\"utf-8\">\n<title>A file in parts</title>\n<body>\n"
 
+data Draft { bytes: List<u8>, links: List<Link> = [], breaks: List<Size> = [] }
+
 // The parts are in the same folder as this page. If the file is itself a page, pass its working
 // links as `links`, so that they can still be followed on the device.
 pub fn page(source: Str, part_names: [Text], links: [Address]) -> Page {
-  var contents = Page {
-    bytes: copy head.bytes,
-    links: [],
-    anchors: Map(),
-    breaks: [],
-    body_start: head.size,
-    is_utf8: true,
-  }
+  claim result.anchors.is_empty() and result.links.size == links.size
 
+  var contents = Draft { bytes: copy head.bytes }
   contents.bytes.extend(
     "<p>{label(source)} is too large for this device. Join these parts, in order, to get it.</p>\n"
   )
@@ -34,10 +30,17 @@ pub fn page(source: Str, part_names: [Text], links: [Address]) -> Page {
   if not links.is_empty() { contents.bytes.extend("<p>It has these links.</p>\n") }
   for address in links { add_link(edit contents, address) }
 
-  contents
+  Page {
+    bytes: take contents.bytes,
+    links: take contents.links,
+    anchors: Map(),
+    breaks: take contents.breaks,
+    body_start: head.size,
+    is_utf8: true,
+  }
 }
 
-fn add_link(edit contents: Page, take address: Address) {
+fn add_link(edit contents: Draft, take address: Address) {
   contents.breaks.push(contents.bytes.size)
   contents.bytes.extend("<p><a href=\"")
   span = Span { start: contents.bytes.size, end: contents.bytes.size }

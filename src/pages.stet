@@ -24,6 +24,17 @@ pub data Page {
   body_start: Size,          // 0 if the page doesn't mark it
   is_utf8: Bool,
 }
+  where are_in_order(links, bytes.size)
+    and breaks.is_sorted()
+    and breaks.all(at => at <= bytes.size)
+
+fn are_in_order(links: [Link], page_size: Size) -> Bool {
+  every i, link in links {
+    0 < link.span.end <= page_size
+      and link.span.start <= link.span.end
+      and (i == 0 or links[i - 1].span.end <= link.span.start)
+  }
+}
 
 pub fn is_page(path: Str) -> Bool {
   spelling.split_extension(tree.name(path)).1.lower_ascii() is ".html" | ".htm"
@@ -31,8 +42,22 @@ pub fn is_page(path: Str) -> Bool {
 
 // Appends some of the page to `out`. Each link is replaced by what `adjust` returns, if anything.
 pub fn Page.write(self, edit out: List<u8>, span: Span, adjust: fn(Link) -> Text?) {
+  // **Only links change.**
+  claim out == old out + @adjusted(span.start, span.end, @links_of(span), adjust)
+  claim out.size == old out.size + @size_with(span, link => link.growth(adjust(link)))
+
   var at = span.start
-  for link in @links_in(span) {
+  links = @links_in(span)
+  for done, link in links {
+    invariant every end: Int {
+      if at <= end <= @bytes.size {
+        out + @bytes[at..end] == old out + @adjusted(span.start, end, links[..done], adjust)
+      }
+    }
+
+    invariant out.size
+      == old out.size + at - span.start + links[..done].sum(it => it.growth(adjust(it)))
+
     url = adjust(link) else continue
     out.extend(@bytes[at..link.span.start])
     out.extend(url)
@@ -42,8 +67,37 @@ pub fn Page.write(self, edit out: List<u8>, span: Span, adjust: fn(Link) -> Text
   out.extend(@bytes[at..span.end])
 }
 
+// The page's bytes from `start` up to `end`, with these links replaced.
+pub spec fn Page.adjusted(
+  self,
+  start: Int,
+  end: Int,
+  links: [Link],
+  adjust: fn(Link) -> Text?,
+) -> [u8] {
+  link = links.last() else return @between(start, end)
+  earlier = links[..links.size - 1]
+  url = adjust(link) else return @adjusted(start, end, earlier, adjust)
+  @adjusted(start, link.span.start, earlier, adjust) + url + @between(link.span.end, end)
+}
+
+spec fn Page.between(self, start: Int, end: Int) -> [u8] {
+  if 0 <= start <= end <= @bytes.size { @bytes[start..end] } else { [] }
+}
+
+// How many bytes a page gains if the link is replaced by `url`.
+pub spec fn Link.growth(self, url: Text?) -> Int {
+  if url is some(text) { text.size - (@span.end - @span.start) } else { 0 }
+}
+
+pub spec fn Page.size_with(self, span: Span, growth: fn(Link) -> Int) -> Int {
+  span.end - span.start + @links_of(span).sum(growth)
+}
+
 // Returns how many bytes `write` would append.
 pub fn Page.size_of(self, span: Span, adjust: fn(Link) -> Text?) -> Int {
+  claim result == @size_with(span, link => link.growth(adjust(link)))
+
   var size = span.end - span.start
   for link in @links_in(span) {
     if adjust(link) is some(url) { size += url.size - (link.span.end - link.span.start) }
@@ -54,9 +108,32 @@ pub fn Page.size_of(self, span: Span, adjust: fn(Link) -> Text?) -> Int {
 
 pub fn Page.head(self) -> Span { Span { start: 0, end: @body_start } }
 
+pub fn Page.whole(self) -> Span { Span { start: 0, end: @bytes.size } }
+
 fn Page.links_in(self, span: Span) -> [Link] {
+  claim result == @links_of(span)
+
+  proof ends_are_in_order(self)
   first = @links.partition_point(link => link.span.end <= span.start)
   @links[first..@links.partition_point(link => link.span.end <= span.end)]
+}
+
+// The links that end in this stretch of the page.
+pub spec fn Page.links_of(self, span: Span) -> [Link] {
+  @links.filter(link => span.start < link.span.end <= span.end)
+}
+
+pub proof fn sizes_add(page: Page, start: Size, middle: Size, end: Size, growth: fn(Link) -> Int) {
+  require start <= middle <= end
+  claim page.size_with(Span { start, end }, growth)
+    == page.size_with(Span { start, end: middle }, growth)
+      + page.size_with(Span { start: middle, end }, growth)
+}
+
+proof fn ends_are_in_order(page: Page) {
+  claim every j in 0..page.links.size {
+    every i in 0..j { page.links[i].span.end <= page.links[j].span.end }
+  }
 }
 
 // What has been found in a page so far.

@@ -14,22 +14,84 @@ pub type Sheets {
   repeats_head: Bool = false,
 }
   claim @starts.first() == 0
+  claim every i, start in @starts {
+    start <= @page.bytes.size and (i == 0 or @starts[i - 1] <= start)
+  }
+
+// The stretch of the page that's on this sheet.
+pub spec fn Sheets.span(self, number: Int) -> Span {
+  Span { start: @starts.get(number - 1) else 0, end: @starts.get(number) else @page.bytes.size }
+}
+
+// Whether each sheet would have at most `max_size` bytes, if its links grew by this much.
+pub spec fn Sheets.fit(self, max_size: Int, growth: fn(Link) -> Int) -> Bool {
+  every number in 1..=@starts.size { @most_bytes(number, growth) <= max_size }
+}
+
+pub spec fn Sheets.most_bytes(self, number: Int, growth: fn(Link) -> Int) -> Int {
+  opening = if number == 1 {
+    0
+  } else if @repeats_head {
+    @page.size_with(@page.head(), growth)
+  } else {
+    byte_order_mark.size
+  }
+
+  opening
+    + @page.size_with(@span(number), growth)
+    + if number < @starts.size { max_onward_size } else { 0 }
+}
 
 // Cuts the page only if it's too large. `widest` gives the longest text that a link may turn out to
 // need. Returns none if some stretch with no break in it, such as a script, wouldn't fit a sheet.
 pub fn cut(take page: Frozen<Page>, max_size: FileLimit, widest: fn(Link) -> Text?) -> Sheets? {
   claim if result is some(sheets) { identical(sheets.page, page) }
 
-  if page.size_of(Span { start: 0, end: page.bytes.size }, widest) <= max_size {
-    return Sheets { page }
-  }
+  // **Each sheet leaves room** for its head, its widest links and the link to the next.
+  claim if result is some(sheets) { sheets.fit(max_size, link => link.growth(widest(link))) }
+
+  if page.size_of(page.whole(), widest) <= max_size { return Sheets { page } }
 
   // The head has the page's encoding and styles, but it mustn't crowd out the rest.
   head_size = page.size_of(page.head(), widest)
   repeats_head = 0 < head_size <= max_size / 4
   room = max_size - max_onward_size
   var starts: List<Size> = [0], used = 0, start: Size = 0
-  for end in page.breaks + [page.bytes.size] {
+  ends = page.breaks + [page.bytes.size]
+  for done, end in ends {
+    invariant start == if done == 0 { 0 } else { ends[done - 1] }
+    invariant starts.first() == 0 and starts[starts.size - 1] <= start
+    invariant every i, it in starts { it <= page.bytes.size and (i == 0 or starts[i - 1] <= it) }
+    invariant used <= room
+    invariant used
+      == (if starts.size == 1 {
+        0
+      } else if repeats_head {
+        head_size
+      } else {
+        byte_order_mark.size
+      })
+        + page.size_with(
+          Span { start: starts[starts.size - 1], end: start },
+          link => link.growth(widest(link)),
+        )
+    invariant every n in 1..starts.size {
+      (if n == 1 { 0 } else if repeats_head { head_size } else { byte_order_mark.size })
+          + page.size_with(
+            Span { start: starts[n - 1], end: starts[n] },
+            link => link.growth(widest(link)),
+          )
+        <= room
+    }
+
+    prove start <= end
+    proof pages.sizes_add(
+      page.value,
+      starts[starts.size - 1],
+      start,
+      end,
+      link => link.growth(widest(link)),
+    )
     size = page.size_of(Span { start, end }, widest)
     if size > room - used {
       starts.push(start)
@@ -48,6 +110,15 @@ pub fn Sheets.count(self) -> Size { @starts.size }
 
 // Returns the number of the sheet that has this anchor, or none if the page has no such anchor.
 pub fn Sheets.number_with(self, anchor: Str) -> Int? {
+  claim (result is none) == (@page.anchors.get(anchor) is none)
+
+  // **An anchor is on the sheet that's returned.**
+  claim if result is some(number) and @page.anchors.get(anchor) is some(at) {
+    1 <= number <= @count()
+      and @span(number).start <= at
+      and (at < @span(number).end or number == @count())
+  }
+
   at = try @page.anchors.get(anchor)
   @starts.partition_point(start => start <= at)
 }
@@ -60,6 +131,19 @@ pub fn Sheets.render(
   url_of_sheet: fn(Int) -> Text,
 ) -> List<u8> {
   require 1 <= number <= @starts.size
+
+  claim result
+    == @opening(number, adjust)
+      + @page.adjusted(
+        @span(number).start,
+        @span(number).end,
+        @page.links_of(@span(number)),
+        adjust,
+      )
+      + if number < @count() { onward_link(url_of_sheet(number + 1)).bytes } else { [] }
+  claim if number == @count() or url_of_sheet(number + 1).size <= 3 * device.max_name_size {
+    result.size <= @most_bytes(number, link => link.growth(adjust(link)))
+  }
 
   var bytes = List<u8>()
   if number > 1 and @repeats_head {
@@ -74,4 +158,42 @@ pub fn Sheets.render(
   bytes
 }
 
-fn onward_link(url: Str) -> Text { "\n<p><a rel=\"next\" href=\"{url}\">Continued</a></p>\n" }
+pub spec fn Sheets.opening(self, number: Int, adjust: fn(Link) -> Text?) -> [u8] {
+  if number == 1 { return [] }
+  if @repeats_head {
+    return @page.adjusted(0, @page.body_start, @page.links_of(@page.head()), adjust)
+  }
+
+  if @page.is_utf8 { byte_order_mark.bytes } else { [] }
+}
+
+// **Nothing is lost or repeated.** The sheets cover the page in order, and each link is on one.
+pub proof fn sheets_cover_the_page(sheets: Sheets) {
+  claim sheets.span(1).start == 0 and sheets.span(sheets.count()).end == sheets.page.bytes.size
+  claim every number in 1..sheets.count() {
+    sheets.span(number).start <= sheets.span(number).end == sheets.span(number + 1).start
+  }
+
+  claim every link in sheets.page.links {
+    any number in 1..=sheets.count() { sheets.page.links_of(sheets.span(number)).has(link) }
+  }
+
+  prove every link in sheets.page.links {
+    any number in 1..=sheets.count() { sheets.page.links_of(sheets.span(number)).has(link) }
+  } by {
+    number = sheets.starts.partition_point(start => start < link.span.end)
+    prove sheets.page.links_of(sheets.span(number)).has(link)
+  }
+}
+
+pub proof fn narrower_links_fit(
+  sheets: Sheets,
+  max_size: Int,
+  wide: fn(Link) -> Int,
+  narrow: fn(Link) -> Int,
+) {
+  require sheets.fit(max_size, wide), every link in sheets.page.links { narrow(link) <= wide(link) }
+  claim sheets.fit(max_size, narrow)
+}
+
+pub fn onward_link(url: Str) -> Text { "\n<p><a rel=\"next\" href=\"{url}\">Continued</a></p>\n" }
