@@ -26,6 +26,10 @@ pub type Target = folder(Str) | file(Str)
 
 // Returns what a link to this path opens. As on a web site, a folder's index page stands for it.
 pub fn Catalog.target_of(self, path: Str) -> Target? {
+  claim if @files.has(path) { result is some(:file(source)) and source == path }
+  claim if @folders.has(path.trim_suffix("/")) { result is not none }
+  claim if result is some(:file(source)) { @files.has(source) }
+
   if @files.has(path) { return :file(path) }
   folder = path.trim_suffix("/")
   if not folder.is_empty() and not @folders.has(folder) { return none }

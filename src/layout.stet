@@ -1,4 +1,6 @@
 // Decides where each file goes on a reader's device, and adjusts the pages' links to match.
+part proofs/layout
+
 import ./collection { Catalog, Target }
 import ./contents
 import ./device { Device }
@@ -227,18 +229,49 @@ pub fn Layout.items_for(self, source: Str) -> List<Item> {
 
 // Returns one sheet of a page, as it's delivered.
 pub fn Layout.render(self, source: Str, number: Int) -> List<u8> {
-  here = @sheet_path(source, number)
+  // **A sheet is its stretch of the page,** with each link replaced by what `url_for` gives.
+  claim result
+    == @paged[source].sheets.content(number, link => @url_for(link, source, number))
+      + if number < @sheet_count(source) {
+        sheets.onward_link(@onward_url(source, number)).bytes
+      } else {
+        []
+      }
+
   @paged[source].sheets.render(
     number,
-    link => @url_for(link, source, here),
-    other => urls.link(here, @sheet_path(source, other), ""),
+    link => @url_for(link, source, number),
+    () => @onward_url(source, number),
   )
 }
 
-// Returns what to write for a link on the sheet at `here`, or none if it was broken to begin with.
-fn Layout.url_for(self, link: Link, page: Str, here: Str) -> Text? {
+fn Layout.onward_url(self, source: Str, number: Int) -> Text {
+  // **A sheet leads on to the next.**
+  claim urls.opens(@sheet_path(source, number), result) == @sheet_path(source, number + 1).bytes
+
+  proof paths_are_plain(@names)
+  urls.link(@sheet_path(source, number), @sheet_path(source, number + 1), "")
+}
+
+// Returns what to write for a link on one of a page's sheets, or none if it was broken to begin
+// with.
+fn Layout.url_for(self, link: Link, page: Str, sheet: Int) -> Text? {
+  // **A link that worked leads to the same content.** Any other is left alone.
+  claim if not link.is_notice {
+    match @catalog.target_of(link.address.path) {
+      none => result is none
+      some(target) => result is some(url)
+        and url.ends_with(link.address.suffix)
+        and urls.opens(@sheet_path(page, sheet), url)
+          == @destination(target, link.address.fragment, page, sheet)
+    }
+  }
+
+  here = @sheet_path(page, sheet)
   if link.is_notice { return @notice_for(link, here) }
   target = try @catalog.target_of(link.address.path)
+  proof paths_are_plain(@names)
+  proof folders_are_plain(@names, target)
   if target is :file(source) and link.address.fragment is some(anchor) {
     if @paged.get(source)?.sheets.number_with(anchor) is some(number) {
       return urls.link(here, @sheet_path(source, number), link.address.suffix)
@@ -249,6 +282,27 @@ fn Layout.url_for(self, link: Link, page: Str, here: Str) -> Text? {
   }
 
   urls.link(here, @front_of(target), link.address.suffix)
+}
+
+// The path on the device that has what a link led to.
+spec fn Layout.destination(self, target: Target, fragment: Text?, page: Str, sheet: Int) -> [u8]? {
+  match target {
+    :folder(source) => folder_path(@names, source)
+    :file(source) => {
+      number = if fragment is some(anchor) {
+        @paged.get(source)?.sheets.number_with(anchor) else (if source == page { sheet } else { 1 })
+      } else {
+        1
+      }
+
+      @names.paths.get(@sheet_item(source, number))?.bytes
+    }
+  }
+}
+
+spec fn folder_path(names: Names, source: Str) -> [u8] {
+  home = naming.home_of(names, source)
+  if home.is_empty() { [] } else { home.bytes + "/" }
 }
 
 // Returns a URL that's as long as any that `url_for` may give, whichever sheets the link joins.

@@ -68,13 +68,26 @@ fn name_one(edit names: Names, item: Item, folder: Str, room: NameLimit) fails R
 
 // Returns the folder on the device that holds what's in this folder of the collection.
 pub fn folder_for(names: Names, source: Str) -> Str {
+  claim result == home_of(names, source)
+
   var folder = source
   while not folder.is_empty() {
+    invariant home_of(names, folder) == home_of(names, source)
+
     if names.paths.get(Item { source: folder, role: :folder }) is some(path) { return path }
     folder = tree.parent(folder)
   }
 
   ""
+}
+
+// The folder's own path, or if it was merged, that of the nearest one above it that has a name.
+pub spec fn home_of(names: Names, source: Str) -> Text {
+  decreases source.size
+  claim result.is_empty() or names.device.stores(result)
+
+  if source.is_empty() { return "" }
+  names.paths.get(Item { source, role: :folder }) else home_of(names, tree.parent(source))
 }
 
 // Returns how long the item's name may be. A folder can never be renamed, so it has to leave room

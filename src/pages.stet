@@ -43,7 +43,7 @@ pub fn is_page(path: Str) -> Bool {
 // Appends some of the page to `out`. Each link is replaced by what `adjust` returns, if anything.
 pub fn Page.write(self, edit out: List<u8>, span: Span, adjust: fn(Link) -> Text?) {
   // **Only links change.**
-  claim out == old out + @adjusted(span.start, span.end, @links_of(span), adjust)
+  claim out == old out + @adjusted(span, adjust)
   claim out.size == old out.size + @size_with(span, link => link.growth(adjust(link)))
 
   var at = span.start
@@ -51,7 +51,8 @@ pub fn Page.write(self, edit out: List<u8>, span: Span, adjust: fn(Link) -> Text
   for done, link in links {
     invariant every end: Int {
       if at <= end <= @bytes.size {
-        out + @bytes[at..end] == old out + @adjusted(span.start, end, links[..done], adjust)
+        out + @bytes[at..end]
+          == old out + @replaced(span.start, end, links[..done], links.map(adjust))
       }
     }
 
@@ -67,18 +68,20 @@ pub fn Page.write(self, edit out: List<u8>, span: Span, adjust: fn(Link) -> Text
   out.extend(@bytes[at..span.end])
 }
 
-// The page's bytes from `start` up to `end`, with these links replaced.
-pub spec fn Page.adjusted(
-  self,
-  start: Int,
-  end: Int,
-  links: [Link],
-  adjust: fn(Link) -> Text?,
-) -> [u8] {
+// This stretch of the page, with each of its links replaced by what `adjust` returns, if anything.
+pub spec fn Page.adjusted(self, span: Span, adjust: fn(Link) -> Text?) -> [u8] {
+  @replaced(span.start, span.end, @links_of(span), @links_of(span).map(adjust))
+}
+
+spec fn Page.replaced(self, start: Int, end: Int, links: [Link], texts: [Text?]) -> [u8] {
   link = links.last() else return @between(start, end)
-  earlier = links[..links.size - 1]
-  url = adjust(link) else return @adjusted(start, end, earlier, adjust)
-  @adjusted(start, link.span.start, earlier, adjust) + url + @between(link.span.end, end)
+  last = links.size - 1
+  url = texts.get(last) else none
+  if url is some(text) {
+    @replaced(start, link.span.start, links[..last], texts) + text + @between(link.span.end, end)
+  } else {
+    @replaced(start, end, links[..last], texts)
+  }
 }
 
 spec fn Page.between(self, start: Int, end: Int) -> [u8] {

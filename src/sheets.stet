@@ -123,25 +123,19 @@ pub fn Sheets.number_with(self, anchor: Str) -> Int? {
   @starts.partition_point(start => start <= at)
 }
 
-// `url_of_sheet` gives the URL of another sheet, by its number.
+// `onward_url` gives the URL of the next sheet, if there is one.
 pub fn Sheets.render(
   self,
   number: Int,
   adjust: fn(Link) -> Text?,
-  url_of_sheet: fn(Int) -> Text,
+  onward_url: fn() -> Text,
 ) -> List<u8> {
   require 1 <= number <= @starts.size
 
   claim result
-    == @opening(number, adjust)
-      + @page.adjusted(
-        @span(number).start,
-        @span(number).end,
-        @page.links_of(@span(number)),
-        adjust,
-      )
-      + if number < @count() { onward_link(url_of_sheet(number + 1)).bytes } else { [] }
-  claim if number == @count() or url_of_sheet(number + 1).size <= 3 * device.max_name_size {
+    == @content(number, adjust)
+      + if number < @count() { onward_link(onward_url()).bytes } else { [] }
+  claim if number == @count() or onward_url().size <= 3 * device.max_name_size {
     result.size <= @most_bytes(number, link => link.growth(adjust(link)))
   }
 
@@ -154,15 +148,18 @@ pub fn Sheets.render(
 
   end = @starts.get(number) else @page.bytes.size
   @page.write(edit bytes, Span { start: @starts[number - 1], end }, adjust)
-  if number < @starts.size { bytes.extend(onward_link(url_of_sheet(number + 1))) }
+  if number < @starts.size { bytes.extend(onward_link(onward_url())) }
   bytes
 }
 
-pub spec fn Sheets.opening(self, number: Int, adjust: fn(Link) -> Text?) -> [u8] {
+// All of a sheet but its link to the next.
+pub spec fn Sheets.content(self, number: Int, adjust: fn(Link) -> Text?) -> [u8] {
+  @opening(number, adjust) + @page.adjusted(@span(number), adjust)
+}
+
+spec fn Sheets.opening(self, number: Int, adjust: fn(Link) -> Text?) -> [u8] {
   if number == 1 { return [] }
-  if @repeats_head {
-    return @page.adjusted(0, @page.body_start, @page.links_of(@page.head()), adjust)
-  }
+  if @repeats_head { return @page.adjusted(@page.head(), adjust) }
 
   if @page.is_utf8 { byte_order_mark.bytes } else { [] }
 }

@@ -7,7 +7,7 @@ fn sheets_of(source: Str) -> Sheets? {
 fn texts_of(source: Str) -> List<Text> {
   sheets = sheets_of(source) else panic("the page wasn't cut")
   List.filled_by(sheets.count(), i => {
-    bytes = sheets.render(i + 1, long_url, _ => "%20".repeat(device.max_name_size))
+    bytes = sheets.render(i + 1, long_url, () => "%20".repeat(device.max_name_size))
     expect bytes.size <= 4_096
     bytes.into_text() else panic("a character was cut in two")
   })
