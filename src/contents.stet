@@ -62,3 +62,5 @@ fn label(path: Str) -> Text {
 
 // What's shown after a picture that was split, since the picture itself can't be.
 pub fn notice(url: Str) -> Text { "<a href=\"{url}\">[This picture is in parts]</a>" }
+
+pub const notice_size = notice("").size

@@ -23,6 +23,8 @@ pub type Download {
   latest_sheet: (Entry, List<u8>)? = none,
 }
   claim @layout.is_complete()
+  // **Every file fits the device.**
+  claim every _, entry in @entries { entry.size <= @layout.names.device.max_file }
   claim are_listed_rightly(@layout, @entries)
   // **Nothing is left out.**
   claim every item: Item {
@@ -146,7 +148,8 @@ pub fn plan(take catalog: Frozen<Catalog>, take names: Names) -> Download fails 
 }
 
 fn entries_of(fitted: Layout) -> Map<Text, Entry> {
-  proved require fitted.is_complete()
+  proved require fitted.is_complete() and fitted.is_settled()
+  claim every _, entry in result { entry.size <= fitted.names.device.max_file }
   claim are_listed_rightly(fitted, result)
   claim every _, entry in result {
     if entry.origin is :sheet(number) { entry.describes(fitted.render(entry.item.source, number)) }
@@ -188,6 +191,10 @@ fn entries_of(fitted: Layout) -> Map<Text, Entry> {
 
 fn entry_for(fitted: Layout, item: Item) -> Entry {
   claim result.item == item and is_right(fitted, result)
+  claim if fitted.is_settled() and fitted.delivers(item) {
+    result.size <= fitted.names.device.max_file
+  }
+
   claim if result.origin is :sheet(number) { result.describes(fitted.render(item.source, number)) }
 
   source = item.source

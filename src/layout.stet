@@ -17,11 +17,14 @@ pub type Layout {
   pub readonly catalog: Frozen<Catalog>,
   pub readonly names: Names,
   paged: Map<Text, Paged> = Map(),  // each file that isn't delivered just as it is
+  first_names: ProofOnly<Names>,    // those that there were before any file was cut or split
 }
   claim every source, paged in @paged { paged.suits(@catalog.value, @names.device, source) }
+  claim every source, paged in @paged { paged.has_room(@catalog.value, @first_names, source) }
+  claim @names.keeps(@first_names) and adds_only_pieces(@catalog.value, @first_names, @names)
 
 // The sheets are the file's own, or if it has parts, those of its contents page.
-data Paged { sheets: Sheets, part_count: Size = 0 }
+data Paged { sheets: Sheets, part_count: Size = 0, cut_for: ProofOnly<WidestSheets> }
 
 // A file that has sheets is either split into all of its parts, or is a page that has its own.
 spec fn Paged.suits(self, catalog: Catalog, device: Device, source: Str) -> Bool {
@@ -32,7 +35,9 @@ spec fn Paged.suits(self, catalog: Catalog, device: Device, source: Str) -> Bool
     return true
   }
 
-  file.stat.size >= 0 and @part_count == parts.count(file.stat.size, device.max_file)
+  (catalog.pages.has(source) or (@sheets.page.links.is_empty() and @sheets.page.anchors.is_empty()))
+    and file.stat.size >= 0
+    and @part_count == parts.count(file.stat.size, device.max_file)
 }
 
 // For each page that has been cut, the path of the sheet that takes the most bytes to link to.
@@ -40,13 +45,17 @@ type WidestSheets = Map<Text, Text>
 
 // Fits the collection to a reader's device, adding to the names that they already have.
 pub fn Layout.new(take catalog: Frozen<Catalog>, take names: Names) -> Layout fails Refusal {
-  claim if succeeds { result.names.keeps(names) }
-  claim if succeeds { identical(result.catalog, catalog) and result.is_complete() }
+  claim if succeeds { result.names.keeps(old names) }
+  claim if succeeds {
+    identical(result.catalog, catalog) and result.is_complete() and result.is_settled()
+  }
 
-  var layout = Layout { catalog, names }, items = List<Item>()
-  for source in layout.catalog.folders { items.push(Item { source, role: :folder }) }
-  for source, _ in layout.catalog.files { items.push(layout.sheet_item(source, 1)) }
-  naming.name_all(edit layout.names, items)
+  var items = List<Item>()
+  for source in catalog.folders { items.push(Item { source, role: :folder }) }
+  for source, _ in catalog.files { items.push(front_item(catalog.value, names.device, source)) }
+  naming.name_all(edit names, items)
+
+  var layout = Layout { catalog, first_names: proof_only(names), names }
   layout.split_files()
   layout.fit_pages()
   layout
@@ -59,9 +68,22 @@ pub spec fn Layout.is_complete(self) -> Bool {
   }
 }
 
-// Whether a file that isn't a page is too large for the device.
+// Whether each page was cut with room for links to the widest sheets that there now are.
+pub spec fn Layout.is_settled(self) -> Bool {
+  every source, _ in @catalog.pages {
+    @paged.get(source) is some(paged) and are_widest(@catalog.value, @names, paged.cut_for)
+  }
+}
+
+// Whether this is a file that's too large for the device, and isn't a page.
+fn is_oversized(catalog: Catalog, device: Device, source: Str) -> Bool {
+  catalog.files.get(source) is some(file)
+    and file.stat.size > device.max_file
+    and not catalog.pages.has(source)
+}
+
 fn Layout.is_oversized(self, source: Str) -> Bool {
-  @catalog.files[source].stat.size > @names.device.max_file and not @catalog.pages.has(source)
+  is_oversized(@catalog.value, @names.device, source)
 }
 
 fn Layout.split_files(edit self) fails Refusal {
@@ -80,12 +102,9 @@ fn Layout.split_files(edit self) fails Refusal {
 }
 
 fn Layout.split(edit self, source: Str, links: [Address], widest: WidestSheets) fails Refusal {
+  proved require @catalog.pages.has(source) or links.is_empty()
   claim @names.keeps(old @names)
-  claim if succeeds {
-    every other: Text {
-      @paged.has(other) == (other == source or (old @paged).has(other))
-    }
-  }
+  claim if succeeds { @has_recut(old self, source, widest) }
 
   part_count = parts.count(@catalog.files[source].stat.size, @names.device.max_file)
   if part_count > naming.max_names { fail Refusal.too_many }
@@ -95,7 +114,7 @@ fn Layout.split(edit self, source: Str, links: [Address], widest: WidestSheets) 
   page = contents.page(source, items.map(item => copy tree.name(@names.path_of(item))), links)
   cut = @cut(source, Frozen.of(page), widest)
     else panic("each line of a contents page fits a sheet")
-  @add(source, Paged { sheets: cut, part_count })
+  @add(source, Paged { sheets: cut, part_count, cut_for: proof_only(widest) })
 }
 
 // A link to an anchor goes to the sheet that has it. So where one page is cut depends on the names
@@ -109,38 +128,58 @@ fn Layout.fit_pages(edit self) fails Refusal {
     }
   }
 
+  claim if succeeds { @is_settled() }
+
   catalog = copy @catalog
   loop {
-    widest = widest_sheets(@names)
-    for source, page in catalog.pages { @fit_page(source, page, widest) }
+    widest = widest_sheets(catalog.value, @names)
+    for source, page in catalog.pages {
+      invariant every done, _ in catalog.pages {
+        _rest.has(done) or (@paged.get(done) is some(paged) and identical(paged.cut_for, widest))
+      }
 
-    if widest_sheets(@names) == widest { return }
+      @fit_page(source, page, widest)
+    }
+
+    if widest_sheets(catalog.value, @names) == widest { return }
   }
 }
 
-fn widest_sheets(names: Names) -> WidestSheets {
+fn widest_sheets(catalog: Catalog, names: Names) -> WidestSheets {
+  claim are_widest(catalog, names, result)
+
+  proof paths_are_plain(names)
   var widest = WidestSheets()
   for item, path in names.paths {
-    if item.role is not :sheet(_) or not pages.is_page(item.source) { continue }
+    invariant every source, wide in widest { is_as_wide_as_front(catalog, names, source, wide) }
+    invariant every done, its_path in names.paths {
+      _rest.has(done) or is_covered(catalog, widest, done, its_path)
+    }
+
+    if item.role is not :sheet(_) or not catalog.pages.has(item.source) { continue }
     edit so_far =
       widest.get_or_insert(item.source, names.path_of(Item { source: item.source, role: :file }))
-    if path.percent_encode().size > so_far.percent_encode().size { so_far = path }
+    if name_width(path) > name_width(so_far) { so_far = path }
   }
 
   widest
+}
+
+fn name_width(path: Str) -> Int {
+  claim result == urls.name_width(path)
+
+  tree.name(path).percent_encode().size
 }
 
 fn Layout.fit_page(edit self, source: Str, page: Frozen<Page>, widest: WidestSheets) fails Refusal {
   require @catalog.files.has(source)
   proved require identical(@catalog.pages.get(source), some(page))
   claim @names.keeps(old @names)
-  claim if succeeds {
-    every other: Text {
-      @paged.has(other) == (other == source or (old @paged).has(other))
-    }
-  }
+  claim if succeeds { @has_recut(old self, source, widest) }
 
-  if @cut(source, page, widest) is some(cut) { return @add(source, Paged { sheets: cut }) }
+  if @cut(source, page, widest) is some(cut) {
+    return @add(source, Paged { sheets: cut, cut_for: proof_only(widest) })
+  }
 
   // It can't be cut between its tags, so it's split like any other file.
   working = page.links.filter(
@@ -150,18 +189,38 @@ fn Layout.fit_page(edit self, source: Str, page: Frozen<Page>, widest: WidestShe
 }
 
 fn Layout.cut(self, source: Str, take page: Frozen<Page>, widest: WidestSheets) -> Sheets? {
-  here = @sheet_path(source, 1)
-  sheets.cut(page, @names.device.max_file, link => @widest_url(link, here, widest))
+  proved require @catalog.files.has(source)
+  claim if result is some(cut) {
+    identical(cut.page, page)
+      and cut.fit(
+        @names.device.max_file,
+        link => widest_growth(@catalog.value, @first_names, widest, source, link),
+      )
+  }
+
+  spec kept = page
+  cut = try sheets.cut(page, @names.device.max_file, link => @widest_url(link, source, widest))
+  prove every link in kept.links { @widest_url(link, source, widest) returns _ }
+  prove every link in kept.links {
+    link.growth(@widest_url(link, source, widest))
+      == widest_growth(@catalog.value, @first_names, widest, source, link)
+  }
+
+  prove cut.fit(@names.device.max_file, link => link.growth(@widest_url(link, source, widest)))
+  proof sheets.narrower_links_fit(
+    cut,
+    @names.device.max_file,
+    link => link.growth(@widest_url(link, source, widest)),
+    link => widest_growth(@catalog.value, @first_names, widest, source, link),
+  )
+  cut
 }
 
 fn Layout.add(edit self, source: Str, take paged: Paged) fails Refusal {
   proved require paged.suits(@catalog.value, @names.device, source)
+  proved require paged.has_room(@catalog.value, @first_names, source)
   claim @names.keeps(old @names)
-  claim if succeeds {
-    every other: Text {
-      @paged.has(other) == (other == source or (old @paged).has(other))
-    }
-  }
+  claim if succeeds { @has_recut(old self, source, paged.cut_for) }
 
   @paged[source] = paged
   items = @items_for(source)
@@ -173,7 +232,11 @@ fn Layout.add(edit self, source: Str, take paged: Paged) fails Refusal {
 // For a file that's delivered just as it is, sheet 1 is the file itself.
 fn Layout.sheet_item(self, source: Str, number: Int) -> Item {
   if number > 1 { return Item { source, role: :sheet(number) } }
-  Item { source, role: if @is_oversized(source) { :contents } else { :file } }
+  front_item(@catalog.value, @names.device, source)
+}
+
+fn front_item(catalog: Catalog, device: Device, source: Str) -> Item {
+  Item { source, role: if is_oversized(catalog, device, source) { :contents } else { :file } }
 }
 
 fn part_items(source: Str, count: Int) -> List<Item> {
@@ -203,7 +266,7 @@ pub spec fn Layout.delivers(self, item: Item) -> Bool {
 
 // Returns the files on the device that one file of the collection becomes.
 pub fn Layout.items_for(self, source: Str) -> List<Item> {
-  claim every item in result { item.source == source }
+  claim every item in result { item.source == source and item.role is not :folder }
   claim if @is_complete() and @catalog.files.has(source) {
     every role: Role {
       result.has(Item { source, role }) == @delivers(Item { source, role })
@@ -238,19 +301,26 @@ pub fn Layout.render(self, source: Str, number: Int) -> List<u8> {
         []
       }
 
-  @paged[source].sheets.render(
-    number,
-    link => @url_for(link, source, number),
-    () => @onward_url(source, number),
-  )
+  // **A sheet fits the device,** once its links are adjusted.
+  claim if @is_settled() { result.size <= @names.device.max_file }
+
+  cut = @paged[source].sheets
+  bytes =
+    cut.render(number, link => @url_for(link, source, number), () => @onward_url(source, number))
+  proof sheet_fits(self, source, number)
+  bytes
 }
 
 fn Layout.onward_url(self, source: Str, number: Int) -> Text {
   // **A sheet leads on to the next.**
   claim urls.opens(@sheet_path(source, number), result) == @sheet_path(source, number + 1).bytes
+  claim result.size <= 3 * device.max_name_size
 
   proof paths_are_plain(@names)
-  urls.link(@sheet_path(source, number), @sheet_path(source, number + 1), "")
+  here = @sheet_path(source, number)
+  next = @sheet_path(source, number + 1)
+  proof urls.neighbor_is_short(here, next)
+  urls.link(here, next, "")
 }
 
 // Returns what to write for a link on one of a page's sheets, or none if it was broken to begin
@@ -267,6 +337,12 @@ fn Layout.url_for(self, link: Link, page: Str, sheet: Int) -> Text? {
     }
   }
 
+  claim if @is_settled() and @catalog.pages.has(page) {
+    link.growth(result)
+      <= widest_growth(@catalog.value, @first_names, @widest_for(page), page, link)
+  }
+
+  proof homes_are_kept(@catalog.value, @first_names, @names)
   here = @sheet_path(page, sheet)
   if link.is_notice { return @notice_for(link, here) }
   target = try @catalog.target_of(link.address.path)
@@ -274,8 +350,23 @@ fn Layout.url_for(self, link: Link, page: Str, sheet: Int) -> Text? {
   proof folders_are_plain(@names, target)
   if target is :file(source) and link.address.fragment is some(anchor) {
     if @paged.get(source)?.sheets.number_with(anchor) is some(number) {
+      proof widest_is_longest(
+        @catalog.value,
+        @names,
+        @widest_for(page),
+        here,
+        @sheet_item(source, number),
+      )
       return urls.link(here, @sheet_path(source, number), link.address.suffix)
     }
+
+    proof widest_is_longest(
+      @catalog.value,
+      @names,
+      @widest_for(page),
+      here,
+      @sheet_item(source, if source == page { sheet } else { 1 }),
+    )
 
     // A fragment such as `#top` stays on its own sheet.
     if source == page { return urls.link(here, here, link.address.suffix) }
@@ -306,7 +397,13 @@ spec fn folder_path(names: Names, source: Str) -> [u8] {
 }
 
 // Returns a URL that's as long as any that `url_for` may give, whichever sheets the link joins.
-fn Layout.widest_url(self, link: Link, here: Str, widest: WidestSheets) -> Text? {
+fn Layout.widest_url(self, link: Link, page: Str, widest: WidestSheets) -> Text? {
+  claim if @catalog.files.has(page) {
+    link.growth(result) == widest_growth(@catalog.value, @first_names, widest, page, link)
+  }
+
+  proof homes_are_kept(@catalog.value, @first_names, @names)
+  here = @sheet_path(page, 1)
   if link.is_notice { return @notice_for(link, here) }
   target = try @catalog.target_of(link.address.path)
   if target is :file(source)
@@ -320,7 +417,7 @@ fn Layout.widest_url(self, link: Link, here: Str, widest: WidestSheets) -> Text?
 
 fn Layout.notice_for(self, link: Link, here: Str) -> Text? {
   source = link.address.path
-  if not @catalog.files.has(source) or not @is_oversized(source) { return none }
+  if not @is_oversized(source) { return none }
   contents.notice(urls.link(here, @sheet_path(source, 1), ""))
 }
 

@@ -80,6 +80,7 @@ pub fn Names.add(edit self, take item: Item, take path: Text) -> Bool {
       and (old self).is_free(path)
       and @device.allows(path)
       and (old self).may_go_in(item, tree.parent(path)))
+  claim every other, _ in @paths { (old @paths).has(other) or other == item }
   claim if result { @paths.get(item) == path } else { identical(@paths, old @paths) }
   claim if result {
     @paths.size == old @paths.size + 1 and @paths.key_at(old @paths.size) == item

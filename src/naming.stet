@@ -12,6 +12,10 @@ pub const max_names = 500_000  // for one reader
 // it to go there.
 pub fn name_all(edit names: Names, items: [Item]) fails Refusal {
   claim names.keeps(old names)
+  claim every item, _ in names.paths { (old names).paths.has(item) or items.has(item) }
+  claim if succeeds {
+    every item in items { item.role is :folder or names.paths.has(item) }
+  }
 
   // Folders come before what's in them, and a name that fits before a substitute that could take
   // it.
@@ -22,7 +26,13 @@ pub fn name_all(edit names: Names, items: [Item]) fails Refusal {
 
   // Where each merged folder went, so that a deep tree isn't climbed again for every item.
   var merged = Map<Text, Text>()
-  for (_, item) in new {
+  prove every item in items {
+    names.paths.has(item) or any (_, other) in new { other == item }
+  }
+
+  for done, (_, item) in new {
+    invariant every i in 0..done { new[i].1.role is :folder or names.paths.has(new[i].1) }
+
     parent = tree.parent(item.source)
     folder: Text = if merged.get(parent) is some(path) { path } else { folder_for(names, parent) }
     match room_for(names.device, folder, item) {
@@ -54,6 +64,8 @@ fn front_stem(names: Names, source: Str) -> Text {
 
 fn name_one(edit names: Names, item: Item, folder: Str, room: NameLimit) fails Refusal {
   claim names.keeps(old names)
+  claim every other, _ in names.paths { (old names).paths.has(other) or other == item }
+  claim if succeeds { names.paths.has(item) }
 
   if names.paths.size >= max_names { fail Refusal.too_many }
 

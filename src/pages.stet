@@ -45,6 +45,7 @@ pub fn Page.write(self, edit out: List<u8>, span: Span, adjust: fn(Link) -> Text
   // **Only links change.**
   claim out == old out + @adjusted(span, adjust)
   claim out.size == old out.size + @size_with(span, link => link.growth(adjust(link)))
+  claim every link in @links_of(span) { link.url_from(adjust) returns _ }
 
   var at = span.start
   links = @links_in(span)
@@ -59,7 +60,9 @@ pub fn Page.write(self, edit out: List<u8>, span: Span, adjust: fn(Link) -> Text
     invariant out.size
       == old out.size + at - span.start + links[..done].sum(it => it.growth(adjust(it)))
 
-    url = adjust(link) else continue
+    invariant every i in 0..done { links[i].url_from(adjust) returns _ }
+
+    url = link.url_from(adjust) else continue
     out.extend(@bytes[at..link.span.start])
     out.extend(url)
     at = link.span.end
@@ -100,14 +103,18 @@ pub spec fn Page.size_with(self, span: Span, growth: fn(Link) -> Int) -> Int {
 // Returns how many bytes `write` would append.
 pub fn Page.size_of(self, span: Span, adjust: fn(Link) -> Text?) -> Int {
   claim result == @size_with(span, link => link.growth(adjust(link)))
+  claim every link in @links_of(span) { link.url_from(adjust) returns _ }
 
   var size = span.end - span.start
   for link in @links_in(span) {
-    if adjust(link) is some(url) { size += url.size - (link.span.end - link.span.start) }
+    if link.url_from(adjust) is some(url) { size += url.size - (link.span.end - link.span.start) }
   }
 
   size
 }
+
+// A claim can only say that `adjust` returned if it's called through a function with a name.
+pub fn Link.url_from(self, adjust: fn(Link) -> Text?) -> Text? { adjust(self) }
 
 pub fn Page.head(self) -> Span { Span { start: 0, end: @body_start } }
 

@@ -23,6 +23,11 @@ pub spec fn Sheets.span(self, number: Int) -> Span {
   Span { start: @starts.get(number - 1) else 0, end: @starts.get(number) else @page.bytes.size }
 }
 
+pub spec fn Sheets.links_on(self, number: Int) -> [Link] {
+  (if number > 1 and @repeats_head { @page.links_of(@page.head()) } else { [] })
+    + @page.links_of(@span(number))
+}
+
 // Whether each sheet would have at most `max_size` bytes, if its links grew by this much.
 pub spec fn Sheets.fit(self, max_size: Int, growth: fn(Link) -> Int) -> Bool {
   every number in 1..=@starts.size { @most_bytes(number, growth) <= max_size }
@@ -49,6 +54,7 @@ pub fn cut(take page: Frozen<Page>, max_size: FileLimit, widest: fn(Link) -> Tex
 
   // **Each sheet leaves room** for its head, its widest links and the link to the next.
   claim if result is some(sheets) { sheets.fit(max_size, link => link.growth(widest(link))) }
+  claim every link in page.links { link.url_from(widest) returns _ }
 
   if page.size_of(page.whole(), widest) <= max_size { return Sheets { page } }
 
@@ -139,6 +145,8 @@ pub fn Sheets.render(
     result.size <= @most_bytes(number, link => link.growth(adjust(link)))
   }
 
+  claim every link in @links_on(number) { link.url_from(adjust) returns _ }
+
   var bytes = List<u8>()
   if number > 1 and @repeats_head {
     @page.write(edit bytes, @page.head(), adjust)
@@ -191,6 +199,22 @@ pub proof fn narrower_links_fit(
 ) {
   require sheets.fit(max_size, wide), every link in sheets.page.links { narrow(link) <= wide(link) }
   claim sheets.fit(max_size, narrow)
+
+  prove every number in 1..=sheets.count() {
+    sheets.most_bytes(number, narrow) <= sheets.most_bytes(number, wide)
+  } by {
+    narrower_links_take_less(sheets, number, wide, narrow)
+  }
+}
+
+pub proof fn narrower_links_take_less(
+  sheets: Sheets,
+  number: Int,
+  wide: fn(Link) -> Int,
+  narrow: fn(Link) -> Int,
+) {
+  require number >= 1, every link in sheets.links_on(number) { narrow(link) <= wide(link) }
+  claim sheets.most_bytes(number, narrow) <= sheets.most_bytes(number, wide)
 }
 
 pub fn onward_link(url: Str) -> Text { "\n<p><a rel=\"next\" href=\"{url}\">Continued</a></p>\n" }

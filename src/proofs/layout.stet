@@ -1,12 +1,187 @@
-// Why each link on a sheet opens the right path.
+// Why each link on a sheet opens the right path, and why the sheet then fits the device.
 part of layout
 
 proof fn paths_are_plain(names: Names) {
-  claim every _, path in names.paths { urls.is_plain(path) }
+  claim every _, path in names.paths {
+    urls.is_file_path(path) and tree.name(path).size <= device.max_name_size
+  }
+
+  prove every _, path in names.paths {
+    urls.is_file_path(path) and tree.name(path).size <= device.max_name_size
+  } by {
+    prove urls.is_plain(path)
+    urls.splits_at_last_slash(path)
+  }
 }
 
 proof fn folders_are_plain(names: Names, target: Target) {
   claim if target is :folder(source) { urls.is_plain(folder_path(names, source)) }
 
   if target is :folder(source) { parts_join(naming.home_of(names, source), '/', "") }
+}
+
+// ## Sizes
+
+spec fn adds_only_pieces(catalog: Catalog, first: Names, later: Names) -> Bool {
+  (every source, _ in catalog.files { first.paths.has(front_item(catalog, first.device, source)) })
+    and every item, _ in later.paths { item.role is not :folder or first.paths.has(item) }
+}
+
+spec fn Layout.has_recut(self, earlier: Layout, source: Str, widest: WidestSheets) -> Bool {
+  @paged.get(source) is some(paged) and identical(paged.cut_for, widest) and every other: Text {
+    other == source or identical(@paged.get(other), earlier.paged.get(other))
+  }
+}
+
+spec fn Paged.has_room(self, catalog: Catalog, names: Names, source: Str) -> Bool {
+  @sheets.fit(names.device.max_file, link => widest_growth(catalog, names, @cut_for, source, link))
+}
+
+spec fn are_widest(catalog: Catalog, names: Names, widest: WidestSheets) -> Bool {
+  (every source, wide in widest { is_as_wide_as_front(catalog, names, source, wide) })
+    and every item, path in names.paths { is_covered(catalog, widest, item, path) }
+}
+
+spec fn is_as_wide_as_front(catalog: Catalog, names: Names, source: Str, wide: Str) -> Bool {
+  catalog.pages.has(source)
+    and urls.is_file_path(wide)
+    and names.paths.get(Item { source, role: :file }) is some(front)
+    and tree.parent(front) == tree.parent(wide)
+    and urls.name_width(front) <= urls.name_width(wide)
+}
+
+spec fn is_covered(catalog: Catalog, widest: WidestSheets, item: Item, path: Str) -> Bool {
+  item.role is not :sheet(_)
+    or not catalog.pages.has(item.source)
+    or (widest.get(item.source) is some(wide) and urls.name_width(path) <= urls.name_width(wide))
+}
+
+spec fn Layout.widest_for(self, source: Str) -> WidestSheets {
+  paged = @paged.get(source) else return Map()
+  paged.cut_for
+}
+
+proof fn widest_is_longest(
+  catalog: Catalog,
+  names: Names,
+  widest: WidestSheets,
+  here: Str,
+  item: Item,
+) {
+  claim if are_widest(catalog, names, widest)
+      and item.role is :file | :sheet(_)
+      and names.paths.get(item) is some(path)
+      and widest.get(item.source) is some(wide) {
+    urls.url_of(urls.names_in(tree.parent(here)), path.bytes.parts('/')).size
+      <= urls.url_of(urls.names_in(tree.parent(here)), wide.bytes.parts('/')).size
+  }
+
+  if are_widest(catalog, names, widest)
+      and item.role is :file | :sheet(_)
+      and names.paths.get(item) is some(path)
+      and widest.get(item.source) is some(wide) {
+    paths_are_plain(names)
+    urls.narrower_is_shorter(tree.parent(here), path, wide)
+  }
+}
+
+spec fn front_path(catalog: Catalog, names: Names, source: Str) -> Text {
+  names.paths.get(front_item(catalog, names.device, source)) else ""
+}
+
+// How many bytes `widest_url` adds to a page.
+spec fn widest_growth(
+  catalog: Catalog,
+  names: Names,
+  widest: WidestSheets,
+  page: Str,
+  link: Link,
+) -> Int {
+  opaque
+  here = front_path(catalog, names, page)
+  written = link.span.end - link.span.start
+  suffix = link.address.suffix
+  if link.is_notice {
+    if not is_oversized(catalog, names.device, link.address.path) { return 0 }
+    return contents.notice_size
+      + urls.link_of(here, front_path(catalog, names, link.address.path), "").size
+      - written
+  }
+
+  match catalog.target_of(link.address.path) {
+    none => 0
+    some(:folder(source)) => urls.link_of(here, folder_path(names, source), suffix).size - written
+    some(:file(source)) => if link.address.fragment is not none
+        and widest.get(source) is some(path) {
+      urls.url_of(urls.names_in(tree.parent(here)), path.bytes.parts('/')).size
+        + suffix.size
+        - written
+    } else {
+      urls.link_of(here, front_path(catalog, names, source), suffix).size - written
+    }
+  }
+}
+
+proof fn home_is_kept(catalog: Catalog, first: Names, later: Names, source: Str) {
+  require later.keeps(first), adds_only_pieces(catalog, first, later)
+  claim naming.home_of(later, source) == naming.home_of(first, source)
+  decreases source.size
+
+  if not source.is_empty() { home_is_kept(catalog, first, later, tree.parent(source)) }
+}
+
+proof fn homes_are_kept(catalog: Catalog, first: Names, later: Names) {
+  require later.keeps(first), adds_only_pieces(catalog, first, later)
+  claim every source: Text {
+    naming.home_of(later, source) == naming.home_of(first, source)
+  }
+
+  prove every source: Text {
+    naming.home_of(later, source) == naming.home_of(first, source)
+  } by {
+    home_is_kept(catalog, first, later, source)
+  }
+}
+
+proof fn sheet_fits(layout: Layout, source: Str, number: Int) {
+  require layout.paged.has(source), 1 <= number <= layout.sheet_count(source)
+
+  spec cut = layout.paged[source].sheets
+
+  require every link in cut.links_on(number) { layout.url_for(link, source, number) returns _ }
+
+  claim if layout.is_settled() {
+    cut.most_bytes(number, link => link.growth(layout.url_for(link, source, number)))
+      <= layout.names.device.max_file
+  }
+
+  if layout.is_settled() {
+    prove every link in cut.links_on(number) {
+      cut.page.links.has(link) and layout.catalog.pages.has(source)
+    }
+
+    prove layout.paged[source].has_room(layout.catalog.value, layout.first_names, source)
+    prove cut.most_bytes(
+      number,
+      link => widest_growth(
+        layout.catalog.value,
+        layout.first_names,
+        layout.widest_for(source),
+        source,
+        link,
+      ),
+    ) <= layout.names.device.max_file
+    sheets.narrower_links_take_less(
+      cut,
+      number,
+      link => widest_growth(
+        layout.catalog.value,
+        layout.first_names,
+        layout.widest_for(source),
+        source,
+        link,
+      ),
+      link => link.growth(layout.url_for(link, source, number)),
+    )
+  }
 }

@@ -26,9 +26,9 @@ pub spec fn url_of(from: [[u8]], to: [[u8]]) -> [u8] {
   if url.is_empty() { "./" } else { url }
 }
 
-pub spec fn link_of(here: Str, path: Str, suffix: [u8]) -> [u8] {
-  if path == here and suffix.starts_with("#") { return suffix }
-  url_of(names_in(tree.parent(here)), path.bytes.parts('/')) + suffix
+pub spec fn link_of(here: Str, path: [u8], suffix: [u8]) -> [u8] {
+  if path == here.bytes and suffix.starts_with("#") { return suffix }
+  url_of(names_in(tree.parent(here)), path.parts('/')) + suffix
 }
 
 proof fn climbs(start: [[u8]], count: Int) {
@@ -124,7 +124,7 @@ proof fn url_walks(from: [[u8]], to: [[u8]]) {
   }
 }
 
-proof fn splits_at_last_slash(path: Str) {
+pub proof fn splits_at_last_slash(path: Str) {
   require is_plain(path)
   claim path.bytes.parts('/') == names_in(tree.parent(path)) + [tree.name(path).bytes]
 
@@ -152,4 +152,76 @@ proof fn link_opens(here: Str, path: Str, suffix: [u8]) {
     prove whole[..url_of(from, to).size] == url_of(from, to)
     prove here.bytes.parts('/')[..here.bytes.parts('/').size - 1] == from
   }
+}
+
+// ## How long a URL is
+
+proof fn shared_ignores_name(from: [[u8]], folder: [[u8]], a: [u8], b: [u8], at: Int) {
+  claim shared_count(from, folder + [a], at) == shared_count(from, folder + [b], at)
+  decreases from.size - at
+
+  if 0 <= at < from.size { shared_ignores_name(from, folder, a, b, at + 1) }
+}
+
+proof fn name_adds_its_size(from: [[u8]], folder: [[u8]], name: [u8]) {
+  require name.size > 0
+
+  spec shared = shared_count(from, folder + [name], 0)
+  claim url_of(from, folder + [name]).size
+    == 3 * (from.size - shared)
+      + name.url_coded().size
+      + if shared < folder.size {
+        folder[shared..].map(it => it.url_coded()).join("/").size + 1
+      } else {
+        0
+      }
+
+  url_standard.decode_inverts_encode(name, false)
+  prove name.url_coded().size > 0
+  coded = (folder + [name])[shared..].map(it => it.url_coded())
+  prove coded[..coded.size - 1] == folder[shared..].map(it => it.url_coded())
+}
+
+pub spec fn is_file_path(path: Str) -> Bool { is_plain(path) and tree.name(path).size > 0 }
+
+pub spec fn name_width(path: Str) -> Int { tree.name(path).bytes.url_coded().size }
+
+// Of two files in one folder, the one whose name is narrower has the shorter URL.
+pub proof fn narrower_is_shorter(folder: Str, narrow: Str, wide: Str) {
+  require is_file_path(narrow), is_file_path(wide), tree.parent(narrow) == tree.parent(wide)
+  require name_width(narrow) <= name_width(wide)
+  claim url_of(names_in(folder), narrow.bytes.parts('/')).size
+    <= url_of(names_in(folder), wide.bytes.parts('/')).size
+
+  splits_at_last_slash(narrow)
+  splits_at_last_slash(wide)
+  shared_ignores_name(
+    names_in(folder),
+    names_in(tree.parent(wide)),
+    tree.name(narrow),
+    tree.name(wide),
+    0,
+  )
+  name_adds_its_size(names_in(folder), names_in(tree.parent(wide)), tree.name(narrow))
+  name_adds_its_size(names_in(folder), names_in(tree.parent(wide)), tree.name(wide))
+}
+
+proof fn shares_all(folder: [[u8]], name: [u8], at: Int) {
+  require 0 <= at <= folder.size
+  claim shared_count(folder, folder + [name], at) == folder.size
+  decreases folder.size - at
+
+  if at < folder.size { shares_all(folder, name, at + 1) }
+}
+
+proof fn escapes_take_three(name: [u8]) { claim name.url_coded().size <= 3 * name.size }
+
+pub proof fn neighbor_is_short(here: Str, path: Str) {
+  require is_file_path(path), tree.parent(here) == tree.parent(path)
+  claim link_of(here, path, "").size <= 3 * tree.name(path).size
+
+  splits_at_last_slash(path)
+  shares_all(names_in(tree.parent(path)), tree.name(path), 0)
+  escapes_take_three(tree.name(path))
+  name_adds_its_size(names_in(tree.parent(path)), names_in(tree.parent(path)), tree.name(path))
 }
