@@ -41,3 +41,39 @@ test "a symbolic link is followed, unless it leads out, nowhere or in a circle" 
 test "a missing collection is a failure, and not an empty one" {
   expect scan_comic() fails io.Error { reason: :missing, .. }
 }
+
+// ## Versions
+
+// Returns a catalog whose one file has been there long enough for its times to be trusted.
+fn settled_catalog() -> Catalog {
+  Fs.write_file("comic/a.png", "first")
+  _ = tasks.sleep(10s)
+  scan_comic()
+}
+
+test "a file that hasn't changed isn't read again" {
+  var first = settled_catalog()
+  first.files["a.png"].hash = [0; 32]
+  expect scan_comic(first).files["a.png"].hash == [0; 32]
+}
+
+test "a file that's rewritten is a new version, even if its size and time are as they were" {
+  first = settled_catalog()
+  file = first.files["a.png"]
+  before = io.stat("comic/a.png")
+  io.open_to_write("comic/a.png").write_at(0, "FIRST")
+  file_details.set_times("comic/a.png", file.stat.modified, file.stat.modified)
+  expect io.stat("comic/a.png") == before
+
+  expect read("comic", "a.png", file, 2, 3) fails Refusal.changed
+  expect scan_comic(first).files["a.png"].hash == sha256.sha256("FIRST")
+}
+
+test "a file that has become a link out of the collection isn't read" {
+  file = settled_catalog().files["a.png"]
+
+  // It's still the same file, so only its place gives it away.
+  file_details.move("comic/a.png", "secret")
+  file_details.make_symlink("../secret", "comic/a.png")
+  expect read("comic", "a.png", file, 0, 5) fails io.Error { reason: :denied, .. }
+}
