@@ -68,7 +68,7 @@ fn Device.allows_name(self, name: Str) -> Bool {
     and not is_reserved(name)
 }
 
-pub fn Device.allows_character(self, c: Char) -> Bool {
+pub inline fn Device.allows_character(self, c: Char) -> Bool {
   claim if result { @stores_character(c) }
 
   // FAT and NTFS give long names a second one, such as STRIP0~1.PNG, which another file could
@@ -78,7 +78,7 @@ pub fn Device.allows_character(self, c: Char) -> Bool {
 }
 
 // Some disks skip invisible characters when they compare names.
-fn is_visible(c: Char) -> Bool {
+inline fn is_visible(c: Char) -> Bool {
   if Int(c) < 128 { return c is ' '..='~' }
   unicode.is_printable(c) and not unicode.is_default_ignorable(c)
 }
@@ -87,7 +87,9 @@ fn is_visible(c: Char) -> Bool {
 pub fn is_reserved(name: Str) -> Bool {
   claim if names_a_device(name) { result }
 
-  base = name.cut('.').0.trim_end().lower_ascii()
+  written = name.cut('.').0.trim_end()
+  if not 3 <= written.size <= "conout$".size { return false }
+  base = written.lower_ascii()
   if (base.strip_prefix("com") else base.strip_prefix("lpt")) is some(unit) {
     return unit is "0" | "1" | "2" | "3" | "4" | "5" | "6" | "7" | "8" | "9" | "¹" | "²" | "³"
   }

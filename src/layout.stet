@@ -40,6 +40,9 @@ spec fn Paged.suits(self, catalog: Catalog, device: Device, source: Str) -> Bool
     and @part_count == parts.count(file.stat.size, device.max_file)
 }
 
+// One sheet of a file, and its path on the device.
+data Sheet { source: Str, number: Int, path: Str }
+
 // For each page that has been cut, the path of the sheet that takes the most bytes to link to.
 type WidestSheets = Map<Text, Text>
 
@@ -192,26 +195,23 @@ fn Layout.cut(self, source: Str, take page: Frozen<Page>, widest: WidestSheets) 
   proved require @catalog.files.has(source)
   claim if result is some(cut) {
     identical(cut.page, page)
-      and cut.fit(
-        @names.device.max_file,
-        link => widest_growth(@catalog.value, @first_names, widest, source, link),
+      and leaves_room(
+        cut,
+        @catalog.value,
+        @first_names,
+        widest,
+        front_path(@catalog.value, @first_names, source),
       )
   }
 
-  spec kept = page
-  cut = try sheets.cut(page, @names.device.max_file, link => @widest_url(link, source, widest))
-  prove every link in kept.links { @widest_url(link, source, widest) returns _ }
-  prove every link in kept.links {
-    link.growth(@widest_url(link, source, widest))
-      == widest_growth(@catalog.value, @first_names, widest, source, link)
-  }
-
-  prove cut.fit(@names.device.max_file, link => link.growth(@widest_url(link, source, widest)))
+  here = @sheet_path(source, 1)
+  cut = try sheets.cut(page, @names.device.max_file, link => @widest_url(link, here, widest))
+  prove every link in cut.page.links { @widest_url(link, here, widest) returns _ }
   proof sheets.narrower_links_fit(
     cut,
     @names.device.max_file,
-    link => link.growth(@widest_url(link, source, widest)),
-    link => widest_growth(@catalog.value, @first_names, widest, source, link),
+    link => link.growth(@widest_url(link, here, widest)),
+    link => widest_growth(@catalog.value, @first_names, widest, here, link),
   )
   cut
 }
@@ -245,6 +245,14 @@ fn part_items(source: Str, count: Int) -> List<Item> {
 
 fn Layout.sheet_path(self, source: Str, number: Int) -> Str {
   @names.path_of(@sheet_item(source, number))
+}
+
+fn Layout.sheet(self, source: Str, number: Int) -> Sheet {
+  Sheet { source, number, path: @sheet_path(source, number) }
+}
+
+spec fn Layout.has_sheet(self, sheet: Sheet) -> Bool {
+  @names.paths.get(@sheet_item(sheet.source, sheet.number)) == sheet.path
 }
 
 pub spec fn Layout.sheet_count(self, source: Str) -> Int {
@@ -294,9 +302,9 @@ pub fn Layout.items_for(self, source: Str) -> List<Item> {
 pub fn Layout.render(self, source: Str, number: Int) -> List<u8> {
   // **A sheet is its stretch of the page,** with each link replaced by what `url_for` gives.
   claim result
-    == @paged[source].sheets.content(number, link => @url_for(link, source, number))
+    == @paged[source].sheets.content(number, link => @url_for(link, @sheet(source, number)))
       + if number < @sheet_count(source) {
-        sheets.onward_link(@onward_url(source, number)).bytes
+        sheets.onward_link(@onward_url(@sheet(source, number))).bytes
       } else {
         []
       }
@@ -304,84 +312,83 @@ pub fn Layout.render(self, source: Str, number: Int) -> List<u8> {
   // **A sheet fits the device,** once its links are adjusted.
   claim if @is_settled() { result.size <= @names.device.max_file }
 
-  cut = @paged[source].sheets
+  here = @sheet(source, number)
   bytes =
-    cut.render(number, link => @url_for(link, source, number), () => @onward_url(source, number))
-  proof sheet_fits(self, source, number)
+    @paged[source].sheets.render(number, link => @url_for(link, here), () => @onward_url(here))
+  proof sheet_fits(self, here)
   bytes
 }
 
-fn Layout.onward_url(self, source: Str, number: Int) -> Text {
+fn Layout.onward_url(self, here: Sheet) -> Text {
   // **A sheet leads on to the next.**
-  claim urls.opens(@sheet_path(source, number), result) == @sheet_path(source, number + 1).bytes
-  claim result.size <= 3 * device.max_name_size
+  claim if @has_sheet(here) {
+    urls.opens(here.path, result) == @sheet_path(here.source, here.number + 1).bytes
+      and result.size <= 3 * device.max_name_size
+  }
 
+  next = @sheet_path(here.source, here.number + 1)
   proof paths_are_plain(@names)
-  here = @sheet_path(source, number)
-  next = @sheet_path(source, number + 1)
-  proof urls.neighbor_is_short(here, next)
-  urls.link(here, next, "")
+  prove if @has_sheet(here) {
+    urls.link_of(here.path, next, "").size <= 3 * device.max_name_size
+  } by {
+    urls.neighbor_is_short(here.path, next)
+  }
+
+  urls.link(here.path, next, "")
 }
 
-// Returns what to write for a link on one of a page's sheets, or none if it was broken to begin
-// with.
-fn Layout.url_for(self, link: Link, page: Str, sheet: Int) -> Text? {
+// Returns what to write for a link on this sheet, or none if it was broken to begin with.
+fn Layout.url_for(self, link: Link, here: Sheet) -> Text? {
   // **A link that worked leads to the same content.** Any other is left alone.
-  claim if not link.is_notice {
+  claim if @has_sheet(here) and not link.is_notice {
     match @catalog.target_of(link.address.path) {
       none => result is none
       some(target) => result is some(url)
         and url.ends_with(link.address.suffix)
-        and urls.opens(@sheet_path(page, sheet), url)
-          == @destination(target, link.address.fragment, page, sheet)
+        and urls.opens(here.path, url) == @destination(target, link.address.fragment, here)
     }
   }
 
-  claim if @is_settled() and @catalog.pages.has(page) {
-    link.growth(result)
-      <= widest_growth(@catalog.value, @first_names, @widest_for(page), page, link)
+  claim if @has_sheet(here) and @is_settled() and @catalog.pages.has(here.source) {
+    link.growth(result) <= @most_growth(@widest_for(here.source), here.source, link)
   }
 
   proof homes_are_kept(@catalog.value, @first_names, @names)
-  here = @sheet_path(page, sheet)
-  if link.is_notice { return @notice_for(link, here) }
-  target = try @catalog.target_of(link.address.path)
   proof paths_are_plain(@names)
+  prove if @has_sheet(here) and @catalog.files.has(here.source) {
+    tree.parent(here.path) == tree.parent(front_path(@catalog.value, @first_names, here.source))
+  }
+
+  if link.is_notice { return @notice_for(link, here.path) }
+  target = try @catalog.target_of(link.address.path)
   proof folders_are_plain(@names, target)
   if target is :file(source) and link.address.fragment is some(anchor) {
     if @paged.get(source)?.sheets.number_with(anchor) is some(number) {
-      proof widest_is_longest(
-        @catalog.value,
-        @names,
-        @widest_for(page),
-        here,
-        @sheet_item(source, number),
-      )
-      return urls.link(here, @sheet_path(source, number), link.address.suffix)
+      proof widest_is_longest(self, here, @sheet_item(source, number))
+      return urls.link(here.path, @sheet_path(source, number), link.address.suffix)
     }
 
     proof widest_is_longest(
-      @catalog.value,
-      @names,
-      @widest_for(page),
+      self,
       here,
-      @sheet_item(source, if source == page { sheet } else { 1 }),
+      @sheet_item(source, if source == here.source { here.number } else { 1 }),
     )
 
     // A fragment such as `#top` stays on its own sheet.
-    if source == page { return urls.link(here, here, link.address.suffix) }
+    if source == here.source { return urls.link(here.path, here.path, link.address.suffix) }
   }
 
-  urls.link(here, @front_of(target), link.address.suffix)
+  urls.link(here.path, @front_of(target), link.address.suffix)
 }
 
 // The path on the device that has what a link led to.
-spec fn Layout.destination(self, target: Target, fragment: Text?, page: Str, sheet: Int) -> [u8]? {
+spec fn Layout.destination(self, target: Target, fragment: Text?, here: Sheet) -> [u8]? {
   match target {
     :folder(source) => folder_path(@names, source)
     :file(source) => {
       number = if fragment is some(anchor) {
-        @paged.get(source)?.sheets.number_with(anchor) else (if source == page { sheet } else { 1 })
+        @paged.get(source)?.sheets.number_with(anchor)
+          else (if source == here.source { here.number } else { 1 })
       } else {
         1
       }
@@ -397,13 +404,10 @@ spec fn folder_path(names: Names, source: Str) -> [u8] {
 }
 
 // Returns a URL that's as long as any that `url_for` may give, whichever sheets the link joins.
-fn Layout.widest_url(self, link: Link, page: Str, widest: WidestSheets) -> Text? {
-  claim if @catalog.files.has(page) {
-    link.growth(result) == widest_growth(@catalog.value, @first_names, widest, page, link)
-  }
+fn Layout.widest_url(self, link: Link, here: Str, widest: WidestSheets) -> Text? {
+  claim link.growth(result) == widest_growth(@catalog.value, @first_names, widest, here, link)
 
   proof homes_are_kept(@catalog.value, @first_names, @names)
-  here = @sheet_path(page, 1)
   if link.is_notice { return @notice_for(link, here) }
   target = try @catalog.target_of(link.address.path)
   if target is :file(source)
@@ -416,6 +420,13 @@ fn Layout.widest_url(self, link: Link, page: Str, widest: WidestSheets) -> Text?
 }
 
 fn Layout.notice_for(self, link: Link, here: Str) -> Text? {
+  claim (result is not none) == @is_oversized(link.address.path)
+  claim if result is some(text) {
+    text.size
+      == contents.notice_size
+        + urls.link_of(here, front_path(@catalog.value, @first_names, link.address.path), "").size
+  }
+
   source = link.address.path
   if not @is_oversized(source) { return none }
   contents.notice(urls.link(here, @sheet_path(source, 1), ""))

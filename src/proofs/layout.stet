@@ -34,7 +34,17 @@ spec fn Layout.has_recut(self, earlier: Layout, source: Str, widest: WidestSheet
 }
 
 spec fn Paged.has_room(self, catalog: Catalog, names: Names, source: Str) -> Bool {
-  @sheets.fit(names.device.max_file, link => widest_growth(catalog, names, @cut_for, source, link))
+  leaves_room(@sheets, catalog, names, @cut_for, front_path(catalog, names, source))
+}
+
+spec fn leaves_room(
+  cut: Sheets,
+  catalog: Catalog,
+  names: Names,
+  widest: WidestSheets,
+  here: Str,
+) -> Bool {
+  cut.fit(names.device.max_file, link => widest_growth(catalog, names, widest, here, link))
 }
 
 spec fn are_widest(catalog: Catalog, names: Names, widest: WidestSheets) -> Bool {
@@ -61,27 +71,22 @@ spec fn Layout.widest_for(self, source: Str) -> WidestSheets {
   paged.cut_for
 }
 
-proof fn widest_is_longest(
-  catalog: Catalog,
-  names: Names,
-  widest: WidestSheets,
-  here: Str,
-  item: Item,
-) {
-  claim if are_widest(catalog, names, widest)
+proof fn widest_is_longest(layout: Layout, here: Sheet, item: Item) {
+  spec widest = layout.widest_for(here.source)
+  spec from = urls.names_in(tree.parent(here.path))
+  claim if are_widest(layout.catalog.value, layout.names, widest)
       and item.role is :file | :sheet(_)
-      and names.paths.get(item) is some(path)
+      and layout.names.paths.get(item) is some(path)
       and widest.get(item.source) is some(wide) {
-    urls.url_of(urls.names_in(tree.parent(here)), path.bytes.parts('/')).size
-      <= urls.url_of(urls.names_in(tree.parent(here)), wide.bytes.parts('/')).size
+    urls.url_of(from, path.bytes.parts('/')).size <= urls.url_of(from, wide.bytes.parts('/')).size
   }
 
-  if are_widest(catalog, names, widest)
+  if are_widest(layout.catalog.value, layout.names, widest)
       and item.role is :file | :sheet(_)
-      and names.paths.get(item) is some(path)
+      and layout.names.paths.get(item) is some(path)
       and widest.get(item.source) is some(wide) {
-    paths_are_plain(names)
-    urls.narrower_is_shorter(tree.parent(here), path, wide)
+    paths_are_plain(layout.names)
+    urls.narrower_is_shorter(tree.parent(here.path), path, wide)
   }
 }
 
@@ -89,16 +94,26 @@ spec fn front_path(catalog: Catalog, names: Names, source: Str) -> Text {
   names.paths.get(front_item(catalog, names.device, source)) else ""
 }
 
-// How many bytes `widest_url` adds to a page.
+// The most bytes that a link can add to a sheet of this page.
+spec fn Layout.most_growth(self, widest: WidestSheets, page: Str, link: Link) -> Int {
+  widest_growth(
+    @catalog.value,
+    @first_names,
+    widest,
+    front_path(@catalog.value, @first_names, page),
+    link,
+  )
+}
+
+// How many bytes `widest_url` adds to the page at `here`.
 spec fn widest_growth(
   catalog: Catalog,
   names: Names,
   widest: WidestSheets,
-  page: Str,
+  here: Str,
   link: Link,
 ) -> Int {
   opaque
-  here = front_path(catalog, names, page)
   written = link.span.end - link.span.start
   suffix = link.address.suffix
   if link.is_notice {
@@ -143,45 +158,37 @@ proof fn homes_are_kept(catalog: Catalog, first: Names, later: Names) {
   }
 }
 
-proof fn sheet_fits(layout: Layout, source: Str, number: Int) {
-  require layout.paged.has(source), 1 <= number <= layout.sheet_count(source)
+proof fn sheet_fits(layout: Layout, here: Sheet) {
+  require layout.has_sheet(here),
+    layout.paged.has(here.source),
+    1 <= here.number <= layout.sheet_count(here.source)
 
-  spec cut = layout.paged[source].sheets
+  spec paged = layout.paged[here.source]
+  spec max_file = layout.names.device.max_file
 
-  require every link in cut.links_on(number) { layout.url_for(link, source, number) returns _ }
+  require every link in paged.sheets.links_on(here.number) { layout.url_for(link, here) returns _ }
 
   claim if layout.is_settled() {
-    cut.most_bytes(number, link => link.growth(layout.url_for(link, source, number)))
-      <= layout.names.device.max_file
+    paged.sheets.most_bytes(here.number, link => link.growth(layout.url_for(link, here)))
+      <= max_file
   }
 
   if layout.is_settled() {
-    prove every link in cut.links_on(number) {
-      cut.page.links.has(link) and layout.catalog.pages.has(source)
+    widest = layout.widest_for(here.source)
+    prove every link in paged.sheets.links_on(here.number) {
+      paged.sheets.page.links.has(link) and layout.catalog.pages.has(here.source)
     }
 
-    prove layout.paged[source].has_room(layout.catalog.value, layout.first_names, source)
-    prove cut.most_bytes(
-      number,
-      link => widest_growth(
-        layout.catalog.value,
-        layout.first_names,
-        layout.widest_for(source),
-        source,
-        link,
-      ),
-    ) <= layout.names.device.max_file
+    prove paged.has_room(layout.catalog.value, layout.first_names, here.source)
+    prove paged.sheets.most_bytes(
+      here.number,
+      link => layout.most_growth(widest, here.source, link),
+    ) <= max_file
     sheets.narrower_links_take_less(
-      cut,
-      number,
-      link => widest_growth(
-        layout.catalog.value,
-        layout.first_names,
-        layout.widest_for(source),
-        source,
-        link,
-      ),
-      link => link.growth(layout.url_for(link, source, number)),
+      paged.sheets,
+      here.number,
+      link => layout.most_growth(widest, here.source, link),
+      link => link.growth(layout.url_for(link, here)),
     )
   }
 }
