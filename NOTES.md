@@ -44,13 +44,18 @@
 - A URL that isn't UTF-8 is read as Windows-1252. A page in UTF-16 is delivered in UTF-8.
 - A split picture can't be shown, so a link to its parts is added after it.
 - Each sheet repeats its page's head, if that takes at most a quarter of `max-file`.
-- A page isn't cut inside a tag, a link, a script, a menu or the like. If one of those is too large
-  for a sheet, the original page is split into parts, and its contents page has its links too.
+- A page isn't cut inside a tag, a link, a script, a menu or the like, or between a picture and its
+  image map. If one of those is too large for a sheet, the original page is split into parts, and its
+  contents page has its links too.
+- An oversized page whose `<base>` is on another site is split into parts as well, since a link to
+  its next sheet would lead to that site.
 
 ## The collection
 - Hidden files and empty folders are delivered. A symbolic link is delivered as a copy of its target.
 - What the server may not read is left out and logged, and so is a symbolic link that leads out of
   the collection, nowhere or in a circle.
+- A file is a new version whenever the disk says that it was changed, even if its size and its time
+  of modification are as they were. So a `chmod` also makes an open download answer `ERR changed`.
 - The server won't start if its data folder is inside the collection.
 
 ## Quotas

@@ -192,6 +192,11 @@ test "a page that can't be cut is split, and its links are on its contents page"
   )
 }
 
+test "a page whose base is on another site is split, since it couldn't link to its next sheet" {
+  page = "<base href=https://a.example/>{archive_of(150)}"
+  expect joined(download_to(small_files, [("a.html", page)]), "a.html") == page
+}
+
 test "the longest possible link fits on a contents page" {
   far = "{"é".repeat(100)}/{"é".repeat(100)}/{"é".repeat(100)}/{"&".repeat(255)}"
   page = "<script>{poster_of(5_000)}</script><a href='/{far}#{"x".repeat(255)}'>"

@@ -153,6 +153,7 @@ type Findings {
   base: Span? = none,
   anchors: Map<Text, Size> = Map(),
   breaks: List<Size> = [],
+  maps: Map<Text, Size> = Map(),  // where each image map is first defined or used
   body_start: Size = 0,
   kept_whole: Text? = none,  // the name of an open element that mustn't be cut
   contents_start: Size = 0,  // where the contents of the latest element begin
@@ -171,7 +172,10 @@ pub fn parse(path: Str, take file: List<u8>) -> Page {
     }
   }
 
-  links = found.links(path, bytes)
+  // If the base is on another site, so is every link, and so would be one to the next sheet.
+  base = found.base_path(path, bytes)
+  if base is none { found.breaks.clear() }
+  links: List<Link> = if base is some(it) { found.links(path, it, bytes) } else { [] }
   is_utf8 = bytes.utf8() is not none
   Page {
     bytes,
@@ -242,6 +246,8 @@ fn Findings.read_element(edit self, bytes: [u8], start: Size) -> Size {
       }
       "id" => @add_anchor(value_of(bytes, value), start)
       "name" if element == "a" => @add_anchor(value_of(bytes, value), start)
+      "name" if element == "map" => @join_map(value_of(bytes, value), start)
+      "usemap" => @join_map(value_of(bytes, value).cut('#').1 else "", start)
       "href" | "src" | "poster" | "background" => @urls.push(value)
       "data" if element == "object" => @urls.push(value)
       "content" if is_refresh => @read_refresh(bytes, value)
@@ -257,10 +263,11 @@ fn Findings.read_element(edit self, bytes: [u8], start: Size) -> Size {
   end
 }
 
-// If a sheet ended inside one of these, its link to the next sheet wouldn't be shown.
+// If a sheet ended inside one of these, its link to the next sheet wouldn't be shown, or the links
+// in the rest of it wouldn't work.
 fn is_kept_whole(element: Str) -> Bool {
   element is "select" | "template" | "noscript" | "noframes" | "iframe" | "object" | "video"
-    | "audio" | "svg"
+    | "audio" | "svg" | "map"
 }
 
 fn Findings.keep_whole(edit self, element: Str) {
@@ -270,6 +277,12 @@ fn Findings.keep_whole(edit self, element: Str) {
 // A start tag stays with whatever follows it, so that a sheet doesn't end in an empty heading.
 fn Findings.add_break(edit self, at: Size) {
   if @kept_whole is none and at != @contents_start { @breaks.push(at) }
+}
+
+// An image map's links only work on the sheet that has its picture, so the two aren't cut apart.
+fn Findings.join_map(edit self, name: Str, at: Size) {
+  first = @maps.get_or_insert(name, at)
+  @breaks.truncate(@breaks.partition_point(cut => cut <= first))
 }
 
 fn Findings.add_anchor(edit self, name: Str, at: Size) {
@@ -322,13 +335,17 @@ fn unquoted(text: [u8], from: Size, closer: u8?) -> Span {
   }
 }
 
-fn Findings.links(self, path: Str, bytes: [u8]) -> List<Link> {
-  var links = List<Link>(), base = copy path
-  if @base is some(span) and span.start < span.end {
-    // If the base is on another site, so is every link.
-    base = urls.resolve(path, value_of(bytes, span))?.path else return []
+// Returns the path that the page's links start from, or none if that's on another site.
+fn Findings.base_path(self, path: Str, bytes: [u8]) -> Text? {
+  span = @base else return path
+  urls.resolve(path, value_of(bytes, span))?.path
+}
 
-    // The adjusted links are written from the page itself, so that becomes the base.
+fn Findings.links(self, path: Str, base: Str, bytes: [u8]) -> List<Link> {
+  var links = List<Link>()
+
+  // The adjusted links are written from the page itself, so that becomes the base.
+  if @base is some(span) and span.start < span.end {
     links.push(Link { span, address: Address { path, suffix: "#", fragment: "" } })
   }
 

@@ -57,6 +57,8 @@ const scraps: List<Text> = [
   "<a ",
   "<img ",
   "<base ",
+  "<map name=a>",
+  " usemap=#a",
   "<style>",
   "</style>",
   "</",

@@ -64,3 +64,14 @@ test "an anchor or a link that's never closed doesn't stop a page from being cut
   expect texts_of("<a name=top>" + "<p>word".repeat(1_000)).size == 3
   expect texts_of("<a href=a>word".repeat(300)).size == 3
 }
+
+test "a picture stays on one sheet with its map of links, wherever the page is cut" {
+  picture = "<img src=a usemap=#nav>"
+  map = "<map name=nav><area href=b><area href=c></map>"
+  pair = each("{picture}<p>text</p>{map}", "{map}<p>text</p>{picture}")
+  for count in 440..480 {
+    for text in texts_of("<p>word".repeat(count) + pair + "<p>word".repeat(200)) {
+      expect text.count("<area ") == 2 * text.count("usemap")
+    }
+  }
+}
