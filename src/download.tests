@@ -1,11 +1,15 @@
 import html
 import system { FakeDisk }
+import unicode
 import ./device { Device }
+import ./naming
 import ./tree
 
 with Fs, Disk, FileInfo, FileControl = FakeDisk.new()
 
 const windows = Device { ignores_case: true, forbidden: "<>:\"|?*" }
+
+const dots_and_spaces = ascii_set(". ")
 
 // What a device holds after a download, by path.
 type Saved = Map<Text, Text>
@@ -16,6 +20,7 @@ fn download_with(edit names: Names, files: [(Str, Str)]) -> Saved {
   for (source, contents) in files { Fs.write_file("comic/{source}", contents) }
 
   var planned = plan(Frozen.of(collection.scan("comic", Catalog {})), names), saved = Saved()
+  expect_can_be_saved(names.device, planned.listing)
   for line in (copy planned.listing).lines() {
     ["file", size, hash, ..] = line.words().list() else continue
     path = line["file {size} {hash} ".size..]
@@ -31,6 +36,21 @@ fn download_with(edit names: Names, files: [(Str, Str)]) -> Saved {
 
   names = planned.layout.names
   saved
+}
+
+// Makes each folder and file in the order listed, on a disk that shares no code with the server.
+fn expect_can_be_saved(device: Device, listing: Str) {
+  var folders = Set<Text>(), made = Set<Text>()
+  for line in listing.lines() {
+    is_folder = line.starts_with("folder ")
+    path = line.split_n(' ', if is_folder { 2 } else { 4 }).last() else panic("an empty line")
+    if path.cut_last('/') is (folder, some(_)) { expect folders.has(folder) }
+    if is_folder { folders.add(path) }
+
+    stored =
+      unicode.nfc(path.split('/').map(name => name.trim_end_chars(dots_and_spaces)).join("/"))
+    expect made.add(if device.ignores_case { unicode.lower(stored) } else { stored })
+  }
 }
 
 fn download_to(device: Device, files: [(Str, Str)]) -> Saved {
@@ -218,6 +238,13 @@ test "if only some of the names were saved, the next visit carries on from them"
   }
 }
 
+test "a file that would need too many parts is refused" {
+  Fs.write_file("comic/a.png", "strip")
+  var catalog = collection.scan("comic", Catalog {})
+  catalog.files["a.png"].stat.size = 4_096 * naming.max_names + 1
+  expect plan(Frozen.of(catalog), Names(small_files)) fails Refusal.too_many
+}
+
 // ## Any collection
 
 // A few names, so that they often clash on a device.
@@ -246,17 +273,7 @@ fn contents_linked_from(saved: Saved, path: Str) -> List<Text> {
   var found = List<Text>()
   for token in html.tokens(saved[path]) {
     :start(tag) = token else continue
-    var names = path.split('/').map(name => copy name)
-    _ = names.pop()
-    for name in (tag.get("href") else continue).split('/') {
-      if name == ".." {
-        expect names.pop() is not none
-      } else {
-        names.push(name.percent_decode() else panic("a bad URL"))
-      }
-    }
-
-    target = names.join("/")
+    target = followed(path, tag.get("href") else continue)
     if tag.get("rel") == "next" {
       found.append(contents_linked_from(saved, target))
     } else {
@@ -265,6 +282,22 @@ fn contents_linked_from(saved: Saved, path: Str) -> List<Text> {
   }
 
   found
+}
+
+// Returns the path that a URL with no fragment opens from the page at `path`.
+fn followed(path: Str, url: Str) -> Text {
+  if url.is_empty() { return path }
+  var names = path.split('/').map(name => copy name)
+  _ = names.pop()
+  for name in url.split('/') {
+    if name == ".." {
+      expect names.pop() is not none
+    } else {
+      names.push(name.percent_decode() else panic("a bad URL"))
+    }
+  }
+
+  names.join("/")
 }
 
 type ShortLimit = Int where 12 <= it <= 60
@@ -294,5 +327,59 @@ test "as any files arrive, links lead to the same content and saved files stay p
     }
 
     earlier = saved
+  }
+}
+
+// Each way to write a link, with `@` for its URL.
+const link_forms: List<Text> = [
+  `<a href="@">a</a>`,
+  `<A HREF=@>a</A>`,
+  `<img alt='>' src='@'>`,
+  `<img srcset="@ 2x">`,
+  `<video poster="@"></video>`,
+  `<object data=@></object>`,
+  `<td background="@">`,
+  `<meta http-equiv=refresh content="9; url=@">`,
+  `<b style="background: url(@)"></b>`,
+  `<style>b { background: url("@") }</style>`,
+  `<map name=m><area href="@"></map>`,
+]
+
+// A paragraph with an anchor, and a link to one of the paragraphs.
+data Paragraph { page: u8, to: u8, form: u8, is_absolute: Bool, padding: u8 }
+
+test "on any pages that link to each other's anchors, each link leads to the sheet that has its anchor" (
+  limits: Device,
+  max_name: ShortLimit,
+  places: [Arrival; 3],
+  paragraphs: [Paragraph; 24],
+) {
+  sources = places.map(place => "{place.source()}.html")
+  source_of = paragraphs.map(paragraph => sources[Int(paragraph.page) % sources.size])
+  var files = Map<Text, Text>()
+  for i, paragraph in paragraphs {
+    to = Int(paragraph.to) % paragraphs.size
+    start: Text = if paragraph.is_absolute { "/" } else { "../".repeat(source_of[i].count("/")) }
+    path = source_of[to].split('/').map(name => name.percent_encode()).join("/")
+    link = link_forms[Int(paragraph.form) % link_forms.size]
+      .replace("@", "{start}{path}#p{to}")
+      .replace("name=m", "name=m{i}")
+    files.get_or_insert(source_of[i], "")
+      .add("<p id=p{i}>{link}{poster_of(400 + 4 * Int(paragraph.padding))}")
+  }
+
+  saved = download_to(
+    Device { ..limits, max_name, max_file: 4_096 },
+    files.map((source, text) => (source[..], text[..])),
+  )
+  for i, paragraph in paragraphs {
+    (before_url, after_url) =
+      link_forms[Int(paragraph.form) % link_forms.size].replace("name=m", "name=m{i}").cut('@')
+    [sheet] = saved.keys().filter(path => saved[path].contains("<p id=p{i}>"))
+      else panic("a paragraph is on one sheet")
+    rest = saved[sheet].cut_text("<p id=p{i}>{before_url}").1 else panic("a link was mangled")
+    (url, anchor) = rest.cut_text(after_url else "").0.cut('#')
+    to = Int(paragraph.to) % paragraphs.size
+    expect anchor == "p{to}" and saved[followed(sheet, url)].contains("<p id=p{to}>")
   }
 }

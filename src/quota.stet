@@ -33,3 +33,11 @@ test "an address has room again once its share is dropped" with Quotas = OpenNam
   share = none
   expect Quotas.reserve(1, max_open_names) is not none
 }
+
+test "dropping one of an address's shares frees just that one" with Quotas = OpenNames() {
+  _kept = Quotas.reserve(1, 10)
+  dropped = Quotas.reserve(1, 5)
+  _ = take dropped
+  expect Quotas.reserve(1, max_open_names - 9) is none
+  expect Quotas.reserve(1, max_open_names - 10) is not none
+}
