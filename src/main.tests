@@ -190,6 +190,27 @@ test "connections that open one reader's download while a file arrives agree on 
   })
 }
 
+test "nothing that Bo is sent depends on whether Ann has a mapping" {
+  has_ann = each(false, true)
+  with_server(() => {
+    anns_token: Text = if has_ann { register(windows) } else { "a".repeat(32) }
+    expect (listing_for("ann", anns_token) is not none) == has_ann
+
+    // Ann's mapping keeps the name `Who_.png` for the file that's removed.
+    remove_file("comic/2004/Who?.png")
+    write_file("comic/2004/Who_.png", "third")
+    for guess in ["", anns_token[..31], "{anns_token}0", " {anns_token}", hash_of(anns_token)] {
+      expect send("bo", "OPEN {guess}") == "ERR missing"
+      expect send("bo", "LIST 0") == "ERR not_open"
+      expect send("bo", read_request("second", 0, "2004/who__2.png")) == "ERR not_open"
+    }
+
+    expect listing_for("bo", register(windows))
+      == "folder 2004\n{line_for("2004/Who_.png", "third")}\n{line_for("2004/who__2.png", "second")}\n"
+    expect send("bo", read_request("third", 0, "2004/Who__3.png")) == "ERR missing"
+  })
+}
+
 test "the server won't deliver its own data" {
   scenarios.run(main, autostart: false, files: [("comic/a.png", "strip")], () => {
     expect run_command("--listen 127.0.0.1:8090 --collection comic --data comic/data").exit_code
