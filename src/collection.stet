@@ -168,6 +168,12 @@ fn add_file(edit catalog: Catalog, source: Str, opened: io.File) fails io.Error 
 // Reads some of a file, as long as it's still the version that was scanned.
 pub fn read(root: Path, source: Str, file: File, offset: Int, size: Int) -> List<u8>
     fails Refusal | io.Error {
+  claim if succeeds {
+    any io.File.read_exact(_, at, count) returned some(bytes) {
+      at == offset and count == size and bytes == result
+    }
+  }
+
   // **Versions aren't mixed.** Each look at the file found the version that was scanned, and there
   // was one after the read.
   claim if succeeds {
