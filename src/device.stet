@@ -143,6 +143,4 @@ pub proof fn nothing_is_dropped(device: Device, path: Str) {
 
   prove path.bytes.parts('/').map(name => name.trim_end_chars(dropped_at_the_end))
     == path.bytes.parts('/')
-
-  parts_rejoin(path, path.bytes.parts('/'), "/")
 }

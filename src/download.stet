@@ -116,7 +116,6 @@ pub proof fn no_byte_is_missing(download: Download, source: Text, offset: Int) {
   }
 
   prove fitted.delivers(item)
-  prove is_listed(fitted, download.entries, item)
   prove download.entries[fitted.names.paths[item]].has_byte(source, offset)
 }
 

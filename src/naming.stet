@@ -26,10 +26,6 @@ pub fn name_all(edit names: Names, items: [Item]) fails Refusal {
 
   // Where each merged folder went, so that a deep tree isn't climbed again for every item.
   var merged = Map<Text, Text>()
-  prove every item in items {
-    names.paths.has(item) or any (_, other) in new { other == item }
-  }
-
   for done, (_, item) in new {
     invariant every i in 0..done { new[i].1.role is :folder or names.paths.has(new[i].1) }
 

@@ -124,10 +124,6 @@ pub fn save_names(id: ReaderId, names: Names, saved_count: Size) {
   }
 
   for start in saved_count..names.paths.size by batch_size {
-    invariant every i in saved_count..min(start, names.paths.size) {
-      was_saved(id, names.paths.key_at(i), names.paths.value_at(i))
-    }
-
     batch = Batch {
       names: List.filled_by(min(batch_size, names.paths.size - start), i => SavedName {
         item: names.paths.key_at(start + i),

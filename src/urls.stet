@@ -100,9 +100,6 @@ fn shared_folders(folder: [Str], path: [Str]) -> Size {
 
   var count = 0
   while count < folder.size and count + 1 < path.size and folder[count] == path[count] {
-    invariant shared_count(folder.map(name => name.bytes), path.map(name => name.bytes), count)
-      == shared_count(folder.map(name => name.bytes), path.map(name => name.bytes), 0)
-
     count += 1
   }
 

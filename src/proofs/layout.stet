@@ -9,15 +9,12 @@ proof fn paths_are_plain(names: Names) {
   prove every _, path in names.paths {
     urls.is_file_path(path) and tree.name(path).size <= device.max_name_size
   } by {
-    prove urls.is_plain(path)
     urls.splits_at_last_slash(path)
   }
 }
 
 proof fn folders_are_plain(names: Names, target: Target) {
   claim if target is :folder(source) { urls.is_plain(folder_path(names, source)) }
-
-  if target is :folder(source) { parts_join(naming.home_of(names, source), '/', "") }
 }
 
 // ## Sizes

@@ -52,8 +52,6 @@ proof fn descends(start: [[u8]], steps: [[u8]], reached: [[u8]], names: [[u8]]) 
   if names.last() is some(last) {
     descends(start, steps, reached, names[..names.size - 1])
     url_standard.decode_inverts_encode(last, false)
-    all = steps + names.map(name => name.url_coded())
-    prove all[..all.size - 1] == steps + names[..names.size - 1].map(name => name.url_coded())
   }
 }
 
@@ -61,12 +59,7 @@ proof fn splits_again(names: [[u8]]) {
   require names.size > 0, every name in names { not name.has('/') }
   claim names.join("/").parts('/') == names
 
-  if names.size > 1 {
-    splits_again(names[..names.size - 1])
-    parts_join(names[..names.size - 1].join("/"), '/', names[names.size - 1])
-  } else {
-    parts_one(names[0], '/')
-  }
+  if names.size > 1 { splits_again(names[..names.size - 1]) }
 }
 
 proof fn splits_ups(count: Int, rest: [u8]) {
@@ -77,7 +70,6 @@ proof fn splits_ups(count: Int, rest: [u8]) {
 
   if count > 0 {
     splits_ups(count - 1, "../".bytes + rest)
-    parts_join("..", '/', rest)
     prove "../".repeat(count).bytes == "../".repeat(count - 1).bytes + "../"
   }
 }
@@ -103,22 +95,17 @@ proof fn url_walks(from: [[u8]], to: [[u8]]) {
     url_coded_plain(name)
   }
 
-  prove every name in coded { is_url_safe(name) and not name.has('/') }
   joins_safely(coded)
   splits_again(coded)
   splits_ups(from.size - shared, coded.join("/"))
   climbs(from, from.size - shared)
   descends(from, ups(from.size - shared), from[..shared], to[shared..])
-  prove from[..shared] + to[shared..] == to
   url = "../".repeat(from.size - shared).bytes + coded.join("/")
-  prove walk(from, url.parts('/')) == to
-  prove coded[0] == to[shared].url_coded()
   url_standard.decode_inverts_encode(to[shared], false)
   prove coded[0].size > 0 or coded.size == 1
-  prove coded.join("/").is_empty() or coded.join("/")[0] == coded[0][0]
   if url.is_empty() {
     prove url.parts('/') == ["".bytes]
-    prove "./".bytes.parts('/') == [".".bytes, "".bytes] by { parts_join(".", '/', "") }
+    prove "./".bytes.parts('/') == [".".bytes, "".bytes]
     prove walk(from, [".".bytes]) == from
     prove walk(from, [".".bytes, "".bytes]) == walk(from, ["".bytes])
   }
@@ -128,11 +115,8 @@ pub proof fn splits_at_last_slash(path: Str) {
   require is_plain(path)
   claim path.bytes.parts('/') == names_in(tree.parent(path)) + [tree.name(path).bytes]
 
-  parts_one(tree.name(path), '/')
   if path.bytes.find_last('/') is some(slash) {
     parts_join(path.bytes[..slash], '/', path.bytes[slash + 1..])
-    prove path.bytes == path.bytes[..slash] + ['/'] + path.bytes[slash + 1..]
-    prove slash > 0
   }
 }
 
@@ -146,11 +130,6 @@ proof fn link_opens(here: Str, path: Str, suffix: [u8]) {
     to = path.bytes.parts('/')
     splits_at_last_slash(here)
     url_walks(from, to)
-    parts_rejoin(path, to, "/")
-    whole = url_of(from, to) + suffix
-    prove (whole.find_where(c => c == '?' or c == '#') else whole.size) == url_of(from, to).size
-    prove whole[..url_of(from, to).size] == url_of(from, to)
-    prove here.bytes.parts('/')[..here.bytes.parts('/').size - 1] == from
   }
 }
 
@@ -176,10 +155,7 @@ proof fn name_adds_its_size(from: [[u8]], folder: [[u8]], name: [u8]) {
         0
       }
 
-  url_standard.decode_inverts_encode(name, false)
   prove name.url_coded().size > 0
-  coded = (folder + [name])[shared..].map(it => it.url_coded())
-  prove coded[..coded.size - 1] == folder[shared..].map(it => it.url_coded())
 }
 
 pub spec fn is_file_path(path: Str) -> Bool { is_plain(path) and tree.name(path).size > 0 }
@@ -202,7 +178,11 @@ pub proof fn narrower_is_shorter(folder: Str, narrow: Str, wide: Str) {
     tree.name(wide),
     0,
   )
+
+  // Each URL is the same way to the folder, and then its own name.
   name_adds_its_size(names_in(folder), names_in(tree.parent(wide)), tree.name(narrow))
+
+  // The same holds for the wider one.
   name_adds_its_size(names_in(folder), names_in(tree.parent(wide)), tree.name(wide))
 }
 
@@ -223,5 +203,7 @@ pub proof fn neighbor_is_short(here: Str, path: Str) {
   splits_at_last_slash(path)
   shares_all(names_in(tree.parent(path)), tree.name(path), 0)
   escapes_take_three(tree.name(path))
+
+  // No folder is left or entered, so the URL is just the name.
   name_adds_its_size(names_in(tree.parent(path)), names_in(tree.parent(path)), tree.name(path))
 }
