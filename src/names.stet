@@ -49,7 +49,8 @@ pub spec fn Names.has_folder(self, path: Str) -> Bool {
   any item, given in @paths { item.role is :folder and given == path }
 }
 
-// The order matters too, since the names that have to be saved are found by their positions.
+// Whether every earlier name is still there. The order matters too, since the names that have to be
+// saved are found by their positions.
 pub spec fn Names.keeps(self, earlier: Names) -> Bool {
   @device == earlier.device
     and earlier.paths.size <= @paths.size

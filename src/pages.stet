@@ -1,5 +1,7 @@
 // Finds the links in an index page, and the places where it could be cut. It works on the page's
 // bytes, so that everything else can be delivered just as it is, in whatever encoding it has.
+part proofs/pages
+
 import html
 import html/scan
 import ./spelling
@@ -91,15 +93,6 @@ spec fn Page.between(self, start: Int, end: Int) -> [u8] {
   if 0 <= start <= end <= @bytes.size { @bytes[start..end] } else { [] }
 }
 
-// How many bytes a page gains if the link is replaced by `url`.
-pub spec fn Link.growth(self, url: Text?) -> Int {
-  if url is some(text) { text.size - (@span.end - @span.start) } else { 0 }
-}
-
-pub spec fn Page.size_with(self, span: Span, growth: fn(Link) -> Int) -> Int {
-  span.end - span.start + @links_of(span).sum(growth)
-}
-
 // Returns how many bytes `write` would append.
 pub fn Page.size_of(self, span: Span, adjust: fn(Link) -> Text?) -> Int {
   claim result == @size_with(span, link => link.growth(adjust(link)))
@@ -131,19 +124,6 @@ fn Page.links_in(self, span: Span) -> [Link] {
 // The links that end in this stretch of the page.
 pub spec fn Page.links_of(self, span: Span) -> [Link] {
   @links.filter(link => span.start < link.span.end <= span.end)
-}
-
-pub proof fn sizes_add(page: Page, start: Size, middle: Size, end: Size, growth: fn(Link) -> Int) {
-  require start <= middle <= end
-  claim page.size_with(Span { start, end }, growth)
-    == page.size_with(Span { start, end: middle }, growth)
-      + page.size_with(Span { start: middle, end }, growth)
-}
-
-proof fn ends_are_in_order(page: Page) {
-  claim every j in 0..page.links.size {
-    every i in 0..j { page.links[i].span.end <= page.links[j].span.end }
-  }
 }
 
 // What has been found in a page so far.

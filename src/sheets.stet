@@ -1,4 +1,6 @@
 // Cuts a page into sheets, each of which is a page of its own that ends with a link to the next.
+part proofs/sheets
+
 import ./device { FileLimit }
 import ./pages { Link, Page, Span }
 
@@ -21,30 +23,6 @@ pub type Sheets {
 // The stretch of the page that's on this sheet.
 pub spec fn Sheets.span(self, number: Int) -> Span {
   Span { start: @starts.get(number - 1) else 0, end: @starts.get(number) else @page.bytes.size }
-}
-
-pub spec fn Sheets.links_on(self, number: Int) -> [Link] {
-  (if number > 1 and @repeats_head { @page.links_of(@page.head()) } else { [] })
-    + @page.links_of(@span(number))
-}
-
-// Whether each sheet would have at most `max_size` bytes, if its links grew by this much.
-pub spec fn Sheets.fit(self, max_size: Int, growth: fn(Link) -> Int) -> Bool {
-  every number in 1..=@starts.size { @most_bytes(number, growth) <= max_size }
-}
-
-pub spec fn Sheets.most_bytes(self, number: Int, growth: fn(Link) -> Int) -> Int {
-  opening = if number == 1 {
-    0
-  } else if @repeats_head {
-    @page.size_with(@page.head(), growth)
-  } else {
-    byte_order_mark.size
-  }
-
-  opening
-    + @page.size_with(@span(number), growth)
-    + if number < @starts.size { max_onward_size } else { 0 }
 }
 
 // Cuts the page only if it's too large. `widest` gives the longest text that a link may turn out to
@@ -70,23 +48,14 @@ pub fn cut(take page: Frozen<Page>, max_size: FileLimit, widest: fn(Link) -> Tex
     invariant every i, it in starts { it <= page.bytes.size and (i == 0 or starts[i - 1] <= it) }
     invariant used <= room
     invariant used
-      == (if starts.size == 1 {
-        0
-      } else if repeats_head {
-        head_size
-      } else {
-        byte_order_mark.size
-      })
-        + page.size_with(
-          Span { start: starts[starts.size - 1], end: start },
-          link => link.growth(widest(link)),
-        )
+      == opening_size(starts.size, repeats_head, head_size) + page.size_with(
+        Span { start: starts[starts.size - 1], end: start },
+        link => link.growth(widest(link)),
+      )
     invariant every n in 1..starts.size {
-      (if n == 1 { 0 } else if repeats_head { head_size } else { byte_order_mark.size })
-          + page.size_with(
-            Span { start: starts[n - 1], end: starts[n] },
-            link => link.growth(widest(link)),
-          )
+      span = Span { start: starts[n - 1], end: starts[n] }
+      opening_size(n, repeats_head, head_size)
+          + page.size_with(span, link => link.growth(widest(link)))
         <= room
     }
 
@@ -189,32 +158,6 @@ pub proof fn sheets_cover_the_page(sheets: Sheets) {
     number = sheets.starts.partition_point(start => start < link.span.end)
     prove sheets.page.links_of(sheets.span(number)).has(link)
   }
-}
-
-pub proof fn narrower_links_fit(
-  sheets: Sheets,
-  max_size: Int,
-  wide: fn(Link) -> Int,
-  narrow: fn(Link) -> Int,
-) {
-  require sheets.fit(max_size, wide), every link in sheets.page.links { narrow(link) <= wide(link) }
-  claim sheets.fit(max_size, narrow)
-
-  prove every number in 1..=sheets.count() {
-    sheets.most_bytes(number, narrow) <= sheets.most_bytes(number, wide)
-  } by {
-    narrower_links_take_less(sheets, number, wide, narrow)
-  }
-}
-
-pub proof fn narrower_links_take_less(
-  sheets: Sheets,
-  number: Int,
-  wide: fn(Link) -> Int,
-  narrow: fn(Link) -> Int,
-) {
-  require number >= 1, every link in sheets.links_on(number) { narrow(link) <= wide(link) }
-  claim sheets.most_bytes(number, narrow) <= sheets.most_bytes(number, wide)
 }
 
 pub fn onward_link(url: Str) -> Text { "\n<p><a rel=\"next\" href=\"{url}\">Continued</a></p>\n" }

@@ -19,11 +19,13 @@ proof fn folders_are_plain(names: Names, target: Target) {
 
 // ## Sizes
 
+// Whether only sheets and parts were named in between, so that a link's target hasn't moved.
 spec fn adds_only_pieces(catalog: Catalog, first: Names, later: Names) -> Bool {
   (every source, _ in catalog.files { first.paths.has(front_item(catalog, first.device, source)) })
     and every item, _ in later.paths { item.role is not :folder or first.paths.has(item) }
 }
 
+// Whether just this file was given sheets, and those with room for `widest`.
 spec fn Layout.has_recut(self, earlier: Layout, source: Str, widest: WidestSheets) -> Bool {
   @paged.get(source) is some(paged) and identical(paged.cut_for, widest) and every other: Text {
     other == source or identical(@paged.get(other), earlier.paged.get(other))
@@ -44,6 +46,7 @@ spec fn leaves_room(
   cut.fit(names.device.max_file, link => widest_growth(catalog, names, widest, here, link))
 }
 
+// Whether `widest` has a name for each page that was ever cut, as wide as any of its sheets' names.
 spec fn are_widest(catalog: Catalog, names: Names, widest: WidestSheets) -> Bool {
   (every source, wide in widest { is_as_wide_as_front(catalog, names, source, wide) })
     and every item, path in names.paths { is_covered(catalog, widest, item, path) }

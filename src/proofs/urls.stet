@@ -18,6 +18,7 @@ spec fn shared_count(from: [[u8]], to: [[u8]], at: Int) -> Int {
   }
 }
 
+// What `relative` writes, for a folder and a path that are given as their names.
 pub spec fn url_of(from: [[u8]], to: [[u8]]) -> [u8] {
   if to.is_empty() { return [] }
   shared = shared_count(from, to, 0)
@@ -26,10 +27,13 @@ pub spec fn url_of(from: [[u8]], to: [[u8]]) -> [u8] {
   if url.is_empty() { "./" } else { url }
 }
 
+// What `link` writes.
 pub spec fn link_of(here: Str, path: [u8], suffix: [u8]) -> [u8] {
   if path == here.bytes and suffix.starts_with("#") { return suffix }
   url_of(names_in(tree.parent(here)), path.parts('/')) + suffix
 }
+
+// ## Where a URL leads
 
 proof fn climbs(start: [[u8]], count: Int) {
   require 0 <= count <= start.size
