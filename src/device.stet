@@ -49,7 +49,13 @@ pub fn Device.key(self, path: Str) -> Text {
 }
 
 pub fn Device.forbids(self, c: Char) -> Bool {
-  (@is_ascii_only and Int(c) > 127) or @forbidden.chars.any(forbidden => forbidden == c)
+  claim every forbidden in @forbidden.chars { result or c != forbidden }
+
+  proof ascii_is_a_byte(@forbidden, c)
+
+  // A reader may forbid thousands of characters, and a search for one byte is far quicker.
+  if Int(c) < 128 { return @forbidden.bytes.has(u8(Int(c))) }
+  @is_ascii_only or @forbidden.chars.any(forbidden => forbidden == c)
 }
 
 // Whether the device would store this path just as it's written.
@@ -143,4 +149,17 @@ pub proof fn nothing_is_dropped(device: Device, path: Str) {
 
   prove path.bytes.parts('/').map(name => name.trim_end_chars(dropped_at_the_end))
     == path.bytes.parts('/')
+}
+
+proof fn ascii_is_a_byte(text: Str, c: Char) {
+  claim if Int(c) < 128 and text.char_list().has(c) { text.bytes.has(u8(Int(c))) }
+
+  prove if text.char_list().has(c) { utf8_chars(text).has(Int(c)) }
+
+  code_is_a_byte(text, Int(c))
+}
+
+proof fn code_is_a_byte(text: [u8], code: Int) {
+  require is_utf8(text)
+  claim if 0 <= code < 128 and utf8_chars(text).has(code) { text.has(u8(code)) }
 }

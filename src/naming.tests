@@ -48,6 +48,11 @@ test "a tree thousands of folders deep is named quickly" {
   expect paths_on(Device { max_path: 26 }, ["{"a/".repeat(3_000)}b.png"]) == ["a/b.png"]
 }
 
+test "a device that forbids thousands of characters is named for quickly" {
+  device = Device { forbidden: "~".repeat(8_000) }
+  expect paths_on(device, ["{"a/".repeat(300)}b~.png"]) == ["{"a/".repeat(300)}b_.png"]
+}
+
 test "twenty years of names that shorten alike stay distinct and in order" {
   sources = List.filled_by(7_305, day => "daily strip {day.zero_pad(4)}.png")
   paths = paths_on(Device { max_name: 12 }, sources.map(source => source[..]))
