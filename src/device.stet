@@ -154,8 +154,6 @@ pub proof fn nothing_is_dropped(device: Device, path: Str) {
 proof fn ascii_is_a_byte(text: Str, c: Char) {
   claim if Int(c) < 128 and text.char_list().has(c) { text.bytes.has(u8(Int(c))) }
 
-  prove if text.char_list().has(c) { utf8_chars(text).has(Int(c)) }
-
   code_is_a_byte(text, Int(c))
 }
 

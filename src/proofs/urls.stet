@@ -72,10 +72,7 @@ proof fn splits_ups(count: Int, rest: [u8]) {
   claim every c in "../".repeat(count).bytes { c == '.' or c == '/' }
   claim if count > 0 { "../".repeat(count).bytes[0] == '.' }
 
-  if count > 0 {
-    splits_ups(count - 1, "../".bytes + rest)
-    prove "../".repeat(count).bytes == "../".repeat(count - 1).bytes + "../"
-  }
+  if count > 0 { splits_ups(count - 1, "../".bytes + rest) }
 }
 
 proof fn joins_safely(names: [[u8]]) {
@@ -111,17 +108,12 @@ proof fn url_walks(from: [[u8]], to: [[u8]]) {
     prove url.parts('/') == ["".bytes]
     prove "./".bytes.parts('/') == [".".bytes, "".bytes]
     prove walk(from, [".".bytes]) == from
-    prove walk(from, [".".bytes, "".bytes]) == walk(from, ["".bytes])
   }
 }
 
 pub proof fn splits_at_last_slash(path: Str) {
   require is_plain(path)
   claim path.bytes.parts('/') == names_in(tree.parent(path)) + [tree.name(path).bytes]
-
-  if path.bytes.find_last('/') is some(slash) {
-    parts_join(path.bytes[..slash], '/', path.bytes[slash + 1..])
-  }
 }
 
 proof fn link_opens(here: Str, path: Str, suffix: [u8]) {
@@ -139,13 +131,6 @@ proof fn link_opens(here: Str, path: Str, suffix: [u8]) {
 
 // ## How long a URL is
 
-proof fn shared_ignores_name(from: [[u8]], folder: [[u8]], a: [u8], b: [u8], at: Int) {
-  claim shared_count(from, folder + [a], at) == shared_count(from, folder + [b], at)
-  decreases from.size - at
-
-  if 0 <= at < from.size { shared_ignores_name(from, folder, a, b, at + 1) }
-}
-
 proof fn name_adds_its_size(from: [[u8]], folder: [[u8]], name: [u8]) {
   require name.size > 0
 
@@ -158,8 +143,6 @@ proof fn name_adds_its_size(from: [[u8]], folder: [[u8]], name: [u8]) {
       } else {
         0
       }
-
-  prove name.url_coded().size > 0
 }
 
 pub spec fn is_file_path(path: Str) -> Bool { is_plain(path) and tree.name(path).size > 0 }
@@ -174,14 +157,6 @@ pub proof fn narrower_is_shorter(folder: Str, narrow: Str, wide: Str) {
     <= url_of(names_in(folder), wide.bytes.parts('/')).size
 
   splits_at_last_slash(narrow)
-  splits_at_last_slash(wide)
-  shared_ignores_name(
-    names_in(folder),
-    names_in(tree.parent(wide)),
-    tree.name(narrow),
-    tree.name(wide),
-    0,
-  )
 
   // Each URL is the same way to the folder, and then its own name.
   name_adds_its_size(names_in(folder), names_in(tree.parent(wide)), tree.name(narrow))
