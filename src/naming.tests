@@ -53,6 +53,12 @@ test "a device that forbids thousands of characters is named for quickly" {
   expect paths_on(device, ["{"a/".repeat(300)}b~.png"]) == ["{"a/".repeat(300)}b_.png"]
 }
 
+test "a device that forbids thousands of characters is named for quickly, in any alphabet" {
+  device = Device { forbidden: List.filled_by(2_700, i => "{Char(u32(0x4e00 + i))}").join("") }
+  sources = List.filled_by(7_305, day => "Ежедневный комикс про кота и его друзей {day}.png")
+  expect paths_on(device, sources.map(source => source[..])) == sources
+}
+
 test "twenty years of names that shorten alike stay distinct and in order" {
   sources = List.filled_by(7_305, day => "daily strip {day.zero_pad(4)}.png")
   paths = paths_on(Device { max_name: 12 }, sources.map(source => source[..]))
