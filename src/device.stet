@@ -16,14 +16,39 @@ pub type FileLimit = Int where it >= min_file_size
 // Substitute names are made of ASCII letters, digits and dots, so no device may forbid those.
 pub type Forbidden = Text where it.bytes.all(c => not (c.is_letter() or c.is_digit() or c == '.'))
 
-// Lengths are in bytes of UTF-8, and a path's is counted from the download's top folder.
-pub data Device {
+// What a reader says of their device, which is saved for good. Lengths are in bytes of UTF-8, and a
+// path's is counted from the download's top folder.
+pub data Limits {
   ignores_case: Bool = false,
   is_ascii_only: Bool = false,
   forbidden: Forbidden = "",
   max_name: NameLimit = max_name_size,
   max_path: PathLimit = max_path_size,
   max_file: FileLimit = Int.max_value(),
+}
+
+// Those limits, ready for use. A reader may forbid thousands of characters, and each character of
+// every name is looked up among them.
+pub data Device {
+  ignores_case: Bool,
+  is_ascii_only: Bool,
+  forbidden: Set<Char>,
+  max_name: NameLimit,
+  max_path: PathLimit,
+  max_file: FileLimit,
+}
+
+pub fn Device.new(limits: Limits) -> Device {
+  claim every c in limits.forbidden.chars { result.forbidden.has(c) }
+
+  Device {
+    ignores_case: limits.ignores_case,
+    is_ascii_only: limits.is_ascii_only,
+    forbidden: Set.of(limits.forbidden.char_list()),
+    max_name: limits.max_name,
+    max_path: limits.max_path,
+    max_file: limits.max_file,
+  }
 }
 
 // Returns the same text for any two paths that the device may take for one file.
@@ -49,13 +74,9 @@ pub fn Device.key(self, path: Str) -> Text {
 }
 
 pub fn Device.forbids(self, c: Char) -> Bool {
-  claim every forbidden in @forbidden.chars { result or c != forbidden }
+  claim if @forbidden.has(c) { result }
 
-  proof ascii_is_a_byte(@forbidden, c)
-
-  // A reader may forbid thousands of characters, and a search for one byte is far quicker.
-  if Int(c) < 128 { return @forbidden.bytes.has(u8(Int(c))) }
-  @is_ascii_only or @forbidden.chars.any(forbidden => forbidden == c)
+  (@is_ascii_only and Int(c) > 127) or @forbidden.has(c)
 }
 
 // Whether the device would store this path just as it's written.
@@ -123,7 +144,7 @@ pub spec fn Device.stores_character(self, c: Char) -> Bool {
     and c != '\\'
     and not (@ignores_case and c == '~')
     and not (@is_ascii_only and Int(c) > 127)
-    and every forbidden in @forbidden.chars { c != forbidden }
+    and not @forbidden.has(c)
 }
 
 pub spec fn names_a_device(name: Str) -> Bool {
@@ -149,15 +170,4 @@ pub proof fn nothing_is_dropped(device: Device, path: Str) {
 
   prove path.bytes.parts('/').map(name => name.trim_end_chars(dropped_at_the_end))
     == path.bytes.parts('/')
-}
-
-proof fn ascii_is_a_byte(text: Str, c: Char) {
-  claim if Int(c) < 128 and text.char_list().has(c) { text.bytes.has(u8(Int(c))) }
-
-  code_is_a_byte(text, Int(c))
-}
-
-proof fn code_is_a_byte(text: [u8], code: Int) {
-  require is_utf8(text)
-  claim if 0 <= code < 128 and utf8_chars(text).has(code) { text.has(u8(code)) }
 }

@@ -1,4 +1,4 @@
-const any_case = Device { ignores_case: true }
+const any_case = Device(Limits { ignores_case: true })
 
 test "a device that ignores case does so in every alphabet" {
   (a, b) = each(
@@ -12,17 +12,17 @@ test "a device that ignores case does so in every alphabet" {
     ("İ", "i"),
   )
   expect any_case.key(a) == any_case.key(b)
-  expect Device {}.key(a) != Device {}.key(b)
+  expect Device(Limits {}).key(a) != Device(Limits {}).key(b)
 }
 
 test "an accent counts, but the way that it's encoded doesn't" {
-  device = each(Device {}, any_case)
+  device = each(Device(Limits {}), any_case)
   expect device.key("caf\u{e9}") == device.key("cafe\u{301}")
   expect device.key("caf\u{e9}") != device.key("cafe")
 }
 
 test "a path may reach each limit, but not pass it" {
-  device = Device { is_ascii_only: true, forbidden: ":/", max_name: 12, max_path: 20 }
+  device = Device(Limits { is_ascii_only: true, forbidden: ":/", max_name: 12, max_path: 20 })
   expect device.allows("twelve_bytes/seven_b")
   expect not device.allows(each("thirteen_byte", "twelve_bytes/eight_by", "a:b", "é", "a//b", ""))
 }
@@ -45,7 +45,7 @@ test "no device is given a name that some disk would alter, or take for another 
     "a\u{200d}",
     "a\u{10fee9}",
   )
-  for path in [copy name, "{name}/a", "a/{name}"] { expect not Device {}.allows(path) }
+  for path in [copy name, "{name}/a", "a/{name}"] { expect not Device(Limits {}).allows(path) }
 }
 
 test "a name that only resembles one of those is allowed" {
@@ -53,7 +53,7 @@ test "a name that only resembles one of those is allowed" {
 }
 
 test "a short DOS name is refused on a device that ignores case" {
-  expect Device {}.allows("STRIP0~1.PNG") and not any_case.allows("STRIP0~1.PNG")
+  expect Device(Limits {}).allows("STRIP0~1.PNG") and not any_case.allows("STRIP0~1.PNG")
 }
 
 test "every letter equals its other cases, however a disk maps them" {

@@ -1,13 +1,13 @@
 import html
 import system { FakeDisk }
 import unicode
-import ./device { Device }
+import ./device { Device, Limits }
 import ./naming
 import ./tree
 
 with Fs, Disk, FileInfo, FileControl = FakeDisk.new()
 
-const windows = Device { ignores_case: true, forbidden: "<>:\"|?*" }
+const windows = Device(Limits { ignores_case: true, forbidden: "<>:\"|?*" })
 
 const dots_and_spaces = ascii_set(". ")
 
@@ -86,7 +86,7 @@ test "a link to a folder leads to its index page, or else to the folder" {
 }
 
 test "links work across folders that were merged" {
-  saved = download_to(Device { max_path: 12 }, [
+  saved = download_to(Device(Limits { max_path: 12 }), [
     ("2004/a.png", "old"),
     ("2024/a.png", "new"),
     ("2024/b.html", `<img src=a.png><img src=../2004/a.png><a href=../2004/>`),
@@ -303,12 +303,12 @@ fn followed(path: Str, url: Str) -> Text {
 type ShortLimit = Int where 12 <= it <= 60
 
 test "as any files arrive, links lead to the same content and saved files stay put" (
-  limits: Device,
+  limits: Limits,
   max_name: ShortLimit,
   max_path: ShortLimit,
   arrivals: [Arrival; 8],
 ) {
-  var names = Names(Device { ..limits, max_name, max_path, max_file: 4_096 })
+  var names = Names(Device(Limits { ..limits, max_name, max_path, max_file: 4_096 }))
   var files = Map<Text, Text>(), earlier = Saved()
   for i, arrival in arrivals {
     source = arrival.source()
@@ -349,7 +349,7 @@ const link_forms: List<Text> = [
 data Paragraph { page: u8, to: u8, form: u8, is_absolute: Bool, padding: u8 }
 
 test "on any pages that link to each other's anchors, each link leads to the sheet that has its anchor" (
-  limits: Device,
+  limits: Limits,
   max_name: ShortLimit,
   places: [Arrival; 3],
   paragraphs: [Paragraph; 24],
@@ -369,7 +369,7 @@ test "on any pages that link to each other's anchors, each link leads to the she
   }
 
   saved = download_to(
-    Device { ..limits, max_name, max_file: 4_096 },
+    Device(Limits { ..limits, max_name, max_file: 4_096 }),
     files.map((source, text) => (source[..], text[..])),
   )
   for i, paragraph in paragraphs {

@@ -1,5 +1,7 @@
+import ./device { Limits }
+
 test "a path is refused if it clashes or doesn't fit, or if its item has one" {
-  var names = Names(Device { ignores_case: true, forbidden: ":" })
+  var names = Names(Device(Limits { ignores_case: true, forbidden: ":" }))
   first = Item { source: "a", role: :file }
   second = Item { source: "A", role: :folder }
   expect names.add(first, "a")
@@ -11,7 +13,7 @@ test "a path is refused if it clashes or doesn't fit, or if its item has one" {
 }
 
 test "a path's folder has to be a folder, spelled as it was given" {
-  var names = Names(Device { ignores_case: true })
+  var names = Names(Device(Limits { ignores_case: true }))
   expect names.add(Item { source: "art", role: :folder }, "art")
   expect names.add(Item { source: "a", role: :file }, "a")
   strip = Item { source: "art/b", role: :file }
@@ -20,7 +22,7 @@ test "a path's folder has to be a folder, spelled as it was given" {
 }
 
 test "a file's pieces go in the same folder as the file" {
-  var names = Names(Device {})
+  var names = Names(Device(Limits {}))
   expect names.add(Item { source: "art", role: :folder }, "art")
   part = Item { source: "art/a", role: :part(1) }
   expect not names.add(part, "art/a.001")

@@ -1,11 +1,11 @@
 // Parses a line into a request. README.md describes the protocol.
-import ./device { Device, FileLimit, Forbidden, NameLimit, PathLimit }
+import ./device { Limits, FileLimit, Forbidden, NameLimit, PathLimit }
 import ./refusal { Refusal }
 
 pub type Offset = Int where it >= 0
 
 pub type Request =
-  | new(Device)
+  | new(Limits)
   | open(token: Text)
   | list(offset: Offset)
   | read(hash: Text, offset: Offset, path: Text)
@@ -28,7 +28,7 @@ pub fn parse(line: [u8]) -> Request fails Refusal {
 // A limit that's misspelled or repeated is refused, since the names that come of ignoring it would
 // be permanent.
 fn parse_new(arguments: Str) -> Request? {
-  var limits = Device {}, seen = Set<Text>()
+  var limits = Limits {}, seen = Set<Text>()
   for word in arguments.words() {
     (name, value) = word.cut('=')
     if not seen.add(name) { return none }

@@ -1,7 +1,7 @@
-expect parse("NEW") == :new(Device {})
+expect parse("NEW") == :new(Limits {})
 
 expect parse("NEW ignore-case ascii forbid=:?%20%25 max-name=12 max-path=64 max-file=4096")
-  == :new(Device {
+  == :new(Limits {
     ignores_case: true,
     is_ascii_only: true,
     forbidden: ":? %",
@@ -11,7 +11,7 @@ expect parse("NEW ignore-case ascii forbid=:?%20%25 max-name=12 max-path=64 max-
   })
 
 test "a device may allow longer names than the server ever uses" {
-  expect parse("NEW max-name=1000 max-path=32767") == :new(Device {})
+  expect parse("NEW max-name=1000 max-path=32767") == :new(Limits {})
 }
 
 test "limits that are misspelled, repeated or too tight are refused" {

@@ -4,7 +4,7 @@ import sha256
 import server/rules
 import server/saved_state
 import server/store
-import ./device { Device }
+import ./device { Device, Limits }
 import ./names { Item, Names }
 import ./refusal { Refusal }
 
@@ -20,7 +20,7 @@ pub data SavedName { item: Item, path: Text }
 data Batch { names: List<SavedName> }
 
 pub type State {
-  devices: store.Table<ReaderId, Device, store.OnDisk> = store.Table(),
+  devices: store.Table<ReaderId, Limits, store.OnDisk> = store.Table(),
 
   // A reader's names, in the order that they were given. A key has the position of its first name.
   batches: store.Table<(ReaderId, Int), Batch, store.OnDisk> = store.Table(),
@@ -45,9 +45,9 @@ pub State is saved_state.Stored {
 pub fn id_of(token: Str) -> ReaderId { sha256.sha256(token) }
 
 // Saves a new reader, and returns its token.
-pub fn register(device: Device) -> Text {
+pub fn register(limits: Limits) -> Text {
   token = codec.hex(Random.bytes(16))
-  database.change(rules.no_caller(), (state, _) => state.devices.insert(id_of(token), device))
+  database.change(rules.no_caller(), (state, _) => state.devices.insert(id_of(token), limits))
   token
 }
 
@@ -55,8 +55,8 @@ pub fn find(token: Str) -> Reader? {
   claim if succeeds and result is some(reader) { reader.id == id_of(token) }
 
   id = id_of(token)
-  device = try store.read_state(database.state(), state => state.devices.get(id))
-  Reader { id, device }
+  limits = try store.read_state(database.state(), state => state.devices.get(id))
+  Reader { id, device: Device(limits) }
 }
 
 pub fn saved_names(id: ReaderId) -> List<SavedName> {

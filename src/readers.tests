@@ -7,7 +7,7 @@ fn batch_of(path: Str) -> Batch {
 // Returns whether the rules allow this edit, starting from one reader who has one name.
 fn is_allowed(make_edit: fn(edit State)) -> Bool {
   var before = State {}
-  before.devices.insert(id, Device {})
+  before.devices.insert(id, Limits {})
   expect before.append(id, 0, batch_of("a"))
 
   var after = copy before, tx = saved_state.fake_tx("", Moment.epoch())
@@ -20,7 +20,7 @@ test "names can be added, and nothing can be changed or removed" {
   expect is_allowed(state => { expect state.append(id, 1, batch_of("b")) })
   expect not is_allowed(state => state.batches.put((id, 0), batch_of("b")))
   expect not is_allowed(state => state.batches.remove((id, 0)))
-  expect not is_allowed(state => state.devices.put(id, Device { ignores_case: true }))
+  expect not is_allowed(state => state.devices.put(id, Limits { ignores_case: true }))
 }
 
 test "names that were chosen before another visit saved its own are refused" {

@@ -1,6 +1,6 @@
-import ./device { Forbidden }
+import ./device { Limits }
 
-const windows = Device { ignores_case: true, forbidden: "<>:\"|?*" }
+const windows = Device(Limits { ignores_case: true, forbidden: "<>:\"|?*" })
 
 test "a name that's safe is left alone" {
   name = each("2004-01-05 Monday.png", ".htaccess", "été.gif", "猫.jpg", "console.html", "com10")
@@ -8,14 +8,14 @@ test "a name that's safe is left alone" {
 }
 
 expect respell(windows, "Who? Me: 1.png", 255) == "Who_ Me_ 1.png"
-expect respell(Device { forbidden: "_:" }, "a:b_c", 255) == "a-b-c"
-expect respell(Device { forbidden: "_-:" }, "a:b.png", 255, 2) == "axbx2.png"
-expect respell(Device { is_ascii_only: true }, "\u{e9}te\u{301} 猫.png", 255) == "ete _.png"
-expect respell(Device {}, "a\nb\\c\u{200d}d\u{10fee9}", 255) == "a_b_c_d_"
+expect respell(Device(Limits { forbidden: "_:" }), "a:b_c", 255) == "a-b-c"
+expect respell(Device(Limits { forbidden: "_-:" }), "a:b.png", 255, 2) == "axbx2.png"
+expect respell(Device(Limits { is_ascii_only: true }), "\u{e9}te\u{301} 猫.png", 255) == "ete _.png"
+expect respell(Device(Limits {}), "a\nb\\c\u{200d}d\u{10fee9}", 255) == "a_b_c_d_"
 expect respell(windows, "STRIP0~1.PNG", 255) == "STRIP0_1.PNG"
-expect respell(Device {}, " The End...", 255) == "_The End.._"
-expect respell(Device { is_ascii_only: true }, ".\u{301}.", 255) == "._"
-expect respell(Device { is_ascii_only: true }, "\u{301}", 255) == "_"
+expect respell(Device(Limits {}), " The End...", 255) == "_The End.._"
+expect respell(Device(Limits { is_ascii_only: true }), ".\u{301}.", 255) == "._"
+expect respell(Device(Limits { is_ascii_only: true }), "\u{301}", 255) == "_"
 
 test "a long name keeps its extension and its number" {
   expect respell(windows, "a very long title.html", 12) == "a very .html"
@@ -32,7 +32,8 @@ test "a name that Windows reserves is avoided, even if it comes of shortening" {
   expect respell(windows, "com1c_strip.torrent", 12) == "_com.torrent"
 }
 
-test "any name can be made to fit any device" (device: Device, wanted: Text, number: u16) {
+test "any name can be made to fit any device" (limits: Limits, wanted: Text, number: u16) {
+  device = Device(limits)
   room = NameLimit(min(device.max_name, device.max_path))
   name = respell(device, wanted, room, Int(number) + 1)
   expect device.allows(name) and not name.has('/')
@@ -60,12 +61,12 @@ const scraps: List<Text> = [
 ]
 
 test "a name that's made of awkward scraps is allowed once it's respelled" (
-  device: Device,
+  limits: Limits,
   picks: List<u8>,
 ) {
   wanted = picks.first_items(6).map(n => scraps[Int(n) % scraps.size]).join("")
   for room in [12, 13, 15] {
-    roomy = Device { ..device, max_name: NameLimit(room), max_path: 4_095 }
+    roomy = Device(Limits { ..limits, max_name: NameLimit(room), max_path: 4_095 })
     for number in [1, 2, 999_999] {
       expect roomy.allows(respell(roomy, wanted, roomy.max_name, number))
     }

@@ -79,9 +79,9 @@ fn Session.respond(edit self, root: Path, request: Request) -> List<u8> {
   }
 
   match request {
-    :new(device) => {
+    :new(limits) => {
       if not rate.spend(new_readers, "{@caller}", 1) { fail Refusal.busy }
-      concat(["OK {readers.register(device)}\n"])
+      concat(["OK {readers.register(limits)}\n"])
     }
     :open(token) => {
       @download = none
