@@ -60,6 +60,13 @@ test "a page can't be cut inside a script, a tag, a link or a menu" {
   expect sheets_of(source) is none
 }
 
+test "a page isn't cut inside a drawing that has another in it" {
+  drawing = "<svg><svg></svg>{"<path/>".repeat(200)}</svg>"
+  for text in texts_of("<p>word".repeat(400) + drawing + "<p>word".repeat(200)) {
+    expect text.count("<svg>") == text.count("</svg>")
+  }
+}
+
 test "an anchor or a link that's never closed doesn't stop a page from being cut" {
   expect texts_of("<a name=top>" + "<p>word".repeat(1_000)).size == 3
   expect texts_of("<a href=a>word".repeat(300)).size == 3
