@@ -92,3 +92,31 @@ test "however broken a page is, its links are in order, and overlap no link or b
     at = link.span.end
   }
 }
+
+// ## Where a page may be cut
+
+const uncuttable: List<Text> = ["svg", "object", "template", "video", "a href=b", "noscript"]
+
+test "however elements are nested, a page may be cut between them, and never inside one" (
+  steps: List<u8?>,
+) {
+  var source = "", open = List<Text>(), allowed = List<Size>()
+  for step in steps {
+    if step is some(n) {
+      tag = uncuttable[Int(n) % uncuttable.size]
+      name = tag.cut(' ').0
+
+      // HTML doesn't let these hold their own kind.
+      if name is "a" | "noscript" and open.has(name) { continue }
+      if open.is_empty() and not source.is_empty() { allowed.push(source.size) }
+      source.add("<{tag}>text")
+      open.push(name)
+    } else if open.pop() is some(name) {
+      source.add("text</{name}>")
+    }
+
+    if not open.is_empty() { source.add("<g></g>") }
+  }
+
+  expect parse("a.html", source.into_bytes()).breaks == allowed
+}
