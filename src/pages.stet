@@ -135,8 +135,8 @@ type Findings {
   breaks: List<Size> = [],
   maps: Map<Text, Size> = Map(),  // where each image map is first defined or used
   body_start: Size = 0,
-  kept_whole: Text? = none,  // the name of an open element that mustn't be cut
-  contents_start: Size = 0,  // where the contents of the latest element begin
+  kept_whole: List<Text> = [],  // the open elements that mustn't be cut, outermost first
+  contents_start: Size = 0,     // where the contents of the latest element begin
 }
 
 pub fn parse(path: Str, take file: List<u8>) -> Page {
@@ -192,7 +192,7 @@ fn Findings.read_end_tag(edit self, bytes: [u8], start: Size) -> Size {
   name_start = start + "</".size
   tag = scan.tag(bytes, name_start, edit attributes) else return bytes.size
   element = bytes[name_start..tag.name_end].utf8_lossy().lower_ascii()
-  if @kept_whole == element { @kept_whole = none }
+  if @kept_whole.find_last_where(open => open == element) is some(at) { @kept_whole.truncate(at) }
   if element == "head" { @body_start = tag.end }
   tag.end
 }
@@ -206,7 +206,7 @@ fn Findings.read_element(edit self, bytes: [u8], start: Size) -> Size {
     and attributes.any(it => bytes[it.value_start..it.value_end].equals_no_case_ascii("refresh"))
 
   // A link ends the one before it, even if that was never closed.
-  if element == "a" and @kept_whole == "a" { @kept_whole = none }
+  if element == "a" and @kept_whole.last() == "a" { _ = @kept_whole.pop() }
   @add_break(start)
   if not html.is_void(element) { @contents_start = tag.end }
   if element == "body" { @body_start = tag.end }
@@ -251,12 +251,14 @@ fn is_kept_whole(element: Str) -> Bool {
 }
 
 fn Findings.keep_whole(edit self, element: Str) {
-  if @kept_whole is none { @kept_whole = element }
+  // Any other that's opened twice in a row has just been left unclosed.
+  may_nest = element is "template" | "object" | "video" | "audio" | "svg"
+  if may_nest or @kept_whole.last() != element { @kept_whole.push(element) }
 }
 
 // A start tag stays with whatever follows it, so that a sheet doesn't end in an empty heading.
 fn Findings.add_break(edit self, at: Size) {
-  if @kept_whole is none and at != @contents_start { @breaks.push(at) }
+  if @kept_whole.is_empty() and at != @contents_start { @breaks.push(at) }
 }
 
 // An image map's links only work on the sheet that has its picture, so the two aren't cut apart.
