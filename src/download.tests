@@ -194,6 +194,15 @@ test "a link to a split file leads to a page of its parts, and a picture gets su
   expect saved["art/a_.png.001"] == "another file"
 }
 
+test "the link to a split picture's parts doesn't cut short a link that the picture is in" {
+  saved = download_to(small_files, [
+    ("a.png", poster_of(5_000)),
+    ("index.html", `<a href=2.html><img src=a.png alt="">Next</a>`),
+  ])
+  expect saved["index.html"]
+    == `<a href=2.html><img src=a.png.html alt="">Next</a><a href="a.png.html">[This picture is in parts]</a>`
+}
+
 test "a file that grows past the limit and shrinks again gets its first name back" {
   var names = Names(small_files)
   expect download_with(edit names, [("a?", "small")]).keys() == ["a_"]
