@@ -203,6 +203,35 @@ test "the link to a split picture's parts doesn't cut short a link that the pict
     == `<a href=2.html><img src=a.png.html alt="">Next</a><a href="a.png.html">[This picture is in parts]</a>`
 }
 
+// Returns the link that each word is in. As in a browser, a link ends where another begins.
+fn links_of_words(page: Str) -> List<(Text, Text?)> {
+  var words = List<(Text, Text?)>(), link: Text? = none
+  for token in html.tokens(page) {
+    match token {
+      :start(tag) if tag.name == "a" => link = tag.get("href").map(url => copy url)
+      :end("a") => link = none
+      :text(text) => for word in text.words() { words.push((word, link)) }
+      else => {}
+    }
+  }
+
+  words
+}
+
+const strip_scraps: List<Text> = [
+  "<a href=1.html>", "<a href=2.html>", "<a name=b>", "</a>", "<img src=a.png>", " word ", "<b>",
+]
+
+test "wherever split pictures are, each gets a link, and every word stays in its own" (
+  picks: [u8; 12],
+) {
+  page = picks.map(n => strip_scraps[Int(n) % strip_scraps.size]).join("")
+  saved = download_to(small_files, [("a.png", poster_of(5_000)), ("index.html", page)])
+  words = links_of_words(saved["index.html"])
+  expect words.filter(((_, link)) => link != "a.png.html") == links_of_words(page)
+  expect words.count(((word, _)) => word == "picture") == page.count("<img")
+}
+
 test "a file that grows past the limit and shrinks again gets its first name back" {
   var names = Names(small_files)
   expect download_with(edit names, [("a?", "small")]).keys() == ["a_"]
