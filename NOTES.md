@@ -42,7 +42,8 @@
   and `url()` in a page's own styles. They're rewritten as relative URLs, and `<base>` is cleared.
 - A link to a folder leads to its `index.html` or `index.htm`, or else to the folder on the device.
 - A URL that isn't UTF-8 is read as Windows-1252. A page in UTF-16 is delivered in UTF-8.
-- A split picture can't be shown, so a link to its parts is added after it.
+- A split picture can't be shown, so a link to its parts is added after it, or after the link that
+  it's in.
 - Each sheet repeats its page's head, if that takes at most a quarter of `max-file`.
 - A page isn't cut inside a tag, a link, a script, a menu or the like, or between a picture and its
   image map. If one of those is too large for a sheet, the original page is split into parts, and its

@@ -15,7 +15,7 @@ const text_break_spacing = 256  // Long text may be cut at a space after about t
 // The bytes of a page from `start` up to `end`.
 pub data Span { start: Size, end: Size }
 
-// A notice has an empty span just after a picture's tag, for use if the picture can't be shown.
+// A notice has an empty span after a picture, for use if the picture can't be shown.
 pub data Link { span: Span, address: Address, is_notice: Bool = false }
 
 pub data Page {
@@ -129,7 +129,8 @@ pub spec fn Page.links_of(self, span: Span) -> [Link] {
 // What has been found in a page so far.
 type Findings {
   urls: List<Span> = [],
-  pictures: List<(Span, Size)> = [],  // each one's URL, and the end of its tag
+  pictures: List<Span> = [],         // the URLs of those whose notices have no place yet
+  notices: List<(Span, Size)> = [],  // each picture's URL, and where its notice goes
   base: Span? = none,
   anchors: Map<Text, Size> = Map(),
   breaks: List<Size> = [],
@@ -151,6 +152,9 @@ pub fn parse(path: Str, take file: List<u8>) -> Page {
       :text => found.read_text(bytes, at)
     }
   }
+
+  found.kept_whole.clear()
+  found.place_notices(bytes.size)
 
   // If the base is on another site, so is every link, and so would be one to the next sheet.
   base = found.base_path(path, bytes)
@@ -193,6 +197,7 @@ fn Findings.read_end_tag(edit self, bytes: [u8], start: Size) -> Size {
   tag = scan.tag(bytes, name_start, edit attributes) else return bytes.size
   element = bytes[name_start..tag.name_end].utf8_lossy().lower_ascii()
   if @kept_whole.find_last_where(open => open == element) is some(at) { @kept_whole.truncate(at) }
+  @place_notices(tag.end)
   if element == "head" { @body_start = tag.end }
   tag.end
 }
@@ -207,6 +212,7 @@ fn Findings.read_element(edit self, bytes: [u8], start: Size) -> Size {
 
   // A link ends the one before it, even if that was never closed.
   if element == "a" and @kept_whole.last() == "a" { _ = @kept_whole.pop() }
+  @place_notices(start)
   @add_break(start)
   if not html.is_void(element) { @contents_start = tag.end }
   if element == "body" { @body_start = tag.end }
@@ -222,7 +228,7 @@ fn Findings.read_element(edit self, bytes: [u8], start: Size) -> Size {
       }
       "src" if element == "img" => {
         @urls.push(value)
-        @pictures.push((value, tag.end))
+        @pictures.push(value)
       }
       "id" => @add_anchor(value_of(bytes, value), start)
       "name" if element == "a" => @add_anchor(value_of(bytes, value), start)
@@ -237,6 +243,7 @@ fn Findings.read_element(edit self, bytes: [u8], start: Size) -> Size {
     }
   }
 
+  @place_notices(tag.end)
   if element is not ("script" | "style" | "title" | "textarea" | "xmp") { return tag.end }
   end = scan.raw_text_end(bytes, tag.end, element)
   if element == "style" { @read_css(bytes, Span { start: tag.end, end }) }
@@ -259,6 +266,12 @@ fn Findings.keep_whole(edit self, element: Str) {
 // A start tag stays with whatever follows it, so that a sheet doesn't end in an empty heading.
 fn Findings.add_break(edit self, at: Size) {
   if @kept_whole.is_empty() and at != @contents_start { @breaks.push(at) }
+}
+
+// A notice is a link, so it would end any other that it was put inside.
+fn Findings.place_notices(edit self, at: Size) {
+  if @pictures.is_empty() or @kept_whole.has("a") { return }
+  for url in replace(edit @pictures, []) { @notices.push((url, at)) }
 }
 
 // An image map's links only work on the sheet that has its picture, so the two aren't cut apart.
@@ -337,9 +350,9 @@ fn Findings.links(self, path: Str, base: Str, bytes: [u8]) -> List<Link> {
     links.push(Link { span, address })
   }
 
-  for (url, tag_end) in @pictures {
+  for (url, at) in @notices {
     address = urls.resolve(base, value_of(bytes, url)) else continue
-    links.push(Link { span: Span { start: tag_end, end: tag_end }, address, is_notice: true })
+    links.push(Link { span: Span { start: at, end: at }, address, is_notice: true })
   }
 
   links.sort_by(link => link.span.start)
