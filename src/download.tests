@@ -149,6 +149,14 @@ test "a link to an anchor leads to the sheet that has it, however long that shee
   expect link_count == 400
 }
 
+test "a link to an anchor isn't led astray by an empty id, or by a name that's also an id" {
+  start = `<base href=a.html><a name=end></a><a href=#>Top</a><a href=#end>End</a>`
+  saved = download_to(small_files, [("a.html", start + archive_of(130) + `<p id=""><p id=end>`)])
+  expect saved["a.html"].starts_with(
+    `<base href=#><a name=end></a><a href=#>Top</a><a href=a.2.html#end>End</a>`
+  )
+}
+
 test "a second download of the same collection is the same" {
   var names = Names(small_files)
   first = download_with(edit names, [("a.html", archive_of(1_000))])
