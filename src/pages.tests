@@ -93,6 +93,33 @@ test "however broken a page is, its links are in order, and overlap no link or b
   }
 }
 
+// ## Anchors
+
+const anchor_names: List<Text> = ["", "a", "A", "a b", "é", "50%25"]
+
+data Anchor { name: u8, is_id: Bool }
+
+test "a fragment leads to the first element with that id, or else the first link with that name" (
+  anchors: List<Anchor>,
+) {
+  var source = "", ids = Map<Text, Size>(), names = Map<Text, Size>()
+  for anchor in anchors {
+    name = anchor_names[Int(anchor.name) % anchor_names.size]
+    edit first_places = if anchor.is_id { ids } else { names }
+    _ = first_places.get_or_insert(name, source.size)
+    source.add("<a {if anchor.is_id { "id" } else { "name" }}='{name}'></a>")
+  }
+
+  page = parse("a.html", source.into_bytes())
+  for name in anchor_names {
+    expected = if name.is_empty() { none } else { ids.get(name) else names.get(name) }
+    for written in [copy name, name.percent_encode()] {
+      fragment = urls.resolve("a.html", "#{written}")?.fragment else panic("it has a fragment")
+      expect page.anchors.get(fragment) == expected
+    }
+  }
+}
+
 // ## Where a page may be cut
 
 const uncuttable: List<Text> = ["svg", "object", "template", "video", "a href=b", "noscript"]
