@@ -41,6 +41,7 @@
 - Links are found in `href`, `src`, `srcset`, `poster`, `background`, an object's `data`, a refresh,
   and `url()` in a page's own styles. They're rewritten as relative URLs, and `<base>` is cleared.
 - A link to a folder leads to its `index.html` or `index.htm`, or else to the folder on the device.
+- A link to `#`, or to an anchor that its own page lacks, such as `#top`, stays on its sheet.
 - A URL that isn't UTF-8 is read as Windows-1252. A page in UTF-16 is delivered in UTF-8.
 - A split picture can't be shown, so a link to its parts is added after it, or after the link that
   it's in.

@@ -132,7 +132,8 @@ type Findings {
   pictures: List<Span> = [],         // the URLs of those whose notices have no place yet
   notices: List<(Span, Size)> = [],  // each picture's URL, and where its notice goes
   base: Span? = none,
-  anchors: Map<Text, Size> = Map(),
+  ids: List<(Span, Size)> = [],         // each one's value, and the start of its tag
+  link_names: List<(Span, Size)> = [],  // likewise, for `<a name>`
   breaks: List<Size> = [],
   maps: Map<Text, Size> = Map(),  // where each image map is first defined or used
   body_start: Size = 0,
@@ -160,15 +161,9 @@ pub fn parse(path: Str, take file: List<u8>) -> Page {
   base = found.base_path(path, bytes)
   if base is none { found.breaks.clear() }
   links: List<Link> = if base is some(it) { found.links(path, it, bytes) } else { [] }
+  anchors = found.anchors(bytes)
   is_utf8 = bytes.utf8() is not none
-  Page {
-    bytes,
-    links,
-    anchors: take found.anchors,
-    breaks: take found.breaks,
-    body_start: found.body_start,
-    is_utf8,
-  }
+  Page { bytes, links, anchors, breaks: take found.breaks, body_start: found.body_start, is_utf8 }
 }
 
 // UTF-16 is the one encoding that doesn't write tags in ASCII. The byte order mark is converted
@@ -230,8 +225,8 @@ fn Findings.read_element(edit self, bytes: [u8], start: Size) -> Size {
         @urls.push(value)
         @pictures.push(value)
       }
-      "id" => @add_anchor(value_of(bytes, value), start)
-      "name" if element == "a" => @add_anchor(value_of(bytes, value), start)
+      "id" => @ids.push((value, start))
+      "name" if element == "a" => @link_names.push((value, start))
       "name" if element == "map" => @join_map(value_of(bytes, value), start)
       "usemap" => @join_map(value_of(bytes, value).cut('#').1 else "", start)
       "href" | "src" | "poster" | "background" => @urls.push(value)
@@ -278,10 +273,6 @@ fn Findings.place_notices(edit self, at: Size) {
 fn Findings.join_map(edit self, name: Str, at: Size) {
   first = @maps.get_or_insert(name, at)
   @breaks.truncate(@breaks.partition_point(cut => cut <= first))
-}
-
-fn Findings.add_anchor(edit self, name: Str, at: Size) {
-  _ = @anchors.get_or_insert(urls.decode(name), at)
 }
 
 // Reads a value such as `5; url=next.html`.
@@ -357,6 +348,20 @@ fn Findings.links(self, path: Str, base: Str, bytes: [u8]) -> List<Link> {
 
   links.sort_by(link => link.span.start)
   links
+}
+
+// A browser prefers an id to a link's name, and tries a fragment both with and without its escapes.
+// An empty one is always the top of the page.
+fn Findings.anchors(self, bytes: [u8]) -> Map<Text, Size> {
+  var anchors = Map<Text, Size>()
+  for (span, at) in @ids + @link_names {
+    if span.start == span.end { continue }
+    name = value_of(bytes, span)
+    _ = anchors.get_or_insert(name, at)
+    _ = anchors.get_or_insert(urls.decode(name), at)
+  }
+
+  anchors
 }
 
 // Decodes an attribute's value. One that isn't UTF-8 is read as Windows-1252, which is also how
