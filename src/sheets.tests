@@ -42,6 +42,15 @@ test "each sheet has the page's head and whole links, and nothing is lost" {
   }
 }
 
+test "each sheet has the page's head, even if that's unmarked or another page was pasted in" {
+  (head, middle) = each(
+    ("<meta charset=koi8-r><title>All</title>", ""),
+    ("<head><meta charset=koi8-r></head><body>", "<html><head></head><body>An ad</body></html>"),
+  )
+  words = "<p>word".repeat(500)
+  for text in texts_of(head + words + middle + words) { expect text.starts_with(head) }
+}
+
 test "long text is cut between words, and keeps its encoding without a head" {
   source = "<p>" + "café ".repeat(3_000)
   texts = texts_of(source)
