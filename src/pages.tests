@@ -120,6 +120,40 @@ test "a fragment leads to the first element with that id, or else the first link
   }
 }
 
+// ## The head
+
+const head_scraps: List<Text> = [
+  "<!doctype html>",
+  "<html>",
+  "<head>",
+  "\n",
+  "<!-- <body> -->",
+  "<meta charset=utf-8>",
+  "<title>All <b></title>",
+  "<link href=a.css>",
+  "<base href=/>",
+  "<style>a</style>",
+  "<script>a</script>",
+]
+
+const body_scraps: List<Text> = ["<p>", "word", "<style></style>", "</head>", "<body>"]
+
+test "the head is what comes before the page's content, however its end is marked" (
+  has_byte_order_mark: Bool,
+  head_picks: List<u8>,
+  body_picks: List<u8>,
+) {
+  mark = each("", "</head>", "<body id=a>", "</head>\n<body id=a>")
+  head = "\u{feff}".repeat(if has_byte_order_mark { 1 } else { 0 })
+    + head_picks.map(n => head_scraps[Int(n) % head_scraps.size]).join("")
+    + mark
+  body = each("<p>", "word") + body_picks.map(n => body_scraps[Int(n) % body_scraps.size]).join("")
+
+  // A late <body> is the page's own if it has no other, as when a host puts a banner before it.
+  if not mark.contains("<body") and (body.contains("<body>") or body.contains("</head>")) { return }
+  expect parse("a.html", concat([head, body])).body_start == head.size
+}
+
 // ## Where a page may be cut
 
 const uncuttable: List<Text> = ["svg", "object", "template", "video", "a href=b", "noscript"]
