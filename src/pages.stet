@@ -8,6 +8,8 @@ import ./spelling
 import ./tree
 import ./urls { Address }
 
+pub const byte_order_mark = "\u{feff}"
+
 const spaces = ascii_set(" \t\n\r\u{c}")
 const srcset_separators = ascii_set(", \t\n\r\u{c}")
 const text_break_spacing = 256  // Long text may be cut at a space after about this many bytes.
@@ -23,7 +25,7 @@ pub data Page {
   links: List<Link>,         // those into the collection, in order
   anchors: Map<Text, Size>,  // where each fragment leads
   breaks: List<Size>,        // where the page may be cut, in order
-  body_start: Size,          // 0 if the page doesn't mark it
+  body_start: Size,          // where the head ends
   is_utf8: Bool,
 }
   where are_in_order(links, bytes.size)
@@ -136,7 +138,9 @@ type Findings {
   link_names: List<(Span, Size)> = [],  // likewise, for `<a name>`
   breaks: List<Size> = [],
   maps: Map<Text, Size> = Map(),  // where each image map is first defined or used
-  body_start: Size = 0,
+  body_tag_end: Size? = none,
+  head_tag_end: Size? = none,
+  first_content: Size? = none,  // the first text or element that can't be in a head
   kept_whole: List<Text> = [],  // the open elements that mustn't be cut, outermost first
   contents_start: Size = 0,     // where the contents of the latest element begin
 }
@@ -163,7 +167,14 @@ pub fn parse(path: Str, take file: List<u8>) -> Page {
   links: List<Link> = if base is some(it) { found.links(path, it, bytes) } else { [] }
   anchors = found.anchors(bytes)
   is_utf8 = bytes.utf8() is not none
-  Page { bytes, links, anchors, breaks: take found.breaks, body_start: found.body_start, is_utf8 }
+  Page {
+    bytes,
+    links,
+    anchors,
+    breaks: take found.breaks,
+    body_start: found.body_tag_end else found.head_tag_end else found.first_content else 0,
+    is_utf8,
+  }
 }
 
 // UTF-16 is the one encoding that doesn't write tags in ASCII. The byte order mark is converted
@@ -177,6 +188,9 @@ fn from_utf16(file: [u8]) -> List<u8>? {
 
 fn Findings.read_text(edit self, bytes: [u8], start: Size) -> Size {
   end = scan.text_end(bytes, start)
+  words = (bytes[start..end].strip_prefix(byte_order_mark) else bytes[start..end]).trim_start()
+  if not words.is_empty() { @first_content = @first_content else (end - words.size) }
+
   var at = start + text_break_spacing
   while at < end and bytes[at..end].find_in(spaces) is some(distance) {
     @add_break(at + distance)
@@ -193,7 +207,7 @@ fn Findings.read_end_tag(edit self, bytes: [u8], start: Size) -> Size {
   element = bytes[name_start..tag.name_end].utf8_lossy().lower_ascii()
   if @kept_whole.find_last_where(open => open == element) is some(at) { @kept_whole.truncate(at) }
   @place_notices(tag.end)
-  if element == "head" { @body_start = tag.end }
+  if element == "head" { @head_tag_end = @head_tag_end else tag.end }
   tag.end
 }
 
@@ -210,7 +224,8 @@ fn Findings.read_element(edit self, bytes: [u8], start: Size) -> Size {
   @place_notices(start)
   @add_break(start)
   if not html.is_void(element) { @contents_start = tag.end }
-  if element == "body" { @body_start = tag.end }
+  if element == "body" { @body_tag_end = @body_tag_end else tag.end }
+  if not may_be_in_head(element) { @first_content = @first_content else start }
   if is_kept_whole(element) and not tag.is_self_closing { @keep_whole(element) }
 
   for attribute in attributes {
@@ -243,6 +258,10 @@ fn Findings.read_element(edit self, bytes: [u8], start: Size) -> Size {
   end = scan.raw_text_end(bytes, tag.end, element)
   if element == "style" { @read_css(bytes, Span { start: tag.end, end }) }
   end
+}
+
+fn may_be_in_head(element: Str) -> Bool {
+  element is "html" | "head" | "meta" | "title" | "base" | "link" | "style" | "script"
 }
 
 // If a sheet ended inside one of these, its link to the next sheet wouldn't be shown, or the links

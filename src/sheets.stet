@@ -2,9 +2,7 @@
 part proofs/sheets
 
 import ./device { FileLimit }
-import ./pages { Link, Page, Span }
-
-const byte_order_mark = "\u{feff}"
+import ./pages { Link, Page, Span, byte_order_mark }
 
 // The next sheet is in the same folder, and each byte of its name may take three to write.
 const max_onward_size = onward_link("").size + 3 * device.max_name_size
