@@ -24,6 +24,21 @@ expect links_in(
   `<style>p { a: URL( "a).png" ); b: url(b) }</style><p style="a: url(&quot;c&quot;)">`
 ) == ["a).png -> 2004/a).png", "b -> 2004/b", "c -> 2004/c"]
 
+test "a link is found however a browser lets it be written" {
+  source = each(
+    `<svg><title/></svg><a href="a(1).png">`,
+    `<svg><a xlink:href="a(1).png">`,
+    `<form action="a(1).png">`,
+    `<meta http-equiv=refresh content="0; a(1).png">`,
+    `<meta http-equiv=refresh content="0; URL = a(1).png">`,
+    `<p style="a: url(&#39;a(1).png&#39;)">`,
+    `<style>p { a: url(a\(1\).png) }</style>`,
+    `<style>/* url( */ p { a: url("a(1).png") }</style>`,
+    `<style>@import "a(1).png";</style>`,
+  )
+  expect parse("a.html", copy source.bytes).links.map(link => link.address.path) == ["a(1).png"]
+}
+
 test "what only looks like a link isn't one" {
   source = each(
     `<!-- <a href=a> -->`,
