@@ -108,6 +108,92 @@ test "however broken a page is, its links are in order, and overlap no link or b
   }
 }
 
+// ## Pages whose links are known
+
+// Each is an attribute or an element, with `%` for its text, and that text, with `%` for its URL.
+const plain_forms: List<(Text, Text)> = [
+  (`<a href="%"></a>`, `%`),
+  (`<svg><image xlink:href="%"/></svg>`, `%`),
+  (`<form action="%"></form>`, `%`),
+  (`<button formaction="%"></button>`, `%`),
+  (`<source srcset="%">`, `% 2x`),
+  (`<meta http-equiv=refresh content="%">`, `0;url=%`),
+  (`<meta http-equiv=refresh content="%">`, ` 1.5 , URL = '%'`),
+  (`<meta http-equiv=refresh content="%">`, `9 %`),
+  (`<meta http-equiv=refresh content="%">`, `0; "%"`),
+]
+
+const css_holders: List<Text> = [`<p style="%">`, `<style>%</style>`, `<svg><style>%</style></svg>`]
+
+const css_forms: List<Text> = [
+  `a: url(%)`,
+  `a: URL( '%' )`,
+  `/* url( ' */ a: url("%")`,
+  `a: "url(\""; b: url(%); c: "d"`,
+  `@import '%' print; a: "b"`,
+  `a: image-set("%" 2x); b: "c"`,
+]
+
+// What may come before a link without hiding it.
+const distractions: List<Text> = [
+  "",
+  `<svg><title/><style/><script/></svg>`,
+  `<a href="//a.example"><svg><title/></svg></a>`,
+  `<title/><a href=b></title>`,
+  `<meta http-equiv=refresh content=5>`,
+  `<style>/* url(b) </style>`,
+]
+
+const targets: List<Text> = ["2004.png", "url.png", "a (1).png", "it's é?.png", "R&amp;D.png"]
+
+data Planted { distraction: u8, form: u8, holder: u8?, target: u8, escapes_more: Bool }
+
+fn pick<T: Copy>(choices: [T], n: u8) -> T { choices[Int(n) % choices.size] }
+
+fn escaped(text: Str, escape: fn(Char) -> Text) -> Text {
+  text.char_list().map(c => if c is 'a'..='z' | '0'..='9' { "{c}" } else { escape(c) }).join("")
+}
+
+fn Planted.url(self) -> Text {
+  target = pick(targets, @target)
+  if @holder is none { return target.percent_encode() }
+  escaped(target.replace("?", "%3F"), c => if @escapes_more {
+    "\\{Int(c).hex(1)} "
+  } else {
+    "\\{c}"
+  })
+}
+
+fn Planted.html(self, url: Str) -> Text {
+  (holder, form) = if @holder is some(n) {
+    (pick(css_holders, n), pick(css_forms, @form))
+  } else {
+    pick(plain_forms, @form)
+  }
+
+  text = form.replace("%", url)
+  written = if holder.starts_with("<style") {
+    text
+  } else if @escapes_more {
+    escaped(text, c => "&#{Int(c)};")
+  } else {
+    text.replace("&", "&amp;").replace("\"", "&quot;")
+  }
+
+  pick(distractions, @distraction) + holder.replace("%", written)
+}
+
+test "each link that's planted in a page is found, and replacing it disturbs nothing else" (
+  links: List<Planted>,
+) {
+  page = parse("a.html", links.map(link => link.html(link.url())).join("").into_bytes())
+  expect page.links.map(link => link.address.path) == links.map(link => pick(targets, link.target))
+
+  var adjusted = List<u8>()
+  page.write(edit adjusted, page.whole(), _ => "new")
+  expect adjusted.utf8_lossy() == links.map(link => link.html("new")).join("")
+}
+
 // ## Anchors
 
 const anchor_names: List<Text> = ["", "a", "A", "a b", "é", "50%25"]
