@@ -38,8 +38,9 @@
 - A removed file leaves the listing, and its name is kept for its return.
 
 ## Links
-- Links are found in `href`, `src`, `srcset`, `poster`, `background`, an object's `data`, a refresh,
-  and `url()` in a page's own styles. They're rewritten as relative URLs, and `<base>` is cleared.
+- Links are found in `href`, `xlink:href`, `src`, `srcset`, `poster`, `background`, `action`,
+  `formaction`, an object's `data` and a refresh, and in `url()`, `@import` and `image-set()` in a
+  page's own styles. They're rewritten as relative URLs, and `<base>` is cleared.
 - A link to a folder leads to its `index.html` or `index.htm`, or else to the folder on the device.
 - A link to `#`, or to an anchor that its own page lacks, such as `#top`, stays on its sheet.
 - A URL that isn't UTF-8 is read as Windows-1252. A page in UTF-16 is delivered in UTF-8.

@@ -4,14 +4,14 @@ part proofs/pages
 
 import html
 import html/scan
+import ./embedded
 import ./spelling
 import ./tree
 import ./urls { Address }
 
 pub const byte_order_mark = "\u{feff}"
 
-const spaces = ascii_set(" \t\n\r\u{c}")
-const srcset_separators = ascii_set(", \t\n\r\u{c}")
+pub const spaces = ascii_set(" \t\n\r\u{c}")
 const text_break_spacing = 256  // Long text may be cut at a space after about this many bytes.
 
 // The bytes of a page from `start` up to `end`.
@@ -128,9 +128,12 @@ pub spec fn Page.links_of(self, span: Span) -> [Link] {
   @links.filter(link => span.start < link.span.end <= span.end)
 }
 
+// A stretch of a page, and the escapes that it may have: HTML's, as in `&amp;`, and CSS's.
+data Written { span: Span, has_references: Bool = true, is_css: Bool = false }
+
 // What has been found in a page so far.
 type Findings {
-  urls: List<Span> = [],
+  urls: List<Written> = [],
   pictures: List<Span> = [],         // the URLs of those whose notices have no place yet
   notices: List<(Span, Size)> = [],  // each picture's URL, and where its notice goes
   base: Span? = none,
@@ -233,30 +236,44 @@ fn Findings.read_element(edit self, bytes: [u8], start: Size) -> Size {
     match bytes[attribute.name_start..attribute.name_end].utf8_lossy().lower_ascii() {
       "href" if element == "base" => @base = @base else value
       "href" if element == "a" => {
-        @urls.push(value)
+        @urls.push(Written { span: value })
         @keep_whole(element)
       }
       "src" if element == "img" => {
-        @urls.push(value)
+        @urls.push(Written { span: value })
         @pictures.push(value)
       }
       "id" => @ids.push((value, start))
       "name" if element == "a" => @link_names.push((value, start))
       "name" if element == "map" => @join_map(value_of(bytes, value), start)
       "usemap" => @join_map(value_of(bytes, value).cut('#').1 else "", start)
-      "href" | "src" | "poster" | "background" => @urls.push(value)
-      "data" if element == "object" => @urls.push(value)
-      "content" if is_refresh => @read_refresh(bytes, value)
-      "srcset" => @read_srcset(bytes, value)
-      "style" => @read_css(bytes, value)
+      "href" | "xlink:href" | "src" | "poster" | "background" | "action" | "formaction" =>
+        @urls.push(Written { span: value })
+      "data" if element == "object" => @urls.push(Written { span: value })
+      "content" if is_refresh => @add_urls(bytes, Written { span: value }, embedded.in_refresh)
+      "srcset" => @add_urls(bytes, Written { span: value }, embedded.in_srcset)
+      "style" => @add_urls(bytes, Written { span: value, is_css: true }, embedded.in_css)
       else => {}
     }
   }
 
   @place_notices(tag.end)
   if element is not ("script" | "style" | "title" | "textarea" | "xmp") { return tag.end }
+
+  // A drawing follows XML's rules, so `<title/>` is empty there, and a style may have references.
+  is_in_drawing = @kept_whole.has("svg")
+  if is_in_drawing and tag.is_self_closing { return tag.end }
   end = scan.raw_text_end(bytes, tag.end, element)
-  if element == "style" { @read_css(bytes, Span { start: tag.end, end }) }
+  if element == "style" {
+    css = Written {
+      span: Span { start: tag.end, end },
+      has_references: is_in_drawing,
+      is_css: true,
+    }
+
+    @add_urls(bytes, css, embedded.in_css)
+  }
+
   end
 }
 
@@ -294,49 +311,12 @@ fn Findings.join_map(edit self, name: Str, at: Size) {
   @breaks.truncate(@breaks.partition_point(cut => cut <= first))
 }
 
-// Reads a value such as `5; url=next.html`.
-fn Findings.read_refresh(edit self, bytes: [u8], value: Span) {
-  label = bytes[value.start..value.end].lower_ascii().find_bytes("url=") else return
-  @urls.push(unquoted(bytes[..value.end], value.start + label + "url=".size, none))
-}
-
-// Reads a value such as `a.png 1x, b.png 2x`.
-fn Findings.read_srcset(edit self, bytes: [u8], value: Span) {
-  text = bytes[..value.end]
-  var at = text.skip(value.start, srcset_separators)
-  while at < text.size {
-    var end = at + (text[at..].find_in(spaces) else text.size - at)
-    while text[end - 1] == ',' { end -= 1 }
-
-    @urls.push(Span { start: at, end })
-    at = text.skip(end + text[end..].find_or_end(','), srcset_separators)
-  }
-}
-
-// Finds each `url(…)`.
-fn Findings.read_css(edit self, bytes: [u8], css: Span) {
-  lowered = bytes[css.start..css.end].lower_ascii()
-  var at = css.start
-  while lowered[at - css.start..].find_bytes("url(") is some(distance) {
-    url = unquoted(bytes[..css.end], at + distance + "url(".size, ')')
-    @urls.push(url)
-    at = url.end
-  }
-}
-
-// Returns the URL that begins at `from`. If it has no quotes, it runs up to `closer`.
-fn unquoted(text: [u8], from: Size, closer: u8?) -> Span {
-  at = text.skip(from, spaces)
-  for quote in ["\"", "'", "&quot;"] {
-    if text[at..].strip_prefix(quote) is some(rest) {
-      start = at + quote.size
-      return Span { start, end: start + (rest.find_bytes(quote) else rest.size) }
-    }
-  }
-
-  Span {
-    start: at,
-    end: if closer is some(c) { at + text[at..].find_or_end(c) } else { text.size },
+// Adds the URLs that `find` finds in this stretch of the page.
+fn Findings.add_urls(edit self, bytes: [u8], text: Written, find: fn([u8]) -> List<Span>) {
+  start = text.span.start
+  part = bytes[start..text.span.end]
+  for url in if text.has_references { embedded.in_attribute(part, find) } else { find(part) } {
+    @urls.push(Written { ..text, span: Span { start: start + url.start, end: start + url.end } })
   }
 }
 
@@ -354,10 +334,10 @@ fn Findings.links(self, path: Str, base: Str, bytes: [u8]) -> List<Link> {
     links.push(Link { span, address: Address { path, suffix: "#", fragment: "" } })
   }
 
-  for span in @urls {
-    if span.start == span.end { continue }
-    address = urls.resolve(base, value_of(bytes, span)) else continue
-    links.push(Link { span, address })
+  for url in @urls {
+    if url.span.start == url.span.end { continue }
+    address = urls.resolve(base, url.decode(bytes)) else continue
+    links.push(Link { span: url.span, address })
   }
 
   for (url, at) in @notices {
@@ -383,10 +363,17 @@ fn Findings.anchors(self, bytes: [u8]) -> Map<Text, Size> {
   anchors
 }
 
-// Decodes an attribute's value. One that isn't UTF-8 is read as Windows-1252, which is also how
-// HTML reads the references from `&#128;` to `&#255;`.
-fn value_of(bytes: [u8], span: Span) -> Text {
-  written = bytes[span.start..span.end]
-  if written.utf8() is some(text) { return html.unescape_attribute(text) }
-  html.unescape_attribute(written.map(c => if c < 128 { "{Char(c)}" } else { "&#{c};" }).join(""))
+fn value_of(bytes: [u8], span: Span) -> Text { Written { span }.decode(bytes) }
+
+fn Written.decode(self, bytes: [u8]) -> Text {
+  characters = characters_of(bytes[@span.start..@span.end])
+  text = if @has_references { html.unescape_attribute(characters) } else { characters }
+  if @is_css { embedded.unescape_css(text) } else { text }
+}
+
+// What isn't UTF-8 is read as Windows-1252, which is also how HTML reads the references from
+// `&#128;` to `&#255;`.
+fn characters_of(written: [u8]) -> Text {
+  if written.utf8() is some(text) { return text }
+  written.map(c => if c < 128 { "{Char(c)}" } else { html.unescape("&#{c};") }).join("")
 }

@@ -85,6 +85,13 @@ const scraps: List<Text> = [
   "<meta a=refresh content=",
   "url(",
   "url=",
+  "@import",
+  "/*",
+  "\\",
+  "&#39;",
+  "<svg>",
+  "</a>",
+  " src=",
   ")",
   "\"",
   "'",
@@ -151,7 +158,9 @@ data Planted { distraction: u8, form: u8, holder: u8?, target: u8, escapes_more:
 fn pick<T: Copy>(choices: [T], n: u8) -> T { choices[Int(n) % choices.size] }
 
 fn escaped(text: Str, escape: fn(Char) -> Text) -> Text {
-  text.char_list().map(c => if c is 'a'..='z' | '0'..='9' { "{c}" } else { escape(c) }).join("")
+  text.char_list()
+    .map(c => if c is 'a'..='z' | 'A'..='Z' | '0'..='9' { "{c}" } else { escape(c) })
+    .join("")
 }
 
 fn Planted.url(self) -> Text {
