@@ -68,6 +68,11 @@ test "a page may be in Windows-1252 or UTF-16" {
   expect links_in(utf16) == ["é -> 2004/é"]
 }
 
+test "a link is read in the encoding that its page declares" {
+  expect links_in(concat(["<meta charset=windows-1251><a href=", [0xea, 0xee, 0xf2], ".png>"]))
+    == ["\u{fffd}\u{fffd}\u{fffd}.png -> 2004/кот.png"]
+}
+
 const scraps: List<Text> = [
   "<a ",
   "<img ",
