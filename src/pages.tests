@@ -73,6 +73,34 @@ test "a link is read in the encoding that its page declares" {
     == ["\u{fffd}\u{fffd}\u{fffd}.png -> 2004/кот.png"]
 }
 
+// An encoding, a word, and its bytes in that encoding, from Python's codecs.
+const encoded_words: List<(Text, Text, List<u8>)> = [
+  ("utf-8", "猫", [0xe7, 0x8c, 0xab]),
+  ("ISO-8859-1", "é’", [0xe9, 0x92]),
+  ("iso-8859-2", "żółw", [0xbf, 0xf3, 0xb3, 0x77]),
+  ("windows-1251", "кот", [0xea, 0xee, 0xf2]),
+  ("koi8-r", "кот", [0xcb, 0xcf, 0xd4]),
+  ("Shift_JIS", "猫表", [0x94, 0x4c, 0x95, 0x5c]),
+  ("euc-jp", "猫", [0xc7, 0xad]),
+  ("gb2312", "漫画", [0xc2, 0xfe, 0xbb, 0xad]),
+  ("big5", "貓", [0xbf, 0xdf]),
+  ("euc-kr", "고", [0xb0, 0xed]),
+]
+
+test "in any encoding, however it's declared, a link has the same path and anchor" {
+  (label, word, bytes) = encoded_words[each(0..encoded_words.size)]
+  declaration = each(
+    "<meta charset={label}>",
+    "<META HTTP-EQUIV=Content-Type CONTENT='text/html; charset={label}'>",
+  )
+  start = concat(["<meta name=a content=b>{declaration}<title>", bytes, "</title>"])
+  page =
+    parse("a.html", concat([start, "<a id='", bytes, "' href='", bytes, "&eacute;#", bytes, "'>"]))
+  expect page.links.map(link => link.address)
+    == [Address { path: "{word}é", suffix: "#{word.percent_encode()}", fragment: word }]
+  expect page.anchors.get(word) == start.size
+}
+
 const scraps: List<Text> = [
   "<a ",
   "<img ",
