@@ -43,7 +43,8 @@
   page's own styles. They're rewritten as relative URLs, and `<base>` is cleared.
 - A link to a folder leads to its `index.html` or `index.htm`, or else to the folder on the device.
 - A link to `#`, or to an anchor that its own page lacks, such as `#top`, stays on its sheet.
-- A URL that isn't UTF-8 is read as Windows-1252. A page in UTF-16 is delivered in UTF-8.
+- A page that's valid UTF-8 is read as that. Any other is read in the encoding that its `<meta>`
+  declares, or else as Windows-1252, and keeps its encoding. A page in UTF-16 is delivered in UTF-8.
 - A split picture can't be shown, so a link to its parts is added after it, or after the link that
   it's in.
 - Each sheet repeats its page's head, if that takes at most a quarter of `max-file`.

@@ -3,6 +3,7 @@
 part proofs/pages
 
 import html
+import extra/mime
 import html/scan
 import ./embedded
 import ./spelling
@@ -133,6 +134,8 @@ data Written { span: Span, has_references: Bool = true, is_css: Bool = false }
 
 // What has been found in a page so far.
 type Findings {
+  is_utf8: Bool,
+  charset_tag: Text? = none,  // the `<meta>` that declares the page's encoding
   urls: List<Written> = [],
   pictures: List<Span> = [],         // the URLs of those whose notices have no place yet
   notices: List<(Span, Size)> = [],  // each picture's URL, and where its notice goes
@@ -150,7 +153,7 @@ type Findings {
 
 pub fn parse(path: Str, take file: List<u8>) -> Page {
   bytes = from_utf16(file) else file
-  var found = Findings {}, at = 0
+  var found = Findings { is_utf8: bytes.utf8() is not none }, at = 0
   while at < bytes.size {
     at = match scan.markup_at(bytes, at) {
       :start_tag => found.read_element(bytes, at)
@@ -169,14 +172,13 @@ pub fn parse(path: Str, take file: List<u8>) -> Page {
   if base is none { found.breaks.clear() }
   links: List<Link> = if base is some(it) { found.links(path, it, bytes) } else { [] }
   anchors = found.anchors(bytes)
-  is_utf8 = bytes.utf8() is not none
   Page {
     bytes,
     links,
     anchors,
     breaks: take found.breaks,
     body_start: found.body_tag_end else found.head_tag_end else found.first_content else 0,
-    is_utf8,
+    is_utf8: found.is_utf8,
   }
 }
 
@@ -219,8 +221,7 @@ fn Findings.read_element(edit self, bytes: [u8], start: Size) -> Size {
   var attributes = List<scan.Attribute>()
   tag = scan.tag(bytes, start + 1, edit attributes) else return bytes.size
   element = bytes[start + 1..tag.name_end].utf8_lossy().lower_ascii()
-  is_refresh = element == "meta"
-    and attributes.any(it => bytes[it.value_start..it.value_end].equals_no_case_ascii("refresh"))
+  is_refresh = element == "meta" and has_value(bytes, attributes, "refresh")
 
   // A link ends the one before it, even if that was never closed.
   if element == "a" and @kept_whole.last() == "a" { _ = @kept_whole.pop() }
@@ -245,12 +246,15 @@ fn Findings.read_element(edit self, bytes: [u8], start: Size) -> Size {
       }
       "id" => @ids.push((value, start))
       "name" if element == "a" => @link_names.push((value, start))
-      "name" if element == "map" => @join_map(value_of(bytes, value), start)
-      "usemap" => @join_map(value_of(bytes, value).cut('#').1 else "", start)
+      "name" if element == "map" => @join_map(@value_of(bytes, value), start)
+      "usemap" => @join_map(@value_of(bytes, value).cut('#').1 else "", start)
       "href" | "xlink:href" | "src" | "poster" | "background" | "action" | "formaction" =>
         @urls.push(Written { span: value })
       "data" if element == "object" => @urls.push(Written { span: value })
       "content" if is_refresh => @add_urls(bytes, Written { span: value }, embedded.in_refresh)
+      "content" if element == "meta" and has_value(bytes, attributes, "content-type") =>
+        @declare_charset(bytes[start..tag.end])
+      "charset" if element == "meta" => @declare_charset(bytes[start..tag.end])
       "srcset" => @add_urls(bytes, Written { span: value }, embedded.in_srcset)
       "style" => @add_urls(bytes, Written { span: value, is_css: true }, embedded.in_css)
       else => {}
@@ -275,6 +279,16 @@ fn Findings.read_element(edit self, bytes: [u8], start: Size) -> Size {
   }
 
   end
+}
+
+fn has_value(bytes: [u8], attributes: [scan.Attribute], value: Str) -> Bool {
+  attributes.any(it => bytes[it.value_start..it.value_end].equals_no_case_ascii(value))
+}
+
+fn Findings.declare_charset(edit self, tag: [u8]) {
+  if @charset_tag is none and tag.is_ascii() and tag.lower_ascii().contains("charset") {
+    @charset_tag = tag.utf8_lossy()
+  }
 }
 
 fn may_be_in_head(element: Str) -> Bool {
@@ -323,7 +337,7 @@ fn Findings.add_urls(edit self, bytes: [u8], text: Written, find: fn([u8]) -> Li
 // Returns the path that the page's links start from, or none if that's on another site.
 fn Findings.base_path(self, path: Str, bytes: [u8]) -> Text? {
   span = @base else return path
-  urls.resolve(path, value_of(bytes, span))?.path
+  urls.resolve(path, @value_of(bytes, span))?.path
 }
 
 fn Findings.links(self, path: Str, base: Str, bytes: [u8]) -> List<Link> {
@@ -336,12 +350,12 @@ fn Findings.links(self, path: Str, base: Str, bytes: [u8]) -> List<Link> {
 
   for url in @urls {
     if url.span.start == url.span.end { continue }
-    address = urls.resolve(base, url.decode(bytes)) else continue
+    address = urls.resolve(base, @decode(bytes, url)) else continue
     links.push(Link { span: url.span, address })
   }
 
   for (url, at) in @notices {
-    address = urls.resolve(base, value_of(bytes, url)) else continue
+    address = urls.resolve(base, @value_of(bytes, url)) else continue
     links.push(Link { span: Span { start: at, end: at }, address, is_notice: true })
   }
 
@@ -355,7 +369,7 @@ fn Findings.anchors(self, bytes: [u8]) -> Map<Text, Size> {
   var anchors = Map<Text, Size>()
   for (span, at) in @ids + @link_names {
     if span.start == span.end { continue }
-    name = value_of(bytes, span)
+    name = @value_of(bytes, span)
     _ = anchors.get_or_insert(name, at)
     _ = anchors.get_or_insert(urls.decode(name), at)
   }
@@ -363,17 +377,18 @@ fn Findings.anchors(self, bytes: [u8]) -> Map<Text, Size> {
   anchors
 }
 
-fn value_of(bytes: [u8], span: Span) -> Text { Written { span }.decode(bytes) }
+fn Findings.value_of(self, bytes: [u8], span: Span) -> Text { @decode(bytes, Written { span }) }
 
-fn Written.decode(self, bytes: [u8]) -> Text {
-  characters = characters_of(bytes[@span.start..@span.end])
-  text = if @has_references { html.unescape_attribute(characters) } else { characters }
-  if @is_css { embedded.unescape_css(text) } else { text }
+fn Findings.decode(self, bytes: [u8], written: Written) -> Text {
+  characters = @characters_of(bytes[written.span.start..written.span.end])
+  text = if written.has_references { html.unescape_attribute(characters) } else { characters }
+  if written.is_css { embedded.unescape_css(text) } else { text }
 }
 
-// What isn't UTF-8 is read as Windows-1252, which is also how HTML reads the references from
-// `&#128;` to `&#255;`.
-fn characters_of(written: [u8]) -> Text {
-  if written.utf8() is some(text) { return text }
-  written.map(c => if c < 128 { "{Char(c)}" } else { html.unescape("&#{c};") }).join("")
+// A page that's all UTF-8 is taken for that, whatever it declares, since its web server may have
+// overruled it. With no declaration, what isn't UTF-8 is read as Windows-1252.
+fn Findings.characters_of(self, written: [u8]) -> Text {
+  if @is_utf8 or written.is_ascii() { return written.utf8_lossy() }
+  tag = @charset_tag else ""
+  mime.decode_web_page_lossy(concat([tag, written]), "text/html").trim_prefix(tag)
 }

@@ -81,7 +81,7 @@ const encoded_words: List<(Text, Text, List<u8>)> = [
   ("windows-1251", "кот", [0xea, 0xee, 0xf2]),
   ("koi8-r", "кот", [0xcb, 0xcf, 0xd4]),
   ("Shift_JIS", "猫表", [0x94, 0x4c, 0x95, 0x5c]),
-  ("euc-jp", "猫", [0xc7, 0xad]),
+  ("euc-jp", "猫の日", [0xc7, 0xad, 0xa4, 0xce, 0xc6, 0xfc]),
   ("gb2312", "漫画", [0xc2, 0xfe, 0xbb, 0xad]),
   ("big5", "貓", [0xbf, 0xdf]),
   ("euc-kr", "고", [0xb0, 0xed]),
@@ -99,6 +99,13 @@ test "in any encoding, however it's declared, a link has the same path and ancho
   expect page.links.map(link => link.address)
     == [Address { path: "{word}é", suffix: "#{word.percent_encode()}", fragment: word }]
   expect page.anchors.get(word) == start.size
+}
+
+test "a page that's all UTF-8 is read as that, whatever it declares" {
+  expect links_in("<meta charset=windows-1251><a href=кот>") == ["кот -> 2004/кот"]
+
+  // These two bytes are also 猫 in EUC-JP, and nothing in the page says which was meant.
+  expect links_in(concat(["<meta charset=euc-jp><a href=", [0xc7, 0xad], ">"])) == ["ǭ -> 2004/ǭ"]
 }
 
 const scraps: List<Text> = [
