@@ -31,6 +31,10 @@ test "a name that fits isn't displaced by a substitute that arrives with it" {
   expect paths_on(windows, ["a:b.png", "a_b.png"]) == ["a_b_2.png", "a_b.png"]
 }
 
+test "a name that fits isn't displaced by the number that another gets" {
+  expect paths_on(windows, ["A.png", "a.png", "a_2.png"]) == ["A.png", "a_3.png", "a_2.png"]
+}
+
 test "a later file gives way, even if the substitute is its own name" {
   var names = Names(windows)
   expect add_files(edit names, ["a:b.png"]) == ["a_b.png"]
