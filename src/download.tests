@@ -429,3 +429,36 @@ test "on any pages that link to each other's anchors, each link leads to the she
     expect anchor == "p{to}" and saved[followed(sheet, url)].contains("<p id=p{to}>")
   }
 }
+
+// Each is what another may become, by a number, a substitute, a cut or a split.
+const rival_names: List<Text> = [
+  "A.png",
+  "a.png",
+  "a_2.png",
+  "a:2.png",
+  "a.png.html",
+  "a.png.001",
+  "long nam.png",
+  "long nam!.png",
+]
+
+test "a file whose name fits keeps it, unless another file's own name is equal to it" (
+  is_large: [Bool?; 8],
+) {
+  device = each(small_files, Device { ..small_files, max_path: 12 })
+  var files = List<(Text, Text)>()
+  for i, name in rival_names {
+    if is_large[i] is some(large) {
+      files.push((name, name + poster_of(if large { 5_000 } else { 0 })))
+    }
+  }
+
+  saved = download_to(device, files.map(((name, text)) => (name[..], text[..])))
+  for (name, text) in files {
+    has_twin =
+      files.any(((other, _)) => other != name and other.lower_ascii() == name.lower_ascii())
+    if text == name and name.size <= device.max_path and not name.has(':') and not has_twin {
+      expect saved.get(name) == text
+    }
+  }
+}
