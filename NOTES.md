@@ -27,7 +27,8 @@
 - A character that can't be used loses its accent if that's enough, and otherwise becomes `_`, or `-`
   if that's forbidden, or else `x`. A name that's taken gets a number, as in `a_2.png`. A long name
   is cut short, and keeps its extension.
-- Among files that arrive together, one whose name already fits keeps it ahead of a substitute.
+- Among files that arrive in a folder together, one whose name already fits keeps it ahead of a
+  substitute, a numbered name or a contents page.
 - On every device, names avoid control and invisible characters, `\`, a leading space, a trailing dot
   or space, and Windows's reserved names. Two encodings of one accent count as equal. With
   `ignore-case`, names also avoid `~`, which could equal another file's short DOS name.

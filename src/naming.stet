@@ -17,30 +17,36 @@ pub fn name_all(edit names: Names, items: [Item]) fails Refusal {
     every item in items { item.role is :folder or names.paths.has(item) }
   }
 
-  // Folders come before what's in them, and a name that fits before a substitute that could take
-  // it.
-  var new =
-    items.filter_map(item => if names.paths.has(item) { none } else { (turn(names, item), item) })
-
-  new.sort_by(((order, _)) => order)
+  // Folders come before what's in them. At each depth, everything has a turn to keep its own name
+  // before a substitute could take it.
+  new = items.filter(item => not names.paths.has(item))
+  var turns = new.filter(item => item.role is :folder | :file).map(item => (item, false))
+    + new.map(item => (item, true))
+  prove every item in new { turns.has((item, true)) }
+  turns.sort_by(((item, may_substitute)) => (item.source.count("/"), may_substitute))
 
   // Where each merged folder went, so that a deep tree isn't climbed again for every item.
   var merged = Map<Text, Text>()
-  for done, (_, item) in new {
-    invariant every i in 0..done { new[i].1.role is :folder or names.paths.has(new[i].1) }
+  for done, (item, may_substitute) in turns {
+    invariant every i in 0..done {
+      not turns[i].1 or turns[i].0.role is :folder or names.paths.has(turns[i].0)
+    }
 
+    if names.paths.has(item) { continue }
     parent = tree.parent(item.source)
     folder: Text = if merged.get(parent) is some(path) { path } else { folder_for(names, parent) }
     match room_for(names.device, folder, item) {
-      some(room) => name_one(edit names, item, folder, room)
+      some(room) => if may_substitute or can_keep_name(names, item, folder, room) {
+        name_one(edit names, item, folder, room)
+      }
       none => merged[item.source] = folder
     }
   }
 }
 
-fn turn(names: Names, item: Item) -> (Int, Bool) {
-  wanted = wanted_name(names, item)
-  (item.source.count("/"), spelling.respell(names.device, wanted, names.device.max_name) != wanted)
+fn can_keep_name(names: Names, item: Item, folder: Str, room: NameLimit) -> Bool {
+  name = tree.name(item.source)
+  name.size <= room and names.device.allows(name) and names.is_free(tree.join(folder, name))
 }
 
 fn wanted_name(names: Names, item: Item) -> Text {
