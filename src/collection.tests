@@ -75,5 +75,5 @@ test "a file that has become a link out of the collection isn't read" {
   // It's still the same file, so only its place gives it away.
   file_details.move("comic/a.png", "secret")
   file_details.make_symlink("../secret", "comic/a.png")
-  expect read("comic", "a.png", file, 0, 5) fails io.Error { reason: :denied, .. }
+  expect read("comic", "a.png", file, 0, 5) fails Refusal.changed
 }
