@@ -77,3 +77,24 @@ test "a file that has become a link out of the collection isn't read" {
   file_details.make_symlink("../secret", "comic/a.png")
   expect read("comic", "a.png", file, 0, 5) fails Refusal.changed
 }
+
+type Fate = removed | private | folder | pipe | link_in_a_circle | link_to_nothing
+
+test "whatever becomes of a file or its folder, a reader is told that it has changed" {
+  Fs.write_file("comic/2004/a.png", "first")
+  file = scan_comic().files["2004/a.png"]
+  is_the_file = each(true, false)
+  path: Path = if is_the_file { "comic/2004/a.png" } else { "comic/2004" }
+  fate = each(Fate.all)
+  if fate is not :private { file_details.move(path, "elsewhere") }
+  match fate {
+    :removed => {}
+    :private => file_details.chmod(path, 0)
+    :folder => io.make_folders(path)
+    :pipe => file_details.make_pipe(path, 0o644)
+    :link_in_a_circle => file_details.make_symlink(if is_the_file { "a.png" } else { "2004" }, path)
+    :link_to_nothing => file_details.make_symlink("nothing", path)
+  }
+
+  expect read("comic", "2004/a.png", file, 0, 5) fails Refusal.changed
+}
