@@ -184,7 +184,11 @@ pub fn read(root: Path, source: Str, file: File, offset: Int, size: Int) -> List
     after io.File.read_exact(_, _, _) returned _ { stat_now called }
   }
 
-  opened = io.open(path_of(root, source)) catch io.Error { reason: :missing | :not_folder, .. } {
+  // The scan could open it, so these mean that it has changed, and trying again wouldn't help.
+  opened = io.open(path_of(root, source)) catch io.Error {
+    reason: :missing | :not_folder | :is_folder | :not_file | :denied | :invalid,
+    ..,
+  } {
     fail Refusal.changed
   }
 
