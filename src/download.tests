@@ -100,6 +100,12 @@ test "a page's base is replaced by the page itself" {
   expect saved["b.html"] == `<base href=#><img src=art/a.png>`
 }
 
+test "a style's reference to part of its own page ignores the base" {
+  saved =
+    download_to(windows, [("art/a.png", ""), ("b.html", `<base href=art/><g style=fill:url(#c)>`)])
+  expect saved["b.html"] == `<base href=#><g style=fill:url(#c)>`
+}
+
 test "broken links and links to other sites are left as they were" {
   page = `<a href="gone?.png"><a href="https://a.example/a b"><a href=a.html/>`
   expect download_to(windows, [("a.html", page)])["a.html"] == page
