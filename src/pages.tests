@@ -189,6 +189,7 @@ const distractions: List<Text> = [
   `<title/><a href=b></title>`,
   `<meta http-equiv=refresh content=5>`,
   `<style>/* url(b) </style>`,
+  `<style>a: url(#b); c: url( "\23 d" )</style><g style="a: url('&#35;b')">`,
 ]
 
 const targets: List<Text> = ["2004.png", "url.png", "a (1).png", "it's é?.png", "R&amp;D.png"]
