@@ -350,7 +350,11 @@ fn Findings.links(self, path: Str, base: Str, bytes: [u8]) -> List<Link> {
 
   for url in @urls {
     if url.span.start == url.span.end { continue }
-    address = urls.resolve(base, @decode(bytes, url)) else continue
+    text = @decode(bytes, url)
+
+    // In CSS, that's a part of the same page, whatever the base.
+    if url.is_css and text.starts_with("#") { continue }
+    address = urls.resolve(base, text) else continue
     links.push(Link { span: url.span, address })
   }
 
