@@ -5,11 +5,23 @@
   link opens a generated contents page that lists the parts in order, and the parts join into the
   exact original.
 - **Who may download?** The spec has no accounts, so anyone who can connect may become a reader. A
-  reader's mapping is reached only by its token, and is kept for good. Nothing is encrypted.
+  reader's mapping is reached only by its token, and is kept for good. Nothing is encrypted. So a
+  stranger can fill the disk: with `max-file=4096` and 200 KB strips, one address's 100 readers an
+  hour add nearly 800 MB. Accounts, or an end to unused mappings, would stop that.
+- **Should hidden files be delivered?** They are, so anyone can get a `.htpasswd` or a `.git` that's
+  in the collection. Leaving them out would break any link to one.
 - **Which links "worked in the original"?** Those that would work if the collection were the root of
   a web site on a host that minds letter case. Every other link is left as it was written.
-- **What's a "simple index page"?** A file that ends in `.html` or `.htm`. URLs in scripts and in
-  separate style sheets aren't adjusted.
+- **What's a "simple index page"?** A file that ends in `.html` or `.htm`. URLs in scripts, in a
+  `<param>`, in separate style sheets and in `.xhtml` or `.svg` files aren't adjusted, so they break
+  if their target is renamed.
+- **Should a symbolic link to a folder be a copy?** It is, and so are the links inside it. With `prev`
+  and `next` in each of twenty years' folders, the download is 20 times its size. With `first` and
+  `latest` too, the server takes minutes to start, and every `OPEN` gets `ERR too_many`. A link to a
+  folder above, such as `www -> .`, is left out, so URLs through it break. Delivering each folder
+  once, and pointing URLs there, would mend both, but would drop paths that readers already have.
+- **May a page be cut inside something hidden or folded?** It may, and then its link to the next
+  sheet is hidden too. Keeping such a section whole would turn a page with a large one into parts.
 
 ## Rules that always hold
 1. Two different files never get names that my device treats as equal.
@@ -48,7 +60,9 @@
   declares, or else as Windows-1252, and keeps its encoding. A page in UTF-16 is delivered in UTF-8.
 - A split picture can't be shown, so a link to its parts is added after it, or after the link that
   it's in.
-- Each sheet repeats its page's head, if that takes at most a quarter of `max-file`.
+- Each sheet repeats its page's head, if that takes at most a quarter of `max-file`. Otherwise a
+  browser has to guess an older encoding. A head ends at the first `<body>`, or else at `</head>`, or
+  else where the content begins.
 - A page isn't cut inside a tag, a link, a script, a menu or the like, or between a picture and its
   image map. If one of those is too large for a sheet, the original page is split into parts, and its
   contents page has its links too.
@@ -58,7 +72,7 @@
 ## The collection
 - Hidden files and empty folders are delivered. A symbolic link is delivered as a copy of its target.
 - What the server may not read is left out and logged, and so is a symbolic link that leads out of
-  the collection, nowhere or in a circle.
+  the collection (even if it comes back in), nowhere or in a circle.
 - A file is a new version whenever the disk says that it was changed, even if its size and its time
   of modification are as they were. So a `chmod` also makes an open download answer `ERR changed`.
 - The server won't start if its data folder is inside the collection.
