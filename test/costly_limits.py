@@ -21,9 +21,9 @@ FORBIDDEN = ["~" * 8_000, "é" + "~" * 8_000, "ё" * 4_000, characters(0x4E00, 2
 OTHER_LIMITS = ["", "ignore-case max-name=12", "ascii max-path=12"]
 
 
-def is_open_within(seconds, limits):
-    # A busy machine can only add time, so one quick try is enough.
-    return any(time_to_open(limits) <= seconds for _ in range(2))
+def opens_quickly(limits):
+    # The machine's load varies, so each try is compared with a plain OPEN just after it.
+    return any(time_to_open(limits) <= MAX_SLOWDOWN * time_to_open("") for _ in range(3))
 
 
 def time_to_open(limits):
@@ -39,8 +39,7 @@ def main():
     server = start_server()
     try:
         for forbidden, others in itertools.product(FORBIDDEN, OTHER_LIMITS):
-            allowed = MAX_SLOWDOWN * time_to_open("")
-            assert is_open_within(allowed, f"forbid={forbidden} {others}"), f"slow: forbid={forbidden[:3]}… {others}"
+            assert opens_quickly(f"forbid={forbidden} {others}"), f"slow: forbid={forbidden[:3]}… {others}"
     finally:
         server.kill()
 
