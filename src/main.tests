@@ -1,9 +1,11 @@
 // These tests run the real main on a simulated network, disk and clock.
 import codec
+import file_details
 import sha256
 import tasks
 import server/scenarios {
-  power_loss, remove_file, run_command, set_disk_fault, start, wait, write_bytes, write_file,
+  checkpoint, main_host, power_loss, remove_file, run_command, set_disk_fault, start, wait,
+  write_bytes, write_file,
 }
 
 with scenarios
@@ -215,6 +217,51 @@ test "the server won't deliver its own data" {
   scenarios.run(main, autostart: false, files: [("comic/a.png", "strip")], () => {
     expect run_command("--listen 127.0.0.1:8090 --collection comic --data comic/data").exit_code
       == 2
+  })
+}
+
+// ## Private files
+
+fn add_link(path: Str, target: Str) {
+  main_host().run_function(
+    () => file_details.make_symlink_below(io.Folder.open_to_edit("comic"), path, target)
+  )
+}
+
+test "private files aren't listed or read, even by a reader who has a name for one" {
+  with_server(() => {
+    write_file("comic/pw", "secret")
+    token = register("")
+    expect listing_for("a", token)?.contains(line_for("pw", "secret")) == true
+
+    for path in ["pw", "2004/Who?.png", "2004/who?.png"] { remove_file("comic/{path}") }
+    for path in [".htpasswd", ".env.local", ".git/config", "2006/.htaccess"] {
+      write_file("comic/{path}", "secret")
+    }
+
+    for path in ["...and then.png", ".thumbs/a.png"] { write_file("comic/{path}", "strip") }
+    add_link("pw", ".htpasswd")
+    add_link("cfg", ".git/config")
+    add_link("repo", ".git")
+    expect send("a", read_request("secret", 0, "pw")) == "ERR changed"
+
+    since = checkpoint()
+    for reader in [token, register("")] {
+      expect listing_for("a", reader)?.lines().map(line => copy line) == [
+        "folder .thumbs",
+        "folder 2004",
+        "folder 2006",
+        line_for("...and then.png", "strip"),
+        line_for(".thumbs/a.png", "strip"),
+      ]
+      for path in [".htpasswd", "pw", "cfg", ".git/config", "repo/config"] {
+        expect send("a", read_request("secret", 0, path)) == "ERR missing"
+      }
+    }
+
+    for name in [".htpasswd", ".env.local", ".git", ".htaccess", "pw", "cfg", "repo"] {
+      expect since.log_lines().count(line => line.contains("/{name}\"")) == 1
+    }
   })
 }
 
