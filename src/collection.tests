@@ -42,6 +42,85 @@ test "a missing collection is a failure, and not an empty one" {
   expect scan_comic() fails io.Error { reason: :missing, .. }
 }
 
+// ## Any tree
+
+const private_names: List<Text> = [".git", ".hg", ".svn", ".ht", ".htpasswd", ".env", ".env.local"]
+
+const public_names: List<Text> = [
+  "a", "b", ".gitignore", ".h", ".en", "a.git", "a.htm", "...", ".well-known",
+]
+
+// A link leads to something earlier, or to a name in it. Its target may be relative or absolute.
+type Kind = file | folder | link(u8, Bool) | link_into(u8, u8)
+
+data Step { parent: u8, name: u8, is_named_private: (Bool, Bool), kind: Kind }
+
+// Something in the tree, and the real file or folder that it is or leads to.
+data Planted { path: Text, real: Text, is_folder: Bool, is_private: Bool }
+
+fn pick<T: Copy>(choices: [T], n: u8) -> T { choices[Int(n) % choices.size] }
+
+fn plant(steps: [Step]) -> List<Planted> {
+  io.make_folders("comic")
+  var planted: List<Planted> = [Planted { path: "", real: "", is_folder: true, is_private: false }]
+  for step in steps {
+    parent = pick(planted.filter(it => it.is_folder and it.path == it.real), step.parent)
+    is_named_private = step.is_named_private == (true, true)
+    path = tree.join(
+      parent.path,
+      pick(if is_named_private { private_names } else { public_names }, step.name),
+    )
+    if planted.any(it => it.path == path) { continue }
+    is_private = is_named_private or parent.is_private
+    up = "../".repeat(path.count("/"))
+    planted.push(match step.kind {
+      :file => {
+        Fs.write_file("comic/{path}", path)
+        Planted { path, real: path, is_folder: false, is_private }
+      }
+      :folder => {
+        io.make_folders(path_of("comic", path))
+        Planted { path, real: path, is_folder: true, is_private }
+      }
+      :link(n, is_absolute) => {
+        to = pick(planted, n)
+        add_link(path, if is_absolute { "/here/comic/{to.path}" } else { "./{up}{to.path}" })
+        Planted { ..to, path, is_private: is_private or to.is_private }
+      }
+      :link_into(n, m) => {
+        way = pick(planted.filter(it => it.is_folder), n)
+        inside = planted[1..].filter(it => tree.parent(it.path) == way.real)
+        if inside.is_empty() { continue }
+        to = pick(inside, m)
+        add_link(path, up + tree.join(way.path, tree.name(to.path)))
+        Planted { ..to, path, is_private: is_private or way.is_private or to.is_private }
+      }
+    })
+  }
+
+  planted
+}
+
+fn add_link(path: Str, target: Str) {
+  file_details.make_symlink(system.any_path(target), path_of("comic", path))
+}
+
+test "in any tree, whatever is private is left out, and nothing else is" (steps: [Step; 16]) {
+  planted = plant(steps)
+  catalog = scan_comic()
+  for it in planted {
+    if it.is_private { expect catalog.target_of(it.path) is none }
+    if not it.is_private and (it.path == it.real or not it.is_folder) {
+      expect catalog.target_of(it.path) is not none
+    }
+  }
+
+  public = planted.filter(it => not it.is_folder and not it.is_private).map(it => it.real)
+  for source, file in catalog.files {
+    expect public.has(read("comic", source, file, 0, file.stat.size).utf8_lossy())
+  }
+}
+
 // ## Versions
 
 // Returns a catalog whose one file has been there long enough for its times to be trusted.
@@ -76,6 +155,16 @@ test "a file that has become a link out of the collection isn't read" {
   file_details.move("comic/a.png", "secret")
   file_details.make_symlink("../secret", "comic/a.png")
   expect read("comic", "a.png", file, 0, 5) fails Refusal.changed
+}
+
+test "a file that has become private since the scan isn't read" {
+  Fs.write_file("comic/2004/a.png", "first")
+  file = scan_comic().files["2004/a.png"]
+
+  // Moving its folder changes nothing about the file itself.
+  file_details.move("comic/2004", "comic/.git")
+  add_link("2004", ".git")
+  expect read("comic", "2004/a.png", file, 0, 5) fails Refusal.changed
 }
 
 type Fate = removed | private | folder | pipe | link_in_a_circle | link_to_nothing
