@@ -8,8 +8,8 @@
   reader's mapping is reached only by its token, and is kept for good. Nothing is encrypted. So a
   stranger can fill the disk: with `max-file=4096` and 200 KB strips, one address's 100 readers an
   hour add nearly 800 MB. Accounts, or an end to unused mappings, would stop that.
-- **Should hidden files be delivered?** They are, so anyone can get a `.htpasswd` or a `.git` that's
-  in the collection. Leaving them out would break any link to one.
+- **Is a hard link to a private file private?** It isn't: like a copy, it's judged by its own name.
+  So is `.GIT` or `.ENV`, since letter case counts.
 - **Which links "worked in the original"?** Those that would work if the collection were the root of
   a web site on a host that minds letter case. Every other link is left as it was written.
 - **What's a "simple index page"?** A file that ends in `.html` or `.htm`. URLs in scripts, in a
@@ -33,6 +33,7 @@
 5. I get the whole collection. The parts of a split file join into the original, and a download that
    I resume never mixes two versions of a file.
 6. Nobody can read anything outside the collection, or use my mapping without my token.
+7. Nobody can read a private file, by any path.
 
 ## Names
 - A reader's limits never change. A different device is a new reader.
@@ -70,7 +71,9 @@
   its next sheet would lead to that site.
 
 ## The collection
-- Hidden files and empty folders are delivered. A symbolic link is delivered as a copy of its target.
+- Empty folders are delivered. A symbolic link is delivered as a copy of its target.
+- A symbolic link is private if anything on its way is, even if it ends at a public file. A URL to
+  something private stays as it's written, like any broken link.
 - What the server may not read is left out and logged, and so is a symbolic link that leads out of
   the collection (even if it comes back in), nowhere or in a circle.
 - A file is a new version whenever the disk says that it was changed, even if its size and its time

@@ -14,6 +14,8 @@ const settling_time = 3s
 
 const lookups_per_turn = 1_000  // so that a large folder doesn't hold up other connections
 
+const max_links_followed = 40  // on the way to one file, as on Linux
+
 pub type Hash = [u8; 32]
 
 // What tells a file's versions apart. A tool such as `cp -p` may put back the time that a file was
@@ -65,11 +67,32 @@ pub fn Catalog.is_same_as(self, other: Catalog) -> Bool {
   @folders == other.folders and @files == other.files and @left_out == other.left_out
 }
 
+// Whether nobody may download this, since it or a folder above it has passwords or a history.
+pub fn is_private(path: Str) -> Bool {
+  path.split('/').any(
+    name => name is ".git" | ".hg" | ".svn" or name.starts_with(".ht") or name.starts_with(".env")
+  )
+}
+
+// The collection's top folder. No call on `opened` follows a symbolic link, so one that's swapped
+// in can't lead it astray.
+type Top { path: Path, opened: io.Folder }
+
+fn Top.new(path: Path) -> Top fails io.Error { Top { path, opened: io.Folder.open_to_read(path) } }
+
+fn Top.private(self, source: Str) -> io.Error {
+  io.Error { path: "{@opened.name_of(source)} (private)", reason: :denied }
+}
+
 // Lists the collection, and reads just the files that have changed since `previous`.
 pub fn scan(root: Path, previous: Catalog) -> Catalog fails io.Error {
-  top = file_details.metadata(root, follow: true) else fail io.error(root, :missing)
+  // **Nothing private is opened.**
+  claim before io.Folder.open(_, place) { not is_private(place) }
+  claim never uses io.open
+
+  top = Top(root)
   var catalog = Catalog {}
-  scan_folder(edit catalog, root, previous, "", list(root), [top])
+  scan_folder(edit catalog, top, previous, "", list(root), [top.metadata("")])
   catalog
 }
 
@@ -91,7 +114,7 @@ fn list(path: Path) -> List<Entry> fails io.Error {
 // `above` has this folder and those that hold it.
 fn scan_folder(
   edit catalog: Catalog,
-  root: Path,
+  top: Top,
   previous: Catalog,
   folder: Str,
   entries: [Entry],
@@ -99,9 +122,9 @@ fn scan_folder(
 ) fails io.Error {
   for entry in entries {
     source = tree.join(folder, entry.name)
-    scan_entry(edit catalog, root, previous, source, entry.metadata, above) catch e {
+    scan_entry(edit catalog, top, previous, source, entry.metadata, above) catch e {
       // It has just been removed, it's private, or it's a symbolic link that leads out or loops.
-      if e.reason is not (:missing | :denied | :invalid) { fail e }
+      if e.reason is not (:missing | :denied | :invalid | :link) { fail e }
       if not previous.left_out.has(source) { Log.line("left out of the collection: {e}") }
       catalog.left_out.add(source)
     }
@@ -110,28 +133,24 @@ fn scan_folder(
 
 fn scan_entry(
   edit catalog: Catalog,
-  root: Path,
+  top: Top,
   previous: Catalog,
   source: Str,
   listed: Metadata,
   above: [Metadata],
 ) fails io.Error {
-  // A device may have no symbolic links, so it gets a copy of what each one leads to.
-  found = if listed.kind is :link {
-    path = path_of(root, source)
-    file_details.metadata(path, follow: true) else fail io.error(path, :missing)
-  } else {
-    listed
-  }
+  if is_private(source) { fail top.private(source) }
 
+  // A device may have no symbolic links, so it gets a copy of what each one leads to.
+  found = if listed.kind is :link { top.metadata(top.real_place(source)) } else { listed }
   if found.kind is :folder {
-    path = path_of(root, source)
+    path = top.path.inside(source) else panic("a source is made of names from listings")
     if above.any(folder => folder.is_same_file(found)) { fail io.error(path, :invalid) }
     entries = list(path)
     catalog.folders.add(source)
 
     // allow(may-not-terminate): a folder is never entered inside itself, and paths have a limit.
-    scan_folder(edit catalog, root, previous, source, entries, above + [found])
+    scan_folder(edit catalog, top, previous, source, entries, above + [found])
   } else if found.kind is :file {
     if previous.files.get(source) is some(file)
         and file.stat == stat_of(found)
@@ -139,7 +158,7 @@ fn scan_entry(
       catalog.files[source] = file
       if previous.pages.get(source) is some(page) { catalog.pages[source] = page }
     } else {
-      add_file(edit catalog, source, io.open(path_of(root, source)))
+      add_file(edit catalog, source, top.open(source))
     }
   }
 }
@@ -184,9 +203,13 @@ pub fn read(root: Path, source: Str, file: File, offset: Int, size: Int) -> List
     after io.File.read_exact(_, _, _) returned _ { stat_now called }
   }
 
+  // **Nothing private is read,** even if it has become so since the scan.
+  claim before io.Folder.open(_, place) { not is_private(place) }
+  claim never uses io.open
+
   // The scan could open it, so these mean that it has changed, and trying again wouldn't help.
-  opened = io.open(path_of(root, source)) catch io.Error {
-    reason: :missing | :not_folder | :is_folder | :not_file | :denied | :invalid,
+  opened = Top(root).open(source) catch io.Error {
+    reason: :missing | :not_folder | :is_folder | :not_file | :denied | :invalid | :link,
     ..,
   } {
     fail Refusal.changed
@@ -198,7 +221,63 @@ pub fn read(root: Path, source: Str, file: File, offset: Int, size: Int) -> List
   bytes
 }
 
-// No symbolic link can lead out of the collection from this path.
-fn path_of(root: Path, source: Str) -> Path {
-  root.inside(source) else panic("a source is made of names from listings")
+// ## Symbolic links
+
+// Opens a file, or the one that a symbolic link leads to.
+fn Top.open(self, source: Str) -> io.File fails io.Error {
+  @open_in_place(source) catch io.Error { reason: :link, .. } {
+    @open_in_place(@real_place(source))
+  }
 }
+
+fn Top.open_in_place(self, place: Str) -> io.File fails io.Error {
+  if is_private(place) { fail @private(place) }
+  @opened.open(place)
+}
+
+fn Top.metadata(self, place: Str) -> Metadata fails io.Error {
+  if place.is_empty() { return file_details.metadata_of(@opened) }
+  file_details.metadata_in(@opened, place) else fail @opened.error(place, :missing)
+}
+
+// Returns where `source` leads, as a path with no symbolic links in it. The links are followed one
+// at a time, since one on the way may itself be private.
+fn Top.real_place(self, source: Str) -> Text fails io.Error {
+  var reached = "", ahead = names_last_first(source), link_count = 0
+  while ahead.pop() is some(name) {
+    if name is "" | "." { continue }
+    if name == ".." {
+      if reached.is_empty() { fail @opened.error(source, :denied) }
+      reached.truncate(tree.parent(reached).size)
+      continue
+    }
+
+    place = tree.join(reached, name)
+    if is_private(place) { fail @private(source) }
+    found = file_details.metadata_in(@opened, place) else fail @opened.error(source, :missing)
+    if found.kind is :link {
+      link_count += 1
+      if link_count > max_links_followed { fail @opened.error(source, :invalid) }
+      target = system.decode_file_name(file_details.link_target_in(@opened, place))
+      if target.starts_with("/") { reached.clear() }
+      ahead.append(
+        names_last_first(if target.starts_with("/") { @way_in(place, target) } else { target })
+      )
+    } else if found.kind is :folder or ahead.is_empty() {
+      reached = place
+    } else {
+      fail @opened.error(source, :missing)
+    }
+  }
+
+  reached
+}
+
+// Returns the way from the top folder to the absolute `target` of this link. If that spells the top
+// folder in some other way, the library finds where it ends.
+fn Top.way_in(self, link: Str, target: Str) -> Text fails io.Error {
+  if target.strip_prefix("{io.real_path(@path)}/") is some(way) { return way }
+  file_details.resolve_inside_text(@path, link, :follow)
+}
+
+fn names_last_first(path: Str) -> List<Text> { path.split('/').map(name => copy name).reversed() }

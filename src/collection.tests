@@ -79,7 +79,7 @@ fn plant(steps: [Step]) -> List<Planted> {
         Planted { path, real: path, is_folder: false, is_private }
       }
       :folder => {
-        io.make_folders(path_of("comic", path))
+        io.make_folders(path_to(path))
         Planted { path, real: path, is_folder: true, is_private }
       }
       :link(n, is_absolute) => {
@@ -101,8 +101,10 @@ fn plant(steps: [Step]) -> List<Planted> {
   planted
 }
 
+fn path_to(source: Str) -> Path { system.any_path("comic/{source}") }
+
 fn add_link(path: Str, target: Str) {
-  file_details.make_symlink(system.any_path(target), path_of("comic", path))
+  file_details.make_symlink(system.any_path(target), path_to(path))
 }
 
 test "in any tree, whatever is private is left out, and nothing else is" (steps: [Step; 16]) {

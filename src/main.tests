@@ -260,7 +260,7 @@ test "private files aren't listed or read, even by a reader who has a name for o
     }
 
     for name in [".htpasswd", ".env.local", ".git", ".htaccess", "pw", "cfg", "repo"] {
-      expect since.log_lines().count(line => line.contains("/{name}\"")) == 1
+      expect since.log_lines().count(line => line.contains("/{name} (private)")) == 1
     }
   })
 }
