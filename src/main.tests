@@ -220,7 +220,7 @@ test "the server won't deliver its own data" {
   })
 }
 
-// ## Private files
+// ## Private files and symbolic links
 
 fn add_link(path: Str, target: Str) {
   main_host().run_function(
@@ -262,6 +262,43 @@ test "private files aren't listed or read, even by a reader who has a name for o
     for name in [".htpasswd", ".env.local", ".git", ".htaccess", "pw", "cfg", "repo"] {
       expect since.log_lines().count(line => line.contains("/{name} (private)")) == 1
     }
+  })
+}
+
+// Returns the paths in a reader's listing, with a slash after each folder's.
+fn paths_for(token: Str) -> List<Text> {
+  listing = listing_for("a", token) else panic("no listing")
+  listing.lines().map(line => match line.words().list() {
+    ["folder", path] => "{path}/"
+    ["file", _, _, path] => copy path
+    else => panic("a name has a space")
+  })
+}
+
+fn is_delivered(path: Str, contents: Str) -> Bool {
+  fetch("a", read_request(contents, 0, path))?.utf8_lossy() == contents
+}
+
+test "a URL through links to folders leads to the real target, and follows a link that's moved" {
+  with_server(() => {
+    for path in ["2004/Who?.png", "2004/who?.png"] { remove_file("comic/{path}") }
+    write_file("comic/2025/a.png", "strip")
+    write_file("comic/2025/index.html", "")
+    write_file("comic/index.html", `<img src="www/www/2025/a.png"><a href="latest/">x</a>`)
+    add_link("www", ".")
+    add_link("latest", "2025")
+    token = register("")
+    expect paths_for(token) == ["2004/", "2025/", "2025/a.png", "2025/index.html", "index.html"]
+    expect is_delivered("index.html", `<img src="2025/a.png"><a href="2025/index.html">x</a>`)
+
+    // Once the files have settled, nothing but the link changes between two scans.
+    write_file("comic/2026/index.html", "")
+    wait(10s)
+    _ = paths_for(token)
+    remove_file("comic/latest")
+    add_link("latest", "2026")
+    _ = paths_for(token)
+    expect is_delivered("index.html", `<img src="2025/a.png"><a href="2026/index.html">x</a>`)
   })
 }
 
