@@ -107,19 +107,52 @@ fn add_link(path: Str, target: Str) {
   file_details.make_symlink(system.any_path(target), path_to(path))
 }
 
-test "in any tree, whatever is private is left out, and nothing else is" (steps: [Step; 16]) {
+test "in any tree, each public file and real folder is found once, and nothing private is" (
+  steps: [Step; 16],
+) {
   planted = plant(steps)
   catalog = scan_comic()
-  for it in planted {
-    if it.is_private { expect catalog.target_of(it.path) is none }
-    if not it.is_private and (it.path == it.real or not it.is_folder) {
-      expect catalog.target_of(it.path) is not none
-    }
-  }
+  for it in planted { expect (catalog.target_of(it.path) is none) == it.is_private }
+
+  expected = planted[1..].filter(it => not it.is_private)
+  expect catalog.folders
+    == Set.of(expected.filter(it => it.is_folder and it.path == it.real).map(it => it.path))
+  expect Set.of(catalog.files.keys())
+    == Set.of(expected.filter(it => not it.is_folder).map(it => it.path))
 
   public = planted.filter(it => not it.is_folder and not it.is_private).map(it => it.real)
   for source, file in catalog.files {
     expect public.has(read("comic", source, file, 0, file.stat.size).utf8_lossy())
+  }
+}
+
+test "in any tree, a path through any number of links leads to its real target" (
+  steps: [Step; 16],
+  turns: [u8; 60],
+) {
+  planted = plant(steps)
+  catalog = scan_comic()
+  var way = "", reached = ""
+  for turn in turns {
+    inside = planted[1..].filter(it => tree.parent(it.path) == reached)
+    for it in inside {
+      path = tree.join(way, tree.name(it.path))
+      if it.is_private {
+        expect catalog.target_of(path) is none
+      } else if it.is_folder {
+        expect catalog.target_of(path) == :folder(it.real)
+        expect catalog.target_of("{path}/") == :folder(it.real)
+        expect catalog.target_of("{path}/gone") is none
+      } else {
+        expect catalog.target_of(path) == :file(it.path)
+        expect catalog.target_of("{path}/") is none
+      }
+    }
+
+    onward = inside.filter(it => it.is_folder and not it.is_private)
+    if onward.is_empty() { break }
+    way = tree.join(way, tree.name(pick(onward, turn).path))
+    reached = pick(onward, turn).real
   }
 }
 

@@ -1,3 +1,4 @@
+import file_details
 import html
 import system { FakeDisk }
 import unicode
@@ -295,6 +296,55 @@ test "a file that would need too many parts is refused" {
   var catalog = collection.scan("comic", Catalog {})
   catalog.files["a.png"].stat.size = 4_096 * naming.max_names + 1
   expect plan(Frozen.of(catalog), Names(small_files)) fails Refusal.too_many
+}
+
+// ## Symbolic links
+
+fn add_link(path: Str, target: Str) {
+  io.make_folders("comic")
+  file_details.make_symlink_below(io.Folder.open_to_edit("comic"), path, target)
+}
+
+test "a URL through links to folders is adjusted just as the direct one is" {
+  add_link("www", ".")
+  add_link("now", "art?")
+  page = each(
+    `<img src="@poster.png">`,
+    `<a href="@#d140">`,
+    `<a href="@index.html#d140">`,
+    `<base href="@"><a href=b/>`,
+  )
+  saved = download_to(small_files, [
+    ("art?/poster.png", poster_of(5_000)),
+    ("art?/index.html", archive_of(150)),
+    ("art?/b/c.png", "strip"),
+    ("direct.html", page.replace("@", "art%3F/")),
+    ("linked.html", page.replace("@", "{"www/".repeat(each(0, 50))}now/")),
+  ])
+  expect saved["linked.html"] == saved["direct.html"] and saved["direct.html"].contains("art_/")
+}
+
+test "a reader who has a copy of a folder keeps every name, and no longer gets the copy" {
+  var names = Names(windows)
+  before = download_with(edit names, [("NEW/a.png", "strip"), ("new/a.png", "strip")])
+  expect before.keys() == ["NEW/a.png", "new_2/a.png"]
+
+  file_details.move("comic/NEW", "elsewhere")
+  add_link("NEW", "new")
+  after = download_with(edit names, [("b.html", "<img src=NEW/a.png>")])
+  expect after == Map.of_pairs([("b.html", "<img src=new_2/a.png>"), ("new_2/a.png", "strip")])
+  expect names.path_of(Item { source: "NEW/a.png", role: :file }) == "NEW/a.png"
+}
+
+test "a symbolic link to a page is a copy, whose URLs are read from its own place" {
+  add_link("today.html", "2025/b.html")
+  saved = download_to(windows, [
+    ("2025/b.html", "<img src=a.png>"),
+    ("2025/a.png", "inner"),
+    ("A.png", "upper"),
+    ("a.png", "outer"),
+  ])
+  expect (saved["2025/b.html"], saved["today.html"]) == ("<img src=a.png>", "<img src=a_2.png>")
 }
 
 // ## Any collection
