@@ -15,11 +15,6 @@
 - **What's a "simple index page"?** A file that ends in `.html` or `.htm`. URLs in scripts, in a
   `<param>`, in separate style sheets and in `.xhtml` or `.svg` files aren't adjusted, so they break
   if their target is renamed.
-- **Should a symbolic link to a folder be a copy?** It is, and so are the links inside it. With `prev`
-  and `next` in each of twenty years' folders, the download is 20 times its size. With `first` and
-  `latest` too, the server takes minutes to start, and every `OPEN` gets `ERR too_many`. A link to a
-  folder above, such as `www -> .`, is left out, so URLs through it break. Delivering each folder
-  once, and pointing URLs there, would mend both, but would drop paths that readers already have.
 - **May a page be cut inside something hidden or folded?** It may, and then its link to the next
   sheet is hidden too. Keeping such a section whole would turn a page with a large one into parts.
 
@@ -49,7 +44,8 @@
   that a link to it fits in a page.
 - A folder's name takes at most half of the path that's left, to leave room for later files. If
   fewer than 25 bytes are left, its files go in the folder above.
-- A removed file leaves the listing, and its name is kept for its return.
+- A removed file leaves the listing, and its name is kept for its return. So does a file that's
+  private, or that was once delivered through a symbolic link to its folder.
 
 ## Links
 - Links are found in `href`, `xlink:href`, `src`, `srcset`, `poster`, `background`, `action`,
@@ -71,7 +67,8 @@
   its next sheet would lead to that site.
 
 ## The collection
-- Empty folders are delivered. A symbolic link is delivered as a copy of its target.
+- Empty folders are delivered. A symbolic link to a file is delivered as a copy, and if that's a
+  page, its URLs are read from the link's place, as on a web site.
 - A symbolic link is private if anything on its way is, even if it ends at a public file. A URL to
   something private stays as it's written, like any broken link.
 - What the server may not read is left out and logged, and so is a symbolic link that leads out of

@@ -40,6 +40,7 @@ pub data File { stat: Stat, hash: Hash, is_settled: Bool }
 // What was in the collection at one scan, by path.
 pub data Catalog {
   folders: Set<Text> = Set(),
+  folder_links: Map<Text, Text> = Map(),  // the real folder that each symbolic link leads to
   files: Map<Text, File> = Map(),
   pages: Map<Text, Frozen<Page>> = Map(),  // the files that are index pages
   left_out: Set<Text> = Set(),             // so that each is logged only once
@@ -54,17 +55,36 @@ pub fn Catalog.target_of(self, path: Str) -> Target? {
   claim if result is some(:file(source)) { @files.has(source) }
 
   if @files.has(path) { return :file(path) }
-  folder = path.trim_suffix("/")
-  if not folder.is_empty() and not @folders.has(folder) { return none }
-  for name in ["index.html", "index.htm"] {
-    if @files.position(tree.join(folder, name)) is some(at) { return :file(@files.key_at(at)) }
+  folder = @real_folder(path.trim_suffix("/"))
+    else return @file_in(try @real_folder(tree.parent(path)), tree.name(path))
+
+  @file_in(folder, "index.html") else @file_in(folder, "index.htm") else :folder(folder)
+}
+
+fn Catalog.file_in(self, folder: Str, name: Str) -> Target? {
+  from self
+
+  :file(@files.key_at(try @files.position(tree.join(folder, name))))
+}
+
+// Returns the folder that this path leads to, through any number of symbolic links.
+fn Catalog.real_folder(self, path: Str) -> Str? {
+  if path.is_empty() or @folders.has(path) { return path }
+  var reached: Str = ""
+  for name in path.split('/') {
+    step = tree.join(reached, name)
+    place: Str = @folder_links.get(step) else step
+    reached = if place.is_empty() { "" } else { @folders.key_at(try @folders.position(place)) }
   }
 
-  :folder(folder)
+  reached
 }
 
 pub fn Catalog.is_same_as(self, other: Catalog) -> Bool {
-  @folders == other.folders and @files == other.files and @left_out == other.left_out
+  @folders == other.folders
+    and @folder_links == other.folder_links
+    and @files == other.files
+    and @left_out == other.left_out
 }
 
 // Whether nobody may download this, since it or a folder above it has passwords or a history.
@@ -92,7 +112,7 @@ pub fn scan(root: Path, previous: Catalog) -> Catalog fails io.Error {
 
   top = Top(root)
   var catalog = Catalog {}
-  scan_folder(edit catalog, top, previous, "", list(root), [top.metadata("")])
+  scan_folder(edit catalog, top, previous, "", list(root))
   catalog
 }
 
@@ -111,18 +131,11 @@ fn list(path: Path) -> List<Entry> fails io.Error {
   entries
 }
 
-// `above` has this folder and those that hold it.
-fn scan_folder(
-  edit catalog: Catalog,
-  top: Top,
-  previous: Catalog,
-  folder: Str,
-  entries: [Entry],
-  above: [Metadata],
-) fails io.Error {
+fn scan_folder(edit catalog: Catalog, top: Top, previous: Catalog, folder: Str, entries: [Entry])
+    fails io.Error {
   for entry in entries {
     source = tree.join(folder, entry.name)
-    scan_entry(edit catalog, top, previous, source, entry.metadata, above) catch e {
+    scan_entry(edit catalog, top, previous, source, entry.metadata) catch e {
       // It has just been removed, it's private, or it's a symbolic link that leads out or loops.
       if e.reason is not (:missing | :denied | :invalid | :link) { fail e }
       if not previous.left_out.has(source) { Log.line("left out of the collection: {e}") }
@@ -131,26 +144,28 @@ fn scan_folder(
   }
 }
 
-fn scan_entry(
-  edit catalog: Catalog,
-  top: Top,
-  previous: Catalog,
-  source: Str,
-  listed: Metadata,
-  above: [Metadata],
-) fails io.Error {
+fn scan_entry(edit catalog: Catalog, top: Top, previous: Catalog, source: Str, listed: Metadata)
+    fails io.Error {
   if is_private(source) { fail top.private(source) }
 
-  // A device may have no symbolic links, so it gets a copy of what each one leads to.
-  found = if listed.kind is :link { top.metadata(top.real_place(source)) } else { listed }
+  // A device may have no symbolic links, so it gets a copy of the file that one leads to. A folder
+  // is only delivered at its real place.
+  var found = listed
+  if listed.kind is :link {
+    place = top.real_place(source)
+    found = top.metadata(place)
+    if found.kind is :folder {
+      catalog.folder_links[source] = place
+      return
+    }
+  }
+
   if found.kind is :folder {
-    path = top.path.inside(source) else panic("a source is made of names from listings")
-    if above.any(folder => folder.is_same_file(found)) { fail io.error(path, :invalid) }
-    entries = list(path)
+    entries = list(top.path.inside(source) else panic("a source is made of names from listings"))
     catalog.folders.add(source)
 
-    // allow(may-not-terminate): a folder is never entered inside itself, and paths have a limit.
-    scan_folder(edit catalog, top, previous, source, entries, above + [found])
+    // allow(may-not-terminate): no symbolic link is entered, and paths have a limit.
+    scan_folder(edit catalog, top, previous, source, entries)
   } else if found.kind is :file {
     if previous.files.get(source) is some(file)
         and file.stat == stat_of(found)

@@ -35,7 +35,10 @@ test "a symbolic link is followed, unless it leads out, nowhere or in a circle" 
   file_details.make_symlink("nothing", "comic/gone")
   file_details.make_symlink("loop", "comic/loop")
   file_details.make_symlink(".", "comic/top")
-  expect scan_comic().files.keys() == ["2024/a.png", "latest.png", "now/a.png"]
+  catalog = scan_comic()
+  expect catalog.files.keys() == ["2024/a.png", "latest.png"]
+  expect catalog.folder_links == Map.of_pairs([("now", "2024"), ("top", "")])
+  expect catalog.left_out.keys() == ["gone", "loop", "out", "up"]
 }
 
 test "a missing collection is a failure, and not an empty one" {

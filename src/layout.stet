@@ -420,14 +420,15 @@ fn Layout.widest_url(self, link: Link, here: Str, widest: WidestSheets) -> Text?
 }
 
 fn Layout.notice_for(self, link: Link, here: Str) -> Text? {
-  claim (result is not none) == @is_oversized(link.address.path)
-  claim if result is some(text) {
-    text.size
-      == contents.notice_size
-        + urls.link_of(here, front_path(@catalog.value, @first_names, link.address.path), "").size
+  claim match @catalog.target_of(link.address.path) {
+    some(:file(source)) if @is_oversized(source) => result is some(text)
+      and text.size
+        == contents.notice_size
+          + urls.link_of(here, front_path(@catalog.value, @first_names, source), "").size
+    else => result is none
   }
 
-  source = link.address.path
+  some(:file(source)) = @catalog.target_of(link.address.path) else return none
   if not @is_oversized(source) { return none }
   contents.notice(urls.link(here, @sheet_path(source, 1), ""))
 }

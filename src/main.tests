@@ -295,7 +295,7 @@ test "a URL through links to folders leads to the real target, and follows a lin
     write_file("comic/2026/index.html", "")
     wait(10s)
     _ = paths_for(token)
-    remove_file("comic/latest")
+    main_host().run_function(() => io.remove("comic/latest"))
     add_link("latest", "2026")
     _ = paths_for(token)
     expect is_delivered("index.html", `<img src="2025/a.png"><a href="2026/index.html">x</a>`)

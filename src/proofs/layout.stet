@@ -117,9 +117,10 @@ spec fn widest_growth(
   written = link.span.end - link.span.start
   suffix = link.address.suffix
   if link.is_notice {
-    if not is_oversized(catalog, names.device, link.address.path) { return 0 }
+    some(:file(source)) = catalog.target_of(link.address.path) else return 0
+    if not is_oversized(catalog, names.device, source) { return 0 }
     return contents.notice_size
-      + urls.link_of(here, front_path(catalog, names, link.address.path), "").size
+      + urls.link_of(here, front_path(catalog, names, source), "").size
       - written
   }
 

@@ -1,0 +1,34 @@
+#!/usr/bin/env python3
+"""Checks that symbolic links among twenty years' folders neither slow the server nor add files."""
+import os, sys, time
+
+sys.dont_write_bytecode = True
+from twenty_years import Client, Device, download, publish, start_server
+
+YEARS = range(2006, 2026)
+
+
+def main():
+    strips = {f"{year}/a.png": str(year).encode() for year in YEARS}
+    publish(strips | {"index.html": b'<img src="2006/next/next/latest/prev/a.png">'})
+    for year in YEARS:
+        for name, target in [("first", YEARS[0]), ("latest", YEARS[-1]), ("prev", year - 1), ("next", year + 1)]:
+            if target in YEARS:
+                os.symlink(f"../{target}", f"comic/{year}/{name}")
+
+    start = time.monotonic()
+    server = start_server()
+    try:
+        client = Client()
+        [token] = client.ask("NEW", "OK")
+        size, _ = client.ask(f"OPEN {token}", "OK")
+        assert time.monotonic() - start < 10
+        lines = client.fetch(int(size), lambda offset: f"LIST {offset}").decode().splitlines()
+        assert [line for line in lines if line.startswith("folder ")] == [f"folder {year}" for year in YEARS]
+        assert download(Device(), token) == strips | {"index.html": b'<img src="2024/a.png">'}
+    finally:
+        server.kill()
+
+
+if __name__ == "__main__":
+    main()
