@@ -298,6 +298,29 @@ test "a file that would need too many parts is refused" {
   expect plan(Frozen.of(catalog), Names(small_files)) fails Refusal.too_many
 }
 
+// ## Style sheets
+
+test "a style sheet's URLs are adjusted, from its own place" {
+  saved = download_to(Device(Limits { is_ascii_only: true }), [
+    ("fond-été.png", "background"),
+    ("logo.png", "logo"),
+    ("css/site.css", `@import "thème.css"; body{background:url(../fond-été.png)}`),
+    ("css/thème.css", `h1{background:url(/logo.png)}`),
+  ])
+  expect saved["css/site.css"] == `@import "theme.css"; body{background:url(../fond-ete.png)}`
+  expect saved["css/theme.css"] == `h1{background:url(../logo.png)}`
+}
+
+test "a style sheet that doesn't fit once it's adjusted is split as it was" {
+  css = `p{background:url(a.png)}`.pad_end(4_096)
+  files: List<(Str, Str)> = [("A.png", "upper"), ("a.png", "lower"), ("site.css", css)]
+  expect download_to(windows, files)["site.css"] == `p{background:url(a_2.png)}`.pad_end(4_098)
+
+  saved = download_to(small_files, files)
+  expect saved.keys() == ["A.png", "a_2.png", "site.css.html", "site.css.001"]
+  expect joined(saved, "site.css.html") == css
+}
+
 // ## Symbolic links
 
 fn add_link(path: Str, target: Str) {
