@@ -32,6 +32,7 @@ fn download_with(edit names: Names, files: [(Str, Str)]) -> Saved {
     }
 
     expect size == "{bytes.size}" and bytes.size <= names.device.max_file
+    expect hash == codec.hex(sha256.sha256(bytes)) or entry.item.role is :part(_)
     saved[path] = bytes.utf8_lossy()
   }
 
@@ -319,6 +320,98 @@ test "a style sheet that doesn't fit once it's adjusted is split as it was" {
   saved = download_to(small_files, files)
   expect saved.keys() == ["A.png", "a_2.png", "site.css.html", "site.css.001"]
   expect joined(saved, "site.css.html") == css
+}
+
+// Each has `@` for a URL.
+const style_forms: List<Text> = [
+  `a{b:url(@)}`,
+  `a{b:URL( "@" )}`,
+  `@charset "utf-8"; @import '@' print;`,
+  `a{b:image-set("@" 2x);c:"@"}`,
+  `/* url(@) */`,
+]
+
+const style_urls: List<Text> = [
+  "a.png",
+  "/art%3F/a.png",
+  "../é.png?v=1#x",
+  `\61 .png`,
+  "poster.png",
+  "/all.html#d140",
+  "/art%3F/",
+  "gone.png",
+  "#own",
+  "//a.example/a.png",
+  "data:,a",
+]
+
+test "a style sheet is adjusted just as a page's own styles are" (rules: [(u8, u8); 6]) {
+  css = rules
+    .map(((form, url)) => {
+      (before, after) = style_forms[Int(form) % style_forms.size].cut_last('@')
+      before + style_urls[Int(url) % style_urls.size] + (after else "")
+    })
+    .join("\n")
+  name = each("a.css", "B.CSS", ".css")
+  saved = download_to(Device { ..small_files, is_ascii_only: true }, [
+    ("all.html", archive_of(150)),
+    ("é.png", "accented"),
+    ("art?/A.png", "upper"),
+    ("art?/a.png", "lower"),
+    ("art?/poster.png", poster_of(5_000)),
+    ("art?/page.html", "<style>{css}</style>"),
+    ("art?/{name}", css),
+  ])
+  expect saved["art_/page.html"] == "<style>{saved["art_/{name}"]}</style>"
+}
+
+// A style sheet that imports one of the others, and is nearly as large as the device allows.
+data Importer { imports: u8, spare_room: u8 }
+
+test "however style sheets import each other, one is split only if it then wouldn't fit" (
+  importers: [Importer; 5],
+) {
+  var files = List<(Text, Text)>()
+  for i, it in importers {
+    css = "@import '././{Int(it.imports) % importers.size}.css';"
+    files.push(("{i}.css", css.pad_end(4_102 - Int(it.spare_room) % 12)))
+  }
+
+  var names = Names(small_files)
+  saved = download_with(edit names, files.map(((name, css)) => (name[..], css[..])))
+  for i, (name, css) in files {
+    imported = "{Int(importers[i].imports) % importers.size}.css"
+    adjusted =
+      css.replace("././{imported}", if saved.has(imported) { imported } else { "{imported}.html" })
+    if adjusted.size <= 4_096 {
+      expect saved[name] == adjusted and not saved.has("{name}.html")
+    } else {
+      expect joined(saved, "{name}.html") == css and not saved.has(name)
+    }
+  }
+
+  expect download_with(edit names, []) == saved
+}
+
+test "a style sheet fits even if it leads to a sheet that's only named later" {
+  css = "a\{b:url(all.html#d140)}".pad_end(each(4_094, 4_095))
+  saved = download_to(small_files, [("a.css", css), ("all.html", archive_of(150))])
+  if css.size == 4_094 {
+    expect saved["a.css"].starts_with("a\{b:url(all.3.html#d140)}")
+  } else {
+    expect joined(saved, "a.css.html") == css
+  }
+}
+
+test "a style sheet that was split before its URLs were adjusted keeps its names" {
+  var names = Names(small_files)
+  expect names.add(Item { source: "a?.css", role: :contents }, "first.html")
+  expect names.add(Item { source: "a?.css", role: :part(1) }, "first.001")
+  expect names.add(Item { source: "a?.css", role: :sheet(2) }, "first.2.html")
+  saved =
+    download_with(edit names, [("a?.css", poster_of(5_000)), ("b.html", "<link href=a%3F.css#c>")])
+  expect saved.keys() == ["first.html", "first.001", "first.002", "b.html"]
+  expect saved["b.html"] == "<link href=first.html#c>"
 }
 
 // ## Symbolic links
