@@ -13,7 +13,7 @@
 - **Which links "worked in the original"?** Those that would work if the collection were the root of
   a web site on a host that minds letter case. Every other link is left as it was written.
 - **What's a "simple index page"?** A file that ends in `.html` or `.htm`. URLs in scripts, in a
-  `<param>`, in separate style sheets and in `.xhtml` or `.svg` files aren't adjusted, so they break
+  `<param>` and in `.xhtml` or `.svg` files aren't adjusted, so they break
   if their target is renamed.
 - **May a page be cut inside something hidden or folded?** It may, and then its link to the next
   sheet is hidden too. Keeping such a section whole would turn a page with a large one into parts.
@@ -22,7 +22,8 @@
 1. Two different files never get names that my device treats as equal.
 2. A name that I was given never changes, whatever is added to the collection, and whenever the
    server or my connection stops.
-3. Every index link that worked in the original leads to the same content in my download.
+3. Every link in a page or a style sheet that worked in the original leads to the same content in my
+   download.
 4. Everything that I'm sent fits my device: its characters, its name and path lengths, and its file
    size.
 5. I get the whole collection. The parts of a split file join into the original, and a download that
@@ -50,11 +51,14 @@
 ## Links
 - Links are found in `href`, `xlink:href`, `src`, `srcset`, `poster`, `background`, `action`,
   `formaction`, an object's `data` and a refresh, and in `url()`, `@import` and `image-set()` in a
-  page's own styles. They're rewritten as relative URLs, and `<base>` is cleared.
+  page's own styles or a style sheet. They're rewritten as relative URLs, and `<base>` is cleared.
+- A page is a file that ends in `.html` or `.htm`, and a style sheet in `.css`, in any letter case.
 - A link to a folder leads to its `index.html` or `index.htm`, or else to the folder on the device.
 - A link to `#`, or to an anchor that its own page lacks, such as `#top`, stays on its sheet.
 - A page that's valid UTF-8 is read as that. Any other is read in the encoding that its `<meta>`
   declares, or else as Windows-1252, and keeps its encoding. A page in UTF-16 is delivered in UTF-8.
+- A style sheet is read likewise, by its `@charset`, and not by the encoding of a page that uses it.
+- A style sheet that's split keeps its own name in reserve, for when it fits again.
 - A split picture can't be shown, so a link to its parts is added after it, or after the link that
   it's in.
 - Each sheet repeats its page's head, if that takes at most a quarter of `max-file`. Otherwise a
@@ -68,7 +72,7 @@
 
 ## The collection
 - Empty folders are delivered. A symbolic link to a file is delivered as a copy, and if that's a
-  page, its URLs are read from the link's place, as on a web site.
+  page or a style sheet, its URLs are read from the link's place, as on a web site.
 - A symbolic link is private if anything on its way is, even if it ends at a public file. A URL to
   something private stays as it's written, like any broken link.
 - What the server may not read is left out and logged, and so is a symbolic link that leads out of

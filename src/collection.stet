@@ -42,7 +42,7 @@ pub data Catalog {
   folders: Set<Text> = Set(),
   folder_links: Map<Text, Text> = Map(),  // the real folder that each symbolic link leads to
   files: Map<Text, File> = Map(),
-  pages: Map<Text, Frozen<Page>> = Map(),  // the files that are index pages
+  pages: Map<Text, Frozen<Page>> = Map(),  // the files that are index pages or style sheets
   left_out: Set<Text> = Set(),             // so that each is logged only once
 }
 

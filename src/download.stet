@@ -101,10 +101,11 @@ spec fn Entry.has_byte(self, source: Text, offset: Int) -> Bool {
   @item.source == source and @origin is :disk(start) and start <= offset < start + @size
 }
 
-// **No byte is lost.** Each byte of a file that isn't a page is in one of the listed files.
+// **No byte is lost.** Each byte of a file that isn't a page, or of a style sheet that's split, is
+// in one of the listed files.
 pub proof fn no_byte_is_missing(download: Download, source: Text, offset: Int) {
   require download.layout.catalog.files.get(source) is some(file) and 0 <= offset < file.stat.size
-  require not download.layout.catalog.pages.has(source)
+  require not download.layout.catalog.pages.has(source) or download.layout.is_oversized(source)
   claim any _, entry in download.entries { entry.has_byte(source, offset) }
 
   fitted = download.layout

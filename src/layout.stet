@@ -16,26 +16,63 @@ import ./urls { Address }
 pub type Layout {
   pub readonly catalog: Frozen<Catalog>,
   pub readonly names: Names,
+  oversized: Oversized,
   paged: Map<Text, Paged> = Map(),  // each file that isn't delivered just as it is
   first_names: ProofOnly<Names>,    // those that there were before any file was cut or split
 }
-  claim every source, paged in @paged { paged.suits(@catalog.value, @names.device, source) }
-  claim every source, paged in @paged { paged.has_room(@catalog.value, @first_names, source) }
-  claim @names.keeps(@first_names) and adds_only_pieces(@catalog.value, @first_names, @names)
+  claim is_rightly_oversized(@catalog.value, @names.device, @oversized)
+  claim every source, paged in @paged {
+    paged.suits(@catalog.value, @oversized, @names.device, source)
+  }
+  claim every source, paged in @paged {
+    paged.has_room(@catalog.value, @oversized, @first_names, source)
+  }
+  claim @names.keeps(@first_names)
+    and adds_only_pieces(@catalog.value, @oversized, @first_names, @names)
+
+// The files that are split into parts, and whose links lead to a contents page with a name of its
+// own.
+type Oversized = Set<Text>
+
+// A file that isn't a page is oversized just if it's over the limit. Of the pages, only a style
+// sheet can be.
+spec fn is_rightly_oversized(catalog: Catalog, device: Device, oversized: Oversized) -> Bool {
+  (every source in oversized { catalog.files.has(source) or catalog.pages.has(source) })
+    and every source, file in catalog.files {
+      if catalog.pages.has(source) {
+        not oversized.has(source) or pages.is_style_sheet(source)
+      } else {
+        oversized.has(source) == (file.stat.size > device.max_file)
+      }
+    }
+}
+
+// Whether this is a page that keeps its name, and whose links are adjusted.
+fn is_adjusted(catalog: Catalog, oversized: Oversized, source: Str) -> Bool {
+  catalog.pages.has(source) and not oversized.has(source)
+}
 
 // The sheets are the file's own, or if it has parts, those of its contents page.
 data Paged { sheets: Sheets, part_count: Size = 0, cut_for: ProofOnly<WidestSheets> }
 
 // A file that has sheets is either split into all of its parts, or is a page that has its own.
-spec fn Paged.suits(self, catalog: Catalog, device: Device, source: Str) -> Bool {
+spec fn Paged.suits(
+  self,
+  catalog: Catalog,
+  oversized: Oversized,
+  device: Device,
+  source: Str,
+) -> Bool {
   file = catalog.files.get(source) else return false
   if @part_count == 0
+      and not oversized.has(source)
       and catalog.pages.get(source) is some(page)
       and identical(@sheets.page, page) {
     return true
   }
 
-  (catalog.pages.has(source) or (@sheets.page.links.is_empty() and @sheets.page.anchors.is_empty()))
+  (is_adjusted(catalog, oversized, source)
+      or (@sheets.page.links.is_empty() and @sheets.page.anchors.is_empty()))
     and file.stat.size >= 0
     and @part_count == parts.count(file.stat.size, device.max_file)
 }
@@ -53,15 +90,83 @@ pub fn Layout.new(take catalog: Frozen<Catalog>, take names: Names) -> Layout fa
     identical(result.catalog, catalog) and result.is_complete() and result.is_settled()
   }
 
+  var oversized = large_files(catalog.value, names.device)
+
+  // Whether a style sheet fits depends on the names that it leads to. Splitting it changes the
+  // links to it, and so may make another too large.
+  loop {
+    invariant names.keeps(old names)
+      and is_rightly_oversized(catalog.value, names.device, oversized)
+
+    var layout = Layout.with_fronts(catalog, names, oversized)
+    if layout.unfit_styles().is_empty() {
+      layout.split_files()
+      if layout.fit_pages() { return layout }
+    }
+
+    oversized.extend(layout.unfit_styles())
+    names = take layout.names
+  }
+}
+
+fn large_files(catalog: Catalog, device: Device) -> Oversized {
+  claim is_rightly_oversized(catalog, device, result)
+
+  var large = Oversized()
+  for source, file in catalog.files {
+    invariant every it: Text {
+      large.has(it)
+        == (not _rest.has(it)
+          and not catalog.pages.has(it)
+          and catalog.files.get(it) is some(seen)
+          and seen.stat.size > device.max_file)
+    }
+
+    if file.stat.size > device.max_file and not catalog.pages.has(source) { large.add(source) }
+  }
+
+  large
+}
+
+// Names each folder, and whatever a link to each file will open.
+fn Layout.with_fronts(
+  take catalog: Frozen<Catalog>,
+  take names: Names,
+  take oversized: Oversized,
+) -> Layout fails Refusal {
+  proved require is_rightly_oversized(catalog.value, names.device, oversized)
+  claim if succeeds {
+    result.names.keeps(old names)
+      and identical(result.catalog, catalog)
+      and identical(result.oversized, oversized)
+      and result.paged.is_empty()
+  }
+
   var items = List<Item>()
   for source in catalog.folders { items.push(Item { source, role: :folder }) }
-  for source, _ in catalog.files { items.push(front_item(catalog.value, names.device, source)) }
+  for source, _ in catalog.files { items.push(front_item(oversized, source)) }
   naming.name_all(edit names, items)
+  Layout { catalog, oversized, first_names: proof_only(names), names }
+}
 
-  var layout = Layout { catalog, first_names: proof_only(names), names }
-  layout.split_files()
-  layout.fit_pages()
-  layout
+// Returns the style sheets that are too large once they're adjusted, and haven't been split.
+fn Layout.unfit_styles(self) -> List<Text> {
+  claim every source in result { @catalog.pages.has(source) and pages.is_style_sheet(source) }
+
+  widest = widest_sheets(@catalog.value, @oversized, @names)
+  var unfit = List<Text>()
+  for source, page in @catalog.pages {
+    invariant every it in unfit { @catalog.pages.has(it) and pages.is_style_sheet(it) }
+
+    if not pages.is_style_sheet(source) or @is_oversized(source) { continue }
+    here = @sheet_path(source, 1)
+    if page.size_of(page.whole(), link => @widest_url(link, here, widest))
+        > @names.device.max_file {
+      unfit.push(source)
+    }
+  }
+
+  unfit
 }
 
 // Whether each file that can't be delivered just as it is has been given sheets.
@@ -74,20 +179,15 @@ pub spec fn Layout.is_complete(self) -> Bool {
 // Whether each page was cut with room for links to the widest sheets that there now are.
 pub spec fn Layout.is_settled(self) -> Bool {
   every source, _ in @catalog.pages {
-    @paged.get(source) is some(paged) and are_widest(@catalog.value, @names, paged.cut_for)
+    @is_oversized(source)
+      or (@paged.get(source) is some(paged)
+        and are_widest(@catalog.value, @oversized, @names, paged.cut_for))
   }
 }
 
-// Whether this is a file that's too large for the device, and isn't a page.
-fn is_oversized(catalog: Catalog, device: Device, source: Str) -> Bool {
-  catalog.files.get(source) is some(file)
-    and file.stat.size > device.max_file
-    and not catalog.pages.has(source)
-}
+pub fn Layout.is_oversized(self, source: Str) -> Bool { @oversized.has(source) }
 
-fn Layout.is_oversized(self, source: Str) -> Bool {
-  is_oversized(@catalog.value, @names.device, source)
-}
+fn Layout.is_adjusted(self, source: Str) -> Bool { is_adjusted(@catalog.value, @oversized, source) }
 
 fn Layout.split_files(edit self) fails Refusal {
   claim @names.keeps(old @names)
@@ -105,7 +205,7 @@ fn Layout.split_files(edit self) fails Refusal {
 }
 
 fn Layout.split(edit self, source: Str, links: [Address], widest: WidestSheets) fails Refusal {
-  proved require @catalog.pages.has(source) or links.is_empty()
+  proved require @is_adjusted(source) or links.is_empty()
   claim @names.keeps(old @names)
   claim if succeeds { @has_recut(old self, source, widest) }
 
@@ -122,44 +222,54 @@ fn Layout.split(edit self, source: Str, links: [Address], widest: WidestSheets) 
 
 // A link to an anchor goes to the sheet that has it. So where one page is cut depends on the names
 // of other pages' sheets, which are only chosen as those are cut. Each round leaves room for the
-// widest names so far, and the last is the one that chose none wider.
-fn Layout.fit_pages(edit self) fails Refusal {
+// widest names so far, and the last is the one that chose none wider. Returns false if those names
+// make a style sheet too large.
+fn Layout.fit_pages(edit self) -> Bool fails Refusal {
   claim @names.keeps(old @names)
-  claim if succeeds {
+  claim if succeeds and result {
     every source: Text {
-      @paged.has(source) == ((old @paged).has(source) or @catalog.pages.has(source))
+      @paged.has(source) == ((old @paged).has(source) or @is_adjusted(source))
     }
   }
 
-  claim if succeeds { @is_settled() }
+  claim if succeeds and result { @is_settled() }
 
   catalog = copy @catalog
   loop {
-    widest = widest_sheets(catalog.value, @names)
+    invariant every it: Text { @is_adjusted(it) or @paged.has(it) == (old @paged).has(it) }
+
+    widest = widest_sheets(catalog.value, @oversized, @names)
     for source, page in catalog.pages {
+      invariant every it: Text { @is_adjusted(it) or @paged.has(it) == (old @paged).has(it) }
       invariant every done, _ in catalog.pages {
-        _rest.has(done) or (@paged.get(done) is some(paged) and identical(paged.cut_for, widest))
+        _rest.has(done)
+          or @is_oversized(done)
+          or (@paged.get(done) is some(paged) and identical(paged.cut_for, widest))
       }
 
-      @fit_page(source, page, widest)
+      if not @is_oversized(source) { @fit_page(source, page, widest) }
     }
 
-    if widest_sheets(catalog.value, @names) == widest { return }
+    if widest_sheets(catalog.value, @oversized, @names) == widest { return true }
+    if not @unfit_styles().is_empty() { return false }
   }
 }
 
-fn widest_sheets(catalog: Catalog, names: Names) -> WidestSheets {
-  claim are_widest(catalog, names, result)
+fn widest_sheets(catalog: Catalog, oversized: Oversized, names: Names) -> WidestSheets {
+  claim are_widest(catalog, oversized, names, result)
 
   proof paths_are_plain(names)
   var widest = WidestSheets()
   for item, path in names.paths {
-    invariant every source, wide in widest { is_as_wide_as_front(catalog, names, source, wide) }
-    invariant every done, its_path in names.paths {
-      _rest.has(done) or is_covered(catalog, widest, done, its_path)
+    invariant every source, wide in widest {
+      is_as_wide_as_front(catalog, oversized, names, source, wide)
     }
 
-    if item.role is not :sheet(_) or not catalog.pages.has(item.source) { continue }
+    invariant every done, its_path in names.paths {
+      _rest.has(done) or is_covered(catalog, oversized, widest, done, its_path)
+    }
+
+    if item.role is not :sheet(_) or not is_adjusted(catalog, oversized, item.source) { continue }
     edit so_far =
       widest.get_or_insert(item.source, names.path_of(Item { source: item.source, role: :file }))
     if name_width(path) > name_width(so_far) { so_far = path }
@@ -176,7 +286,7 @@ fn name_width(path: Str) -> Int {
 
 fn Layout.fit_page(edit self, source: Str, page: Frozen<Page>, widest: WidestSheets) fails Refusal {
   require @catalog.files.has(source)
-  proved require identical(@catalog.pages.get(source), some(page))
+  proved require identical(@catalog.pages.get(source), some(page)) and not @is_oversized(source)
   claim @names.keeps(old @names)
   claim if succeeds { @has_recut(old self, source, widest) }
 
@@ -198,9 +308,10 @@ fn Layout.cut(self, source: Str, take page: Frozen<Page>, widest: WidestSheets) 
       and leaves_room(
         cut,
         @catalog.value,
+        @oversized,
         @first_names,
         widest,
-        front_path(@catalog.value, @first_names, source),
+        front_path(@oversized, @first_names, source),
       )
   }
 
@@ -211,14 +322,14 @@ fn Layout.cut(self, source: Str, take page: Frozen<Page>, widest: WidestSheets) 
     cut,
     @names.device.max_file,
     link => link.growth(@widest_url(link, here, widest)),
-    link => widest_growth(@catalog.value, @first_names, widest, here, link),
+    link => widest_growth(@catalog.value, @oversized, @first_names, widest, here, link),
   )
   cut
 }
 
 fn Layout.add(edit self, source: Str, take paged: Paged) fails Refusal {
-  proved require paged.suits(@catalog.value, @names.device, source)
-  proved require paged.has_room(@catalog.value, @first_names, source)
+  proved require paged.suits(@catalog.value, @oversized, @names.device, source)
+  proved require paged.has_room(@catalog.value, @oversized, @first_names, source)
   claim @names.keeps(old @names)
   claim if succeeds { @has_recut(old self, source, paged.cut_for) }
 
@@ -232,11 +343,11 @@ fn Layout.add(edit self, source: Str, take paged: Paged) fails Refusal {
 // For a file that's delivered just as it is, sheet 1 is the file itself.
 fn Layout.sheet_item(self, source: Str, number: Int) -> Item {
   if number > 1 { return Item { source, role: :sheet(number) } }
-  front_item(@catalog.value, @names.device, source)
+  front_item(@oversized, source)
 }
 
-fn front_item(catalog: Catalog, device: Device, source: Str) -> Item {
-  Item { source, role: if is_oversized(catalog, device, source) { :contents } else { :file } }
+fn front_item(oversized: Oversized, source: Str) -> Item {
+  Item { source, role: if oversized.has(source) { :contents } else { :file } }
 }
 
 fn part_items(source: Str, count: Int) -> List<Item> {
@@ -349,14 +460,14 @@ fn Layout.url_for(self, link: Link, here: Sheet) -> Text? {
     }
   }
 
-  claim if @has_sheet(here) and @is_settled() and @catalog.pages.has(here.source) {
+  claim if @has_sheet(here) and @is_settled() and @is_adjusted(here.source) {
     link.growth(result) <= @most_growth(@widest_for(here.source), here.source, link)
   }
 
-  proof homes_are_kept(@catalog.value, @first_names, @names)
+  proof homes_are_kept(@catalog.value, @oversized, @first_names, @names)
   proof paths_are_plain(@names)
   prove if @has_sheet(here) and @catalog.files.has(here.source) {
-    tree.parent(here.path) == tree.parent(front_path(@catalog.value, @first_names, here.source))
+    tree.parent(here.path) == tree.parent(front_path(@oversized, @first_names, here.source))
   }
 
   if link.is_notice { return @notice_for(link, here.path) }
@@ -405,9 +516,10 @@ spec fn folder_path(names: Names, source: Str) -> [u8] {
 
 // Returns a URL that's as long as any that `url_for` may give, whichever sheets the link joins.
 fn Layout.widest_url(self, link: Link, here: Str, widest: WidestSheets) -> Text? {
-  claim link.growth(result) == widest_growth(@catalog.value, @first_names, widest, here, link)
+  claim link.growth(result)
+    == widest_growth(@catalog.value, @oversized, @first_names, widest, here, link)
 
-  proof homes_are_kept(@catalog.value, @first_names, @names)
+  proof homes_are_kept(@catalog.value, @oversized, @first_names, @names)
   if link.is_notice { return @notice_for(link, here) }
   target = try @catalog.target_of(link.address.path)
   if target is :file(source)
@@ -424,7 +536,7 @@ fn Layout.notice_for(self, link: Link, here: Str) -> Text? {
     some(:file(source)) if @is_oversized(source) => result is some(text)
       and text.size
         == contents.notice_size
-          + urls.link_of(here, front_path(@catalog.value, @first_names, source), "").size
+          + urls.link_of(here, front_path(@oversized, @first_names, source), "").size
     else => result is none
   }
 

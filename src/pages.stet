@@ -1,5 +1,6 @@
 // Finds the links in an index page, and the places where it could be cut. It works on the page's
-// bytes, so that everything else can be delivered just as it is, in whatever encoding it has.
+// bytes, so that everything else can be delivered just as it is, in whatever encoding it has. A
+// style sheet is a page too, with links but no place to cut it.
 part proofs/pages
 
 import html
@@ -42,8 +43,11 @@ fn are_in_order(links: [Link], page_size: Size) -> Bool {
 }
 
 pub fn is_page(path: Str) -> Bool {
-  spelling.split_extension(tree.name(path)).1.lower_ascii() is ".html" | ".htm"
+  is_style_sheet(path)
+    or spelling.split_extension(tree.name(path)).1.lower_ascii() is ".html" | ".htm"
 }
+
+pub fn is_style_sheet(path: Str) -> Bool { path.bytes.last_items(4).equals_no_case_ascii(".css") }
 
 // Appends some of the page to `out`. Each link is replaced by what `adjust` returns, if anything.
 pub fn Page.write(self, edit out: List<u8>, span: Span, adjust: fn(Link) -> Text?) {
@@ -152,6 +156,26 @@ type Findings {
 }
 
 pub fn parse(path: Str, take file: List<u8>) -> Page {
+  if is_style_sheet(path) { parse_css(path, file) } else { parse_html(path, file) }
+}
+
+fn parse_css(path: Str, take bytes: List<u8>) -> Page {
+  var found = Findings { is_utf8: bytes.utf8() is not none }
+  if bytes.strip_prefix("@charset \"") is some(rest) {
+    found.declare_charset(concat(["<meta charset=\"", rest.cut('"').0, "\">"]))
+  }
+
+  whole = Span { start: 0, end: bytes.size }
+  found.add_urls(
+    bytes,
+    Written { span: whole, has_references: false, is_css: true },
+    embedded.in_css,
+  )
+  links = found.links(path, path, bytes)
+  Page { bytes, links, anchors: Map(), breaks: [], body_start: 0, is_utf8: found.is_utf8 }
+}
+
+fn parse_html(path: Str, take file: List<u8>) -> Page {
   bytes = from_utf16(file) else file
   var found = Findings { is_utf8: bytes.utf8() is not none }, at = 0
   while at < bytes.size {

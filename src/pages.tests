@@ -101,6 +101,12 @@ test "in any encoding, however it's declared, a link has the same path and ancho
   expect page.anchors.get(word) == start.size
 }
 
+test "a style sheet's URL is read in the encoding that it declares" {
+  (label, word, bytes) = encoded_words[each(0..encoded_words.size)]
+  style = parse("a.css", concat(["@charset \"{label}\"; a\{b:url(", bytes, ".png)}"]))
+  expect style.links.map(link => link.address.path) == ["{word}.png"]
+}
+
 test "a page that's all UTF-8 is read as that, whatever it declares" {
   expect links_in("<meta charset=windows-1251><a href=кот>") == ["кот -> 2004/кот"]
 
