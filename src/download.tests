@@ -322,6 +322,18 @@ test "a style sheet that doesn't fit once it's adjusted is split as it was" {
   expect joined(saved, "site.css.html") == css
 }
 
+test "the spaces after a URL in a style, and its query and fragment, stay as they are" {
+  css = "a\{b:url( a.svg?v=1&w=2#c&d\r\n)}"
+  saved = download_to(windows, [
+    ("A.svg", ""),
+    ("a.svg", ""),
+    ("b.css", css),
+    ("c.html", "<style>{css}</style>"),
+  ])
+  expect saved["b.css"] == css.replace("a.svg", "a_2.svg")
+  expect saved["c.html"] == "<style>{saved["b.css"]}</style>"
+}
+
 // Each has `@` for a URL.
 const style_forms: List<Text> = [
   `a{b:url(@)}`,
