@@ -181,6 +181,7 @@ const css_holders: List<Text> = [`<p style="%">`, `<style>%</style>`, `<svg><sty
 const css_forms: List<Text> = [
   `a: url(%)`,
   `a: URL( '%' )`,
+  "a: url(\t% \r\n)",
   `/* url( ' */ a: url("%")`,
   `a: "url(\""; b: url(%); c: "d"`,
   `@import '%' print; a: "b"`,
@@ -248,6 +249,16 @@ test "each link that's planted in a page is found, and replacing it disturbs not
   var adjusted = List<u8>()
   page.write(edit adjusted, page.whole(), _ => "new")
   expect adjusted.utf8_lossy() == links.map(link => link.html("new")).join("")
+}
+
+test "wherever a link is planted, it has the same fragment once it's adjusted" (
+  links: List<Planted>,
+) {
+  page = parse("a.html", links.map(link => link.html("a#b&amp;c")).join("").into_bytes())
+  var adjusted = List<u8>()
+  page.write(edit adjusted, page.whole(), link => "new{link.address.suffix}")
+  found = parse("a.html", adjusted).links
+  expect found.size == links.size and found.all(link => link.address.fragment == "b&amp;c")
 }
 
 // ## Anchors
