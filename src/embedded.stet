@@ -73,7 +73,7 @@ pub fn in_css(css: [u8]) -> List<Span> {
       start = css.skip(at + "url(".size, spaces)
       url = match css.get(start) {
         some(quote) if quote is '"' | '\'' => css_text(css, start + 1, quote)
-        else => css_text(css, start, ')')
+        else => without_last_spaces(css, css_text(css, start, ')'))
       }
 
       urls.push(url)
@@ -99,6 +99,14 @@ fn css_text(css: [u8], start: Size, closer: u8) -> Span {
   }
 
   Span { start, end: min(end, css.size) }
+}
+
+// A space after a backslash is part of the URL.
+fn without_last_spaces(css: [u8], url: Span) -> Span {
+  var end = url.end
+  while end > url.start and spaces.has(css[end - 1]) and css[end - 2] != '\\' { end -= 1 }
+
+  Span { start: url.start, end }
 }
 
 // Decodes escapes such as `\(` and `\e9 `.

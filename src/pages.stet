@@ -378,7 +378,7 @@ fn Findings.links(self, path: Str, base: Str, bytes: [u8]) -> List<Link> {
 
     // In CSS, that's a part of the same page, whatever the base.
     if url.is_css and text.starts_with("#") { continue }
-    address = urls.resolve(base, text) else continue
+    address = urls.resolve(base, text, url.has_references) else continue
     links.push(Link { span: url.span, address })
   }
 

@@ -15,21 +15,23 @@ const suffix_characters =
 // Where a link leads in the collection.
 pub data Address {
   path: Text,              // It ends in a slash if it was written as a folder's.
-  suffix: Text = "",       // the query and the fragment, ready to be written in a page
+  suffix: Text = "",       // the query and the fragment, ready to be written back
   fragment: Text? = none,  // with its escapes decoded
 } where suffix.is_empty() or suffix[0] == '?' or (suffix[0] == '#' and fragment is not none)
 
-// Resolves a URL from the page at `base`. Returns none if it leads to another site.
-pub fn resolve(base: Str, url: Str) -> Address? {
+// Resolves a URL from the page at `base`. Returns none if it leads to another site. A URL
+// `has_references` if it's written where `&amp;` stands for `&`.
+pub fn resolve(base: Str, url: Str, has_references: Bool = true) -> Address? {
   cleaned = url.trim().replace("\t", "").replace("\n", "").replace("\r", "")
   (before_fragment, fragment) = cleaned.cut('#')
   written_path = before_fragment.cut('?').0
   path = written_path.replace("\\", "/")
   if path.starts_with("//") or has_scheme(path) { return none }
 
+  suffix = cleaned[written_path.size..].percent_encode(suffix_characters)
   Address {
     path: if path.is_empty() { base } else { follow(base, decode(path)) },
-    suffix: cleaned[written_path.size..].percent_encode(suffix_characters).replace("&", "&amp;"),
+    suffix: if has_references { suffix.replace("&", "&amp;") } else { suffix },
     fragment: fragment.map(text => decode(text)),
   }
 }
