@@ -58,6 +58,7 @@
 - A page that's valid UTF-8 is read as that. Any other is read in the encoding that its `<meta>`
   declares, or else as Windows-1252, and keeps its encoding. A page in UTF-16 is delivered in UTF-8.
 - A style sheet is read likewise, by its `@charset`, and not by the encoding of a page that uses it.
+  One in UTF-16 stays in UTF-16.
 - A style sheet that's split keeps its own name in reserve, for when it fits again.
 - A split picture can't be shown, so a link to its parts is added after it, or after the link that
   it's in.

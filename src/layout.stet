@@ -461,7 +461,7 @@ fn Layout.url_for(self, link: Link, here: Sheet) -> Text? {
   }
 
   claim if @has_sheet(here) and @is_settled() and @is_adjusted(here.source) {
-    link.growth(result) <= @most_growth(@widest_for(here.source), here.source, link)
+    @has_room_for(result, here.source, link)
   }
 
   proof homes_are_kept(@catalog.value, @oversized, @first_names, @names)
@@ -475,20 +475,24 @@ fn Layout.url_for(self, link: Link, here: Sheet) -> Text? {
   proof folders_are_plain(@names, target)
   if target is :file(source) and link.address.fragment is some(anchor) {
     if @paged.get(source)?.sheets.number_with(anchor) is some(number) {
-      proof widest_is_longest(self, here, @sheet_item(source, number))
+      prove @is_adjusted(source)
+      proof anchor_has_room(self, here, link, source, number)
       return urls.link(here.path, @sheet_path(source, number), link.address.suffix)
     }
 
-    proof widest_is_longest(
+    proof anchor_has_room(
       self,
       here,
-      @sheet_item(source, if source == here.source { here.number } else { 1 }),
+      link,
+      source,
+      if source == here.source { here.number } else { 1 },
     )
 
     // A fragment such as `#top` stays on its own sheet.
     if source == here.source { return urls.link(here.path, here.path, link.address.suffix) }
   }
 
+  proof front_has_room(self, here, link, target)
   urls.link(here.path, @front_of(target), link.address.suffix)
 }
 
@@ -516,8 +520,7 @@ spec fn folder_path(names: Names, source: Str) -> [u8] {
 
 // Returns a URL that's as long as any that `url_for` may give, whichever sheets the link joins.
 fn Layout.widest_url(self, link: Link, here: Str, widest: WidestSheets) -> Text? {
-  claim link.growth(result)
-    == widest_growth(@catalog.value, @oversized, @first_names, widest, here, link)
+  claim result?.size == widest_size(@catalog.value, @oversized, @first_names, widest, here, link)
 
   proof homes_are_kept(@catalog.value, @oversized, @first_names, @names)
   if link.is_notice { return @notice_for(link, here) }

@@ -20,7 +20,10 @@ const text_break_spacing = 256  // Long text may be cut at a space after about t
 pub data Span { start: Size, end: Size }
 
 // A notice has an empty span after a picture, for use if the picture can't be shown.
-pub data Link { span: Span, address: Address, is_notice: Bool = false }
+pub data Link { span: Span, address: Address, is_notice: Bool = false, units: Units = :bytes }
+
+// How a link's characters are written. Only a style sheet stays in UTF-16.
+pub type Units = bytes | utf16_be | utf16_le
 
 pub data Page {
   bytes: List<u8>,
@@ -73,11 +76,32 @@ pub fn Page.write(self, edit out: List<u8>, span: Span, adjust: fn(Link) -> Text
 
     url = link.url_from(adjust) else continue
     out.extend(@bytes[at..link.span.start])
-    out.extend(url)
+    link.units.write(edit out, url)
     at = link.span.end
   }
 
   out.extend(@bytes[at..span.end])
+}
+
+// An adjusted URL is all ASCII, so each of its bytes is a character.
+fn Units.write(self, edit out: List<u8>, url: [u8]) {
+  claim out == old out + @spelled(url)
+  claim out.size == old out.size + @size_of(url.size)
+
+  if self is :bytes { return out.extend(url) }
+  for done, c in url {
+    invariant out == old out + @spelled(url[..done]) and out.size == old out.size + 2 * done
+
+    out.extend(if self is :utf16_be { [0, c] } else { [c, 0] })
+  }
+}
+
+spec fn Units.spelled(self, url: [u8]) -> [u8] {
+  match self {
+    :bytes => url
+    :utf16_be => url.flat_map(c => [0, c])
+    :utf16_le => url.flat_map(c => [c, 0])
+  }
 }
 
 // This stretch of the page, with each of its links replaced by what `adjust` returns, if anything.
@@ -90,7 +114,9 @@ spec fn Page.replaced(self, start: Int, end: Int, links: [Link], texts: [Text?])
   last = links.size - 1
   url = texts.get(last) else none
   if url is some(text) {
-    @replaced(start, link.span.start, links[..last], texts) + text + @between(link.span.end, end)
+    @replaced(start, link.span.start, links[..last], texts)
+      + link.units.spelled(text)
+      + @between(link.span.end, end)
   } else {
     @replaced(start, end, links[..last], texts)
   }
@@ -107,7 +133,10 @@ pub fn Page.size_of(self, span: Span, adjust: fn(Link) -> Text?) -> Int {
 
   var size = span.end - span.start
   for link in @links_in(span) {
-    if link.url_from(adjust) is some(url) { size += url.size - (link.span.end - link.span.start) }
+    if link.url_from(adjust) is some(url) {
+      size += (if link.units is :bytes { url.size } else { 2 * url.size })
+        - (link.span.end - link.span.start)
+    }
   }
 
   size
@@ -160,19 +189,41 @@ pub fn parse(path: Str, take file: List<u8>) -> Page {
 }
 
 fn parse_css(path: Str, take bytes: List<u8>) -> Page {
-  var found = Findings { is_utf8: bytes.utf8() is not none }
-  if bytes.strip_prefix("@charset \"") is some(rest) {
+  links = if from_utf16(bytes) is some(css) {
+    utf16_css_links(path, css, units_of(bytes))
+  } else {
+    css_links(path, bytes)
+  }
+
+  is_utf8 = bytes.utf8() is not none
+  Page { bytes, links, anchors: Map(), breaks: [], body_start: 0, is_utf8 }
+}
+
+fn css_links(path: Str, css: [u8]) -> List<Link> {
+  var found = Findings { is_utf8: css.utf8() is not none }
+  if css.strip_prefix("@charset \"") is some(rest) {
     found.declare_charset(concat(["<meta charset=\"", rest.cut('"').0, "\">"]))
   }
 
-  whole = Span { start: 0, end: bytes.size }
-  found.add_urls(
-    bytes,
-    Written { span: whole, has_references: false, is_css: true },
-    embedded.in_css,
-  )
-  links = found.links(path, path, bytes)
-  Page { bytes, links, anchors: Map(), breaks: [], body_start: 0, is_utf8: found.is_utf8 }
+  whole = Written { span: Span { start: 0, end: css.size }, has_references: false, is_css: true }
+  found.add_urls(css, whole, embedded.in_css)
+  found.links(path, path, css)
+}
+
+// Finds the links in `css`, which is a copy in UTF-8, and returns where each is in the original.
+fn utf16_css_links(path: Str, css: [u8], units: Units) -> List<Link> {
+  var origins = List<Size>(), at: Size = 0
+  for c in css.utf8_lossy().chars {
+    origins.grow_by(c.utf8_size(), at)
+    at += if Int(c) > 0xffff { 4 } else { 2 }
+  }
+
+  origins.push(at)
+  css_links(path, css).map(link => Link {
+    ..link,
+    span: Span { start: origins[link.span.start], end: origins[link.span.end] },
+    units,
+  })
 }
 
 fn parse_html(path: Str, take file: List<u8>) -> Page {
@@ -206,13 +257,24 @@ fn parse_html(path: Str, take file: List<u8>) -> Page {
   }
 }
 
+fn units_of(file: [u8]) -> Units {
+  if file.be16(0) == 0xfeff {
+    :utf16_be
+  } else if file.le16(0) == 0xfeff {
+    :utf16_le
+  } else {
+    :bytes
+  }
+}
+
 // UTF-16 is the one encoding that doesn't write tags in ASCII. The byte order mark is converted
 // too, so a browser will take the result for UTF-8, whatever the page says.
 fn from_utf16(file: [u8]) -> List<u8>? {
-  is_big_endian = file.be16(0) == 0xfeff
-  if not is_big_endian and file.le16(0) != 0xfeff { return none }
-  units = file.chunks(2).filter_map(pair => if is_big_endian { pair.be16(0) } else { pair.le16(0) })
-  Text.from_utf16(units).into_bytes()
+  units = units_of(file)
+  if units is :bytes { return none }
+  codes =
+    file.chunks(2).filter_map(pair => if units is :utf16_be { pair.be16(0) } else { pair.le16(0) })
+  Text.from_utf16(codes).into_bytes()
 }
 
 fn Findings.read_text(edit self, bytes: [u8], start: Size) -> Size {

@@ -62,10 +62,7 @@ test "a base applies to every link, and is itself a link to the page" {
 test "a page may be in Windows-1252 or UTF-16" {
   expect links_in(concat(["<a href=", [0xe9, 0x92], ">"])) == ["\u{fffd} -> 2004/é’"]
 
-  is_big_endian = each(true, false)
-  utf16 = "\u{feff}<a href=é>".to_utf16()
-    .flat_map(unit => copy (if is_big_endian { unit.be_bytes() } else { unit.le_bytes() })[..])
-  expect links_in(utf16) == ["é -> 2004/é"]
+  expect links_in(in_utf16("<a href=é>", each(true, false))) == ["é -> 2004/é"]
 }
 
 test "a link is read in the encoding that its page declares" {
@@ -105,6 +102,30 @@ test "a style sheet's URL is read in the encoding that it declares" {
   (label, word, bytes) = encoded_words[each(0..encoded_words.size)]
   style = parse("a.css", concat(["@charset \"{label}\"; a\{b:url(", bytes, ".png)}"]))
   expect style.links.map(link => link.address.path) == ["{word}.png"]
+}
+
+fn in_utf16(text: Str, is_big_endian: Bool) -> List<u8> {
+  "\u{feff}{text}".to_utf16()
+    .flat_map(unit => copy (if is_big_endian { unit.be_bytes() } else { unit.le_bytes() })[..])
+}
+
+test "a style sheet in UTF-16 is adjusted, and stays in UTF-16" {
+  is_big_endian = each(true, false)
+  css = `/* 猫 🐈 */ @import "%"; a{b:url(%)} c{d:url(%`
+  style = parse("a.css", in_utf16(css.replace("%", "é🐈.png"), is_big_endian))
+  expect style.links.size == 3 and style.links.all(link => link.address.path == "é🐈.png")
+
+  var adjusted = List<u8>()
+  style.write(edit adjusted, style.whole(), _ => "new")
+  expect adjusted == in_utf16(css.replace("%", "new"), is_big_endian)
+  expect adjusted.size == style.size_of(style.whole(), _ => "new")
+}
+
+test "any bytes can be read as a style sheet" (picks: List<u8>, tail: List<u8>) {
+  css = picks.map(n => scraps[Int(n) % scraps.size]).join("")
+  file = concat([each(copy css.bytes, in_utf16(css, true), in_utf16(css, false)), tail])
+  style = parse("a.css", file)
+  expect style.bytes == file and style.breaks.is_empty()
 }
 
 test "a page that's all UTF-8 is read as that, whatever it declares" {

@@ -122,6 +122,70 @@ proof fn widest_is_longest(layout: Layout, here: Sheet, item: Item) {
   }
 }
 
+// A link with a fragment has room, whichever sheet of its target it leads to.
+proof fn anchor_has_room(layout: Layout, here: Sheet, link: Link, source: Str, number: Int) {
+  spec widest = layout.widest_for(here.source)
+  spec front = front_path(layout.oversized, layout.first_names, here.source)
+  spec item = layout.sheet_item(source, number)
+  spec applies = layout.has_sheet(here)
+    and layout.is_settled()
+    and layout.is_adjusted(here.source)
+    and not link.is_notice
+    and link.address.fragment is not none
+    and layout.catalog.target_of(link.address.path) == :file(source)
+    and (number <= 1 or layout.is_adjusted(source))
+  claim if applies and layout.names.paths.get(item) is some(path) {
+    widest_size(layout.catalog.value, layout.oversized, layout.first_names, widest, front, link)
+        is some(size)
+      and urls.link_of(here.path, path, link.address.suffix).size <= size
+  }
+
+  if applies and layout.names.paths.get(item) is some(path) {
+    prove are_widest(layout.catalog.value, layout.oversized, layout.names, widest)
+    prove tree.parent(here.path) == tree.parent(front)
+    if widest.has(source) {
+      prove layout.is_adjusted(source)
+      widest_is_longest(layout, here, item)
+    } else {
+      prove number <= 1
+      prove path == front_path(layout.oversized, layout.first_names, source)
+      prove here.source != source or here.path == front
+      prove (path == front) == (source == here.source)
+        and (path == here.path) == (source == here.source)
+    }
+  }
+}
+
+// Any other link is the same from each sheet of its page.
+proof fn front_has_room(layout: Layout, here: Sheet, link: Link, target: Target) {
+  spec widest = layout.widest_for(here.source)
+  spec front = front_path(layout.oversized, layout.first_names, here.source)
+  spec applies = layout.has_sheet(here)
+    and layout.catalog.files.has(here.source)
+    and not link.is_notice
+    and layout.catalog.target_of(link.address.path) == target
+  spec size =
+    widest_size(layout.catalog.value, layout.oversized, layout.first_names, widest, front, link)
+  claim if applies and target is :folder(source) {
+    size == urls.link_of(here.path, folder_path(layout.names, source), link.address.suffix).size
+  }
+
+  claim if applies and target is :file(source) and link.address.fragment is none {
+    layout.names.paths.get(layout.sheet_item(source, 1)) is some(path)
+      and size == urls.link_of(here.path, path, link.address.suffix).size
+  }
+
+  if applies {
+    homes_are_kept(layout.catalog.value, layout.oversized, layout.first_names, layout.names)
+    paths_are_plain(layout.names)
+    prove tree.parent(here.path) == tree.parent(front)
+    if target is :folder(source) {
+      prove folder_path(layout.names, source) != here.path.bytes
+      prove folder_path(layout.names, source) != front.bytes
+    }
+  }
+}
+
 spec fn front_path(oversized: Oversized, names: Names, source: Str) -> Text {
   names.paths.get(front_item(oversized, source)) else ""
 }
@@ -138,6 +202,15 @@ spec fn Layout.most_growth(self, widest: WidestSheets, page: Str, link: Link) ->
   )
 }
 
+// Whether this is no longer than the URL that the page left room for.
+spec fn Layout.has_room_for(self, url: Text?, page: Str, link: Link) -> Bool {
+  here = front_path(@oversized, @first_names, page)
+  match widest_size(@catalog.value, @oversized, @first_names, @widest_for(page), here, link) {
+    some(size) => url is some(text) and text.size <= size
+    none => url is none
+  }
+}
+
 // How many bytes `widest_url` adds to the page at `here`.
 spec fn widest_growth(
   catalog: Catalog,
@@ -147,27 +220,35 @@ spec fn widest_growth(
   here: Str,
   link: Link,
 ) -> Int {
+  size = widest_size(catalog, oversized, names, widest, here, link) else return 0
+  link.units.size_of(size) - (link.span.end - link.span.start)
+}
+
+// The size of what `widest_url` returns.
+spec fn widest_size(
+  catalog: Catalog,
+  oversized: Oversized,
+  names: Names,
+  widest: WidestSheets,
+  here: Str,
+  link: Link,
+) -> Int? {
   opaque
-  written = link.span.end - link.span.start
   suffix = link.address.suffix
   if link.is_notice {
-    some(:file(source)) = catalog.target_of(link.address.path) else return 0
-    if not oversized.has(source) { return 0 }
-    return contents.notice_size
-      + urls.link_of(here, front_path(oversized, names, source), "").size
-      - written
+    some(:file(source)) = catalog.target_of(link.address.path) else return none
+    if not oversized.has(source) { return none }
+    return contents.notice_size + urls.link_of(here, front_path(oversized, names, source), "").size
   }
 
   match catalog.target_of(link.address.path) {
-    none => 0
-    some(:folder(source)) => urls.link_of(here, folder_path(names, source), suffix).size - written
+    none => none
+    some(:folder(source)) => urls.link_of(here, folder_path(names, source), suffix).size
     some(:file(source)) => if link.address.fragment is not none
         and widest.get(source) is some(path) {
-      urls.url_of(urls.names_in(tree.parent(here)), path.bytes.parts('/')).size
-        + suffix.size
-        - written
+      urls.url_of(urls.names_in(tree.parent(here)), path.bytes.parts('/')).size + suffix.size
     } else {
-      urls.link_of(here, front_path(oversized, names, source), suffix).size - written
+      urls.link_of(here, front_path(oversized, names, source), suffix).size
     }
   }
 }

@@ -3,7 +3,11 @@ part of pages
 
 // How many bytes a page gains if the link is replaced by `url`.
 pub spec fn Link.growth(self, url: Text?) -> Int {
-  if url is some(text) { text.size - (@span.end - @span.start) } else { 0 }
+  if url is some(text) { @units.size_of(text.size) - (@span.end - @span.start) } else { 0 }
+}
+
+pub spec fn Units.size_of(self, length: Int) -> Int {
+  if self is :bytes { length } else { 2 * length }
 }
 
 pub spec fn Page.size_with(self, span: Span, growth: fn(Link) -> Int) -> Int {
