@@ -165,6 +165,26 @@ test "a link to an anchor isn't led astray by an empty id, or by a name that's a
   )
 }
 
+// The ticket's lines, each with an anchor.
+fn filler_lines() -> List<Text> { List.filled_by(300, n => "<p id=p{n}>filler text {n}</p>\n") }
+
+test "the link to the next sheet is outside a section that's hidden or folded" {
+  (start, end) = each(
+    ("<div hidden>", "</div>"),
+    ("<details><summary>2006</summary>", "</details>"),
+    ("<div class=shut><div class=shut><div class=shut>", "</div></div></div>"),
+  )
+  page = "<body>{start}{filler_lines().join("")}{end}<p>The end</p>"
+  saved = download_to(small_files, [("big.html", page)])
+  expect saved.keys() == ["big.html", "big.2.html", "big.3.html"]
+  expect saved["big.html"].ends_with(
+    "</p>\n{end}\n<p><a rel=\"next\" href=\"big.2.html\">Continued</a></p>\n"
+  )
+  expect saved.values()
+      .flat_map(text => text.split_text("<p id=").list()[1..].map(it => copy it.cut('\n').0))
+    == filler_lines().map(line => copy line["<p id=".size..].trim())
+}
+
 test "a second download of the same collection is the same" {
   var names = Names(small_files)
   first = download_with(edit names, [("a.html", archive_of(1_000))])
