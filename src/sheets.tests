@@ -1,3 +1,5 @@
+import ./browser
+
 fn long_url(link: Link) -> Text? { "renamed/{link.address.path}" }
 
 fn sheets_of(source: Str) -> Sheets? {
@@ -79,6 +81,40 @@ test "a page isn't cut inside a drawing that has another in it" {
 test "an anchor or a link that's never closed doesn't stop a page from being cut" {
   expect texts_of("<a name=top>" + "<p>word".repeat(1_000)).size == 3
   expect texts_of("<a href=a>word".repeat(300)).size == 3
+}
+
+// An end tag, or else a start tag or some text, which may be repeated.
+data Scrap { element: u8, kind: u8, repeats: u8? }
+
+fn Scrap.html(self) -> Text {
+  name = browser.elements[Int(@element) % browser.elements.size]
+  once: Text = match @kind % 8 {
+    0 | 1 => "<{name}>"
+    2 => "<{name.upper_ascii()} hidden>word"
+    3 => "<{name}/>"
+    4 | 5 | 6 => return "</{name}>"
+    else => "<br>word "
+  }
+
+  once.repeat(if @repeats is some(count) and count % 4 == 0 { Int(count) } else { 1 })
+}
+
+test "however a page's tags are nested, it's cut, and each link onward is outside them all" (
+  before_body: [Scrap?; 2],
+  scraps: [Scrap; 24],
+) {
+  head =
+    before_body.filter_map(it => it.map(scrap => Scrap { ..scrap, repeats: none }.html())).join("")
+  body = scraps.chunks(4)
+    .map(some_scraps => some_scraps.map(it => it.html()).join("") + "word ".repeat(250))
+  texts = texts_of("{head}<body>{body.join("")}")
+  for text in texts[..texts.size - 1] { expect browser.around_onward_link(text) == ["p"] }
+}
+
+test "a page is cut however deeply it's nested" {
+  texts =
+    texts_of(each("<div>", "<b>", "<table><tr><td>").repeat(each(200, 600)) + "word ".repeat(900))
+  for text in texts[..texts.size - 1] { expect browser.around_onward_link(text) == ["p"] }
 }
 
 test "a picture stays on one sheet with its map of links, wherever the page is cut" {

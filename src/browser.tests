@@ -1,0 +1,120 @@
+// Which elements a browser has open as it reads a page. It follows the HTML standard's rules for
+// building a tree, for the elements below, and shares no code with the server.
+import html
+
+pub const elements: List<Text> = [
+  "div", "p", "details", "summary", "section", "ul", "li", "dl", "dd", "dt", "table", "tr", "td",
+  "span", "b", "font", "a",
+]
+
+fn is_formatting(name: Str) -> Bool { name is "a" | "b" | "font" }
+
+fn is_special(name: Str) -> Bool { not is_formatting(name) and name != "span" }
+
+data Node { name: Text, id: Int }
+
+// `formatting` has the elements that are opened again if something else closes them, and a "td"
+// where each cell begins.
+type Browser { open: List<Node> = [], formatting: List<Node> = [], count: Int = 0 }
+
+// Returns the elements that hold the page's link to its next sheet, outermost first.
+pub fn around_onward_link(page: Str) -> List<Text> {
+  var browser = Browser {}
+  for token in html.tokens(page) {
+    match token {
+      :start(tag) if elements.has(tag.name) => {
+        browser.start(tag.name)
+        if tag.get("rel") == "next" {
+          return browser.open[..browser.open.size - 1].map(node => node.name)
+        }
+      }
+      :end(name) if elements.has(name) => browser.end(name)
+      :text(_) => browser.reopen_formatting()
+      else => {}
+    }
+  }
+
+  panic("the page has no link to a next sheet")
+}
+
+fn Browser.start(edit self, name: Str) {
+  if name is "tr" | "td" {
+    table_at = @find("table", _ => false) else return
+    @close_from(table_at + 1)
+    if name == "td" { @push("tr") }
+  } else if is_special(name) {
+    stops = ["ul", "dl", "li", "dd", "dt", "details", "summary", "section", "table", "tr", "td"]
+    if name == "li" { @close("li", it => stops.has(it)) }
+    if name is "dd" | "dt" {
+      for item in ["dd", "dt"] { @close(item, it => stops.has(it)) }
+    }
+
+    if name == "table" { @close("table", it => it == "td") }
+    @close("p", is_boundary)
+  } else {
+    if name == "a" { @end("a") }
+    @reopen_formatting()
+  }
+
+  @push(name)
+  if is_formatting(name) or name == "td" { @formatting.push(Node { name, id: @count }) }
+}
+
+fn Browser.end(edit self, name: Str) {
+  match name {
+    "table" | "tr" | "td" => @close(name, it => it == "table")
+    "li" => @close(name, it => is_boundary(it) or it == "ul")
+    "span" => @close(name, is_special)
+    _ if is_formatting(name) => @end_formatting(name)
+    else => @close(name, is_boundary)
+  }
+}
+
+// The standard's "adoption agency", as far as it decides what stays open.
+fn Browser.end_formatting(edit self, name: Str) {
+  listed = @formatting.find_last_where(node => node.name == name or node.name == "td") else return
+  if @formatting[listed].name != name { return }
+  if @open.find(@formatting[listed]) is some(at) {
+    if @open[at..].any(node => is_boundary(node.name)) { return }
+    inner = @open.split_off(at)
+    kept = inner[1..(inner.find_last_where(node => is_special(node.name)) else 0) + 1]
+    @open.append(kept.filter(node => node.name != "span"))
+  }
+
+  _ = @formatting.remove(listed)
+}
+
+fn Browser.reopen_formatting(edit self) {
+  last_open = @formatting.find_last_where(node => @open.has(node)) else -1
+  @open.extend(@formatting[last_open + 1..])
+}
+
+fn Browser.push(edit self, name: Str) {
+  @count += 1
+  @open.push(Node { name, id: @count })
+}
+
+fn is_boundary(name: Str) -> Bool { name is "table" | "td" }
+
+// Finds the innermost element with this name, unless one that `hides` it is open inside it.
+fn Browser.find(self, name: Str, hides: fn(Str) -> Bool) -> Int? {
+  at = try @open.find_last_where(node => node.name == name or hides(node.name))
+  if @open[at].name == name { at } else { none }
+}
+
+fn Browser.close(edit self, name: Str, hides: fn(Str) -> Bool) {
+  if @find(name, hides) is some(at) { @close_from(at) }
+}
+
+fn Browser.close_from(edit self, at: Int) {
+  for node in @open.split_off(at) {
+    if node.name == "td" and @formatting.find(node) is some(cell) { @formatting.truncate(cell) }
+  }
+}
+
+const onward = "<p><a rel=next>"
+
+expect around_onward_link("<div><p><b></div>{onward}") == ["p", "b"]
+expect around_onward_link("<span><div></span>{onward}") == ["span", "div", "p"]
+expect around_onward_link("<td><div></td>{onward}") == ["div", "p"]
+expect around_onward_link("<table><td><div><b></table>{onward}") == ["p"]
