@@ -15,8 +15,6 @@
 - **What's a "simple index page"?** A file that ends in `.html` or `.htm`. URLs in scripts, in a
   `<param>` and in `.xhtml` or `.svg` files aren't adjusted, so they break
   if their target is renamed.
-- **May a page be cut inside something hidden or folded?** It may, and then its link to the next
-  sheet is hidden too. Keeping such a section whole would turn a page with a large one into parts.
 
 ## Rules that always hold
 1. Two different files never get names that my device treats as equal.
@@ -65,6 +63,8 @@
 - Each sheet repeats its page's head, if that takes at most a quarter of `max-file`. Otherwise a
   browser has to guess an older encoding. A head ends at the first `<body>`, or else at `</head>`, or
   else where the content begins.
+- A sheet ends every element that it has opened, before its link to the next. Those aren't opened
+  again, so the rest of a hidden or folded section shows on the next sheet.
 - A page isn't cut inside a tag, a link, a script, a menu or the like, or between a picture and its
   image map. If one of those is too large for a sheet, the original page is split into parts, and its
   contents page has its links too.

@@ -7,6 +7,7 @@ import html
 import extra/mime
 import html/scan
 import ./embedded
+import ./nesting { Element, Nesting }
 import ./spelling
 import ./tree
 import ./urls { Address }
@@ -15,6 +16,7 @@ pub const byte_order_mark = "\u{feff}"
 
 pub const spaces = ascii_set(" \t\n\r\u{c}")
 const text_break_spacing = 256  // Long text may be cut at a space after about this many bytes.
+const max_tags_in_a_row = 16  // So may a longer run of start tags, each of which needs an end tag.
 
 // The bytes of a page from `start` up to `end`.
 pub data Span { start: Size, end: Size }
@@ -30,7 +32,8 @@ pub data Page {
   links: List<Link>,         // those into the collection, in order
   anchors: Map<Text, Size>,  // where each fragment leads
   breaks: List<Size>,        // where the page may be cut, in order
-  body_start: Size,          // where the head ends
+  elements: List<Element> = [],
+  body_start: Size,  // where the head ends
   is_utf8: Bool,
 }
   where are_in_order(links, bytes.size)
@@ -147,6 +150,9 @@ pub fn Link.url_from(self, adjust: fn(Link) -> Text?) -> Text? { adjust(self) }
 
 pub fn Page.head(self) -> Span { Span { start: 0, end: @body_start } }
 
+// Returns the tags that end whatever this stretch of the page leaves open.
+pub fn Page.end_tags(self, span: Span) -> List<u8> { nesting.end_tags(@bytes, @elements, span) }
+
 pub fn Page.whole(self) -> Span { Span { start: 0, end: @bytes.size } }
 
 fn Page.links_in(self, span: Span) -> [Link] {
@@ -182,6 +188,8 @@ type Findings {
   first_content: Size? = none,  // the first text or element that can't be in a head
   kept_whole: List<Text> = [],  // the open elements that mustn't be cut, outermost first
   contents_start: Size = 0,     // where the contents of the latest element begin
+  tags_in_a_row: Size = 0,      // how many start tags lead up to that, with nothing between
+  nesting: Nesting = Nesting(),
 }
 
 pub fn parse(path: Str, take file: List<u8>) -> Page {
@@ -252,6 +260,7 @@ fn parse_html(path: Str, take file: List<u8>) -> Page {
     links,
     anchors,
     breaks: take found.breaks,
+    elements: found.nesting.elements,
     body_start: found.body_tag_end else found.head_tag_end else found.first_content else 0,
     is_utf8: found.is_utf8,
   }
@@ -297,6 +306,7 @@ fn Findings.read_end_tag(edit self, bytes: [u8], start: Size) -> Size {
   tag = scan.tag(bytes, name_start, edit attributes) else return bytes.size
   element = bytes[name_start..tag.name_end].utf8_lossy().lower_ascii()
   if @kept_whole.find_last_where(open => open == element) is some(at) { @kept_whole.truncate(at) }
+  @nesting.end(element, tag.end)
   @place_notices(tag.end)
   if element == "head" { @head_tag_end = @head_tag_end else tag.end }
   tag.end
@@ -313,7 +323,14 @@ fn Findings.read_element(edit self, bytes: [u8], start: Size) -> Size {
   if element == "a" and @kept_whole.last() == "a" { _ = @kept_whole.pop() }
   @place_notices(start)
   @add_break(start)
-  if not html.is_void(element) { @contents_start = tag.end }
+  if not html.is_void(element) {
+    @tags_in_a_row = if start == @contents_start { @tags_in_a_row + 1 } else { 1 }
+    @contents_start = tag.end
+    if not (tag.is_self_closing and @follows_xml(element)) {
+      @nesting.start(element, Span { start: start + 1, end: tag.name_end }, tag.end)
+    }
+  }
+
   if element == "body" { @body_tag_end = @body_tag_end else tag.end }
   if not may_be_in_head(element) { @first_content = @first_content else start }
   if is_kept_whole(element) and not tag.is_self_closing { @keep_whole(element) }
@@ -367,6 +384,11 @@ fn Findings.read_element(edit self, bytes: [u8], start: Size) -> Size {
   end
 }
 
+// Only in a drawing does `/>` end an element, and there not in the HTML that the drawing holds.
+fn Findings.follows_xml(self, element: Str) -> Bool {
+  element == "svg" or @kept_whole.last_where(open => open is "svg" | "foreignobject") == "svg"
+}
+
 fn has_value(bytes: [u8], attributes: [scan.Attribute], value: Str) -> Bool {
   attributes.any(it => bytes[it.value_start..it.value_end].equals_no_case_ascii(value))
 }
@@ -385,7 +407,7 @@ fn may_be_in_head(element: Str) -> Bool {
 // in the rest of it wouldn't work.
 fn is_kept_whole(element: Str) -> Bool {
   element is "select" | "template" | "noscript" | "noframes" | "iframe" | "object" | "video"
-    | "audio" | "svg" | "map"
+    | "audio" | "svg" | "foreignobject" | "map" | "plaintext"
 }
 
 fn Findings.keep_whole(edit self, element: Str) {
@@ -396,7 +418,8 @@ fn Findings.keep_whole(edit self, element: Str) {
 
 // A start tag stays with whatever follows it, so that a sheet doesn't end in an empty heading.
 fn Findings.add_break(edit self, at: Size) {
-  if @kept_whole.is_empty() and at != @contents_start { @breaks.push(at) }
+  stays = at == @contents_start and @tags_in_a_row < max_tags_in_a_row
+  if @kept_whole.is_empty() and not stays { @breaks.push(at) }
 }
 
 // A notice is a link, so it would end any other that it was put inside.

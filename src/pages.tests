@@ -343,6 +343,22 @@ test "the head is what comes before the page's content, however its end is marke
   expect parse("a.html", concat([head, body])).body_start == head.size
 }
 
+// ## What's left open
+
+test "each element that isn't plainly ended gets an end tag" {
+  (source, end_tags) = each(
+    ("<html><body><DIV hidden><br><b>a</b><img>", "</DIV>"),
+    ("<ul><li>a<p>b<li>c", "</li></ul>"),
+    ("<table><tr><td>a<td>b<tr><td>c", "</td></tr></table>"),
+    ("<script><div></script><!-- <div> --><div/>", "</div>"),
+    ("<svg/><svg><path/></svg>", ""),
+    ("<svg><foreignObject><div/></foreignObject></svg>", "</div></foreignObject></svg>"),
+    ("<span><div></span>", "</div></span>"),
+  )
+  page = parse("a.html", copy source.bytes)
+  expect page.end_tags(page.whole()).utf8_lossy() == end_tags
+}
+
 // ## Where a page may be cut
 
 const uncuttable: List<Text> = ["svg", "object", "template", "video", "a href=b", "noscript"]

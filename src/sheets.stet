@@ -11,12 +11,21 @@ const max_onward_size = onward_link("").size + 3 * device.max_name_size
 pub type Sheets {
   pub readonly page: Frozen<Page>,
   starts: List<Size> = [0],  // where each sheet begins in the page
+  extras: List<Extras> = [Extras {}],
   repeats_head: Bool = false,
 }
-  claim @starts.first() == 0
+  claim @starts.first() == 0 and @extras.size == @starts.size
   claim every i, start in @starts {
     start <= @page.bytes.size and (i == 0 or @starts[i - 1] <= start)
   }
+
+// What a sheet has besides its head, its stretch of the page and its link to the next.
+data Extras {
+  end_tags: List<u8> = [],  // so that the link isn't inside anything, which might hide it
+}
+
+// A place where a sheet may begin or end, and the size of the page up to there, at its widest.
+data Mark { at: Size, size_before: Int }
 
 // The stretch of the page that's on this sheet.
 pub spec fn Sheets.span(self, number: Int) -> Span {
@@ -37,47 +46,94 @@ pub fn cut(take page: Frozen<Page>, max_size: FileLimit, widest: fn(Link) -> Tex
   // The head has the page's encoding and styles, but it mustn't crowd out the rest.
   head_size = page.size_of(page.head(), widest)
   repeats_head = 0 < head_size <= max_size / 4
-  room = max_size - max_onward_size
-  var starts: List<Size> = [0], used = 0, start: Size = 0
-  ends = page.breaks + [page.bytes.size]
-  for done, end in ends {
-    invariant start == if done == 0 { 0 } else { ends[done - 1] }
-    invariant starts.first() == 0 and starts[starts.size - 1] <= start
-    invariant every i, it in starts { it <= page.bytes.size and (i == 0 or starts[i - 1] <= it) }
-    invariant used <= room
-    invariant used
-      == opening_size(starts.size, repeats_head, head_size) + page.size_with(
-        Span { start: starts[starts.size - 1], end: start },
-        link => link.growth(widest(link)),
-      )
-    invariant every n in 1..starts.size {
-      span = Span { start: starts[n - 1], end: starts[n] }
-      opening_size(n, repeats_head, head_size)
+  marks = marks_of(page.value, widest)
+  var starts = List<Size>(), extras = List<Extras>(), first: Size = 0
+  while first < marks.size - 1 {
+    invariant first < marks.size
+      and extras.size == starts.size
+      and (first == 0) == starts.is_empty()
+    invariant first == 0 or starts[0] == 0
+    invariant every i, it in starts { it <= marks[first].at and (i == 0 or starts[i - 1] <= it) }
+    invariant every i, it in starts {
+      span = Span { start: it, end: starts.get(i + 1) else marks[first].at }
+      opening_size(i + 1, repeats_head, head_size)
           + page.size_with(span, link => link.growth(widest(link)))
-        <= room
+          + extras[i].end_tags.size
+        <= max_size - max_onward_size
     }
 
-    prove start <= end
+    from = marks[first]
+    has_head = repeats_head and first > 0
+    opening = if first == 0 { 0 } else if repeats_head { head_size } else { byte_order_mark.size }
+    room = max_size - max_onward_size - opening
+    count = marks[first + 1..].partition_point(to => {
+      size = to.size_before - from.size_before
+      size <= room
+        and size + extras_for(page.value, Span { start: from.at, end: to.at }, has_head).size()
+          <= room
+    })
+
+    if count == 0 { return none }
+    first += count
     proof pages.sizes_add(
       page.value,
-      starts[starts.size - 1],
-      start,
-      end,
+      0,
+      from.at,
+      marks[first].at,
       link => link.growth(widest(link)),
     )
-    size = page.size_of(Span { start, end }, widest)
-    if size > room - used {
-      starts.push(start)
-      used = if repeats_head { head_size } else { byte_order_mark.size }
-      if size > room - used { return none }
-    }
-
-    used += size
-    start = end
+    starts.push(from.at)
+    extras.push(extras_for(page.value, Span { start: from.at, end: marks[first].at }, has_head))
   }
 
-  Sheets { page, starts, repeats_head }
+  Sheets { page, starts, extras, repeats_head }
 }
+
+// Returns the page's start, its breaks and its end.
+fn marks_of(page: Page, widest: fn(Link) -> Text?) -> List<Mark> {
+  claim result.size >= 2 and result[0].at == 0 and result[result.size - 1].at == page.bytes.size
+  claim every j, mark in result {
+    every i in 0..j { result[i].at <= mark.at }
+  }
+
+  claim every mark in result {
+    mark.size_before
+      == page.size_with(Span { start: 0, end: mark.at }, link => link.growth(widest(link)))
+  }
+
+  var marks: List<Mark> = [Mark { at: 0, size_before: 0 }]
+  ends = page.breaks + [page.bytes.size]
+  for done, at in ends {
+    invariant marks.size == done + 1 and marks[0].at == 0
+    invariant marks[done].at == if done == 0 { 0 } else { ends[done - 1] }
+    invariant every j, mark in marks {
+      every i in 0..j { marks[i].at <= mark.at }
+    }
+
+    invariant every mark in marks {
+      mark.size_before
+        == page.size_with(Span { start: 0, end: mark.at }, link => link.growth(widest(link)))
+    }
+
+    last = marks[done]
+    prove last.at <= at
+    proof pages.sizes_add(page, 0, last.at, at, link => link.growth(widest(link)))
+    size = page.size_of(Span { start: last.at, end: at }, widest)
+    marks.push(Mark { at, size_before: last.size_before + size })
+  }
+
+  marks
+}
+
+// `has_head` is true if the sheet repeats the head.
+fn extras_for(page: Page, span: Span, has_head: Bool) -> Extras {
+  if span.end == page.bytes.size { return Extras {} }
+  var end_tags = page.end_tags(span)
+  if has_head { end_tags.append(page.end_tags(page.head())) }
+  Extras { end_tags }
+}
+
+fn Extras.size(self) -> Int { @end_tags.size }
 
 pub fn Sheets.count(self) -> Size { @starts.size }
 
@@ -123,14 +179,17 @@ pub fn Sheets.render(
 
   end = @starts.get(number) else @page.bytes.size
   @page.write(edit bytes, Span { start: @starts[number - 1], end }, adjust)
+  bytes.extend(@extras[number - 1].end_tags)
   if number < @starts.size { bytes.extend(onward_link(onward_url())) }
   bytes
 }
 
 // All of a sheet but its link to the next.
 pub spec fn Sheets.content(self, number: Int, adjust: fn(Link) -> Text?) -> [u8] {
-  @opening(number, adjust) + @page.adjusted(@span(number), adjust)
+  @opening(number, adjust) + @page.adjusted(@span(number), adjust) + @extras_on(number).end_tags
 }
+
+spec fn Sheets.extras_on(self, number: Int) -> Extras { @extras.get(number - 1) else Extras {} }
 
 spec fn Sheets.opening(self, number: Int, adjust: fn(Link) -> Text?) -> [u8] {
   if number == 1 { return [] }

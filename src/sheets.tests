@@ -16,8 +16,9 @@ fn texts_of(source: Str) -> List<Text> {
 }
 
 // Joins the sheets again, without what was added to them.
-fn joined(texts: [Text], opening: Str) -> Text {
-  texts.join("").replace(onward_link("%20".repeat(device.max_name_size)) + opening, "")
+fn joined(texts: [Text], end_tag: Str, opening: Str) -> Text {
+  added = onward_link("%20".repeat(device.max_name_size)) + opening
+  texts.join("").replace(end_tag + added, "").replace(added, "")
 }
 
 test "a page is cut only if it's too large once its links are adjusted" {
@@ -32,7 +33,7 @@ test "each sheet has the page's head and whole links, and nothing is lost" {
     + List.filled_by(300, day => "<li id=d{day}><a href={day}.png><b>Day</b> {day}</a>\n").join("")
   texts = texts_of(source)
   new_head = head.replace("href=", "href=renamed/")
-  expect joined(texts, new_head) == source.replace("href=", "href=renamed/")
+  expect joined(texts, "</li>", new_head) == source.replace("href=", "href=renamed/")
   for text in texts {
     expect text.starts_with("{new_head}<li ") and text.count("<a ") == text.count("</a>")
   }
@@ -57,7 +58,7 @@ test "long text is cut between words, and keeps its encoding without a head" {
   source = "<p>" + "café ".repeat(3_000)
   texts = texts_of(source)
   expect texts[1].starts_with("\u{feff} café")
-  expect joined(texts, byte_order_mark) == source
+  expect joined(texts, "</p>", byte_order_mark) == source
 }
 
 test "a page can't be cut inside a script, a tag, a link or a menu" {
@@ -67,6 +68,7 @@ test "a page can't be cut inside a script, a tag, a link or a menu" {
     "<img alt='{long}'>",
     "<a href=a>{long}</a>",
     "<select>{long}</select>",
+    "<plaintext>{long}",
   )
   expect sheets_of(source) is none
 }

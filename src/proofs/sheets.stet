@@ -15,6 +15,7 @@ pub spec fn Sheets.fit(self, max_size: Int, growth: fn(Link) -> Int) -> Bool {
 pub spec fn Sheets.most_bytes(self, number: Int, growth: fn(Link) -> Int) -> Int {
   opening_size(number, @repeats_head, @page.size_with(@page.head(), growth))
     + @page.size_with(@span(number), growth)
+    + @extras_on(number).end_tags.size
     + if number < @starts.size { max_onward_size } else { 0 }
 }
 
