@@ -185,6 +185,27 @@ test "the link to the next sheet is outside a section that's hidden or folded" {
     == filler_lines().map(line => copy line["<p id=".size..].trim())
 }
 
+test "a page with one image map for its top and its bottom is cut, and both sheets have the map" {
+  picture = `<img src="é.png" usemap="#m">`
+  saved = download_to(Device(Limits { is_ascii_only: true, max_file: 4_096 }), [
+    (
+      "big.html",
+      picture + `<map name=m><area href="é.png"></map>` + filler_lines().join("") + picture,
+    ),
+    ("é.png", "strip"),
+    ("index.html", `<a href="big.html#p200">`),
+  ])
+  expect saved.keys() == ["big.html", "big.2.html", "big.3.html", "index.html", "e.png"]
+  for sheet in ["big.html", "big.3.html"] {
+    expect saved[sheet].contains(`<img src="e.png" usemap="#m">`)
+    expect saved[sheet].contains(`<map name=m><area href="e.png"></map>`)
+    expect saved[sheet].count("<map") == 1
+  }
+
+  expect not saved["big.2.html"].contains("<map") and saved["big.2.html"].contains("<p id=p200>")
+  expect saved["index.html"] == `<a href="big.2.html#p200">`
+}
+
 test "a second download of the same collection is the same" {
   var names = Names(small_files)
   first = download_with(edit names, [("a.html", archive_of(1_000))])
