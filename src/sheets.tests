@@ -1,3 +1,4 @@
+import html
 import ./browser
 
 fn long_url(link: Link) -> Text? { "renamed/{link.address.path}" }
@@ -128,4 +129,79 @@ test "a picture stays on one sheet with its map of links, wherever the page is c
       expect text.count("<area ") == 2 * text.count("usemap")
     }
   }
+}
+
+// ## Image maps
+
+// Returns the links of each picture that has a map, by the picture's number. As in a browser, a
+// picture uses the first map on its page that has that name or id.
+fn links_of_pictures(page: Str) -> List<(Text, List<Text>)> {
+  var maps = Map<Text, List<Text>>(), pictures = List<(Text, Text)>(), open: Text? = none
+  for token in html.tokens(page) {
+    match token {
+      :start(tag) if tag.name == "map" => {
+        name = tag.get("name") else tag.get("id") else panic("a map has a name")
+        open = if maps.has(name) { none } else { name }
+        _ = maps.get_or_insert(name, [])
+      }
+      :start(tag) if tag.name == "area" and open is some(name) =>
+        maps[name].push(tag.get("href") else panic("an area has a link"))
+      :start(tag) if tag.get("usemap") is some(name) =>
+        pictures.push((tag.get("alt") else panic("a picture has a number"), name[1..]))
+      else => {}
+    }
+  }
+
+  pictures.map(((number, name)) => (number, maps.get(name) else []))
+}
+
+type MapPart = picture | linked_picture | map | map_by_id | unclosed_map | map_with_picture | text
+
+data MapScrap { part: MapPart, name: u8, size: u8 }
+
+// Any one picture fits a sheet with its map, but not with all of them.
+fn MapScrap.html(self, number: Int) -> Text {
+  name = "m{@name % 4}"
+  picture = "<img alt={number} usemap=#{name}>"
+  areas = List.filled_by(Int(@size) % 45, n => "<area href={number}-{n}>").join("")
+  match @part {
+    :picture => picture
+    :linked_picture => "<a href=a>{picture}</a>"
+    :map => "<map name={name}>{areas}</map>"
+    :map_by_id => "<MAP id={name}>\n{areas}\n</MAP>"
+    :unclosed_map => "<div><map name={name}>{areas}</div>"
+    :map_with_picture => "<map name={name}>{picture}{areas}</map>".replace("usemap=#m", "usemap=#n")
+      + "<map name=n{@name % 4}><area href={number}></map>"
+    :text => "<p>word".repeat(3 * Int(@size))
+  }
+}
+
+test "wherever pictures and their maps are, the page is cut, and each picture keeps its links" (
+  in_head: MapScrap?,
+  scraps: [MapScrap; 12],
+) {
+  head = in_head.map(scrap => MapScrap { ..scrap, size: scrap.size % 8 }.html(0)) else ""
+  source = "{head}<body>" + List.filled_by(scraps.size, i => scraps[i].html(i + 1)).join("")
+  expected = links_of_pictures(source.replace("href=", "href=renamed/"))
+  found = texts_of(source).flat_map(text => links_of_pictures(text))
+  expect Set.of(found) == Set.of(expected)
+}
+
+test "a sheet has a map just once, and only if the map is its own or it has a picture that uses it" {
+  (picture, map) = ("<img usemap=#m>", "<map name=m>{"<area href=a>".repeat(each(1, 140))}</map>")
+  words = "<p>word".repeat(each(0, 600))
+  source =
+    each([map, picture, picture], [picture, map, picture], [picture, picture, map]).join(words)
+  texts = texts_of(source + "<p>word".repeat(600))
+  expect texts.all(text => text.count("<map") <= 1)
+  expect texts.all(text => text.contains("<map") or not text.contains("usemap"))
+  expect texts.count(text => text.contains("<map") and not text.contains("usemap")) <= 1
+}
+
+test "a picture and its map only stop a page from being cut if they can't share a sheet" {
+  map = "<map name=m>{"<area href=a>".repeat(100)}</map>"
+  words = "<p>word".repeat(600)
+  long = "a".repeat(2_000)
+  expect sheets_of("{map}{words}<img usemap=#m><!-- {long} -->") is not none
+  expect sheets_of("{map}{words}<img usemap=#m alt={long}>") is none
 }
