@@ -65,9 +65,12 @@
   else where the content begins.
 - A sheet ends every element that it has opened, before its link to the next. Those aren't opened
   again, so the rest of a hidden or folded section shows on the next sheet.
-- A page isn't cut inside a tag, a link, a script, a menu or the like, or between a picture and its
-  image map. If one of those is too large for a sheet, the original page is split into parts, and its
-  contents page has its links too.
+- A page isn't cut inside a tag, a link, a script, a menu, an image map or the like. If one of those
+  is too large for a sheet, or a picture and its map are together, the original page is split into
+  parts, and its contents page has its links too. A sheet's room is what's left after its head, its
+  end tags and 809 bytes for its link to the next.
+- Each sheet with a picture gets a copy of that picture's image map, unless it has the map itself.
+  That's the page's first map with that name or id. One that's never closed ends at its last `<area>`.
 - An oversized page whose `<base>` is on another site is split into parts as well, since a link to
   its next sheet would lead to that site.
 

@@ -7,6 +7,7 @@ import html
 import extra/mime
 import html/scan
 import ./embedded
+import ./image_maps { ImageMaps, MapUse }
 import ./nesting { Element, Nesting }
 import ./spelling
 import ./tree
@@ -33,6 +34,7 @@ pub data Page {
   anchors: Map<Text, Size>,  // where each fragment leads
   breaks: List<Size>,        // where the page may be cut, in order
   elements: List<Element> = [],
+  map_uses: List<MapUse> = [],
   body_start: Size,  // where the head ends
   is_utf8: Bool,
 }
@@ -112,7 +114,7 @@ pub spec fn Page.adjusted(self, span: Span, adjust: fn(Link) -> Text?) -> [u8] {
   @replaced(span.start, span.end, @links_of(span), @links_of(span).map(adjust))
 }
 
-spec fn Page.replaced(self, start: Int, end: Int, links: [Link], texts: [Text?]) -> [u8] {
+pub spec fn Page.replaced(self, start: Int, end: Int, links: [Link], texts: [Text?]) -> [u8] {
   link = links.last() else return @between(start, end)
   last = links.size - 1
   url = texts.get(last) else none
@@ -182,7 +184,7 @@ type Findings {
   ids: List<(Span, Size)> = [],         // each one's value, and the start of its tag
   link_names: List<(Span, Size)> = [],  // likewise, for `<a name>`
   breaks: List<Size> = [],
-  maps: Map<Text, Size> = Map(),  // where each image map is first defined or used
+  maps: ImageMaps = ImageMaps(),
   body_tag_end: Size? = none,
   head_tag_end: Size? = none,
   first_content: Size? = none,  // the first text or element that can't be in a head
@@ -261,6 +263,7 @@ fn parse_html(path: Str, take file: List<u8>) -> Page {
     anchors,
     breaks: take found.breaks,
     elements: found.nesting.elements,
+    map_uses: found.maps.uses(),
     body_start: found.body_tag_end else found.head_tag_end else found.first_content else 0,
     is_utf8: found.is_utf8,
   }
@@ -306,6 +309,7 @@ fn Findings.read_end_tag(edit self, bytes: [u8], start: Size) -> Size {
   tag = scan.tag(bytes, name_start, edit attributes) else return bytes.size
   element = bytes[name_start..tag.name_end].utf8_lossy().lower_ascii()
   if @kept_whole.find_last_where(open => open == element) is some(at) { @kept_whole.truncate(at) }
+  if element == "map" { @end_map(tag.end) }
   @nesting.end(element, tag.end)
   @place_notices(tag.end)
   if element == "head" { @head_tag_end = @head_tag_end else tag.end }
@@ -334,6 +338,8 @@ fn Findings.read_element(edit self, bytes: [u8], start: Size) -> Size {
   if element == "body" { @body_tag_end = @body_tag_end else tag.end }
   if not may_be_in_head(element) { @first_content = @first_content else start }
   if is_kept_whole(element) and not tag.is_self_closing { @keep_whole(element) }
+  if element == "map" { @maps.start(Span { start, end: tag.end }, @kept_whole.size) }
+  if element == "area" { @extend_map(tag.end) }
 
   for attribute in attributes {
     value = Span { start: attribute.value_start, end: attribute.value_end }
@@ -347,10 +353,18 @@ fn Findings.read_element(edit self, bytes: [u8], start: Size) -> Size {
         @urls.push(Written { span: value })
         @pictures.push(value)
       }
-      "id" => @ids.push((value, start))
+      "id" => {
+        @ids.push((value, start))
+        if element == "map" { @maps.add_name(@value_of(bytes, value)) }
+      }
       "name" if element == "a" => @link_names.push((value, start))
-      "name" if element == "map" => @join_map(@value_of(bytes, value), start)
-      "usemap" => @join_map(@value_of(bytes, value).cut('#').1 else "", start)
+      "name" if element == "map" => @maps.add_name(@value_of(bytes, value))
+      "usemap" if @value_of(bytes, value).cut('#').1 is some(name) => {
+        @maps.add_picture(start, name)
+
+        // Its map takes room, so what follows may have to go on the next sheet.
+        @add_break(tag.end)
+      }
       "href" | "xlink:href" | "src" | "poster" | "background" | "action" | "formaction" =>
         @urls.push(Written { span: value })
       "data" if element == "object" => @urls.push(Written { span: value })
@@ -407,7 +421,7 @@ fn may_be_in_head(element: Str) -> Bool {
 // in the rest of it wouldn't work.
 fn is_kept_whole(element: Str) -> Bool {
   element is "select" | "template" | "noscript" | "noframes" | "iframe" | "object" | "video"
-    | "audio" | "svg" | "foreignobject" | "map" | "plaintext"
+    | "audio" | "svg" | "foreignobject" | "plaintext"
 }
 
 fn Findings.keep_whole(edit self, element: Str) {
@@ -428,10 +442,15 @@ fn Findings.place_notices(edit self, at: Size) {
   for url in replace(edit @pictures, []) { @notices.push((url, at)) }
 }
 
-// An image map's links only work on the sheet that has its picture, so the two aren't cut apart.
-fn Findings.join_map(edit self, name: Str, at: Size) {
-  first = @maps.get_or_insert(name, at)
-  @breaks.truncate(@breaks.partition_point(cut => cut <= first))
+// An image map is never cut.
+fn Findings.extend_map(edit self, end: Size) {
+  start = @maps.extend_to(end) else return
+  @breaks.truncate(@breaks.partition_point(cut => cut <= start))
+}
+
+fn Findings.end_map(edit self, end: Size) {
+  @extend_map(end)
+  if @maps.end() is some(depth) { @kept_whole.truncate(depth) }
 }
 
 // Adds the URLs that `find` finds in this stretch of the page.

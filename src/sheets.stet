@@ -2,6 +2,7 @@
 part proofs/sheets
 
 import ./device { FileLimit }
+import ./image_maps
 import ./pages { Link, Page, Span, byte_order_mark }
 
 // The next sheet is in the same folder, and each byte of its name may take three to write.
@@ -19,10 +20,16 @@ pub type Sheets {
     start <= @page.bytes.size and (i == 0 or @starts[i - 1] <= start)
   }
 
-// What a sheet has besides its head, its stretch of the page and its link to the next.
+// What a sheet has besides its head, its stretch of the page and its link to the next. The image
+// maps that it needs from other sheets keep their order, since a name means the first that has it.
 data Extras {
+  earlier_maps: List<Excerpt> = [],
   end_tags: List<u8> = [],  // so that the link isn't inside anything, which might hide it
+  later_maps: List<Excerpt> = [],
 }
+
+// A stretch of the page that's copied from another sheet.
+data Excerpt { span: Span, end_tags: List<u8> }
 
 // A place where a sheet may begin or end, and the size of the page up to there, at its widest.
 data Mark { at: Size, size_before: Int }
@@ -58,7 +65,7 @@ pub fn cut(take page: Frozen<Page>, max_size: FileLimit, widest: fn(Link) -> Tex
       span = Span { start: it, end: starts.get(i + 1) else marks[first].at }
       opening_size(i + 1, repeats_head, head_size)
           + page.size_with(span, link => link.growth(widest(link)))
-          + extras[i].end_tags.size
+          + extras[i].size_with(page.value, link => link.growth(widest(link)))
         <= max_size - max_onward_size
     }
 
@@ -66,24 +73,20 @@ pub fn cut(take page: Frozen<Page>, max_size: FileLimit, widest: fn(Link) -> Tex
     has_head = repeats_head and first > 0
     opening = if first == 0 { 0 } else if repeats_head { head_size } else { byte_order_mark.size }
     room = max_size - max_onward_size - opening
-    count = marks[first + 1..].partition_point(to => {
-      size = to.size_before - from.size_before
-      size <= room
-        and size + extras_for(page.value, Span { start: from.at, end: to.at }, has_head).size()
-          <= room
-    })
 
-    if count == 0 { return none }
-    first += count
-    proof pages.sizes_add(
-      page.value,
-      0,
-      from.at,
-      marks[first].at,
-      link => link.growth(widest(link)),
-    )
+    // A sheet goes as far as will fit, but at least to the next mark.
+    first += max(1, marks[first + 1..].partition_point(to => {
+      left = room - (to.size_before - from.size_before)
+      left >= 0 and extras_for(page.value, from, to, has_head).size(page.value, widest) <= left
+    }))
+
+    to = marks[first]
+    added = extras_for(page.value, from, to, has_head)
+    if to.size_before - from.size_before + added.size(page.value, widest) > room { return none }
+
+    proof pages.sizes_add(page.value, 0, from.at, to.at, link => link.growth(widest(link)))
     starts.push(from.at)
-    extras.push(extras_for(page.value, Span { start: from.at, end: marks[first].at }, has_head))
+    extras.push(added)
   }
 
   Sheets { page, starts, extras, repeats_head }
@@ -126,14 +129,40 @@ fn marks_of(page: Page, widest: fn(Link) -> Text?) -> List<Mark> {
 }
 
 // `has_head` is true if the sheet repeats the head.
-fn extras_for(page: Page, span: Span, has_head: Bool) -> Extras {
-  if span.end == page.bytes.size { return Extras {} }
-  var end_tags = page.end_tags(span)
-  if has_head { end_tags.append(page.end_tags(page.head())) }
-  Extras { end_tags }
+fn extras_for(page: Page, from: Mark, to: Mark, has_head: Bool) -> Extras {
+  span = Span { start: from.at, end: to.at }
+  stretches: List<Span> = if has_head { [span, page.head()] } else { [span] }
+  maps = image_maps.missing_from(stretches, page.map_uses)
+    .map(map => Excerpt { span: map, end_tags: page.end_tags(map) })
+  Extras {
+    earlier_maps: maps.filter(map => map.span.start < span.start),
+    end_tags: if span.end < page.bytes.size {
+      stretches.flat_map(it => page.end_tags(it))
+    } else {
+      []
+    },
+    later_maps: maps.filter(map => map.span.start >= span.start),
+  }
 }
 
-fn Extras.size(self) -> Int { @end_tags.size }
+fn Extras.size(self, page: Page, widest: fn(Link) -> Text?) -> Int {
+  claim result == @size_with(page, link => link.growth(widest(link)))
+
+  size_of(@earlier_maps, page, widest) + @end_tags.size + size_of(@later_maps, page, widest)
+}
+
+fn size_of(excerpts: [Excerpt], page: Page, widest: fn(Link) -> Text?) -> Int {
+  claim result == size_with(excerpts, page, link => link.growth(widest(link)))
+
+  var size = 0
+  for done, excerpt in excerpts {
+    invariant size == size_with(excerpts[..done], page, link => link.growth(widest(link)))
+
+    size += page.size_of(excerpt.span, widest) + excerpt.end_tags.size
+  }
+
+  size
+}
 
 pub fn Sheets.count(self) -> Size { @starts.size }
 
@@ -177,16 +206,54 @@ pub fn Sheets.render(
     bytes.extend(byte_order_mark)
   }
 
+  extras = @extras[number - 1]
+  write(edit bytes, extras.earlier_maps, @page.value, adjust)
   end = @starts.get(number) else @page.bytes.size
   @page.write(edit bytes, Span { start: @starts[number - 1], end }, adjust)
-  bytes.extend(@extras[number - 1].end_tags)
+  bytes.extend(extras.end_tags)
+  write(edit bytes, extras.later_maps, @page.value, adjust)
   if number < @starts.size { bytes.extend(onward_link(onward_url())) }
   bytes
 }
 
+fn write(edit out: List<u8>, excerpts: [Excerpt], page: Page, adjust: fn(Link) -> Text?) {
+  claim out == old out + adjusted(excerpts, page, adjust)
+  claim out.size == old out.size + size_with(excerpts, page, link => link.growth(adjust(link)))
+  claim every link in links_of(excerpts, page) { link.url_from(adjust) returns _ }
+
+  for done, excerpt in excerpts {
+    invariant out == old out + adjusted(excerpts[..done], page, adjust)
+    invariant out.size
+      == old out.size + size_with(excerpts[..done], page, link => link.growth(adjust(link)))
+    invariant every link in links_of(excerpts[..done], page) { link.url_from(adjust) returns _ }
+
+    page.write(edit out, excerpt.span, adjust)
+    out.extend(excerpt.end_tags)
+  }
+}
+
+spec fn adjusted(excerpts: [Excerpt], page: Page, adjust: fn(Link) -> Text?) -> [u8] {
+  replaced(excerpts, page, links_of(excerpts, page).map(adjust))
+}
+
+// `texts` has what to write for each link of the excerpts.
+spec fn replaced(excerpts: [Excerpt], page: Page, texts: [Text?]) -> [u8] {
+  last = excerpts.last() else return []
+  others = excerpts[..excerpts.size - 1]
+  count = min(links_of(others, page).size, texts.size)
+  replaced(others, page, texts[..count])
+    + page.replaced(last.span.start, last.span.end, page.links_of(last.span), texts[count..])
+    + last.end_tags
+}
+
 // All of a sheet but its link to the next.
 pub spec fn Sheets.content(self, number: Int, adjust: fn(Link) -> Text?) -> [u8] {
-  @opening(number, adjust) + @page.adjusted(@span(number), adjust) + @extras_on(number).end_tags
+  extras = @extras_on(number)
+  @opening(number, adjust)
+    + adjusted(extras.earlier_maps, @page.value, adjust)
+    + @page.adjusted(@span(number), adjust)
+    + extras.end_tags
+    + adjusted(extras.later_maps, @page.value, adjust)
 }
 
 spec fn Sheets.extras_on(self, number: Int) -> Extras { @extras.get(number - 1) else Extras {} }

@@ -70,6 +70,7 @@ test "a page can't be cut inside a script, a tag, a link or a menu" {
     "<a href=a>{long}</a>",
     "<select>{long}</select>",
     "<plaintext>{long}",
+    "<map name=m>{long}</map>",
   )
   expect sheets_of(source) is none
 }
@@ -84,6 +85,7 @@ test "a page isn't cut inside a drawing that has another in it" {
 test "an anchor or a link that's never closed doesn't stop a page from being cut" {
   expect texts_of("<a name=top>" + "<p>word".repeat(1_000)).size == 3
   expect texts_of("<a href=a>word".repeat(300)).size == 3
+  expect texts_of("<map name=m><a href=a></map>" + "<p>word".repeat(1_000)).size == 3
 }
 
 // An end tag, or else a start tag or some text, which may be repeated.
@@ -126,7 +128,7 @@ test "a picture stays on one sheet with its map of links, wherever the page is c
   pair = each("{picture}<p>text</p>{map}", "{map}<p>text</p>{picture}")
   for count in 440..480 {
     for text in texts_of("<p>word".repeat(count) + pair + "<p>word".repeat(200)) {
-      expect text.count("<area ") == 2 * text.count("usemap")
+      if text.contains("usemap") { expect text.count("<area ") == 2 }
     }
   }
 }

@@ -190,18 +190,6 @@ spec fn front_path(oversized: Oversized, names: Names, source: Str) -> Text {
   names.paths.get(front_item(oversized, source)) else ""
 }
 
-// The most bytes that a link can add to a sheet of this page.
-spec fn Layout.most_growth(self, widest: WidestSheets, page: Str, link: Link) -> Int {
-  widest_growth(
-    @catalog.value,
-    @oversized,
-    @first_names,
-    widest,
-    front_path(@oversized, @first_names, page),
-    link,
-  )
-}
-
 // Whether this is no longer than the URL that the page left room for.
 spec fn Layout.has_room_for(self, url: Text?, page: Str, link: Link) -> Bool {
   here = front_path(@oversized, @first_names, page)
@@ -304,14 +292,14 @@ proof fn sheet_fits(layout: Layout, here: Sheet) {
     }
 
     prove paged.has_room(layout.catalog.value, layout.oversized, layout.first_names, here.source)
-    prove paged.sheets.most_bytes(
-      here.number,
-      link => layout.most_growth(widest, here.source, link),
-    ) <= max_file
-    sheets.narrower_links_take_less(
+    front = front_path(layout.oversized, layout.first_names, here.source)
+    sheets.narrower_sheet_fits(
       paged.sheets,
       here.number,
-      link => layout.most_growth(widest, here.source, link),
+      max_file,
+      link => widest_growth(
+        layout.catalog.value, layout.oversized, layout.first_names, widest, front, link,
+      ),
       link => link.growth(layout.url_for(link, here)),
     )
   }
