@@ -1,20 +1,8 @@
 # Notes
 
 ## Open questions
-- **What should a link to a split file open?** No one file on the device can hold that content. The
-  link opens a generated contents page that lists the parts in order, and the parts join into the
-  exact original.
-- **Who may download?** The spec has no accounts, so anyone who can connect may become a reader. A
-  reader's mapping is reached only by its token, and is kept for good. Nothing is encrypted. So a
-  stranger can fill the disk: with `max-file=4096` and 200 KB strips, one address's 100 readers an
-  hour add nearly 800 MB. Accounts, or an end to unused mappings, would stop that.
 - **Is a hard link to a private file private?** It isn't: like a copy, it's judged by its own name.
-  So is `.GIT` or `.ENV`, since letter case counts.
-- **Which links "worked in the original"?** Those that would work if the collection were the root of
-  a web site on a host that minds letter case. Every other link is left as it was written.
-- **What's a "simple index page"?** A file that ends in `.html` or `.htm`. URLs in scripts, in a
-  `<param>` and in `.xhtml` or `.svg` files aren't adjusted, so they break
-  if their target is renamed.
+  Nor is `.GIT` or `.ENV`, since letter case counts.
 
 ## Rules that always hold
 1. Two different files never get names that my device treats as equal.
@@ -24,8 +12,8 @@
    download.
 4. Everything that I'm sent fits my device: its characters, its name and path lengths, and its file
    size.
-5. I get the whole collection. The parts of a split file join into the original, and a download that
-   I resume never mixes two versions of a file.
+5. I get the whole collection, but for what's private. The parts of a split file join into the
+   original, and a download that I resume never mixes two versions of a file.
 6. Nobody can read anything outside the collection, or use my mapping without my token.
 7. Nobody can read a private file, by any path.
 
@@ -66,7 +54,7 @@
 - A sheet ends every element that it has opened, before its link to the next. Those aren't opened
   again, so the rest of a hidden or folded section shows on the next sheet.
 - A page isn't cut inside a tag, a link, a script, a menu, an image map or the like. If one of those
-  is too large for a sheet, or a picture and its map are together, the original page is split into
+  is too large for a sheet, or a picture and its map can't share one, the original page is split into
   parts, and its contents page has its links too. A sheet's room is what's left after its head, its
   end tags and 809 bytes for its link to the next.
 - Each sheet with a picture gets a copy of that picture's image map, unless it has the map itself.
