@@ -10,7 +10,10 @@ YEARS = range(2006, 2026)
 
 def main():
     strips = {f"{year}/a.png": str(year).encode() for year in YEARS}
-    publish(strips | {"index.html": b'<img src="2006/next/next/latest/prev/a.png">'})
+    publish(strips | {
+        "index.html": b'<img src="2006/next/next/latest/prev/a.png">',
+        "far.html": b'<img src="2006/' + b"next/prev/" * 250_000 + b'a.png">',
+    })
     for year in YEARS:
         for name, target in [("first", YEARS[0]), ("latest", YEARS[-1]), ("prev", year - 1), ("next", year + 1)]:
             if target in YEARS:
@@ -25,7 +28,10 @@ def main():
         assert time.monotonic() - start < 10
         lines = client.fetch(int(size), lambda offset: f"LIST {offset}").decode().splitlines()
         assert [line for line in lines if line.startswith("folder ")] == [f"folder {year}" for year in YEARS]
-        assert download(Device(), token) == strips | {"index.html": b'<img src="2024/a.png">'}
+        assert download(Device(), token) == strips | {
+            "index.html": b'<img src="2024/a.png">',
+            "far.html": b'<img src="2006/a.png">',
+        }
     finally:
         server.kill()
 
