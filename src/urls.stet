@@ -47,7 +47,10 @@ fn follow(base: Str, path: Str) -> Text {
     match name {
       "" | "." => {}
       ".." => reached.truncate(tree.parent(reached).size)
-      else => reached = tree.join(reached, name)
+      else => {
+        if not reached.is_empty() { reached.push('/') }
+        reached.add(name)
+      }
     }
   }
 
