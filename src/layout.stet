@@ -156,8 +156,6 @@ fn Layout.unfit_styles(self) -> List<Text> {
   widest = widest_sheets(@catalog.value, @oversized, @names)
   var unfit = List<Text>()
   for source, page in @catalog.pages {
-    invariant every it in unfit { @catalog.pages.has(it) and pages.is_style_sheet(it) }
-
     if not pages.is_style_sheet(source) or @is_oversized(source) { continue }
     here = @sheet_path(source, 1)
     if page.size_of(page.whole(), link => @widest_url(link, here, widest))

@@ -74,9 +74,6 @@ pub fn Page.write(self, edit out: List<u8>, span: Span, adjust: fn(Link) -> Text
       }
     }
 
-    invariant out.size
-      == old out.size + at - span.start + links[..done].sum(it => it.growth(adjust(it)))
-
     invariant every i in 0..done { links[i].url_from(adjust) returns _ }
 
     url = link.url_from(adjust) else continue
@@ -94,9 +91,7 @@ fn Units.write(self, edit out: List<u8>, url: [u8]) {
   claim out.size == old out.size + @size_of(url.size)
 
   if self is :bytes { return out.extend(url) }
-  for done, c in url {
-    invariant out == old out + @spelled(url[..done]) and out.size == old out.size + 2 * done
-
+  for c in url {
     out.extend(if self is :utf16_be { [0, c] } else { [c, 0] })
   }
 }

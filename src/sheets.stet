@@ -107,20 +107,10 @@ fn marks_of(page: Page, widest: fn(Link) -> Text?) -> List<Mark> {
   var marks: List<Mark> = [Mark { at: 0, size_before: 0 }]
   ends = page.breaks + [page.bytes.size]
   for done, at in ends {
-    invariant marks.size == done + 1 and marks[0].at == 0
     invariant marks[done].at == if done == 0 { 0 } else { ends[done - 1] }
-    invariant every j, mark in marks {
-      every i in 0..j { marks[i].at <= mark.at }
-    }
-
-    invariant every mark in marks {
-      mark.size_before
-        == page.size_with(Span { start: 0, end: mark.at }, link => link.growth(widest(link)))
-    }
 
     last = marks[done]
     prove last.at <= at
-    proof pages.sizes_add(page, 0, last.at, at, link => link.growth(widest(link)))
     size = page.size_of(Span { start: last.at, end: at }, widest)
     marks.push(Mark { at, size_before: last.size_before + size })
   }

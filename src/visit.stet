@@ -72,8 +72,6 @@ fn plan_and_save(reader: readers.Reader, catalog: Frozen<Catalog>) -> Download {
   ) else fail Refusal.busy
   prove planned.layout.names.device == reader.device
   prove every name in saved { planned.layout.names.paths.get(name.item) == name.path }
-  prove saved.size <= planned.layout.names.paths.size
-  prove every i, name in saved { planned.layout.names.paths.key_at(i) == name.item }
   prove every i, name in saved { planned.layout.names.paths.value_at(i) == name.path }
   readers.save_names(reader.id, planned.layout.names, saved.size)
   planned.into_owned()

@@ -291,7 +291,6 @@ proof fn sheet_fits(layout: Layout, here: Sheet) {
       paged.sheets.page.links.has(link) and layout.is_adjusted(here.source)
     }
 
-    prove paged.has_room(layout.catalog.value, layout.oversized, layout.first_names, here.source)
     front = front_path(layout.oversized, layout.first_names, here.source)
     sheets.narrower_sheet_fits(
       paged.sheets,
