@@ -1,8 +1,7 @@
 # Notes
 
 ## Open questions
-- **Is a hard link to a private file private?** It isn't: like a copy, it's judged by its own name.
-  Nor is `.GIT` or `.ENV`, since letter case counts.
+None.
 
 ## Rules that always hold
 1. Two different files never get names that my device treats as equal.
@@ -12,10 +11,12 @@
    download.
 4. Everything that I'm sent fits my device: its characters, its name and path lengths, and its file
    size.
-5. I get the whole collection, but for what's private. The parts of a split file join into the
-   original, and a download that I resume never mixes two versions of a file.
+5. Unless I pick part of it, I get the whole collection, but for what's private. The parts of a split
+   file join into the original, and a download that I resume never mixes two versions of a file.
 6. Nobody can read anything outside the collection, or use my mapping without my token.
-7. Nobody can read a private file, by any path.
+7. Nobody can read a private file, by any path, and no pick reveals anything private.
+8. A pick never uses more than my room, and each page in it has all that it needs.
+9. A file's path and bytes never depend on what I pick, so my picks fit together.
 
 ## Names
 - A reader's limits never change. A different device is a new reader.
@@ -65,14 +66,27 @@
 ## The collection
 - Empty folders are delivered. A symbolic link to a file is delivered as a copy, and if that's a
   page or a style sheet, its URLs are read from the link's place, as on a web site.
+- A hard link is judged by its own name, like a copy. Letter case counts, so `.GIT` isn't private.
 - A symbolic link is private if anything on its way is, even if it ends at a public file. A URL to
   something private stays as it's written, like any broken link.
 - What the server may not read is left out and logged, and so is a symbolic link that leads out of
-  the collection (even if it comes back in), nowhere or in a circle.
+  the collection (even if it comes back in), nowhere or in a circle. The log names the link.
 - A file is a new version whenever the disk says that it was changed, even if its size and its time
   of modification are as they were. So a `chmod` also makes an open download answer `ERR changed`.
 - The server won't start if its data folder is inside the collection.
 
+## Picks
+- Paths are matched and ordered by their bytes on the disk, so a name needn't be UTF-8, and a prefix
+  may end inside a character. A `+` is itself. An empty prefix wants every file.
+- A prefix isn't a URL, so one with a leading `/`, a `//`, a `./` or a `../` matches no file.
+- `from` is a file's original path just as `NEXT` gives it, with no symbolic link to a folder in it.
+- A link that loads a folder needs its index page, and needs nothing if there isn't one.
+- A `rel`'s words are in any letter case. An `<image>` or a `<use>` counts even outside an `<svg>`.
+- A file that a wanted page needs has no turn, even if that page is passed over or is before `from`.
+- An empty folder is in no pick, and an empty file takes no blocks.
+- A `room` of 2^63 or more is malformed, like any other size.
+
 ## Quotas
 - One address may add 100 readers an hour, and have a million names in its open downloads.
 - A connection is closed after a minute of silence.
+- A request has at most 8,192 bytes. A `PICK` may have 32,768, so that any `NEXT` can be sent back.
