@@ -274,10 +274,15 @@ fn Top.real_place(self, source: Str) -> Text fails io.Error {
       link_count += 1
       if link_count > max_links_followed { fail @opened.error(source, :invalid) }
       target = system.decode_file_name(file_details.link_target_in(@opened, place))
-      if target.starts_with("/") { reached.clear() }
-      ahead.append(
-        names_last_first(if target.starts_with("/") { @way_in(place, target) } else { target })
-      )
+      if target.starts_with("/") {
+        reached.clear()
+
+        // The library's failure only names the top folder.
+        way = @way_in(place, target) catch e { fail @opened.error(source, e.reason) }
+        ahead.append(names_last_first(way))
+      } else {
+        ahead.append(names_last_first(target))
+      }
     } else if found.kind is :folder or ahead.is_empty() {
       reached = place
     } else {

@@ -265,6 +265,23 @@ test "private files aren't listed or read, even by a reader who has a name for o
   })
 }
 
+test "a symbolic link that's left out is logged under its own name, wherever it leads" {
+  with_server(() => {
+    write_file("secret", "private")
+    since = checkpoint()
+    target = each("/", "/here", "/here/secret", "/nowhere/a", "/here//comic/gone", "..")
+    main_host().run_function(() => file_details.make_symlink(system.any_path(target), "comic/away"))
+    add_link("2004/onward", "../away")
+    expect listing_for("a", register(""))?.lines().size == 3
+
+    logged = since.log_lines().filter(line => line.contains("left out"))
+    expect logged.size == 2
+    for name in ["comic/away", "comic/2004/onward"] {
+      expect logged.any(line => line.contains(name))
+    }
+  })
+}
+
 // Returns the paths in a reader's listing, with a slash after each folder's.
 fn paths_for(token: Str) -> List<Text> {
   listing = listing_for("a", token) else panic("no listing")
