@@ -22,8 +22,13 @@ const max_tags_in_a_row = 16  // So may a longer run of start tags, each of whic
 // The bytes of a page from `start` up to `end`.
 pub data Span { start: Size, end: Size }
 
-// A notice has an empty span after a picture, for use if the picture can't be shown.
-pub data Link { span: Span, address: Address, is_notice: Bool = false, units: Units = :bytes }
+pub data Link {
+  span: Span,
+  address: Address,
+  loads: Bool = false,      // Its target is loaded along with the page, as a picture is.
+  is_notice: Bool = false,  // It's an empty span after a picture, for use if that can't be shown.
+  units: Units = :bytes,
+}
 
 // How a link's characters are written. Only a style sheet stays in UTF-16.
 pub type Units = bytes | utf16_be | utf16_le
@@ -166,7 +171,7 @@ pub spec fn Page.links_of(self, span: Span) -> [Link] {
 }
 
 // A stretch of a page, and the escapes that it may have: HTML's, as in `&amp;`, and CSS's.
-data Written { span: Span, has_references: Bool = true, is_css: Bool = false }
+data Written { span: Span, has_references: Bool = true, is_css: Bool = false, loads: Bool = false }
 
 // What has been found in a page so far.
 type Findings {
@@ -317,6 +322,7 @@ fn Findings.read_element(edit self, bytes: [u8], start: Size) -> Size {
   tag = scan.tag(bytes, start + 1, edit attributes) else return bytes.size
   element = bytes[start + 1..tag.name_end].utf8_lossy().lower_ascii()
   is_refresh = element == "meta" and has_value(bytes, attributes, "refresh")
+  is_style_or_icon = element == "link" and @has_style_or_icon_rel(bytes, attributes)
 
   // A link ends the one before it, even if that was never closed.
   if element == "a" and @kept_whole.last() == "a" { _ = @kept_whole.pop() }
@@ -345,7 +351,7 @@ fn Findings.read_element(edit self, bytes: [u8], start: Size) -> Size {
         @keep_whole(element)
       }
       "src" if element == "img" => {
-        @urls.push(Written { span: value })
+        @urls.push(Written { span: value, loads: true })
         @pictures.push(value)
       }
       "id" => {
@@ -360,14 +366,17 @@ fn Findings.read_element(edit self, bytes: [u8], start: Size) -> Size {
         // Its map takes room, so what follows may have to go on the next sheet.
         @add_break(tag.end)
       }
-      "href" | "xlink:href" | "src" | "poster" | "background" | "action" | "formaction" =>
-        @urls.push(Written { span: value })
-      "data" if element == "object" => @urls.push(Written { span: value })
+      "href" if element == "link" => @urls.push(Written { span: value, loads: is_style_or_icon })
+      "href" | "xlink:href" =>
+        @urls.push(Written { span: value, loads: element is "image" | "use" })
+      "action" | "formaction" => @urls.push(Written { span: value })
+      "src" | "poster" | "background" => @urls.push(Written { span: value, loads: true })
+      "data" if element == "object" => @urls.push(Written { span: value, loads: true })
       "content" if is_refresh => @add_urls(bytes, Written { span: value }, embedded.in_refresh)
       "content" if element == "meta" and has_value(bytes, attributes, "content-type") =>
         @declare_charset(bytes[start..tag.end])
       "charset" if element == "meta" => @declare_charset(bytes[start..tag.end])
-      "srcset" => @add_urls(bytes, Written { span: value }, embedded.in_srcset)
+      "srcset" => @add_urls(bytes, Written { span: value, loads: true }, embedded.in_srcset)
       "style" => @add_urls(bytes, Written { span: value, is_css: true }, embedded.in_css)
       else => {}
     }
@@ -400,6 +409,14 @@ fn Findings.follows_xml(self, element: Str) -> Bool {
 
 fn has_value(bytes: [u8], attributes: [scan.Attribute], value: Str) -> Bool {
   attributes.any(it => bytes[it.value_start..it.value_end].equals_no_case_ascii(value))
+}
+
+// As in a browser, only the first `rel` counts.
+fn Findings.has_style_or_icon_rel(self, bytes: [u8], attributes: [scan.Attribute]) -> Bool {
+  rel = attributes.first_where(it => bytes[it.name_start..it.name_end].equals_no_case_ascii("rel"))
+    else return false
+  value = @value_of(bytes, Span { start: rel.value_start, end: rel.value_end }).lower_ascii()
+  value.words().any(word => word is "stylesheet" | "icon")
 }
 
 fn Findings.declare_charset(edit self, tag: [u8]) {
@@ -478,7 +495,7 @@ fn Findings.links(self, path: Str, base: Str, bytes: [u8]) -> List<Link> {
     // In CSS, that's a part of the same page, whatever the base.
     if url.is_css and text.starts_with("#") { continue }
     address = urls.resolve(base, text, url.has_references) else continue
-    links.push(Link { span: url.span, address })
+    links.push(Link { span: url.span, address, loads: url.loads or url.is_css })
   }
 
   for (url, at) in @notices {

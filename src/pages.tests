@@ -282,6 +282,57 @@ test "wherever a link is planted, it has the same fragment once it's adjusted" (
   expect found.size == links.size and found.all(link => link.address.fragment == "b&amp;c")
 }
 
+// ## Links that load
+
+fn loaded_by(path: Str, source: [u8]) -> List<Text> {
+  parse(path, copy source).links.filter(link => link.loads).map(link => link.address.path)
+}
+
+test "a page loads its pictures, scripts, frames, styles and icons" {
+  source = each(
+    `<img src=a>`,
+    `<script SRC=a></script>`,
+    `<iframe src=a#b></iframe>`,
+    `<source srcset="a 2x">`,
+    `<video poster=a>`,
+    `<td background=a>`,
+    `<object data=a>`,
+    `<svg><image href=a></svg>`,
+    `<svg><image xlink:href=a></svg>`,
+    `<svg><a href=b><use href=a#c /></a></svg>`,
+    `<svg><use xlink:href=a#c /></svg>`,
+    `<a href=b style="c: url(a)">`,
+    `<style>@import "a";</style>`,
+    `<link rel=stylesheet href=a>`,
+    `<link href=a REL="Alternate StyleSheet">`,
+    "<link rel='shortcut\nicon' href=a>",
+    `<link rel="shortcut&#32;icon" href=a>`,
+    `<base href=b><img src=a>`,
+  )
+  expect loaded_by("a.html", source) == ["a"]
+}
+
+test "a page's other links load nothing" {
+  source = each(
+    `<a href=a>`,
+    `<a rel=icon href=a>`,
+    `<area href=a>`,
+    `<svg><a xlink:href=a></svg>`,
+    `<form action=a><button formaction=a>`,
+    `<meta http-equiv=refresh content="0; url=a">`,
+    `<link href=a>`,
+    `<link rel=next href=a title=stylesheet>`,
+    `<link rel="apple-touch-icon stylesheets" href=a>`,
+    `<link rel=next rel=icon href=a>`,
+  )
+  expect not links_in(source).is_empty() and loaded_by("a.html", source).is_empty()
+}
+
+test "a style sheet loads each of its URLs" {
+  css = `@import "a"; p { b: url(c); d: image-set("e" 2x) }`
+  expect loaded_by("a.css", each(copy css.bytes, in_utf16(css, true))) == ["a", "c", "e"]
+}
+
 // ## Anchors
 
 const anchor_names: List<Text> = ["", "a", "A", "a b", "é", "50%25"]
