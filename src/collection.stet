@@ -68,7 +68,7 @@ fn Catalog.file_in(self, folder: Str, name: Str) -> Target? {
 }
 
 // Returns the folder that this path leads to, through any number of symbolic links.
-fn Catalog.real_folder(self, path: Str) -> Str? {
+pub fn Catalog.real_folder(self, path: Str) -> Str? {
   if path.is_empty() or @folders.has(path) { return path }
   var reached: Str = ""
   for name in path.split('/') {

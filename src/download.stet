@@ -16,7 +16,7 @@ pub type Origin = disk(start: Int) | sheet(number: Int)
 
 pub type Download {
   pub readonly layout: Layout,
-  entries: Map<Text, Entry>,  // by path on the device
+  pub readonly entries: Map<Text, Entry>,  // by path on the device
   pub readonly listing: Text,
 
   // Pages are adjusted again when they're read, and the latest is kept for its other pieces.
@@ -143,7 +143,7 @@ pub fn plan(take catalog: Frozen<Catalog>, take names: Names) -> Download fails 
 
   fitted = Layout(catalog, names)
   entries = entries_of(fitted)
-  listing = listing_of(fitted.catalog.value, fitted.names, entries)
+  listing = listing_of(fitted.catalog.folders, fitted.names, entries)
   Download { layout: fitted, entries, listing }
 }
 
@@ -218,13 +218,13 @@ fn sheet_entry(fitted: Layout, item: Item, number: Int) -> Entry {
 }
 
 // A folder comes before everything that's in it.
-fn listing_of(catalog: Catalog, names: Names, entries: Map<Text, Entry>) -> Text {
+fn listing_of(folders: Set<Text>, names: Names, entries: Map<Text, Entry>) -> Text {
   claim result
-    == catalog.folders.keys().flat_map(source => folder_line(names, source))
+    == folders.keys().flat_map(source => folder_line(names, source))
       + entries.entry_list().flat_map(it => file_line(it.key, it.value))
 
   var listing = ""
-  for source in catalog.folders {
+  for source in folders {
     if names.paths.get(Item { source, role: :folder }) is some(path) {
       listing.add("folder {path}\n")
     }
@@ -235,6 +235,11 @@ fn listing_of(catalog: Catalog, names: Names, entries: Map<Text, Entry>) -> Text
   }
 
   listing
+}
+
+// Returns the listing's lines for just these folders and files of the collection.
+pub fn Download.listing_with(self, folders: Set<Text>, files: Set<Text>) -> Text {
+  listing_of(folders, @layout.names, @entries.filter((_, entry) => files.has(entry.item.source)))
 }
 
 pub fn Download.entry(self, path: Str) -> Entry? { @entries.get(path) }

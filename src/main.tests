@@ -11,13 +11,17 @@ import server/scenarios {
 with scenarios
 
 // The collection is the folder `comic`.
-fn with_server(scenario: fn()) {
+fn with_files(files: [(Str, Str)], scenario: fn()) {
   scenarios.run(
     main,
     settings: ["--listen", "127.0.0.1:8090", "--collection", "comic", "--data", "data"],
-    files: [("comic/2004/Who?.png", "first"), ("comic/2004/who?.png", "second")],
+    files: files.map(x => (x.0, x.1.bytes)),
     scenario,
   )
+}
+
+fn with_server(scenario: fn()) {
+  with_files([("comic/2004/Who?.png", "first"), ("comic/2004/who?.png", "second")], scenario)
 }
 
 // Sends a request on the named connection, which stays open. Returns the reply, which is empty if
@@ -46,6 +50,10 @@ fn hash_of(bytes: [u8]) -> Text { codec.hex(sha256.sha256(bytes)) }
 fn listing_for(connection: Str, token: Str) -> Text? {
   summary = send(connection, "OPEN {token}")
   ["OK", size, hash] = summary.words().list() else return none
+  read_listing(connection, size, hash)
+}
+
+fn read_listing(connection: Str, size: Str, hash: Str) -> Text? {
   var listing = List<u8>()
   while "{listing.size}" != size { listing.append(try fetch(connection, "LIST {listing.size}")) }
 
@@ -282,9 +290,12 @@ test "a symbolic link that's left out is logged under its own name, wherever it 
   })
 }
 
-// Returns the paths in a reader's listing, with a slash after each folder's.
 fn paths_for(token: Str) -> List<Text> {
-  listing = listing_for("a", token) else panic("no listing")
+  paths_in(listing_for("a", token) else panic("no listing"))
+}
+
+// Returns the paths in a listing, with a slash after each folder's.
+fn paths_in(listing: Str) -> List<Text> {
   listing.lines().map(line => match line.words().list() {
     ["folder", path] => "{path}/"
     ["file", _, _, path] => copy path
@@ -383,5 +394,99 @@ test "a page's links are adjusted, and a new strip changes the page but not its 
     _ = listing_for("a", token)
     after = `<img src="2004/Who_.png"><img src="2004/WHO__3.png">`
     expect fetch("a", read_request(after, 0, "all_.html"))?.utf8_lossy() == after
+  })
+}
+
+// ## Picks
+
+const home_page = `<a href="2006/a.html">Start</a>`.pad_end(100)
+
+fn with_strips(scenario: fn()) {
+  with_files([("comic/.git/config", "secret")], () => {
+    write_file("comic/index.html", home_page)
+    for (year, name) in [("2006", "a"), ("2006", "b"), ("2007", "c")] {
+      page = `<link rel=stylesheet href="../site.css"><link rel=next href="../index.html">`
+        + "<img src=\"../strips/{name}.png\"><a href=\"../index.html\">Home</a>"
+      write_file("comic/{year}/{name}.html", page.pad_end(200))
+      write_file("comic/strips/{name}.png", name.repeat(1_000))
+    }
+
+    write_file("comic/site.css", `@import "more.css";`.pad_end(100))
+    write_file("comic/more.css", `@import "site.css"; p{background:url(bg.png)}`.pad_end(100))
+    write_file("comic/bg.png", "g".repeat(500))
+    write_file("comic/2006/0.zip", "z".repeat(10_000))
+    add_link("latest", "2007")
+    scenario()
+  })
+}
+
+// Opens a new reader's download on the connection "a", and returns its listing.
+fn open_for(limits: Str) -> Text { listing_for("a", register(limits)) else panic("no listing") }
+
+// The reply from USED on, and the listing that LIST then reads.
+data Picked { reply: Text, listing: Text }
+
+fn pick_on(connection: Str, options: Str) -> Picked {
+  reply = send(connection, "PICK {options}".trim_end())
+  ["OK", size, hash, rest] = reply.split_n(' ', 4).list() else panic("the pick got {reply}")
+  Picked { reply: rest, listing: read_listing(connection, size, hash) else panic("no listing") }
+}
+
+fn pick(options: Str) -> Picked { pick_on("a", options) }
+
+fn Picked.paths(self) -> List<Text> { paths_in(@listing) }
+
+test "a pick lists the wanted files and all that they need, until the next OPEN" {
+  with_strips(() => {
+    token = register("")
+    whole = listing_for("a", token) else panic("no listing")
+    picked = pick("path=2007/")
+    expect picked.reply == "1900 0"
+    expect picked.paths()
+      == ["2007/", "strips/", "2007/c.html", "bg.png", "more.css", "site.css", "strips/c.png"]
+    expect picked.listing.lines() == whole.lines().filter(line => picked.listing.lines().has(line))
+    expect pick("path=latest/") == picked
+    expect is_delivered("index.html", home_page)
+
+    expect listing_for("a", token) == whole
+    expect pick("") == Picked { reply: "14400 0", listing: whole }
+  })
+}
+
+test "a prefix is matched against the original path, and may pass through links to folders" {
+  with_strips(() => {
+    add_link("www", ".")
+    add_link("repo", ".git")
+    _ = open_for("")
+    for prefix in ["strips/a", "%73trips%2Fa.png", "www/www/strips/a"] {
+      expect pick("path={prefix}").paths() == ["strips/", "strips/a.png"]
+    }
+
+    for prefix in ["", "www/"] { expect pick("path={prefix}").reply == "14400 0" }
+    for prefix in [
+      "Strips/", "latest", "latest/a", "/", "/strips/", "www//strips/", "./strips/", "2006/../",
+      ".", ".git/config", "repo/", "index.html/",
+    ] {
+      expect send("a", "PICK path={prefix}") == "ERR missing"
+    }
+  })
+}
+
+test "a pick is made from what OPEN saw, and only narrows its own connection" {
+  with_strips(() => {
+    token = register("")
+    whole = listing_for("a", token) else panic("no listing")
+    before = pick("path=2007/")
+    write_file("comic/2007/d.html", "new")
+    remove_file("comic/strips/c.png")
+    expect listing_for("b", token) != whole
+    picks = simulate(
+      only: [],
+      () => tasks.map(["a", "b"], connection => pick_on(connection, "path=2007/")),
+    )
+    expect picks[0] == before and picks[1].reply == "903 0"
+
+    expect pick_on("b", "path=index").paths() == ["index.html"]
+    expect fetch("a", "LIST 0")?.utf8_lossy() == before.listing
   })
 }

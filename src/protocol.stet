@@ -1,5 +1,6 @@
 // Parses a line into a request. README.md describes the protocol.
 import ./device { Limits, FileLimit, Forbidden, NameLimit, PathLimit }
+import ./pick
 import ./refusal { Refusal }
 
 pub type Offset = Int where it >= 0
@@ -7,6 +8,7 @@ pub type Offset = Int where it >= 0
 pub type Request =
   | new(Limits)
   | open(token: Text)
+  | pick(pick.Options)
   | list(offset: Offset)
   | read(hash: Text, offset: Offset, path: Text)
 
@@ -17,6 +19,7 @@ pub fn parse(line: [u8]) -> Request fails Refusal {
   request: Request? = match command {
     "NEW" => parse_new(arguments)
     "OPEN" => :open(arguments)
+    "PICK" => parse_pick(arguments)
     "LIST" => parse_size(arguments).map(offset => Request.list(offset))
     "READ" => parse_read(arguments)
     else => fail Refusal.unknown
@@ -47,6 +50,18 @@ fn parse_new(arguments: Str) -> Request? {
   }
 
   :new(limits)
+}
+
+fn parse_pick(arguments: Str) -> Request? {
+  var options = pick.Options {}
+  for word in arguments.words() {
+    match word.cut('=') {
+      ("path", some(prefix)) => options.wants.prefixes.push(try prefix.bytes.percent_decode())
+      else => return none
+    }
+  }
+
+  :pick(options)
 }
 
 // The path comes last, since it may have spaces.

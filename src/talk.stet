@@ -1,5 +1,6 @@
 // Handles one connection: it reads each request, and sends the reply.
 import codec
+import cores
 import error
 import io
 import net
@@ -7,6 +8,7 @@ import sha256
 import server/listener
 import server/rate
 import ./download { Download }
+import ./pick { Pick }
 import ./protocol { Offset, Request }
 import ./quota { Quotas }
 import ./readers
@@ -25,7 +27,12 @@ pub const options: listener.Options = listener.Options {
   shutdown_timeout: 4s,
 }
 
-type Session { caller: u64, download: Download? = none, share: quota.Share? = none }
+type Session {
+  caller: u64,
+  download: Download? = none,
+  share: quota.Share? = none,
+  pick: Frozen<Pick>? = none,
+}
 
 pub fn handle_connection(edit connection: listener.Connection, root: Path) {
   var session = Session { caller: connection.source() }
@@ -58,11 +65,12 @@ fn Session.respond(edit self, root: Path, request: Request) -> List<u8> {
     any visit.open(_, given) returned planned { given == token and identical(planned, opened) }
   }
 
-  // **LIST** sends the download's listing, from that offset.
+  // **LIST** sends the pick's listing, or else the download's, from that offset.
   claim if succeeds and request is :list(offset) {
-    @download is some(opened)
-      and result
-        == piece(opened.listing.bytes[offset..min(offset + max_piece_size, opened.listing.size)])
+    @download is some(opened) and {
+      listing = (@pick?.listing else opened.listing).bytes
+      result == piece(listing[offset..min(offset + max_piece_size, listing.size)])
+    }
   }
 
   // **READ** sends the file that's listed at that path, and only if it has that hash.
@@ -86,14 +94,23 @@ fn Session.respond(edit self, root: Path, request: Request) -> List<u8> {
     :open(token) => {
       @download = none
       @share = none
+      @pick = none
       opened = visit.open(root, token)
       @share = Quotas.reserve(@caller, opened.layout.names.paths.size) else fail Refusal.busy
       reply = concat(["OK {opened.listing.size} {checksum(opened.listing)}\n"])
       @download = opened
       reply
     }
+    :pick(asked) => {
+      opened = @download else fail Refusal.not_open
+      picked = cores.compute(() => Frozen.of(pick.choose(opened, asked))) else fail Refusal.busy
+      reply = concat(["OK {picked.listing.size} {checksum(picked.listing)} {picked.used} 0\n"])
+      @pick = picked
+      reply
+    }
     :list(offset) => {
-      listing = (@download else fail Refusal.not_open).listing.bytes
+      opened = @download else fail Refusal.not_open
+      listing = (@pick?.listing else opened.listing).bytes
       piece(listing[offset..offset + piece_size(listing.size, offset)])
     }
     :read(hash, offset, path) => {

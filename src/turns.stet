@@ -1,0 +1,42 @@
+// Decides which files have a turn in a pick, and in what order. A file is known by its position in
+// the catalog. Paths are compared as the disk has them, since a name needn't be UTF-8.
+import system
+import ./collection { Catalog }
+import ./refusal { Refusal }
+
+// What a reader asks for.
+pub data Wants { prefixes: List<List<u8>> = [] }
+
+data Candidate { path: List<u8>, number: Size }
+
+// Returns the wanted files, by the first prefix that matches and then by path.
+pub fn wanted(catalog: Catalog, wants: Wants) -> List<Size> fails Refusal {
+  var files = List.filled_by(catalog.files.size, number => Candidate {
+    path: system.raw_name_bytes(catalog.files.key_at(number)),
+    number,
+  })
+
+  files.sort_by(file => file.path[..])
+  if wants.prefixes.is_empty() { return files.map(file => file.number) }
+
+  // Each prefix is only looked up once, so repeating one can't make a pick slow.
+  prefixes = wants.prefixes.map(prefix => real_prefix(catalog, prefix) else fail Refusal.missing)
+  var numbers = Set<Size>()
+  for prefix in Set.of(prefixes) {
+    rest = files[files.partition_point(file => file.path < prefix)..]
+    matches = rest[..rest.partition_point(file => file.path.starts_with(prefix))]
+    if matches.is_empty() { fail Refusal.missing }
+    for file in matches { numbers.add(file.number) }
+  }
+
+  numbers.into_list()
+}
+
+// Follows any symbolic links before the last slash. Returns none if there's no such folder.
+fn real_prefix(catalog: Catalog, prefix: [u8]) -> List<u8>? {
+  (folder, some(start)) = prefix.cut_last('/') else return copy prefix
+  if folder.split('/').any(name => name.is_empty()) { return none }
+  written = system.decode_file_name(folder)
+  real = system.raw_name_bytes(try catalog.real_folder(written))
+  concat([real, if real.is_empty() { "" } else { "/" }, start])
+}
