@@ -490,3 +490,46 @@ test "a pick is made from what OPEN saw, and only narrows its own connection" {
     expect fetch("a", "LIST 0")?.utf8_lossy() == before.listing
   })
 }
+
+fn Picked.pages(self) -> List<Text> { @paths().filter(path => path.ends_with(".html")) }
+
+test "a pick ends at the first turn that doesn't fit, and says which that is" {
+  with_strips(() => {
+    _ = open_for("")
+    picked = pick("path=200 room=3100")
+    expect picked.reply == "3100 0 2007/c.html" and picked.pages() == ["2006/a.html", "2006/b.html"]
+    expect pick("path=200 room=3099").reply == "1900 0 2006/b.html"
+    expect pick("path=strips/ room=2000").reply == "2000 0 strips/c.png"
+  })
+}
+
+test "files take whole blocks and each folder takes one, and a turn that can't fit is passed over" {
+  with_strips(() => {
+    _ = open_for("")
+    expect pick("path=2007/ block=1024").reply == "7168 0"
+    expect pick("path=2007/ block=1024 room=7168").reply == "7168 0"
+    expect pick("path=2007/ block=1024 room=7167") == Picked { reply: "0 1", listing: "" }
+    expect fetch("a", "LIST 0")?.size == 0 and send("a", "LIST 1") == "ERR bad"
+  })
+}
+
+test "a split file is picked with all of its parts and its contents page, or not at all" {
+  with_strips(() => {
+    _ = open_for("max-file=4096")
+    picked = pick("path=2006/0")
+    expect picked.paths()
+      == ["2006/", "2006/0.zip.html", "2006/0.zip.001", "2006/0.zip.002", "2006/0.zip.003"]
+    sizes = picked.listing.lines()[1..].filter_map(line => line.words().get(1)?.to_int())
+    expect picked.reply == "{sizes.sum()} 0"
+    expect pick("path=2006/0 room=10000").reply == "0 1"
+  })
+}
+
+test "a pick is made by original paths, and each file keeps its name from the whole listing" {
+  with_files([("comic/2006-04-11 Who?.html", "11th")], () => {
+    for day in [12, 13] { write_file("comic/2006-04-{day} Who?.html", "{day}th") }
+    expect open_for("max-name=12").lines().has(line_for("2006-_3.html", "13th"))
+    expect pick("path=2006-04-13").listing == "{line_for("2006-_3.html", "13th")}\n"
+    expect pick("room=4").reply == "4 0 2006-04-12%20Who%3F.html"
+  })
+}

@@ -2,25 +2,33 @@
 // file is called or holds.
 import ./collection { Catalog }
 import ./download { Download }
-import ./loads { Load, Unit }
+import ./loads { Outcome, Unit }
 import ./names { Item }
 import ./refusal { Refusal }
 import ./tree
 import ./turns { Wants }
 
-pub data Options { wants: Wants = Wants {} }
+pub type Room = Int where it >= 0
+pub type Block = Int where 1 <= it <= 1 << 30
 
-pub data Pick { listing: Text, used: Int }
+pub data Options { wants: Wants = Wants {}, room: Room = Int.max_value(), block: Block? = none }
+
+// `next` is the file whose turn didn't fit, by its path in the collection.
+pub data Pick { listing: Text, used: Int, passed: Size, next: Text? }
 
 pub fn choose(opened: Download, options: Options) -> Pick fails Refusal {
   catalog = opened.layout.catalog.value
-  units = units_of(opened)
-  var load = Load(units)
-  for number in turns.wanted(catalog, options.wants) { load.add(number) }
-
+  units = units_of(opened, options.block)
+  Outcome { load, passed, next } =
+    loads.fill(units, turns.in_order(catalog, units, options.wants), options.room)
   files = Set.of(catalog.files.keys().filter(source => load.is_taken[file_number(catalog, source)]))
   folders = catalog.folders.filter(source => load.is_taken[folder_number(catalog, source)])
-  Pick { listing: opened.listing_with(folders, files), used: load.used }
+  Pick {
+    listing: opened.listing_with(folders, files),
+    used: load.used,
+    passed,
+    next: next.map(number => copy catalog.files.key_at(number)),
+  }
 }
 
 // ## Units
@@ -34,7 +42,7 @@ fn folder_number(catalog: Catalog, source: Str) -> Size {
   catalog.files.size + (catalog.folders.position(source) else panic("the folder was scanned"))
 }
 
-fn units_of(opened: Download) -> List<Unit> {
+fn units_of(opened: Download, block: Block?) -> List<Unit> {
   catalog = opened.layout.catalog.value
   var units = catalog.files.map((source, _) => Unit { size: 0, needs: needs_of(catalog, source) })
 
@@ -43,6 +51,7 @@ fn units_of(opened: Download) -> List<Unit> {
   for source in catalog.folders {
     var unit = Unit { size: 0, needs: [] }
     if opened.layout.names.paths.get(Item { source, role: :folder }) is some(path) {
+      unit.size = block else 0
       need_folder_of(edit unit, path, folders)
       folders[path] = units.size
     }
@@ -52,7 +61,7 @@ fn units_of(opened: Download) -> List<Unit> {
 
   for path, entry in opened.entries {
     edit unit = units[file_number(catalog, entry.item.source)]
-    unit.size += entry.size
+    unit.size += entry.size.round_up(block else 1)
 
     // A file's other pieces are in the same folder.
     if entry.item.role is :file | :contents { need_folder_of(edit unit, path, folders) }

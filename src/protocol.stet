@@ -53,10 +53,14 @@ fn parse_new(arguments: Str) -> Request? {
 }
 
 fn parse_pick(arguments: Str) -> Request? {
-  var options = pick.Options {}
+  var options = pick.Options {}, seen = Set<Text>()
   for word in arguments.words() {
-    match word.cut('=') {
+    (name, value) = word.cut('=')
+    if name != "path" and not seen.add(name) { return none }
+    match (name, value) {
       ("path", some(prefix)) => options.wants.prefixes.push(try prefix.bytes.percent_decode())
+      ("room", some(size)) => options.room = try parse_size(size)
+      ("block", some(size)) => options.block = try pick.Block.of(try parse_size(size))
       else => return none
     }
   }

@@ -40,3 +40,32 @@ expect parse("LIST 5") == :list(5)
 expect parse("LIST -1") fails :bad
 expect parse("READ ab12 7 a b/c  d.png") == :read("ab12", 7, "a b/c  d.png")
 expect parse("READ ab12 7") fails :bad
+
+expect parse("PICK") == :pick(pick.Options {})
+
+test "a pick has any number of paths, a room and a block" {
+  :pick(options) =
+    parse("PICK room=0 path=a+b%20%ff block=1073741824 path=c=d") else panic("it's a pick")
+  expect options.wants.prefixes == [concat(["a+b ", [0xff]]), concat(["c=d"])]
+  expect (options.room, options.block) == (0, 1_073_741_824)
+}
+
+test "a pick's options are refused if they're unknown, malformed, repeated or out of range" {
+  options = each(
+    "year=2006",
+    "path",
+    "path=%",
+    "path=%zz",
+    "room",
+    "room=",
+    "room=-1",
+    "room=+1",
+    "room=1k",
+    "room=1 room=1",
+    "room=9223372036854775808",
+    "block=0",
+    "block=1073741825",
+    "block=1 block=1",
+  )
+  expect parse("PICK {options}") fails :bad
+}

@@ -5,6 +5,7 @@ import error
 import io
 import net
 import sha256
+import system
 import server/listener
 import server/rate
 import ./download { Download }
@@ -17,6 +18,8 @@ import ./visit
 
 const max_line_size = 8_192  // enough for the longest path, and the rest of its request
 const max_piece_size = 65_536
+
+const plain_in_a_path = ascii_set_where(c => c.is_letter() or c.is_digit() or "-._~/".has(c))
 
 // A reader is kept for good, so one address may only add so many.
 const new_readers = rate.Rate { name: "new readers", n: 100, per: 1h }
@@ -104,7 +107,7 @@ fn Session.respond(edit self, root: Path, request: Request) -> List<u8> {
     :pick(asked) => {
       opened = @download else fail Refusal.not_open
       picked = cores.compute(() => Frozen.of(pick.choose(opened, asked))) else fail Refusal.busy
-      reply = concat(["OK {picked.listing.size} {checksum(picked.listing)} {picked.used} 0\n"])
+      reply = reply_for(picked.value)
       @pick = picked
       reply
     }
@@ -122,6 +125,15 @@ fn Session.respond(edit self, root: Path, request: Request) -> List<u8> {
       piece(opened.contents(root, entry, offset, piece_size(entry.size, offset)))
     }
   }
+}
+
+fn reply_for(picked: Pick) -> List<u8> {
+  var reply = "OK {picked.listing.size} {checksum(picked.listing)} {picked.used} {picked.passed}"
+  if picked.next is some(source) {
+    reply.add(" {system.raw_name_bytes(source).percent_encode(plain_in_a_path)}")
+  }
+
+  concat([reply, "\n"])
 }
 
 fn piece_size(total: Int, offset: Offset) -> Int fails Refusal {

@@ -2,6 +2,8 @@
 // the catalog. Paths are compared as the disk has them, since a name needn't be UTF-8.
 import system
 import ./collection { Catalog }
+import ./loads { Load, Unit }
+import ./pages
 import ./refusal { Refusal }
 
 // What a reader asks for.
@@ -9,8 +11,20 @@ pub data Wants { prefixes: List<List<u8>> = [] }
 
 data Candidate { path: List<u8>, number: Size }
 
+// The wanted pages go first, and then the other wanted files that none of them needs.
+pub fn in_order(catalog: Catalog, units: [Unit], wants: Wants) -> List<Size> fails Refusal {
+  files = wanted(catalog, wants)
+  wanted_pages = files.filter(number => is_html(catalog.files.key_at(number)))
+  var needed = Load(units)
+  for number in wanted_pages { _ = needed.add(number, Int.max_value()) }
+
+  wanted_pages + files.filter(number => not needed.is_taken[number])
+}
+
+fn is_html(source: Str) -> Bool { pages.is_page(source) and not pages.is_style_sheet(source) }
+
 // Returns the wanted files, by the first prefix that matches and then by path.
-pub fn wanted(catalog: Catalog, wants: Wants) -> List<Size> fails Refusal {
+fn wanted(catalog: Catalog, wants: Wants) -> List<Size> fails Refusal {
   var files = List.filled_by(catalog.files.size, number => Candidate {
     path: system.raw_name_bytes(catalog.files.key_at(number)),
     number,
