@@ -533,3 +533,69 @@ test "a pick is made by original paths, and each file keeps its name from the wh
     expect pick("room=4").reply == "4 0 2006-04-12%20Who%3F.html"
   })
 }
+
+test "a pick starts from a file's turn, and what a page needs has no turn of its own" {
+  with_strips(() => {
+    _ = open_for("")
+    year = pick("path=2007/")
+    expect pick("path=200 room=3100 from=2007/c.html") == Picked { ..year, reply: "1900 1" }
+
+    picked = pick("room=3100 from=2007/c.html")
+    expect picked.reply == "2000 1"
+    expect Set.of(picked.paths()) == Set.of(year.paths() + ["index.html"])
+    for path in ["strips/a.png", "strips/b.png", "latest/c.html", "2007", ""] {
+      expect send("a", "PICK from={path}") == "ERR missing"
+    }
+  })
+}
+
+test "a pick may go backward, but its paths keep their order" {
+  with_strips(() => {
+    _ = open_for("")
+    latest = pick("path=200 room=3100 backward")
+    expect latest.reply == "3100 0 2006/a.html" and latest.pages() == ["2006/b.html", "2007/c.html"]
+
+    home = pick("path=index path=200 room=3100 backward")
+    expect home.reply == "2000 0 2006/b.html" and home.pages() == ["2007/c.html", "index.html"]
+  })
+}
+
+test "a pick that fails leaves the listing as it was" {
+  with_strips(() => {
+    expect send("a", "PICK") == "ERR not_open"
+    expect send("a", "PICK path=2008/") == "ERR not_open"
+    expect send("a", "PICK block=0") == "ERR bad"
+
+    _ = open_for("")
+    picked = pick("path=2007/")
+    for options in ["room=1 room=2", "room=-1", "year=2006", "path=2008/ block=0"] {
+      expect send("a", "PICK {options}") == "ERR bad"
+    }
+
+    for options in [
+      "path=2008/",
+      "path=2007/ path=.git/",
+      "from=strips/a.png",
+      "from=.git/config",
+    ] {
+      expect send("a", "PICK {options}") == "ERR missing"
+    }
+
+    expect fetch("a", "LIST 0")?.utf8_lossy() == picked.listing
+  })
+}
+
+test "names that aren't UTF-8 are matched, ordered and sent back by their own bytes" {
+  with_files([("comic/é", "2")], () => {
+    for byte in [0x80, 0xff] {
+      write_file("comic/{system.decode_file_name([u8(byte)])}", "1")
+    }
+
+    _ = open_for("")
+    expect pick("room=1").reply == "1 0 %C3%A9"
+    expect pick("room=1 from=%C3%A9").reply == "1 0 %FF"
+    expect pick("room=1 from=%FF").reply == "1 0"
+    expect pick("path=%C3").paths() == ["é"]
+    expect send("a", "PICK path=%F4") == "ERR missing"
+  })
+}

@@ -1,4 +1,5 @@
 // Parses a line into a request. README.md describes the protocol.
+import system
 import ./device { Limits, FileLimit, Forbidden, NameLimit, PathLimit }
 import ./pick
 import ./refusal { Refusal }
@@ -61,6 +62,9 @@ fn parse_pick(arguments: Str) -> Request? {
       ("path", some(prefix)) => options.wants.prefixes.push(try prefix.bytes.percent_decode())
       ("room", some(size)) => options.room = try parse_size(size)
       ("block", some(size)) => options.block = try pick.Block.of(try parse_size(size))
+      ("backward", none) => options.wants.is_backward = true
+      ("from", some(path)) =>
+        options.wants.from = system.decode_file_name(try path.bytes.percent_decode())
       else => return none
     }
   }

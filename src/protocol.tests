@@ -66,6 +66,11 @@ test "a pick's options are refused if they're unknown, malformed, repeated or ou
     "block=0",
     "block=1073741825",
     "block=1 block=1",
+    "backward=1",
+    "backward backward",
+    "from",
+    "from=%2",
+    "from=a from=a",
   )
   expect parse("PICK {options}") fails :bad
 }

@@ -7,7 +7,7 @@ import ./pages
 import ./refusal { Refusal }
 
 // What a reader asks for.
-pub data Wants { prefixes: List<List<u8>> = [] }
+pub data Wants { prefixes: List<List<u8>> = [], is_backward: Bool = false, from: Text? = none }
 
 data Candidate { path: List<u8>, number: Size }
 
@@ -18,7 +18,10 @@ pub fn in_order(catalog: Catalog, units: [Unit], wants: Wants) -> List<Size> fai
   var needed = Load(units)
   for number in wanted_pages { _ = needed.add(number, Int.max_value()) }
 
-  wanted_pages + files.filter(number => not needed.is_taken[number])
+  var turns = wanted_pages + files.filter(number => not needed.is_taken[number])
+  from = wants.from else return turns
+  start = turns.find_where(number => catalog.files.key_at(number) == from) else fail Refusal.missing
+  turns.split_off(start)
 }
 
 fn is_html(source: Str) -> Bool { pages.is_page(source) and not pages.is_style_sheet(source) }
@@ -31,7 +34,7 @@ fn wanted(catalog: Catalog, wants: Wants) -> List<Size> fails Refusal {
   })
 
   files.sort_by(file => file.path[..])
-  if wants.prefixes.is_empty() { return files.map(file => file.number) }
+  if wants.prefixes.is_empty() { return numbers_of(files, wants.is_backward) }
 
   // Each prefix is only looked up once, so repeating one can't make a pick slow.
   prefixes = wants.prefixes.map(prefix => real_prefix(catalog, prefix) else fail Refusal.missing)
@@ -40,10 +43,15 @@ fn wanted(catalog: Catalog, wants: Wants) -> List<Size> fails Refusal {
     rest = files[files.partition_point(file => file.path < prefix)..]
     matches = rest[..rest.partition_point(file => file.path.starts_with(prefix))]
     if matches.is_empty() { fail Refusal.missing }
-    for file in matches { numbers.add(file.number) }
+    numbers.extend(numbers_of(matches, wants.is_backward))
   }
 
   numbers.into_list()
+}
+
+fn numbers_of(files: [Candidate], is_backward: Bool) -> List<Size> {
+  numbers = files.map(file => file.number)
+  if is_backward { numbers.reversed() } else { numbers }
 }
 
 // Follows any symbolic links before the last slash. Returns none if there's no such folder.
