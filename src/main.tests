@@ -599,3 +599,21 @@ test "names that aren't UTF-8 are matched, ordered and sent back by their own by
     expect send("a", "PICK path=%F4") == "ERR missing"
   })
 }
+
+test "a NEXT can be sent back, even if every byte of a very long path is escaped" {
+  folder = "{"é".repeat(125)}/".repeat(15)
+  with_files([("comic/{folder}a", "1"), ("comic/{folder}b", "2")], () => {
+    _ = open_for("")
+    next = "{folder.replace("é", "%C3%A9")}b"
+    expect pick("room=1").reply == "1 0 {next}"
+    expect pick("path={next[..next.size - 1]} room=1 from={next}").reply == "1 0"
+  })
+}
+
+test "a pick may have 32,768 bytes, and any other request 8,192" {
+  (command, limit, reply) = each(("PICK", 32_768, "ERR not_open"), ("OPEN", 8_192, "ERR missing"))
+  with_server(() => {
+    expect send("a", command.pad_end(limit)) == reply
+    expect send("a", command.pad_end(limit + 1)) == "ERR unknown"
+  })
+}

@@ -16,7 +16,8 @@ import ./readers
 import ./refusal { Refusal }
 import ./visit
 
-const max_line_size = 8_192  // enough for the longest path, and the rest of its request
+const max_line_size = 8_192   // enough for the longest path, and the rest of its request
+const max_pick_size = 32_768  // enough for two of those, with every byte escaped
 const max_piece_size = 65_536
 
 const plain_in_a_path = ascii_set_where(c => c.is_letter() or c.is_digit() or "-._~/".has(c))
@@ -41,7 +42,7 @@ pub fn handle_connection(edit connection: listener.Connection, root: Path) {
   var session = Session { caller: connection.source() }
   loop {
     connection.mark_idle()  // A shutdown doesn't wait for a connection that is between requests.
-    line = connection.read_line(max_line_size)
+    line = next_line(edit connection)
     reply = session.respond(root, protocol.parse(line)) catch e {
       match e {
         // The client may be speaking another protocol, so its later lines mustn't run as commands.
@@ -59,6 +60,13 @@ pub fn handle_connection(edit connection: listener.Connection, root: Path) {
     }
 
     connection.send(reply)
+  }
+}
+
+fn next_line(edit connection: listener.Connection) -> List<u8> {
+  connection.read_line(max_line_size) catch :too_long {
+    if not connection.buffered().starts_with("PICK ") { fail listener.EndReason.too_long }
+    connection.read_line(max_pick_size)
   }
 }
 
