@@ -1,0 +1,78 @@
+#!/usr/bin/env python3
+"""Reads twenty years of daily strips a cardful at a time, and times the most costly picks."""
+import datetime, sys, time
+
+sys.dont_write_bytecode = True
+from twenty_years import Client, publish, sha256, start_server
+
+ROOM, BLOCK = 20_000_000, 32_768
+DAYS = [datetime.date(2006, 1, 1) + datetime.timedelta(n) for n in range(7_305)]
+PICTURES = {f"{day:%Y}/{day} Who?.html": f"strips/{day:%Y/%m/%d}.png" for day in DAYS}  # by page
+
+
+def open_download():
+    client = Client()
+    [token] = client.ask("NEW", "OK")
+    return client, read_listing(client, *client.ask(f"OPEN {token}", "OK"))
+
+
+def read_listing(client, size, checksum):
+    listing = client.fetch(int(size), lambda offset: f"LIST {offset}")
+    assert sha256(listing) == checksum
+    return listing.decode().splitlines()
+
+
+def pick(client, options, seconds=1):
+    """Returns the narrowed listing's lines, and the reply from USED on."""
+    start = time.monotonic()
+    size, checksum, *rest = client.ask(f"PICK {options}", "OK")
+    assert time.monotonic() - start < seconds, options[:50]
+    return read_listing(client, size, checksum), rest
+
+
+def read_in_cardfuls(client, whole, options):
+    start, seen = "", []
+    while True:
+        lines, (used, passed, *onward) = pick(client, options + start)
+        files = [line for line in lines if line.startswith("file ")]
+        blocks = sum(-(-int(line.split()[1]) // BLOCK) for line in files) + len(lines) - len(files)
+        assert int(used) == blocks * BLOCK <= ROOM and passed == "0"
+
+        paths = {line.split(" ", 3)[3] for line in files}
+        assert all(PICTURES[path] in paths for path in paths if path.endswith(".html"))
+        seen += files
+        if not onward:
+            break
+        start = f" from={onward[0]}"
+
+    assert sorted(seen) == sorted(line for line in whole if line.startswith("file "))
+
+
+def main():
+    publish({picture: picture.encode().ljust(20_000) for picture in PICTURES.values()})
+    pages = {
+        page: f'<img src="../{picture}"><a href="../{tomorrow:%Y}/{tomorrow} Who%3F.html">Next</a>'.encode()
+        for (page, picture), tomorrow in zip(PICTURES.items(), DAYS[1:] + DAYS[:1])
+    }
+    publish(pages)
+    server = start_server()
+    try:
+        client, whole = open_download()
+        assert sum(line.startswith("file ") for line in whole) == 2 * len(DAYS)
+        for direction in ["", " backward"]:
+            read_in_cardfuls(client, whole, f"room={ROOM} block={BLOCK}{direction}")
+
+        # This is as many paths as fit a request, and each matches every file.
+        assert pick(client, "path= " * 5_460)[0] == whole
+
+        # Now each page needs all the others, so every turn is tried at length and passed over.
+        publish({page: text.replace(b"<a href", b"<iframe src") for page, text in pages.items()})
+        client, whole = open_download()
+        assert pick(client, f"room={ROOM} block={BLOCK}", seconds=5) == ([], ["0", str(len(DAYS))])
+        assert pick(client, "path=2025/")[0] == whole
+    finally:
+        server.kill()
+
+
+if __name__ == "__main__":
+    main()
