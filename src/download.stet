@@ -237,9 +237,26 @@ fn listing_of(folders: Set<Text>, names: Names, entries: Map<Text, Entry>) -> Te
   listing
 }
 
-// Returns the listing's lines for just these folders and files of the collection.
 pub fn Download.listing_with(self, folders: Set<Text>, files: Set<Text>) -> Text {
-  listing_of(folders, @layout.names, @entries.filter((_, entry) => files.has(entry.item.source)))
+  claim result == @lines_for(folders, files)
+
+  listed_folders = @layout.catalog.folders.filter(source => folders.has(source))
+  listed_files = @entries.filter((_, entry) => files.has(entry.item.source))
+  prove listed_folders.keys()
+    == @layout.catalog.folders.keys().filter(source => folders.has(source))
+  prove listed_files.entry_list()
+    == @entries.entry_list().filter(it => files.has(it.value.item.source))
+  listing_of(listed_folders, @layout.names, listed_files)
+}
+
+// The listing's lines for just these folders and files of the collection, in the listing's order.
+pub spec fn Download.lines_for(self, folders: Set<Text>, files: Set<Text>) -> [u8] {
+  @layout.catalog.folders.keys()
+      .filter(source => folders.has(source))
+      .flat_map(source => folder_line(@layout.names, source))
+    + @entries.entry_list()
+      .filter(it => files.has(it.value.item.source))
+      .flat_map(it => file_line(it.key, it.value))
 }
 
 pub fn Download.entry(self, path: Str) -> Entry? { @entries.get(path) }

@@ -76,6 +76,26 @@ fn Session.respond(edit self, root: Path, request: Request) -> List<u8> {
     any visit.open(_, given) returned planned { given == token and identical(planned, opened) }
   }
 
+  claim if request is :open(_) { @pick is none }
+
+  // **PICK** only narrows the listing, so no file's path or bytes depend on it. If it fails, the
+  // listing stays as it was.
+  claim if request is :pick(_) { identical(@download, old @download) }
+  claim if succeeds and request is :pick(asked) {
+    @download is some(opened)
+      and @pick is some(kept)
+      and any pick.choose(from, given) returned made {
+        identical(from, opened)
+          and given == asked
+          and identical(made, kept.value)
+          and result == reply_for(made)
+      }
+  }
+
+  claim if request is not :open(_) and (fails or request is not :pick(_)) {
+    identical(@pick, old @pick)
+  }
+
   // **LIST** sends the pick's listing, or else the download's, from that offset.
   claim if succeeds and request is :list(offset) {
     @download is some(opened) and {
