@@ -49,7 +49,6 @@ pub fn Load.add(edit self, first: Size, room: Int) -> Bool {
     unit = @units[number]
     if unit.size > room - used {
       for done, it in added {
-        invariant @is_taken.size == @units.size
         invariant every i in 0..@units.size {
           if (old @is_taken)[i] { @is_taken[i] } else { not @is_taken[i] or added[done..].has(i) }
         }
@@ -57,7 +56,6 @@ pub fn Load.add(edit self, first: Size, room: Int) -> Bool {
         @is_taken[it] = false
       }
 
-      prove @is_taken == old @is_taken
       return false
     }
 

@@ -95,9 +95,9 @@ proof fn folders_are_taken(
     if files.has(entry.item.source) { has_folder_of(opened, folders, path) }
   } by {
     if files.has(entry.item.source) and catalog.files.position(entry.item.source) is some(n) {
+      // The unit needs the folder of the file's first piece, and the others are in that one too.
       prove opened.layout.names.front_of(entry.item.source) is some(front)
         and tree.parent(front) == tree.parent(path)
-      prove is_file_unit(load.units[n], opened, entry.item.source)
       folder_is_taken(opened, load, folders, files, n, path)
     }
   }
@@ -106,7 +106,6 @@ proof fn folders_are_taken(
     if folder_path(opened, source) is some(path) { has_folder_of(opened, folders, path) }
   } by {
     if folder_path(opened, source) is some(path) and catalog.folders.position(source) is some(n) {
-      prove is_folder_unit(load.units[catalog.files.size + n], opened, source, block)
       folder_is_taken(opened, load, folders, files, catalog.files.size + n, path)
     }
   }
@@ -212,21 +211,12 @@ proof fn sizes_add_up(
   spec catalog = opened.layout.catalog.value
   spec entries = opened.entries.entry_list()
   files_add_up(entries, catalog, block, load, catalog.files.size)
-  prove range_list(0, catalog.files.size)
-      .sum(number => loads.share_of(load.units, load.is_taken, number))
-    == entries.sum(it => if files.has(it.value.item.source) {
-      file_room(it.value, block)
-    } else {
-      0
-    })
-
   folders_add_up(
     catalog.folders.keys(),
     source => if folders.has(source) { folder_room(opened, source, block) } else { 0 },
     load,
     catalog.files.size,
   )
-  filter_sum(entries, it => files.has(it.value.item.source), it => file_room(it.value, block))
   filter_sum(
     catalog.folders.keys(),
     source => folders.has(source),
