@@ -1,7 +1,11 @@
 # Notes
 
 ## Open questions
-None.
+- **What should `skip` do with a file that a picked page needs?** The ticket says that a skipped file
+  isn't listed, but rule 8 says that each page has all that it needs. Rule 8 is kept, so the file comes
+  with that page, and `PICK skip=strips/` still brings each strip that a page shows. The same goes for
+  what a picked style sheet needs. The other ways are to leave such a page out, which puts gaps in the
+  story, or to give up rule 8 and send it without its pictures.
 
 ## Rules that always hold
 1. Two different files never get names that my device treats as equal.
@@ -16,7 +20,7 @@ None.
 6. Nobody can read anything outside the collection, or use my mapping without my token.
 7. Nobody can read a private file, by any path, and no pick reveals anything private.
 8. A pick never uses more than my room, and each page in it has all that it needs.
-9. A file's path and bytes never depend on what I pick, so my picks fit together.
+9. A file's path and bytes never depend on what I pick or skip, so my picks fit together.
 
 ## Names
 - A reader's limits never change. A different device is a new reader.
@@ -77,12 +81,16 @@ None.
 
 ## Picks
 - Paths are matched and ordered by their bytes on the disk, so a name needn't be UTF-8, and a prefix
-  may end inside a character. A `+` is itself. An empty prefix wants every file.
+  may end inside a character. A `+` is itself. An empty prefix matches every file.
 - A prefix isn't a URL, so one with a leading `/`, a `//`, a `./` or a `../` matches no file.
 - `from` is a file's original path just as `NEXT` gives it, with no symbolic link to a folder in it.
 - A link that loads a folder needs its index page, and needs nothing if there isn't one.
 - A `rel`'s words are in any letter case. An `<image>` or a `<use>` counts even outside an `<svg>`.
 - A file that a wanted page needs has no turn, even if that page is passed over or is before `from`.
+- A skipped file never has a turn. It's only listed if a page or a style sheet in the pick needs it,
+  and then it brings its own needs, and counts toward the room of the turn that brought it.
+- A `path` or a `skip` only has to match a file in the collection, whatever the other options do with
+  that file.
 - An empty folder is in no pick, and an empty file takes no blocks.
 - A `room` of 2^63 or more is malformed, like any other size.
 
