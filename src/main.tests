@@ -617,3 +617,115 @@ test "a pick may have 32,768 bytes, and any other request 8,192" {
     expect send("a", command.pad_end(limit + 1)) == "ERR unknown"
   })
 }
+
+// ## Skips
+
+fn without(listing: Str, path: Str) -> Text {
+  listing.lines().filter(line => not line.ends_with(" {path}")).map(line => "{line}\n").join("")
+}
+
+test "a skipped file leaves the listing until the next pick, and can still be read" {
+  with_strips(() => {
+    whole = open_for("")
+    expect pick("skip=2006/0") == Picked { reply: "4400 0", listing: without(whole, "2006/0.zip") }
+    expect is_delivered("2006/0.zip", "z".repeat(10_000))
+    expect pick("") == Picked { reply: "14400 0", listing: whole }
+  })
+}
+
+test "a skip wins over a path in either order, and takes a file's parts and contents page too" {
+  with_strips(() => {
+    _ = open_for(each("", "max-file=4096"))
+    picked = pick("path=2006/ skip=2006/0")
+    expect picked.reply == "3100 0" and not picked.listing.contains("0.zip")
+    expect pick("skip=2006/0 path=2006/") == picked
+  })
+}
+
+test "a picture that only skipped pages show has its own turn, and an emptied folder isn't listed" {
+  with_strips(() => {
+    _ = open_for("")
+    picked = pick("skip=2006/")
+    expect picked.reply == "4000 0"
+    expect picked.paths() == [
+      "2007/", "strips/", "2007/c.html", "bg.png", "index.html", "more.css", "site.css",
+      "strips/a.png", "strips/b.png", "strips/c.png",
+    ]
+    expect pick("skip=2006/ from=strips/b.png").paths() == ["strips/", "strips/b.png"]
+    expect pick("skip=2006/ skip=strips/a skip=strips/b").reply == "2000 0"
+    expect pick("skip=2006/ skip=strips/a skip=strips/b block=1024").reply == "8192 0"
+  })
+}
+
+test "a skipped file uses no room, and isn't counted as passed over" {
+  with_strips(() => {
+    _ = open_for("")
+    picked = pick("path=200 room=3100 skip=2006/b")
+    expect picked.reply == "3100 1" and picked.pages() == ["2006/a.html", "2007/c.html"]
+    expect pick("path=200 room=3100 skip=2006/b skip=2006/0")
+      == Picked { ..picked, reply: "3100 0" }
+  })
+}
+
+test "a skipped file is never NEXT, and the other turns keep their order" {
+  with_strips(() => {
+    _ = open_for("")
+    expect pick("path=200 room=1900 skip=2006/b").reply == "1900 0 2007/c.html"
+    expect pick("path=200 room=1900 skip=2006/b from=2007/c.html").reply == "1900 1"
+    expect pick("path=200 room=1900 skip=2006/b backward").reply == "1900 0 2006/a.html"
+  })
+}
+
+test "a skip may pass through links to folders, and may match nothing that's wanted, or all of it" {
+  with_strips(() => {
+    _ = open_for("")
+    picked = pick("path=200 skip=latest/")
+    expect picked.reply == "13100 0" and picked.pages() == ["2006/a.html", "2006/b.html"]
+    expect pick("path=2006/a skip=2007/").reply == "1900 0"
+    for options in ["path=2007/ skip=2007/", "path=latest/ skip=2007/", "skip="] {
+      expect pick(options) == Picked { reply: "0 0", listing: "" }
+    }
+  })
+}
+
+test "a skip that's malformed or matches no file is refused, and so is a skipped from" {
+  with_strips(() => {
+    add_link("repo", ".git")
+    expect send("a", "PICK skip=2006/") == "ERR not_open"
+
+    _ = open_for("")
+    picked = pick("skip=2006/0")
+    for options in ["skip", "skip=%zz"] { expect send("a", "PICK {options}") == "ERR bad" }
+    for options in [
+      "skip=2008/",
+      "skip=.git/",
+      "skip=repo/",
+      "skip=latest",
+      "skip=/2006/",
+      "skip= skip=2008/",
+      "skip= path=2008/",
+      "skip=2006/b from=2006/b.html",
+    ] {
+      expect send("a", "PICK {options}") == "ERR missing"
+    }
+
+    expect fetch("a", "LIST 0")?.utf8_lossy() == picked.listing
+  })
+}
+
+test "a skipped file still comes with a page or a style sheet that needs it, but has no turn" {
+  with_strips(() => {
+    write_file("comic/frame.html", "<iframe src=2007/c.html></iframe>".pad_end(100))
+    _ = open_for("")
+    year = pick("path=2007/")
+    for skip in ["strips/", "site.css", "bg.png"] { expect pick("path=2007/ skip={skip}") == year }
+    expect pick("path=2007/ skip=strips/ room=1899").reply == "0 1"
+    expect pick("path=site.css skip=bg.png").paths() == ["bg.png", "more.css", "site.css"]
+    expect Set.of(pick("path=frame skip=2007/").paths()) == Set.of(year.paths() + ["frame.html"])
+
+    // Only the strip that a picked page shows is brought.
+    expect pick("skip=2006/ skip=strips/").paths().filter(path => path.ends_with(".png"))
+      == ["bg.png", "strips/c.png"]
+    expect send("a", "PICK skip=2007/ from=2007/c.html") == "ERR missing"
+  })
+}

@@ -57,9 +57,10 @@ fn parse_pick(arguments: Str) -> Request? {
   var options = pick.Options {}, seen = Set<Text>()
   for word in arguments.words() {
     (name, value) = word.cut('=')
-    if name != "path" and not seen.add(name) { return none }
+    if name is not ("path" | "skip") and not seen.add(name) { return none }
     match (name, value) {
       ("path", some(prefix)) => options.wants.prefixes.push(try prefix.bytes.percent_decode())
+      ("skip", some(prefix)) => options.wants.skips.push(try prefix.bytes.percent_decode())
       ("room", some(size)) => options.room = try parse_size(size)
       ("block", some(size)) => options.block = try pick.Block.of(try parse_size(size))
       ("backward", none) => options.wants.is_backward = true

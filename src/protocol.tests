@@ -50,12 +50,21 @@ test "a pick has any number of paths, a room and a block" {
   expect (options.room, options.block) == (0, 1_073_741_824)
 }
 
+test "a pick has any number of skips, anywhere among its options" {
+  :pick(options) = parse("PICK skip=a+b%20%ff path=c skip= skip=") else panic("it's a pick")
+  expect options.wants.skips == [concat(["a+b ", [0xff]]), [], []]
+  expect options.wants.prefixes == [concat(["c"])]
+}
+
 test "a pick's options are refused if they're unknown, malformed, repeated or out of range" {
   options = each(
     "year=2006",
     "path",
     "path=%",
     "path=%zz",
+    "skip",
+    "skip=%",
+    "skip=%zz",
     "room",
     "room=",
     "room=-1",

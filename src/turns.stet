@@ -7,7 +7,12 @@ import ./pages
 import ./refusal { Refusal }
 
 // What a reader asks for.
-pub data Wants { prefixes: List<List<u8>> = [], is_backward: Bool = false, from: Text? = none }
+pub data Wants {
+  prefixes: List<List<u8>> = [],
+  skips: List<List<u8>> = [],
+  is_backward: Bool = false,
+  from: Text? = none,
+}
 
 data Candidate { path: List<u8>, number: Size }
 
@@ -26,7 +31,8 @@ pub fn in_order(catalog: Catalog, units: [Unit], wants: Wants) -> List<Size> fai
 
 fn is_html(source: Str) -> Bool { pages.is_page(source) and not pages.is_style_sheet(source) }
 
-// Returns the wanted files, by the first prefix that matches and then by path.
+// Returns the wanted files, by the first prefix that matches and then by path. A skipped file isn't
+// wanted, so it only gets into a pick as another file's need.
 fn wanted(catalog: Catalog, wants: Wants) -> List<Size> fails Refusal {
   var files = List.filled_by(catalog.files.size, number => Candidate {
     path: system.raw_name_bytes(catalog.files.key_at(number)),
@@ -34,19 +40,34 @@ fn wanted(catalog: Catalog, wants: Wants) -> List<Size> fails Refusal {
   })
 
   files.sort_by(file => file.path[..])
-  if wants.prefixes.is_empty() { return numbers_of(files, wants.is_backward) }
+  numbers = if wants.prefixes.is_empty() {
+    numbers_of(files, wants.is_backward)
+  } else {
+    matching(catalog, files, wants.prefixes, wants.is_backward).into_list()
+  }
 
+  skipped = matching(catalog, files, wants.skips, is_backward: false)
+  numbers.filter(number => not skipped.has(number))
+}
+
+// Finds the files that begin with each prefix in turn, among `files`, which are sorted by path.
+fn matching(
+  catalog: Catalog,
+  files: [Candidate],
+  written: [List<u8>],
+  is_backward: Bool,
+) -> Set<Size> fails Refusal {
   // Each prefix is only looked up once, so repeating one can't make a pick slow.
-  prefixes = wants.prefixes.map(prefix => real_prefix(catalog, prefix) else fail Refusal.missing)
+  prefixes = written.map(prefix => real_prefix(catalog, prefix) else fail Refusal.missing)
   var numbers = Set<Size>()
   for prefix in Set.of(prefixes) {
     rest = files[files.partition_point(file => file.path < prefix)..]
     matches = rest[..rest.partition_point(file => file.path.starts_with(prefix))]
     if matches.is_empty() { fail Refusal.missing }
-    numbers.extend(numbers_of(matches, wants.is_backward))
+    numbers.extend(numbers_of(matches, is_backward))
   }
 
-  numbers.into_list()
+  numbers
 }
 
 fn numbers_of(files: [Candidate], is_backward: Bool) -> List<Size> {
