@@ -597,6 +597,8 @@ test "names that aren't UTF-8 are matched, ordered and sent back by their own by
     expect pick("room=1 from=%FF").reply == "1 0"
     expect pick("path=%C3").paths() == ["é"]
     expect send("a", "PICK path=%F4") == "ERR missing"
+    expect pick("skip=%80 skip=%FF").paths() == ["é"]
+    expect pick("room=1 skip=%C3").reply == "1 0 %FF"
   })
 }
 

@@ -87,9 +87,10 @@ fn Model.used(self, files: [Text]) -> Int {
   })
 }
 
-fn Model.turns(self, prefixes: [Text], is_backward: Bool) -> List<Text> {
+fn Model.turns(self, prefixes: [Text], skips: [Text], is_backward: Bool) -> List<Text> {
   var wanted = @loads.keys()
     .filter(path => prefixes.is_empty() or prefixes.any(prefix => path.starts_with(prefix)))
+    .filter(path => not skips.any(skip => path.starts_with(skip)))
     .sorted()
   if is_backward { wanted.reverse() }
   wanted.sort_by(path => prefixes.find_where(prefix => path.starts_with(prefix)) else 0)
@@ -133,15 +134,27 @@ const devices: List<Limits> = [
 
 const blocks: List<Int> = [1, 100, 4_096, 1 << 30]
 
-// A prefix is the start of one of the paths. The room is what two of the turns take, or a byte
-// less.
+// A prefix or a skip is the start of one of the paths. The room is what two of the turns take, or a
+// byte less.
 data Asked {
   prefixes: [(u8, u8)?; 3],
+  skips: [(u8, u8)?; 3],
   is_linked: Bool,
+  is_skip_linked: Bool,
   block: u8?,
   is_backward: Bool,
   room_for: (u8, u8),
   is_tight: Bool,
+}
+
+fn starts_of(loads: Loads, drawn: [(u8, u8)?]) -> List<Text> {
+  drawn
+    .filter_map(prefix => prefix)
+    .map(((path, size)) => copy one_of(loads.keys(), path).first_bytes(Int(size) % 8))
+}
+
+fn written(prefixes: [Text], is_linked: Bool) -> List<List<u8>> {
+  prefixes.map(prefix => concat([if is_linked { "www/" } else { "" }, prefix]))
 }
 
 test "on any collection and device, each pick of a series is the one that the model makes" (
@@ -155,26 +168,46 @@ test "on any collection and device, each pick of a series is the one that the mo
   block = asked.block.map(n => Block(one_of(blocks, n)))
   model = Model { loads, opened, block }
 
-  prefixes = asked.prefixes
-    .filter_map(prefix => prefix)
-    .map(((path, size)) => copy one_of(loads.keys(), path).first_bytes(Int(size) % 8))
-  turns = model.turns(prefixes, asked.is_backward)
-  enough = model.used([one_of(turns, asked.room_for.0), one_of(turns, asked.room_for.1)])
-  room = if asked.is_tight and enough > 0 { enough - 1 } else { enough }
-
-  var options = Options { room, block }
-  options.wants.prefixes =
-    prefixes.map(prefix => concat([if asked.is_linked { "www/" } else { "" }, prefix]))
-  options.wants.is_backward = asked.is_backward
-  expect answer_to(opened, options) == model.answer(turns, room)
-  for path, _ in loads {
-    options.wants.from = path
-    if turns.find(path) is some(start) {
-      expect answer_to(opened, options) == model.answer(turns[start..], room)
+  prefixes = starts_of(loads, asked.prefixes)
+  for skips in [[], starts_of(loads, asked.skips)] {
+    turns = model.turns(prefixes, skips, asked.is_backward)
+    enough = if turns.is_empty() {
+      0
     } else {
-      expect choose(opened, options) fails Refusal.missing
+      model.used([one_of(turns, asked.room_for.0), one_of(turns, asked.room_for.1)])
+    }
+
+    room = if asked.is_tight and enough > 0 { enough - 1 } else { enough }
+    var options = Options { room, block }
+    options.wants.prefixes = written(prefixes, asked.is_linked)
+    options.wants.skips = written(skips, asked.is_skip_linked)
+    options.wants.is_backward = asked.is_backward
+    expect answer_to(opened, options) == model.answer(turns, room)
+    for path, _ in loads {
+      options.wants.from = path
+      if turns.find(path) is some(start) {
+        expect answer_to(opened, options) == model.answer(turns[start..], room)
+      } else {
+        expect choose(opened, options) fails Refusal.missing
+      }
     }
   }
+}
+
+// This knows nothing of turns.
+test "a skip loses no other file, and a skipped one only comes if one of those can't do without it" (
+  files: [Planted; 8],
+  drawn: [(u8, u8)?; 3],
+) {
+  loads = plant(files)
+  catalog = Frozen.of(collection.scan("comic", Catalog {}))
+  opened = download.plan(catalog, Names(Device(Limits {})))
+  model = Model { loads, opened, block: none }
+
+  skips = starts_of(loads, drawn)
+  others = loads.keys().filter(path => not skips.any(skip => path.starts_with(skip)))
+  picked = choose(opened, Options { wants: Wants { skips: written(skips, is_linked: false) } })
+  expect picked.listing == model.lines(others).map(line => "{line}\n").join("")
 }
 
 // ## Odd collections
@@ -192,6 +225,12 @@ test "a collection with no files has an empty pick, and no path matches" {
   expect answer_to(opened, Options { block: 512 })
     == Answer { listing: "", used: 0, passed: 0, next: none }
   expect choose(opened, wanting(each("", "empty/"))) fails Refusal.missing
+}
+
+test "a skip that only matches an empty folder matches no file" {
+  opened = open_comic([("a.png", "")])
+  skips = [concat([each("empty", "empty/")])]
+  expect choose(opened, Options { wants: Wants { skips } }) fails Refusal.missing
 }
 
 test "a link that loads a folder needs its index page, if it has one" {
