@@ -1,6 +1,6 @@
 #!/usr/bin/env python3
 """Reads twenty years of daily strips a cardful at a time, and times the most costly picks."""
-import datetime, sys, time
+import datetime, shutil, sys, time
 
 sys.dont_write_bytecode = True
 from twenty_years import Client, publish, sha256, start_server
@@ -64,6 +64,24 @@ def main():
 
         # This is as many paths as fit a request, and each matches every file.
         assert pick(client, "path= " * 5_460)[0] == whole
+
+        # Likewise for skips, and then as many different ones as fit.
+        assert pick(client, "skip= " * 5_460) == ([], ["0", "0"])
+        skipped = DAYS[:3_115:2]
+        lines, _ = pick(client, " ".join(f"skip={day:%Y}/{day}" for day in skipped))
+        assert set(lines) <= set(whole)
+        assert {line.split(" ", 3)[3] for line in set(whole) - set(lines)} == {
+            f"{day:%Y}/{day} Who?.html" for day in skipped
+        }
+
+        # Skipping a translation and the print masters leaves the cards with just the story.
+        publish({f"fr/{page}": text.replace(b'src="../', b'src="/') for page, text in pages.items()})
+        publish({f"print/{day}.tif": b"master" for day in DAYS})
+        client, larger = open_download()
+        assert sum(line.startswith("file ") for line in larger) == 4 * len(DAYS)
+        read_in_cardfuls(client, whole, f"room={ROOM} block={BLOCK} skip=fr/ skip=print/")
+        for folder in ["fr", "print"]:
+            shutil.rmtree(f"comic/{folder}")
 
         # Now each page needs all the others, so every turn is tried at length and passed over.
         publish({page: text.replace(b"<a href", b"<iframe src") for page, text in pages.items()})
