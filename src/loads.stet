@@ -83,6 +83,7 @@ pub data Outcome { load: Load, passed: Size, next: Size? }
 pub fn fill(units: [Unit], turns: [Size], room: Int) -> Outcome {
   require room >= 0
   claim result.load.units == units and result.load.used <= room
+  claim if result.next is some(number) { turns.has(number) }
 
   var load = Load(units), alone = Load(units), passed: Size = 0
   for number in turns {

@@ -41,8 +41,12 @@ pub fn choose(opened: Download, options: Options) -> Pick fails Refusal {
   claim if succeeds { has_all_needs(opened.layout.catalog.value, result.files) }
   claim if succeeds { has_all_folders(opened, result.folders, result.files) }
 
-  // **The next file is one of the download's.**
+  // **The next file is one of the download's,** and isn't skipped.
   claim if succeeds and result.next is some(source) { opened.layout.catalog.files.has(source) }
+  claim if succeeds and result.next is some(source) {
+    opened.layout.catalog.files.position(source) is some(number)
+      and not turns.is_skipped(opened.layout.catalog.value, options.wants, number)
+  }
 
   catalog = opened.layout.catalog.value
   units = units_of(opened, options.block)
