@@ -36,7 +36,7 @@ pub fn Load.add(edit self, first: Size, room: Int) -> Bool {
   var waiting: List<Size> = [first], added = List<Size>(), used = @used
   while waiting.pop() is some(number) {
     invariant @is_taken.size == @units.size and used == size_of(@units, @is_taken)
-    invariant used <= room or used == @used
+    invariant used <= room or used == @used  // Nothing is added past the room.
     invariant @is_taken.get(first) == true or waiting.has(first)
     invariant every it in added { (old @is_taken).get(it) == false }
     invariant every i in 0..@units.size { @is_taken[i] == ((old @is_taken)[i] or added.has(i)) }
