@@ -79,3 +79,90 @@ I tried each of these. Most are gaps that README.md or NOTES.md names.
   sheet that's linked from the body only reaches the first sheet.
 - **Some URLs aren't adjusted,** and break if their target is renamed: those in scripts, `.svg` and
   `.xhtml`, as README.md says, and also in `.shtml`, `srcdoc`, `longdesc`, `cite` and `imagesrcset`.
+
+## 2027-01-09, a second look, at 555b461
+The code is the same, so all of the above still stands, and none of it is repeated here. Again there
+was no browser, so I saw the bytes that were sent, and took what a browser does from the standards.
+
+**Tried, with nothing wrong:** 573 random collections, each changed ten times and read on four devices,
+with files that grow, shrink, vanish, become folders or want the name of a sheet or a part. No path
+passed to another file, every link to a file or an anchor led to it, and a second `OPEN` always agreed.
+Failing writes to the data folder, running out of file descriptors, and 95 costly readers at once, beside
+whom an ordinary `OPEN` took about two seconds at most. A 5 GB file at FAT32's limit, dates from 1901 to
+2445, sockets, paths over 4,096 bytes, CRLF and half-closed connections, stray bytes in UTF-8, and
+fifteen shapes of page at 40,000 repeats. Nothing panicked.
+
+### Bugs, worst first
+1. **The names of private folders can be listed, if a folder becomes a link during a scan.**
+   - Input: the collection has `strips/a.png` and `.git/refs/heads/secret-ending/x`. Add a 1 GB `all.zip`
+     and `z.zip`, so that the scan takes a while, and send `OPEN`. After 0.3 s, move `strips` away, and
+     put a symbolic link `strips -> .git` in its place.
+   - Right: README.md says that all that's inside `.git` is left out, and any link to it.
+   - Seen, in both of two tries: the listing has the folders `strips/refs`, `strips/refs/heads` and
+     `strips/refs/heads/secret-ending`. No private file is listed, and the next `OPEN` is right. A link
+     that leads out of the collection showed nothing.
+2. **A link to a strip's anchor opens a sheet that doesn't have the strip.**
+   - Input: `max-file=65536`, and an `archive.html` of `<!doctype html><title>A</title><body>\n` and then
+     `<a name="sN"></a><img src="N.png" alt="Strip N">\n` for N from 0 to 7,304. Another page links to
+     `archive.html#s1172`.
+   - Right: that shows strip 1172, by rule 3.
+   - Seen: it opens the first sheet, which ends with the empty anchor and "Continued". The strip is on
+     the second. That happens at all 6 cuts, and with `max-file=4096` at 113 of 129.
+3. **A page that fits comes as raw parts, because it was once too large.**
+   - Input: `max-file=4096`. `OPEN` while `map.html` is `<body>` and 300 of `<p>Filler text</p>\n`. Then
+     make it `<body><img src="a.png" usemap="#m"><map name="m">`, `<area coords="0,N,9,9" href="#sN">`
+     for N from 0 to 74, `</map>`, and `<p id="sN">x</p>` for each N. That's 4,000 bytes. `OPEN` again.
+   - Right: the page as it is, since only oversized files are split. A new reader gets just that.
+   - Seen: `map.html` says that it's "too large for this device", and offers "Part 1 of 1", so a link to
+     one of its anchors shows no content. With N only to 69, it's needlessly cut into two sheets.
+4. **A table row's anchor is lost on every sheet but the first.**
+   - Input: `max-file=4096`, and an `archive.html` of `<!doctype html><title>A</title><body><table>\n`,
+     `<tr id="sN"><td>Strip N</td></tr>\n` for N from 0 to 299, and `</table>`. Another page links to
+     `archive.html#s250`.
+   - Right: it opens at row 250. README.md says that it leads to the sheet that has the anchor.
+   - Seen: it leads to `archive.3.html#s250`, which has `<tr>`s and no `<table>`. A browser drops those
+     tags with their ids, so it opens at row 176. The review above only noted how such rows look.
+5. **A picture that a page hands to its style sheet no longer loads.**
+   - Input: any reader. `css/site.css` is `.strip{background:var(--pic)}`, `img/a.png` is there, and
+     `index.html` links that style sheet and has `<div class=strip style="--pic:url(/img/a.png)">`.
+   - Right: the picture is shown, by rule 3.
+   - Seen: `--pic:url(img/a.png)`. A browser reads such a URL from the style sheet that uses it, so it
+     looks for `css/img/a.png`.
+6. **An inline icon is lost under a `<base>`, even on a page that isn't cut.**
+   - Input: any reader, an `index.html`, and a `2006/a.html` of
+     `<base href="/"><svg><symbol id="next"></symbol></svg><svg><use href="#next"/></svg>`.
+   - Right: `#next` stays, since browsers take it for the same page's, whatever the base.
+   - Seen: `<use href="../index.html#next"/>`, which shows nothing.
+7. **Escapes are added to a fragment or a query, which can change what it opens.**
+   - Input: any reader, and `<a href="v.html#!/5">`, where `v.html` shows the strip that `location.hash`
+     names. Or a page that's saved in UTF-8 and is
+     `<meta charset="iso-8859-1"><a href="#été">x</a><h2 id="été">`.
+   - Right: both still work, by rule 3. No file is renamed, and both would work if they were left alone.
+   - Seen: `v.html#%21/5`, and `#%C3%A9t%C3%A9`, though the device reads that id as `Ã©tÃ©`. Likewise
+     `?s=2006,4` becomes `?s=2006%2C4`, and the range `#:~:text=one,two` becomes `#:~:text=one%2Ctwo`.
+8. **Links are missed after some rare but valid markup.**
+   - Input: any reader, an `a.png`, and any of these. A style sheet with Windows line ends, of
+     `p{content:"a\`, CR LF, and `b";background:url(/a.png)}`. A page of
+     `<img src=/a.png><template><base href="http://x/"></template>`, or of
+     `<iframe><title></iframe><img src=/a.png>`.
+   - Right: `a.png`, by rule 3.
+   - Seen: `/a.png` stays, and doesn't work on the device.
+
+### For the owner to decide
+- **Renaming a folder can lock a reader out for good,** since old names count toward the 500,000. With
+  `max-file=4096` and twenty years of 200 KB strips, renaming `strips` to `comics` gave `ERR too_many`,
+  also after a restart. A new reader with the same limits was served.
+- **Reading a cardful at a time can miss new strips without a word.** Once `NEXT` is past the pages, as
+  with `extras/1.zip`, a strip that's added is on no later card, and the last reply has no `NEXT` and
+  `PASSED` 0. If a new page loads the file that's `NEXT`, that `from` gets `ERR missing`.
+- **A file that's written through a memory map can keep a stale hash.** Change a byte in one, wait 3.5 s,
+  `OPEN`, and change the next byte. A new `OPEN` lists the old hash, and `READ` sends the new bytes under
+  it, so a resumed file could mix versions. README.md says that it relies on the disk's times.
+- **Clearing a `<base>` breaks the URLs that aren't adjusted,** such as a script's or a `data-src`.
+  README.md only warns that those break if their target is renamed.
+- **"Continued" obeys `<base target="main">`,** so a framed menu's next sheet opens in the strip's frame.
+- **A file's parts needn't share a name.** Beside a real `a.zip.001`, the parts of `a.zip` are
+  `a.zip_2.001`, `a.zip.002` and `a.zip.003`. Its contents page is right, but joining by name isn't.
+- **One large new file holds up every `OPEN`** while it's hashed. With 40 GB, another reader waited a
+  minute and got `ERR busy`. A download that was already open went on.
+- **If `.htpasswd` is itself a link** to `secrets/pw`, the passwords are delivered under that name.
