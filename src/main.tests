@@ -307,6 +307,37 @@ fn is_delivered(path: Str, contents: Str) -> Bool {
   fetch("a", read_request(contents, 0, path))?.utf8_lossy() == contents
 }
 
+test "a link that dies when its folder becomes a file is left out, and the server goes on" {
+  (root, spelling) = each(("www", "/here/www"), ("comic", "/here//comic"))
+  settings: List<Text> = ["--listen", "127.0.0.1:8090", "--collection", root, "--data", "data"]
+  files: List<(Str, [u8])> = [("comic/a.png", "strip"), ("comic/extras/poster.png", "poster")]
+  scenarios.run(main, autostart: false, settings, files, () => {
+    main_host().run_function(() => {
+      if root == "www" { file_details.make_symlink("comic", "www") }
+      file_details.make_symlink(system.any_path("{spelling}/extras/poster.png"), "comic/poster.png")
+    })
+
+    start([])
+    token = register("")
+    first = listing_for("a", token) else panic("no listing")
+    expect paths_in(first) == ["extras/", "a.png", "extras/poster.png", "poster.png"]
+
+    since = checkpoint()
+    main_host().run_function(() => file_details.move("comic/extras", "extras"))
+    write_file("comic/extras", "a file")
+    expect paths_for(token) == ["a.png", "extras_2"]
+    expect since.log_lines().any(line => line.contains("{root}/poster.png"))
+
+    scenarios.kill()
+    start([])
+    expect listing_for("b", token).map(it => paths_in(it)) == ["a.png", "extras_2"]
+
+    remove_file("comic/extras")
+    main_host().run_function(() => file_details.move("extras", "comic/extras"))
+    expect listing_for("b", token) == first
+  })
+}
+
 test "a URL through links to folders leads to the real target, and follows a link that's moved" {
   with_server(() => {
     for path in ["2004/Who?.png", "2004/who?.png"] { remove_file("comic/{path}") }
