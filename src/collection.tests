@@ -1,5 +1,5 @@
 import file_details
-import system { FakeDisk }
+import system { FakeDisk, FakeLog }
 
 with Fs, Disk, FileInfo, FileControl = FakeDisk.new()
 
@@ -157,6 +157,51 @@ test "in any tree, a path through any number of links leads to its real target" 
     way = tree.join(way, tree.name(pick(onward, turn).path))
     reached = pick(onward, turn).real
   }
+}
+
+// ## Any link
+
+// The collection is given as `www`, which is a link to `comic`.
+const ways_to_the_top: List<Text> = [
+  "./", "/here/comic/", "/here/www/", "/here//comic/", "/./here/www//",
+]
+
+// `link` is the one that's tried, so a way through it is a circle.
+const steps_inside: List<Text> = [
+  "a.png",
+  "folder",
+  "folder/..",
+  "gone",
+  "gone/..",
+  "a.png/..",
+  "pipe/a",
+  "here",
+  "dead",
+  "link",
+  "",
+  ".",
+  "n".repeat(300),
+]
+
+test "however a link is written, it's left out and logged just if it leads nowhere" (
+  picks: [u8?; 3],
+) with Log = FakeLog.new() {
+  for path in ["a.png", "folder/a.png"] { Fs.write_file("comic/{path}", "") }
+  file_details.make_pipe("comic/pipe", 0o644)
+  file_details.make_symlink("comic", "www")
+  add_link("here", ".")
+  add_link("dead", "/here/comic/a.png/a")
+  way = picks.filter_map(n => n.map(it => pick(steps_inside, it))).join("/")
+  add_link("link", ways_to_the_top[each(0..ways_to_the_top.size)] + way)
+
+  // The disk itself says where it leads.
+  kind = file_details.metadata("comic/link", follow: true)?.kind catch io.Error { .. } { none }
+
+  catalog = scan("www", Catalog {})
+  expect catalog.files.keys().filter(it => it != "link") == ["a.png", "folder/a.png"]
+  expect catalog.files.has("link") == (kind == :file)
+  expect catalog.folder_links.has("link") == (kind == :folder)
+  expect Log.lines.any(line => line.contains("\"www/link\"")) == (kind is none)
 }
 
 // ## Versions
