@@ -21,6 +21,7 @@
 7. Nobody can read a private file, by any path, and no pick reveals anything private.
 8. A pick never uses more than my room, and each page in it has all that it needs.
 9. A file's path and bytes never depend on what I pick or skip, so my picks fit together.
+10. No dead symbolic link keeps me from the rest of the collection, however it's written.
 
 ## Names
 - A reader's limits never change. A different device is a new reader.

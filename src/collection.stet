@@ -104,6 +104,12 @@ fn Top.private(self, source: Str) -> io.Error {
   io.Error { path: "{@opened.name_of(source)} (private)", reason: :denied }
 }
 
+// Whether a failure is about one path, and not the disk. What was there has gone or been replaced,
+// or it's private, or it's a symbolic link that leads out, nowhere or in a circle.
+fn is_out_of_reach(failure: io.Error) -> Bool {
+  failure.reason is :missing | :not_folder | :is_folder | :not_file | :denied | :invalid | :link
+}
+
 // Lists the collection, and reads just the files that have changed since `previous`.
 pub fn scan(root: Path, previous: Catalog) -> Catalog fails io.Error {
   // **Nothing private is opened.**
@@ -136,8 +142,7 @@ fn scan_folder(edit catalog: Catalog, top: Top, previous: Catalog, folder: Str, 
   for entry in entries {
     source = tree.join(folder, entry.name)
     scan_entry(edit catalog, top, previous, source, entry.metadata) catch e {
-      // It has just been removed, it's private, or it's a symbolic link that leads out or loops.
-      if e.reason is not (:missing | :denied | :invalid | :link) { fail e }
+      if not is_out_of_reach(e) { fail e }
       if not previous.left_out.has(source) { Log.line("left out of the collection: {e}") }
       catalog.left_out.add(source)
     }
@@ -222,12 +227,10 @@ pub fn read(root: Path, source: Str, file: File, offset: Int, size: Int) -> List
   claim before io.Folder.open(_, place) { not is_private(place) }
   claim never uses io.open
 
-  // The scan could open it, so these mean that it has changed, and trying again wouldn't help.
-  opened = Top(root).open(source) catch io.Error {
-    reason: :missing | :not_folder | :is_folder | :not_file | :denied | :invalid | :link,
-    ..,
-  } {
-    fail Refusal.changed
+  opened = Top(root).open(source) catch e {
+    // The scan could open it, so it has changed, and trying again wouldn't help.
+    if is_out_of_reach(e) { fail Refusal.changed }
+    fail e
   }
 
   if stat_now(opened) != file.stat { fail Refusal.changed }
@@ -269,7 +272,7 @@ fn Top.real_place(self, source: Str) -> Text fails io.Error {
 
     place = tree.join(reached, name)
     if is_private(place) { fail @private(source) }
-    found = file_details.metadata_in(@opened, place) else fail @opened.error(source, :missing)
+    found = @metadata(place) catch e { fail @opened.error(source, e.reason) }
     if found.kind is :link {
       link_count += 1
       if link_count > max_links_followed { fail @opened.error(source, :invalid) }
