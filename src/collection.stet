@@ -114,7 +114,14 @@ fn is_out_of_reach(failure: io.Error) -> Bool {
 pub fn scan(root: Path, previous: Catalog) -> Catalog fails io.Error {
   // **Nothing private is opened.**
   claim before io.Folder.open(_, place) { not is_private(place) }
-  claim never uses io.open
+  claim before io.Folder.subfolder(_, place) { not is_private(place) }
+
+  // **No link leads it astray.** Only the top folder is opened by a call that would follow one.
+  claim never uses files except [
+    Top.new, Top.way_in, io.Folder.open, io.Folder.subfolder, io.Folder.list_names,
+    io.File.read_with, file_details.metadata_in, file_details.metadata_of,
+    file_details.link_target_in,
+  ]
 
   top = Top(root)
   var catalog = Catalog {}

@@ -1,5 +1,6 @@
 import file_details
 import system { FakeDisk, FakeLog }
+import unix { FileControl, FileInfo }
 
 with Fs, Disk, FileInfo, FileControl = FakeDisk.new()
 
@@ -269,4 +270,97 @@ test "whatever becomes of a file or its folder, a reader is told that it has cha
   }
 
   expect read("comic", "2004/a.png", file, 0, 5) fails Refusal.changed
+}
+
+// ## Changes during a scan
+
+// Swaps what's at `path` with `spare` at these moments, which count the steps of a scan.
+shared type Meddler { path: Text, moments: List<Int>, step: Int = 0, is_swapped: Bool = false }
+
+Meddler is FileInfo {
+  fn stat(edit self, at: system.At, follow: Bool) -> FileInfo.stat {
+    @meddle()
+    found = FileInfo.stat(at, follow)
+    @meddle()
+    found
+  }
+
+  fn stat_of(edit self, f: system.OpenFile) -> FileInfo.stat_of {
+    @meddle()
+    FileInfo.stat_of(f)
+  }
+
+  fn read_names(edit self, folder: system.OpenFile, start: Bool) -> FileInfo.read_names {
+    @meddle()
+    FileInfo.read_names(folder, start)
+  }
+
+  forward id_of,
+    open_parent,
+    read_folder,
+    read_link_in,
+    disk_space,
+    get_attribute,
+    read_attributes,
+    check_access,
+    has_writer_in,
+    real_path_of,
+    take_cause,
+    forget_causes,
+    are_new_files_private
+}
+
+fn Meddler.meddle(edit self) {
+  if @moments.has(@step) { @swap() }
+  @step += 1
+}
+
+fn Meddler.swap(edit self) {
+  {
+    here = io.Folder.open_to_edit(".")
+    folder = here.subfolder(tree.parent("comic/{@path}"))
+    expect FileControl.swap_in(folder.handle, tree.name(@path), here.handle, "spare") is :done
+  } catch e {
+    panic("can't swap: {e}")
+  }
+
+  @is_swapped = not @is_swapped
+}
+
+type Spare = link_to_git | link_out | file | folder | pipe
+
+test "whatever is swapped in, and whenever, a scan finds the rest and nothing private" {
+  public: List<Text> = ["a.png", "strips/2006/b.png", "strips/c.png", "z.png"]
+  for path in public { Fs.write_file("comic/{path}", "strip") }
+  for path in ["2006/b.png", "2006/secret/x", "c.png", "secret/x"] {
+    Fs.write_file("comic/.git/{path}", "secret")
+  }
+
+  add_link("latest", "strips/c.png")
+  Fs.write_file("outside/secret/x", "secret")
+  match each(Spare.all) {
+    :link_to_git => file_details.make_symlink("/here/comic/.git", "spare")
+    :link_out => file_details.make_symlink("/here/outside", "spare")
+    :file => Fs.write_file("spare", "strip")
+    :folder => io.make_folders("spare")
+    :pipe => file_details.make_pipe("spare", 0o644)
+  }
+
+  path = each("strips", "strips/2006", "strips/c.png", "latest")
+  steps_away = each(1, 2, 5, 1_000)
+  for moment in 0..1_000 {
+    var meddler = Meddler { path, moments: [moment, moment + steps_away] }
+    catalog = with FileInfo = edit meddler { scan_comic() }
+    if meddler.is_swapped { meddler.swap() }
+
+    for name in catalog.folders.keys() + catalog.files.keys() + catalog.left_out.keys() {
+      expect not name.contains("secret")
+    }
+
+    expect catalog.files.all((_, file) => file.hash == sha256.sha256("strip"))
+    expect public.all(it => it.starts_with(path) or catalog.files.has(it))
+    if meddler.step <= moment { return }
+  }
+
+  panic("the scan's last steps weren't tried")
 }
