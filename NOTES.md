@@ -18,7 +18,8 @@
 5. Unless I pick part of it, I get the whole collection, but for what's private. The parts of a split
    file join into the original, and a download that I resume never mixes two versions of a file.
 6. Nobody can read anything outside the collection, or use my mapping without my token.
-7. Nobody can read a private file, by any path, and no pick reveals anything private.
+7. Nobody can read a private file, by any path, and no pick reveals anything private. No name from
+   inside a private folder is listed, whenever the collection changes.
 8. A pick never uses more than my room, and each page in it has all that it needs.
 9. A file's path and bytes never depend on what I pick or skip, so my picks fit together.
 10. No dead symbolic link keeps me from the rest of the collection, however it's written.
@@ -76,6 +77,8 @@
   something private stays as it's written, like any broken link.
 - What the server may not read is left out and logged, and so is a symbolic link that leads out of
   the collection (even if it comes back in), nowhere or in a circle. The log names the link.
+- If a file or a folder is replaced during an `OPEN`, that still succeeds, and may list all, some or
+  none of what was there.
 - A file is a new version whenever the disk says that it was changed, even if its size and its time
   of modification are as they were. So a `chmod` also makes an open download answer `ERR changed`.
 - The server won't start if its data folder is inside the collection.

@@ -14,7 +14,8 @@ const settling_time = 3s
 
 const lookups_per_turn = 1_000  // so that a large folder doesn't hold up other connections
 
-const max_links_followed = 40  // on the way to one file, as on Linux
+const max_links_followed = 40       // on the way to one file, as on Linux
+const max_folder_path_size = 4_095  // likewise
 
 pub type Hash = [u8; 32]
 
@@ -118,25 +119,30 @@ pub fn scan(root: Path, previous: Catalog) -> Catalog fails io.Error {
 
   // **No link leads it astray.** Only the top folder is opened by a call that would follow one.
   claim never uses files except [
-    Top.new, Top.way_in, io.Folder.open, io.Folder.subfolder, io.Folder.list_names,
-    io.File.read_with, file_details.metadata_in, file_details.metadata_of,
+    Top.new,
+    Top.way_in,
+    io.Folder.open,
+    io.Folder.subfolder,
+    io.Folder.list_names,
+    io.File.read_with,
+    file_details.metadata_in,
+    file_details.metadata_of,
     file_details.link_target_in,
   ]
 
   top = Top(root)
   var catalog = Catalog {}
-  scan_folder(edit catalog, top, previous, "", list(root))
+  scan_folder(edit catalog, top, previous, "", list(top.opened))
   catalog
 }
 
 data Entry { name: Text, metadata: Metadata }
 
 // `io.list` doesn't give the time that a file was changed.
-fn list(path: Path) -> List<Entry> fails io.Error {
-  folder = io.Folder.open_to_read(path)
+fn list(folder: io.Folder) -> List<Entry> fails io.Error {
   var entries = List<Entry>()
   for i, name in folder.list_names() {
-    if i % lookups_per_turn == 0 and not tasks.yield_now() { fail io.error(path, :canceled) }
+    if i % lookups_per_turn == 0 and not tasks.yield_now() { fail folder.error("", :canceled) }
     metadata = file_details.metadata_in(folder, name) else continue
     entries.push(Entry { name, metadata })
   }
@@ -173,7 +179,8 @@ fn scan_entry(edit catalog: Catalog, top: Top, previous: Catalog, source: Str, l
   }
 
   if found.kind is :folder {
-    entries = list(top.path.inside(source) else panic("a source is made of names from listings"))
+    if source.size > max_folder_path_size { fail top.opened.error(source, :invalid) }
+    entries = list(top.opened.subfolder(source))
     catalog.folders.add(source)
 
     // allow(may-not-terminate): no symbolic link is entered, and paths have a limit.

@@ -42,6 +42,19 @@ test "a symbolic link is followed, unless it leads out, nowhere or in a circle" 
   expect catalog.left_out.keys() == ["gone", "loop", "out", "up"]
 }
 
+test "a folder whose path is too long for the system is left out" {
+  io.make_folders("comic")
+  name = "n".repeat(255)
+  var folder = io.Folder.open_to_edit("comic")
+  for _ in 0..18 {
+    folder.make_folders(name)
+    folder = folder.subfolder(name)
+  }
+
+  catalog = scan_comic()
+  expect (catalog.folders.size, catalog.left_out.size) == (16, 1)
+}
+
 test "a missing collection is a failure, and not an empty one" {
   expect scan_comic() fails io.Error { reason: :missing, .. }
 }
