@@ -2,7 +2,7 @@ import file_details
 import html
 import system { FakeDisk }
 import unicode
-import ./device { Device, Limits }
+import ./device { Device, FileLimit, Limits }
 import ./naming
 import ./tree
 
@@ -204,6 +204,53 @@ test "a page with one image map for its top and its bottom is cut, and both shee
 
   expect not saved["big.2.html"].contains("<map") and saved["big.2.html"].contains("<p id=p200>")
   expect saved["index.html"] == `<a href="big.2.html#p200">`
+}
+
+const archive_head = "<!doctype html><title>A</title><body>\n"
+
+// Returns this text for each number, which takes the place of `%`.
+fn numbered(text: Str, count: Int) -> Text {
+  List.filled_by(count, n => "{text.replace("%", "{n}")}\n").join("")
+}
+
+// Downloads an archive, and returns its sheets and the one that a link to this anchor opens.
+fn archive_sheets(body: Str, max_file: FileLimit, anchor: Str) -> (List<Text>, Text) {
+  saved = download_to(Device(Limits { max_file }), [
+    ("archive.html", archive_head + body),
+    ("index.html", "<a href=\"archive.html#{anchor}\">x</a>"),
+  ])
+  expect saved.size > 2 and saved.all((path, _) => path.ends_with(".html"))
+  path = saved["index.html"].trim_prefix("<a href=\"").trim_suffix("#{anchor}\">x</a>")
+  (saved.filter((name, _) => name != "index.html").values(), saved[path])
+}
+
+// Returns each number that comes straight after `start`.
+fn numbers_after(start: Str, text: Str) -> List<Int> {
+  text.split_text(start).list()[1..].filter_map(rest => rest[..rest.skip(0, digits)].to_int())
+}
+
+const digits = ascii_set("0123456789")
+
+test "each anchor is on the sheet that has its strip" {
+  picture = `<img src="%.png" alt="Strip %">`
+  strip: Text = each(
+    "<a name=\"s%\"></a>{picture}",
+    "<div id=\"s%\">\n{picture}\n</div>",
+    "<a name=\"s%\"></a>\n<br>\n<b>Strip %.</b>",
+  )
+  (texts, opened) = archive_sheets(numbered(strip, 7_305), each(65_536, 4_096), "s1172")
+  for text in texts {
+    expect numbers_after("=\"s", text) == numbers_after("Strip ", text)
+  }
+
+  expect texts.flat_map(text => numbers_after("Strip ", text)) == List.filled_by(7_305, n => n)
+  expect numbers_after("Strip ", opened).has(1_172)
+}
+
+test "a page is still cut into sheets if it has more anchors in a row than one can hold" {
+  (texts, opened) = archive_sheets(numbered(`<a name="s%"></a>`, 400) + "<p>End</p>", 4_096, "s250")
+  expect texts.flat_map(text => numbers_after("=\"s", text)) == List.filled_by(400, n => n)
+  expect opened.contains("<p>End</p>")
 }
 
 test "a second download of the same collection is the same" {
