@@ -133,6 +133,95 @@ test "a picture stays on one sheet with its map of links, wherever the page is c
   }
 }
 
+// ## Anchors
+
+// Each has `%` for its own number.
+const anchor_forms: List<Text> = [
+  "<a name=%></a>",
+  "<div id=%>",
+  "<h2><span id=%></span></h2>",
+  "<hr id=%>",
+  "<A NAME=%>\n",
+]
+
+const shown_forms: List<Text> = [
+  "<img alt=%>",
+  "<b>%</b>",
+  "<p>&nbsp;%",
+  "<picture><source srcset=a><source srcset=b><img alt=%></picture>",
+  "<input alt=% type=IMAGE>",
+  "<svg class=%><path/></svg>",
+  "<textarea>%</textarea>",
+]
+
+const blank_forms: List<Text> = [
+  "<br>",
+  "    \n",
+  "&nbsp; ",
+  "<p>\u{a0}&#32;</p>",
+  "<!-- a --><i></i>",
+  "<script>a</script>",
+  "<style>a</style>",
+  "<template><img>a</template>",
+  "<input type=hidden>",
+  "</div><div>",
+]
+
+type StripPart = anchor | anchors | shown | blank | text
+
+data StripScrap { part: StripPart, form: u8, size: u8 }
+
+fn one_of(forms: [Text], n: u8) -> Text { forms[Int(n) % forms.size] }
+
+// Returns what's written, a piece at a time. An anchor or what's shown has its name with it.
+fn StripScrap.pieces(self, number: Int) -> List<(Text, Text?)> {
+  (forms, letter, count) = match @part {
+    :anchor => (anchor_forms, "A", 1)
+    :anchors => (anchor_forms, "A", Int(@size))
+    :shown => (shown_forms, "S", 1)
+    :text => (shown_forms, "S", Int(@size) / 2)
+    :blank => return [(one_of(blank_forms, @form).repeat(Int(@size)), none)]
+  }
+
+  List.filled_by(count, i => {
+    name = "{letter}{number}_{i}_"
+    (one_of(forms, @form).replace("%", name), some(name))
+  })
+}
+
+test "on any page, an anchor is on the sheet with what it marks, unless that's too far from it" (
+  scraps: [StripScrap; 16],
+) {
+  pieces = List.filled_by(scraps.size, i => scraps[i].pieces(i)).flat_map(it => it)
+  source = "<title>A</title><body>" + pieces.map(it => it.0).join("")
+  sheets = sheets_of(source) else panic("the page wasn't cut")
+  texts = texts_of(source)
+
+  // A sheet surely has room for this, whatever its end tags and wherever it's cut.
+  var marked: Text? = none, distance = 0
+  for (written, name) in reverse pieces {
+    if name?.starts_with("S") == true {
+      marked = name
+      distance = 0
+    }
+
+    distance += written.size + "</div>".size * written.count("<div")
+    if name is some(anchor) and anchor.starts_with("A") and marked is some(shown) {
+      number = sheets.number_with(anchor) else panic("an anchor is missing")
+      if distance <= 2_700 { expect texts[number - 1].contains(shown) }
+    }
+  }
+}
+
+// No cut keeps each `id` with the next picture, since a link is never cut.
+test "if every cut would part some anchor, the sheets are full and a strip keeps its own" {
+  texts = texts_of(
+    List.filled_by(900, n => "<a name=s{n}></a><a href=a><img><i id=i{n}></i></a>").join("")
+  )
+  expect texts[..texts.size - 1].all(text => text.size > 3_900)
+  expect texts.all(text => text.count("<a name") == text.count("<img"))
+}
+
 // ## Image maps
 
 // Returns the links of each picture that has a map, by the picture's number. As in a browser, a
