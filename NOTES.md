@@ -12,7 +12,7 @@
 2. A name that I was given never changes, whatever is added to the collection, and whenever the
    server or my connection stops.
 3. Every link in a page or a style sheet that worked in the original leads to the same content in my
-   download.
+   download. A link to an anchor opens the sheet with what it marks, if the two can share one.
 4. Everything that I'm sent fits my device: its characters, its name and path lengths, and its file
    size.
 5. Unless I pick part of it, I get the whole collection, but for what's private. The parts of a split
@@ -64,6 +64,11 @@
   is too large for a sheet, or a picture and its map can't share one, the original page is split into
   parts, and its contents page has its links too. A sheet's room is what's left after its head, its
   end tags and 809 bytes for its link to the next.
+- An anchor may mark an `<img>`, an `<input type=image>`, an `<svg>`, an `<object>`, an `<embed>` or a
+  `<video>`, or text that's more than white space, which includes `&nbsp;`. It never marks a script, a
+  style, a title, or what's in a `<template>`, an `<iframe>` or a `<noframes>`.
+- Of a long run of anchors, as many as fit go on the sheet with what they mark. If anchors inside links
+  or drawings tie more together than a sheet holds, it's one of those that's parted.
 - Each sheet with a picture gets a copy of that picture's image map, unless it has the map itself.
   That's the page's first map with that name or id. One that's never closed ends at its last `<area>`.
 - An oversized page whose `<base>` is on another site is split into parts as well, since a link to

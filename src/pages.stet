@@ -35,9 +35,10 @@ pub type Units = bytes | utf16_be | utf16_le
 
 pub data Page {
   bytes: List<u8>,
-  links: List<Link>,         // those into the collection, in order
-  anchors: Map<Text, Size>,  // where each fragment leads
-  breaks: List<Size>,        // where the page may be cut, in order
+  links: List<Link>,          // those into the collection, in order
+  anchors: Map<Text, Size>,   // where each fragment leads
+  breaks: List<Size>,         // where the page may be cut, in order
+  lead_ins: List<Span> = [],  // from each anchor to the first picture or text in it or after it
   elements: List<Element> = [],
   map_uses: List<MapUse> = [],
   body_start: Size,  // where the head ends
@@ -183,6 +184,8 @@ type Findings {
   base: Span? = none,
   ids: List<(Span, Size)> = [],         // each one's value, and the start of its tag
   link_names: List<(Span, Size)> = [],  // likewise, for `<a name>`
+  waiting: List<Size> = [],             // the anchors that no picture or text has followed yet
+  lead_ins: List<Span> = [],
   breaks: List<Size> = [],
   maps: ImageMaps = ImageMaps(),
   body_tag_end: Size? = none,
@@ -262,6 +265,7 @@ fn parse_html(path: Str, take file: List<u8>) -> Page {
     links,
     anchors,
     breaks: take found.breaks,
+    lead_ins: take found.lead_ins,
     elements: found.nesting.elements,
     map_uses: found.maps.uses(),
     body_start: found.body_tag_end else found.head_tag_end else found.first_content else 0,
@@ -294,13 +298,32 @@ fn Findings.read_text(edit self, bytes: [u8], start: Size) -> Size {
   words = (bytes[start..end].strip_prefix(byte_order_mark) else bytes[start..end]).trim_start()
   if not words.is_empty() { @first_content = @first_content else (end - words.size) }
 
-  var at = start + text_break_spacing
-  while at < end and bytes[at..end].find_in(spaces) is some(distance) {
-    @add_break(at + distance)
-    at += distance + text_break_spacing
+  var at = start
+  while at + text_break_spacing < end
+      and bytes[at + text_break_spacing..end].find_in(spaces) is some(distance) {
+    cut = at + text_break_spacing + distance
+    @show_text(bytes, Span { start: at, end: cut })
+    @add_break(cut)
+    at = cut
   }
 
+  @show_text(bytes, Span { start: at, end })
   end
+}
+
+fn Findings.show_text(edit self, bytes: [u8], text: Span) {
+  if not @waiting.is_empty() and not @value_of(bytes, text).is_blank() { @show(text.start) }
+}
+
+// Notes a picture or some text, which is what the anchors that are waiting mark.
+fn Findings.show(edit self, at: Size) {
+  if @waiting.is_empty() or @is_inert() { return }
+  for start in replace(edit @waiting, []) { @lead_ins.push(Span { start, end: at }) }
+}
+
+// Whether a browser leaves what's here out of the page.
+fn Findings.is_inert(self) -> Bool {
+  @kept_whole.any(open => open is "template" | "iframe" | "noframes")
 }
 
 fn Findings.read_end_tag(edit self, bytes: [u8], start: Size) -> Size {
@@ -323,6 +346,8 @@ fn Findings.read_element(edit self, bytes: [u8], start: Size) -> Size {
   element = bytes[start + 1..tag.name_end].utf8_lossy().lower_ascii()
   is_refresh = element == "meta" and has_value(bytes, attributes, "refresh")
   is_style_or_icon = element == "link" and @has_style_or_icon_rel(bytes, attributes)
+  is_image =
+    element == "img" or (element == "input" and @keywords(bytes, attributes, "type") == "image")
 
   // A link ends the one before it, even if that was never closed.
   if element == "a" and @kept_whole.last() == "a" { _ = @kept_whole.pop() }
@@ -356,9 +381,13 @@ fn Findings.read_element(edit self, bytes: [u8], start: Size) -> Size {
       }
       "id" => {
         @ids.push((value, start))
+        @waiting.push(start)
         if element == "map" { @maps.add_name(@value_of(bytes, value)) }
       }
-      "name" if element == "a" => @link_names.push((value, start))
+      "name" if element == "a" => {
+        @link_names.push((value, start))
+        @waiting.push(start)
+      }
       "name" if element == "map" => @maps.add_name(@value_of(bytes, value))
       "usemap" if @value_of(bytes, value).cut('#').1 is some(name) => {
         @maps.add_picture(start, name)
@@ -382,6 +411,7 @@ fn Findings.read_element(edit self, bytes: [u8], start: Size) -> Size {
     }
   }
 
+  if is_image or element is "svg" | "object" | "embed" | "video" { @show(start) }
   @place_notices(tag.end)
   if element is not ("script" | "style" | "title" | "textarea" | "xmp") { return tag.end }
 
@@ -389,6 +419,7 @@ fn Findings.read_element(edit self, bytes: [u8], start: Size) -> Size {
   is_in_drawing = @kept_whole.has("svg")
   if is_in_drawing and tag.is_self_closing { return tag.end }
   end = scan.raw_text_end(bytes, tag.end, element)
+  if element is "textarea" | "xmp" { @show_text(bytes, Span { start: tag.end, end }) }
   if element == "style" {
     css = Written {
       span: Span { start: tag.end, end },
@@ -411,12 +442,16 @@ fn has_value(bytes: [u8], attributes: [scan.Attribute], value: Str) -> Bool {
   attributes.any(it => bytes[it.value_start..it.value_end].equals_no_case_ascii(value))
 }
 
-// As in a browser, only the first `rel` counts.
 fn Findings.has_style_or_icon_rel(self, bytes: [u8], attributes: [scan.Attribute]) -> Bool {
-  rel = attributes.first_where(it => bytes[it.name_start..it.name_end].equals_no_case_ascii("rel"))
-    else return false
-  value = @value_of(bytes, Span { start: rel.value_start, end: rel.value_end }).lower_ascii()
-  value.words().any(word => word is "stylesheet" | "icon")
+  @keywords(bytes, attributes, "rel").words().any(word => word is "stylesheet" | "icon")
+}
+
+// Returns an attribute's value in lower case. As in a browser, only the first with that name
+// counts.
+fn Findings.keywords(self, bytes: [u8], attributes: [scan.Attribute], name: Str) -> Text {
+  found = attributes.first_where(it => bytes[it.name_start..it.name_end].equals_no_case_ascii(name))
+    else return ""
+  @value_of(bytes, Span { start: found.value_start, end: found.value_end }).lower_ascii()
 }
 
 fn Findings.declare_charset(edit self, tag: [u8]) {

@@ -53,6 +53,8 @@ pub fn cut(take page: Frozen<Page>, max_size: FileLimit, widest: fn(Link) -> Tex
   // The head has the page's encoding and styles, but it mustn't crowd out the rest.
   head_size = page.size_of(page.head(), widest)
   repeats_head = 0 < head_size <= max_size / 4
+  first_room = max_size - max_onward_size
+  later_room = first_room - if repeats_head { head_size } else { byte_order_mark.size }
   marks = marks_of(page.value, widest)
   var starts = List<Size>(), extras = List<Extras>(), first: Size = 0
   while first < marks.size - 1 {
@@ -69,28 +71,69 @@ pub fn cut(take page: Frozen<Page>, max_size: FileLimit, widest: fn(Link) -> Tex
         <= max_size - max_onward_size
     }
 
-    from = marks[first]
-    has_head = repeats_head and first > 0
-    opening = if first == 0 { 0 } else if repeats_head { head_size } else { byte_order_mark.size }
-    room = max_size - max_onward_size - opening
+    last = sheet_end(marks, page.lead_ins, first, (from, to) => {
+      left =
+        (if from.at == 0 { first_room } else { later_room }) - (to.size_before - from.size_before)
+      left >= 0 and extras_for(page.value, from, to, repeats_head).size(page.value, widest) <= left
+    })
 
-    // A sheet goes as far as will fit, but at least to the next mark.
-    first += max(1, marks[first + 1..].partition_point(to => {
-      left = room - (to.size_before - from.size_before)
-      left >= 0 and extras_for(page.value, from, to, has_head).size(page.value, widest) <= left
-    }))
-
-    to = marks[first]
-    added = extras_for(page.value, from, to, has_head)
+    (from, to) = (marks[first], marks[last])
+    added = extras_for(page.value, from, to, repeats_head)
+    room = if first == 0 { first_room } else { later_room }
     if to.size_before - from.size_before + added.size(page.value, widest) > room { return none }
 
     proof pages.sizes_add(page.value, 0, from.at, to.at, link => link.growth(widest(link)))
     starts.push(from.at)
     extras.push(added)
+    first = last
   }
 
   Sheets { page, starts, extras, repeats_head }
 }
+
+// Returns the mark that ends the sheet which begins at `first`. `fits` says whether one sheet has
+// room for all that's between two marks.
+fn sheet_end(marks: [Mark], lead_ins: [Span], first: Size, fits: fn(Mark, Mark) -> Bool) -> Size {
+  require first < marks.size - 1
+  claim first < result < marks.size
+
+  // A sheet goes as far as will fit, but at least to the next mark.
+  furthest = first + max(1, marks[first + 1..].partition_point(to => fits(marks[first], to)))
+  (before, after) = marks_around_parted(marks, lead_ins, furthest, fits) else return furthest
+
+  // An anchor in a link or a drawing takes that along, which may part it from an earlier anchor.
+  var end = before
+  while end > first and marks_around_parted(marks, lead_ins, end, fits) is some((earlier, _)) {
+    end = earlier
+  }
+
+  // If that goes back to the sheet's start, a longer sheet may yet fit, as it may need fewer end
+  // tags. Otherwise some anchor has to be parted, so it's one in such a link or drawing.
+  for choice in [end, after, before + 1] {
+    if choice > first and fits(marks[first], marks[choice]) { return choice }
+  }
+
+  furthest
+}
+
+// Returns the marks before and after the anchors, and what they mark, that a cut at `end` would
+// part. That leaves out any anchors that are too far back to share a sheet with it.
+fn marks_around_parted(
+  marks: [Mark],
+  lead_ins: [Span],
+  end: Size,
+  fits: fn(Mark, Mark) -> Bool,
+) -> (Size, Size)? {
+  at = marks[end].at
+  later = lead_ins[lead_ins.partition_point(it => it.end < at)..]
+  parted = later[..later.partition_point(it => it.start < at)]
+  after = mark_before(marks, (try parted.last()).end) + 1
+  too_far =
+    parted.partition_point(it => not fits(marks[mark_before(marks, it.start)], marks[after]))
+  (mark_before(marks, (try parted.get(too_far)).start), after)
+}
+
+fn mark_before(marks: [Mark], at: Size) -> Size { marks.partition_point(mark => mark.at <= at) - 1 }
 
 // Returns the page's start, its breaks and its end.
 fn marks_of(page: Page, widest: fn(Link) -> Text?) -> List<Mark> {
@@ -118,9 +161,9 @@ fn marks_of(page: Page, widest: fn(Link) -> Text?) -> List<Mark> {
   marks
 }
 
-// `has_head` is true if the sheet repeats the head.
-fn extras_for(page: Page, from: Mark, to: Mark, has_head: Bool) -> Extras {
+fn extras_for(page: Page, from: Mark, to: Mark, repeats_head: Bool) -> Extras {
   span = Span { start: from.at, end: to.at }
+  has_head = repeats_head and span.start > 0
   stretches: List<Span> = if has_head { [span, page.head()] } else { [span] }
   maps = image_maps.missing_from(stretches, page.map_uses)
     .map(map => Excerpt { span: map, end_tags: page.end_tags(map) })

@@ -189,6 +189,10 @@ fn StripScrap.pieces(self, number: Int) -> List<(Text, Text?)> {
   })
 }
 
+// A sheet's room, less the 16 start tags before an anchor and the 256 bytes of text after what it
+// marks, where there may be no place to cut.
+const sure_to_fit = 2_600
+
 test "on any page, an anchor is on the sheet with what it marks, unless that's too far from it" (
   scraps: [StripScrap; 16],
 ) {
@@ -197,7 +201,6 @@ test "on any page, an anchor is on the sheet with what it marks, unless that's t
   sheets = sheets_of(source) else panic("the page wasn't cut")
   texts = texts_of(source)
 
-  // A sheet surely has room for this, whatever its end tags and wherever it's cut.
   var marked: Text? = none, distance = 0
   for (written, name) in reverse pieces {
     if name?.starts_with("S") == true {
@@ -208,9 +211,14 @@ test "on any page, an anchor is on the sheet with what it marks, unless that's t
     distance += written.size + "</div>".size * written.count("<div")
     if name is some(anchor) and anchor.starts_with("A") and marked is some(shown) {
       number = sheets.number_with(anchor) else panic("an anchor is missing")
-      if distance <= 2_700 { expect texts[number - 1].contains(shown) }
+      if distance <= sure_to_fit { expect texts[number - 1].contains(shown) }
     }
   }
+}
+
+test "anchors stay with a picture that only fits because the last sheet needs no end tags" {
+  texts = texts_of(List.filled_by(400, n => "<div id=s{n}>").join("") + "<img>")
+  expect texts[texts.size - 1].contains("<div id=s150>")
 }
 
 // No cut keeps each `id` with the next picture, since a link is never cut.
