@@ -19,13 +19,27 @@ type Browser { open: List<Node> = [], formatting: List<Node> = [], count: Int = 
 
 // Returns the elements that hold the page's link to its next sheet, outermost first.
 pub fn around_onward_link(page: Str) -> List<Text> {
-  var browser = Browser {}
+  read_page(page).around_onward_link else panic("the page has no link to a next sheet")
+}
+
+// Returns the id of each row and cell that's in a table. A browser drops any other.
+pub fn ids_in_tables(page: Str) -> List<Text> { read_page(page).ids_in_tables }
+
+data Reading { around_onward_link: List<Text>? = none, ids_in_tables: List<Text> = [] }
+
+fn read_page(page: Str) -> Reading {
+  var browser = Browser {}, reading = Reading {}
   for token in html.tokens(page) {
     match token {
       :start(tag) if elements.has(tag.name) => {
         browser.start(tag.name)
         if tag.get("rel") == "next" {
-          return browser.open[..browser.open.size - 1].map(node => node.name)
+          reading.around_onward_link = browser.open[..browser.open.size - 1].map(node => node.name)
+        }
+
+        is_kept = browser.open.last()?.name == tag.name
+        if tag.name is "tr" | "td" and is_kept and tag.get("id") is some(id) {
+          reading.ids_in_tables.push(id)
         }
       }
       :end(name) if elements.has(name) => browser.end(name)
@@ -34,7 +48,7 @@ pub fn around_onward_link(page: Str) -> List<Text> {
     }
   }
 
-  panic("the page has no link to a next sheet")
+  reading
 }
 
 fn Browser.start(edit self, name: Str) {

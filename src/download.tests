@@ -2,6 +2,7 @@ import file_details
 import html
 import system { FakeDisk }
 import unicode
+import ./browser
 import ./device { Device, FileLimit, Limits }
 import ./naming
 import ./tree
@@ -251,6 +252,20 @@ test "a page is still cut into sheets if it has more anchors in a row than one c
   (texts, opened) = archive_sheets(numbered(`<a name="s%"></a>`, 400) + "<p>End</p>", 4_096, "s250")
   expect texts.flat_map(text => numbers_after("=\"s", text)) == List.filled_by(400, n => n)
   expect opened.contains("<p>End</p>")
+}
+
+test "each row of a long table is in a table on its sheet, and keeps its id" {
+  rows = numbered(`<tr id="s%"><td>Strip %` + each("</td></tr>", ""), 300)
+  (before, after, last_ids) = each(
+    ("", "", List<Text>()),
+    ("<table><tr><td>", `</td><td id="side">Links</td></tr></table>`, ["side"]),
+  )
+  (texts, opened) = archive_sheets("{before}<table>\n{rows}</table>{after}", 4_096, "s250")
+  expect texts.flat_map(text => browser.ids_in_tables(text))
+    == List.filled_by(300, n => "s{n}") + last_ids
+  expect texts.flat_map(text => numbers_after("Strip ", text)) == List.filled_by(300, n => n)
+  for text in texts[..texts.size - 1] { expect browser.around_onward_link(text) == ["p"] }
+  expect browser.ids_in_tables(opened).has("s250") and opened.contains("Strip 250")
 }
 
 test "a second download of the same collection is the same" {
