@@ -4,17 +4,23 @@ import html
 
 pub const elements: List<Text> = [
   "div", "p", "details", "summary", "section", "ul", "li", "dl", "dd", "dt", "table", "tr", "td",
-  "span", "b", "font", "a",
+  "span", "b", "font", "a", "th", "thead", "tbody", "tfoot", "caption",
 ]
 
 fn is_formatting(name: Str) -> Bool { name is "a" | "b" | "font" }
 
 fn is_special(name: Str) -> Bool { not is_formatting(name) and name != "span" }
 
+fn is_group(name: Str) -> Bool { name is "thead" | "tbody" | "tfoot" }
+
+fn is_cell(name: Str) -> Bool { name is "td" | "th" | "caption" }
+
+fn is_in_table(name: Str) -> Bool { is_group(name) or name == "tr" or is_cell(name) }
+
 data Node { name: Text, id: Int }
 
-// `formatting` has the elements that are opened again if something else closes them, and a "td"
-// where each cell begins.
+// `formatting` has the elements that are opened again if something else closes them, and each
+// open cell, where that stops.
 type Browser { open: List<Node> = [], formatting: List<Node> = [], count: Int = 0 }
 
 // Returns the elements that hold the page's link to its next sheet, outermost first.
@@ -38,7 +44,7 @@ fn read_page(page: Str) -> Reading {
         }
 
         is_kept = browser.open.last()?.name == tag.name
-        if tag.name is "tr" | "td" and is_kept and tag.get("id") is some(id) {
+        if tag.name is "tr" | "td" | "th" and is_kept and tag.get("id") is some(id) {
           reading.ids_in_tables.push(id)
         }
       }
@@ -52,18 +58,19 @@ fn read_page(page: Str) -> Reading {
 }
 
 fn Browser.start(edit self, name: Str) {
-  if name is "tr" | "td" {
-    table_at = @find("table", _ => false) else return
-    @close_from(table_at + 1)
-    if name == "td" { @push("tr") }
+  if is_in_table(name) {
+    var parent = @find("table", _ => false) else return
+    if name is "tr" | "td" | "th" { parent = @find_or_add(parent, "tbody", is_group) }
+    if name is "td" | "th" { parent = @find_or_add(parent, "tr", it => it == "tr") }
+    @close_from(parent + 1)
   } else if is_special(name) {
-    stops = ["ul", "dl", "li", "dd", "dt", "details", "summary", "section", "table", "tr", "td"]
-    if name == "li" { @close("li", it => stops.has(it)) }
+    stops = ["ul", "dl", "li", "dd", "dt", "details", "summary", "section", "table"]
+    if name == "li" { @close("li", it => stops.has(it) or is_in_table(it)) }
     if name is "dd" | "dt" {
-      for item in ["dd", "dt"] { @close(item, it => stops.has(it)) }
+      for item in ["dd", "dt"] { @close(item, it => stops.has(it) or is_in_table(it)) }
     }
 
-    if name == "table" { @close("table", it => it == "td") }
+    if name == "table" { @close("table", is_cell) }
     @close("p", is_boundary)
   } else {
     if name == "a" { @end("a") }
@@ -71,12 +78,22 @@ fn Browser.start(edit self, name: Str) {
   }
 
   @push(name)
-  if is_formatting(name) or name == "td" { @formatting.push(Node { name, id: @count }) }
+  if is_formatting(name) or is_cell(name) { @formatting.push(Node { name, id: @count }) }
+}
+
+// Returns the place of the open child of `parent` that `is_wanted`, which is added if need be.
+fn Browser.find_or_add(edit self, parent: Int, name: Str, is_wanted: fn(Str) -> Bool) -> Int {
+  if not (@open.get(parent + 1) is some(child) and is_wanted(child.name)) {
+    @close_from(parent + 1)
+    @push(name)
+  }
+
+  parent + 1
 }
 
 fn Browser.end(edit self, name: Str) {
   match name {
-    "table" | "tr" | "td" => @close(name, it => it == "table")
+    _ if name == "table" or is_in_table(name) => @close(name, it => it == "table")
     "li" => @close(name, it => is_boundary(it) or it == "ul")
     "span" => @close(name, is_special)
     _ if is_formatting(name) => @end_formatting(name)
@@ -86,7 +103,7 @@ fn Browser.end(edit self, name: Str) {
 
 // The standard's "adoption agency", as far as it decides what stays open.
 fn Browser.end_formatting(edit self, name: Str) {
-  listed = @formatting.find_last_where(node => node.name == name or node.name == "td") else return
+  listed = @formatting.find_last_where(node => node.name == name or is_cell(node.name)) else return
   if @formatting[listed].name != name { return }
   if @open.find(@formatting[listed]) is some(at) {
     if @open[at..].any(node => is_boundary(node.name)) { return }
@@ -108,7 +125,7 @@ fn Browser.push(edit self, name: Str) {
   @open.push(Node { name, id: @count })
 }
 
-fn is_boundary(name: Str) -> Bool { name is "table" | "td" }
+fn is_boundary(name: Str) -> Bool { name == "table" or is_cell(name) }
 
 // Finds the innermost element with this name, unless one that `hides` it is open inside it.
 fn Browser.find(self, name: Str, hides: fn(Str) -> Bool) -> Int? {
@@ -122,7 +139,7 @@ fn Browser.close(edit self, name: Str, hides: fn(Str) -> Bool) {
 
 fn Browser.close_from(edit self, at: Int) {
   for node in @open.split_off(at) {
-    if node.name == "td" and @formatting.find(node) is some(cell) { @formatting.truncate(cell) }
+    if is_cell(node.name) and @formatting.find(node) is some(cell) { @formatting.truncate(cell) }
   }
 }
 
@@ -132,3 +149,11 @@ expect around_onward_link("<div><p><b></div>{onward}") == ["p", "b"]
 expect around_onward_link("<span><div></span>{onward}") == ["span", "div", "p"]
 expect around_onward_link("<td><div></td>{onward}") == ["div", "p"]
 expect around_onward_link("<table><td><div><b></table>{onward}") == ["p"]
+
+expect around_onward_link("<table><th></td></thead><table></table>{onward}")
+  == ["table", "tbody", "tr", "th", "p"]
+
+expect around_onward_link("<table><td></tbody><table></table>{onward}") == ["p"]
+
+expect ids_in_tables("<tr id=a><table><td id=b><table></table><th id=c></table><td id=d>")
+  == ["b", "c"]

@@ -133,6 +133,59 @@ test "a picture stays on one sheet with its map of links, wherever the page is c
   }
 }
 
+// ## Tables
+
+// Each has `%` for its own number.
+const table_forms: List<Text> = [
+  "<table hidden>",
+  "<TABLE><tr id=r%><td id=c%>",
+  "<tr id=r%>",
+  "<td id=c%>",
+  "<TH id=c%>word",
+  "<tr id=r%><td id=c%>word</td></tr>\n",
+  "<thead>",
+  "<tbody hidden>",
+  "<tfoot>",
+  "<caption>",
+  "</td>",
+  "</th>",
+  "</tr>",
+  "</thead>",
+  "</tbody>",
+  "</caption>",
+  "</table>",
+  "</td></tr></table>",
+  "<div hidden>",
+  "</div>",
+  "<b>",
+  "<p>",
+]
+
+data TableScrap { form: u8, repeats: u8?, words: u8? }
+
+fn TableScrap.html(self, number: Int) -> Text {
+  form = one_of(table_forms, @form)
+  count = if not form.starts_with("</") and @repeats is some(n) and n % 4 == 0 { Int(n) } else { 1 }
+  List.filled_by(count, i => form.replace("%", "{number}_{i}")).join("")
+    + "word ".repeat(Int(@words else 0))
+}
+
+test "however tables are nested or left open, each row and cell is in one on its sheet" (
+  in_head: u8?,
+  scraps: [TableScrap; 40],
+) {
+  head = in_head.map(n => one_of(table_forms, n).replace(" id=", " class=")) else ""
+  body = List.filled_by(scraps.size, i => scraps[i].html(i)).join("")
+  source = "{head}<body>{body}"
+  texts = texts_of(source)
+
+  expected = Set.of(browser.ids_in_tables(source))
+  found = texts.flat_map(text => browser.ids_in_tables(text))
+  expect found.filter(id => expected.has(id)) == expected.keys()
+  for text in texts[..texts.size - 1] { expect browser.around_onward_link(text) == ["p"] }
+  expect texts.sum(text => text.trim_prefix(head).count("hidden")) == body.count("hidden")
+}
+
 // ## Anchors
 
 // Each has `%` for its own number.
