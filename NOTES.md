@@ -58,12 +58,15 @@
 - Each sheet repeats its page's head, if that takes at most a quarter of `max-file`. Otherwise a
   browser has to guess an older encoding. A head ends at the first `<body>`, or else at `</head>`, or
   else where the content begins.
-- A sheet ends every element that it has opened, before its link to the next. Those aren't opened
-  again, so the rest of a hidden or folded section shows on the next sheet.
+- A sheet ends every element that it has opened, before its link to the next. The rest of a hidden
+  or folded section shows on the next sheet.
+- Every row and cell that begins on a sheet is in a table there, and keeps its id. So the sheet opens
+  its table again, and any table inside that which was open at the cut, without their attributes. No
+  other element is opened again. A row that's cut goes on in the first column.
 - A page isn't cut inside a tag, a link, a script, a menu, an image map or the like. If one of those
   is too large for a sheet, or a picture and its map can't share one, the original page is split into
-  parts, and its contents page has its links too. A sheet's room is what's left after its head, its
-  end tags and 809 bytes for its link to the next.
+  parts, and its contents page has its links too. A sheet's room is what's left after its head, the
+  tags that it adds and 809 bytes for its link to the next.
 - An anchor may mark an `<img>`, an `<input type=image>`, an `<svg>`, an `<object>`, an `<embed>` or a
   `<video>`, or text that's more than white space, which includes `&nbsp;`. It never marks a script, a
   style, a title, or what's in a `<template>`, an `<iframe>` or a `<noframes>`.

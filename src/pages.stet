@@ -10,6 +10,7 @@ import ./embedded
 import ./image_maps { ImageMaps, MapUse }
 import ./nesting { Element, Nesting }
 import ./spelling
+import ./tables { Tables }
 import ./tree
 import ./urls { Address }
 
@@ -40,6 +41,7 @@ pub data Page {
   breaks: List<Size>,         // where the page may be cut, in order
   lead_ins: List<Span> = [],  // from each anchor to the first picture or text in it or after it
   elements: List<Element> = [],
+  table_parts: List<tables.Part> = [],
   map_uses: List<MapUse> = [],
   body_start: Size,  // where the head ends
   is_utf8: Bool,
@@ -195,6 +197,7 @@ type Findings {
   contents_start: Size = 0,     // where the contents of the latest element begin
   tags_in_a_row: Size = 0,      // how many start tags lead up to that, with nothing between
   nesting: Nesting = Nesting(),
+  tables: Tables = Tables(),
 }
 
 pub fn parse(path: Str, take file: List<u8>) -> Page {
@@ -267,6 +270,7 @@ fn parse_html(path: Str, take file: List<u8>) -> Page {
     breaks: take found.breaks,
     lead_ins: take found.lead_ins,
     elements: found.nesting.elements,
+    table_parts: found.tables.parts,
     map_uses: found.maps.uses(),
     body_start: found.body_tag_end else found.head_tag_end else found.first_content else 0,
     is_utf8: found.is_utf8,
@@ -334,6 +338,7 @@ fn Findings.read_end_tag(edit self, bytes: [u8], start: Size) -> Size {
   if @kept_whole.find_last_where(open => open == element) is some(at) { @kept_whole.truncate(at) }
   if element == "map" { @end_map(tag.end) }
   @nesting.end(element, tag.end)
+  if tables.kind_of(element) is some(kind) and not @is_inert() { @tables.end(kind, name_start) }
   @place_notices(tag.end)
   if element == "head" { @head_tag_end = @head_tag_end else tag.end }
   tag.end
@@ -361,6 +366,7 @@ fn Findings.read_element(edit self, bytes: [u8], start: Size) -> Size {
     }
   }
 
+  if tables.kind_of(element) is some(kind) and not @is_inert() { @tables.start(kind, start) }
   if element == "body" { @body_tag_end = @body_tag_end else tag.end }
   if not may_be_in_head(element) { @first_content = @first_content else start }
   if is_kept_whole(element) and not tag.is_self_closing { @keep_whole(element) }

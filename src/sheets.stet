@@ -4,6 +4,7 @@ part proofs/sheets
 import ./device { FileLimit }
 import ./image_maps
 import ./pages { Link, Page, Span, byte_order_mark }
+import ./tables
 
 // The next sheet is in the same folder, and each byte of its name may take three to write.
 const max_onward_size = onward_link("").size + 3 * device.max_name_size
@@ -24,7 +25,8 @@ pub type Sheets {
 // maps that it needs from other sheets keep their order, since a name means the first that has it.
 data Extras {
   earlier_maps: List<Excerpt> = [],
-  end_tags: List<u8> = [],  // so that the link isn't inside anything, which might hide it
+  start_tags: List<u8> = [],  // for the tables that it goes on with
+  end_tags: List<u8> = [],    // so that the link isn't inside anything, which might hide it
   later_maps: List<Excerpt> = [],
 }
 
@@ -167,10 +169,16 @@ fn extras_for(page: Page, from: Mark, to: Mark, repeats_head: Bool) -> Extras {
   stretches: List<Span> = if has_head { [span, page.head()] } else { [span] }
   maps = image_maps.missing_from(stretches, page.map_uses)
     .map(map => Excerpt { span: map, end_tags: page.end_tags(map) })
+  (start_tags, table_end) = tables.tags_around(page.table_parts, span)
   Extras {
     earlier_maps: maps.filter(map => map.span.start < span.start),
+    start_tags: start_tags.into_bytes(),
     end_tags: if span.end < page.bytes.size {
-      stretches.flat_map(it => page.end_tags(it))
+      concat([
+        page.end_tags(span),
+        table_end,
+        if has_head { page.end_tags(page.head()) } else { [] },
+      ])
     } else {
       []
     },
@@ -181,7 +189,10 @@ fn extras_for(page: Page, from: Mark, to: Mark, repeats_head: Bool) -> Extras {
 fn Extras.size(self, page: Page, widest: fn(Link) -> Text?) -> Int {
   claim result == @size_with(page, link => link.growth(widest(link)))
 
-  size_of(@earlier_maps, page, widest) + @end_tags.size + size_of(@later_maps, page, widest)
+  size_of(@earlier_maps, page, widest)
+    + @start_tags.size
+    + @end_tags.size
+    + size_of(@later_maps, page, widest)
 }
 
 fn size_of(excerpts: [Excerpt], page: Page, widest: fn(Link) -> Text?) -> Int {
@@ -241,6 +252,7 @@ pub fn Sheets.render(
 
   extras = @extras[number - 1]
   write(edit bytes, extras.earlier_maps, @page.value, adjust)
+  bytes.extend(extras.start_tags)
   end = @starts.get(number) else @page.bytes.size
   @page.write(edit bytes, Span { start: @starts[number - 1], end }, adjust)
   bytes.extend(extras.end_tags)
@@ -284,6 +296,7 @@ pub spec fn Sheets.content(self, number: Int, adjust: fn(Link) -> Text?) -> [u8]
   extras = @extras_on(number)
   @opening(number, adjust)
     + adjusted(extras.earlier_maps, @page.value, adjust)
+    + extras.start_tags
     + @page.adjusted(@span(number), adjust)
     + extras.end_tags
     + adjusted(extras.later_maps, @page.value, adjust)

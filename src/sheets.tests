@@ -167,7 +167,7 @@ fn TableScrap.html(self, number: Int) -> Text {
   form = one_of(table_forms, @form)
   count = if not form.starts_with("</") and @repeats is some(n) and n % 4 == 0 { Int(n) } else { 1 }
   List.filled_by(count, i => form.replace("%", "{number}_{i}")).join("")
-    + "word ".repeat(Int(@words else 0))
+    + if @words is some(n) { "<br>" + "word ".repeat(Int(n)) } else { "" }
 }
 
 test "however tables are nested or left open, each row and cell is in one on its sheet" (
@@ -184,6 +184,25 @@ test "however tables are nested or left open, each row and cell is in one on its
   expect found.filter(id => expected.has(id)) == expected.keys()
   for text in texts[..texts.size - 1] { expect browser.around_onward_link(text) == ["p"] }
   expect texts.sum(text => text.trim_prefix(head).count("hidden")) == body.count("hidden")
+}
+
+test "a sheet only opens again the tables that it has a row or a cell of" {
+  words = "word ".repeat(900)
+  texts = texts_of(
+    "<body><table><tr><td><table id=a><thead><tr><th>{words}<th>{words}{words}</table><td>"
+  )
+  expect texts.map(text => copy text.cut(' ').0) == [
+    "<body><table><tr><td><table",
+    "<body><table><thead><tr><th>",
+    "<body>",
+    "<body>",
+    "<body><table><tr><td><table><thead><tr><th>",
+  ]
+}
+
+test "a table's tags in a template don't end the one around it" {
+  texts = texts_of("<table>" + "<tr id=a><td><template></table></template>".repeat(300))
+  expect texts.all(text => text.trim_prefix(byte_order_mark).starts_with("<table><tr id=a>"))
 }
 
 // ## Anchors

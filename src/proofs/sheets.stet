@@ -23,7 +23,10 @@ spec fn size_with(excerpts: [Excerpt], page: Page, growth: fn(Link) -> Int) -> I
 }
 
 spec fn Extras.size_with(self, page: Page, growth: fn(Link) -> Int) -> Int {
-  size_with(@earlier_maps, page, growth) + @end_tags.size + size_with(@later_maps, page, growth)
+  size_with(@earlier_maps, page, growth)
+    + @start_tags.size
+    + @end_tags.size
+    + size_with(@later_maps, page, growth)
 }
 
 // Whether each sheet would have at most `max_size` bytes, if its links grew by this much.
