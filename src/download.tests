@@ -322,6 +322,49 @@ test "the link to a split picture's parts doesn't cut short a link that the pict
     == `<a href=2.html><img src=a.png.html alt="">Next</a><a href="a.png.html">[This picture is in parts]</a>`
 }
 
+// Returns a page as it's delivered, beside a picture that fits 4,096 bytes and one that doesn't.
+fn with_pictures(page: Str, device: Device = small_files) -> Text {
+  files = [("a.png", poster_of(3_000)), ("a_2x.png", poster_of(9_000)), ("é.png", poster_of(1))]
+  download_to(
+    device,
+    files.map(((name, text)) => (name[..], text[..])) + [("i.html", page)],
+  )["i.html"]
+}
+
+const to_parts = `<a href="a_2x.png.html">[This picture is in parts]</a>`
+
+test "a split picture leaves a srcset, and is linked to instead" {
+  (srcset, left) = each(("a_2x.png 2x", ""), ("a_2x.png 800w, a.png 400w", "a.png 400w"))
+  page = `<img src="a.png" srcset="%">`
+  expect with_pictures(page.replace("%", srcset), windows) == page.replace("%", srcset)
+  expect with_pictures(page.replace("%", srcset)) == page.replace("%", left) + to_parts
+}
+
+test "a split picture gets one link, after the whole element or the link that it's in" {
+  (page, adjusted) = each(
+    (`<img srcset="a_2x.png">`, `<img srcset="">`),
+    (`<img src="a_2x.png" srcset="a_2x.png 2x">`, `<img src="a_2x.png.html" srcset="">`),
+    (`<input type=image src="a_2x.png">`, `<input type=image src="a_2x.png.html">`),
+    (
+      `<picture><source srcset="a_2x.png"><img src="a.png"></picture>`,
+      `<picture><source srcset=""><img src="a.png"></picture>`,
+    ),
+    (
+      `<a href="a.png"><picture><source srcset="a_2x.png"><img src="a.png"></picture></a>`,
+      `<a href="a.png"><picture><source srcset=""><img src="a.png"></picture></a>`,
+    ),
+  )
+  expect with_pictures(page) == adjusted + to_parts
+}
+
+test "a link's imagesrcset is adjusted as a srcset is, but gets no link to parts" {
+  link = `<link rel=preload as=image imagesrcset="%">`
+  (max_file, left) = each((9_000, "e.png 1x, a_2x.png 2x"), (4_096, "e.png 1x"))
+  device = Device(Limits { is_ascii_only: true, max_file })
+  expect with_pictures(link.replace("%", "é.png 1x, /a_2x.png 2x"), device)
+    == link.replace("%", left)
+}
+
 // Returns the link that each word is in. As in a browser, a link ends where another begins.
 fn links_of_words(page: Str) -> List<(Text, Text?)> {
   var words = List<(Text, Text?)>(), link: Text? = none

@@ -556,6 +556,20 @@ test "a split file is picked with all of its parts and its contents page, or not
   })
 }
 
+test "a pick brings the parts of a split picture in a srcset, and nothing in an imagesrcset" {
+  with_files([("comic/a.png", "a".repeat(3_000)), ("comic/a_2x.png", "a".repeat(9_000))], () => {
+    write_file("comic/i.html", `<img src="a.png" srcset="a_2x.png 2x">`)
+    write_file("comic/j.html", `<link rel=preload as=image imagesrcset="a.png 1x, /a_2x.png 2x">`)
+    for limits in ["ascii", "ascii max-file=4096"] {
+      _ = open_for(limits)
+      expect pick("path=j").paths() == ["j.html"]
+    }
+
+    expect pick("path=i").paths()
+      == ["a.png", "a_2x.png.html", "a_2x.png.001", "a_2x.png.002", "a_2x.png.003", "i.html"]
+  })
+}
+
 test "a pick is made by original paths, and each file keeps its name from the whole listing" {
   with_files([("comic/2006-04-11 Who?.html", "11th")], () => {
     for day in [12, 13] { write_file("comic/2006-04-{day} Who?.html", "{day}th") }
