@@ -394,6 +394,121 @@ test "wherever split pictures are, each gets a link, and every word stays in its
   expect words.count(((word, _)) => word == "picture") == page.count("<img")
 }
 
+// Each URL, and what it becomes.
+const picture_urls: List<(Text, Text)> = [
+  ("/a.png", "a.png"),
+  ("gone.png", "gone.png"),
+  ("//a.example/b,c.png", "//a.example/b,c.png"),
+  ("b.png", "b.png.html"),
+  ("./b.png", "b.png.html"),
+  ("www/b.png", "b.png.html"),
+  ("c.png", "c.png.html"),
+]
+
+// Each width or density, and what comes between that and the next URL.
+const descriptors: List<(Text, Text)> = [
+  ("", ", "),
+  ("", " ,"),
+  (" 2x", ","),
+  (" 2x", ", "),
+  ("\n800w", " ,,\n"),
+]
+
+// Each has `%` for a `srcset`, and `@` for a `src`.
+const picture_forms: List<Text> = [
+  "<img srcset=% src=@>",
+  "<INPUT src=@ type=Image>",
+  "<picture><source srcset=% media=a><source srcset=b.png><img src=@><b></b></picture>",
+  "<picture><source srcset=%><img src=@>",
+  "<link imagesrcset=% rel=preload>",
+]
+
+data Shown { form: u8, src: u8, choices: [(u8, u8)?; 4], is_quoted: Bool, is_in_link: Bool }
+
+fn one_of<T: Copy>(choices: [T], n: u8) -> T { choices[Int(n) % choices.size] }
+
+fn Shown.html(self, src: Str, srcset: Str) -> Text {
+  form = one_of(picture_forms, @form).replace("@", src).replace("%", srcset)
+  if @is_in_link { "<a href=a.png>{form}</a>" } else { form }
+}
+
+fn Shown.original(self) -> Text {
+  srcset = @choices
+    .filter_map(it => it)
+    .map(((url, n)) => {
+      (descriptor, comma) = one_of(descriptors, n)
+      one_of(picture_urls, url).0 + descriptor + comma
+    })
+    .join("")
+  written: Text = if @is_quoted or srcset.is_empty() {
+    "'{srcset.trim_end_chars(srcset_commas)}'"
+  } else {
+    srcset.replace(" ", "&#32;").replace("\n", "&#10;")
+  }
+
+  @html(one_of(picture_urls, @src).0, written)
+}
+
+// The same, written for the device from the ticket's words.
+fn Shown.expected(self) -> Text {
+  choices = @choices
+    .filter_map(it => it)
+    .map(((url, n)) => (one_of(picture_urls, url).1, one_of(descriptors, n).0))
+  kept = choices.filter(it => not it.0.ends_with(".html")).map(it => it.0 + it.1).join(", ")
+  src = one_of(picture_urls, @src).1
+  element = @html(src, "'{kept}'").replace("srcset=b.png", "srcset=''")
+  if element.contains("<link") { return element }
+
+  named = @html(src, choices.map(it => it.0).join(" ")).replace("srcset=b.png>", "b.png.html")
+  element
+    + ["b.png.html", "c.png.html"]
+      .filter(url => named.contains(url))
+      .sorted_by(url => named.find_bytes(url) else 0)
+      .map(url => "<a href={url}>[This picture is in parts]</a>")
+      .join("")
+}
+
+const srcset_commas = ascii_set(", \n")
+
+// Returns each tag and text as a browser reads it, with each choice of a `srcset` spelled one way.
+fn as_read(page: Str) -> List<Text> {
+  html.tokens(page).map(token => match token {
+    :start(tag) => "<{tag.name}"
+      + tag.attributes
+        .map(((name, value)) => {
+          " {name}={if name.ends_with("srcset") { choices_in(value) } else { value }}"
+        })
+        .join("")
+    :end(text) | :text(text) | :comment(text) => text
+  })
+}
+
+// As the standard says, a URL ends at a space, and a choice at the comma that ends or follows that.
+fn choices_in(srcset: Str) -> Text {
+  var choices = List<Text>(), rest = srcset.trim_start_chars(srcset_commas)
+  while not rest.is_empty() {
+    url = rest.words().first() else panic("a URL is next")
+    size = url.size + if url.ends_with(",") { 0 } else { rest[url.size..].find_or_end(',') }
+    choices.push(rest[..size].trim_end_chars(srcset_commas).words().list().join(" "))
+    rest = rest[size..].trim_start_chars(srcset_commas)
+  }
+
+  choices.join("|")
+}
+
+test "however pictures are named, a browser chooses among those that fit, and can reach the rest" (
+  pictures: [Shown; 4],
+) {
+  add_link("www", ".")
+  saved = download_to(small_files, [
+    ("a.png", ""),
+    ("b.png", poster_of(5_000)),
+    ("c.png", poster_of(5_000)),
+    ("i.html", pictures.map(it => it.original()).join("")),
+  ])
+  expect as_read(saved["i.html"]) == as_read(pictures.map(it => it.expected()).join(""))
+}
+
 test "a file that grows past the limit and shrinks again gets its first name back" {
   var names = Names(small_files)
   expect download_with(edit names, [("a?", "small")]).keys() == ["a_"]
