@@ -13,6 +13,7 @@
    server or my connection stops.
 3. Every link in a page or a style sheet that worked in the original leads to the same content in my
    download. A link to an anchor opens the sheet with what it marks, if the two can share one.
+   I can reach every picture that a page showed, even one that's split.
 4. Everything that I'm sent fits my device: its characters, its name and path lengths, and its file
    size.
 5. Unless I pick part of it, I get the whole collection, but for what's private. The parts of a split
@@ -43,8 +44,9 @@
 
 ## Links
 - Links are found in `href`, `xlink:href`, `src`, `srcset`, `poster`, `background`, `action`,
-  `formaction`, an object's `data` and a refresh, and in `url()`, `@import` and `image-set()` in a
-  page's own styles or a style sheet. They're rewritten as relative URLs, and `<base>` is cleared.
+  `formaction`, a `<link>`'s `imagesrcset`, an object's `data` and a refresh, and in `url()`, `@import`
+  and `image-set()` in a page's own styles or a style sheet. They're rewritten as relative URLs, and
+  `<base>` is cleared.
 - A page is a file that ends in `.html` or `.htm`, and a style sheet in `.css`, in any letter case.
 - A link to a folder leads to its `index.html` or `index.htm`, or else to the folder on the device.
 - A link to `#`, or to an anchor that its own page lacks, such as `#top`, stays on its sheet.
@@ -53,8 +55,10 @@
 - A style sheet is read likewise, by its `@charset`, and not by the encoding of a page that uses it.
   One in UTF-16 stays in UTF-16.
 - A style sheet that's split keeps its own name in reserve, for when it fits again.
-- A split picture can't be shown, so a link to its parts is added after it, or after the link that
-  it's in.
+- A split picture that leaves a `srcset` takes its comma too. A `srcset` that's left empty is quoted.
+- An element gets one link for each split picture, however many of its URLs lead there, in the order
+  that it names them. A `<picture>` that's never closed ends with its first image.
+- A `<picture>`'s sources stay on the sheet with its image, if they can share one.
 - Each sheet repeats its page's head, if that takes at most a quarter of `max-file`. Otherwise a
   browser has to guess an older encoding. A head ends at the first `<body>`, or else at `</head>`, or
   else where the content begins.

@@ -1,5 +1,5 @@
-// Finds the URLs in text that has a syntax of its own: a refresh, a srcset or CSS. Each span is a
-// URL without its quotes.
+// Finds the URLs in text that has a syntax of its own: a refresh, a srcset or CSS. A URL's span
+// leaves out its quotes.
 import html
 import html/css_syntax
 import ./pages { Span, spaces }
@@ -45,18 +45,20 @@ pub fn in_refresh(text: [u8]) -> List<Span> {
   [Span { start: at, end: text.size }]
 }
 
-// Reads a value such as `a.png 1x, b.png 2x`.
+// Reads a value such as `a.png 1x, b.png 2x`. It returns two spans for each choice: its URL, and
+// then its width or density, which may be empty.
 pub fn in_srcset(text: [u8]) -> List<Span> {
-  var urls = List<Span>(), at = text.skip(0, srcset_separators)
+  var spans = List<Span>(), at = text.skip(0, srcset_separators)
   while at < text.size {
     var end = at + (text[at..].find_in(spaces) else text.size - at)
     while text[end - 1] == ',' { end -= 1 }
 
-    urls.push(Span { start: at, end })
-    at = text.skip(end + text[end..].find_or_end(','), srcset_separators)
+    comma = end + text[end..].find_or_end(',')
+    spans.extend([Span { start: at, end }, Span { start: end, end: comma }])
+    at = text.skip(comma, srcset_separators)
   }
 
-  urls
+  spans
 }
 
 // Finds each `url(…)`, and each string in an `@import` or an `image-set(…)`.

@@ -8,6 +8,7 @@ import ./names { Item, Names, Role }
 import ./naming
 import ./pages { Link, Page }
 import ./parts
+import ./pictures
 import ./refusal { Refusal }
 import ./sheets { Sheets }
 import ./tree
@@ -293,9 +294,8 @@ fn Layout.fit_page(edit self, source: Str, page: Frozen<Page>, widest: WidestShe
   }
 
   // It can't be cut between its tags, so it's split like any other file.
-  working = page.links.filter(
-    link => not link.is_notice and @catalog.target_of(link.address.path) is not none
-  )
+  working =
+    page.links.filter(link => link.is_url() and @catalog.target_of(link.address.path) is not none)
   @split(source, working.map(link => link.address), widest)
 }
 
@@ -446,12 +446,14 @@ fn Layout.onward_url(self, here: Sheet) -> Text {
   urls.link(here.path, next, "")
 }
 
-// Returns what to write for a link on this sheet, or none if it was broken to begin with.
+// Returns what to write for a link on this sheet, or none if it stays as it is.
 fn Layout.url_for(self, link: Link, here: Sheet) -> Text? {
-  // **A link that worked leads to the same content.** Any other is left alone.
-  claim if @has_sheet(here) and not link.is_notice {
+  // **A link that worked leads to the same content.** Any other is left alone. A `srcset` never
+  // offers a contents page in place of a picture.
+  claim if @has_sheet(here) and link.role is :url | :choice {
     match @catalog.target_of(link.address.path) {
       none => result is none
+      some(:file(source)) if link.role is :choice and @is_oversized(source) => result == ""
       some(target) => result is some(url)
         and url.ends_with(link.address.suffix)
         and urls.opens(here.path, url) == @destination(target, link.address.fragment, here)
@@ -468,7 +470,7 @@ fn Layout.url_for(self, link: Link, here: Sheet) -> Text? {
     tree.parent(here.path) == tree.parent(front_path(@oversized, @first_names, here.source))
   }
 
-  if link.is_notice { return @notice_for(link, here.path) }
+  if not is_kept_url(@catalog.value, @oversized, link) { return @stand_in(link, here.path) }
   target = try @catalog.target_of(link.address.path)
   proof folders_are_plain(@names, target)
   if target is :file(source) and link.address.fragment is some(anchor) {
@@ -521,7 +523,7 @@ fn Layout.widest_url(self, link: Link, here: Str, widest: WidestSheets) -> Text?
   claim result?.size == widest_size(@catalog.value, @oversized, @first_names, widest, here, link)
 
   proof homes_are_kept(@catalog.value, @oversized, @first_names, @names)
-  if link.is_notice { return @notice_for(link, here) }
+  if not is_kept_url(@catalog.value, @oversized, link) { return @stand_in(link, here) }
   target = try @catalog.target_of(link.address.path)
   if target is :file(source)
       and link.address.fragment is not none
@@ -532,17 +534,18 @@ fn Layout.widest_url(self, link: Link, here: Str, widest: WidestSheets) -> Text?
   urls.link(here, @front_of(target), link.address.suffix)
 }
 
-fn Layout.notice_for(self, link: Link, here: Str) -> Text? {
-  claim match @catalog.target_of(link.address.path) {
-    some(:file(source)) if @is_oversized(source) => result is some(text)
-      and text.size
-        == contents.notice_size
-          + urls.link_of(here, front_path(@oversized, @first_names, source), "").size
-    else => result is none
-  }
+// Whether this link is a URL on the device. A split picture is taken out of a `srcset`.
+fn is_kept_url(catalog: Catalog, oversized: Oversized, link: Link) -> Bool {
+  link.role is :url
+    or (link.role is :choice and pictures.split_file(catalog, oversized, link.address.path) is none)
+}
 
-  some(:file(source)) = @catalog.target_of(link.address.path) else return none
-  if not @is_oversized(source) { return none }
+// Returns what to write for any other link, if a split picture changes it.
+fn Layout.stand_in(self, link: Link, here: Str) -> Text? {
+  claim result?.size == stand_in_size(@catalog.value, @oversized, @first_names, here, link)
+
+  source = pictures.noticed_file(@catalog.value, @oversized, link)
+    else return pictures.trimmed(@catalog.value, @oversized, link)
   contents.notice(urls.link(here, @sheet_path(source, 1), ""))
 }
 

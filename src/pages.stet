@@ -9,6 +9,7 @@ import html/scan
 import ./embedded
 import ./image_maps { ImageMaps, MapUse }
 import ./nesting { Element, Nesting }
+import ./pictures { Member, Pictures }
 import ./spelling
 import ./tables { Tables }
 import ./tree
@@ -26,10 +27,21 @@ pub data Span { start: Size, end: Size }
 pub data Link {
   span: Span,
   address: Address,
-  loads: Bool = false,      // Its target is loaded along with the page, as a picture is.
-  is_notice: Bool = false,  // It's an empty span after a picture, for use if that can't be shown.
+  loads: Bool = false,  // Its target is loaded along with the page, as a picture is.
+  role: Role = :url,
   units: Units = :bytes,
 }
+
+// What a link's span has. Those that aren't URLs only change if a picture is split.
+pub type Role =
+  | url
+  | choice                       // a URL in a `srcset`
+  | descriptor                   // its width or density
+  | comma(Member)                // what's between that and the next choice
+  | quotes(Frozen<List<Text?>>)  // the start of a `srcset` that has none, and so can't be empty
+  | notice(Member)               // nothing, at the place for a link to a picture's parts
+
+pub fn Link.is_url(self) -> Bool { @role is :url | :choice }
 
 // How a link's characters are written. Only a style sheet stays in UTF-16.
 pub type Units = bytes | utf16_be | utf16_le
@@ -176,13 +188,17 @@ pub spec fn Page.links_of(self, span: Span) -> [Link] {
 // A stretch of a page, and the escapes that it may have: HTML's, as in `&amp;`, and CSS's.
 data Written { span: Span, has_references: Bool = true, is_css: Bool = false, loads: Bool = false }
 
+data Choice { url: Span, descriptor: Span }
+
+data Srcset { value: Span, choices: List<Choice>, loads: Bool }
+
 // What has been found in a page so far.
 type Findings {
   is_utf8: Bool,
   charset_tag: Text? = none,  // the `<meta>` that declares the page's encoding
   urls: List<Written> = [],
-  pictures: List<Span> = [],         // the URLs of those whose notices have no place yet
-  notices: List<(Span, Size)> = [],  // each picture's URL, and where its notice goes
+  srcsets: List<Srcset> = [],
+  pictures: Pictures = Pictures(),
   base: Span? = none,
   ids: List<(Span, Size)> = [],         // each one's value, and the start of its tag
   link_names: List<(Span, Size)> = [],  // likewise, for `<a name>`
@@ -337,6 +353,7 @@ fn Findings.read_end_tag(edit self, bytes: [u8], start: Size) -> Size {
   element = bytes[name_start..tag.name_end].utf8_lossy().lower_ascii()
   if @kept_whole.find_last_where(open => open == element) is some(at) { @kept_whole.truncate(at) }
   if element == "map" { @end_map(tag.end) }
+  if element == "picture" { @pictures.end_picture() }
   @nesting.end(element, tag.end)
   if tables.kind_of(element) is some(kind) and not @is_inert() { @tables.end(kind, name_start) }
   @place_notices(tag.end)
@@ -372,7 +389,12 @@ fn Findings.read_element(edit self, bytes: [u8], start: Size) -> Size {
   if is_kept_whole(element) and not tag.is_self_closing { @keep_whole(element) }
   if element == "map" { @maps.start(Span { start, end: tag.end }, @kept_whole.size) }
   if element == "area" { @extend_map(tag.end) }
+  if element == "picture" {
+    @pictures.start_picture()
+    @waiting.push(start)  // Like an anchor, its sources are no use without the image after them.
+  }
 
+  var picture_urls = List<Span>()
   for attribute in attributes {
     value = Span { start: attribute.value_start, end: attribute.value_end }
     match bytes[attribute.name_start..attribute.name_end].utf8_lossy().lower_ascii() {
@@ -381,9 +403,9 @@ fn Findings.read_element(edit self, bytes: [u8], start: Size) -> Size {
         @urls.push(Written { span: value })
         @keep_whole(element)
       }
-      "src" if element == "img" => {
+      "src" if is_image => {
         @urls.push(Written { span: value, loads: true })
-        @pictures.push(value)
+        picture_urls.push(value)
       }
       "id" => {
         @ids.push((value, start))
@@ -411,10 +433,17 @@ fn Findings.read_element(edit self, bytes: [u8], start: Size) -> Size {
       "content" if element == "meta" and has_value(bytes, attributes, "content-type") =>
         @declare_charset(bytes[start..tag.end])
       "charset" if element == "meta" => @declare_charset(bytes[start..tag.end])
-      "srcset" => @add_urls(bytes, Written { span: value, loads: true }, embedded.in_srcset)
+      "srcset" => picture_urls.append(@add_srcset(bytes, value, loads: true))
+      "imagesrcset" if element == "link" => _ = @add_srcset(bytes, value, loads: false)
       "style" => @add_urls(bytes, Written { span: value, is_css: true }, embedded.in_css)
       else => {}
     }
+  }
+
+  if is_image {
+    @pictures.add_image(picture_urls)
+  } else if element == "source" {
+    @pictures.add_source(picture_urls)
   }
 
   if is_image or element is "svg" | "object" | "embed" | "video" { @show(start) }
@@ -491,8 +520,7 @@ fn Findings.add_break(edit self, at: Size) {
 
 // A notice is a link, so it would end any other that it was put inside.
 fn Findings.place_notices(edit self, at: Size) {
-  if @pictures.is_empty() or @kept_whole.has("a") { return }
-  for url in replace(edit @pictures, []) { @notices.push((url, at)) }
+  if not @pictures.are_placed() and not @kept_whole.has("a") { @pictures.place_notices(at) }
 }
 
 // An image map is never cut.
@@ -508,11 +536,22 @@ fn Findings.end_map(edit self, end: Size) {
 
 // Adds the URLs that `find` finds in this stretch of the page.
 fn Findings.add_urls(edit self, bytes: [u8], text: Written, find: fn([u8]) -> List<Span>) {
-  start = text.span.start
-  part = bytes[start..text.span.end]
-  for url in if text.has_references { embedded.in_attribute(part, find) } else { find(part) } {
-    @urls.push(Written { ..text, span: Span { start: start + url.start, end: start + url.end } })
-  }
+  for span in text.spans(bytes, find) { @urls.push(Written { ..text, span }) }
+}
+
+// Returns its URLs.
+fn Findings.add_srcset(edit self, bytes: [u8], value: Span, loads: Bool) -> List<Span> {
+  spans = Written { span: value }.spans(bytes, embedded.in_srcset)
+  choices = spans.chunks(2).map(pair => Choice { url: pair[0], descriptor: pair[1] })
+  if not choices.is_empty() { @srcsets.push(Srcset { value, choices, loads }) }
+  choices.map(choice => choice.url)
+}
+
+// Returns where in the page each thing is that `find` finds in this stretch.
+fn Written.spans(self, bytes: [u8], find: fn([u8]) -> List<Span>) -> List<Span> {
+  part = bytes[@span.start..@span.end]
+  found = if @has_references { embedded.in_attribute(part, find) } else { find(part) }
+  found.map(it => Span { start: @span.start + it.start, end: @span.start + it.end })
 }
 
 // Returns the path that the page's links start from, or none if that's on another site.
@@ -539,12 +578,47 @@ fn Findings.links(self, path: Str, base: Str, bytes: [u8]) -> List<Link> {
     links.push(Link { span: url.span, address, loads: url.loads or url.is_css })
   }
 
-  for (url, at) in @notices {
-    address = urls.resolve(base, @value_of(bytes, url)) else continue
-    links.push(Link { span: Span { start: at, end: at }, address, is_notice: true })
+  for srcset in @srcsets {
+    addresses = srcset.choices.map(choice => urls.resolve(base, @value_of(bytes, choice.url)))
+    links.append(srcset.links(bytes, addresses, Address { path }))
+  }
+
+  for element in @pictures.elements {
+    span = Span { start: element.notices_at, end: element.notices_at }
+    addresses = element.urls.filter_map(url => urls.resolve(base, @value_of(bytes, url)))
+    paths = Frozen.of(addresses.map(address => some(copy address.path)))
+    for number, address in addresses {
+      links.push(Link { span, address, role: :notice(Member { paths, number }) })
+    }
   }
 
   links.sort_by(link => link.span.start)
+  links
+}
+
+// `addresses` has one for each choice. What belongs to no one choice gets the page's `own`.
+fn Srcset.links(self, bytes: [u8], addresses: [Address?], own: Address) -> List<Link> {
+  paths = Frozen.of(addresses.map(address => address.map(it => copy it.path)))
+  var links = List<Link>()
+  if bytes[@value.start - 1] is not ('"' | '\'') {
+    span = Span { start: @value.start, end: @choices[0].url.start }
+    links.push(Link { span, address: own, role: :quotes(paths) })
+  }
+
+  for number, choice in @choices {
+    next = @choices.get(number + 1)
+    end = if next is none { @value.end } else { choice.descriptor.end }
+    if addresses[number] is some(address) {
+      links.push(Link { span: choice.url, address, loads: @loads, role: :choice })
+      links.push(Link { span: Span { start: choice.url.end, end }, address, role: :descriptor })
+    }
+
+    if next is some(later) {
+      span = Span { start: end, end: later.url.start }
+      links.push(Link { span, address: own, role: :comma(Member { paths, number }) })
+    }
+  }
+
   links
 }
 

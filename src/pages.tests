@@ -2,7 +2,7 @@
 fn links_in(source: [u8]) -> List<Text> {
   page = parse("2004/index.html", copy source)
   page.links
-    .filter(link => not link.is_notice)
+    .filter(link => link.is_url())
     .map(link => "{page.bytes[link.span.start..link.span.end].utf8_lossy()} -> {link.address.path}")
 }
 
@@ -265,10 +265,11 @@ test "each link that's planted in a page is found, and replacing it disturbs not
   links: List<Planted>,
 ) {
   page = parse("a.html", links.map(link => link.html(link.url())).join("").into_bytes())
-  expect page.links.map(link => link.address.path) == links.map(link => pick(targets, link.target))
+  expect page.links.filter(link => link.is_url()).map(link => link.address.path)
+    == links.map(link => pick(targets, link.target))
 
   var adjusted = List<u8>()
-  page.write(edit adjusted, page.whole(), _ => "new")
+  page.write(edit adjusted, page.whole(), link => if link.is_url() { "new" } else { none })
   expect adjusted.utf8_lossy() == links.map(link => link.html("new")).join("")
 }
 
@@ -277,8 +278,13 @@ test "wherever a link is planted, it has the same fragment once it's adjusted" (
 ) {
   page = parse("a.html", links.map(link => link.html("a#b&amp;c")).join("").into_bytes())
   var adjusted = List<u8>()
-  page.write(edit adjusted, page.whole(), link => "new{link.address.suffix}")
-  found = parse("a.html", adjusted).links
+  page.write(edit adjusted, page.whole(), link => if link.is_url() {
+    "new{link.address.suffix}"
+  } else {
+    none
+  })
+
+  found = parse("a.html", adjusted).links.filter(link => link.is_url())
   expect found.size == links.size and found.all(link => link.address.fragment == "b&amp;c")
 }
 

@@ -1,7 +1,9 @@
 import html
 import ./browser
 
-fn long_url(link: Link) -> Text? { "renamed/{link.address.path}" }
+fn long_url(link: Link) -> Text? {
+  if link.is_url() { "renamed/{link.address.path}" } else { none }
+}
 
 fn sheets_of(source: Str) -> Sheets? {
   cut(Frozen.of(pages.parse("a.html", copy source.bytes)), 4_096, long_url)
@@ -291,6 +293,13 @@ test "on any page, an anchor is on the sheet with what it marks, unless that's t
 test "anchors stay with a picture that only fits because the last sheet needs no end tags" {
   texts = texts_of(List.filled_by(400, n => "<div id=s{n}>").join("") + "<img>")
   expect texts[texts.size - 1].contains("<div id=s150>")
+}
+
+test "a picture's sources stay with its image" {
+  picture = "<picture><source srcset=a><source srcset=b><img></picture>\n"
+  for text in texts_of(picture.repeat(400)) {
+    expect text.count("<source") == 2 * text.count("<img")
+  }
 }
 
 // No cut keeps each `id` with the next picture, since a link is never cut.

@@ -130,7 +130,7 @@ proof fn anchor_has_room(layout: Layout, here: Sheet, link: Link, source: Str, n
   spec applies = layout.has_sheet(here)
     and layout.is_settled()
     and layout.is_adjusted(here.source)
-    and not link.is_notice
+    and is_kept_url(layout.catalog.value, layout.oversized, link)
     and link.address.fragment is not none
     and layout.catalog.target_of(link.address.path) == :file(source)
     and (number <= 1 or layout.is_adjusted(source))
@@ -162,7 +162,7 @@ proof fn front_has_room(layout: Layout, here: Sheet, link: Link, target: Target)
   spec front = front_path(layout.oversized, layout.first_names, here.source)
   spec applies = layout.has_sheet(here)
     and layout.catalog.files.has(here.source)
-    and not link.is_notice
+    and is_kept_url(layout.catalog.value, layout.oversized, link)
     and layout.catalog.target_of(link.address.path) == target
   spec size =
     widest_size(layout.catalog.value, layout.oversized, layout.first_names, widest, front, link)
@@ -223,10 +223,8 @@ spec fn widest_size(
 ) -> Int? {
   opaque
   suffix = link.address.suffix
-  if link.is_notice {
-    some(:file(source)) = catalog.target_of(link.address.path) else return none
-    if not oversized.has(source) { return none }
-    return contents.notice_size + urls.link_of(here, front_path(oversized, names, source), "").size
+  if not is_kept_url(catalog, oversized, link) {
+    return stand_in_size(catalog, oversized, names, here, link)
   }
 
   match catalog.target_of(link.address.path) {
@@ -239,6 +237,18 @@ spec fn widest_size(
       urls.link_of(here, front_path(oversized, names, source), suffix).size
     }
   }
+}
+
+spec fn stand_in_size(
+  catalog: Catalog,
+  oversized: Oversized,
+  names: Names,
+  here: Str,
+  link: Link,
+) -> Int? {
+  source = pictures.noticed_file(catalog, oversized, link)
+    else return pictures.trimmed(catalog, oversized, link)?.size
+  contents.notice_size + urls.link_of(here, front_path(oversized, names, source), "").size
 }
 
 proof fn home_is_kept(
