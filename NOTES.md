@@ -1,12 +1,5 @@
 # Notes
 
-## Open questions
-- **What should `skip` do with a file that a picked page needs?** The ticket says that a skipped file
-  isn't listed, but rule 8 says that each page has all that it needs. Rule 8 is kept, so the file comes
-  with that page, and `PICK skip=strips/` still brings each strip that a page shows. The same goes for
-  what a picked style sheet needs. The other ways are to leave such a page out, which puts gaps in the
-  story, or to give up rule 8 and send it without its pictures.
-
 ## Rules that always hold
 1. Two different files never get names that my device treats as equal.
 2. A name that I was given never changes, whatever is added to the collection, and whenever the
