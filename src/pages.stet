@@ -210,6 +210,7 @@ type Findings {
   head_tag_end: Size? = none,
   first_content: Size? = none,  // the first text or element that can't be in a head
   kept_whole: List<Text> = [],  // the open elements that mustn't be cut, outermost first
+  inert_depth: Size = 0,        // where the outermost inert one is among those, if there is one
   contents_start: Size = 0,     // where the contents of the latest element begin
   tags_in_a_row: Size = 0,      // how many start tags lead up to that, with nothing between
   nesting: Nesting = Nesting(),
@@ -343,7 +344,7 @@ fn Findings.show(edit self, at: Size) {
 
 // Whether a browser leaves what's here out of the page.
 fn Findings.is_inert(self) -> Bool {
-  @kept_whole.any(open => open is "template" | "iframe" | "noframes")
+  @kept_whole.get(@inert_depth) is some("template" | "iframe" | "noframes")
 }
 
 fn Findings.read_end_tag(edit self, bytes: [u8], start: Size) -> Size {
@@ -507,6 +508,8 @@ fn is_kept_whole(element: Str) -> Bool {
 }
 
 fn Findings.keep_whole(edit self, element: Str) {
+  if not @is_inert() { @inert_depth = @kept_whole.size }
+
   // Any other that's opened twice in a row has just been left unclosed.
   may_nest = element is "template" | "object" | "video" | "audio" | "svg"
   if may_nest or @kept_whole.last() != element { @kept_whole.push(element) }

@@ -203,7 +203,11 @@ test "a sheet only opens again the tables that it has a row or a cell of" {
 }
 
 test "a table's tags in a template don't end the one around it" {
-  texts = texts_of("<table>" + "<tr id=a><td><template></table></template>".repeat(300))
+  cell = each(
+    "<template></table></template>",
+    "<object><template><a href=a></table></a><template></template></table></template></object>",
+  )
+  texts = texts_of("<table>" + "<tr id=a><td>{cell}".repeat(300))
   expect texts.all(text => text.trim_prefix(byte_order_mark).starts_with("<table><tr id=a>"))
 }
 
