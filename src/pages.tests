@@ -138,6 +138,10 @@ test "a page that's all UTF-8 is read as that, whatever it declares" {
 const scraps: List<Text> = [
   "<a ",
   "<img ",
+  "<picture>",
+  "</picture>",
+  "<source ",
+  "<table><td>",
   "<base ",
   "<map name=a>",
   " usemap=#a",

@@ -83,6 +83,16 @@ fn are_split(catalog: Catalog, split: Set<Text>, paths: [Text?]) -> Bool {
 
 // Returns the split file that a notice is for, unless its element has named that file already.
 pub fn noticed_file(catalog: Catalog, split: Set<Text>, link: Link) -> Str? {
+  // **A split picture gets its link,** here or by an earlier URL, and nothing else gets one.
+  claim if link.role is :notice(member) {
+    match catalog.target_of(link.address.path) {
+      some(:file(file)) if split.has(file) => result == file or any i in 0..member.number {
+        member.paths.value.get(i) is some(some(path)) and catalog.target_of(path) == :file(file)
+      }
+      else => result is none
+    }
+  }
+
   :notice(Member { paths, number }) = link.role else return none
   source = try split_file(catalog, split, link.address.path)
   earlier =
