@@ -1,4 +1,6 @@
 # Reviews
+Since fixed: bugs 1 and 2 of the first review, bugs 1, 2 and 4 of the second, and the gaps about a
+table's rows and `imagesrcset`. The owner has settled that `skip` stays as it is.
 
 ## 2027-01-09, at d4e2aa6
 I ran the built server against a client of my own. There's no browser here, so each bug gives the
