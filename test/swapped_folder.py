@@ -1,6 +1,6 @@
 #!/usr/bin/env python3
 """Swaps a folder for a symbolic link to .git during OPEN, and checks that nothing private is listed."""
-import os, sys, threading, time
+import ctypes, os, sys, threading, time
 from concurrent.futures import ThreadPoolExecutor
 
 sys.dont_write_bytecode = True
@@ -29,14 +29,34 @@ def swap_until(is_done):
         put_link()
 
 
+def exchange_until(is_done):
+    """Has the folder be a link, itself and a plain file in turn, with no moment in between."""
+    libc, at_cwd, exchange = ctypes.CDLL(None), -100, 2
+    while not is_done.is_set():
+        for spare in [b"link", b"link", b"file", b"file"]:
+            assert libc.renameat2(at_cwd, b"comic/strips", at_cwd, spare, exchange) == 0
+
+
+def open_while(swap, client, token, pool):
+    """Returns every path that's in any of many listings."""
+    is_done = threading.Event()
+    swapping = pool.submit(swap, is_done)
+    try:
+        return set().union(*(paths_listed(client, token) for _ in range(5_000)))
+    finally:
+        is_done.set()
+        swapping.result()
+
+
 def main():
     publish({"strips/a.png": b"strip", ".git/refs/heads/secret-ending/x": b"secret"})
     strips, zips = {"strips", "strips/a.png"}, {"all.zip", "z.zip"}
-    server, is_done = start_server(), threading.Event()
+    server = start_server()
     with ThreadPoolExecutor() as pool:
         try:
             client = Client()
             [token] = client.ask("NEW", "OK")
+            assert paths_listed(client, token) == strips
             for name in zips:
                 with open(f"comic/{name}", "wb") as file:
                     file.truncate(10**9)
@@ -48,14 +68,16 @@ def main():
 
             for name in zips:
                 os.remove(f"comic/{name}")
-            swapping = pool.submit(swap_until, is_done)
-            for _ in range(2_000):
-                paths = paths_listed(client, token)
-                assert paths <= strips, paths
+            paths = open_while(swap_until, client, token, pool)
+            assert paths <= strips, paths
+
+            put_folder()
+            os.symlink(".git", "link")
+            open("file", "w").close()
+            paths = open_while(exchange_until, client, token, pool)
+            assert paths <= strips | {"strips_2"}, paths
         finally:
-            is_done.set()
             server.kill()
-    swapping.result()
 
 
 if __name__ == "__main__":
