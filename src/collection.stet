@@ -105,6 +105,15 @@ fn Top.private(self, source: Str) -> io.Error {
   io.Error { path: "{@opened.name_of(source)} (private)", reason: :denied }
 }
 
+fn Top.subfolder(self, source: Str) -> io.Folder fails io.Error {
+  if source.size > max_folder_path_size { fail @opened.error(source, :invalid) }
+
+  // The library says `busy` if the folder is replaced while it's being opened.
+  @opened.subfolder(source) catch io.Error { reason: :busy, .. } {
+    fail @opened.error(source, :not_folder)
+  }
+}
+
 // Whether a failure is about one path, and not the disk. What was there has gone or been replaced,
 // or it's private, or it's a symbolic link that leads out, nowhere or in a circle.
 fn is_out_of_reach(failure: io.Error) -> Bool {
@@ -179,8 +188,7 @@ fn scan_entry(edit catalog: Catalog, top: Top, previous: Catalog, source: Str, l
   }
 
   if found.kind is :folder {
-    if source.size > max_folder_path_size { fail top.opened.error(source, :invalid) }
-    entries = list(top.opened.subfolder(source))
+    entries = list(top.subfolder(source))
     catalog.folders.add(source)
 
     // allow(may-not-terminate): no symbolic link is entered, and paths have a limit.
