@@ -3,7 +3,7 @@
 import datetime, shutil, sys, time
 
 sys.dont_write_bytecode = True
-from twenty_years import Client, publish, sha256, start_server
+from harness import connect, publish, start_server
 
 ROOM, BLOCK = 20_000_000, 32_768
 DAYS = [datetime.date(2006, 1, 1) + datetime.timedelta(n) for n in range(7_305)]
@@ -11,41 +11,38 @@ PICTURES = {f"{day:%Y}/{day} Who?.html": f"strips/{day:%Y/%m/%d}.png" for day in
 
 
 def open_download():
-    client = Client()
-    [token] = client.ask("NEW", "OK")
-    return client, read_listing(client, *client.ask(f"OPEN {token}", "OK"))
+    client = connect()
+    return client, client.open(client.new_reader())
 
 
-def read_listing(client, size, checksum):
-    listing = client.fetch(int(size), lambda offset: f"LIST {offset}")
-    assert sha256(listing) == checksum
-    return listing.decode().splitlines()
+def files_in(lines):
+    return [line for line in lines if not line.is_folder]
 
 
 def pick(client, options, seconds=1):
     """Returns the narrowed listing's lines, and the reply from USED on."""
     start = time.monotonic()
-    size, checksum, *rest = client.ask(f"PICK {options}", "OK")
+    size, checksum, *rest = client.ask(f"PICK {options}")
     assert time.monotonic() - start < seconds, options[:50]
-    return read_listing(client, size, checksum), rest
+    return client.listing(size, checksum), rest
 
 
 def read_in_cardfuls(client, whole, options):
     start, seen = "", []
     while True:
         lines, (used, passed, *onward) = pick(client, options + start)
-        files = [line for line in lines if line.startswith("file ")]
-        blocks = sum(-(-int(line.split()[1]) // BLOCK) for line in files) + len(lines) - len(files)
+        files = files_in(lines)
+        blocks = sum(-(-line.size // BLOCK) for line in files) + len(lines) - len(files)
         assert int(used) == blocks * BLOCK <= ROOM and passed == "0"
 
-        paths = {line.split(" ", 3)[3] for line in files}
+        paths = {line.path for line in files}
         assert all(PICTURES[path] in paths for path in paths if path.endswith(".html"))
         seen += files
         if not onward:
             break
         start = f" from={onward[0]}"
 
-    assert sorted(seen) == sorted(line for line in whole if line.startswith("file "))
+    assert sorted(seen) == sorted(files_in(whole))
 
 
 def main():
@@ -58,7 +55,7 @@ def main():
     server = start_server()
     try:
         client, whole = open_download()
-        assert sum(line.startswith("file ") for line in whole) == 2 * len(DAYS)
+        assert len(files_in(whole)) == 2 * len(DAYS)
         for direction in ["", " backward"]:
             read_in_cardfuls(client, whole, f"room={ROOM} block={BLOCK}{direction}")
 
@@ -70,7 +67,7 @@ def main():
         skipped = DAYS[:3_115:2]
         lines, _ = pick(client, " ".join(f"skip={day:%Y}/{day}" for day in skipped))
         assert set(lines) <= set(whole)
-        assert {line.split(" ", 3)[3] for line in set(whole) - set(lines)} == {
+        assert {line.path for line in set(whole) - set(lines)} == {
             f"{day:%Y}/{day} Who?.html" for day in skipped
         }
 
@@ -78,7 +75,7 @@ def main():
         publish({f"fr/{page}": text.replace(b'src="../', b'src="/') for page, text in pages.items()})
         publish({f"print/{day}.tif": b"master" for day in DAYS})
         client, larger = open_download()
-        assert sum(line.startswith("file ") for line in larger) == 4 * len(DAYS)
+        assert len(files_in(larger)) == 4 * len(DAYS)
         read_in_cardfuls(client, whole, f"room={ROOM} block={BLOCK} skip=fr/ skip=print/")
         for folder in ["fr", "print"]:
             shutil.rmtree(f"comic/{folder}")

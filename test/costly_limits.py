@@ -6,7 +6,7 @@ It leaves out max-file, which adds names, and so is bounded by the quotas.
 import itertools, sys, time
 
 sys.dont_write_bytecode = True
-from twenty_years import Client, publish, start_server
+from harness import connect, publish, start_server
 
 MAX_SLOWDOWN = 8  # against a device with no limits
 TITLES = ["The One Where Nothing Happens, at Length", "Ежедневный комикс про кота и его друзей", "猫の日" * 13]
@@ -27,10 +27,10 @@ def opens_quickly(limits):
 
 
 def time_to_open(limits):
-    client = Client()
-    [token] = client.ask(f"NEW {limits}", "OK")
+    client = connect()
+    token = client.new_reader(limits)
     start = time.monotonic()
-    client.ask(f"OPEN {token}", "OK")
+    client.ask(f"OPEN {token}")
     return time.monotonic() - start
 
 

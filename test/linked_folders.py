@@ -3,7 +3,7 @@
 import os, sys, time
 
 sys.dont_write_bytecode = True
-from twenty_years import Client, Device, download, publish, start_server
+from harness import Device, connect, download, publish, start_server
 
 YEARS = range(2006, 2026)
 
@@ -22,12 +22,11 @@ def main():
     start = time.monotonic()
     server = start_server()
     try:
-        client = Client()
-        [token] = client.ask("NEW", "OK")
-        size, _ = client.ask(f"OPEN {token}", "OK")
+        client = connect()
+        token = client.new_reader()
+        lines = client.open(token)
         assert time.monotonic() - start < 10
-        lines = client.fetch(int(size), lambda offset: f"LIST {offset}").decode().splitlines()
-        assert [line for line in lines if line.startswith("folder ")] == [f"folder {year}" for year in YEARS]
+        assert [line.path for line in lines if line.is_folder] == [str(year) for year in YEARS]
         assert download(Device(), token) == strips | {
             "index.html": b'<img src="2024/a.png">',
             "far.html": b'<img src="2006/a.png">',

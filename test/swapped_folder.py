@@ -4,13 +4,11 @@ import ctypes, os, sys, threading, time
 from concurrent.futures import ThreadPoolExecutor
 
 sys.dont_write_bytecode = True
-from twenty_years import Client, publish, start_server
+from harness import connect, publish, start_server
 
 
 def paths_listed(client, token):
-    size, _ = client.ask(f"OPEN {token}", "OK")
-    lines = client.fetch(int(size), lambda offset: f"LIST {offset}").decode().splitlines()
-    return {line.split()[-1] for line in lines}
+    return {line.path for line in client.open(token)}
 
 
 def put_link():
@@ -54,8 +52,8 @@ def main():
     server = start_server()
     with ThreadPoolExecutor() as pool:
         try:
-            client = Client()
-            [token] = client.ask("NEW", "OK")
+            client = connect()
+            token = client.new_reader()
             assert paths_listed(client, token) == strips
             for name in zips:
                 with open(f"comic/{name}", "wb") as file:

@@ -2,37 +2,18 @@
 """Downloads twenty years of strips from the built server, onto several devices at once.
 
 Names and links are judged by Python's own Unicode, HTML and URL libraries, which share no code with
-the server. The test runner sets PROGRAM and PORT.
+the server.
 """
-import datetime, hashlib, os, random, signal, socket, subprocess, unicodedata
+import datetime, random, signal, sys
 from concurrent.futures import ThreadPoolExecutor
-from dataclasses import dataclass
 from html.parser import HTMLParser
-from pathlib import Path
 from urllib.parse import quote, unquote, urljoin, urlsplit
 
-PORT = int(os.environ["PORT"])
+sys.dont_write_bytecode = True
+from harness import Device, connect, download, publish, start_server
+
 TITLES = ["Who? Me!", "who? me!", "Café: Part 2", "Cafe\u0301: Part 2", "100% #1 <Fan> & Co.", "猫の日",
           "The One Where Nothing Happens for Far Too Long a Time"]
-
-
-@dataclass
-class Device:
-    ignores_case: bool = False
-    is_ascii: bool = False
-    forbidden: str = ""
-    max_name: int = 255
-    max_path: int = 4095
-    max_file: int = 1 << 40
-
-    def limits(self):
-        flags = "ignore-case " * self.ignores_case + "ascii " * self.is_ascii
-        return (f"{flags}forbid={quote(self.forbidden)} max-name={self.max_name} "
-                f"max-path={self.max_path} max-file={self.max_file}")
-
-    def key(self, path):
-        return unicodedata.normalize("NFD", path.casefold() if self.ignores_case else path)
-
 
 DEVICES = [
     Device(),
@@ -57,70 +38,6 @@ def make_collection(day_count):
     files["archive/index.html"] = ("<title>Archive</title><body><ul>" + "".join(rows)).encode()
     files["index.html"] = b'<a href="archive/">All</a><a href="extras/Poster%3F.png">Poster</a><a href=extras/aux.png>'
     return files
-
-
-def publish(files):
-    for path, contents in files.items():
-        file = Path("comic", path)
-        if not file.exists() or file.read_bytes() != contents:
-            file.parent.mkdir(parents=True, exist_ok=True)
-            file.write_bytes(contents)
-
-
-def start_server():
-    command = [os.environ["PROGRAM"], "--listen", f"127.0.0.1:{PORT}", "--collection", "comic", "--data", "data"]
-    server = subprocess.Popen(command, stdout=subprocess.PIPE)
-    assert server.stdout.readline().startswith(b"listening")
-    return server
-
-
-def sha256(contents):
-    return hashlib.sha256(contents).hexdigest()
-
-
-class Client:
-    def __init__(self):
-        self.stream = socket.create_connection(("127.0.0.1", PORT), timeout=120).makefile("rwb")
-
-    def ask(self, request, expected):
-        self.stream.write(request.encode() + b"\n")
-        self.stream.flush()
-        status, *words = self.stream.readline().decode().split()
-        assert status == expected, (request, status, words)
-        return words
-
-    def fetch(self, size, request_at):
-        contents = b""
-        while len(contents) < size:
-            piece_size, checksum = self.ask(request_at(len(contents)), "PIECE")
-            piece = self.stream.read(int(piece_size))
-            assert piece and sha256(piece) == checksum
-            contents += piece
-        return contents
-
-
-def download(device, token):
-    """Returns the contents of each file on the device, having checked that they all fit."""
-    client = Client()
-    size, checksum = client.ask(f"OPEN {token}", "OK")
-    listing = client.fetch(int(size), lambda offset: f"LIST {offset}")
-    assert sha256(listing) == checksum
-    saved, folders, keys = {}, {""}, set()
-    for line in listing.decode().split("\n")[:-1]:
-        kind, path = line.split(" ", 1)
-        if kind == "file":
-            size, version, path = path.split(" ", 2)
-            saved[path] = client.fetch(int(size), lambda offset: f"READ {version} {offset} {path}")
-            assert len(saved[path]) == int(size) <= device.max_file
-            assert sha256(saved[path]) == version or path.rpartition(".")[2].isdigit()
-        else:
-            folders.add(path)
-        folder, _, name = path.rpartition("/")
-        assert folder in folders and device.key(path) not in keys, path
-        keys.add(device.key(path))
-        assert len(name.encode()) <= device.max_name and len(path.encode()) <= device.max_path, path
-        assert not set(name) & set(device.forbidden) and (name.isascii() or not device.is_ascii), path
-    return saved
 
 
 class Page(HTMLParser):
@@ -187,7 +104,7 @@ def main():
     publish(original)
     server = start_server()
     try:
-        tokens = [Client().ask(f"NEW {device.limits()}", "OK")[0] for device in DEVICES]
+        tokens = [connect().new_reader(device.limits()) for device in DEVICES]
         first_visits = visit_all(original, tokens)
         server.kill()
         server.wait()
