@@ -1,6 +1,7 @@
 import file_details
 import system { FakeDisk, FakeLog }
 import unix { FileControl, FileInfo }
+import ./helpers { add_link, in_comic, one_of }
 
 with Fs, Disk, FileInfo, FileControl = FakeDisk.new()
 
@@ -29,13 +30,13 @@ test "a later scan sees what was added, changed and removed" {
 test "a symbolic link is followed, unless it leads out, nowhere or in a circle" {
   Fs.write_file("comic/2024/a.png", "strip")
   Fs.write_file("secret", "private")
-  file_details.make_symlink("2024/a.png", "comic/latest.png")
-  file_details.make_symlink("2024", "comic/now")
-  file_details.make_symlink("../secret", "comic/out")
-  file_details.make_symlink("..", "comic/up")
-  file_details.make_symlink("nothing", "comic/gone")
-  file_details.make_symlink("loop", "comic/loop")
-  file_details.make_symlink(".", "comic/top")
+  add_link("latest.png", "2024/a.png")
+  add_link("now", "2024")
+  add_link("out", "../secret")
+  add_link("up", "..")
+  add_link("gone", "nothing")
+  add_link("loop", "loop")
+  add_link("top", ".")
   catalog = scan_comic()
   expect catalog.files.keys() == ["2024/a.png", "latest.png"]
   expect catalog.folder_links == Map.of_pairs([("now", "2024"), ("top", "")])
@@ -75,17 +76,15 @@ data Step { parent: u8, name: u8, is_named_private: (Bool, Bool), kind: Kind }
 // Something in the tree, and the real file or folder that it is or leads to.
 data Planted { path: Text, real: Text, is_folder: Bool, is_private: Bool }
 
-fn pick<T: Copy>(choices: [T], n: u8) -> T { choices[Int(n) % choices.size] }
-
 fn plant(steps: [Step]) -> List<Planted> {
   io.make_folders("comic")
   var planted: List<Planted> = [Planted { path: "", real: "", is_folder: true, is_private: false }]
   for step in steps {
-    parent = pick(planted.filter(it => it.is_folder and it.path == it.real), step.parent)
+    parent = one_of(planted.filter(it => it.is_folder and it.path == it.real), step.parent)
     is_named_private = step.is_named_private == (true, true)
     path = tree.join(
       parent.path,
-      pick(if is_named_private { private_names } else { public_names }, step.name),
+      one_of(if is_named_private { private_names } else { public_names }, step.name),
     )
     if planted.any(it => it.path == path) { continue }
     is_private = is_named_private or parent.is_private
@@ -96,19 +95,19 @@ fn plant(steps: [Step]) -> List<Planted> {
         Planted { path, real: path, is_folder: false, is_private }
       }
       :folder => {
-        io.make_folders(path_to(path))
+        io.make_folders(in_comic(path))
         Planted { path, real: path, is_folder: true, is_private }
       }
       :link(n, is_absolute) => {
-        to = pick(planted, n)
+        to = one_of(planted, n)
         add_link(path, if is_absolute { "/here/comic/{to.path}" } else { "./{up}{to.path}" })
         Planted { ..to, path, is_private: is_private or to.is_private }
       }
       :link_into(n, m) => {
-        way = pick(planted.filter(it => it.is_folder), n)
+        way = one_of(planted.filter(it => it.is_folder), n)
         inside = planted[1..].filter(it => tree.parent(it.path) == way.real)
         if inside.is_empty() { continue }
-        to = pick(inside, m)
+        to = one_of(inside, m)
         add_link(path, up + tree.join(way.path, tree.name(to.path)))
         Planted { ..to, path, is_private: is_private or way.is_private or to.is_private }
       }
@@ -116,12 +115,6 @@ fn plant(steps: [Step]) -> List<Planted> {
   }
 
   planted
-}
-
-fn path_to(source: Str) -> Path { system.any_path("comic/{source}") }
-
-fn add_link(path: Str, target: Str) {
-  file_details.make_symlink(system.any_path(target), path_to(path))
 }
 
 test "in any tree, each public file and real folder is found once, and nothing private is" (
@@ -168,8 +161,8 @@ test "in any tree, a path through any number of links leads to its real target" 
 
     onward = inside.filter(it => it.is_folder and not it.is_private)
     if onward.is_empty() { break }
-    way = tree.join(way, tree.name(pick(onward, turn).path))
-    reached = pick(onward, turn).real
+    way = tree.join(way, tree.name(one_of(onward, turn).path))
+    reached = one_of(onward, turn).real
   }
 }
 
@@ -205,7 +198,7 @@ test "however a link is written, it's left out and logged just if it leads nowhe
   file_details.make_symlink("comic", "www")
   add_link("here", ".")
   add_link("dead", "/here/comic/a.png/a")
-  way = picks.filter_map(n => n.map(it => pick(steps_inside, it))).join("/")
+  way = picks.filter_map(n => n.map(it => one_of(steps_inside, it))).join("/")
   add_link("link", ways_to_the_top[each(0..ways_to_the_top.size)] + way)
 
   // The disk itself says where it leads.
@@ -250,7 +243,7 @@ test "a file that has become a link out of the collection isn't read" {
 
   // It's still the same file, so only its place gives it away.
   file_details.move("comic/a.png", "secret")
-  file_details.make_symlink("../secret", "comic/a.png")
+  add_link("a.png", "../secret")
   expect read("comic", "a.png", file, 0, 5) fails Refusal.changed
 }
 

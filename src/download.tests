@@ -4,12 +4,11 @@ import system { FakeDisk }
 import unicode
 import ./browser
 import ./device { Device, FileLimit, Limits }
+import ./helpers { add_link, one_of, windows }
 import ./naming
 import ./tree
 
 with Fs, Disk, FileInfo, FileControl = FakeDisk.new()
-
-const windows = Device(Limits { ignores_case: true, forbidden: "<>:\"|?*" })
 
 const dots_and_spaces = ascii_set(". ")
 
@@ -166,7 +165,7 @@ test "a link to an anchor isn't led astray by an empty id, or by a name that's a
   )
 }
 
-// The ticket's lines, each with an anchor.
+// Enough lines for three small sheets, each line with an anchor.
 fn filler_lines() -> List<Text> { List.filled_by(300, n => "<p id=p{n}>filler text {n}</p>\n") }
 
 test "the link to the next sheet is outside a section that's hidden or folded" {
@@ -387,7 +386,7 @@ const strip_scraps: List<Text> = [
 test "wherever split pictures are, each gets a link, and every word stays in its own" (
   picks: [u8; 12],
 ) {
-  page = picks.map(n => strip_scraps[Int(n) % strip_scraps.size]).join("")
+  page = picks.map(n => one_of(strip_scraps, n)).join("")
   saved = download_to(small_files, [("a.png", poster_of(5_000)), ("index.html", page)])
   words = links_of_words(saved["index.html"])
   expect words.filter(((_, link)) => link != "a.png.html") == links_of_words(page)
@@ -425,8 +424,6 @@ const picture_forms: List<Text> = [
 
 data Shown { form: u8, src: u8, choices: [(u8, u8)?; 4], is_quoted: Bool, is_in_link: Bool }
 
-fn one_of<T: Copy>(choices: [T], n: u8) -> T { choices[Int(n) % choices.size] }
-
 fn Shown.html(self, src: Str, srcset: Str) -> Text {
   form = one_of(picture_forms, @form).replace("@", src).replace("%", srcset)
   if @is_in_link { "<a href=a.png>{form}</a>" } else { form }
@@ -449,7 +446,7 @@ fn Shown.original(self) -> Text {
   @html(one_of(picture_urls, @src).0, written)
 }
 
-// The same, written for the device from the ticket's words.
+// The same, as README.md says that it's written for the device.
 fn Shown.expected(self) -> Text {
   choices = @choices
     .filter_map(it => it)
@@ -621,8 +618,8 @@ const style_urls: List<Text> = [
 test "a style sheet is adjusted just as a page's own styles are" (rules: [(u8, u8); 6]) {
   css = rules
     .map(((form, url)) => {
-      (before, after) = style_forms[Int(form) % style_forms.size].cut_last('@')
-      before + style_urls[Int(url) % style_urls.size] + (after else "")
+      (before, after) = one_of(style_forms, form).cut_last('@')
+      before + one_of(style_urls, url) + (after else "")
     })
     .join("\n")
   name = each("a.css", "B.CSS", ".css")
@@ -644,16 +641,17 @@ data Importer { imports: u8, spare_room: u8 }
 test "however style sheets import each other, one is split only if it then wouldn't fit" (
   importers: [Importer; 5],
 ) {
+  file_names = List.filled_by(importers.size, i => "{i}.css")
   var files = List<(Text, Text)>()
   for i, it in importers {
-    css = "@import '././{Int(it.imports) % importers.size}.css';"
-    files.push(("{i}.css", css.pad_end(4_102 - Int(it.spare_room) % 12)))
+    css = "@import '././{one_of(file_names, it.imports)}';"
+    files.push((file_names[i], css.pad_end(4_102 - Int(it.spare_room) % 12)))
   }
 
   var names = Names(small_files)
   saved = download_with(edit names, files.map(((name, css)) => (name[..], css[..])))
   for i, (name, css) in files {
-    imported = "{Int(importers[i].imports) % importers.size}.css"
+    imported = one_of(file_names, importers[i].imports)
     adjusted =
       css.replace("././{imported}", if saved.has(imported) { imported } else { "{imported}.html" })
     if adjusted.size <= 4_096 {
@@ -688,11 +686,6 @@ test "a style sheet that was split before its URLs were adjusted keeps its names
 }
 
 // ## Symbolic links
-
-fn add_link(path: Str, target: Str) {
-  io.make_folders("comic")
-  file_details.make_symlink_below(io.Folder.open_to_edit("comic"), path, target)
-}
 
 test "a URL through links to folders is adjusted just as the direct one is" {
   add_link("www", ".")
@@ -755,8 +748,8 @@ const awkward: List<Text> = [
 data Arrival { folders: [u8?; 3], name: u8, is_large: Bool, ends_visit: Bool }
 
 fn Arrival.source(self) -> Text {
-  folder = @folders.filter_map(n => n.map(it => "{awkward[Int(it) % awkward.size]}/")).join("")
-  "{folder}{awkward[Int(@name) % awkward.size]}.png"
+  folder = @folders.filter_map(n => n.map(it => "{one_of(awkward, it)}/")).join("")
+  "{folder}{one_of(awkward, @name)}.png"
 }
 
 // Returns what each link in a page opens, reading on through the page's sheets.
@@ -845,14 +838,15 @@ test "on any pages that link to each other's anchors, each link leads to the she
   places: [Arrival; 3],
   paragraphs: [Paragraph; 24],
 ) {
+  numbers = List.filled_by(paragraphs.size, i => i)
   sources = places.map(place => "{place.source()}.html")
-  source_of = paragraphs.map(paragraph => sources[Int(paragraph.page) % sources.size])
+  source_of = paragraphs.map(paragraph => one_of(sources, paragraph.page))
   var files = Map<Text, Text>()
   for i, paragraph in paragraphs {
-    to = Int(paragraph.to) % paragraphs.size
+    to = one_of(numbers, paragraph.to)
     start: Text = if paragraph.is_absolute { "/" } else { "../".repeat(source_of[i].count("/")) }
     path = source_of[to].split('/').map(name => name.percent_encode()).join("/")
-    link = link_forms[Int(paragraph.form) % link_forms.size]
+    link = one_of(link_forms, paragraph.form)
       .replace("@", "{start}{path}#p{to}")
       .replace("name=m", "name=m{i}")
     files.get_or_insert(source_of[i], "")
@@ -865,12 +859,12 @@ test "on any pages that link to each other's anchors, each link leads to the she
   )
   for i, paragraph in paragraphs {
     (before_url, after_url) =
-      link_forms[Int(paragraph.form) % link_forms.size].replace("name=m", "name=m{i}").cut('@')
+      one_of(link_forms, paragraph.form).replace("name=m", "name=m{i}").cut('@')
     [sheet] = saved.keys().filter(path => saved[path].contains("<p id=p{i}>"))
       else panic("a paragraph is on one sheet")
     rest = saved[sheet].cut_text("<p id=p{i}>{before_url}").1 else panic("a link was mangled")
     (url, anchor) = rest.cut_text(after_url else "").0.cut('#')
-    to = Int(paragraph.to) % paragraphs.size
+    to = one_of(numbers, paragraph.to)
     expect anchor == "p{to}" and saved[followed(sheet, url)].contains("<p id=p{to}>")
   }
 }

@@ -7,6 +7,7 @@ import server/scenarios {
   checkpoint, main_host, power_loss, remove_file, run_command, set_disk_fault, start, wait,
   write_bytes, write_file,
 }
+import ./helpers
 
 with scenarios
 
@@ -63,7 +64,7 @@ fn read_listing(connection: Str, size: Str, hash: Str) -> Text? {
 
 fn line_for(path: Str, contents: [u8]) -> Text { "file {contents.size} {hash_of(contents)} {path}" }
 
-const windows = "ignore-case forbid=<>:|?*"
+const windows_limits = "ignore-case forbid=<>:|?*"
 
 test "each reader gets a token of its own" {
   with_server(() => {
@@ -102,7 +103,7 @@ test "a line that isn't a command closes the connection, and the lines after it 
 
 test "each reader's listing suits their own device" {
   with_server(() => {
-    expect listing_for("a", register(windows))
+    expect listing_for("a", register(windows_limits))
       == "folder 2004\n{line_for("2004/Who_.png", "first")}\n{line_for("2004/who__2.png", "second")}\n"
     expect listing_for("b", register(""))
       == "folder 2004\n{line_for("2004/Who?.png", "first")}\n{line_for("2004/who?.png", "second")}\n"
@@ -121,7 +122,7 @@ test "a listing takes a token that the server gave" {
 
 test "new files and a power failure don't disturb the names that a reader has" {
   with_server(() => {
-    token = register(windows)
+    token = register(windows_limits)
     before = listing_for("before", token) else panic("no listing")
     power_loss()
     write_file("comic/2004/WHO_.png", "third")
@@ -135,7 +136,7 @@ test "new files and a power failure don't disturb the names that a reader has" {
 test "names that take several changes to save are all read back" {
   with_server(() => {
     for n in 0..2_100 { write_file("comic/strips/{n}?.png", "") }
-    token = register(windows)
+    token = register(windows_limits)
     before = listing_for("before", token) else panic("no listing")
     power_loss()
 
@@ -152,7 +153,7 @@ test "names that take several changes to save are all read back" {
 
 test "a removed file's name isn't given to another, and is its own again if it returns" {
   with_server(() => {
-    token = register(windows)
+    token = register(windows_limits)
     _ = listing_for("a", token)
     remove_file("comic/2004/Who?.png")
     write_file("comic/2004/Who_.png", "third")
@@ -167,7 +168,7 @@ test "a removed file's name isn't given to another, and is its own again if it r
 
 test "names that can't be saved aren't sent" {
   with_server(() => {
-    token = register(windows)
+    token = register(windows_limits)
     set_disk_fault(:full)
     expect send("a", "OPEN {token}") == "ERR down"
     expect send("a", "LIST 0") == "ERR not_open"
@@ -177,7 +178,7 @@ test "names that can't be saved aren't sent" {
 // This runs many times, with a crash, a power loss or a disk fault at each step in turn.
 test "whatever fails, a name that was sent is kept" {
   with_server(() => {
-    token = register(windows)
+    token = register(windows_limits)
     sent = simulate(() => listing_for("before", token)) else ""
     write_file("comic/2004/WHO_.png", "third")
     later = listing_for("after", token) else panic("no listing")
@@ -187,7 +188,7 @@ test "whatever fails, a name that was sent is kept" {
 
 test "connections that open one reader's download while a file arrives agree on its names" {
   with_server(() => {
-    token = register(windows)
+    token = register(windows_limits)
     listings = simulate(only: [], () => tasks.map_index(3, i => {
       write_file("comic/2004/WHO{"*<>"[i..i + 1]}.png", "new {i}")
       listing_for("client-{i}", token) else panic("no listing")
@@ -203,7 +204,7 @@ test "connections that open one reader's download while a file arrives agree on 
 test "nothing that Bo is sent depends on whether Ann has a mapping" {
   has_ann = each(false, true)
   with_server(() => {
-    anns_token: Text = if has_ann { register(windows) } else { "a".repeat(32) }
+    anns_token: Text = if has_ann { register(windows_limits) } else { "a".repeat(32) }
     expect (listing_for("ann", anns_token) is not none) == has_ann
 
     // Ann's mapping keeps the name `Who_.png` for the file that's removed.
@@ -215,7 +216,7 @@ test "nothing that Bo is sent depends on whether Ann has a mapping" {
       expect send("bo", read_request("second", 0, "2004/who__2.png")) == "ERR not_open"
     }
 
-    expect listing_for("bo", register(windows))
+    expect listing_for("bo", register(windows_limits))
       == "folder 2004\n{line_for("2004/Who_.png", "third")}\n{line_for("2004/who__2.png", "second")}\n"
     expect send("bo", read_request("third", 0, "2004/Who__3.png")) == "ERR missing"
   })
@@ -230,10 +231,8 @@ test "the server won't deliver its own data" {
 
 // ## Private files and symbolic links
 
-fn add_link(path: Str, target: Str) {
-  main_host().run_function(
-    () => file_details.make_symlink_below(io.Folder.open_to_edit("comic"), path, target)
-  )
+fn add_link_on_server(source: Str, target: Str) {
+  main_host().run_function(() => helpers.add_link(source, target))
 }
 
 test "private files aren't listed or read, even by a reader who has a name for one" {
@@ -248,9 +247,9 @@ test "private files aren't listed or read, even by a reader who has a name for o
     }
 
     for path in ["...and then.png", ".thumbs/a.png"] { write_file("comic/{path}", "strip") }
-    add_link("pw", ".htpasswd")
-    add_link("cfg", ".git/config")
-    add_link("repo", ".git")
+    add_link_on_server("pw", ".htpasswd")
+    add_link_on_server("cfg", ".git/config")
+    add_link_on_server("repo", ".git")
     expect send("a", read_request("secret", 0, "pw")) == "ERR changed"
 
     since = checkpoint()
@@ -278,8 +277,8 @@ test "a symbolic link that's left out is logged under its own name, wherever it 
     write_file("secret", "private")
     since = checkpoint()
     target = each("/", "/here", "/here/secret", "/nowhere/a", "/here//comic/gone", "..")
-    main_host().run_function(() => file_details.make_symlink(system.any_path(target), "comic/away"))
-    add_link("2004/onward", "../away")
+    add_link_on_server("away", target)
+    add_link_on_server("2004/onward", "../away")
     expect listing_for("a", register(""))?.lines().size == 3
 
     logged = since.log_lines().filter(line => line.contains("left out"))
@@ -312,10 +311,11 @@ test "a link that dies when its folder becomes a file is left out, and the serve
   settings: List<Text> = ["--listen", "127.0.0.1:8090", "--collection", root, "--data", "data"]
   files: List<(Str, [u8])> = [("comic/a.png", "strip"), ("comic/extras/poster.png", "poster")]
   scenarios.run(main, autostart: false, settings, files, () => {
-    main_host().run_function(() => {
-      if root == "www" { file_details.make_symlink("comic", "www") }
-      file_details.make_symlink(system.any_path("{spelling}/extras/poster.png"), "comic/poster.png")
-    })
+    if root == "www" {
+      main_host().run_function(() => file_details.make_symlink("comic", "www"))
+    }
+
+    add_link_on_server("poster.png", "{spelling}/extras/poster.png")
 
     start([])
     token = register("")
@@ -344,8 +344,8 @@ test "a URL through links to folders leads to the real target, and follows a lin
     write_file("comic/2025/a.png", "strip")
     write_file("comic/2025/index.html", "")
     write_file("comic/index.html", `<img src="www/www/2025/a.png"><a href="latest/">x</a>`)
-    add_link("www", ".")
-    add_link("latest", "2025")
+    add_link_on_server("www", ".")
+    add_link_on_server("latest", "2025")
     token = register("")
     expect paths_for(token) == ["2004/", "2025/", "2025/a.png", "2025/index.html", "index.html"]
     expect is_delivered("index.html", `<img src="2025/a.png"><a href="2025/index.html">x</a>`)
@@ -355,7 +355,7 @@ test "a URL through links to folders leads to the real target, and follows a lin
     wait(10s)
     _ = paths_for(token)
     main_host().run_function(() => io.remove("comic/latest"))
-    add_link("latest", "2026")
+    add_link_on_server("latest", "2026")
     _ = paths_for(token)
     expect is_delivered("index.html", `<img src="2025/a.png"><a href="2026/index.html">x</a>`)
   })
@@ -371,7 +371,7 @@ test "an interrupted file is resumed after a restart, without another listing" {
   with_server(() => {
     poster = List.filled_by(100_000, i => u8(i % 251))
     write_file("comic/poster: 1.png", poster)
-    token = register(windows)
+    token = register(windows_limits)
     _ = listing_for("before", token)
     first = fetch("before", read_request(poster, 0, "poster_ 1.png")) else panic("no piece")
     expect first.size == 65_536
@@ -388,7 +388,7 @@ test "an interrupted file is resumed after a restart, without another listing" {
 
 test "a file that changes during a download isn't mixed with its new version" {
   with_server(() => {
-    token = register(windows)
+    token = register(windows_limits)
     _ = listing_for("a", token)
     wait(10s)
     write_file("comic/2004/Who?.png", "FIRST")
@@ -406,7 +406,7 @@ test "only a path in the reader's own listing can be read" {
   with_server(() => {
     write_file("secret", "first")
     expect send("a", read_request("first", 0, "2004/Who_.png")) == "ERR not_open"
-    _ = listing_for("a", register(windows))
+    _ = listing_for("a", register(windows_limits))
     for path in ["../secret", "/here/secret", "2004/Who?.png", "2004", ""] {
       expect send("a", read_request("first", 0, path)) == "ERR missing"
     }
@@ -416,7 +416,7 @@ test "only a path in the reader's own listing can be read" {
 test "a page's links are adjusted, and a new strip changes the page but not its name" {
   with_server(() => {
     write_file("comic/all?.html", `<img src="2004/Who%3F.png"><img src="2004/WHO%3F.png">`)
-    token = register(windows)
+    token = register(windows_limits)
     _ = listing_for("a", token)
     before = `<img src="2004/Who_.png"><img src="2004/WHO%3F.png">`
     expect fetch("a", read_request(before, 0, "all_.html"))?.utf8_lossy() == before
@@ -446,7 +446,7 @@ fn with_strips(scenario: fn()) {
     write_file("comic/more.css", `@import "site.css"; p{background:url(bg.png)}`.pad_end(100))
     write_file("comic/bg.png", "g".repeat(500))
     write_file("comic/2006/0.zip", "z".repeat(10_000))
-    add_link("latest", "2007")
+    add_link_on_server("latest", "2007")
     scenario()
   })
 }
@@ -486,8 +486,8 @@ test "a pick lists the wanted files and all that they need, until the next OPEN"
 
 test "a prefix is matched against the original path, and may pass through links to folders" {
   with_strips(() => {
-    add_link("www", ".")
-    add_link("repo", ".git")
+    add_link_on_server("www", ".")
+    add_link_on_server("repo", ".git")
     _ = open_for("")
     for prefix in ["strips/a", "%73trips%2Fa.png", "www/www/strips/a"] {
       expect pick("path={prefix}").paths() == ["strips/", "strips/a.png"]
@@ -737,7 +737,7 @@ test "a skip may pass through links to folders, and may match nothing that's wan
 
 test "a skip that's malformed or matches no file is refused, and so is a skipped from" {
   with_strips(() => {
-    add_link("repo", ".git")
+    add_link_on_server("repo", ".git")
     expect send("a", "PICK skip=2006/") == "ERR not_open"
 
     _ = open_for("")

@@ -1,6 +1,5 @@
 import ./device { Limits }
-
-const windows = Device(Limits { ignores_case: true, forbidden: "<>:\"|?*" })
+import ./helpers { windows }
 
 // Names these files and their folders, and returns the files' paths.
 fn add_files(edit names: Names, sources: [Str]) -> List<Text> {

@@ -1,3 +1,5 @@
+import ./helpers { one_of }
+
 // Returns each link as it's written, and the path that it leads to.
 fn links_in(source: [u8]) -> List<Text> {
   page = parse("2004/index.html", copy source)
@@ -122,7 +124,7 @@ test "a style sheet in UTF-16 is adjusted, and stays in UTF-16" {
 }
 
 test "any bytes can be read as a style sheet" (picks: List<u8>, tail: List<u8>) {
-  css = picks.map(n => scraps[Int(n) % scraps.size]).join("")
+  css = picks.map(n => one_of(scraps, n)).join("")
   file = concat([each(copy css.bytes, in_utf16(css, true), in_utf16(css, false)), tail])
   style = parse("a.css", file)
   expect style.bytes == file and style.breaks.is_empty()
@@ -177,7 +179,7 @@ const scraps: List<Text> = [
 test "however broken a page is, its links are in order, and overlap no link or break" (
   picks: List<u8>,
 ) {
-  page = parse("a.html", picks.map(n => scraps[Int(n) % scraps.size]).join("").into_bytes())
+  page = parse("a.html", picks.map(n => one_of(scraps, n)).join("").into_bytes())
   var at = 0
   for link in page.links {
     expect at <= link.span.start <= link.span.end <= page.bytes.size
@@ -228,8 +230,6 @@ const targets: List<Text> = ["2004.png", "url.png", "a (1).png", "it's é?.png",
 
 data Planted { distraction: u8, form: u8, holder: u8?, target: u8, escapes_more: Bool }
 
-fn pick<T: Copy>(choices: [T], n: u8) -> T { choices[Int(n) % choices.size] }
-
 fn escaped(text: Str, escape: fn(Char) -> Text) -> Text {
   text.char_list()
     .map(c => if c is 'a'..='z' | 'A'..='Z' | '0'..='9' { "{c}" } else { escape(c) })
@@ -237,7 +237,7 @@ fn escaped(text: Str, escape: fn(Char) -> Text) -> Text {
 }
 
 fn Planted.url(self) -> Text {
-  target = pick(targets, @target)
+  target = one_of(targets, @target)
   if @holder is none { return target.percent_encode() }
   escaped(target.replace("?", "%3F"), c => if @escapes_more {
     "\\{Int(c).hex(1)} "
@@ -248,9 +248,9 @@ fn Planted.url(self) -> Text {
 
 fn Planted.html(self, url: Str) -> Text {
   (holder, form) = if @holder is some(n) {
-    (pick(css_holders, n), pick(css_forms, @form))
+    (one_of(css_holders, n), one_of(css_forms, @form))
   } else {
-    pick(plain_forms, @form)
+    one_of(plain_forms, @form)
   }
 
   text = form.replace("%", url)
@@ -262,7 +262,7 @@ fn Planted.html(self, url: Str) -> Text {
     text.replace("&", "&amp;").replace("\"", "&quot;")
   }
 
-  pick(distractions, @distraction) + holder.replace("%", written)
+  one_of(distractions, @distraction) + holder.replace("%", written)
 }
 
 test "each link that's planted in a page is found, and replacing it disturbs nothing else" (
@@ -270,7 +270,7 @@ test "each link that's planted in a page is found, and replacing it disturbs not
 ) {
   page = parse("a.html", links.map(link => link.html(link.url())).join("").into_bytes())
   expect page.links.filter(link => link.is_url()).map(link => link.address.path)
-    == links.map(link => pick(targets, link.target))
+    == links.map(link => one_of(targets, link.target))
 
   var adjusted = List<u8>()
   page.write(edit adjusted, page.whole(), link => if link.is_url() { "new" } else { none })
@@ -354,7 +354,7 @@ test "a fragment leads to the first element with that id, or else the first link
 ) {
   var source = "", ids = Map<Text, Size>(), names = Map<Text, Size>()
   for anchor in anchors {
-    name = anchor_names[Int(anchor.name) % anchor_names.size]
+    name = one_of(anchor_names, anchor.name)
     edit first_places = if anchor.is_id { ids } else { names }
     _ = first_places.get_or_insert(name, source.size)
     source.add("<a {if anchor.is_id { "id" } else { "name" }}='{name}'></a>")
@@ -395,9 +395,9 @@ test "the head is what comes before the page's content, however its end is marke
 ) {
   mark = each("", "</head>", "<body id=a>", "</head>\n<body id=a>")
   head = "\u{feff}".repeat(if has_byte_order_mark { 1 } else { 0 })
-    + head_picks.map(n => head_scraps[Int(n) % head_scraps.size]).join("")
+    + head_picks.map(n => one_of(head_scraps, n)).join("")
     + mark
-  body = each("<p>", "word") + body_picks.map(n => body_scraps[Int(n) % body_scraps.size]).join("")
+  body = each("<p>", "word") + body_picks.map(n => one_of(body_scraps, n)).join("")
 
   // A late <body> is the page's own if it has no other, as when a host puts a banner before it.
   if not mark.contains("<body") and (body.contains("<body>") or body.contains("</head>")) { return }
@@ -430,7 +430,7 @@ test "however elements are nested, a page may be cut between them, and never ins
   var source = "", open = List<Text>(), allowed = List<Size>()
   for step in steps {
     if step is some(n) {
-      tag = uncuttable[Int(n) % uncuttable.size]
+      tag = one_of(uncuttable, n)
       name = tag.cut(' ').0
 
       // HTML doesn't let these hold their own kind.

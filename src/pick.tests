@@ -1,12 +1,10 @@
-import file_details
 import io
 import system { FakeDisk }
 import ./device { Device, Limits }
+import ./helpers { add_link, one_of }
 import ./names { Names }
 
 with Fs, Disk, FileInfo, FileControl = FakeDisk.new()
-
-fn one_of<T: Copy>(choices: [T], n: u8) -> T { choices[Int(n) % choices.size] }
 
 // ## Any collection
 
@@ -50,11 +48,11 @@ fn plant(files: [Planted]) -> Loads {
 
   Fs.write_file("comic/.git/a", "secret")
   io.make_folders("comic/empty")
-  file_details.make_symlink(".", "comic/www")
+  add_link("www", ".")
   planted
 }
 
-// ## A slow model, from the ticket's words
+// ## A slow model, from README.md's words
 
 type Model { loads: Loads, opened: read Download, block: Int? }
 

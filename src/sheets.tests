@@ -1,5 +1,6 @@
 import html
 import ./browser
+import ./helpers { one_of }
 
 fn long_url(link: Link) -> Text? {
   if link.is_url() { "renamed/{link.address.path}" } else { none }
@@ -94,7 +95,7 @@ test "an anchor or a link that's never closed doesn't stop a page from being cut
 data Scrap { element: u8, kind: u8, repeats: u8? }
 
 fn Scrap.html(self) -> Text {
-  name = browser.elements[Int(@element) % browser.elements.size]
+  name = one_of(browser.elements, @element)
   once: Text = match @kind % 8 {
     0 | 1 => "<{name}>"
     2 => "<{name.upper_ascii()} hidden>word"
@@ -248,8 +249,6 @@ const blank_forms: List<Text> = [
 type StripPart = anchor | anchors | shown | blank | text
 
 data StripScrap { part: StripPart, form: u8, size: u8 }
-
-fn one_of(forms: [Text], n: u8) -> Text { forms[Int(n) % forms.size] }
 
 // Returns what's written, a piece at a time. An anchor or what's shown has its name with it.
 fn StripScrap.pieces(self, number: Int) -> List<(Text, Text?)> {

@@ -1,6 +1,5 @@
 import ./device { Limits }
-
-const windows = Device(Limits { ignores_case: true, forbidden: "<>:\"|?*" })
+import ./helpers { one_of, windows }
 
 test "a name that's safe is left alone" {
   name = each("2004-01-05 Monday.png", ".htaccess", "été.gif", "猫.jpg", "console.html", "com10")
@@ -64,7 +63,7 @@ test "a name that's made of awkward scraps is allowed once it's respelled" (
   limits: Limits,
   picks: List<u8>,
 ) {
-  wanted = picks.first_items(6).map(n => scraps[Int(n) % scraps.size]).join("")
+  wanted = picks.first_items(6).map(n => one_of(scraps, n)).join("")
   for room in [12, 13, 15] {
     roomy = Device(Limits { ..limits, max_name: NameLimit(room), max_path: 4_095 })
     for number in [1, 2, 999_999] {
