@@ -17,3 +17,9 @@ pub fn add_link(source: Str, target: Str) {
   io.make_folders("comic")
   file_details.make_symlink(system.any_path(target), in_comic(source))
 }
+
+// The text begins with a byte order mark.
+pub fn in_utf16(text: Str, is_big_endian: Bool) -> List<u8> {
+  "\u{feff}{text}".to_utf16()
+    .flat_map(unit => copy (if is_big_endian { unit.be_bytes() } else { unit.le_bytes() })[..])
+}

@@ -776,3 +776,97 @@ test "a skipped file still comes with a page or a style sheet that needs it, but
     expect send("a", "PICK skip=2007/ from=2007/c.html") == "ERR missing"
   })
 }
+
+// ## Pages as they arrive
+
+const to_parts = `<a href="art/big.png.html">[This picture is in parts]</a>`
+
+// Of these pictures, one fits a small device, one is split and one is renamed.
+fn with_pictures_and(path: Str, page: [u8], scenario: fn(Str)) {
+  pictures = [
+    ("comic/art/a.png", "a".repeat(3_000)),
+    ("comic/art/big.png", "b".repeat(9_000)),
+    ("comic/é.png", "e".repeat(1)),
+  ]
+  with_files(pictures.map(((name, contents)) => (name, contents[..])), () => {
+    write_file("comic/{path}", page)
+    scenario(register("ascii max-file=4096"))
+  })
+}
+
+// Opens a reader's download on the connection "a", and returns each file's contents by its path.
+fn files_for(token: Str) -> Map<Text, Text> {
+  listing = listing_for("a", token) else panic("no listing")
+  var files = Map<Text, Text>()
+  for line in listing.lines() {
+    ["file", _, hash, path] = line.words().list() else continue
+    files[path] = fetch("a", "READ {hash} 0 {path}")?.into_text() else panic("no piece of text")
+  }
+
+  files
+}
+
+test "a srcset is read from the page's base, and keeps a choice that's on another site" {
+  page = `<base href="/art/"><img src="a.png" srcset="big.png 2x, //x.example/b.png 3x">`
+  with_pictures_and("2006/i.html", page, token => {
+    expect files_for(token)["2006/i.html"]
+      == `<base href="#"><img src="../art/a.png" srcset="//x.example/b.png 3x">`
+        + to_parts.replace("art/", "../art/")
+  })
+}
+
+test "a split poster gets no link to its parts, but a pick brings them" {
+  with_pictures_and("i.html", `<video poster="art/big.png"></video>`, token => {
+    expect files_for(token)["i.html"] == `<video poster="art/big.png.html"></video>`
+    expect pick("path=i").paths() == [
+      "art/", "art/big.png.html", "art/big.png.001", "art/big.png.002", "art/big.png.003", "i.html",
+    ]
+  })
+}
+
+test "a page in UTF-16 arrives in UTF-8, with a link to its split picture's parts" {
+  page = helpers.in_utf16(`<img src="é.png" srcset="art/big.png 2x">é`, is_big_endian: false)
+  with_pictures_and("i.html", page, token => {
+    expect files_for(token)["i.html"] == "\u{feff}<img src=\"e.png\" srcset=\"\">{to_parts}é"
+  })
+}
+
+test "a split page's contents page links to its parts, and then once to each URL that worked" {
+  page = "<script>{"x".repeat(5_000)}</script>"
+    + `<img src="é.png" srcset="art/big.png 2x, gone.png 3x">`
+  with_pictures_and("i.html", page, token => {
+    files = files_for(token)
+    expect files["i.001"] + files["i.002"] == page
+    expect files["i.html"].split_text("href=\"").list()[1..].map(rest => rest.cut('"').0)
+      == ["i.001", "i.002", "e.png", "art/big.png.html"]
+  })
+}
+
+test "a sheet's copy of an image map comes before the table that it goes on with" {
+  page = "<!doctype html><title>A</title><body>\n"
+    + `<map name=m><area href="é.png"></map><table>`
+    + List.filled_by(300, n => "<tr><td>Strip {n}</td></tr>\n").join("")
+    + `<tr><td><img src="é.png" usemap="#m"></table>`
+  with_pictures_and("i.html", page, token => {
+    files = files_for(token)
+    expect files.keys().filter(path => path.starts_with("i.")) == ["i.html", "i.2.html", "i.3.html"]
+
+    head = "<!doctype html><title>A</title><body>"
+    expect files["i.2.html"].starts_with("{head}<table><tr><td>Strip ")
+    expect files["i.3.html"].starts_with(
+      head + `<map name=m><area href="e.png"></map><table><tr><td>Strip `
+    )
+  })
+}
+
+test "a split picture returns to its srcset while it fits, and gets the same parts when it doesn't" {
+  with_pictures_and("i.html", `<img src="é.png" srcset="art/big.png 2x">`, token => {
+    first = files_for(token)
+    write_file("comic/art/big.png", "b")
+    expect files_for(token)["i.html"] == `<img src="e.png" srcset="art/big.png 2x">`
+    expect pick("path=i").paths() == ["art/", "art/big.png", "i.html", "e.png"]
+
+    write_file("comic/art/big.png", "b".repeat(9_000))
+    expect files_for(token) == first
+  })
+}

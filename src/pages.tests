@@ -1,4 +1,4 @@
-import ./helpers { one_of }
+import ./helpers { in_utf16, one_of }
 
 // Returns each link as it's written, and the path that it leads to.
 fn links_in(source: [u8]) -> List<Text> {
@@ -104,11 +104,6 @@ test "a style sheet's URL is read in the encoding that it declares" {
   (label, word, bytes) = encoded_words[each(0..encoded_words.size)]
   style = parse("a.css", concat(["@charset \"{label}\"; a\{b:url(", bytes, ".png)}"]))
   expect style.links.map(link => link.address.path) == ["{word}.png"]
-}
-
-fn in_utf16(text: Str, is_big_endian: Bool) -> List<u8> {
-  "\u{feff}{text}".to_utf16()
-    .flat_map(unit => copy (if is_big_endian { unit.be_bytes() } else { unit.le_bytes() })[..])
 }
 
 test "a style sheet in UTF-16 is adjusted, and stays in UTF-16" {
