@@ -6,6 +6,7 @@ import system { FileTime }
 import tasks
 import unix { Metadata }
 import ./pages { Page }
+import ./reading/formats
 import ./refusal { Refusal }
 import ./tree
 
@@ -212,17 +213,17 @@ fn add_file(edit catalog: Catalog, source: Str, opened: io.File) fails io.Error 
   is_settled = not [stat.modified, stat.changed].any(
     time => now - settling_time < time.moment() < now + settling_time
   )
-  is_page = pages.is_page(source)
+  has_links = formats.has_links(source)
   var hash = Sha256.new(), bytes = List<u8>()
   opened.read_with(chunk => {
     hash.add(chunk)
-    if is_page { bytes.extend(chunk) }
+    if has_links { bytes.extend(chunk) }
     if not tasks.yield_now() { fail opened.error(:canceled) }
   })
 
   catalog.files[source] = File { stat, hash: hash.digest(), is_settled }
-  if is_page {
-    catalog.pages[source] = Frozen.of(pages.parse(source, bytes))
+  if has_links {
+    catalog.pages[source] = Frozen.of(formats.parse(source, bytes))
   }
 }
 

@@ -9,6 +9,7 @@ import ./naming
 import ./pages { Link, Page }
 import ./parts
 import ./pictures
+import ./reading/formats
 import ./refusal { Refusal }
 import ./sheets { Sheets }
 import ./tree
@@ -41,7 +42,7 @@ spec fn is_rightly_oversized(catalog: Catalog, device: Device, oversized: Oversi
   (every source in oversized { catalog.files.has(source) or catalog.pages.has(source) })
     and every source, file in catalog.files {
       if catalog.pages.has(source) {
-        not oversized.has(source) or pages.is_style_sheet(source)
+        not oversized.has(source) or formats.is_style_sheet(source)
       } else {
         oversized.has(source) == (file.stat.size > device.max_file)
       }
@@ -152,12 +153,14 @@ fn Layout.with_fronts(
 
 // Returns the style sheets that are too large once they're adjusted, and haven't been split.
 fn Layout.unfit_styles(self) -> List<Text> {
-  claim every source in result { @catalog.pages.has(source) and pages.is_style_sheet(source) }
+  claim every source in result {
+    @catalog.pages.has(source) and formats.is_style_sheet(source)
+  }
 
   widest = widest_sheets(@catalog.value, @oversized, @names)
   var unfit = List<Text>()
   for source, page in @catalog.pages {
-    if not pages.is_style_sheet(source) or @is_oversized(source) { continue }
+    if not formats.is_style_sheet(source) or @is_oversized(source) { continue }
     here = @sheet_path(source, 1)
     if page.size_of(page.whole(), link => @widest_url(link, here, widest))
         > @names.device.max_file {

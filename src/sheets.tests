@@ -1,13 +1,14 @@
 import html
 import ./browser
 import ./helpers { one_of }
+import ./reading/formats
 
 fn long_url(link: Link) -> Text? {
   if link.is_url() { "renamed/{link.address.path}" } else { none }
 }
 
 fn sheets_of(source: Str) -> Sheets? {
-  cut(Frozen.of(pages.parse("a.html", copy source.bytes)), 4_096, long_url)
+  cut(Frozen.of(formats.parse("a.html", copy source.bytes)), 4_096, long_url)
 }
 
 fn texts_of(source: Str) -> List<Text> {

@@ -3,7 +3,7 @@
 import system
 import ./collection { Catalog }
 import ./loads { Load, Unit }
-import ./pages
+import ./reading/formats
 import ./refusal { Refusal }
 
 // What a reader asks for.
@@ -24,7 +24,7 @@ pub fn in_order(catalog: Catalog, units: [Unit], wants: Wants) -> List<Size> fai
   }
 
   files = wanted(catalog, wants)
-  wanted_pages = files.filter(number => is_html(catalog.files.key_at(number)))
+  wanted_pages = files.filter(number => formats.is_html(catalog.files.key_at(number)))
   var needed = Load(units)
   for number in wanted_pages { _ = needed.add(number, Int.max_value()) }
 
@@ -33,8 +33,6 @@ pub fn in_order(catalog: Catalog, units: [Unit], wants: Wants) -> List<Size> fai
   start = turns.find_where(number => catalog.files.key_at(number) == from) else fail Refusal.missing
   turns.split_off(start)
 }
-
-fn is_html(source: Str) -> Bool { pages.is_page(source) and not pages.is_style_sheet(source) }
 
 // Returns the wanted files, by the first prefix that matches and then by path. A skipped file isn't
 // wanted, so it only gets into a pick as another file's need.

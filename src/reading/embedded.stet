@@ -2,8 +2,9 @@
 // leaves out its quotes.
 import html
 import html/css_syntax
-import ./pages { Span, spaces }
+import ../pages { Span }
 
+pub const spaces = ascii_set(" \t\n\r\u{c}")
 const srcset_separators = ascii_set(", \t\n\r\u{c}")
 const delay_characters = ascii_set("0123456789.")
 const hex_digits = ascii_set("0123456789abcdefABCDEF")

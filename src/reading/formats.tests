@@ -1,4 +1,5 @@
-import ./helpers { in_utf16, one_of }
+import ../helpers { in_utf16, one_of }
+import ../urls { Address }
 
 // Returns each link as it's written, and the path that it leads to.
 fn links_in(source: [u8]) -> List<Text> {
@@ -8,7 +9,7 @@ fn links_in(source: [u8]) -> List<Text> {
     .map(link => "{page.bytes[link.span.start..link.span.end].utf8_lossy()} -> {link.address.path}")
 }
 
-expect is_page("a/Index.HTM") and is_page("a.html") and not is_page("a.html/b.png")
+expect has_links("a/Index.HTM") and has_links("a.html") and not has_links("a.html/b.png")
 
 expect links_in(`<A HREF=a.html title="b.html"><img alt='>' src='../R&amp;D.png'></a>`)
   == ["a.html -> 2004/a.html", "../R&amp;D.png -> R&D.png"]
