@@ -3,16 +3,18 @@ import html
 import html/scan
 import ../image_maps { ImageMaps }
 import ../nesting { Nesting }
-import ../pages { Link, Page, Span, byte_order_mark }
+import ../pages { Link, Page, Span }
 import ../pictures { Member, Pictures }
 import ../tables { Tables }
 import ../urls { Address }
+import ./breaks { Breaks }
 import ./documents { Document, Written }
 import ./embedded { spaces }
+import ./enclosures { Enclosures }
 import ./encodings
+import ./heads { Head }
 
 const text_break_spacing = 256  // Long text may be cut at a space after about this many bytes.
-const max_tags_in_a_row = 16  // So may a longer run of start tags, each of which needs an end tag.
 
 data Choice { url: Span, descriptor: Span }
 
@@ -29,15 +31,10 @@ type Findings {
   link_names: List<(Span, Size)> = [],  // likewise, for `<a name>`
   waiting: List<Size> = [],             // the anchors that no picture or text has followed yet
   lead_ins: List<Span> = [],
-  breaks: List<Size> = [],
+  breaks: Breaks = Breaks(),
   maps: ImageMaps = ImageMaps(),
-  body_tag_end: Size? = none,
-  head_tag_end: Size? = none,
-  first_content: Size? = none,  // the first text or element that can't be in a head
-  kept_whole: List<Text> = [],  // the open elements that mustn't be cut, outermost first
-  inert_depth: Size = 0,        // where the outermost inert one is among those, if there is one
-  contents_start: Size = 0,     // where the contents of the latest element begin
-  tags_in_a_row: Size = 0,      // how many start tags lead up to that, with nothing between
+  head: Head = Head(),
+  enclosures: Enclosures = Enclosures(),
   nesting: Nesting = Nesting(),
   tables: Tables = Tables(),
 }
@@ -55,32 +52,30 @@ pub fn parse(path: Str, take file: List<u8>) -> Page {
     }
   }
 
-  found.kept_whole.clear()
-  found.place_notices(bytes.size)
+  // Notices can only still be waiting for the end of a link that's never closed.
+  found.pictures.place_notices(bytes.size)
 
   // If the base is on another site, so is every link, and so would be one to the next sheet.
   base = found.base_path(path)
-  if base is none { found.breaks.clear() }
   links: List<Link> = if base is some(it) { found.links(path, it, bytes) } else { [] }
   anchors = found.anchors()
   Page {
     bytes,
     links,
     anchors,
-    breaks: take found.breaks,
+    breaks: if base is none { [] } else { found.breaks.places },
     lead_ins: take found.lead_ins,
     elements: found.nesting.elements,
     table_parts: found.tables.parts,
     map_uses: found.maps.uses(),
-    body_start: found.body_tag_end else found.head_tag_end else found.first_content else 0,
+    body_start: found.head.end(),
     is_utf8: found.document.encoding.is_utf8,
   }
 }
 
 fn Findings.read_text(edit self, bytes: [u8], start: Size) -> Size {
   end = scan.text_end(bytes, start)
-  words = (bytes[start..end].strip_prefix(byte_order_mark) else bytes[start..end]).trim_start()
-  if not words.is_empty() { @first_content = @first_content else (end - words.size) }
+  @head.read_text(bytes[start..end], end)
 
   var at = start
   while at + text_break_spacing < end
@@ -101,13 +96,8 @@ fn Findings.show_text(edit self, text: Span) {
 
 // Notes a picture or some text, which is what the anchors that are waiting mark.
 fn Findings.show(edit self, at: Size) {
-  if @waiting.is_empty() or @is_inert() { return }
+  if @waiting.is_empty() or @enclosures.is_inert() { return }
   for start in replace(edit @waiting, []) { @lead_ins.push(Span { start, end: at }) }
-}
-
-// Whether a browser leaves what's here out of the page.
-fn Findings.is_inert(self) -> Bool {
-  @kept_whole.get(@inert_depth) is some("template" | "iframe" | "noframes")
 }
 
 fn Findings.read_end_tag(edit self, bytes: [u8], start: Size) -> Size {
@@ -115,13 +105,16 @@ fn Findings.read_end_tag(edit self, bytes: [u8], start: Size) -> Size {
   name_start = start + "</".size
   tag = scan.tag(bytes, name_start, edit attributes) else return bytes.size
   element = bytes[name_start..tag.name_end].utf8_lossy().lower_ascii()
-  if @kept_whole.find_last_where(open => open == element) is some(at) { @kept_whole.truncate(at) }
+  @enclosures.end(element)
   if element == "map" { @end_map(tag.end) }
   if element == "picture" { @pictures.end_picture() }
   @nesting.end(element, tag.end)
-  if tables.kind_of(element) is some(kind) and not @is_inert() { @tables.end(kind, name_start) }
+  if tables.kind_of(element) is some(kind) and not @enclosures.is_inert() {
+    @tables.end(kind, name_start)
+  }
+
   @place_notices(tag.end)
-  if element == "head" { @head_tag_end = @head_tag_end else tag.end }
+  @head.read_end_tag(element, tag.end)
   tag.end
 }
 
@@ -136,22 +129,26 @@ fn Findings.read_element(edit self, bytes: [u8], start: Size) -> Size {
     element == "img" or (element == "input" and @keywords(bytes, attributes, "type") == "image")
 
   // A link ends the one before it, even if that was never closed.
-  if element == "a" and @kept_whole.last() == "a" { _ = @kept_whole.pop() }
+  if element == "a" and @enclosures.is_innermost("a") { @enclosures.end("a") }
   @place_notices(start)
   @add_break(start)
   if not html.is_void(element) {
-    @tags_in_a_row = if start == @contents_start { @tags_in_a_row + 1 } else { 1 }
-    @contents_start = tag.end
-    if not (tag.is_self_closing and @follows_xml(element)) {
+    @breaks.start_element(Span { start, end: tag.end })
+    if not (tag.is_self_closing and @enclosures.follows_xml(element)) {
       @nesting.start(element, Span { start: start + 1, end: tag.name_end }, tag.end)
     }
   }
 
-  if tables.kind_of(element) is some(kind) and not @is_inert() { @tables.start(kind, start) }
-  if element == "body" { @body_tag_end = @body_tag_end else tag.end }
-  if not may_be_in_head(element) { @first_content = @first_content else start }
-  if is_kept_whole(element) and not tag.is_self_closing { @keep_whole(element) }
-  if element == "map" { @maps.start(Span { start, end: tag.end }, @kept_whole.size) }
+  if tables.kind_of(element) is some(kind) and not @enclosures.is_inert() {
+    @tables.start(kind, start)
+  }
+
+  @head.read_start_tag(element, Span { start, end: tag.end })
+  if enclosures.is_kept_whole(element) and not tag.is_self_closing { @enclosures.start(element) }
+  if element == "map" {
+    @maps.start(Span { start, end: tag.end }, @enclosures.depth())
+  }
+
   if element == "area" { @extend_map(tag.end) }
   if element == "picture" {
     @pictures.start_picture()
@@ -165,7 +162,7 @@ fn Findings.read_element(edit self, bytes: [u8], start: Size) -> Size {
       "href" if element == "base" => @base = @base else value
       "href" if element == "a" => {
         @urls.push(Written { span: value })
-        @keep_whole(element)
+        @enclosures.start(element)
       }
       "src" if is_image => {
         @urls.push(Written { span: value, loads: true })
@@ -215,7 +212,7 @@ fn Findings.read_element(edit self, bytes: [u8], start: Size) -> Size {
   if element is not ("script" | "style" | "title" | "textarea" | "xmp") { return tag.end }
 
   // A drawing follows XML's rules, so `<title/>` is empty there, and a style may have references.
-  is_in_drawing = @kept_whole.has("svg")
+  is_in_drawing = @enclosures.has("svg")
   if is_in_drawing and tag.is_self_closing { return tag.end }
   end = scan.raw_text_end(bytes, tag.end, element)
   if element is "textarea" | "xmp" { @show_text(Span { start: tag.end, end }) }
@@ -230,11 +227,6 @@ fn Findings.read_element(edit self, bytes: [u8], start: Size) -> Size {
   }
 
   end
-}
-
-// Only in a drawing does `/>` end an element, and there not in the HTML that the drawing holds.
-fn Findings.follows_xml(self, element: Str) -> Bool {
-  element == "svg" or @kept_whole.last_where(open => open is "svg" | "foreignobject") == "svg"
 }
 
 fn has_value(bytes: [u8], attributes: [scan.Attribute], value: Str) -> Bool {
@@ -253,45 +245,24 @@ fn Findings.keywords(self, bytes: [u8], attributes: [scan.Attribute], name: Str)
   @document.value_of(Span { start: found.value_start, end: found.value_end }).lower_ascii()
 }
 
-fn may_be_in_head(element: Str) -> Bool {
-  element is "html" | "head" | "meta" | "title" | "base" | "link" | "style" | "script"
-}
-
-// If a sheet ended inside one of these, its link to the next sheet wouldn't be shown, or the links
-// in the rest of it wouldn't work.
-fn is_kept_whole(element: Str) -> Bool {
-  element is "select" | "template" | "noscript" | "noframes" | "iframe" | "object" | "video"
-    | "audio" | "svg" | "foreignobject" | "plaintext"
-}
-
-fn Findings.keep_whole(edit self, element: Str) {
-  if not @is_inert() { @inert_depth = @kept_whole.size }
-
-  // Any other that's opened twice in a row has just been left unclosed.
-  may_nest = element is "template" | "object" | "video" | "audio" | "svg"
-  if may_nest or @kept_whole.last() != element { @kept_whole.push(element) }
-}
-
-// A start tag stays with whatever follows it, so that a sheet doesn't end in an empty heading.
 fn Findings.add_break(edit self, at: Size) {
-  stays = at == @contents_start and @tags_in_a_row < max_tags_in_a_row
-  if @kept_whole.is_empty() and not stays { @breaks.push(at) }
+  if @enclosures.depth() == 0 { @breaks.offer(at) }
 }
 
 // A notice is a link, so it would end any other that it was put inside.
 fn Findings.place_notices(edit self, at: Size) {
-  if not @pictures.are_placed() and not @kept_whole.has("a") { @pictures.place_notices(at) }
+  if not @pictures.are_placed() and not @enclosures.has("a") { @pictures.place_notices(at) }
 }
 
 // An image map is never cut.
 fn Findings.extend_map(edit self, end: Size) {
   start = @maps.extend_to(end) else return
-  @breaks.truncate(@breaks.partition_point(cut => cut <= start))
+  @breaks.remove_after(start)
 }
 
 fn Findings.end_map(edit self, end: Size) {
   @extend_map(end)
-  if @maps.end() is some(depth) { @kept_whole.truncate(depth) }
+  if @maps.end() is some(depth) { @enclosures.end_from(depth) }
 }
 
 // Adds the URLs that `find` finds in this stretch of the page.
