@@ -18,6 +18,10 @@ pub data Written {
 
 pub fn Document.new(bytes: [u8]) -> Document { Document { bytes, encoding: Encoding(bytes) } }
 
+pub fn Document.declare_encoding(edit self, meta_tag: Span) {
+  @encoding.declare_by_meta(@bytes[meta_tag.start..meta_tag.end])
+}
+
 pub fn Document.bytes_of(self, span: Span) -> [u8] { @bytes[span.start..span.end] }
 
 // Returns an attribute's value or some of a page's text, as a browser reads it.

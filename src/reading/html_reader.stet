@@ -1,39 +1,41 @@
-// Finds the links in an index page, and the places where it could be cut.
+// Reads an index page from start to end. Each thing that's looked for has a type of its own, and
+// this module tells them what it meets, in the order that they need.
+//
+// Three of them follow open elements, and no one would do for another. Pages are often badly
+// nested, and each has to err in its own way:
+// - `Enclosures` says where the page mustn't be cut. An end tag also ends all that was left open
+//   inside it, or one stray tag in a link would leave no place to cut the rest.
+// - `Nesting` says which end tags a sheet needs. An element stays open unless it has plainly ended,
+//   since a spare end tag is harmless, but a missing one may hide the link to the next sheet.
+// - `Tables` says which start tags a sheet needs. Those would show if they were wrong, so it does
+//   just what a browser does, and even adds the rows and groups that the page leaves out.
 import html
 import html/scan
 import ../image_maps { ImageMaps }
 import ../nesting { Nesting }
-import ../pages { Link, Page, Span }
-import ../pictures { Member, Pictures }
+import ../pages { Page, Span }
+import ../pictures { Pictures }
 import ../tables { Tables }
-import ../urls { Address }
+import ./anchors { Anchors }
 import ./breaks { Breaks }
-import ./documents { Document, Written }
+import ./documents { Document }
 import ./embedded { spaces }
 import ./enclosures { Enclosures }
 import ./encodings
 import ./heads { Head }
+import ./html_links { Links }
+import ./tags { Tag }
 
 const text_break_spacing = 256  // Long text may be cut at a space after about this many bytes.
 
-data Choice { url: Span, descriptor: Span }
-
-data Srcset { value: Span, choices: List<Choice>, loads: Bool }
-
-// What has been found in a page so far.
-type Findings {
+type Reader {
   document: Document,
-  urls: List<Written> = [],
-  srcsets: List<Srcset> = [],
-  pictures: Pictures = Pictures(),
-  base: Span? = none,
-  ids: List<(Span, Size)> = [],         // each one's value, and the start of its tag
-  link_names: List<(Span, Size)> = [],  // likewise, for `<a name>`
-  waiting: List<Size> = [],             // the anchors that no picture or text has followed yet
-  lead_ins: List<Span> = [],
-  breaks: Breaks = Breaks(),
-  maps: ImageMaps = ImageMaps(),
   head: Head = Head(),
+  links: Links = Links(),
+  pictures: Pictures = Pictures(),
+  anchors: Anchors = Anchors(),
+  maps: ImageMaps = ImageMaps(),
+  breaks: Breaks = Breaks(),
   enclosures: Enclosures = Enclosures(),
   nesting: Nesting = Nesting(),
   tables: Tables = Tables(),
@@ -41,313 +43,199 @@ type Findings {
 
 pub fn parse(path: Str, take file: List<u8>) -> Page {
   bytes = encodings.from_utf16(file) else file
-  var found = Findings { document: Document(bytes) }, at = 0
-  while at < bytes.size {
-    at = match scan.markup_at(bytes, at) {
-      :start_tag => found.read_element(bytes, at)
-      :end_tag => found.read_end_tag(bytes, at)
-      :empty_end_tag => at + "</>".size
-      :comment => scan.comment(bytes, at).end
-      :text => found.read_text(bytes, at)
-    }
-  }
-
-  // Notices can only still be waiting for the end of a link that's never closed.
-  found.pictures.place_notices(bytes.size)
+  var reader = Reader { document: Document(bytes) }
+  reader.read_all()
 
   // If the base is on another site, so is every link, and so would be one to the next sheet.
-  base = found.base_path(path)
-  links: List<Link> = if base is some(it) { found.links(path, it, bytes) } else { [] }
-  anchors = found.anchors()
+  base = reader.links.base_path(reader.document, path)
   Page {
+    links: if base is some(it) {
+      reader.links.resolved(reader.document, path, it, reader.pictures)
+    } else {
+      []
+    },
+    anchors: reader.anchors.by_fragment(reader.document),
+    breaks: if base is none { [] } else { reader.breaks.places },
+    lead_ins: reader.anchors.lead_ins,
+    elements: reader.nesting.elements,
+    table_parts: reader.tables.parts,
+    map_uses: reader.maps.uses(),
+    body_start: reader.head.end(),
+    is_utf8: reader.document.encoding.is_utf8,
     bytes,
-    links,
-    anchors,
-    breaks: if base is none { [] } else { found.breaks.places },
-    lead_ins: take found.lead_ins,
-    elements: found.nesting.elements,
-    table_parts: found.tables.parts,
-    map_uses: found.maps.uses(),
-    body_start: found.head.end(),
-    is_utf8: found.document.encoding.is_utf8,
   }
 }
 
-fn Findings.read_text(edit self, bytes: [u8], start: Size) -> Size {
-  end = scan.text_end(bytes, start)
-  @head.read_text(bytes[start..end], end)
+fn Reader.read_all(edit self) {
+  bytes = @document.bytes
+  var at = 0
+  while at < bytes.size {
+    at = match scan.markup_at(bytes, at) {
+      :start_tag => @read_element(tags.start_tag_at(bytes, at) else break)
+      :end_tag => @read_end_tag(tags.end_tag_at(bytes, at) else break)
+      :empty_end_tag => at + "</>".size
+      :comment => scan.comment(bytes, at).end
+      :text => @read_text(Span { start: at, end: scan.text_end(bytes, at) })
+    }
+  }
 
-  var at = start
-  while at + text_break_spacing < end
-      and bytes[at + text_break_spacing..end].find_in(spaces) is some(distance) {
+  // Any notices that are left were waiting for the end of a link that's never closed.
+  @pictures.place_notices(bytes.size)
+}
+
+// Reads a start tag, and any text after it that can't hold tags. Like the other `read` methods that
+// return a place, it returns where the reading goes on.
+fn Reader.read_element(edit self, tag: Tag) -> Size {
+  // These are about the place before the tag, so they come before its element is opened.
+  if tag.element == "a" { @end_unclosed_link(tag.span.start) }
+  @add_break(tag.span.start)
+
+  @open_element(tag)
+  @read_attributes_in_order(tag)
+
+  // A picture may have an anchor itself, so the anchors come first.
+  @anchors.read_tag(tag)
+  is_image = tag.is_image(@document)
+  if is_image or tag.element is "svg" | "object" | "embed" | "video" { @show(tag.span.start) }
+
+  picture_urls = @links.read_tag(@document, tag)
+  match tag.element {
+    "picture" => @pictures.start_picture()
+    "source" => @pictures.add_source(picture_urls)
+    else => if is_image { @pictures.add_image(picture_urls) }
+  }
+
+  // This is about the place after the tag, so it comes last.
+  @place_notices(tag.span.end)
+  if tag.element is "script" | "style" | "title" | "textarea" | "xmp" {
+    @read_raw_text(tag)
+  } else {
+    tag.span.end
+  }
+}
+
+// A link ends the one before it. The notices for that one's pictures go between the two.
+fn Reader.end_unclosed_link(edit self, at: Size) {
+  if not @enclosures.is_innermost("a") { return }
+  @enclosures.end("a")
+  @place_notices(at)
+}
+
+// None of these steps depends on another.
+fn Reader.open_element(edit self, tag: Tag) {
+  element = tag.element
+  @head.read_start_tag(element, tag.span)
+  if not html.is_void(element) {
+    @breaks.start_element(tag.span)
+    if not (tag.is_self_closing and @enclosures.follows_xml(element)) {
+      @nesting.start(element, tag.name_span, tag.span.end)
+    }
+  }
+
+  if tables.kind_of(element) is some(kind) and not @enclosures.is_inert() {
+    @tables.start(kind, tag.span.start)
+  }
+
+  if enclosures.is_kept_whole(element) and not tag.is_self_closing { @enclosures.start(element) }
+  if element == "map" { @maps.start(tag.span, @enclosures.depth()) }
+  if element == "area" { @extend_map(tag.span.end) }
+}
+
+// Reads the attributes that affect each other: a map's name is decoded by the encoding that has
+// been declared so far, and there's no break once a link has begun.
+fn Reader.read_attributes_in_order(edit self, tag: Tag) {
+  for attribute in tag.attributes {
+    match attribute.name {
+      "href" if tag.element == "a" => @enclosures.start("a")
+      "id" | "name" if tag.element == "map" => @maps.add_name(@document.value_of(attribute.value))
+      "usemap" if @document.value_of(attribute.value).cut('#').1 is some(name) => {
+        @maps.add_picture(tag.span.start, name)
+
+        // Its map takes room, so what follows may have to go on the next sheet.
+        @add_break(tag.span.end)
+      }
+      name if tag.declares_encoding(@document, name) => @document.declare_encoding(tag.span)
+      else => {}
+    }
+  }
+}
+
+fn Reader.read_raw_text(edit self, tag: Tag) -> Size {
+  // A drawing follows XML's rules, so `<title/>` is empty there, and a style may have references.
+  is_in_drawing = @enclosures.has("svg")
+  start = tag.span.end
+  if is_in_drawing and tag.is_self_closing { return start }
+
+  text = Span { start, end: scan.raw_text_end(@document.bytes, start, tag.element) }
+  if tag.element is "textarea" | "xmp" { @show_text(text) }
+  if tag.element == "style" {
+    @links.read_css(@document, text, has_references: is_in_drawing)
+  }
+
+  text.end
+}
+
+fn Reader.read_end_tag(edit self, tag: tags.EndTag) -> Size {
+  element = tag.element
+  @head.read_end_tag(element, tag.end)
+  @enclosures.end(element)
+  @nesting.end(element, tag.end)
+  if tables.kind_of(element) is some(kind) and not @enclosures.is_inert() {
+    @tables.end(kind, tag.name_start)
+  }
+
+  if element == "map" { @end_map(tag.end) }
+  if element == "picture" { @pictures.end_picture() }
+
+  // This comes last, since the tag may have ended a link or a `<picture>`.
+  @place_notices(tag.end)
+  tag.end
+}
+
+fn Reader.read_text(edit self, text: Span) -> Size {
+  @head.read_text(@document.bytes_of(text), text.end)
+
+  var at = text.start
+  while at + text_break_spacing < text.end
+      and @document.bytes[at + text_break_spacing..text.end].find_in(spaces) is some(distance) {
     cut = at + text_break_spacing + distance
     @show_text(Span { start: at, end: cut })
     @add_break(cut)
     at = cut
   }
 
-  @show_text(Span { start: at, end })
-  end
+  @show_text(Span { start: at, end: text.end })
+  text.end
 }
 
-fn Findings.show_text(edit self, text: Span) {
-  if not @waiting.is_empty() and not @document.value_of(text).is_blank() { @show(text.start) }
+// ## Rules that join two things that are looked for
+
+// An anchor never marks white space.
+fn Reader.show_text(edit self, text: Span) {
+  if @anchors.are_waiting() and not @document.value_of(text).is_blank() { @show(text.start) }
 }
 
-// Notes a picture or some text, which is what the anchors that are waiting mark.
-fn Findings.show(edit self, at: Size) {
-  if @waiting.is_empty() or @enclosures.is_inert() { return }
-  for start in replace(edit @waiting, []) { @lead_ins.push(Span { start, end: at }) }
+// Nor does it mark what a browser leaves out.
+fn Reader.show(edit self, at: Size) {
+  if not @enclosures.is_inert() { @anchors.mark(at) }
 }
 
-fn Findings.read_end_tag(edit self, bytes: [u8], start: Size) -> Size {
-  var attributes = List<scan.Attribute>()
-  name_start = start + "</".size
-  tag = scan.tag(bytes, name_start, edit attributes) else return bytes.size
-  element = bytes[name_start..tag.name_end].utf8_lossy().lower_ascii()
-  @enclosures.end(element)
-  if element == "map" { @end_map(tag.end) }
-  if element == "picture" { @pictures.end_picture() }
-  @nesting.end(element, tag.end)
-  if tables.kind_of(element) is some(kind) and not @enclosures.is_inert() {
-    @tables.end(kind, name_start)
-  }
-
-  @place_notices(tag.end)
-  @head.read_end_tag(element, tag.end)
-  tag.end
-}
-
-// Reads a start tag, and any text after it that can't hold tags. Returns where that ends.
-fn Findings.read_element(edit self, bytes: [u8], start: Size) -> Size {
-  var attributes = List<scan.Attribute>()
-  tag = scan.tag(bytes, start + 1, edit attributes) else return bytes.size
-  element = bytes[start + 1..tag.name_end].utf8_lossy().lower_ascii()
-  is_refresh = element == "meta" and has_value(bytes, attributes, "refresh")
-  is_style_or_icon = element == "link" and @has_style_or_icon_rel(bytes, attributes)
-  is_image =
-    element == "img" or (element == "input" and @keywords(bytes, attributes, "type") == "image")
-
-  // A link ends the one before it, even if that was never closed.
-  if element == "a" and @enclosures.is_innermost("a") { @enclosures.end("a") }
-  @place_notices(start)
-  @add_break(start)
-  if not html.is_void(element) {
-    @breaks.start_element(Span { start, end: tag.end })
-    if not (tag.is_self_closing and @enclosures.follows_xml(element)) {
-      @nesting.start(element, Span { start: start + 1, end: tag.name_end }, tag.end)
-    }
-  }
-
-  if tables.kind_of(element) is some(kind) and not @enclosures.is_inert() {
-    @tables.start(kind, start)
-  }
-
-  @head.read_start_tag(element, Span { start, end: tag.end })
-  if enclosures.is_kept_whole(element) and not tag.is_self_closing { @enclosures.start(element) }
-  if element == "map" {
-    @maps.start(Span { start, end: tag.end }, @enclosures.depth())
-  }
-
-  if element == "area" { @extend_map(tag.end) }
-  if element == "picture" {
-    @pictures.start_picture()
-    @waiting.push(start)  // Like an anchor, its sources are no use without the image after them.
-  }
-
-  var picture_urls = List<Span>()
-  for attribute in attributes {
-    value = Span { start: attribute.value_start, end: attribute.value_end }
-    match bytes[attribute.name_start..attribute.name_end].utf8_lossy().lower_ascii() {
-      "href" if element == "base" => @base = @base else value
-      "href" if element == "a" => {
-        @urls.push(Written { span: value })
-        @enclosures.start(element)
-      }
-      "src" if is_image => {
-        @urls.push(Written { span: value, loads: true })
-        picture_urls.push(value)
-      }
-      "id" => {
-        @ids.push((value, start))
-        @waiting.push(start)
-        if element == "map" { @maps.add_name(@document.value_of(value)) }
-      }
-      "name" if element == "a" => {
-        @link_names.push((value, start))
-        @waiting.push(start)
-      }
-      "name" if element == "map" => @maps.add_name(@document.value_of(value))
-      "usemap" if @document.value_of(value).cut('#').1 is some(name) => {
-        @maps.add_picture(start, name)
-
-        // Its map takes room, so what follows may have to go on the next sheet.
-        @add_break(tag.end)
-      }
-      "href" if element == "link" => @urls.push(Written { span: value, loads: is_style_or_icon })
-      "href" | "xlink:href" =>
-        @urls.push(Written { span: value, loads: element is "image" | "use" })
-      "action" | "formaction" => @urls.push(Written { span: value })
-      "src" | "poster" | "background" => @urls.push(Written { span: value, loads: true })
-      "data" if element == "object" => @urls.push(Written { span: value, loads: true })
-      "content" if is_refresh => @add_urls(Written { span: value }, embedded.in_refresh)
-      "content" if element == "meta" and has_value(bytes, attributes, "content-type") =>
-        @document.encoding.declare_by_meta(bytes[start..tag.end])
-      "charset" if element == "meta" => @document.encoding.declare_by_meta(bytes[start..tag.end])
-      "srcset" => picture_urls.append(@add_srcset(value, loads: true))
-      "imagesrcset" if element == "link" => _ = @add_srcset(value, loads: false)
-      "style" => @add_urls(Written { span: value, is_css: true }, embedded.in_css)
-      else => {}
-    }
-  }
-
-  if is_image {
-    @pictures.add_image(picture_urls)
-  } else if element == "source" {
-    @pictures.add_source(picture_urls)
-  }
-
-  if is_image or element is "svg" | "object" | "embed" | "video" { @show(start) }
-  @place_notices(tag.end)
-  if element is not ("script" | "style" | "title" | "textarea" | "xmp") { return tag.end }
-
-  // A drawing follows XML's rules, so `<title/>` is empty there, and a style may have references.
-  is_in_drawing = @enclosures.has("svg")
-  if is_in_drawing and tag.is_self_closing { return tag.end }
-  end = scan.raw_text_end(bytes, tag.end, element)
-  if element is "textarea" | "xmp" { @show_text(Span { start: tag.end, end }) }
-  if element == "style" {
-    css = Written {
-      span: Span { start: tag.end, end },
-      has_references: is_in_drawing,
-      is_css: true,
-    }
-
-    @add_urls(css, embedded.in_css)
-  }
-
-  end
-}
-
-fn has_value(bytes: [u8], attributes: [scan.Attribute], value: Str) -> Bool {
-  attributes.any(it => bytes[it.value_start..it.value_end].equals_no_case_ascii(value))
-}
-
-fn Findings.has_style_or_icon_rel(self, bytes: [u8], attributes: [scan.Attribute]) -> Bool {
-  @keywords(bytes, attributes, "rel").words().any(word => word is "stylesheet" | "icon")
-}
-
-// Returns an attribute's value in lower case. As in a browser, only the first with that name
-// counts.
-fn Findings.keywords(self, bytes: [u8], attributes: [scan.Attribute], name: Str) -> Text {
-  found = attributes.first_where(it => bytes[it.name_start..it.name_end].equals_no_case_ascii(name))
-    else return ""
-  @document.value_of(Span { start: found.value_start, end: found.value_end }).lower_ascii()
-}
-
-fn Findings.add_break(edit self, at: Size) {
+fn Reader.add_break(edit self, at: Size) {
   if @enclosures.depth() == 0 { @breaks.offer(at) }
 }
 
 // A notice is a link, so it would end any other that it was put inside.
-fn Findings.place_notices(edit self, at: Size) {
+fn Reader.place_notices(edit self, at: Size) {
   if not @pictures.are_placed() and not @enclosures.has("a") { @pictures.place_notices(at) }
 }
 
-// An image map is never cut.
-fn Findings.extend_map(edit self, end: Size) {
-  start = @maps.extend_to(end) else return
-  @breaks.remove_after(start)
+// An image map is never cut. It may never be closed, so its breaks are removed as it grows.
+fn Reader.extend_map(edit self, end: Size) {
+  if @maps.extend_to(end) is some(start) { @breaks.remove_after(start) }
 }
 
-fn Findings.end_map(edit self, end: Size) {
+// That also ends any link that was left open in the map.
+fn Reader.end_map(edit self, end: Size) {
   @extend_map(end)
   if @maps.end() is some(depth) { @enclosures.end_from(depth) }
-}
-
-// Adds the URLs that `find` finds in this stretch of the page.
-fn Findings.add_urls(edit self, text: Written, find: fn([u8]) -> List<Span>) {
-  @urls.append(@document.urls_in(text, find))
-}
-
-// Returns its URLs.
-fn Findings.add_srcset(edit self, value: Span, loads: Bool) -> List<Span> {
-  spans = @document.urls_in(Written { span: value }, embedded.in_srcset).map(it => it.span)
-  choices = spans.chunks(2).map(pair => Choice { url: pair[0], descriptor: pair[1] })
-  if not choices.is_empty() { @srcsets.push(Srcset { value, choices, loads }) }
-  choices.map(choice => choice.url)
-}
-
-// Returns the path that the page's links start from, or none if that's on another site.
-fn Findings.base_path(self, path: Str) -> Text? {
-  span = @base else return path
-  urls.resolve(path, @document.value_of(span))?.path
-}
-
-fn Findings.links(self, path: Str, base: Str, bytes: [u8]) -> List<Link> {
-  var links = List<Link>()
-
-  // The adjusted links are written from the page itself, so that becomes the base.
-  if @base is some(span) and span.start < span.end {
-    links.push(Link { span, address: Address { path, suffix: "#", fragment: "" } })
-  }
-
-  for url in @urls { links.push(@document.link_at(url, base) else continue) }
-
-  for srcset in @srcsets {
-    addresses = srcset.choices.map(choice => urls.resolve(base, @document.value_of(choice.url)))
-    links.append(srcset.links(bytes, addresses, Address { path }))
-  }
-
-  for element in @pictures.elements {
-    span = Span { start: element.notices_at, end: element.notices_at }
-    addresses = element.urls.filter_map(url => urls.resolve(base, @document.value_of(url)))
-    paths = Frozen.of(addresses.map(address => some(copy address.path)))
-    for number, address in addresses {
-      links.push(Link { span, address, role: :notice(Member { paths, number }) })
-    }
-  }
-
-  links.sort_by(link => link.span.start)
-  links
-}
-
-// `addresses` has one for each choice. What belongs to no one choice gets the page's `own`.
-fn Srcset.links(self, bytes: [u8], addresses: [Address?], own: Address) -> List<Link> {
-  paths = Frozen.of(addresses.map(address => address.map(it => copy it.path)))
-  var links = List<Link>()
-  if bytes[@value.start - 1] is not ('"' | '\'') {
-    span = Span { start: @value.start, end: @choices[0].url.start }
-    links.push(Link { span, address: own, role: :quotes(paths) })
-  }
-
-  for number, choice in @choices {
-    next = @choices.get(number + 1)
-    end = if next is none { @value.end } else { choice.descriptor.end }
-    if addresses[number] is some(address) {
-      links.push(Link { span: choice.url, address, loads: @loads, role: :choice })
-      links.push(Link { span: Span { start: choice.url.end, end }, address, role: :descriptor })
-    }
-
-    if next is some(later) {
-      span = Span { start: end, end: later.url.start }
-      links.push(Link { span, address: own, role: :comma(Member { paths, number }) })
-    }
-  }
-
-  links
-}
-
-// A browser prefers an id to a link's name, and tries a fragment both with and without its escapes.
-// An empty one is always the top of the page.
-fn Findings.anchors(self) -> Map<Text, Size> {
-  var anchors = Map<Text, Size>()
-  for (span, at) in @ids + @link_names {
-    if span.start == span.end { continue }
-    name = @document.value_of(span)
-    _ = anchors.get_or_insert(name, at)
-    _ = anchors.get_or_insert(urls.decode(name), at)
-  }
-
-  anchors
 }
