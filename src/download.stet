@@ -32,7 +32,7 @@ pub type Download {
   }
   // **The listing** has a line for each of those files, after one for each folder that has a name.
   claim @listing
-    == @layout.catalog.folders.keys().flat_map(source => folder_line(@layout.names, source))
+    == @layout.catalog().folders.keys().flat_map(source => folder_line(@layout.names, source))
       + @entries.entry_list().flat_map(it => file_line(it.key, it.value))
   // **A sheet is listed with its own size and hash.**
   claim every _, entry in @entries {
@@ -60,17 +60,17 @@ spec fn is_listed(fitted: Layout, entries: Map<Text, Entry>, item: Item) -> Bool
 }
 
 spec fn is_right(fitted: Layout, entry: Entry) -> Bool {
-  file = fitted.catalog.files.get(entry.item.source) else return false
+  file = fitted.catalog().files.get(entry.item.source) else return false
   max_file = fitted.names.device.max_file
   match (entry.item.role, entry.origin) {
-    (:file, :disk(start)) => not fitted.catalog.pages.has(entry.item.source)
+    (:file, :disk(start)) => not fitted.catalog().pages.has(entry.item.source)
       and start == 0
       and entry.size == file.stat.size
       and entry.hash == file.hash
     (:part(number), :disk(start)) => start == (number - 1) * max_file
       and entry.size == min(file.stat.size - start, max_file)
       and entry.hash == file.hash
-    (:file, :sheet(number)) => fitted.catalog.pages.has(entry.item.source) and number == 1
+    (:file, :sheet(number)) => fitted.catalog().pages.has(entry.item.source) and number == 1
     (:contents, :sheet(number)) => number == 1
     (:sheet(listed), :sheet(number)) => number == listed
     else => false
@@ -88,7 +88,7 @@ spec fn file_line(path: Text, entry: Entry) -> [u8] {
 
 // **Every file is listed,** whole or as the first of its sheets.
 pub proof fn no_file_is_missing(download: Download, source: Text) {
-  require download.layout.catalog.files.has(source)
+  require download.layout.catalog().files.has(source)
   claim any _, entry in download.entries {
     entry.item.source == source and entry.item.role is :file | :contents
   }
@@ -104,8 +104,9 @@ spec fn Entry.has_byte(self, source: Text, offset: Int) -> Bool {
 // **No byte is lost.** Each byte of a file that isn't a page, or of a style sheet that's split, is
 // in one of the listed files.
 pub proof fn no_byte_is_missing(download: Download, source: Text, offset: Int) {
-  require download.layout.catalog.files.get(source) is some(file) and 0 <= offset < file.stat.size
-  require not download.layout.catalog.pages.has(source) or download.layout.is_oversized(source)
+  require download.layout.catalog().files.get(source) is some(file) and 0 <= offset < file.stat.size
+  require not download.layout.catalog().pages.has(source)
+    or download.layout.outline.is_oversized(source)
   claim any _, entry in download.entries { entry.has_byte(source, offset) }
 
   fitted = download.layout
@@ -139,11 +140,11 @@ pub proof fn no_listed_files_clash(download: Download, a: Text, b: Text) {
 // Fits the collection to a reader's device, adding to the names that they already have.
 pub fn plan(take catalog: Frozen<Catalog>, take names: Names) -> Download fails Refusal {
   claim if succeeds { result.layout.names.keeps(names) }
-  claim if succeeds { identical(result.layout.catalog, catalog) }
+  claim if succeeds { identical(result.layout.outline.catalog, catalog) }
 
   fitted = Layout(catalog, names)
   entries = entries_of(fitted)
-  listing = listing_of(fitted.catalog.folders, fitted.names, entries)
+  listing = listing_of(fitted.catalog().folders, fitted.names, entries)
   Download { layout: fitted, entries, listing }
 }
 
@@ -160,7 +161,7 @@ fn entries_of(fitted: Layout) -> Map<Text, Entry> {
   }
 
   var entries = Map<Text, Entry>()
-  for source, _ in fitted.catalog.files {
+  for source, _ in fitted.outline.catalog.files {
     invariant are_listed_rightly(fitted, entries)
     invariant every item: Item {
       if fitted.delivers(item) and not _rest.has(item.source) { is_listed(fitted, entries, item) }
@@ -198,9 +199,9 @@ fn entry_for(fitted: Layout, item: Item) -> Entry {
   claim if result.origin is :sheet(number) { result.describes(fitted.render(item.source, number)) }
 
   source = item.source
-  file = fitted.catalog.files[source]
+  file = fitted.catalog().files[source]
   match item.role {
-    :file if fitted.catalog.pages.has(source) => sheet_entry(fitted, item, 1)
+    :file if fitted.catalog().pages.has(source) => sheet_entry(fitted, item, 1)
     :file => Entry { item, origin: :disk(0), size: file.stat.size, hash: file.hash }
     :part(number) => {
       range = parts.range(file.stat.size, fitted.names.device.max_file, number)
@@ -240,10 +241,10 @@ fn listing_of(folders: Set<Text>, names: Names, entries: Map<Text, Entry>) -> Te
 pub fn Download.listing_with(self, folders: Set<Text>, files: Set<Text>) -> Text {
   claim result == @lines_for(folders, files)
 
-  listed_folders = @layout.catalog.folders.filter(source => folders.has(source))
+  listed_folders = @layout.catalog().folders.filter(source => folders.has(source))
   listed_files = @entries.filter((_, entry) => files.has(entry.item.source))
   prove listed_folders.keys()
-    == @layout.catalog.folders.keys().filter(source => folders.has(source))
+    == @layout.catalog().folders.keys().filter(source => folders.has(source))
   prove listed_files.entry_list()
     == @entries.entry_list().filter(it => files.has(it.value.item.source))
   listing_of(listed_folders, @layout.names, listed_files)
@@ -251,7 +252,8 @@ pub fn Download.listing_with(self, folders: Set<Text>, files: Set<Text>) -> Text
 
 // The listing's lines for just these folders and files of the collection, in the listing's order.
 pub spec fn Download.lines_for(self, folders: Set<Text>, files: Set<Text>) -> [u8] {
-  @layout.catalog.folders.keys()
+  @layout.catalog().folders
+      .keys()
       .filter(source => folders.has(source))
       .flat_map(source => folder_line(@layout.names, source))
     + @entries.entry_list()
@@ -270,7 +272,7 @@ pub fn Download.contents(edit self, root: Path, entry: Entry, offset: Int, size:
     any collection.read(folder, source, file, at, count) returned bytes {
       folder == root
         and source == entry.item.source
-        and @layout.catalog.files.get(source) == file
+        and @layout.catalog().files.get(source) == file
         and at == start + offset
         and count == size
         and bytes == result
@@ -285,7 +287,7 @@ pub fn Download.contents(edit self, root: Path, entry: Entry, offset: Int, size:
     :disk(start) => collection.read(
       root,
       entry.item.source,
-      @layout.catalog.files[entry.item.source],
+      @layout.catalog().files[entry.item.source],
       start + offset,
       size,
     )

@@ -3,9 +3,10 @@ part proofs/layout
 
 import ./collection { Catalog, Target }
 import ./contents
-import ./device { Device }
+import ./device
 import ./names { Item, Names, Role }
 import ./naming
+import ./outline { Outline }
 import ./pages { Link, Page }
 import ./parts
 import ./pictures
@@ -16,67 +17,33 @@ import ./tree
 import ./urls { Address }
 
 pub type Layout {
-  pub readonly catalog: Frozen<Catalog>,
+  pub readonly outline: Outline,
   pub readonly names: Names,
-  oversized: Oversized,
   paged: Map<Text, Paged> = Map(),  // each file that isn't delivered just as it is
-  first_names: ProofOnly<Names>,    // those that there were before any file was cut or split
 }
-  claim is_rightly_oversized(@catalog.value, @names.device, @oversized)
-  claim every source, paged in @paged {
-    paged.suits(@catalog.value, @oversized, @names.device, source)
-  }
-  claim every source, paged in @paged {
-    paged.has_room(@catalog.value, @oversized, @first_names, source)
-  }
-  claim @names.keeps(@first_names)
-    and adds_only_pieces(@catalog.value, @oversized, @first_names, @names)
+  claim @outline.still_holds(@names)
+  claim every source, paged in @paged { paged.suits(@outline, source) }
+  claim every source, paged in @paged { paged.has_room(@outline, source) }
 
-// The files that are split into parts, and whose links lead to a contents page with a name of its
-// own.
-type Oversized = Set<Text>
-
-// A file that isn't a page is oversized just if it's over the limit. Of the pages, only a style
-// sheet can be.
-spec fn is_rightly_oversized(catalog: Catalog, device: Device, oversized: Oversized) -> Bool {
-  (every source in oversized { catalog.files.has(source) or catalog.pages.has(source) })
-    and every source, file in catalog.files {
-      if catalog.pages.has(source) {
-        not oversized.has(source) or formats.is_style_sheet(source)
-      } else {
-        oversized.has(source) == (file.stat.size > device.max_file)
-      }
-    }
-}
-
-// Whether this is a page that keeps its name, and whose links are adjusted.
-fn is_adjusted(catalog: Catalog, oversized: Oversized, source: Str) -> Bool {
-  catalog.pages.has(source) and not oversized.has(source)
-}
+pub fn Layout.catalog(self) -> read Catalog { @outline.catalog.value }
 
 // The sheets are the file's own, or if it has parts, those of its contents page.
 data Paged { sheets: Sheets, part_count: Size = 0, cut_for: ProofOnly<WidestSheets> }
 
 // A file that has sheets is either split into all of its parts, or is a page that has its own.
-spec fn Paged.suits(
-  self,
-  catalog: Catalog,
-  oversized: Oversized,
-  device: Device,
-  source: Str,
-) -> Bool {
-  file = catalog.files.get(source) else return false
+spec fn Paged.suits(self, outline: Outline, source: Str) -> Bool {
+  file = outline.catalog.files.get(source) else return false
   if @part_count == 0
-      and not oversized.has(source)
-      and catalog.pages.get(source) is some(page)
+      and not outline.is_oversized(source)
+      and outline.catalog.pages.get(source) is some(page)
       and identical(@sheets.page, page) {
     return true
   }
 
-  (is_adjusted(catalog, oversized, source)
+  (outline.is_adjusted(source)
       or (@sheets.page.links.is_empty() and @sheets.page.anchors.is_empty()))
     and file.stat.size >= 0
-    and @part_count == parts.count(file.stat.size, device.max_file)
+    and @part_count == parts.count(file.stat.size, outline.first_names.device.max_file)
 }
 
 // One sheet of a file, and its path on the device.
@@ -89,18 +56,18 @@ type WidestSheets = Map<Text, Text>
 pub fn Layout.new(take catalog: Frozen<Catalog>, take names: Names) -> Layout fails Refusal {
   claim if succeeds { result.names.keeps(old names) }
   claim if succeeds {
-    identical(result.catalog, catalog) and result.is_complete() and result.is_settled()
+    identical(result.outline.catalog, catalog) and result.is_complete() and result.is_settled()
   }
 
-  var oversized = large_files(catalog.value, names.device)
+  var oversized = outline.large_files(catalog.value, names.device)
 
   // Whether a style sheet fits depends on the names that it leads to. Splitting it changes the
   // links to it, and so may make another too large.
   loop {
     invariant names.keeps(old names)
-      and is_rightly_oversized(catalog.value, names.device, oversized)
+      and outline.is_rightly_oversized(catalog.value, names.device, oversized)
 
-    var layout = Layout.with_fronts(catalog, names, oversized)
+    var layout = Layout { outline: Outline(catalog, oversized, edit names), names }
     if layout.unfit_styles().is_empty() {
       layout.split_files()
       if layout.fit_pages() { return layout }
@@ -111,56 +78,16 @@ pub fn Layout.new(take catalog: Frozen<Catalog>, take names: Names) -> Layout fa
   }
 }
 
-fn large_files(catalog: Catalog, device: Device) -> Oversized {
-  claim is_rightly_oversized(catalog, device, result)
-
-  var large = Oversized()
-  for source, file in catalog.files {
-    invariant every it: Text {
-      large.has(it)
-        == (not _rest.has(it)
-          and not catalog.pages.has(it)
-          and catalog.files.get(it) is some(seen)
-          and seen.stat.size > device.max_file)
-    }
-
-    if file.stat.size > device.max_file and not catalog.pages.has(source) { large.add(source) }
-  }
-
-  large
-}
-
-// Names each folder, and whatever a link to each file will open.
-fn Layout.with_fronts(
-  take catalog: Frozen<Catalog>,
-  take names: Names,
-  take oversized: Oversized,
-) -> Layout fails Refusal {
-  proved require is_rightly_oversized(catalog.value, names.device, oversized)
-  claim if succeeds {
-    result.names.keeps(old names)
-      and identical(result.catalog, catalog)
-      and identical(result.oversized, oversized)
-      and result.paged.is_empty()
-  }
-
-  var items = List<Item>()
-  for source in catalog.folders { items.push(Item { source, role: :folder }) }
-  for source, _ in catalog.files { items.push(front_item(oversized, source)) }
-  naming.name_all(edit names, items)
-  Layout { catalog, oversized, first_names: proof_only(names), names }
-}
-
 // Returns the style sheets that are too large once they're adjusted, and haven't been split.
 fn Layout.unfit_styles(self) -> List<Text> {
   claim every source in result {
-    @catalog.pages.has(source) and formats.is_style_sheet(source)
+    @catalog().pages.has(source) and formats.is_style_sheet(source)
   }
 
-  widest = widest_sheets(@catalog.value, @oversized, @names)
+  widest = widest_sheets(@outline, @names)
   var unfit = List<Text>()
-  for source, page in @catalog.pages {
-    if not formats.is_style_sheet(source) or @is_oversized(source) { continue }
+  for source, page in @catalog().pages {
+    if not formats.is_style_sheet(source) or @outline.is_oversized(source) { continue }
     here = @sheet_path(source, 1)
     if page.size_of(page.whole(), link => @widest_url(link, here, widest))
         > @names.device.max_file {
@@ -173,45 +100,41 @@ fn Layout.unfit_styles(self) -> List<Text> {
 
 // Whether each file that can't be delivered just as it is has been given sheets.
 pub spec fn Layout.is_complete(self) -> Bool {
-  every source, _ in @catalog.files {
-    @paged.has(source) == (@is_oversized(source) or @catalog.pages.has(source))
+  every source, _ in @catalog().files {
+    @paged.has(source) == (@outline.is_oversized(source) or @catalog().pages.has(source))
   }
 }
 
 // Whether each page was cut with room for links to the widest sheets that there now are.
 pub spec fn Layout.is_settled(self) -> Bool {
-  every source, _ in @catalog.pages {
-    @is_oversized(source)
-      or (@paged.get(source) is some(paged)
-        and are_widest(@catalog.value, @oversized, @names, paged.cut_for))
+  every source, _ in @catalog().pages {
+    @outline.is_oversized(source)
+      or (@paged.get(source) is some(paged) and are_widest(@outline, @names, paged.cut_for))
   }
 }
-
-pub fn Layout.is_oversized(self, source: Str) -> Bool { @oversized.has(source) }
-
-fn Layout.is_adjusted(self, source: Str) -> Bool { is_adjusted(@catalog.value, @oversized, source) }
 
 fn Layout.split_files(edit self) fails Refusal {
   claim @names.keeps(old @names)
   claim if succeeds {
     every source: Text {
       @paged.has(source)
-        == ((old @paged).has(source) or (@catalog.files.has(source) and @is_oversized(source)))
+        == ((old @paged).has(source)
+          or (@catalog().files.has(source) and @outline.is_oversized(source)))
     }
   }
 
-  catalog = copy @catalog
+  catalog = copy @outline.catalog
   for source, _ in catalog.files {
-    if @is_oversized(source) { @split(source, [], WidestSheets()) }
+    if @outline.is_oversized(source) { @split(source, [], WidestSheets()) }
   }
 }
 
 fn Layout.split(edit self, source: Str, links: [Address], widest: WidestSheets) fails Refusal {
-  proved require @is_adjusted(source) or links.is_empty()
+  proved require @outline.is_adjusted(source) or links.is_empty()
   claim @names.keeps(old @names)
   claim if succeeds { @has_recut(old self, source, widest) }
 
-  part_count = parts.count(@catalog.files[source].stat.size, @names.device.max_file)
+  part_count = parts.count(@catalog().files[source].stat.size, @names.device.max_file)
   if part_count > naming.max_names { fail Refusal.too_many }
   items = part_items(source, part_count)
   naming.name_all(edit @names, items)
@@ -230,48 +153,51 @@ fn Layout.fit_pages(edit self) -> Bool fails Refusal {
   claim @names.keeps(old @names)
   claim if succeeds and result {
     every source: Text {
-      @paged.has(source) == ((old @paged).has(source) or @is_adjusted(source))
+      @paged.has(source) == ((old @paged).has(source) or @outline.is_adjusted(source))
     }
   }
 
   claim if succeeds and result { @is_settled() }
 
-  catalog = copy @catalog
+  catalog = copy @outline.catalog
   loop {
-    invariant every it: Text { @is_adjusted(it) or @paged.has(it) == (old @paged).has(it) }
+    invariant every it: Text {
+      @outline.is_adjusted(it) or @paged.has(it) == (old @paged).has(it)
+    }
 
-    widest = widest_sheets(catalog.value, @oversized, @names)
+    widest = widest_sheets(@outline, @names)
     for source, page in catalog.pages {
-      invariant every it: Text { @is_adjusted(it) or @paged.has(it) == (old @paged).has(it) }
+      invariant every it: Text {
+        @outline.is_adjusted(it) or @paged.has(it) == (old @paged).has(it)
+      }
+
       invariant every done, _ in catalog.pages {
         _rest.has(done)
-          or @is_oversized(done)
+          or @outline.is_oversized(done)
           or (@paged.get(done) is some(paged) and identical(paged.cut_for, widest))
       }
 
-      if not @is_oversized(source) { @fit_page(source, page, widest) }
+      if not @outline.is_oversized(source) { @fit_page(source, page, widest) }
     }
 
-    if widest_sheets(catalog.value, @oversized, @names) == widest { return true }
+    if widest_sheets(@outline, @names) == widest { return true }
     if not @unfit_styles().is_empty() { return false }
   }
 }
 
-fn widest_sheets(catalog: Catalog, oversized: Oversized, names: Names) -> WidestSheets {
-  claim are_widest(catalog, oversized, names, result)
+fn widest_sheets(outline: Outline, names: Names) -> WidestSheets {
+  claim are_widest(outline, names, result)
 
   proof paths_are_plain(names)
   var widest = WidestSheets()
   for item, path in names.paths {
-    invariant every source, wide in widest {
-      is_as_wide_as_front(catalog, oversized, names, source, wide)
-    }
+    invariant every source, wide in widest { is_as_wide_as_front(outline, names, source, wide) }
 
     invariant every done, its_path in names.paths {
-      _rest.has(done) or is_covered(catalog, oversized, widest, done, its_path)
+      _rest.has(done) or is_covered(outline, widest, done, its_path)
     }
 
-    if item.role is not :sheet(_) or not is_adjusted(catalog, oversized, item.source) { continue }
+    if item.role is not :sheet(_) or not outline.is_adjusted(item.source) { continue }
     edit so_far =
       widest.get_or_insert(item.source, names.path_of(Item { source: item.source, role: :file }))
     if name_width(path) > name_width(so_far) { so_far = path }
@@ -287,8 +213,9 @@ fn name_width(path: Str) -> Int {
 }
 
 fn Layout.fit_page(edit self, source: Str, page: Frozen<Page>, widest: WidestSheets) fails Refusal {
-  require @catalog.files.has(source)
-  proved require identical(@catalog.pages.get(source), some(page)) and not @is_oversized(source)
+  require @catalog().files.has(source)
+  proved require identical(@catalog().pages.get(source), some(page))
+    and not @outline.is_oversized(source)
   claim @names.keeps(old @names)
   claim if succeeds { @has_recut(old self, source, widest) }
 
@@ -298,22 +225,14 @@ fn Layout.fit_page(edit self, source: Str, page: Frozen<Page>, widest: WidestShe
 
   // It can't be cut between its tags, so it's split like any other file.
   working =
-    page.links.filter(link => link.is_url() and @catalog.target_of(link.address.path) is not none)
+    page.links.filter(link => link.is_url() and @catalog().target_of(link.address.path) is not none)
   @split(source, working.map(link => link.address), widest)
 }
 
 fn Layout.cut(self, source: Str, take page: Frozen<Page>, widest: WidestSheets) -> Sheets? {
-  proved require @catalog.files.has(source)
+  proved require @catalog().files.has(source)
   claim if result is some(cut) {
-    identical(cut.page, page)
-      and leaves_room(
-        cut,
-        @catalog.value,
-        @oversized,
-        @first_names,
-        widest,
-        front_path(@oversized, @first_names, source),
-      )
+    identical(cut.page, page) and leaves_room(cut, @outline, widest, @outline.front_path(source))
   }
 
   here = @sheet_path(source, 1)
@@ -323,14 +242,14 @@ fn Layout.cut(self, source: Str, take page: Frozen<Page>, widest: WidestSheets) 
     cut,
     @names.device.max_file,
     link => link.growth(@widest_url(link, here, widest)),
-    link => widest_growth(@catalog.value, @oversized, @first_names, widest, here, link),
+    link => widest_growth(@outline, widest, here, link),
   )
   cut
 }
 
 fn Layout.add(edit self, source: Str, take paged: Paged) fails Refusal {
-  proved require paged.suits(@catalog.value, @oversized, @names.device, source)
-  proved require paged.has_room(@catalog.value, @oversized, @first_names, source)
+  proved require paged.suits(@outline, source)
+  proved require paged.has_room(@outline, source)
   claim @names.keeps(old @names)
   claim if succeeds { @has_recut(old self, source, paged.cut_for) }
 
@@ -344,11 +263,7 @@ fn Layout.add(edit self, source: Str, take paged: Paged) fails Refusal {
 // For a file that's delivered just as it is, sheet 1 is the file itself.
 fn Layout.sheet_item(self, source: Str, number: Int) -> Item {
   if number > 1 { return Item { source, role: :sheet(number) } }
-  front_item(@oversized, source)
-}
-
-fn front_item(oversized: Oversized, source: Str) -> Item {
-  Item { source, role: if oversized.has(source) { :contents } else { :file } }
+  @outline.front_item(source)
 }
 
 fn part_items(source: Str, count: Int) -> List<Item> {
@@ -375,10 +290,10 @@ pub spec fn Layout.part_count(self, source: Str) -> Int { @paged.get(source)?.pa
 
 // Whether this item is a file of the download. A name may also be left from an earlier one.
 pub spec fn Layout.delivers(self, item: Item) -> Bool {
-  @catalog.files.has(item.source) and match item.role {
+  @catalog().files.has(item.source) and match item.role {
     :folder => false
-    :file => not @is_oversized(item.source)
-    :contents => @is_oversized(item.source)
+    :file => not @outline.is_oversized(item.source)
+    :contents => @outline.is_oversized(item.source)
     :sheet(number) => 2 <= number <= @sheet_count(item.source)
     :part(number) => 1 <= number <= @part_count(item.source)
   }
@@ -387,7 +302,7 @@ pub spec fn Layout.delivers(self, item: Item) -> Bool {
 // Returns the files on the device that one file of the collection becomes.
 pub fn Layout.items_for(self, source: Str) -> List<Item> {
   claim every item in result { item.source == source and item.role is not :folder }
-  claim if @is_complete() and @catalog.files.has(source) {
+  claim if @is_complete() and @catalog().files.has(source) {
     every role: Role {
       result.has(Item { source, role }) == @delivers(Item { source, role })
     }
@@ -454,31 +369,31 @@ fn Layout.url_for(self, link: Link, here: Sheet) -> Text? {
   // **A link that worked leads to the same content.** Any other is left alone. A `srcset` never
   // offers a contents page in place of a picture.
   claim if @has_sheet(here) and link.role is :url | :choice {
-    match @catalog.target_of(link.address.path) {
+    match @catalog().target_of(link.address.path) {
       none => result is none
-      some(:file(source)) if link.role is :choice and @is_oversized(source) => result == ""
+      some(:file(source)) if link.role is :choice and @outline.is_oversized(source) => result == ""
       some(target) => result is some(url)
         and url.ends_with(link.address.suffix)
         and urls.opens(here.path, url) == @destination(target, link.address.fragment, here)
     }
   }
 
-  claim if @has_sheet(here) and @is_settled() and @is_adjusted(here.source) {
+  claim if @has_sheet(here) and @is_settled() and @outline.is_adjusted(here.source) {
     @has_room_for(result, here.source, link)
   }
 
-  proof homes_are_kept(@catalog.value, @oversized, @first_names, @names)
+  proof homes_are_kept(@outline, @names)
   proof paths_are_plain(@names)
-  prove if @has_sheet(here) and @catalog.files.has(here.source) {
-    tree.parent(here.path) == tree.parent(front_path(@oversized, @first_names, here.source))
+  prove if @has_sheet(here) and @catalog().files.has(here.source) {
+    tree.parent(here.path) == tree.parent(@outline.front_path(here.source))
   }
 
-  if not is_kept_url(@catalog.value, @oversized, link) { return @stand_in(link, here.path) }
-  target = try @catalog.target_of(link.address.path)
+  if not is_kept_url(@outline, link) { return @stand_in(link, here.path) }
+  target = try @catalog().target_of(link.address.path)
   proof folders_are_plain(@names, target)
   if target is :file(source) and link.address.fragment is some(anchor) {
     if @paged.get(source)?.sheets.number_with(anchor) is some(number) {
-      prove @is_adjusted(source)
+      prove @outline.is_adjusted(source)
       proof anchor_has_room(self, here, link, source, number)
       return urls.link(here.path, @sheet_path(source, number), link.address.suffix)
     }
@@ -523,11 +438,11 @@ spec fn folder_path(names: Names, source: Str) -> [u8] {
 
 // Returns a URL that's as long as any that `url_for` may give, whichever sheets the link joins.
 fn Layout.widest_url(self, link: Link, here: Str, widest: WidestSheets) -> Text? {
-  claim result?.size == widest_size(@catalog.value, @oversized, @first_names, widest, here, link)
+  claim result?.size == widest_size(@outline, widest, here, link)
 
-  proof homes_are_kept(@catalog.value, @oversized, @first_names, @names)
-  if not is_kept_url(@catalog.value, @oversized, link) { return @stand_in(link, here) }
-  target = try @catalog.target_of(link.address.path)
+  proof homes_are_kept(@outline, @names)
+  if not is_kept_url(@outline, link) { return @stand_in(link, here) }
+  target = try @catalog().target_of(link.address.path)
   if target is :file(source)
       and link.address.fragment is not none
       and widest.get(source) is some(path) {
@@ -538,17 +453,16 @@ fn Layout.widest_url(self, link: Link, here: Str, widest: WidestSheets) -> Text?
 }
 
 // Whether this link is a URL on the device. A split picture is taken out of a `srcset`.
-fn is_kept_url(catalog: Catalog, oversized: Oversized, link: Link) -> Bool {
+fn is_kept_url(outline: Outline, link: Link) -> Bool {
   link.role is :url
-    or (link.role is :choice and pictures.split_file(catalog, oversized, link.address.path) is none)
+    or (link.role is :choice and pictures.split_file(outline, link.address.path) is none)
 }
 
 // Returns what to write for any other link, if a split picture changes it.
 fn Layout.stand_in(self, link: Link, here: Str) -> Text? {
-  claim result?.size == stand_in_size(@catalog.value, @oversized, @first_names, here, link)
+  claim result?.size == stand_in_size(@outline, here, link)
 
-  source = pictures.noticed_file(@catalog.value, @oversized, link)
-    else return pictures.trimmed(@catalog.value, @oversized, link)
+  source = pictures.noticed_file(@outline, link) else return pictures.trimmed(@outline, link)
   contents.notice(urls.link(here, @sheet_path(source, 1), ""))
 }
 

@@ -38,17 +38,17 @@ pub fn choose(opened: Download, options: Options) -> Pick fails Refusal {
   }
 
   // **Each page has all that it needs,** and nothing is listed without the folder that it's in.
-  claim if succeeds { has_all_needs(opened.layout.catalog.value, result.files) }
+  claim if succeeds { has_all_needs(opened.layout.catalog(), result.files) }
   claim if succeeds { has_all_folders(opened, result.folders, result.files) }
 
   // **The next file is one of the download's,** and isn't skipped.
-  claim if succeeds and result.next is some(source) { opened.layout.catalog.files.has(source) }
+  claim if succeeds and result.next is some(source) { opened.layout.catalog().files.has(source) }
   claim if succeeds and result.next is some(source) {
-    opened.layout.catalog.files.position(source) is some(number)
-      and not turns.is_skipped(opened.layout.catalog.value, options.wants, number)
+    opened.layout.catalog().files.position(source) is some(number)
+      and not turns.is_skipped(opened.layout.catalog(), options.wants, number)
   }
 
-  catalog = opened.layout.catalog.value
+  catalog = opened.layout.catalog()
   units = units_of(opened, options.block)
   Outcome { load, passed, next } =
     loads.fill(units, turns.in_order(catalog, units, options.wants), options.room)
@@ -91,7 +91,7 @@ fn taken_by(load: Load, catalog: Catalog) -> (Set<Text>, Set<Text>) {
 fn units_of(opened: Download, block: Block?) -> List<Unit> {
   claim stand_for(result, opened, block)
 
-  catalog = opened.layout.catalog.value
+  catalog = opened.layout.catalog()
   folders = folder_numbers(opened)
   sizes = file_sizes(opened, block)
   List.filled_by(catalog.files.size + catalog.folders.size, number => if number < sizes.size {
@@ -108,23 +108,23 @@ fn folder_numbers(opened: Download) -> FolderNumbers {
   claim are_right(result, opened)
 
   var numbers = FolderNumbers()
-  for source in opened.layout.catalog.folders {
+  for source in opened.layout.catalog().folders {
     invariant are_right(numbers, opened)
 
     path = opened.layout.names.paths.get(Item { source, role: :folder }) else continue
-    numbers[path] = folder_number(opened.layout.catalog.value, source)
+    numbers[path] = folder_number(opened.layout.catalog(), source)
   }
 
   numbers
 }
 
 fn file_sizes(opened: Download, block: Block?) -> List<Int> {
-  claim result.size == opened.layout.catalog.files.size
+  claim result.size == opened.layout.catalog().files.size
   claim every number, size in result {
-    size == room_of(opened.entries.entry_list(), opened.layout.catalog.value, block, number)
+    size == room_of(opened.entries.entry_list(), opened.layout.catalog(), block, number)
   }
 
-  catalog = opened.layout.catalog.value
+  catalog = opened.layout.catalog()
   var sizes = List.filled(catalog.files.size, 0)
   for i in 0..opened.entries.size {
     invariant sizes.size == catalog.files.size
@@ -151,10 +151,7 @@ fn file_unit(opened: Download, source: Str, size: Int, folders: FolderNumbers) -
   claim result.size == size and is_file_unit(result, opened, source)
 
   front = opened.layout.names.front_of(source) else panic("each file has a name")
-  Unit {
-    size,
-    needs: loaded_by(opened.layout.catalog.value, source) + folder_above(front, folders),
-  }
+  Unit { size, needs: loaded_by(opened.layout.catalog(), source) + folder_above(front, folders) }
 }
 
 // A folder that's merged into the one above has no path, and nothing is in it.
@@ -197,7 +194,8 @@ spec fn folder_path(opened: Download, source: Str) -> Text? {
 }
 
 spec fn room_for(opened: Download, folders: Set<Text>, files: Set<Text>, block: Block?) -> Int {
-  opened.layout.catalog.folders.keys()
+  opened.layout.catalog().folders
+      .keys()
       .filter(source => folders.has(source))
       .sum(source => folder_room(opened, source, block))
     + opened.entries.entry_list()
@@ -241,6 +239,6 @@ spec fn has_all_folders(opened: Download, folders: Set<Text>, files: Set<Text>) 
 
 spec fn has_folder_of(opened: Download, folders: Set<Text>, path: Str) -> Bool {
   tree.parent(path).is_empty() or any source in folders {
-    opened.layout.catalog.folders.has(source) and folder_path(opened, source) == tree.parent(path)
+    opened.layout.catalog().folders.has(source) and folder_path(opened, source) == tree.parent(path)
   }
 }

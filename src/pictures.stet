@@ -1,6 +1,6 @@
 // A split picture can't be shown. So it's taken out of any `srcset`, and the element that names it
 // is followed by a notice, which is a link to its parts.
-import ./collection { Catalog }
+import ./outline { Outline }
 import ./pages { Link, Span }
 
 // ## Finding where the notices go
@@ -57,45 +57,46 @@ pub fn Pictures.place_notices(edit self, at: Size) {
 // One of the pictures that a `srcset` or an element names. A path is none if it's on another site.
 pub data Member { paths: Frozen<List<Text?>>, number: Size }
 
-// Returns the file that this path leads to, if it's one of those that are `split`.
-pub fn split_file(catalog: Catalog, split: Set<Text>, path: Str?) -> Str? {
-  some(:file(source)) = catalog.target_of(try path) else return none
-  if split.has(source) { source } else { none }
+// Returns the file that this path leads to, if it's oversized.
+pub fn split_file(outline: Outline, path: Str?) -> Str? {
+  some(:file(source)) = outline.catalog.target_of(try path) else return none
+  if outline.is_oversized(source) { source } else { none }
 }
 
 // Returns what's left of this piece of a `srcset`, or none if it stays.
-pub fn trimmed(catalog: Catalog, split: Set<Text>, link: Link) -> Str? {
+pub fn trimmed(outline: Outline, link: Link) -> Str? {
   match link.role {
-    :choice | :descriptor if split_file(catalog, split, link.address.path) is not none => ""
+    :choice | :descriptor if split_file(outline, link.address.path) is not none => ""
 
     // It stays if it's after one choice that stays, and before another.
     :comma(Member { paths, number })
-      if are_split(catalog, split, paths.value[number..number + 1])
-        or are_split(catalog, split, paths.value[number + 1..]) => ""
-    :quotes(paths) if are_split(catalog, split, paths.value) => "\"\""
+      if are_split(outline, paths.value[number..number + 1])
+        or are_split(outline, paths.value[number + 1..]) => ""
+    :quotes(paths) if are_split(outline, paths.value) => "\"\""
     else => none
   }
 }
 
-fn are_split(catalog: Catalog, split: Set<Text>, paths: [Text?]) -> Bool {
-  paths.all(path => split_file(catalog, split, path) is not none)
+fn are_split(outline: Outline, paths: [Text?]) -> Bool {
+  paths.all(path => split_file(outline, path) is not none)
 }
 
 // Returns the split file that a notice is for, unless its element has named that file already.
-pub fn noticed_file(catalog: Catalog, split: Set<Text>, link: Link) -> Str? {
+pub fn noticed_file(outline: Outline, link: Link) -> Str? {
   // **A split picture gets its link,** here or by an earlier URL, and nothing else gets one.
   claim if link.role is :notice(member) {
-    match catalog.target_of(link.address.path) {
-      some(:file(file)) if split.has(file) => result == file or any i in 0..member.number {
-        member.paths.value.get(i) is some(some(path)) and catalog.target_of(path) == :file(file)
-      }
+    match outline.catalog.target_of(link.address.path) {
+      some(:file(file)) if outline.is_oversized(file) => result == file
+        or any i in 0..member.number {
+          member.paths.value.get(i) is some(some(path))
+            and outline.catalog.target_of(path) == :file(file)
+        }
       else => result is none
     }
   }
 
   :notice(Member { paths, number }) = link.role else return none
-  source = try split_file(catalog, split, link.address.path)
-  earlier =
-    paths.value[..number].find_last_where(path => split_file(catalog, split, path) == source)
+  source = try split_file(outline, link.address.path)
+  earlier = paths.value[..number].find_last_where(path => split_file(outline, path) == source)
   if earlier is none { source } else { none }
 }

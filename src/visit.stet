@@ -51,7 +51,7 @@ fn plan_and_save(reader: readers.Reader, catalog: Frozen<Catalog>) -> Download {
   // No download is returned unless the save has succeeded.
   claim if succeeds { readers.save_names returned _ }
 
-  claim if succeeds { identical(result.layout.catalog, catalog) }
+  claim if succeeds { identical(result.layout.outline.catalog, catalog) }
 
   // **A download has the names that were read back,** and each of its others has been saved.
   claim if succeeds {

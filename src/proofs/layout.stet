@@ -19,17 +19,6 @@ proof fn folders_are_plain(names: Names, target: Target) {
 
 // ## Sizes
 
-// Whether only sheets and parts were named in between, so that a link's target hasn't moved.
-spec fn adds_only_pieces(
-  catalog: Catalog,
-  oversized: Oversized,
-  first: Names,
-  later: Names,
-) -> Bool {
-  (every source, _ in catalog.files { first.paths.has(front_item(oversized, source)) })
-    and every item, _ in later.paths { item.role is not :folder or first.paths.has(item) }
-}
-
 // Whether just this file was given sheets, and those with room for `widest`.
 spec fn Layout.has_recut(self, earlier: Layout, source: Str, widest: WidestSheets) -> Bool {
   @paged.get(source) is some(paged) and identical(paged.cut_for, widest) and every other: Text {
@@ -37,64 +26,31 @@ spec fn Layout.has_recut(self, earlier: Layout, source: Str, widest: WidestSheet
   }
 }
 
-spec fn Paged.has_room(
-  self,
-  catalog: Catalog,
-  oversized: Oversized,
-  names: Names,
-  source: Str,
-) -> Bool {
-  leaves_room(@sheets, catalog, oversized, names, @cut_for, front_path(oversized, names, source))
+spec fn Paged.has_room(self, outline: Outline, source: Str) -> Bool {
+  leaves_room(@sheets, outline, @cut_for, outline.front_path(source))
 }
 
-spec fn leaves_room(
-  cut: Sheets,
-  catalog: Catalog,
-  oversized: Oversized,
-  names: Names,
-  widest: WidestSheets,
-  here: Str,
-) -> Bool {
-  cut.fit(
-    names.device.max_file,
-    link => widest_growth(catalog, oversized, names, widest, here, link),
-  )
+spec fn leaves_room(cut: Sheets, outline: Outline, widest: WidestSheets, here: Str) -> Bool {
+  cut.fit(outline.first_names.device.max_file, link => widest_growth(outline, widest, here, link))
 }
 
 // Whether `widest` has a name for each page that was ever cut, as wide as any of its sheets' names.
-spec fn are_widest(
-  catalog: Catalog,
-  oversized: Oversized,
-  names: Names,
-  widest: WidestSheets,
-) -> Bool {
-  (every source, wide in widest { is_as_wide_as_front(catalog, oversized, names, source, wide) })
-    and every item, path in names.paths { is_covered(catalog, oversized, widest, item, path) }
+spec fn are_widest(outline: Outline, names: Names, widest: WidestSheets) -> Bool {
+  (every source, wide in widest { is_as_wide_as_front(outline, names, source, wide) })
+    and every item, path in names.paths { is_covered(outline, widest, item, path) }
 }
 
-spec fn is_as_wide_as_front(
-  catalog: Catalog,
-  oversized: Oversized,
-  names: Names,
-  source: Str,
-  wide: Str,
-) -> Bool {
-  is_adjusted(catalog, oversized, source)
+spec fn is_as_wide_as_front(outline: Outline, names: Names, source: Str, wide: Str) -> Bool {
+  outline.is_adjusted(source)
     and urls.is_file_path(wide)
     and names.paths.get(Item { source, role: :file }) is some(front)
     and tree.parent(front) == tree.parent(wide)
     and urls.name_width(front) <= urls.name_width(wide)
 }
 
-spec fn is_covered(
-  catalog: Catalog,
-  oversized: Oversized,
-  widest: WidestSheets,
-  item: Item,
-  path: Str,
-) -> Bool {
+spec fn is_covered(outline: Outline, widest: WidestSheets, item: Item, path: Str) -> Bool {
   item.role is not :sheet(_)
-    or not is_adjusted(catalog, oversized, item.source)
+    or not outline.is_adjusted(item.source)
     or (widest.get(item.source) is some(wide) and urls.name_width(path) <= urls.name_width(wide))
 }
 
@@ -106,14 +62,14 @@ spec fn Layout.widest_for(self, source: Str) -> WidestSheets {
 proof fn widest_is_longest(layout: Layout, here: Sheet, item: Item) {
   spec widest = layout.widest_for(here.source)
   spec from = urls.names_in(tree.parent(here.path))
-  claim if are_widest(layout.catalog.value, layout.oversized, layout.names, widest)
+  claim if are_widest(layout.outline, layout.names, widest)
       and item.role is :file | :sheet(_)
       and layout.names.paths.get(item) is some(path)
       and widest.get(item.source) is some(wide) {
     urls.url_of(from, path.bytes.parts('/')).size <= urls.url_of(from, wide.bytes.parts('/')).size
   }
 
-  if are_widest(layout.catalog.value, layout.oversized, layout.names, widest)
+  if are_widest(layout.outline, layout.names, widest)
       and item.role is :file | :sheet(_)
       and layout.names.paths.get(item) is some(path)
       and widest.get(item.source) is some(wide) {
@@ -125,30 +81,29 @@ proof fn widest_is_longest(layout: Layout, here: Sheet, item: Item) {
 // A link with a fragment has room, whichever sheet of its target it leads to.
 proof fn anchor_has_room(layout: Layout, here: Sheet, link: Link, source: Str, number: Int) {
   spec widest = layout.widest_for(here.source)
-  spec front = front_path(layout.oversized, layout.first_names, here.source)
+  spec front = layout.outline.front_path(here.source)
   spec item = layout.sheet_item(source, number)
   spec applies = layout.has_sheet(here)
     and layout.is_settled()
-    and layout.is_adjusted(here.source)
-    and is_kept_url(layout.catalog.value, layout.oversized, link)
+    and layout.outline.is_adjusted(here.source)
+    and is_kept_url(layout.outline, link)
     and link.address.fragment is not none
-    and layout.catalog.target_of(link.address.path) == :file(source)
-    and (number <= 1 or layout.is_adjusted(source))
+    and layout.catalog().target_of(link.address.path) == :file(source)
+    and (number <= 1 or layout.outline.is_adjusted(source))
   claim if applies and layout.names.paths.get(item) is some(path) {
-    widest_size(layout.catalog.value, layout.oversized, layout.first_names, widest, front, link)
-        is some(size)
+    widest_size(layout.outline, widest, front, link) is some(size)
       and urls.link_of(here.path, path, link.address.suffix).size <= size
   }
 
   if applies and layout.names.paths.get(item) is some(path) {
-    prove are_widest(layout.catalog.value, layout.oversized, layout.names, widest)
+    prove are_widest(layout.outline, layout.names, widest)
     prove tree.parent(here.path) == tree.parent(front)
     if widest.has(source) {
-      prove layout.is_adjusted(source)
+      prove layout.outline.is_adjusted(source)
       widest_is_longest(layout, here, item)
     } else {
       prove number <= 1
-      prove path == front_path(layout.oversized, layout.first_names, source)
+      prove path == layout.outline.front_path(source)
       prove here.source != source or here.path == front
       prove (path == front) == (source == here.source)
         and (path == here.path) == (source == here.source)
@@ -159,13 +114,12 @@ proof fn anchor_has_room(layout: Layout, here: Sheet, link: Link, source: Str, n
 // Any other link is the same from each sheet of its page.
 proof fn front_has_room(layout: Layout, here: Sheet, link: Link, target: Target) {
   spec widest = layout.widest_for(here.source)
-  spec front = front_path(layout.oversized, layout.first_names, here.source)
+  spec front = layout.outline.front_path(here.source)
   spec applies = layout.has_sheet(here)
-    and layout.catalog.files.has(here.source)
-    and is_kept_url(layout.catalog.value, layout.oversized, link)
-    and layout.catalog.target_of(link.address.path) == target
-  spec size =
-    widest_size(layout.catalog.value, layout.oversized, layout.first_names, widest, front, link)
+    and layout.catalog().files.has(here.source)
+    and is_kept_url(layout.outline, link)
+    and layout.catalog().target_of(link.address.path) == target
+  spec size = widest_size(layout.outline, widest, front, link)
   claim if applies and target is :folder(source) {
     size == urls.link_of(here.path, folder_path(layout.names, source), link.address.suffix).size
   }
@@ -176,7 +130,7 @@ proof fn front_has_room(layout: Layout, here: Sheet, link: Link, target: Target)
   }
 
   if applies {
-    homes_are_kept(layout.catalog.value, layout.oversized, layout.first_names, layout.names)
+    homes_are_kept(layout.outline, layout.names)
     paths_are_plain(layout.names)
     prove tree.parent(here.path) == tree.parent(front)
     if target is :folder(source) {
@@ -186,97 +140,63 @@ proof fn front_has_room(layout: Layout, here: Sheet, link: Link, target: Target)
   }
 }
 
-spec fn front_path(oversized: Oversized, names: Names, source: Str) -> Text {
-  names.paths.get(front_item(oversized, source)) else ""
-}
-
 // Whether this is no longer than the URL that the page left room for.
 spec fn Layout.has_room_for(self, url: Text?, page: Str, link: Link) -> Bool {
-  here = front_path(@oversized, @first_names, page)
-  match widest_size(@catalog.value, @oversized, @first_names, @widest_for(page), here, link) {
+  here = @outline.front_path(page)
+  match widest_size(@outline, @widest_for(page), here, link) {
     some(size) => url is some(text) and text.size <= size
     none => url is none
   }
 }
 
 // How many bytes `widest_url` adds to the page at `here`.
-spec fn widest_growth(
-  catalog: Catalog,
-  oversized: Oversized,
-  names: Names,
-  widest: WidestSheets,
-  here: Str,
-  link: Link,
-) -> Int {
-  size = widest_size(catalog, oversized, names, widest, here, link) else return 0
+spec fn widest_growth(outline: Outline, widest: WidestSheets, here: Str, link: Link) -> Int {
+  size = widest_size(outline, widest, here, link) else return 0
   link.units.size_of(size) - (link.span.end - link.span.start)
 }
 
 // The size of what `widest_url` returns.
-spec fn widest_size(
-  catalog: Catalog,
-  oversized: Oversized,
-  names: Names,
-  widest: WidestSheets,
-  here: Str,
-  link: Link,
-) -> Int? {
+spec fn widest_size(outline: Outline, widest: WidestSheets, here: Str, link: Link) -> Int? {
   opaque
   suffix = link.address.suffix
-  if not is_kept_url(catalog, oversized, link) {
-    return stand_in_size(catalog, oversized, names, here, link)
-  }
+  if not is_kept_url(outline, link) { return stand_in_size(outline, here, link) }
 
-  match catalog.target_of(link.address.path) {
+  match outline.catalog.target_of(link.address.path) {
     none => none
-    some(:folder(source)) => urls.link_of(here, folder_path(names, source), suffix).size
+    some(:folder(source)) =>
+      urls.link_of(here, folder_path(outline.first_names, source), suffix).size
     some(:file(source)) => if link.address.fragment is not none
         and widest.get(source) is some(path) {
       urls.url_of(urls.names_in(tree.parent(here)), path.bytes.parts('/')).size + suffix.size
     } else {
-      urls.link_of(here, front_path(oversized, names, source), suffix).size
+      urls.link_of(here, outline.front_path(source), suffix).size
     }
   }
 }
 
-spec fn stand_in_size(
-  catalog: Catalog,
-  oversized: Oversized,
-  names: Names,
-  here: Str,
-  link: Link,
-) -> Int? {
-  source = pictures.noticed_file(catalog, oversized, link)
-    else return pictures.trimmed(catalog, oversized, link)?.size
-  contents.notice_size + urls.link_of(here, front_path(oversized, names, source), "").size
+spec fn stand_in_size(outline: Outline, here: Str, link: Link) -> Int? {
+  source = pictures.noticed_file(outline, link) else return pictures.trimmed(outline, link)?.size
+  contents.notice_size + urls.link_of(here, outline.front_path(source), "").size
 }
 
-proof fn home_is_kept(
-  catalog: Catalog,
-  oversized: Oversized,
-  first: Names,
-  later: Names,
-  source: Str,
-) {
-  require later.keeps(first), adds_only_pieces(catalog, oversized, first, later)
-  claim naming.home_of(later, source) == naming.home_of(first, source)
+proof fn home_is_kept(outline: Outline, later: Names, source: Str) {
+  require outline.still_holds(later)
+  claim naming.home_of(later, source) == naming.home_of(outline.first_names, source)
   decreases source.size
 
-  if not source.is_empty() {
-    home_is_kept(catalog, oversized, first, later, tree.parent(source))
-  }
+  if not source.is_empty() { home_is_kept(outline, later, tree.parent(source)) }
 }
 
-proof fn homes_are_kept(catalog: Catalog, oversized: Oversized, first: Names, later: Names) {
-  require later.keeps(first), adds_only_pieces(catalog, oversized, first, later)
+proof fn homes_are_kept(outline: Outline, later: Names) {
+  require outline.still_holds(later)
   claim every source: Text {
-    naming.home_of(later, source) == naming.home_of(first, source)
+    naming.home_of(later, source) == naming.home_of(outline.first_names, source)
   }
 
   prove every source: Text {
-    naming.home_of(later, source) == naming.home_of(first, source)
+    naming.home_of(later, source) == naming.home_of(outline.first_names, source)
   } by {
-    home_is_kept(catalog, oversized, first, later, source)
+    home_is_kept(outline, later, source)
   }
 }
 
@@ -298,17 +218,15 @@ proof fn sheet_fits(layout: Layout, here: Sheet) {
   if layout.is_settled() {
     widest = layout.widest_for(here.source)
     prove every link in paged.sheets.links_on(here.number) {
-      paged.sheets.page.links.has(link) and layout.is_adjusted(here.source)
+      paged.sheets.page.links.has(link) and layout.outline.is_adjusted(here.source)
     }
 
-    front = front_path(layout.oversized, layout.first_names, here.source)
+    front = layout.outline.front_path(here.source)
     sheets.narrower_sheet_fits(
       paged.sheets,
       here.number,
       max_file,
-      link => widest_growth(
-        layout.catalog.value, layout.oversized, layout.first_names, widest, front, link,
-      ),
+      link => widest_growth(layout.outline, widest, front, link),
       link => link.growth(layout.url_for(link, here)),
     )
   }

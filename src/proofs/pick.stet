@@ -2,7 +2,7 @@
 part of pick
 
 spec fn stand_for(units: [Unit], opened: Download, block: Block?) -> Bool {
-  catalog = opened.layout.catalog.value
+  catalog = opened.layout.catalog()
   units.size == catalog.files.size + catalog.folders.size and every number, unit in units {
     if number < catalog.files.size {
       unit.size == room_of(opened.entries.entry_list(), catalog, block, number)
@@ -14,7 +14,7 @@ spec fn stand_for(units: [Unit], opened: Download, block: Block?) -> Bool {
 }
 
 spec fn is_file_unit(unit: Unit, opened: Download, source: Str) -> Bool {
-  catalog = opened.layout.catalog.value
+  catalog = opened.layout.catalog()
   (every link in links_of(catalog, source) { has_target(unit.needs, catalog, link) })
     and opened.layout.names.front_of(source) is some(path)
     and needs_folder_of(unit, opened, path)
@@ -37,7 +37,7 @@ spec fn needs_folder_of(unit: Unit, opened: Download, path: Str) -> Bool {
 }
 
 spec fn is_folder_at(number: Int, opened: Download, path: Str) -> Bool {
-  catalog = opened.layout.catalog.value
+  catalog = opened.layout.catalog()
   0 <= number - catalog.files.size < catalog.folders.size
     and folder_path(opened, catalog.folders.key_at(number - catalog.files.size)) == path
 }
@@ -68,10 +68,10 @@ proof fn needs_are_taken(
   files: Set<Text>,
 ) {
   require stand_for(load.units, opened, block)
-  require are_taken(load, opened.layout.catalog.value, folders, files)
-  claim has_all_needs(opened.layout.catalog.value, files)
+  require are_taken(load, opened.layout.catalog(), folders, files)
+  claim has_all_needs(opened.layout.catalog(), files)
 
-  spec catalog = opened.layout.catalog.value
+  spec catalog = opened.layout.catalog()
   prove every source in files {
     catalog.files.position(source) is some(n)
       and load.is_taken[n]
@@ -87,10 +87,10 @@ proof fn folders_are_taken(
   files: Set<Text>,
 ) {
   require stand_for(load.units, opened, block)
-  require are_taken(load, opened.layout.catalog.value, folders, files)
+  require are_taken(load, opened.layout.catalog(), folders, files)
   claim has_all_folders(opened, folders, files)
 
-  spec catalog = opened.layout.catalog.value
+  spec catalog = opened.layout.catalog()
   prove every path, entry in opened.entries {
     if files.has(entry.item.source) { has_folder_of(opened, folders, path) }
   } by {
@@ -119,11 +119,11 @@ proof fn folder_is_taken(
   number: Int,
   path: Str,
 ) {
-  require are_taken(load, opened.layout.catalog.value, folders, files)
+  require are_taken(load, opened.layout.catalog(), folders, files)
   require load.is_taken.get(number) == true and needs_folder_of(load.units[number], opened, path)
   claim has_folder_of(opened, folders, path)
 
-  spec catalog = opened.layout.catalog.value
+  spec catalog = opened.layout.catalog()
   prove every need in load.units[number].needs {
     if is_folder_at(need, opened, tree.parent(path)) {
       folders.has(catalog.folders.key_at(need - catalog.files.size))
@@ -205,10 +205,10 @@ proof fn sizes_add_up(
   files: Set<Text>,
 ) {
   require stand_for(load.units, opened, block)
-  require are_taken(load, opened.layout.catalog.value, folders, files)
+  require are_taken(load, opened.layout.catalog(), folders, files)
   claim load.used == room_for(opened, folders, files, block)
 
-  spec catalog = opened.layout.catalog.value
+  spec catalog = opened.layout.catalog()
   spec entries = opened.entries.entry_list()
   files_add_up(entries, catalog, block, load, catalog.files.size)
   folders_add_up(
