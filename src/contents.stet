@@ -1,5 +1,5 @@
 // Writes the page that stands in for a file that was split into parts.
-import ./pages { Link, Page, Span }
+import ./pages { Link, Page, Slot, Span }
 import ./tree
 import ./urls { Address }
 
@@ -9,12 +9,12 @@ const max_suffix_size = 256
 
 const head = "<!doctype html>\n<meta charset=\"utf-8\">\n<title>A file in parts</title>\n<body>\n"
 
-data Draft { bytes: List<u8>, links: List<Link> = [], breaks: List<Size> = [] }
+data Draft { bytes: List<u8>, slots: List<Slot> = [], breaks: List<Size> = [] }
 
 // The parts are in the same folder as this page. If the file is itself a page, pass its working
 // links as `links`, so that they can still be followed on the device.
 pub fn page(source: Str, part_names: [Text], links: [Address]) -> Page {
-  claim result.anchors.is_empty() and result.links.size == links.size
+  claim result.anchors.is_empty() and result.slots.size == links.size
 
   var contents = Draft { bytes: copy head.bytes }
   contents.bytes.extend(
@@ -32,7 +32,7 @@ pub fn page(source: Str, part_names: [Text], links: [Address]) -> Page {
 
   Page {
     bytes: take contents.bytes,
-    links: take contents.links,
+    slots: take contents.slots,
     anchors: Map(),
     breaks: take contents.breaks,
     body_start: head.size,
@@ -45,22 +45,16 @@ fn add_link(edit contents: Draft, take address: Address) {
   contents.bytes.extend("<p><a href=\"")
   span = Span { start: contents.bytes.size, end: contents.bytes.size }
   contents.bytes.extend("\">{label(address.path.trim_suffix("/"))}</a></p>\n")
-  contents.links.push(Link {
-    span,
-    address: if address.suffix.size <= max_suffix_size {
-      address
-    } else {
-      Address { path: address.path }
-    },
-  })
+  short = if address.suffix.size <= max_suffix_size {
+    address
+  } else {
+    Address { path: address.path }
+  }
+
+  contents.slots.push(Slot { span, content: :link(Link { address: short }) })
 }
 
 fn label(path: Str) -> Text {
   if path.is_empty() { return "/" }
   tree.name(path).first_bytes(max_label_size).replace("&", "&amp;").replace("<", "&lt;")
 }
-
-// What's shown after a picture that was split, since the picture itself can't be.
-pub fn notice(url: Str) -> Text { "<a href=\"{url}\">[This picture is in parts]</a>" }
-
-pub const notice_size = notice("").size

@@ -7,12 +7,12 @@ import ./device
 import ./names { Item, Names, Role }
 import ./naming
 import ./outline { Outline }
-import ./pages { Link, Page }
+import ./pages { Link, Page, Slot }
 import ./parts
-import ./pictures
 import ./reading/formats
 import ./refusal { Refusal }
 import ./sheets { Sheets }
+import ./split_pictures { Change }
 import ./tree
 import ./urls { Address }
 
@@ -41,7 +41,7 @@ spec fn Paged.suits(self, outline: Outline, source: Str) -> Bool {
   }
 
   (outline.is_adjusted(source)
-      or (@sheets.page.links.is_empty() and @sheets.page.anchors.is_empty()))
+      or (@sheets.page.slots.is_empty() and @sheets.page.anchors.is_empty()))
     and file.stat.size >= 0
     and @part_count == parts.count(file.stat.size, outline.first_names.device.max_file)
 }
@@ -89,7 +89,7 @@ fn Layout.unfit_styles(self) -> List<Text> {
   for source, page in @catalog().pages {
     if not formats.is_style_sheet(source) or @outline.is_oversized(source) { continue }
     here = @sheet_path(source, 1)
-    if page.size_of(page.whole(), link => @widest_url(link, here, widest))
+    if page.size_of(page.whole(), slot => @widest_text(slot, here, widest))
         > @names.device.max_file {
       unfit.push(source)
     }
@@ -224,8 +224,7 @@ fn Layout.fit_page(edit self, source: Str, page: Frozen<Page>, widest: WidestShe
   }
 
   // It can't be cut between its tags, so it's split like any other file.
-  working =
-    page.links.filter(link => link.is_url() and @catalog().target_of(link.address.path) is not none)
+  working = page.links().filter(link => @catalog().target_of(link.address.path) is not none)
   @split(source, working.map(link => link.address), widest)
 }
 
@@ -236,13 +235,13 @@ fn Layout.cut(self, source: Str, take page: Frozen<Page>, widest: WidestSheets) 
   }
 
   here = @sheet_path(source, 1)
-  cut = try sheets.cut(page, @names.device.max_file, link => @widest_url(link, here, widest))
-  prove every link in cut.page.links { @widest_url(link, here, widest) returns _ }
-  proof sheets.narrower_links_fit(
+  cut = try sheets.cut(page, @names.device.max_file, slot => @widest_text(slot, here, widest))
+  prove every slot in cut.page.slots { @widest_text(slot, here, widest) returns _ }
+  proof sheets.narrower_slots_fit(
     cut,
     @names.device.max_file,
-    link => link.growth(@widest_url(link, here, widest)),
-    link => widest_growth(@outline, widest, here, link),
+    slot => slot.growth(@widest_text(slot, here, widest)),
+    slot => widest_growth(@outline, widest, here, slot),
   )
   cut
 }
@@ -327,9 +326,9 @@ pub fn Layout.items_for(self, source: Str) -> List<Item> {
 
 // Returns one sheet of a page, as it's delivered.
 pub fn Layout.render(self, source: Str, number: Int) -> List<u8> {
-  // **A sheet is its stretch of the page,** with each link replaced by what `url_for` gives.
+  // **A sheet is its stretch of the page,** with each slot replaced by what `text_for` gives.
   claim result
-    == @paged[source].sheets.content(number, link => @url_for(link, @sheet(source, number)))
+    == @paged[source].sheets.content(number, slot => @text_for(slot, @sheet(source, number)))
       + if number < @sheet_count(source) {
         sheets.onward_link(@onward_url(@sheet(source, number))).bytes
       } else {
@@ -341,7 +340,7 @@ pub fn Layout.render(self, source: Str, number: Int) -> List<u8> {
 
   here = @sheet(source, number)
   bytes =
-    @paged[source].sheets.render(number, link => @url_for(link, here), () => @onward_url(here))
+    @paged[source].sheets.render(number, slot => @text_for(slot, here), () => @onward_url(here))
   proof sheet_fits(self, here)
   bytes
 }
@@ -364,31 +363,52 @@ fn Layout.onward_url(self, here: Sheet) -> Text {
   urls.link(here.path, next, "")
 }
 
-// Returns what to write for a link on this sheet, or none if it stays as it is.
-fn Layout.url_for(self, link: Link, here: Sheet) -> Text? {
+// Returns what to write in a slot on this sheet, or none if it stays as it is.
+fn Layout.text_for(self, slot: Slot, here: Sheet) -> Text? {
   // **A link that worked leads to the same content.** Any other is left alone. A `srcset` never
   // offers a contents page in place of a picture.
-  claim if @has_sheet(here) and link.role is :url | :choice {
+  claim if @has_sheet(here) and slot.content is :link(link) {
     match @catalog().target_of(link.address.path) {
       none => result is none
-      some(:file(source)) if link.role is :choice and @outline.is_oversized(source) => result == ""
-      some(target) => result is some(url)
-        and url.ends_with(link.address.suffix)
-        and urls.opens(here.path, url) == @destination(target, link.address.fragment, here)
+      some(:file(source)) if link.is_choice and @outline.is_oversized(source) => result == ""
+      some(target) => result is some(url) and @leads_to(url, target, link.address, here)
     }
   }
 
-  claim if @has_sheet(here) and @is_settled() and @outline.is_adjusted(here.source) {
-    @has_room_for(result, here.source, link)
+  claim if @was_cut_with_room(here) {
+    is_within(
+      result,
+      widest_size(@outline, @widest_for(here.source), @outline.front_path(here.source), slot),
+    )
+  }
+
+  proof sheet_is_beside_front(self, here)
+  if split_pictures.change_to(@outline, slot) is some(change) {
+    return @markup_for(change, here.path)
+  }
+
+  @url_for(try slot.link(), here)
+}
+
+// Returns none if the link didn't work in the original.
+fn Layout.url_for(self, link: Link, here: Sheet) -> Text? {
+  claim if @has_sheet(here) {
+    match @catalog().target_of(link.address.path) {
+      none => result is none
+      some(target) => result is some(url) and @leads_to(url, target, link.address, here)
+    }
+  }
+
+  claim if @was_cut_with_room(here) {
+    is_within(
+      result,
+      widest_url_size(@outline, @widest_for(here.source), @outline.front_path(here.source), link),
+    )
   }
 
   proof homes_are_kept(@outline, @names)
   proof paths_are_plain(@names)
-  prove if @has_sheet(here) and @catalog().files.has(here.source) {
-    tree.parent(here.path) == tree.parent(@outline.front_path(here.source))
-  }
-
-  if not is_kept_url(@outline, link) { return @stand_in(link, here.path) }
+  proof sheet_is_beside_front(self, here)
   target = try @catalog().target_of(link.address.path)
   proof folders_are_plain(@names, target)
   if target is :file(source) and link.address.fragment is some(anchor) {
@@ -414,6 +434,11 @@ fn Layout.url_for(self, link: Link, here: Sheet) -> Text? {
   urls.link(here.path, @front_of(target), link.address.suffix)
 }
 
+spec fn Layout.leads_to(self, url: Text, target: Target, address: Address, here: Sheet) -> Bool {
+  url.ends_with(address.suffix)
+    and urls.opens(here.path, url) == @destination(target, address.fragment, here)
+}
+
 // The path on the device that has what a link led to.
 spec fn Layout.destination(self, target: Target, fragment: Text?, here: Sheet) -> [u8]? {
   match target {
@@ -436,12 +461,20 @@ spec fn folder_path(names: Names, source: Str) -> [u8] {
   if home.is_empty() { [] } else { home.bytes + "/" }
 }
 
+// Returns a text that's as long as any that `text_for` may give, on any sheet of the page at
+// `here`.
+fn Layout.widest_text(self, slot: Slot, here: Str, widest: WidestSheets) -> Text? {
+  claim result?.size == widest_size(@outline, widest, here, slot)
+
+  if split_pictures.change_to(@outline, slot) is some(change) { return @markup_for(change, here) }
+  @widest_url(try slot.link(), here, widest)
+}
+
 // Returns a URL that's as long as any that `url_for` may give, whichever sheets the link joins.
 fn Layout.widest_url(self, link: Link, here: Str, widest: WidestSheets) -> Text? {
-  claim result?.size == widest_size(@outline, widest, here, link)
+  claim result?.size == widest_url_size(@outline, widest, here, link)
 
   proof homes_are_kept(@outline, @names)
-  if not is_kept_url(@outline, link) { return @stand_in(link, here) }
   target = try @catalog().target_of(link.address.path)
   if target is :file(source)
       and link.address.fragment is not none
@@ -452,18 +485,15 @@ fn Layout.widest_url(self, link: Link, here: Str, widest: WidestSheets) -> Text?
   urls.link(here, @front_of(target), link.address.suffix)
 }
 
-// Whether this link is a URL on the device. A split picture is taken out of a `srcset`.
-fn is_kept_url(outline: Outline, link: Link) -> Bool {
-  link.role is :url
-    or (link.role is :choice and pictures.split_file(outline, link.address.path) is none)
-}
+// Returns what to write on the page at `here`, in a slot that a split picture changes.
+fn Layout.markup_for(self, change: Change, here: Str) -> Text {
+  claim result.size == markup_size(@outline, here, change)
 
-// Returns what to write for any other link, if a split picture changes it.
-fn Layout.stand_in(self, link: Link, here: Str) -> Text? {
-  claim result?.size == stand_in_size(@outline, here, link)
-
-  source = pictures.noticed_file(@outline, link) else return pictures.trimmed(@outline, link)
-  contents.notice(urls.link(here, @sheet_path(source, 1), ""))
+  match change {
+    :removed => ""
+    :quoted => "\"\""
+    :notice(source) => split_pictures.notice(urls.link(here, @sheet_path(source, 1), ""))
+  }
 }
 
 // Returns the path on the device that a link with no fragment opens.

@@ -6,7 +6,7 @@ import ./collection { Catalog }
 import ./download { Download, Entry }
 import ./loads { Load, Outcome, Unit }
 import ./names { Item }
-import ./pages { Link }
+import ./pages { Slot }
 import ./refusal { Refusal }
 import ./tree
 import ./turns { Wants }
@@ -171,14 +171,16 @@ fn folder_above(path: Str, folders: FolderNumbers) -> List<Size> {
 
 // Returns the files that this one loads in the original, however it's delivered.
 fn loaded_by(catalog: Catalog, source: Str) -> List<Size> {
-  claim every link in links_of(catalog, source) { has_target(result, catalog, link) }
+  claim every slot in slots_of(catalog, source) { has_target(result, catalog, slot) }
 
   page = catalog.pages.get(source) else return []
   var numbers = Set<Size>()
-  for done, link in page.links {
-    invariant every i in 0..done { has_target(numbers.keys(), catalog, page.links[i]) }
+  for done, slot in page.slots {
+    invariant every i in 0..done { has_target(numbers.keys(), catalog, page.slots[i]) }
 
-    if link.loads and catalog.target_of(link.address.path) is some(:file(target)) {
+    if slot.content is :link(link)
+        and link.loads
+        and catalog.target_of(link.address.path) is some(:file(target)) {
       numbers.add(file_number(catalog, target))
     }
   }
@@ -213,15 +215,17 @@ spec fn file_room(entry: Entry, block: Block?) -> Int {
   if block is some(size) { entry.size + (-entry.size).floor_mod(size) } else { entry.size }
 }
 
-spec fn links_of(catalog: Catalog, source: Str) -> [Link] {
+spec fn slots_of(catalog: Catalog, source: Str) -> [Slot] {
   page = catalog.pages.get(source) else return []
-  page.links
+  page.slots
 }
 
 spec fn has_all_needs(catalog: Catalog, files: Set<Text>) -> Bool {
   every source in files {
-    every link in links_of(catalog, source) {
-      if link.loads and catalog.target_of(link.address.path) is some(:file(target)) {
+    every slot in slots_of(catalog, source) {
+      if slot.content is :link(link)
+          and link.loads
+          and catalog.target_of(link.address.path) is some(:file(target)) {
         files.has(target)
       }
     }

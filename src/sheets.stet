@@ -3,7 +3,7 @@ part proofs/sheets
 
 import ./device { FileLimit }
 import ./image_maps
-import ./pages { Link, Page, Span, byte_order_mark }
+import ./pages { Slot, Page, Span, byte_order_mark }
 import ./tables
 
 // The next sheet is in the same folder, and each byte of its name may take three to write.
@@ -41,14 +41,14 @@ pub spec fn Sheets.span(self, number: Int) -> Span {
   Span { start: @starts.get(number - 1) else 0, end: @starts.get(number) else @page.bytes.size }
 }
 
-// Cuts the page only if it's too large. `widest` gives the longest text that a link may turn out to
+// Cuts the page only if it's too large. `widest` gives the longest text that a slot may turn out to
 // need. Returns none if some stretch with no break in it, such as a script, wouldn't fit a sheet.
-pub fn cut(take page: Frozen<Page>, max_size: FileLimit, widest: fn(Link) -> Text?) -> Sheets? {
+pub fn cut(take page: Frozen<Page>, max_size: FileLimit, widest: fn(Slot) -> Text?) -> Sheets? {
   claim if result is some(sheets) { identical(sheets.page, page) }
 
-  // **Each sheet leaves room** for its head, its widest links and the link to the next.
-  claim if result is some(sheets) { sheets.fit(max_size, link => link.growth(widest(link))) }
-  claim every link in page.links { link.url_from(widest) returns _ }
+  // **Each sheet leaves room** for its head, its slots at their widest and the link to the next.
+  claim if result is some(sheets) { sheets.fit(max_size, slot => slot.growth(widest(slot))) }
+  claim every slot in page.slots { slot.text_from(widest) returns _ }
 
   if page.size_of(page.whole(), widest) <= max_size { return Sheets { page } }
 
@@ -68,8 +68,8 @@ pub fn cut(take page: Frozen<Page>, max_size: FileLimit, widest: fn(Link) -> Tex
     invariant every i, it in starts {
       span = Span { start: it, end: starts.get(i + 1) else marks[first].at }
       opening_size(i + 1, repeats_head, head_size)
-          + page.size_with(span, link => link.growth(widest(link)))
-          + extras[i].size_with(page.value, link => link.growth(widest(link)))
+          + page.size_with(span, slot => slot.growth(widest(slot)))
+          + extras[i].size_with(page.value, slot => slot.growth(widest(slot)))
         <= max_size - max_onward_size
     }
 
@@ -84,7 +84,7 @@ pub fn cut(take page: Frozen<Page>, max_size: FileLimit, widest: fn(Link) -> Tex
     room = if first == 0 { first_room } else { later_room }
     if to.size_before - from.size_before + added.size(page.value, widest) > room { return none }
 
-    proof pages.sizes_add(page.value, 0, from.at, to.at, link => link.growth(widest(link)))
+    proof pages.sizes_add(page.value, 0, from.at, to.at, slot => slot.growth(widest(slot)))
     starts.push(from.at)
     extras.push(added)
     first = last
@@ -138,7 +138,7 @@ fn marks_around_parted(
 fn mark_before(marks: [Mark], at: Size) -> Size { marks.partition_point(mark => mark.at <= at) - 1 }
 
 // Returns the page's start, its breaks and its end.
-fn marks_of(page: Page, widest: fn(Link) -> Text?) -> List<Mark> {
+fn marks_of(page: Page, widest: fn(Slot) -> Text?) -> List<Mark> {
   claim result.size >= 2 and result[0].at == 0 and result[result.size - 1].at == page.bytes.size
   claim every j, mark in result {
     every i in 0..j { result[i].at <= mark.at }
@@ -146,7 +146,7 @@ fn marks_of(page: Page, widest: fn(Link) -> Text?) -> List<Mark> {
 
   claim every mark in result {
     mark.size_before
-      == page.size_with(Span { start: 0, end: mark.at }, link => link.growth(widest(link)))
+      == page.size_with(Span { start: 0, end: mark.at }, slot => slot.growth(widest(slot)))
   }
 
   var marks: List<Mark> = [Mark { at: 0, size_before: 0 }]
@@ -186,8 +186,8 @@ fn extras_for(page: Page, from: Mark, to: Mark, repeats_head: Bool) -> Extras {
   }
 }
 
-fn Extras.size(self, page: Page, widest: fn(Link) -> Text?) -> Int {
-  claim result == @size_with(page, link => link.growth(widest(link)))
+fn Extras.size(self, page: Page, widest: fn(Slot) -> Text?) -> Int {
+  claim result == @size_with(page, slot => slot.growth(widest(slot)))
 
   size_of(@earlier_maps, page, widest)
     + @start_tags.size
@@ -195,12 +195,12 @@ fn Extras.size(self, page: Page, widest: fn(Link) -> Text?) -> Int {
     + size_of(@later_maps, page, widest)
 }
 
-fn size_of(excerpts: [Excerpt], page: Page, widest: fn(Link) -> Text?) -> Int {
-  claim result == size_with(excerpts, page, link => link.growth(widest(link)))
+fn size_of(excerpts: [Excerpt], page: Page, widest: fn(Slot) -> Text?) -> Int {
+  claim result == size_with(excerpts, page, slot => slot.growth(widest(slot)))
 
   var size = 0
   for done, excerpt in excerpts {
-    invariant size == size_with(excerpts[..done], page, link => link.growth(widest(link)))
+    invariant size == size_with(excerpts[..done], page, slot => slot.growth(widest(slot)))
 
     size += page.size_of(excerpt.span, widest) + excerpt.end_tags.size
   }
@@ -229,7 +229,7 @@ pub fn Sheets.number_with(self, anchor: Str) -> Int? {
 pub fn Sheets.render(
   self,
   number: Int,
-  adjust: fn(Link) -> Text?,
+  adjust: fn(Slot) -> Text?,
   onward_url: fn() -> Text,
 ) -> List<u8> {
   require 1 <= number <= @starts.size
@@ -238,10 +238,10 @@ pub fn Sheets.render(
     == @content(number, adjust)
       + if number < @count() { onward_link(onward_url()).bytes } else { [] }
   claim if number == @count() or onward_url().size <= 3 * device.max_name_size {
-    result.size <= @most_bytes(number, link => link.growth(adjust(link)))
+    result.size <= @most_bytes(number, slot => slot.growth(adjust(slot)))
   }
 
-  claim every link in @links_on(number) { link.url_from(adjust) returns _ }
+  claim every slot in @slots_on(number) { slot.text_from(adjust) returns _ }
 
   var bytes = List<u8>()
   if number > 1 and @repeats_head {
@@ -261,38 +261,38 @@ pub fn Sheets.render(
   bytes
 }
 
-fn write(edit out: List<u8>, excerpts: [Excerpt], page: Page, adjust: fn(Link) -> Text?) {
+fn write(edit out: List<u8>, excerpts: [Excerpt], page: Page, adjust: fn(Slot) -> Text?) {
   claim out == old out + adjusted(excerpts, page, adjust)
-  claim out.size == old out.size + size_with(excerpts, page, link => link.growth(adjust(link)))
-  claim every link in links_of(excerpts, page) { link.url_from(adjust) returns _ }
+  claim out.size == old out.size + size_with(excerpts, page, slot => slot.growth(adjust(slot)))
+  claim every slot in slots_of(excerpts, page) { slot.text_from(adjust) returns _ }
 
   for done, excerpt in excerpts {
     invariant out == old out + adjusted(excerpts[..done], page, adjust)
     invariant out.size
-      == old out.size + size_with(excerpts[..done], page, link => link.growth(adjust(link)))
-    invariant every link in links_of(excerpts[..done], page) { link.url_from(adjust) returns _ }
+      == old out.size + size_with(excerpts[..done], page, slot => slot.growth(adjust(slot)))
+    invariant every slot in slots_of(excerpts[..done], page) { slot.text_from(adjust) returns _ }
 
     page.write(edit out, excerpt.span, adjust)
     out.extend(excerpt.end_tags)
   }
 }
 
-spec fn adjusted(excerpts: [Excerpt], page: Page, adjust: fn(Link) -> Text?) -> [u8] {
-  replaced(excerpts, page, links_of(excerpts, page).map(adjust))
+spec fn adjusted(excerpts: [Excerpt], page: Page, adjust: fn(Slot) -> Text?) -> [u8] {
+  replaced(excerpts, page, slots_of(excerpts, page).map(adjust))
 }
 
-// `texts` has what to write for each link of the excerpts.
+// `texts` has what to write for each slot of the excerpts.
 spec fn replaced(excerpts: [Excerpt], page: Page, texts: [Text?]) -> [u8] {
   last = excerpts.last() else return []
   others = excerpts[..excerpts.size - 1]
-  count = min(links_of(others, page).size, texts.size)
+  count = min(slots_of(others, page).size, texts.size)
   replaced(others, page, texts[..count])
-    + page.replaced(last.span.start, last.span.end, page.links_of(last.span), texts[count..])
+    + page.replaced(last.span.start, last.span.end, page.slots_of(last.span), texts[count..])
     + last.end_tags
 }
 
 // All of a sheet but its link to the next.
-pub spec fn Sheets.content(self, number: Int, adjust: fn(Link) -> Text?) -> [u8] {
+pub spec fn Sheets.content(self, number: Int, adjust: fn(Slot) -> Text?) -> [u8] {
   extras = @extras_on(number)
   @opening(number, adjust)
     + adjusted(extras.earlier_maps, @page.value, adjust)
@@ -304,29 +304,29 @@ pub spec fn Sheets.content(self, number: Int, adjust: fn(Link) -> Text?) -> [u8]
 
 spec fn Sheets.extras_on(self, number: Int) -> Extras { @extras.get(number - 1) else Extras {} }
 
-spec fn Sheets.opening(self, number: Int, adjust: fn(Link) -> Text?) -> [u8] {
+spec fn Sheets.opening(self, number: Int, adjust: fn(Slot) -> Text?) -> [u8] {
   if number == 1 { return [] }
   if @repeats_head { return @page.adjusted(@page.head(), adjust) }
 
   if @page.is_utf8 { byte_order_mark.bytes } else { [] }
 }
 
-// **Nothing is lost or repeated.** The sheets cover the page in order, and each link is on one.
+// **Nothing is lost or repeated.** The sheets cover the page in order, and each slot is on one.
 pub proof fn sheets_cover_the_page(sheets: Sheets) {
   claim sheets.span(1).start == 0 and sheets.span(sheets.count()).end == sheets.page.bytes.size
   claim every number in 1..sheets.count() {
     sheets.span(number).start <= sheets.span(number).end == sheets.span(number + 1).start
   }
 
-  claim every link in sheets.page.links {
-    any number in 1..=sheets.count() { sheets.page.links_of(sheets.span(number)).has(link) }
+  claim every slot in sheets.page.slots {
+    any number in 1..=sheets.count() { sheets.page.slots_of(sheets.span(number)).has(slot) }
   }
 
-  prove every link in sheets.page.links {
-    any number in 1..=sheets.count() { sheets.page.links_of(sheets.span(number)).has(link) }
+  prove every slot in sheets.page.slots {
+    any number in 1..=sheets.count() { sheets.page.slots_of(sheets.span(number)).has(slot) }
   } by {
-    number = sheets.starts.partition_point(start => start < link.span.end)
-    prove sheets.page.links_of(sheets.span(number)).has(link)
+    number = sheets.starts.partition_point(start => start < slot.span.end)
+    prove sheets.page.slots_of(sheets.span(number)).has(slot)
   }
 }
 

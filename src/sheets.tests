@@ -3,9 +3,7 @@ import ./browser
 import ./helpers { one_of }
 import ./reading/formats
 
-fn long_url(link: Link) -> Text? {
-  if link.is_url() { "renamed/{link.address.path}" } else { none }
-}
+fn long_url(slot: Slot) -> Text? { slot.link().map(link => "renamed/{link.address.path}") }
 
 fn sheets_of(source: Str) -> Sheets? {
   cut(Frozen.of(formats.parse("a.html", copy source.bytes)), 4_096, long_url)

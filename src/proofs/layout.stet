@@ -31,7 +31,7 @@ spec fn Paged.has_room(self, outline: Outline, source: Str) -> Bool {
 }
 
 spec fn leaves_room(cut: Sheets, outline: Outline, widest: WidestSheets, here: Str) -> Bool {
-  cut.fit(outline.first_names.device.max_file, link => widest_growth(outline, widest, here, link))
+  cut.fit(outline.first_names.device.max_file, slot => widest_growth(outline, widest, here, slot))
 }
 
 // Whether `widest` has a name for each page that was ever cut, as wide as any of its sheets' names.
@@ -86,12 +86,11 @@ proof fn anchor_has_room(layout: Layout, here: Sheet, link: Link, source: Str, n
   spec applies = layout.has_sheet(here)
     and layout.is_settled()
     and layout.outline.is_adjusted(here.source)
-    and is_kept_url(layout.outline, link)
     and link.address.fragment is not none
     and layout.catalog().target_of(link.address.path) == :file(source)
     and (number <= 1 or layout.outline.is_adjusted(source))
   claim if applies and layout.names.paths.get(item) is some(path) {
-    widest_size(layout.outline, widest, front, link) is some(size)
+    widest_url_size(layout.outline, widest, front, link) is some(size)
       and urls.link_of(here.path, path, link.address.suffix).size <= size
   }
 
@@ -117,9 +116,8 @@ proof fn front_has_room(layout: Layout, here: Sheet, link: Link, target: Target)
   spec front = layout.outline.front_path(here.source)
   spec applies = layout.has_sheet(here)
     and layout.catalog().files.has(here.source)
-    and is_kept_url(layout.outline, link)
     and layout.catalog().target_of(link.address.path) == target
-  spec size = widest_size(layout.outline, widest, front, link)
+  spec size = widest_url_size(layout.outline, widest, front, link)
   claim if applies and target is :folder(source) {
     size == urls.link_of(here.path, folder_path(layout.names, source), link.address.suffix).size
   }
@@ -140,27 +138,47 @@ proof fn front_has_room(layout: Layout, here: Sheet, link: Link, target: Target)
   }
 }
 
-// Whether this is no longer than the URL that the page left room for.
-spec fn Layout.has_room_for(self, url: Text?, page: Str, link: Link) -> Bool {
-  here = @outline.front_path(page)
-  match widest_size(@outline, @widest_for(page), here, link) {
-    some(size) => url is some(text) and text.size <= size
-    none => url is none
+// Whether this is a sheet of a page that was cut with room for the widest sheets that there now
+// are.
+spec fn Layout.was_cut_with_room(self, here: Sheet) -> Bool {
+  @has_sheet(here) and @is_settled() and @outline.is_adjusted(here.source)
+}
+
+proof fn sheet_is_beside_front(layout: Layout, here: Sheet) {
+  claim if layout.has_sheet(here) and layout.catalog().files.has(here.source) {
+    tree.parent(here.path) == tree.parent(layout.outline.front_path(here.source))
   }
 }
 
-// How many bytes `widest_url` adds to the page at `here`.
-spec fn widest_growth(outline: Outline, widest: WidestSheets, here: Str, link: Link) -> Int {
-  size = widest_size(outline, widest, here, link) else return 0
-  link.units.size_of(size) - (link.span.end - link.span.start)
+// Whether a text fits the room that was left for it. If none was left, the slot has to stay as it
+// is.
+spec fn is_within(written: Text?, room: Int?) -> Bool {
+  match room {
+    some(size) => written is some(text) and text.size <= size
+    none => written is none
+  }
 }
 
-// The size of what `widest_url` returns.
-spec fn widest_size(outline: Outline, widest: WidestSheets, here: Str, link: Link) -> Int? {
+// How many bytes `widest_text` adds to the page at `here`.
+spec fn widest_growth(outline: Outline, widest: WidestSheets, here: Str, slot: Slot) -> Int {
+  size = widest_size(outline, widest, here, slot) else return 0
+  slot.units.size_of(size) - (slot.span.end - slot.span.start)
+}
+
+// The size of what `widest_text` returns.
+spec fn widest_size(outline: Outline, widest: WidestSheets, here: Str, slot: Slot) -> Int? {
+  opaque
+  if split_pictures.change_to(outline, slot) is some(change) {
+    return markup_size(outline, here, change)
+  }
+
+  :link(link) = slot.content else return none
+  widest_url_size(outline, widest, here, link)
+}
+
+spec fn widest_url_size(outline: Outline, widest: WidestSheets, here: Str, link: Link) -> Int? {
   opaque
   suffix = link.address.suffix
-  if not is_kept_url(outline, link) { return stand_in_size(outline, here, link) }
-
   match outline.catalog.target_of(link.address.path) {
     none => none
     some(:folder(source)) =>
@@ -174,9 +192,13 @@ spec fn widest_size(outline: Outline, widest: WidestSheets, here: Str, link: Lin
   }
 }
 
-spec fn stand_in_size(outline: Outline, here: Str, link: Link) -> Int? {
-  source = pictures.noticed_file(outline, link) else return pictures.trimmed(outline, link)?.size
-  contents.notice_size + urls.link_of(here, outline.front_path(source), "").size
+spec fn markup_size(outline: Outline, here: Str, change: Change) -> Int {
+  match change {
+    :removed => 0
+    :quoted => 2
+    :notice(source) =>
+      split_pictures.notice_size + urls.link_of(here, outline.front_path(source), "").size
+  }
 }
 
 proof fn home_is_kept(outline: Outline, later: Names, source: Str) {
@@ -208,17 +230,17 @@ proof fn sheet_fits(layout: Layout, here: Sheet) {
   spec paged = layout.paged[here.source]
   spec max_file = layout.names.device.max_file
 
-  require every link in paged.sheets.links_on(here.number) { layout.url_for(link, here) returns _ }
+  require every slot in paged.sheets.slots_on(here.number) { layout.text_for(slot, here) returns _ }
 
   claim if layout.is_settled() {
-    paged.sheets.most_bytes(here.number, link => link.growth(layout.url_for(link, here)))
+    paged.sheets.most_bytes(here.number, slot => slot.growth(layout.text_for(slot, here)))
       <= max_file
   }
 
   if layout.is_settled() {
     widest = layout.widest_for(here.source)
-    prove every link in paged.sheets.links_on(here.number) {
-      paged.sheets.page.links.has(link) and layout.outline.is_adjusted(here.source)
+    prove every slot in paged.sheets.slots_on(here.number) {
+      paged.sheets.page.slots.has(slot) and layout.outline.is_adjusted(here.source)
     }
 
     front = layout.outline.front_path(here.source)
@@ -226,8 +248,8 @@ proof fn sheet_fits(layout: Layout, here: Sheet) {
       paged.sheets,
       here.number,
       max_file,
-      link => widest_growth(layout.outline, widest, front, link),
-      link => link.growth(layout.url_for(link, here)),
+      slot => widest_growth(layout.outline, widest, front, slot),
+      slot => slot.growth(layout.text_for(slot, here)),
     )
   }
 }

@@ -15,7 +15,7 @@ spec fn stand_for(units: [Unit], opened: Download, block: Block?) -> Bool {
 
 spec fn is_file_unit(unit: Unit, opened: Download, source: Str) -> Bool {
   catalog = opened.layout.catalog()
-  (every link in links_of(catalog, source) { has_target(unit.needs, catalog, link) })
+  (every slot in slots_of(catalog, source) { has_target(unit.needs, catalog, slot) })
     and opened.layout.names.front_of(source) is some(path)
     and needs_folder_of(unit, opened, path)
 }
@@ -25,8 +25,10 @@ spec fn is_folder_unit(unit: Unit, opened: Download, source: Str, block: Block?)
     and if folder_path(opened, source) is some(path) { needs_folder_of(unit, opened, path) }
 }
 
-spec fn has_target(needs: [Size], catalog: Catalog, link: Link) -> Bool {
-  if link.loads and catalog.target_of(link.address.path) is some(:file(target)) {
+spec fn has_target(needs: [Size], catalog: Catalog, slot: Slot) -> Bool {
+  if slot.content is :link(link)
+      and link.loads
+      and catalog.target_of(link.address.path) is some(:file(target)) {
     catalog.files.position(target) is some(number) and needs.has(number)
   }
 }

@@ -1,8 +1,8 @@
 // Reads what's written in a stretch of a page or a style sheet, through its encoding and escapes.
 import html
-import ../pages { Link, Span }
+import ../pages { Link, Slot, Span }
 import ../urls
-import ./embedded
+import ./embedded { Choice, Unescaped }
 import ./encodings { Encoding }
 
 pub data Document { bytes: [u8], encoding: Encoding }
@@ -35,21 +35,29 @@ fn Document.text_of(self, written: Written) -> Text {
 
 // Returns the URLs that `find` finds in this stretch.
 pub fn Document.urls_in(self, text: Written, find: fn([u8]) -> List<Span>) -> List<Written> {
-  part = @bytes_of(text.span)
-  found = if text.has_references { embedded.in_attribute(part, find) } else { find(part) }
-  found.map(it => Written {
-    ..text,
-    span: Span { start: text.span.start + it.start, end: text.span.start + it.end },
-  })
+  if text.has_references {
+    value = Unescaped(@bytes, text.span)
+    return find(value.text).map(url => Written { ..text, span: value.in_page(url) })
+  }
+
+  start = text.span.start
+  find(@bytes_of(text.span))
+    .map(url => Written { ..text, span: Span { start: start + url.start, end: start + url.end } })
+}
+
+pub fn Document.choices_in(self, srcset: Span) -> List<Choice> {
+  value = Unescaped(@bytes, srcset)
+  embedded.in_srcset(value.text)
+    .map(it => Choice { url: value.in_page(it.url), descriptor: value.in_page(it.descriptor) })
 }
 
 // Returns none unless the URL leads into the collection, from the page at `base`.
-pub fn Document.link_at(self, url: Written, base: Str) -> Link? {
+pub fn Document.slot_for(self, url: Written, base: Str) -> Slot? {
   if url.span.start == url.span.end { return none }
   text = @text_of(url)
 
   // In CSS, that's a part of the same page, whatever the base.
   if url.is_css and text.starts_with("#") { return none }
   address = try urls.resolve(base, text, url.has_references)
-  Link { span: url.span, address, loads: url.loads or url.is_css }
+  Slot { span: url.span, content: :link(Link { address, loads: url.loads or url.is_css }) }
 }

@@ -9,12 +9,15 @@ const srcset_separators = ascii_set(", \t\n\r\u{c}")
 const delay_characters = ascii_set("0123456789.")
 const hex_digits = ascii_set("0123456789abcdefABCDEF")
 
-// Runs `find` on an attribute's value as a browser would see it, where `&#39;` is a quote. Returns
-// where each URL is in the value as it's written.
-pub fn in_attribute(written: [u8], find: fn([u8]) -> List<Span>) -> List<Span> {
+// An attribute's value as a browser sees it, where `&#39;` is a quote. `origins` has the place in
+// the page of each byte, and of the end.
+pub type Unescaped { pub readonly text: List<u8>, origins: List<Size> }
+
+pub fn Unescaped.new(page: [u8], value: Span) -> Unescaped {
+  written = page[value.start..value.end]
   var seen = List<u8>(), origins = List<Size>(), at: Size = 0
   while at < written.size {
-    origins.push(at)
+    origins.push(value.start + at)
     if written[at] == '&'
         and html.parse_reference(written[at + 1..], true) is some((text, size))
         and text.size == 1 {
@@ -26,8 +29,13 @@ pub fn in_attribute(written: [u8], find: fn([u8]) -> List<Span>) -> List<Span> {
     }
   }
 
-  origins.push(written.size)
-  find(seen).map(url => Span { start: origins[url.start], end: origins[url.end] })
+  origins.push(value.end)
+  Unescaped { text: seen, origins }
+}
+
+// Returns where this stretch of `text` is in the page.
+pub fn Unescaped.in_page(self, span: Span) -> Span {
+  Span { start: @origins[span.start], end: @origins[span.end] }
 }
 
 // Reads a value such as `5; url=next.html`, in which `url=` may be left out.
@@ -46,20 +54,26 @@ pub fn in_refresh(text: [u8]) -> List<Span> {
   [Span { start: at, end: text.size }]
 }
 
-// Reads a value such as `a.png 1x, b.png 2x`. It returns two spans for each choice: its URL, and
-// then its width or density, which may be empty.
-pub fn in_srcset(text: [u8]) -> List<Span> {
-  var spans = List<Span>(), at = text.skip(0, srcset_separators)
+// One picture of a `srcset`. Its descriptor is its width or density, and may be empty.
+pub data Choice { url: Span, descriptor: Span }
+
+// Reads a value such as `a.png 1x, b.png 2x`.
+pub fn in_srcset(text: [u8]) -> List<Choice> {
+  var choices = List<Choice>(), at = text.skip(0, srcset_separators)
   while at < text.size {
     var end = at + (text[at..].find_in(spaces) else text.size - at)
     while text[end - 1] == ',' { end -= 1 }
 
     comma = end + text[end..].find_or_end(',')
-    spans.extend([Span { start: at, end }, Span { start: end, end: comma }])
+    choices.push(Choice {
+      url: Span { start: at, end },
+      descriptor: Span { start: end, end: comma },
+    })
+
     at = text.skip(comma, srcset_separators)
   }
 
-  spans
+  choices
 }
 
 // Finds each `url(…)`, and each string in an `@import` or an `image-set(…)`.

@@ -4,9 +4,16 @@ import ../urls { Address }
 // Returns each link as it's written, and the path that it leads to.
 fn links_in(source: [u8]) -> List<Text> {
   page = parse("2004/index.html", copy source)
-  page.links
-    .filter(link => link.is_url())
-    .map(link => "{page.bytes[link.span.start..link.span.end].utf8_lossy()} -> {link.address.path}")
+  page.slots.filter_map(slot => {
+    path = (try slot.link()).address.path
+    "{page.bytes[slot.span.start..slot.span.end].utf8_lossy()} -> {path}"
+  })
+}
+
+// Returns where each slot leads, on a page that has nothing in its slots but links.
+fn addresses_in(page: Page) -> List<Address> {
+  expect page.links().size == page.slots.size
+  page.links().map(link => link.address)
 }
 
 expect has_links("a/Index.HTM") and has_links("a.html") and not has_links("a.html/b.png")
@@ -39,7 +46,7 @@ test "a link is found however a browser lets it be written" {
     `<style>/* url( */ p { a: url("a(1).png") }</style>`,
     `<style>@import "a(1).png";</style>`,
   )
-  expect parse("a.html", copy source.bytes).links.map(link => link.address.path) == ["a(1).png"]
+  expect addresses_in(parse("a.html", copy source.bytes)).map(it => it.path) == ["a(1).png"]
 }
 
 test "what only looks like a link isn't one" {
@@ -96,7 +103,7 @@ test "in any encoding, however it's declared, a link has the same path and ancho
   start = concat(["<meta name=a content=b>{declaration}<title>", bytes, "</title>"])
   page =
     parse("a.html", concat([start, "<a id='", bytes, "' href='", bytes, "&eacute;#", bytes, "'>"]))
-  expect page.links.map(link => link.address)
+  expect addresses_in(page)
     == [Address { path: "{word}é", suffix: "#{word.percent_encode()}", fragment: word }]
   expect page.anchors.get(word) == start.size
 }
@@ -104,14 +111,14 @@ test "in any encoding, however it's declared, a link has the same path and ancho
 test "a style sheet's URL is read in the encoding that it declares" {
   (label, word, bytes) = encoded_words[each(0..encoded_words.size)]
   style = parse("a.css", concat(["@charset \"{label}\"; a\{b:url(", bytes, ".png)}"]))
-  expect style.links.map(link => link.address.path) == ["{word}.png"]
+  expect addresses_in(style).map(it => it.path) == ["{word}.png"]
 }
 
 test "a style sheet in UTF-16 is adjusted, and stays in UTF-16" {
   is_big_endian = each(true, false)
   css = `/* 猫 🐈 */ @import "%"; a{b:url(%)} c{d:url(%`
   style = parse("a.css", in_utf16(css.replace("%", "é🐈.png"), is_big_endian))
-  expect style.links.size == 3 and style.links.all(link => link.address.path == "é🐈.png")
+  expect addresses_in(style).map(it => it.path) == ["é🐈.png", "é🐈.png", "é🐈.png"]
 
   var adjusted = List<u8>()
   style.write(edit adjusted, style.whole(), _ => "new")
@@ -172,15 +179,15 @@ const scraps: List<Text> = [
   "%",
 ]
 
-test "however broken a page is, its links are in order, and overlap no link or break" (
+test "however broken a page is, its slots are in order, and overlap no slot or break" (
   picks: List<u8>,
 ) {
   page = parse("a.html", picks.map(n => one_of(scraps, n)).join("").into_bytes())
   var at = 0
-  for link in page.links {
-    expect at <= link.span.start <= link.span.end <= page.bytes.size
-    expect not page.breaks.any(cut => link.span.start < cut < link.span.end)
-    at = link.span.end
+  for slot in page.slots {
+    expect at <= slot.span.start <= slot.span.end <= page.bytes.size
+    expect not page.breaks.any(cut => slot.span.start < cut < slot.span.end)
+    at = slot.span.end
   }
 }
 
@@ -265,11 +272,11 @@ test "each link that's planted in a page is found, and replacing it disturbs not
   links: List<Planted>,
 ) {
   page = parse("a.html", links.map(link => link.html(link.url())).join("").into_bytes())
-  expect page.links.filter(link => link.is_url()).map(link => link.address.path)
+  expect page.links().map(link => link.address.path)
     == links.map(link => one_of(targets, link.target))
 
   var adjusted = List<u8>()
-  page.write(edit adjusted, page.whole(), link => if link.is_url() { "new" } else { none })
+  page.write(edit adjusted, page.whole(), slot => slot.link().map(_ => "new"))
   expect adjusted.utf8_lossy() == links.map(link => link.html("new")).join("")
 }
 
@@ -278,20 +285,16 @@ test "wherever a link is planted, it has the same fragment once it's adjusted" (
 ) {
   page = parse("a.html", links.map(link => link.html("a#b&amp;c")).join("").into_bytes())
   var adjusted = List<u8>()
-  page.write(edit adjusted, page.whole(), link => if link.is_url() {
-    "new{link.address.suffix}"
-  } else {
-    none
-  })
+  page.write(edit adjusted, page.whole(), slot => slot.link().map(it => "new{it.address.suffix}"))
 
-  found = parse("a.html", adjusted).links.filter(link => link.is_url())
+  found = parse("a.html", adjusted).links()
   expect found.size == links.size and found.all(link => link.address.fragment == "b&amp;c")
 }
 
 // ## Links that load
 
 fn loaded_by(path: Str, source: [u8]) -> List<Text> {
-  parse(path, copy source).links.filter(link => link.loads).map(link => link.address.path)
+  parse(path, copy source).links().filter(link => link.loads).map(link => link.address.path)
 }
 
 test "a page loads its pictures, scripts, frames, styles and icons" {

@@ -1,15 +1,11 @@
 // Finds the URLs in a page's tags and styles. They're only resolved once the whole page has been
 // read, since its `<base>` and its encoding also apply to what comes before them.
-import ../pages { Link, Span }
-import ../pictures { Member, Pictures }
+import ../pages { Link, Slot, Span }
+import ../split_pictures { Pictures, Srcset }
 import ../urls { Address }
 import ./documents { Document, Written }
 import ./embedded
 import ./tags { Tag }
-
-data Choice { url: Span, descriptor: Span }
-
-data Srcset { value: Span, choices: List<Choice>, loads: Bool }
 
 pub type Links { base: Span? = none, urls: List<Written> = [], srcsets: List<Srcset> = [] }
 
@@ -53,9 +49,10 @@ pub fn Links.read_css(edit self, document: Document, span: Span, has_references:
 
 // Returns its URLs.
 fn Links.read_srcset(edit self, document: Document, value: Span, loads: Bool) -> List<Span> {
-  spans = document.urls_in(Written { span: value }, embedded.in_srcset).map(it => it.span)
-  choices = spans.chunks(2).map(pair => Choice { url: pair[0], descriptor: pair[1] })
-  if not choices.is_empty() { @srcsets.push(Srcset { value, choices, loads }) }
+  choices = document.choices_in(value)
+  if choices.is_empty() { return [] }
+  is_quoted = document.bytes[value.start - 1] is '"' | '\''
+  @srcsets.push(Srcset { value, is_quoted, choices, loads })
   choices.map(choice => choice.url)
 }
 
@@ -65,61 +62,34 @@ pub fn Links.base_path(self, document: Document, path: Str) -> Text? {
   urls.resolve(path, document.value_of(span))?.path
 }
 
-pub fn Links.resolved(
+// Returns all of the page's slots, in order.
+pub fn Links.slots(
   self,
   document: Document,
   path: Str,
   base: Str,
   pictures: Pictures,
-) -> List<Link> {
-  var links = List<Link>()
+) -> List<Slot> {
+  var slots = List<Slot>()
 
   // The adjusted links are written from the page itself, so that becomes the base.
   if @base is some(span) and span.start < span.end {
-    links.push(Link { span, address: Address { path, suffix: "#", fragment: "" } })
+    address = Address { path, suffix: "#", fragment: "" }
+    slots.push(Slot { span, content: :link(Link { address }) })
   }
 
-  for url in @urls { links.push(document.link_at(url, base) else continue) }
+  for url in @urls { slots.push(document.slot_for(url, base) else continue) }
   for srcset in @srcsets {
     addresses = srcset.choices.map(choice => urls.resolve(base, document.value_of(choice.url)))
-    links.append(srcset.links(document.bytes, addresses, Address { path }))
+    slots.append(srcset.slots(addresses))
   }
 
   for element in pictures.elements {
-    span = Span { start: element.notices_at, end: element.notices_at }
-    addresses = element.urls.filter_map(url => urls.resolve(base, document.value_of(url)))
-    paths = Frozen.of(addresses.map(address => some(copy address.path)))
-    for number, address in addresses {
-      links.push(Link { span, address, role: :notice(Member { paths, number }) })
-    }
+    paths = element.urls.filter_map(url => urls.resolve(base, document.value_of(url))?.path)
+    slots.append(element.slots(paths))
   }
 
-  links.sort_by(link => link.span.start)
-  links
-}
-
-// `addresses` has one for each choice. What belongs to no one choice gets the page's `own`.
-fn Srcset.links(self, bytes: [u8], addresses: [Address?], own: Address) -> List<Link> {
-  paths = Frozen.of(addresses.map(address => address.map(it => copy it.path)))
-  var links = List<Link>()
-  if bytes[@value.start - 1] is not ('"' | '\'') {
-    span = Span { start: @value.start, end: @choices[0].url.start }
-    links.push(Link { span, address: own, role: :quotes(paths) })
-  }
-
-  for number, choice in @choices {
-    next = @choices.get(number + 1)
-    end = if next is none { @value.end } else { choice.descriptor.end }
-    if addresses[number] is some(address) {
-      links.push(Link { span: choice.url, address, loads: @loads, role: :choice })
-      links.push(Link { span: Span { start: choice.url.end, end }, address, role: :descriptor })
-    }
-
-    if next is some(later) {
-      span = Span { start: end, end: later.url.start }
-      links.push(Link { span, address: own, role: :comma(Member { paths, number }) })
-    }
-  }
-
-  links
+  // Notices may share a place, and then they keep their order.
+  slots.sort_by(slot => slot.span.start)
+  slots
 }

@@ -14,7 +14,7 @@ import html/scan
 import ../image_maps { ImageMaps }
 import ../nesting { Nesting }
 import ../pages { Page, Span }
-import ../pictures { Pictures }
+import ../split_pictures { Pictures }
 import ../tables { Tables }
 import ./anchors { Anchors }
 import ./breaks { Breaks }
@@ -49,8 +49,8 @@ pub fn parse(path: Str, take file: List<u8>) -> Page {
   // If the base is on another site, so is every link, and so would be one to the next sheet.
   base = reader.links.base_path(reader.document, path)
   Page {
-    links: if base is some(it) {
-      reader.links.resolved(reader.document, path, it, reader.pictures)
+    slots: if base is some(it) {
+      reader.links.slots(reader.document, path, it, reader.pictures)
     } else {
       []
     },
