@@ -78,7 +78,7 @@ spec fn is_right(fitted: Layout, entry: Entry) -> Bool {
 }
 
 spec fn folder_line(names: Names, source: Text) -> [u8] {
-  path = names.paths.get(Item { source, role: :folder }) else return []
+  path = names.folder_path(source) else return []
   "folder {path}\n"
 }
 
@@ -226,9 +226,7 @@ fn listing_of(folders: Set<Text>, names: Names, entries: Map<Text, Entry>) -> Te
 
   var listing = ""
   for source in folders {
-    if names.paths.get(Item { source, role: :folder }) is some(path) {
-      listing.add("folder {path}\n")
-    }
+    if names.find_folder(source) is some(path) { listing.add("folder {path}\n") }
   }
 
   for path, entry in entries {

@@ -41,7 +41,9 @@ pub type Names {
       }
     }
   }
-  claim every item, _ in @paths { item.role is :folder or @front_of(item.source) is not none }
+  claim every item, _ in @paths {
+    item.role is :folder or @namesake_of(item.source) is not none
+  }
   claim every folder in @folders { @has_folder(folder) }
   claim every _, path in @paths { @taken.has(@device.key(path)) }
 
@@ -98,15 +100,29 @@ pub fn Names.add(edit self, take item: Item, take path: Text) -> Bool {
 fn Names.may_go_in(self, item: Item, folder: Str) -> Bool {
   if not folder.is_empty() and not @folders.has(folder) { return false }
   if item.role is :folder { return true }
-  front = @front_of(item.source) else return item.role is :file | :contents
-  tree.parent(front) == folder
+  namesake = @namesake_of(item.source) else return item.role is :file | :contents
+  tree.parent(namesake) == folder
 }
 
-// Returns the path that a file's other pieces are named after.
-pub fn Names.front_of(self, source: Str) -> Str? {
+// Returns the path that a file's sheets and parts are named after, and whose folder they share.
+// Once a file has had a contents page, that's the one for good, even if links now open the file
+// itself.
+pub fn Names.namesake_of(self, source: Str) -> Str? {
   from self
 
   @paths.get(Item { source, role: :contents }) else @paths.get(Item { source, role: :file })
+}
+
+// Returns none if the folder has no path of its own, as when it's merged into the one above.
+pub fn Names.find_folder(self, source: Str) -> Str? {
+  from self
+  claim result == @folder_path(source)
+
+  @paths.get(Item { source, role: :folder })
+}
+
+pub spec fn Names.folder_path(self, source: Str) -> Text? {
+  @paths.get(Item { source, role: :folder })
 }
 
 pub fn Names.path_of(self, item: Item) -> Str {

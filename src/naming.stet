@@ -53,15 +53,15 @@ fn wanted_name(names: Names, item: Item) -> Text {
   match item.role {
     :folder | :file => tree.name(item.source)
     :contents => "{tree.name(item.source)}.html"
-    :part(number) => "{front_stem(names, item.source)}.{number.zero_pad(3)}"
-    :sheet(number) => "{front_stem(names, item.source)}.{number}.html"
+    :part(number) => "{piece_stem(names, item.source)}.{number.zero_pad(3)}"
+    :sheet(number) => "{piece_stem(names, item.source)}.{number}.html"
   }
 }
 
 // A file's pieces are named after the page that leads to them, so that they sort together.
-fn front_stem(names: Names, source: Str) -> Text {
-  front = names.front_of(source) else panic("a file is named before its pieces")
-  spelling.split_extension(tree.name(front)).0
+fn piece_stem(names: Names, source: Str) -> Text {
+  namesake = names.namesake_of(source) else panic("a file is named before its pieces")
+  spelling.split_extension(tree.name(namesake)).0
 }
 
 fn name_one(edit names: Names, item: Item, folder: Str, room: NameLimit) fails Refusal {
@@ -88,7 +88,7 @@ pub fn folder_for(names: Names, source: Str) -> Str {
   while not folder.is_empty() {
     invariant home_of(names, folder) == home_of(names, source)
 
-    if names.paths.get(Item { source: folder, role: :folder }) is some(path) { return path }
+    if names.find_folder(folder) is some(path) { return path }
     folder = tree.parent(folder)
   }
 
@@ -101,7 +101,7 @@ pub spec fn home_of(names: Names, source: Str) -> Text {
   claim result.is_empty() or names.device.stores(result)
 
   if source.is_empty() { return "" }
-  names.paths.get(Item { source, role: :folder }) else home_of(names, tree.parent(source))
+  names.folder_path(source) else home_of(names, tree.parent(source))
 }
 
 // Returns how long the item's name may be. A folder can never be renamed, so it has to leave room

@@ -5,7 +5,6 @@ part proofs/pick
 import ./collection { Catalog }
 import ./download { Download, Entry }
 import ./loads { Load, Outcome, Unit }
-import ./names { Item }
 import ./pages { Slot }
 import ./refusal { Refusal }
 import ./tree
@@ -111,7 +110,7 @@ fn folder_numbers(opened: Download) -> FolderNumbers {
   for source in opened.layout.catalog().folders {
     invariant are_right(numbers, opened)
 
-    path = opened.layout.names.paths.get(Item { source, role: :folder }) else continue
+    path = opened.layout.names.find_folder(source) else continue
     numbers[path] = folder_number(opened.layout.catalog(), source)
   }
 
@@ -150,8 +149,8 @@ fn file_unit(opened: Download, source: Str, size: Int, folders: FolderNumbers) -
   proved require are_right(folders, opened)
   claim result.size == size and is_file_unit(result, opened, source)
 
-  front = opened.layout.names.front_of(source) else panic("each file has a name")
-  Unit { size, needs: loaded_by(opened.layout.catalog(), source) + folder_above(front, folders) }
+  namesake = opened.layout.names.namesake_of(source) else panic("each file has a name")
+  Unit { size, needs: loaded_by(opened.layout.catalog(), source) + folder_above(namesake, folders) }
 }
 
 // A folder that's merged into the one above has no path, and nothing is in it.
@@ -159,7 +158,7 @@ fn folder_unit(opened: Download, source: Str, block: Block?, folders: FolderNumb
   proved require are_right(folders, opened)
   claim is_folder_unit(result, opened, source, block)
 
-  match opened.layout.names.paths.get(Item { source, role: :folder }) {
+  match opened.layout.names.find_folder(source) {
     some(path) => Unit { size: block else 0, needs: folder_above(path, folders) }
     none => Unit { size: 0, needs: [] }
   }
@@ -190,11 +189,6 @@ fn loaded_by(catalog: Catalog, source: Str) -> List<Size> {
 
 // ## What the claims mean
 
-// A folder that's merged into the one above has no path.
-spec fn folder_path(opened: Download, source: Str) -> Text? {
-  opened.layout.names.paths.get(Item { source, role: :folder })
-}
-
 spec fn room_for(opened: Download, folders: Set<Text>, files: Set<Text>, block: Block?) -> Int {
   opened.layout.catalog().folders
       .keys()
@@ -206,7 +200,7 @@ spec fn room_for(opened: Download, folders: Set<Text>, files: Set<Text>, block: 
 }
 
 spec fn folder_room(opened: Download, source: Str, block: Block?) -> Int {
-  if folder_path(opened, source) is not none { block else 0 } else { 0 }
+  if opened.layout.names.folder_path(source) is not none { block else 0 } else { 0 }
 }
 
 // A file also takes what it leaves of its last block.
@@ -237,12 +231,15 @@ spec fn has_all_folders(opened: Download, folders: Set<Text>, files: Set<Text>) 
     if files.has(entry.item.source) { has_folder_of(opened, folders, path) }
   })
     and every source in folders {
-      if folder_path(opened, source) is some(path) { has_folder_of(opened, folders, path) }
+      if opened.layout.names.folder_path(source) is some(path) {
+        has_folder_of(opened, folders, path)
+      }
     }
 }
 
 spec fn has_folder_of(opened: Download, folders: Set<Text>, path: Str) -> Bool {
   tree.parent(path).is_empty() or any source in folders {
-    opened.layout.catalog().folders.has(source) and folder_path(opened, source) == tree.parent(path)
+    opened.layout.catalog().folders.has(source)
+      and opened.layout.names.folder_path(source) == tree.parent(path)
   }
 }

@@ -13,8 +13,59 @@ proof fn paths_are_plain(names: Names) {
   }
 }
 
-proof fn folders_are_plain(names: Names, target: Target) {
-  claim if target is :folder(source) { urls.is_plain(folder_path(names, source)) }
+proof fn sheets_are_neighbors(layout: Layout, here: Sheet, item: Item) {
+  require item.source == here.source and item.role is not :folder
+
+  claim if layout.has_sheet(here) and layout.names.paths.get(item) is some(other) {
+    urls.is_plain(here.path)
+      and urls.is_plain(other)
+      and urls.link_of(here.path, other, "").size <= 3 * device.max_name_size
+  }
+
+  paths_are_plain(layout.names)
+  if layout.has_sheet(here) and layout.names.paths.get(item) is some(other) {
+    urls.neighbor_is_short(here.path, other)
+  }
+}
+
+// A URL can be written for a link's destination, and the page has room for it.
+proof fn destination_is_sound(layout: Layout, link: Link, here: Sheet) {
+  spec room = widest_url_size(
+    layout.outline,
+    layout.widest_for(here.source),
+    layout.outline.front_path(here.source),
+    link,
+  )
+  spec target = layout.catalog().target_of(link.address.path)
+  claim if target is none { room is none }
+  claim if layout.has_sheet(here)
+      and target is some(it)
+      and layout.destination(it, link.address.fragment, here) is some(path) {
+    urls.is_plain(here.path) and urls.is_plain(path)
+  }
+
+  claim if layout.was_cut_with_room(here)
+      and target is some(it)
+      and layout.destination(it, link.address.fragment, here) is some(path) {
+    room is some(size) and urls.link_of(here.path, path, link.address.suffix).size <= size
+  }
+
+  paths_are_plain(layout.names)
+  if target is some(it) { front_has_room(layout, here, link, it) }
+  if target is some(:file(source)) and link.address.fragment is some(anchor) {
+    if layout.paged.get(source)?.sheets.number_with(anchor) is some(number) {
+      prove layout.outline.is_adjusted(source)
+      anchor_has_room(layout, here, link, source, number)
+    } else {
+      anchor_has_room(
+        layout,
+        here,
+        link,
+        source,
+        if source == here.source { here.number } else { 1 },
+      )
+    }
+  }
 }
 
 // ## Sizes
@@ -96,7 +147,7 @@ proof fn anchor_has_room(layout: Layout, here: Sheet, link: Link, source: Str, n
 
   if applies and layout.names.paths.get(item) is some(path) {
     prove are_widest(layout.outline, layout.names, widest)
-    prove tree.parent(here.path) == tree.parent(front)
+    sheet_is_beside_front(layout, here)
     if widest.has(source) {
       prove layout.outline.is_adjusted(source)
       widest_is_longest(layout, here, item)
@@ -119,7 +170,8 @@ proof fn front_has_room(layout: Layout, here: Sheet, link: Link, target: Target)
     and layout.catalog().target_of(link.address.path) == target
   spec size = widest_url_size(layout.outline, widest, front, link)
   claim if applies and target is :folder(source) {
-    size == urls.link_of(here.path, folder_path(layout.names, source), link.address.suffix).size
+    size
+      == urls.link_of(here.path, folder_destination(layout.names, source), link.address.suffix).size
   }
 
   claim if applies and target is :file(source) and link.address.fragment is none {
@@ -130,10 +182,10 @@ proof fn front_has_room(layout: Layout, here: Sheet, link: Link, target: Target)
   if applies {
     homes_are_kept(layout.outline, layout.names)
     paths_are_plain(layout.names)
-    prove tree.parent(here.path) == tree.parent(front)
+    sheet_is_beside_front(layout, here)
     if target is :folder(source) {
-      prove folder_path(layout.names, source) != here.path.bytes
-      prove folder_path(layout.names, source) != front.bytes
+      prove folder_destination(layout.names, source) != here.path.bytes
+      prove folder_destination(layout.names, source) != front.bytes
     }
   }
 }
@@ -182,7 +234,7 @@ spec fn widest_url_size(outline: Outline, widest: WidestSheets, here: Str, link:
   match outline.catalog.target_of(link.address.path) {
     none => none
     some(:folder(source)) =>
-      urls.link_of(here, folder_path(outline.first_names, source), suffix).size
+      urls.link_of(here, folder_destination(outline.first_names, source), suffix).size
     some(:file(source)) => if link.address.fragment is not none
         and widest.get(source) is some(path) {
       urls.url_of(urls.names_in(tree.parent(here)), path.bytes.parts('/')).size + suffix.size

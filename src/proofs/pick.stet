@@ -16,13 +16,15 @@ spec fn stand_for(units: [Unit], opened: Download, block: Block?) -> Bool {
 spec fn is_file_unit(unit: Unit, opened: Download, source: Str) -> Bool {
   catalog = opened.layout.catalog()
   (every slot in slots_of(catalog, source) { has_target(unit.needs, catalog, slot) })
-    and opened.layout.names.front_of(source) is some(path)
+    and opened.layout.names.namesake_of(source) is some(path)
     and needs_folder_of(unit, opened, path)
 }
 
 spec fn is_folder_unit(unit: Unit, opened: Download, source: Str, block: Block?) -> Bool {
   unit.size == folder_room(opened, source, block)
-    and if folder_path(opened, source) is some(path) { needs_folder_of(unit, opened, path) }
+    and if opened.layout.names.folder_path(source) is some(path) {
+      needs_folder_of(unit, opened, path)
+    }
 }
 
 spec fn has_target(needs: [Size], catalog: Catalog, slot: Slot) -> Bool {
@@ -41,7 +43,7 @@ spec fn needs_folder_of(unit: Unit, opened: Download, path: Str) -> Bool {
 spec fn is_folder_at(number: Int, opened: Download, path: Str) -> Bool {
   catalog = opened.layout.catalog()
   0 <= number - catalog.files.size < catalog.folders.size
-    and folder_path(opened, catalog.folders.key_at(number - catalog.files.size)) == path
+    and opened.layout.names.folder_path(catalog.folders.key_at(number - catalog.files.size)) == path
 }
 
 spec fn are_right(folders: FolderNumbers, opened: Download) -> Bool {
@@ -97,17 +99,20 @@ proof fn folders_are_taken(
     if files.has(entry.item.source) { has_folder_of(opened, folders, path) }
   } by {
     if files.has(entry.item.source) and catalog.files.position(entry.item.source) is some(n) {
-      // The unit needs the folder of the file's first piece, and the others are in that one too.
-      prove opened.layout.names.front_of(entry.item.source) is some(front)
-        and tree.parent(front) == tree.parent(path)
+      // The unit needs the folder of the file's namesake, and its other pieces are in that one too.
+      prove opened.layout.names.namesake_of(entry.item.source) is some(namesake)
+        and tree.parent(namesake) == tree.parent(path)
       folder_is_taken(opened, load, folders, files, n, path)
     }
   }
 
   prove every source in folders {
-    if folder_path(opened, source) is some(path) { has_folder_of(opened, folders, path) }
+    if opened.layout.names.folder_path(source) is some(path) {
+      has_folder_of(opened, folders, path)
+    }
   } by {
-    if folder_path(opened, source) is some(path) and catalog.folders.position(source) is some(n) {
+    if opened.layout.names.folder_path(source) is some(path)
+        and catalog.folders.position(source) is some(n) {
       folder_is_taken(opened, load, folders, files, catalog.files.size + n, path)
     }
   }
