@@ -34,7 +34,11 @@ data Extras {
 data Excerpt { span: Span, end_tags: List<u8> }
 
 // A place where a sheet may begin or end, and the size of the page up to there, at its widest.
-data Mark { at: Size, size_before: Int }
+data Mark { at: Size, size_before: Int, is_first: Bool = false }
+
+// What's left of a sheet for its stretch of the page and its extras. Each has a link to the next,
+// and all but the first also open with the head, or else with a byte order mark.
+data Room { first: Int, later: Int, repeats_head: Bool }
 
 // The stretch of the page that's on this sheet.
 pub spec fn Sheets.span(self, number: Int) -> Span {
@@ -52,11 +56,8 @@ pub fn cut(take page: Frozen<Page>, max_size: FileLimit, widest: fn(Slot) -> Tex
 
   if page.size_of(page.whole(), widest) <= max_size { return Sheets { page } }
 
-  // The head has the page's encoding and styles, but it mustn't crowd out the rest.
   head_size = page.size_of(page.head(), widest)
-  repeats_head = 0 < head_size <= max_size / 4
-  first_room = max_size - max_onward_size
-  later_room = first_room - if repeats_head { head_size } else { byte_order_mark.size }
+  room = Room(max_size, head_size)
   marks = marks_of(page.value, widest)
   var starts = List<Size>(), extras = List<Extras>(), first: Size = 0
   while first < marks.size - 1 {
@@ -67,22 +68,20 @@ pub fn cut(take page: Frozen<Page>, max_size: FileLimit, widest: fn(Slot) -> Tex
     invariant every i, it in starts { it <= marks[first].at and (i == 0 or starts[i - 1] <= it) }
     invariant every i, it in starts {
       span = Span { start: it, end: starts.get(i + 1) else marks[first].at }
-      opening_size(i + 1, repeats_head, head_size)
+      opening_size(i + 1, room.repeats_head, head_size)
           + page.size_with(span, slot => slot.growth(widest(slot)))
           + extras[i].size_with(page.value, slot => slot.growth(widest(slot)))
         <= max_size - max_onward_size
     }
 
-    last = sheet_end(marks, page.lead_ins, first, (from, to) => {
-      left =
-        (if from.at == 0 { first_room } else { later_room }) - (to.size_before - from.size_before)
-      left >= 0 and extras_for(page.value, from, to, repeats_head).size(page.value, widest) <= left
-    })
-
+    last = sheet_end(
+      marks,
+      page.lead_ins,
+      first,
+      (from, to) => room.fit(page.value, from, to, widest) is not none,
+    )
     (from, to) = (marks[first], marks[last])
-    added = extras_for(page.value, from, to, repeats_head)
-    room = if first == 0 { first_room } else { later_room }
-    if to.size_before - from.size_before + added.size(page.value, widest) > room { return none }
+    added = try room.fit(page.value, from, to, widest)
 
     proof pages.sizes_add(page.value, 0, from.at, to.at, slot => slot.growth(widest(slot)))
     starts.push(from.at)
@@ -90,7 +89,26 @@ pub fn cut(take page: Frozen<Page>, max_size: FileLimit, widest: fn(Slot) -> Tex
     first = last
   }
 
-  Sheets { page, starts, extras, repeats_head }
+  Sheets { page, starts, extras, repeats_head: room.repeats_head }
+}
+
+fn Room.new(max_size: FileLimit, head_size: Int) -> Room {
+  // The head has the page's encoding and styles, but it mustn't crowd out the rest.
+  repeats_head = 0 < head_size <= max_size / 4
+  first = max_size - max_onward_size
+  Room {
+    first,
+    later: first - if repeats_head { head_size } else { byte_order_mark.size },
+    repeats_head,
+  }
+}
+
+// Returns the extras of a sheet that has all that's between two marks, or none if it wouldn't fit.
+fn Room.fit(self, page: Page, from: Mark, to: Mark, widest: fn(Slot) -> Text?) -> Extras? {
+  left = (if from.is_first { @first } else { @later }) - (to.size_before - from.size_before)
+  if left < 0 { return none }
+  extras = extras_for(page, from, to, @repeats_head)
+  if extras.size(page, widest) <= left { extras } else { none }
 }
 
 // Returns the mark that ends the sheet which begins at `first`. `fits` says whether one sheet has
@@ -101,38 +119,58 @@ fn sheet_end(marks: [Mark], lead_ins: [Span], first: Size, fits: fn(Mark, Mark) 
 
   // A sheet goes as far as will fit, but at least to the next mark.
   furthest = first + max(1, marks[first + 1..].partition_point(to => fits(marks[first], to)))
-  (before, after) = marks_around_parted(marks, lead_ins, furthest, fits) else return furthest
+  parted = parted_at(marks, lead_ins, furthest, fits) else return furthest
 
-  // An anchor in a link or a drawing takes that along, which may part it from an earlier anchor.
-  var end = before
-  while end > first and marks_around_parted(marks, lead_ins, end, fits) is some((earlier, _)) {
-    end = earlier
-  }
+  // That would part anchors from what they mark, so it's better to leave them for the next sheet.
+  shorter = back_to_unparted(marks, lead_ins, first, parted.before, fits)
+  if can_end_at(marks, first, shorter, fits) { return shorter }
 
-  // If that goes back to the sheet's start, a longer sheet may yet fit, as it may need fewer end
-  // tags. Otherwise some anchor has to be parted, so it's one in such a link or drawing.
-  for choice in [end, after, before + 1] {
-    if choice > first and fits(marks[first], marks[choice]) { return choice }
-  }
+  // If that goes back to the sheet's start, take what they mark too. A longer sheet may yet fit,
+  // since it may need fewer end tags.
+  if can_end_at(marks, first, parted.after, fits) { return parted.after }
+
+  // Some anchor has to be parted, so it's one in a link or a drawing. Ending just after that leaves
+  // the earlier anchors with the picture that's in it.
+  past_first_anchor = parted.before + 1
+  if can_end_at(marks, first, past_first_anchor, fits) { return past_first_anchor }
 
   furthest
 }
 
-// Returns the marks before and after the anchors, and what they mark, that a cut at `end` would
-// part. That leaves out any anchors that are too far back to share a sheet with it.
-fn marks_around_parted(
+fn can_end_at(marks: [Mark], first: Size, end: Size, fits: fn(Mark, Mark) -> Bool) -> Bool {
+  end > first and fits(marks[first], marks[end])
+}
+
+// Goes back from `end` until a cut there parts nothing, or it reaches `first`. One step may not do:
+// an anchor in a link or a drawing takes that along, which may part it from an earlier anchor.
+fn back_to_unparted(
   marks: [Mark],
   lead_ins: [Span],
+  first: Size,
   end: Size,
   fits: fn(Mark, Mark) -> Bool,
-) -> (Size, Size)? {
+) -> Size {
+  var reached = end
+  while reached > first and parted_at(marks, lead_ins, reached, fits) is some(parted) {
+    reached = parted.before
+  }
+
+  reached
+}
+
+// The marks on either side of some anchors and what they mark.
+data Parted { before: Size, after: Size }
+
+// Returns what a cut at `end` would part. That leaves out any anchors that are too far back to
+// share a sheet with what they mark.
+fn parted_at(marks: [Mark], lead_ins: [Span], end: Size, fits: fn(Mark, Mark) -> Bool) -> Parted? {
   at = marks[end].at
   later = lead_ins[lead_ins.partition_point(it => it.end < at)..]
   parted = later[..later.partition_point(it => it.start < at)]
   after = mark_before(marks, (try parted.last()).end) + 1
   too_far =
     parted.partition_point(it => not fits(marks[mark_before(marks, it.start)], marks[after]))
-  (mark_before(marks, (try parted.get(too_far)).start), after)
+  Parted { before: mark_before(marks, (try parted.get(too_far)).start), after }
 }
 
 fn mark_before(marks: [Mark], at: Size) -> Size { marks.partition_point(mark => mark.at <= at) - 1 }
@@ -140,6 +178,7 @@ fn mark_before(marks: [Mark], at: Size) -> Size { marks.partition_point(mark => 
 // Returns the page's start, its breaks and its end.
 fn marks_of(page: Page, widest: fn(Slot) -> Text?) -> List<Mark> {
   claim result.size >= 2 and result[0].at == 0 and result[result.size - 1].at == page.bytes.size
+  claim every i, mark in result { mark.is_first == (i == 0) }
   claim every j, mark in result {
     every i in 0..j { result[i].at <= mark.at }
   }
@@ -149,7 +188,7 @@ fn marks_of(page: Page, widest: fn(Slot) -> Text?) -> List<Mark> {
       == page.size_with(Span { start: 0, end: mark.at }, slot => slot.growth(widest(slot)))
   }
 
-  var marks: List<Mark> = [Mark { at: 0, size_before: 0 }]
+  var marks: List<Mark> = [Mark { at: 0, size_before: 0, is_first: true }]
   ends = page.breaks + [page.bytes.size]
   for done, at in ends {
     invariant marks[done].at == if done == 0 { 0 } else { ends[done - 1] }
@@ -169,14 +208,14 @@ fn extras_for(page: Page, from: Mark, to: Mark, repeats_head: Bool) -> Extras {
   stretches: List<Span> = if has_head { [span, page.head()] } else { [span] }
   maps = image_maps.missing_from(stretches, page.map_uses)
     .map(map => Excerpt { span: map, end_tags: page.end_tags(map) })
-  (start_tags, table_end) = tables.tags_around(page.table_parts, span)
+  table_tags = tables.tags_around(page.table_parts, span)
   Extras {
     earlier_maps: maps.filter(map => map.span.start < span.start),
-    start_tags: start_tags.into_bytes(),
+    start_tags: table_tags.start_tags.into_bytes(),
     end_tags: if span.end < page.bytes.size {
       concat([
         page.end_tags(span),
-        table_end,
+        table_tags.end_tag,
         if has_head { page.end_tags(page.head()) } else { [] },
       ])
     } else {

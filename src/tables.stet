@@ -1,5 +1,6 @@
 // Follows a page's tables as a browser does, so that a sheet can open again those that it goes on
 // with. A browser drops a row or a cell that isn't in a table, along with its id.
+// reading/html_reader.stet says why `Nesting` won't do for this.
 import ./pages { Span }
 
 pub table Kind | tag: Str  | depth: Int {
@@ -61,16 +62,19 @@ fn Tables.end_innermost(edit self, at: Size) {
   if @open.pop() is some(number) { @parts[number].end = at }
 }
 
-// Returns the tags that go before and after this stretch of a page, to put its rows and cells in
-// their tables. They have no attributes, which might hide them.
-pub fn tags_around(parts: [Part], span: Span) -> (Text, Str) {
+// What goes before and after a stretch of a page, to put its rows and cells in their tables. The
+// start tags have no attributes, which might hide them. The end tag is the outermost table's,
+// unless the stretch has that itself.
+pub data Tags { start_tags: Text = "", end_tag: Str = "" }
+
+pub fn tags_around(parts: [Part], span: Span) -> Tags {
   first = parts.partition_point(part => part.start < span.start)
   within = parts[first..parts.partition_point(part => part.start < span.end)]
 
   // Tables end from the inside out, so the last part to go on with one is in the outermost.
   needed = within.last_where(
     part => part.kind is not :whole and part.parent is some(n) and n < first
-  )?.parent else return ("", "")
+  )?.parent else return Tags {}
 
   var number = first - 1, tags = List<Text>()
   loop {
@@ -81,7 +85,10 @@ pub fn tags_around(parts: [Part], span: Span) -> (Text, Str) {
     if is_open and part.kind is not :body { tags.push("<{part.kind.tag}>") }
     if part.kind is :whole and number <= needed {
       has_ended = part.end is some(end) and end < span.end
-      return (tags.reversed().join(""), if has_ended { "" } else { "</table>" })
+      return Tags {
+        start_tags: tags.reversed().join(""),
+        end_tag: if has_ended { "" } else { "</table>" },
+      }
     }
 
     number = part.parent else panic("each part is in a table")
