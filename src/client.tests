@@ -5,7 +5,8 @@ import io
 import sha256
 import system { FakeDisk }
 import unicode
-import ./collection { Catalog }
+import ./catalog { Catalog }
+import ./collection
 import ./device { Device }
 import ./download
 import ./helpers { windows }

@@ -1,28 +1,19 @@
-// Reads the collection from the disk. Nothing else in the program does.
+// Scans the collection, and reads its files. Only this module and top_folder.stet use its disk.
 import file_details
 import io
 import sha256 { Sha256 }
-import system { FileTime }
 import tasks
 import unix { Metadata }
-import ./pages { Page }
+import ./catalog { Catalog, File, Stat }
 import ./reading/formats
 import ./refusal { Refusal }
+import ./top_folder { Top, is_private }
 import ./tree
 
 // A file that's changed within one tick of the disk's clock keeps its time, and FAT's tick is 2 s.
 const settling_time = 3s
 
 const lookups_per_turn = 1_000  // so that a large folder doesn't hold up other connections
-
-const max_links_followed = 40       // on the way to one file, as on Linux
-const max_folder_path_size = 4_095  // likewise
-
-pub type Hash = [u8; 32]
-
-// What tells a file's versions apart. A tool such as `cp -p` may put back the time that a file was
-// modified, but not the time that it was changed.
-pub data Stat { size: Int, modified: FileTime, changed: FileTime, device: Int, inode: Int }
 
 fn stat_of(found: Metadata) -> Stat {
   Stat {
@@ -35,85 +26,6 @@ fn stat_of(found: Metadata) -> Stat {
 }
 
 fn stat_now(opened: io.File) -> Stat fails io.Error { stat_of(file_details.metadata_of(opened)) }
-
-// One version of a file. If it wasn't settled when it was hashed, `stat` may hide a later change.
-pub data File { stat: Stat, hash: Hash, is_settled: Bool }
-
-// What was in the collection at one scan, by path.
-pub data Catalog {
-  folders: Set<Text> = Set(),
-  folder_links: Map<Text, Text> = Map(),  // the real folder that each symbolic link leads to
-  files: Map<Text, File> = Map(),
-  pages: Map<Text, Frozen<Page>> = Map(),  // the files that are index pages or style sheets
-  left_out: Set<Text> = Set(),             // so that each is logged only once
-}
-
-pub type Target = folder(Str) | file(Str)
-
-// Returns what a link to this path opens. As on a web site, a folder's index page stands for it.
-pub fn Catalog.target_of(self, path: Str) -> Target? {
-  claim if @files.has(path) { result is some(:file(source)) and source == path }
-  claim if @folders.has(path.trim_suffix("/")) { result is not none }
-  claim if result is some(:file(source)) { @files.has(source) }
-
-  if @files.has(path) { return :file(path) }
-  folder = @real_folder(path.trim_suffix("/"))
-    else return @file_in(try @real_folder(tree.parent(path)), tree.name(path))
-
-  @file_in(folder, "index.html") else @file_in(folder, "index.htm") else :folder(folder)
-}
-
-fn Catalog.file_in(self, folder: Str, name: Str) -> Target? {
-  from self
-
-  :file(@files.key_at(try @files.position(tree.join(folder, name))))
-}
-
-// Returns the folder that this path leads to, through any number of symbolic links.
-pub fn Catalog.real_folder(self, path: Str) -> Str? {
-  if path.is_empty() or @folders.has(path) { return path }
-  var reached: Str = ""
-  for name in path.split('/') {
-    step = tree.join(reached, name)
-    place: Str = @folder_links.get(step) else step
-    reached = if place.is_empty() { "" } else { @folders.key_at(try @folders.position(place)) }
-  }
-
-  reached
-}
-
-pub fn Catalog.is_same_as(self, other: Catalog) -> Bool {
-  @folders == other.folders
-    and @folder_links == other.folder_links
-    and @files == other.files
-    and @left_out == other.left_out
-}
-
-// Whether nobody may download this, since it or a folder above it has passwords or a history.
-pub fn is_private(path: Str) -> Bool {
-  path.split('/').any(
-    name => name is ".git" | ".hg" | ".svn" or name.starts_with(".ht") or name.starts_with(".env")
-  )
-}
-
-// The collection's top folder. No call on `opened` follows a symbolic link, so one that's swapped
-// in can't lead it astray.
-type Top { path: Path, opened: io.Folder }
-
-fn Top.new(path: Path) -> Top fails io.Error { Top { path, opened: io.Folder.open_to_read(path) } }
-
-fn Top.private(self, source: Str) -> io.Error {
-  io.Error { path: "{@opened.name_of(source)} (private)", reason: :denied }
-}
-
-fn Top.subfolder(self, source: Str) -> io.Folder fails io.Error {
-  if source.size > max_folder_path_size { fail @opened.error(source, :invalid) }
-
-  // The library says `busy` if the folder is replaced while it's being opened.
-  @opened.subfolder(source) catch io.Error { reason: :busy, .. } {
-    fail @opened.error(source, :not_folder)
-  }
-}
 
 // Whether a failure is about one path, and not the disk. What was there has gone or been replaced,
 // or it's private, or it's a symbolic link that leads out, nowhere or in a circle.
@@ -148,7 +60,8 @@ pub fn scan(root: Path, previous: Catalog) -> Catalog fails io.Error {
 
 data Entry { name: Text, metadata: Metadata }
 
-// `io.list` doesn't give the time that a file was changed.
+// `io.list` won't do. It takes a path, so it would follow a symbolic link that had been swapped in
+// for the folder, and list what's private. Nor does it give the time that a file was changed.
 fn list(folder: io.Folder) -> List<Entry> fails io.Error {
   var entries = List<Entry>()
   for i, name in folder.list_names() {
@@ -261,69 +174,3 @@ pub fn read(root: Path, source: Str, file: File, offset: Int, size: Int) -> List
   if stat_now(opened) != file.stat { fail Refusal.changed }
   bytes
 }
-
-// ## Symbolic links
-
-// Opens a file, or the one that a symbolic link leads to.
-fn Top.open(self, source: Str) -> io.File fails io.Error {
-  @open_in_place(source) catch io.Error { reason: :link, .. } {
-    @open_in_place(@real_place(source))
-  }
-}
-
-fn Top.open_in_place(self, place: Str) -> io.File fails io.Error {
-  if is_private(place) { fail @private(place) }
-  @opened.open(place)
-}
-
-fn Top.metadata(self, place: Str) -> Metadata fails io.Error {
-  if place.is_empty() { return file_details.metadata_of(@opened) }
-  file_details.metadata_in(@opened, place) else fail @opened.error(place, :missing)
-}
-
-// Returns where `source` leads, as a path with no symbolic links in it. The links are followed one
-// at a time, since one on the way may itself be private.
-fn Top.real_place(self, source: Str) -> Text fails io.Error {
-  var reached = "", ahead = names_last_first(source), link_count = 0
-  while ahead.pop() is some(name) {
-    if name is "" | "." { continue }
-    if name == ".." {
-      if reached.is_empty() { fail @opened.error(source, :denied) }
-      reached.truncate(tree.parent(reached).size)
-      continue
-    }
-
-    place = tree.join(reached, name)
-    if is_private(place) { fail @private(source) }
-    found = @metadata(place) catch e { fail @opened.error(source, e.reason) }
-    if found.kind is :link {
-      link_count += 1
-      if link_count > max_links_followed { fail @opened.error(source, :invalid) }
-      target = system.decode_file_name(file_details.link_target_in(@opened, place))
-      if target.starts_with("/") {
-        reached.clear()
-
-        // The library's failure only names the top folder.
-        way = @way_in(place, target) catch e { fail @opened.error(source, e.reason) }
-        ahead.append(names_last_first(way))
-      } else {
-        ahead.append(names_last_first(target))
-      }
-    } else if found.kind is :folder or ahead.is_empty() {
-      reached = place
-    } else {
-      fail @opened.error(source, :missing)
-    }
-  }
-
-  reached
-}
-
-// Returns the way from the top folder to the absolute `target` of this link. If that spells the top
-// folder in some other way, the library finds where it ends.
-fn Top.way_in(self, link: Str, target: Str) -> Text fails io.Error {
-  if target.strip_prefix("{io.real_path(@path)}/") is some(way) { return way }
-  file_details.resolve_inside_text(@path, link, :follow)
-}
-
-fn names_last_first(path: Str) -> List<Text> { path.split('/').map(name => copy name).reversed() }

@@ -2,7 +2,8 @@
 import codec
 import io
 import sha256
-import ./collection { Catalog, Hash }
+import ./catalog { Catalog, Hash }
+import ./collection
 import ./layout { Layout }
 import ./names { Item, Names }
 import ./parts

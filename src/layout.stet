@@ -2,7 +2,7 @@
 // rendering.stet adjusts the pages' links to match.
 part rendering, proofs/layout
 
-import ./collection { Catalog, Target }
+import ./catalog { Catalog, Target }
 import ./contents
 import ./device
 import ./names { Item, Names, Role }

@@ -1,6 +1,7 @@
 import system { FakeDisk }
 import ./browser
 import ./client { archive_of, download_to, download_with, joined, poster_of, small_files }
+import ./collection
 import ./device { Device, FileLimit, Limits }
 import ./download
 import ./helpers { one_of, windows }

@@ -1,7 +1,7 @@
 // What's settled for a download before any file is cut or split: which files are too large for the
 // device, and the name of each folder and of each file's front. A front is what a link to the file
 // opens, which is the file itself, its first sheet or its contents page.
-import ./collection { Catalog }
+import ./catalog { Catalog }
 import ./device { Device }
 import ./names { Item, Names }
 import ./naming

@@ -2,7 +2,7 @@
 // file is called or holds.
 part proofs/pick
 
-import ./collection { Catalog }
+import ./catalog { Catalog }
 import ./download { Download, Entry }
 import ./loads { Load, Outcome, Unit }
 import ./pages { Slot }

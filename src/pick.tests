@@ -1,5 +1,6 @@
 import io
 import system { FakeDisk }
+import ./collection
 import ./device { Device, Limits }
 import ./helpers { add_link, one_of }
 import ./names { Names }

@@ -111,7 +111,8 @@ fn Layout.markup_for(self, change: Change, here: Str) -> Text {
   }
 }
 
-// Returns the path on the device that a link with no fragment opens.
+// Returns the path on the device that a link with no fragment opens. For a file, that depends on
+// whether it's oversized today, unlike `Names.namesake_of`.
 fn Layout.front_of(self, target: Target) -> Text {
   match target {
     :folder(source) => tree.join(naming.folder_for(@names, source), "")

@@ -1,7 +1,7 @@
 // Decides which files have a turn in a pick, and in what order. A file is known by its position in
 // the catalog. Paths are compared as the disk has them, since a name needn't be UTF-8.
 import system
-import ./collection { Catalog }
+import ./catalog { Catalog }
 import ./loads { Load, Unit }
 import ./reading/formats
 import ./refusal { Refusal }

@@ -2,7 +2,8 @@
 import cores
 import server/config
 import server/slots
-import ./collection { Catalog }
+import ./catalog { Catalog }
+import ./collection
 import ./download { Download }
 import ./readers { ReaderId }
 import ./refusal { Refusal }
