@@ -222,7 +222,9 @@ fn Layout.fit_page(edit self, source: Str, page: Frozen<Page>, widest: WidestShe
   }
 
   // It can't be cut between its tags, so it's split like any other file.
-  working = page.links().filter(link => @catalog().target_of(link.address.path) is not none)
+  working = page.slots
+    .filter_map(slot => slot.link())
+    .filter(link => @catalog().target_of(link.address.path) is not none)
   @split(source, working.map(link => link.address), widest)
 }
 

@@ -146,8 +146,6 @@ pub fn Page.size_of(self, span: Span, adjust: fn(Slot) -> Text?) -> Int {
 // A claim can only say that `adjust` returned if it's called through a function with a name.
 pub fn Slot.text_from(self, adjust: fn(Slot) -> Text?) -> Text? { adjust(self) }
 
-pub fn Page.links(self) -> List<Link> { @slots.filter_map(slot => slot.link().map(it => copy it)) }
-
 pub fn Page.head(self) -> Span { Span { start: 0, end: @body_start } }
 
 // Returns the tags that end whatever this stretch of the page leaves open.

@@ -26,7 +26,7 @@ pub type Change =
   | notice(source: Str)  // for this split file
 
 // Returns none if no split picture changes this slot.
-pub fn change_to(outline: Outline, slot: Slot) -> Change? {
+pub inline fn change_to(outline: Outline, slot: Slot) -> Change? {
   // **A `srcset` never offers a split picture,** and no other link is touched.
   claim if slot.content is :link(link) {
     if link.is_choice
@@ -35,6 +35,15 @@ pub fn change_to(outline: Outline, slot: Slot) -> Change? {
       result is some(:removed)
     } else {
       result is none
+    }
+  }
+
+  // **A split picture gets its link,** here or by an earlier URL, and nothing else gets one.
+  claim if slot.content is :markup(:notice(named, number)) {
+    match outline.catalog.target_of(named.value[number]) {
+      some(:file(file)) if outline.is_oversized(file) => result == :notice(file)
+        or any i in 0..number { outline.catalog.target_of(named.value[i]) == :file(file) }
+      else => result is none
     }
   }
 
@@ -55,13 +64,6 @@ pub fn change_to(outline: Outline, slot: Slot) -> Change? {
 // Returns the split file at one of the paths that an element names, unless it has named that file
 // already.
 fn noticed_file(outline: Outline, named: [Text], number: Size) -> Str? {
-  // **A split picture gets its link,** here or by an earlier URL, and nothing else gets one.
-  claim match outline.catalog.target_of(named[number]) {
-    some(:file(file)) if outline.is_oversized(file) => result == file
-      or any i in 0..number { outline.catalog.target_of(named[i]) == :file(file) }
-    else => result is none
-  }
-
   source = try split_file(outline, named[number])
   earlier = named[..number].find_last_where(path => split_file(outline, path) == source)
   if earlier is none { source } else { none }

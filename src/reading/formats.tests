@@ -1,4 +1,5 @@
 import ../helpers { in_utf16, one_of }
+import ../pages { Link }
 import ../urls { Address }
 
 // Returns each link as it's written, and the path that it leads to.
@@ -10,10 +11,14 @@ fn links_in(source: [u8]) -> List<Text> {
   })
 }
 
+fn links_of(page: Page) -> List<Link> {
+  page.slots.filter_map(slot => slot.link().map(it => copy it))
+}
+
 // Returns where each slot leads, on a page that has nothing in its slots but links.
 fn addresses_in(page: Page) -> List<Address> {
-  expect page.links().size == page.slots.size
-  page.links().map(link => link.address)
+  expect links_of(page).size == page.slots.size
+  links_of(page).map(link => link.address)
 }
 
 expect has_links("a/Index.HTM") and has_links("a.html") and not has_links("a.html/b.png")
@@ -272,7 +277,7 @@ test "each link that's planted in a page is found, and replacing it disturbs not
   links: List<Planted>,
 ) {
   page = parse("a.html", links.map(link => link.html(link.url())).join("").into_bytes())
-  expect page.links().map(link => link.address.path)
+  expect links_of(page).map(link => link.address.path)
     == links.map(link => one_of(targets, link.target))
 
   var adjusted = List<u8>()
@@ -287,14 +292,14 @@ test "wherever a link is planted, it has the same fragment once it's adjusted" (
   var adjusted = List<u8>()
   page.write(edit adjusted, page.whole(), slot => slot.link().map(it => "new{it.address.suffix}"))
 
-  found = parse("a.html", adjusted).links()
+  found = links_of(parse("a.html", adjusted))
   expect found.size == links.size and found.all(link => link.address.fragment == "b&amp;c")
 }
 
 // ## Links that load
 
 fn loaded_by(path: Str, source: [u8]) -> List<Text> {
-  parse(path, copy source).links().filter(link => link.loads).map(link => link.address.path)
+  links_of(parse(path, copy source)).filter(link => link.loads).map(link => link.address.path)
 }
 
 test "a page loads its pictures, scripts, frames, styles and icons" {
