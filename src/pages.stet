@@ -133,7 +133,11 @@ pub fn Page.size_of(self, span: Span, adjust: fn(Slot) -> Text?) -> Int {
   claim every slot in @slots_of(span) { slot.text_from(adjust) returns _ }
 
   var size = span.end - span.start
-  for slot in @slots_in(span) {
+  slots = @slots_in(span)
+  for done, slot in slots {
+    invariant size == span.end - span.start + slots[..done].sum(it => it.growth(adjust(it)))
+    invariant every i in 0..done { slots[i].text_from(adjust) returns _ }
+
     if slot.text_from(adjust) is some(text) {
       size += (if slot.units is :bytes { text.size } else { 2 * text.size })
         - (slot.span.end - slot.span.start)

@@ -83,4 +83,12 @@ proof fn narrower_slots_take_less(
 ) {
   require number >= 1, every slot in sheets.slots_on(number) { narrow(slot) <= wide(slot) }
   claim sheets.most_bytes(number, narrow) <= sheets.most_bytes(number, wide)
+
+  // Each stretch of the sheet takes less. Without these steps, the proof is only found by luck.
+  page = sheets.page.value
+  extras = sheets.extras_on(number)
+  if number > 1 and sheets.repeats_head { sum_le(page.slots_of(page.head()), narrow, wide) }
+  sum_le(slots_of(extras.earlier_maps, page), narrow, wide)
+  sum_le(page.slots_of(sheets.span(number)), narrow, wide)
+  sum_le(slots_of(extras.later_maps, page), narrow, wide)
 }
