@@ -1,5 +1,10 @@
-"""A small client, which shares no code with the server. The scripts in test/ use it."""
-import hashlib, socket
+"""A small client, which shares no code with the server. The scripts in test/ use it too.
+
+    client.py HOST:PORT new [LIMIT...]          adds a reader, and prints their token
+    client.py HOST:PORT download TOKEN FOLDER   saves their whole download, and prints each file's path
+"""
+import hashlib, socket, sys
+from pathlib import Path
 from typing import NamedTuple
 
 
@@ -65,3 +70,34 @@ class Client:
             assert piece and sha256(piece) == checksum
             contents += piece
         return contents
+
+
+def download_into(folder, client, token):
+    folder.mkdir(parents=True, exist_ok=True)
+    for line in client.open(token):
+        place = folder / line.path
+        assert place.resolve().is_relative_to(folder.resolve()), line.path
+        if line.is_folder:
+            place.mkdir(exist_ok=True)
+        else:
+            place.write_bytes(client.read(line))
+            print(line.path)
+
+
+def client_at(address):
+    host, _, port = address.rpartition(":")
+    return Client(host, int(port))
+
+
+def main():
+    match sys.argv[1:]:
+        case [address, "new", *limits]:
+            print(client_at(address).new_reader(" ".join(limits)))
+        case [address, "download", token, folder]:
+            download_into(Path(folder), client_at(address), token)
+        case _:
+            sys.exit(__doc__)
+
+
+if __name__ == "__main__":
+    main()
