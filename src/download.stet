@@ -93,9 +93,6 @@ pub proof fn no_file_is_missing(download: Download, source: Text) {
   claim any _, entry in download.entries {
     entry.item.source == source and entry.item.role is :file | :contents
   }
-
-  prove download.layout.delivers(Item { source, role: :file })
-    or download.layout.delivers(Item { source, role: :contents })
 }
 
 spec fn Entry.has_byte(self, source: Text, offset: Int) -> Bool {

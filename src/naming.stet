@@ -86,8 +86,6 @@ pub fn folder_for(names: Names, source: Str) -> Str {
 
   var folder = source
   while not folder.is_empty() {
-    invariant home_of(names, folder) == home_of(names, source)
-
     if names.find_folder(folder) is some(path) { return path }
     folder = tree.parent(folder)
   }

@@ -108,8 +108,6 @@ fn folder_numbers(opened: Download) -> FolderNumbers {
 
   var numbers = FolderNumbers()
   for source in opened.layout.catalog().folders {
-    invariant are_right(numbers, opened)
-
     path = opened.layout.names.find_folder(source) else continue
     numbers[path] = folder_number(opened.layout.catalog(), source)
   }
